@@ -1,0 +1,20 @@
+// What the procurement team supplies.
+import ./quantities { Positive }
+
+pub type Days = u16  // Calendar days.
+
+// Small components cost fractions of a cent.
+pub type Price = Decimal(6) where it >= 0
+
+// A finished good, an assembly or a component, with the terms that were agreed for it.
+pub data Part {
+  name: Text,
+  price: Price,             // For one unit, including all that's inside it.
+  lead_days: Days,          // The time to buy it, or to build it once its components are there.
+  firm_days: Days = 0,      // Demand for the part itself is a firm order this long before it's due.
+  pack_size: Positive = 1,  // It's bought or built in multiples of this.
+  components: List<Component> = [],
+}
+
+// A line of a parts list: how many of a part go into one assembly.
+pub data Component { part: Text, quantity: Positive }

@@ -1,0 +1,32 @@
+// Whole quantities. Parts lists multiply them, so every sum and product is checked.
+import ./problem { Problem }
+
+pub type Quantity = Int where it >= 0
+pub type Positive = Int where it >= 1
+
+pub fn plus(a: Quantity, b: Quantity) -> Quantity {
+  claim if succeeds { result == a + b }
+
+  a.checked_add(b) else fail Problem.too_large
+}
+
+pub fn times(a: Quantity, b: Quantity) -> Quantity {
+  claim if succeeds { result == a * b }
+
+  a.checked_mul(b) else fail Problem.too_large
+}
+
+// Returns how many units have to be ordered to get `wanted`.
+pub fn in_whole_packs(wanted: Quantity, pack_size: Positive) -> Quantity {
+  claim if succeeds {
+    result % pack_size == 0 and wanted <= result < wanted + pack_size
+  }
+
+  times(wanted.ceil_div(pack_size), pack_size)
+}
+
+expect in_whole_packs(0, 100) == 0
+expect in_whole_packs(100, 100) == 100
+expect in_whole_packs(101, 100) == 200
+expect in_whole_packs(Int.max_value(), 2) fails :too_large
+expect plus(Int.max_value(), 1) fails :too_large
