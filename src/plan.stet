@@ -1,0 +1,58 @@
+// Works back from the demand for products to the days on which each part has to be ordered.
+import ./catalog { Catalog, Entry }
+import ./quantities { Quantity, in_whole_packs, plus, times }
+import ./timeline { Due, Timeline }
+
+// Both lists follow the catalog's order. `builds` has the days on which work has to start on an
+// assembly, which is when its components have to be there. It's empty for other parts.
+pub type Plan { demand: List<Timeline>, builds: List<Timeline> }
+
+// `demand` has what's forecast for each part of the catalog.
+pub fn Plan.new(catalog: Catalog, demand: [List<Due>]) -> Plan {
+  require demand.size == catalog.entries.size
+
+  var plan = Plan { demand: demand.map(dues => Timeline(dues)), builds: [] }
+  for at, entry in catalog.entries {
+    is_assembly = not entry.terms.components.is_empty()
+    plan.builds.push(if is_assembly { plan.builds_of(at, entry) } else { Timeline([]) })
+  }
+
+  plan
+}
+
+// The firm window plays no part here. It lets the supplier finish goods early, but it doesn't
+// require any component to be bought sooner.
+fn Plan.builds_of(self, at: Size, entry: Entry) -> Timeline {
+  lead_days = Int(entry.terms.lead_days)
+  var starts = List<Due>()
+  @demand[at].each_due((day, quantity) => starts.push(Due { day: day - lead_days, quantity }))
+  for use in entry.uses {
+    @builds[use.assembly].each_due((day, quantity) => {
+      starts.push(Due { day: day - lead_days, quantity: times(quantity, use.quantity) })
+    })
+  }
+
+  Timeline(starts, entry.terms.pack_size)
+}
+
+// Returns how many of a part had to be ordered or started up to and including `day`.
+pub fn Plan.required_by(self, catalog: Catalog, at: Size, day: Int) -> Quantity {
+  terms = catalog.entries[at].terms
+  var needed = @demand[at].total_by(day + Int(max(terms.lead_days, terms.firm_days)))
+  for use in catalog.entries[at].uses {
+    assemblies = @builds[use.assembly].total_by(day + Int(terms.lead_days))
+    needed = plus(needed, times(assemblies, use.quantity))
+  }
+
+  in_whole_packs(needed, terms.pack_size)
+}
+
+// Returns how many of a part have to be ordered or started in the end.
+pub fn Plan.required_in_all(self, catalog: Catalog, at: Size) -> Quantity {
+  var needed = @demand[at].total()
+  for use in catalog.entries[at].uses {
+    needed = plus(needed, times(@builds[use.assembly].total(), use.quantity))
+  }
+
+  in_whole_packs(needed, catalog.entries[at].terms.pack_size)
+}
