@@ -1,5 +1,6 @@
 // What the procurement team supplies.
-import ./quantities { Positive }
+import time { Date }
+import ./quantities { Positive, Quantity }
 
 pub type Days = u16  // Calendar days.
 
@@ -18,3 +19,8 @@ pub data Part {
 
 // A line of a parts list: how many of a part go into one assembly.
 pub data Component { part: Text, quantity: Positive }
+
+// It replaces all of the product's demand that's due on or after the day it's issued.
+pub data Forecast { product: Text, issued: Date, demand: List<Demand> }
+
+pub data Demand { due: Date, quantity: Quantity }

@@ -1,9 +1,14 @@
 // The reasons why a case can't be assessed.
+import time { Date }
 
 pub type Problem =
   | unknown_part(Text)
   | repeated_part(Text)
   | contains_itself(List<Text>)  // Each part contains the next, and the last contains the first.
+  | repeated_forecast(product: Text, issued: Date)
+  | forecast_of_the_past(product: Text, issued: Date)
+  | forecast_after_cut(product: Text, issued: Date)
+  | no_cut(Date)
   | too_large
 
 pub Problem is Shown {
@@ -12,6 +17,14 @@ pub Problem is Shown {
       :unknown_part(name) => "\"{name}\" isn't among the parts"
       :repeated_part(name) => "\"{name}\" is among the parts twice"
       :contains_itself(names) => "a part contains itself: {(names + names[..1]).join(" > ")}"
+      :repeated_forecast(product, issued) => "\"{product}\" has two forecasts issued on {issued}"
+      :forecast_of_the_past(product, issued) => {
+        "the forecast for \"{product}\" issued on {issued} has demand that's due before that day"
+      }
+      :forecast_after_cut(product, issued) => {
+        "the forecast for \"{product}\" issued on {issued} is later than the cut"
+      }
+      :no_cut(date) => "no forecast was issued on {date}, the day of the cut"
       :too_large => "a quantity or an amount is too large to work out exactly"
     }
   }
