@@ -5,13 +5,13 @@ pub type Quantity = Int where it >= 0
 pub type Positive = Int where it >= 1
 
 pub fn plus(a: Quantity, b: Quantity) -> Quantity {
-  claim if succeeds { result == a + b }
+  claim if a + b <= Int.max_value() { succeeds and result == a + b } else { fails }
 
   a.checked_add(b) else fail Problem.too_large
 }
 
 pub fn times(a: Quantity, b: Quantity) -> Quantity {
-  claim if succeeds { result == a * b }
+  claim if a * b <= Int.max_value() { succeeds and result == a * b } else { fails }
 
   a.checked_mul(b) else fail Problem.too_large
 }

@@ -1,0 +1,102 @@
+// Decides how much of one part's claimed stock had to be ordered.
+import ./history { Requirement }
+import ./quantities { Quantity, plus }
+
+// A claimed lot, with what was required on the day that it was ordered.
+pub data Purchase { quantity: Quantity, required: Requirement, is_after_cut: Bool = false }
+
+// The last five fields divide up the first.
+pub data Commitment {
+  claimed: Quantity,
+  after_cut: Quantity,
+  beyond_forecast: Quantity,
+  too_early: Quantity,
+  inside_assemblies: Quantity,
+  committed: Quantity,
+}
+
+// The purchases are oldest first. Stock is taken to be used oldest first too, so the units that
+// were `delivered`, and those `inside` committed assemblies, fill each requirement before any loose
+// lot does. A rejected unit fills none of it.
+pub fn commitment_of(purchases: [Purchase], delivered: Quantity, inside: Quantity) -> Commitment {
+  spec used = delivered + inside
+
+  claim succeeds == (max(used, purchases.sum(each => each.quantity)) <= Int.max_value())
+
+  // Every unit has exactly one outcome.
+  claim if succeeds { result.claimed == purchases.sum(each => each.quantity) }
+  claim if succeeds {
+    result.claimed
+      == result.after_cut
+        + result.beyond_forecast
+        + result.too_early
+        + result.inside_assemblies
+        + result.committed
+  }
+
+  claim if succeeds { result.committed == committed_units(purchases, used) }
+
+  // No lot counts for more than was required on its own day, or at all if it came after the cut.
+  claim if succeeds {
+    result.committed <= purchases.sum(each => most_that_counts(each, used))
+  }
+
+  // A requirement is filled once, whether by deliveries, by assemblies or by loose stock.
+  claim if succeeds and result.committed > 0 {
+    any each in purchases { used + result.committed <= each.required.so_far }
+  }
+
+  // A supplier that never got ahead of what was required loses nothing.
+  claim if succeeds and keeps_pace(purchases, used) { result.committed == result.claimed }
+
+  // The same lots are held to three limits, each tighter than the last, so that the differences
+  // say why units were rejected.
+  var claimed: Quantity = 0, after_cut = 0, forecast = 0, in_time = 0, committed = 0
+  unavailable = plus(delivered, inside)
+  for purchase in purchases {
+    claimed = plus(claimed, purchase.quantity)
+    if purchase.is_after_cut {
+      after_cut += purchase.quantity
+      continue
+    }
+
+    forecast = topped_up(forecast, purchase.quantity, purchase.required.in_all - delivered)
+    in_time = topped_up(in_time, purchase.quantity, purchase.required.so_far - delivered)
+    committed = topped_up(committed, purchase.quantity, purchase.required.so_far - unavailable)
+  }
+
+  Commitment {
+    claimed,
+    after_cut,
+    beyond_forecast: claimed - after_cut - forecast,
+    too_early: forecast - in_time,
+    inside_assemblies: in_time - committed,
+    committed,
+  }
+}
+
+// Adds as much of `quantity` as fits under the limit. A limit that has fallen takes nothing back.
+fn topped_up(total: Int, quantity: Quantity, limit: Int) -> Int {
+  max(total, min(total + quantity, limit))
+}
+
+// Each lot counts as far as its day's requirement wasn't already met.
+pub spec fn committed_units(purchases: [Purchase], used: Int) -> Int {
+  claim result >= 0
+
+  last = purchases.last() else return 0
+  earlier = committed_units(purchases[..purchases.size - 1], used)
+  earlier + most_that_counts(last, used + earlier)
+}
+
+pub spec fn most_that_counts(purchase: Purchase, met: Int) -> Int {
+  if purchase.is_after_cut { return 0 }
+  min(purchase.quantity, max(purchase.required.so_far - met, 0))
+}
+
+pub spec fn keeps_pace(purchases: [Purchase], used: Int) -> Bool {
+  every at in 0..purchases.size {
+    not purchases[at].is_after_cut
+      and used + purchases[..at + 1].sum(each => each.quantity) <= purchases[at].required.so_far
+  }
+}
