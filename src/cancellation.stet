@@ -7,6 +7,17 @@ pub type Days = u16  // Calendar days.
 // Small components cost fractions of a cent.
 pub type Price = Decimal(6) where it >= 0
 
+pub data Cancellation {
+  cut_on: Date,
+  parts: List<Part>,
+  forecasts: List<Forecast>,  // The past ones, and those issued on `cut_on`, which are the cut.
+  delivered: List<Count>,  // All that was delivered against those forecasts.
+  claimed: List<Lot>,  // All that the supplier holds or has on order, even if it's been paid for.
+  paid_before: List<Count> = [],  // Paid for in earlier cancellations, and still with the supplier.
+  other_uses: List<Count> = [],  // What products outside these forecasts will use.
+  returns: List<Count> = [],  // What vendors will take back.
+}
+
 // A finished good, an assembly or a component, with the terms that were agreed for it.
 pub data Part {
   name: Text,
@@ -24,3 +35,8 @@ pub data Component { part: Text, quantity: Positive }
 pub data Forecast { product: Text, issued: Date, demand: List<Demand> }
 
 pub data Demand { due: Date, quantity: Quantity }
+
+// Loose units of a part, with the day on which they were ordered, or their build began.
+pub data Lot { part: Text, ordered: Date, quantity: Quantity }
+
+pub data Count { part: Text, quantity: Quantity }

@@ -1,0 +1,82 @@
+// The answer to a claim: the justified payment, and the rejected quantities part by part.
+import ./cancellation { Price }
+import ./problem { Problem }
+import ./quantities { Quantity }
+import ./ruling { Ruling }
+
+pub type Money = Decimal(2)
+
+pub data Assessment { payment: Money, lines: List<Line> }
+
+pub data Line {
+  part: Text,
+  claimed: Quantity,
+  rejected: Rejected,
+  payable: Quantity,
+  price: Price,
+  charge: Money,
+
+  // Units that were paid for before, and are inside assemblies that are payable now.
+  credited: Quantity,
+  credit: Money,
+}
+
+// A unit is rejected for the first of these reasons that applies.
+pub data Rejected {
+  after_cut: Quantity = 0,
+  beyond_forecast: Quantity = 0,
+  too_early: Quantity = 0,
+  inside_assemblies: Quantity = 0,
+  paid_before: Quantity = 0,
+  still_needed: Quantity = 0,
+  other_use: Quantity = 0,
+  returnable: Quantity = 0,
+  not_cut: Quantity = 0,
+}
+
+pub fn Line.new(name: Str, price: Price, ruling: Ruling) -> Line {
+  commitment = ruling.commitment
+  netting = ruling.netting
+  Line {
+    part: name,
+    claimed: commitment.claimed,
+    rejected: Rejected {
+      after_cut: commitment.after_cut,
+      beyond_forecast: commitment.beyond_forecast,
+      too_early: commitment.too_early,
+      inside_assemblies: commitment.inside_assemblies,
+      paid_before: netting.subtracted.paid_before,
+      still_needed: netting.subtracted.still_needed,
+      other_use: netting.subtracted.other_use,
+      returnable: netting.subtracted.returnable,
+      not_cut: netting.not_cut,
+    },
+    payable: netting.payable,
+    price,
+    charge: worth(netting.payable, price),
+    credited: netting.credited,
+    credit: worth(netting.credited, price),
+  }
+}
+
+// Credits can exceed charges only if an assembly is priced below its components. They just offset
+// this claim, and are no grounds for a refund.
+pub fn Assessment.new(take lines: List<Line>) -> Assessment {
+  var balance: Money = 0
+  for line in lines {
+    balance = balance.checked_add(line.charge - line.credit) else fail Problem.too_large
+  }
+
+  Assessment { payment: max(balance, 0), lines }
+}
+
+const price_units_per_cent = 10_000
+
+fn worth(quantity: Quantity, price: Price) -> Money {
+  cents = price.units.mul_div(quantity, price_units_per_cent, :half_up) else fail Problem.too_large
+  Money.units(cents)
+}
+
+expect worth(3, 19.99) == 59.97
+expect worth(4, 0.001) == 0.00 and worth(5, 0.001) == 0.01
+expect worth(Int.max_value(), 1) fails :too_large

@@ -1,0 +1,77 @@
+// Checks a supplier's claim after a manufacturer cuts its orders.
+import ./assessment { Assessment, Line }
+import ./cancellation { Cancellation, Count, Lot }
+import ./catalog { Catalog }
+import ./commitment { Purchase }
+import ./history { History, Order }
+import ./netting { Offsets }
+import ./quantities { Quantity, plus }
+import ./ruling { Facts, rule_on_all }
+
+// Returns a line for each part that's claimed or credited, with assemblies before their components.
+// It fails with a Problem if the case is inconsistent.
+pub fn assess(cancellation: Cancellation) -> Assessment {
+  catalog = Catalog(cancellation.parts)
+  var lines = List<Line>()
+  for at, ruling in rule_on_all(facts_of(cancellation, catalog)) {
+    terms = catalog.entries[at].terms
+    line = Line(terms.name, terms.price, ruling)
+    if line.claimed > 0 or line.credited > 0 { lines.push(line) }
+  }
+
+  Assessment(lines)
+}
+
+// Gathers what the case says about each part of the catalog.
+fn facts_of(cancellation: Cancellation, catalog: Catalog) -> List<Facts> {
+  history = History(catalog, cancellation.forecasts, cancellation.cut_on)
+  before_cut = history.totals_on(catalog, history.cut_day - 1)
+  after_cut = history.totals_on(catalog, history.cut_day)
+  purchases = purchases_by_part(cancellation.claimed, catalog, history)
+  delivered = totals_by_part(cancellation.delivered, catalog)
+  paid_before = totals_by_part(cancellation.paid_before, catalog)
+  other_uses = totals_by_part(cancellation.other_uses, catalog)
+  returns = totals_by_part(cancellation.returns, catalog)
+
+  List.filled_by(catalog.entries.size, at => Facts {
+    uses: catalog.entries[at].uses,
+    purchases: purchases[at],
+    delivered: delivered[at],
+    offsets: Offsets {
+      paid_before: paid_before[at],
+      still_needed: max(after_cut[at] - delivered[at], 0),
+      other_use: other_uses[at],
+      returnable: returns[at],
+    },
+    is_cut: after_cut[at] < before_cut[at],
+  })
+}
+
+// Each part's purchases are oldest first.
+fn purchases_by_part(claimed: [Lot], catalog: Catalog, history: History) -> List<List<Purchase>> {
+  lots = claimed.sorted_by(lot => lot.ordered)
+  orders =
+    lots.map(lot => Order { part: catalog.position(lot.part), day: lot.ordered.day_number() })
+
+  var purchases = List.filled(catalog.entries.size, List<Purchase>())
+  for at, required in history.requirements(catalog, orders) {
+    is_after_cut = orders[at].day > history.cut_day
+    purchases[orders[at].part].push(Purchase {
+      quantity: lots[at].quantity,
+      required,
+      is_after_cut,
+    })
+  }
+
+  purchases
+}
+
+fn totals_by_part(counts: [Count], catalog: Catalog) -> List<Quantity> {
+  var totals = List.filled(catalog.entries.size, Quantity(0))
+  for count in counts {
+    at = catalog.position(count.part)
+    totals[at] = plus(totals[at], count.quantity)
+  }
+
+  totals
+}

@@ -1,0 +1,108 @@
+import ./assessment { Rejected }
+import ./cancellation { Component, Part }
+import ./samples { count, day, forecast, lot }
+
+// 100 lamps are due on day 100, and all are canceled on day 90. A lamp may be built from day 85,
+// and its two bulbs have to be ordered on day 65.
+fn lamps(claimed: [Lot]) -> Cancellation {
+  bulbs = [Component { part: "bulb", quantity: 2 }]
+  Cancellation {
+    cut_on: day(90),
+    parts: [
+      Part { name: "lamp", price: 10, lead_days: 5, firm_days: 15, components: bulbs },
+      Part { name: "torch", price: 8, lead_days: 5, components: bulbs },
+      Part { name: "bulb", price: 1.5, lead_days: 30 },
+    ],
+    forecasts: [forecast("lamp", 0, [(100, 100)]), forecast("lamp", 90, [])],
+    delivered: [],
+    claimed,
+  }
+}
+
+fn line_for(name: Str, cancellation: Cancellation) -> Line {
+  assess(cancellation).lines.first_where(line => line.part == name) else panic("it has no line")
+}
+
+test "stock counts from the day it's required up to the day of the cut" {
+  expect line_for("bulb", lamps([lot("bulb", 64, 200)])).rejected == Rejected { too_early: 200 }
+  expect assess(lamps([lot("bulb", each(65, 90), 200)])).payment == 300
+  expect line_for("bulb", lamps([lot("bulb", 91, 200)])).rejected == Rejected { after_cut: 200 }
+}
+
+test "finished goods count from the start of the firm window" {
+  expect assess(lamps([lot("lamp", 84, 100)])).payment == 0
+  expect assess(lamps([lot("lamp", 85, 100)])).payment == 1000
+}
+
+test "bulbs that are claimed both loose and in lamps are paid for once" {
+  twice = lamps([lot("bulb", 65, 200), lot("lamp", 85, 40)])
+  expect line_for("bulb", twice).rejected == Rejected { inside_assemblies: 80 }
+  expect assess(twice).payment == 580
+}
+
+test "the rest of the last pack is paid for, and a further pack isn't" {
+  var packed = lamps([lot("bulb", 65, 450)])
+  packed.parts[2].pack_size = 150
+  expect line_for("bulb", packed).rejected == Rejected { beyond_forecast: 150 }
+}
+
+test "remaining forecasts, other uses and returns are subtracted" {
+  var reused = lamps([lot("bulb", 65, 200)])
+  reused.forecasts[1] = forecast("lamp", 90, [(100, 10)])
+  reused.forecasts.push(forecast("torch", 0, [(2_000_000, 15)]))
+  reused.other_uses = [count("bulb", 7), count("torch", 1), count("bulb", 1)]
+  reused.returns = [count("bulb", 40)]
+  expect line_for("bulb", reused).rejected
+    == Rejected { still_needed: 50, other_use: 10, returnable: 40 }
+}
+
+test "an overdue order is still needed until it's delivered" {
+  var overdue = lamps([lot("bulb", 65, 200)])
+  overdue.forecasts[0] = forecast("lamp", 0, [(80, 30), (100, 70)])
+  expect line_for("bulb", overdue).rejected == Rejected { still_needed: 60 }
+  overdue.delivered = [count("lamp", 30)]
+  overdue.claimed = [lot("bulb", 65, 140)]
+  expect line_for("bulb", overdue).payable == 140
+}
+
+test "demand that's only put off costs nothing" {
+  var delayed = lamps([lot("bulb", 65, 300)])
+  delayed.parts[2].pack_size = 150
+  delayed.forecasts[1] = forecast("lamp", 90, [(400, 100)])
+  expect line_for("bulb", delayed).rejected == Rejected { still_needed: 200, not_cut: 100 }
+}
+
+test "after a second cancellation, only the new stock is paid for" {
+  var second = lamps([lot("bulb", 65, 200), lot("bulb", 265, 300)])
+  second.cut_on = day(290)
+  second.forecasts.append([forecast("lamp", 200, [(300, 150)]), forecast("lamp", 290, [])])
+  second.paid_before = [count("bulb", 200)]
+  expect line_for("bulb", second).rejected == Rejected { beyond_forecast: 200, paid_before: 200 }
+  expect assess(second).payment == 150
+}
+
+test "bulbs that were paid for are credited against the lamps that they went into" {
+  var built = lamps([lot("lamp", 85, 100)])
+  built.paid_before = [count("bulb", 60)]
+  expect line_for("bulb", built).credit == 90 and assess(built).payment == 910
+
+  built.parts[0].price = 0.5
+  expect assess(built).payment == 0
+}
+
+test "an empty claim costs nothing" {
+  expect assess(lamps([])) == Assessment { payment: 0, lines: [] }
+}
+
+test "a name that isn't a part is refused wherever it is" {
+  var mistyped = lamps([])
+  match each(0..5) {
+    0 => mistyped.claimed = [lot("blub", 65, 1)]
+    1 => mistyped.delivered = [count("blub", 1)]
+    2 => mistyped.paid_before = [count("blub", 1)]
+    3 => mistyped.other_uses = [count("blub", 1)]
+    else => mistyped.returns = [count("blub", 1)]
+  }
+
+  expect assess(mistyped) fails :unknown_part("blub")
+}
