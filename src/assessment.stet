@@ -1,4 +1,5 @@
 // The answer to a claim: the justified payment, and the rejected quantities part by part.
+import json { Json }
 import ./cancellation { Price }
 import ./problem { Problem }
 import ./quantities { Quantity }
@@ -7,6 +8,8 @@ import ./ruling { Ruling }
 pub type Money = Decimal(2)
 
 pub data Assessment { payment: Money, lines: List<Line> }
+
+pub Assessment is Json
 
 pub data Line {
   part: Text,
@@ -70,7 +73,7 @@ pub fn Assessment.new(take lines: List<Line>) -> Assessment {
   Assessment { payment: max(balance, 0), lines }
 }
 
-const price_units_per_cent = 10_000
+pub const price_units_per_cent = 10_000
 
 fn worth(quantity: Quantity, price: Price) -> Money {
   cents = price.units.mul_div(quantity, price_units_per_cent, :half_up) else fail Problem.too_large

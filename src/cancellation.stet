@@ -1,4 +1,5 @@
 // What the procurement team supplies.
+import json { Json }
 import time { Date }
 import ./quantities { Positive, Quantity }
 
@@ -17,6 +18,8 @@ pub data Cancellation {
   other_uses: List<Count> = [],  // What products outside these forecasts will use.
   returns: List<Count> = [],  // What vendors will take back.
 }
+
+pub Cancellation is Json
 
 // A finished good, an assembly or a component, with the terms that were agreed for it.
 pub data Part {

@@ -1,0 +1,69 @@
+// These tests run the real main on a simulated machine.
+import server/scenarios { CommandResult, run_command }
+import ./assessment { Assessment }
+
+const routers: Str = embed "../examples/routers.json"
+const routers_statement: Str = embed "../examples/routers.txt"
+
+fn with_tool(scene: fn()) {
+  scenarios.run(main, autostart: false, files: [("routers.json", routers)], scene)
+}
+
+// Runs the example with one piece of its text replaced.
+fn run_changed(from_text: Str, to_text: Str) -> CommandResult {
+  run_command("-", input: routers.replace(from_text, to_text))
+}
+
+fn refusal(message: Str) -> CommandResult {
+  CommandResult { exit_code: 1, stderr: "liability: {message}\n" }
+}
+
+test "the example, from a file and from standard input" with scenarios {
+  with_tool(() => {
+    expect run_command("routers.json") == CommandResult { stdout: routers_statement }
+    expect run_command("-", input: routers) == CommandResult { stdout: routers_statement }
+  })
+}
+
+test "--json prints the library's answer" with scenarios {
+  with_tool(() => {
+    printed = json.decode_strict<Assessment>(run_command("--json routers.json").stdout)
+    expect printed == assess(json.decode<Cancellation>(routers)) and printed.payment == 22_873
+  })
+}
+
+test "a credit has a table of its own" with scenarios {
+  with_tool(() => {
+    printed = run_changed(`"paid_before": [`, `"paid_before": [{"part": "board", "quantity": 30},`)
+    expect printed.stdout.contains("""
+      Paid before, now in assemblies  Units  Price     Amount
+      board                              30  45.00  -1,350.00
+      """)
+    expect printed.stdout.ends_with("Justified payment: 21,523.00\n")
+  })
+}
+
+test "a mistake in the case is refused, and nothing is printed" with scenarios {
+  with_tool(() => {
+    expect run_changed("9000", "2.5") == refusal(`"claimed[5].quantity": must be a whole number`)
+    expect run_changed("9000", "-1") == refusal(`"claimed[5].quantity": must be at least 0`)
+    expect run_changed("5000", "0") == refusal(`"parts[5].pack_size": must be at least 1`)
+    expect run_changed("paid_before", "paid")
+      == refusal("line 34: the name at column 3 isn't allowed here. Did you mean paid_before?")
+    expect run_changed(`"name": "chip"`, `"name": "ship"`)
+      == refusal(`"chip" isn't among the parts`)
+    expect run_changed(`"cut_on": "2027-03-01"`, `"cut_on": "2027-03-02"`)
+      == refusal("no forecast was issued on 2027-03-02, the day of the cut")
+    expect run_changed("9000", "{Int.max_value()}").exit_code == 0
+    expect run_changed("1200", "{Int.max_value()}")
+      == refusal("a quantity or an amount is too large to work out exactly")
+  })
+}
+
+test "a file that can't be read, or none, exits with 2" with scenarios {
+  with_tool(() => {
+    expect run_command("x")
+      == CommandResult { exit_code: 2, stderr: "liability: \"x\": no such file or folder\n" }
+    expect run_command("").exit_code == 2
+  })
+}
