@@ -1,0 +1,186 @@
+// A slow model of README.md's rules, which follows each unit by itself and calls none of the code.
+// It only handles small cases in which each assembly is listed before its components.
+import ./assessment { Assessment, Line, Money, Rejected }
+import ./cancellation { Cancellation, Count, Part }
+
+const last_day = 60
+
+// What has become of a committed unit.
+type Fate = charged | paid_before | kept
+
+// What a part's assemblies have left to it.
+data Inherited {
+  inside: List<Fate> = [],
+  delivered: Int = 0,
+  paid_before: Int = 0,
+  still_needed: Int = 0,
+  other_use: Int = 0,
+  is_cut: Bool = false,
+}
+
+// The demand for each day comes from the latest forecast that was issued by then.
+fn demand(world: Cancellation, name: Str, known_on: Int, due_by: Int) -> Int {
+  var total = 0
+  for due in 0..=min(due_by, last_day) {
+    known = world.forecasts.filter(each => {
+      each.product == name and each.issued.day_number() <= min(known_on, due)
+    })
+
+    latest = known.max_by(each => each.issued) else continue
+    total += latest.demand
+      .filter(line => line.due.day_number() == due)
+      .sum(line => Int(line.quantity))
+  }
+
+  total
+}
+
+fn ordered_by(world: Cancellation, terms: Part, known_on: Int, day: Int, firm_days: Int) -> Int {
+  arrives = day + Int(terms.lead_days)
+  var needed = demand(world, terms.name, known_on, max(arrives, day + firm_days))
+  for assembly in world.parts {
+    for component in assembly.components {
+      if component.part != terms.name { continue }
+      needed += component.quantity * ordered_by(world, assembly, known_on, arrives, 0)
+    }
+  }
+
+  while needed % terms.pack_size != 0 { needed += 1 }
+  needed
+}
+
+fn allowed(world: Cancellation, terms: Part, ordered: Int, day: Int) -> Int {
+  max(
+    ordered_by(world, terms, ordered - 1, day, terms.firm_days),
+    ordered_by(world, terms, ordered, day, terms.firm_days),
+  )
+}
+
+// Counts the units of a part's lots that fit under the limit of their day.
+fn units_under(world: Cancellation, name: Str, limit_on: fn(Int) -> Int) -> Int {
+  var units = 0
+  for day in 0..=Int(world.cut_on.day_number()) {
+    for lot in world.claimed {
+      if lot.part != name or lot.ordered.day_number() != day { continue }
+      limit = limit_on(day)
+      for _ in 0..lot.quantity {
+        if units < limit { units += 1 }
+      }
+    }
+  }
+
+  units
+}
+
+fn counted(counts: [Count], name: Str) -> Int {
+  counts.filter(each => each.part == name).sum(each => Int(each.quantity))
+}
+
+// Changes the fate of one unit, and returns false if there's no such unit.
+fn change_one(edit units: List<Fate>, was: Fate, becomes: Fate) -> Bool {
+  at = units.find(was) else return false
+  units[at] = becomes
+  true
+}
+
+// Keeps up to `wanted` of the loose units for some other purpose, and returns how many.
+fn keep(edit loose: List<Fate>, wanted: Int) -> Int {
+  var kept = 0
+  while kept < wanted and change_one(edit loose, :charged, :kept) { kept += 1 }
+  kept
+}
+
+fn cents(quantity: Int, terms: Part) -> Money {
+  Money.units((quantity * terms.price.units + 5000) / 10_000)
+}
+
+// Returns the part's line, and what each unit of a component inherits from it.
+fn judge(world: Cancellation, terms: Part, above: Inherited) -> (Line, Inherited) {
+  name = terms.name
+  cut_day = Int(world.cut_on.day_number())
+  remaining = demand(world, name, cut_day, last_day)
+  is_cut = above.is_cut or remaining < demand(world, name, cut_day - 1, last_day)
+  delivered = above.delivered + counted(world.delivered, name)
+  needed = above.still_needed + max(remaining - counted(world.delivered, name), 0)
+  other_use = above.other_use + counted(world.other_uses, name)
+  returns = counted(world.returns, name)
+
+  claimed = world.claimed.filter(lot => lot.part == name).sum(lot => Int(lot.quantity))
+  by_cut = units_under(world, name, _ => claimed)
+  forecast = units_under(world, name, day => allowed(world, terms, day, last_day) - delivered)
+  in_time = units_under(world, name, day => allowed(world, terms, day, day) - delivered)
+  committed = units_under(world, name, day => {
+    allowed(world, terms, day, day) - delivered - above.inside.size
+  })
+
+  var loose = List.filled(committed, Fate.charged), inside = copy above.inside
+  var credited = 0, taken_apart = 0
+  for _ in 0..above.paid_before + counted(world.paid_before, name) {
+    has_spare = loose.count(fate => fate == :charged) > needed + other_use + returns
+    if not has_spare and change_one(edit inside, :charged, :paid_before) {
+      credited += 1
+    } else if not change_one(edit loose, :charged, :paid_before) {
+      if not change_one(edit inside, :kept, :paid_before) { taken_apart += 1 }
+    }
+  }
+
+  rejected = Rejected {
+    after_cut: claimed - by_cut,
+    beyond_forecast: by_cut - forecast,
+    too_early: forecast - in_time,
+    inside_assemblies: in_time - committed,
+    paid_before: loose.count(fate => fate == :paid_before),
+    still_needed: keep(edit loose, needed),
+    other_use: keep(edit loose, other_use),
+    returnable: keep(edit loose, returns),
+    not_cut: keep(edit loose, if is_cut { 0 } else { claimed }),
+  }
+
+  payable = loose.count(fate => fate == :charged)
+  line = Line {
+    part: name,
+    claimed,
+    rejected,
+    payable,
+    price: terms.price,
+    charge: cents(payable, terms),
+    credited,
+    credit: cents(credited, terms),
+  }
+
+  below = Inherited {
+    inside: inside + loose,
+    delivered,
+    paid_before: taken_apart,
+    still_needed: needed - rejected.still_needed,
+    other_use: other_use - rejected.other_use,
+    is_cut,
+  }
+
+  (line, below)
+}
+
+// The lines are in order of their names.
+pub fn modeled(world: Cancellation) -> Assessment {
+  var inherited = Map<Text, Inherited>(), lines = List<Line>()
+  for terms in world.parts {
+    (line, below) = judge(world, terms, inherited.get(terms.name) else Inherited {})
+    if line.claimed > 0 or line.credited > 0 { lines.push(line) }
+    for component in terms.components {
+      edit heir = inherited.get_or_insert(component.part, Inherited {})
+      for _ in 0..component.quantity {
+        heir.inside.extend(below.inside)
+        heir.delivered += below.delivered
+        heir.paid_before += below.paid_before
+        heir.still_needed += below.still_needed
+        heir.other_use += below.other_use
+        heir.is_cut = heir.is_cut or below.is_cut
+      }
+    }
+  }
+
+  Assessment {
+    payment: max(lines.sum(line => line.charge - line.credit), 0),
+    lines: lines.sorted_by(line => line.part[..]),
+  }
+}
