@@ -1,0 +1,91 @@
+#!/usr/bin/env python3
+"""Runs the built program, $PROGRAM, on a large case and a deep one whose answers are known."""
+import datetime
+import json
+import os
+import subprocess
+import time
+
+PRODUCTS, BOARDS, COMPONENTS = 200, 1000, 20_000
+BOARDS_PER_PRODUCT, COMPONENTS_PER_BOARD = 10, 100
+WEEKS, WEEKLY_DEMAND = 52, 10
+
+
+def date(day):
+    return (datetime.date(2026, 1, 5) + datetime.timedelta(days=day)).isoformat()
+
+
+def part(name, price, lead_days, components=()):
+    components = [{"part": each, "quantity": 1} for each in components]
+    return {"name": name, "price": price, "lead_days": lead_days, "components": components}
+
+
+def assess(title, case):
+    with open("case.json", "w") as file:
+        json.dump(case, file)
+    started = time.monotonic()
+    run = subprocess.run([os.environ["PROGRAM"], "--json", "case.json"], capture_output=True)
+    print(f"{title}: {time.monotonic() - started:.1f} s")
+    assert run.returncode == 0, run.stderr
+    return json.loads(run.stdout)
+
+
+def a_year_of_weekly_forecasts():
+    """Each forecast looks a year ahead, and the cut cancels all that isn't yet due."""
+    parts = [part(f"c{at}", 1, 7 * (at % 10)) for at in range(COMPONENTS)]
+    for at in range(BOARDS):
+        inside = [(at * COMPONENTS_PER_BOARD + n) % COMPONENTS for n in range(COMPONENTS_PER_BOARD)]
+        parts.append(part(f"b{at}", 200, 7, [f"c{n}" for n in inside]))
+    for at in range(PRODUCTS):
+        inside = [(at * BOARDS_PER_PRODUCT + n) % BOARDS for n in range(BOARDS_PER_PRODUCT)]
+        parts.append(part(f"p{at}", 3000, 7, [f"b{n}" for n in inside]))
+
+    forecasts = []
+    for week in range(WEEKS + 1):
+        ahead = range(week, week + WEEKS) if week < WEEKS else []
+        demand = [{"due": date(7 * due), "quantity": WEEKLY_DEMAND} for due in ahead]
+        forecasts += [
+            {"product": f"p{at}", "issued": date(7 * week), "demand": demand}
+            for at in range(PRODUCTS)
+        ]
+
+    # Of each component's lots, the last was ordered on the day of the cut.
+    claimed = [
+        {"part": f"c{at}", "ordered": date(7 * WEEKS - n * (1 + at % 40)), "quantity": 10_000}
+        for at in range(COMPONENTS)
+        for n in range(10)
+    ]
+    delivered = [{"part": f"p{at}", "quantity": WEEKS * WEEKLY_DEMAND} for at in range(PRODUCTS)]
+    answer = assess("a year of weekly forecasts", {
+        "cut_on": date(7 * WEEKS),
+        "parts": parts,
+        "forecasts": forecasts,
+        "delivered": delivered,
+        "claimed": claimed,
+    })
+
+    # What had to be ordered covers the week of the cut, the two builds and the part's lead time.
+    uses = PRODUCTS * BOARDS_PER_PRODUCT * COMPONENTS_PER_BOARD // COMPONENTS
+    expected = {f"c{at}": (3 + at % 10) * WEEKLY_DEMAND * uses for at in range(COMPONENTS)}
+    assert {line["part"]: line["payable"] for line in answer["lines"]} == expected
+    assert answer["payment"] == sum(expected.values())
+
+
+def a_long_chain_of_assemblies():
+    depth = 100_000
+    parts = [part(f"a{at}", 2, 0, [f"a{at + 1}"]) for at in range(depth)] + [part(f"a{depth}", 1, 9)]
+    answer = assess("a long chain of assemblies", {
+        "cut_on": date(5),
+        "parts": parts,
+        "forecasts": [
+            {"product": "a0", "issued": date(0), "demand": [{"due": date(9), "quantity": 7}]},
+            {"product": "a0", "issued": date(5), "demand": []},
+        ],
+        "delivered": [],
+        "claimed": [{"part": f"a{depth}", "ordered": date(0), "quantity": 10}],
+    })
+    assert answer["payment"] == 7
+
+
+a_year_of_weekly_forecasts()
+a_long_chain_of_assemblies()
