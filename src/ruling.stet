@@ -1,7 +1,7 @@
 // Rules on each part in turn, and carries the outcome for an assembly down to its components.
 import ./catalog { Use }
-import ./commitment { Commitment, Purchase, commitment_of }
-import ./netting { Netting, Offsets, net }
+import ./commitment { Commitment, Purchase, commitment_of, committed_units, most_that_counts }
+import ./netting { Netting, Offsets, net, total }
 import ./quantities { Quantity, plus, times }
 
 // What the case says about one part itself, leaving out what follows from its assemblies.
@@ -33,12 +33,19 @@ pub data Gross {
 pub fn rule_on_all(parts: [Facts]) -> List<Ruling> {
   require every at in 0..parts.size { parts[at].uses.all(use => use.assembly < at) }
 
+  claim if succeeds { result.size == parts.size }
+  claim if succeeds {
+    every at in 0..parts.size { is_sound(parts[at], result[..at], result[at]) }
+  }
+
   var rulings = List<Ruling>()
   for facts in parts { rulings.push(rule_on(facts, rulings)) }
   rulings
 }
 
 fn rule_on(facts: Facts, earlier: [Ruling]) -> Ruling {
+  claim if succeeds { is_sound(facts, earlier, result) }
+
   above = inside_assemblies(facts.uses, earlier)
   is_cut = facts.is_cut or facts.uses.any(use => earlier[use.assembly].is_cut)
   delivered = plus(facts.delivered, above.delivered)
@@ -82,11 +89,86 @@ fn inside_assemblies(uses: [Use], earlier: [Ruling]) -> Gross {
   }
 }
 
-fn units_in(uses: [Use], earlier: [Ruling], count: fn(Gross) -> Quantity) -> Quantity {
+fn units_in(uses: [Use], earlier: [Ruling], count: pure fn(Gross) -> Quantity) -> Quantity {
   var units: Quantity = 0
   for use in uses {
     units = plus(units, times(use.quantity, count(earlier[use.assembly].gross)))
   }
 
   units
+}
+
+// What has to hold of each part's ruling, given the rulings on the parts before it.
+pub spec fn is_sound(facts: Facts, earlier: [Ruling], ruling: Ruling) -> Bool {
+  is_accounted_for(facts, ruling)
+    and is_carried_down(facts, earlier, ruling)
+    and is_counted_once(facts, ruling)
+    and is_not_paid_again(facts, ruling)
+    and leaves_what_is_wanted(facts, ruling)
+    and pays_the_rest(facts, earlier, ruling)
+}
+
+// Every claimed unit has exactly one outcome.
+pub spec fn is_accounted_for(facts: Facts, ruling: Ruling) -> Bool {
+  commitment = ruling.commitment
+  commitment.claimed == facts.purchases.sum(each => each.quantity)
+    and commitment.claimed
+      == commitment.after_cut
+        + commitment.beyond_forecast
+        + commitment.too_early
+        + commitment.inside_assemblies
+        + total(ruling.netting.subtracted)
+        + ruling.netting.not_cut
+        + ruling.netting.payable
+}
+
+// The gross counts are the loose units and those inside every assembly that holds the part.
+pub spec fn is_carried_down(facts: Facts, earlier: [Ruling], ruling: Ruling) -> Bool {
+  ruling.gross.delivered == facts.delivered + held(facts.uses, earlier, gross => gross.delivered)
+    and ruling.gross.committed
+      == ruling.commitment.committed + held(facts.uses, earlier, gross => gross.committed)
+    and ruling.gross.charged
+      == ruling.netting.payable
+        + held(facts.uses, earlier, gross => gross.charged)
+        - ruling.netting.credited
+}
+
+// No lot is paid for beyond what was required on its day. Loose units are paid for only if they
+// fit in such a requirement along with all that's delivered or charged inside assemblies.
+pub spec fn is_counted_once(facts: Facts, ruling: Ruling) -> Bool {
+  counted = ruling.gross.delivered + ruling.gross.charged + ruling.netting.credited
+  ruling.netting.payable <= facts.purchases.sum(each => most_that_counts(each, 0))
+    and (ruling.netting.payable == 0
+      or any each in facts.purchases { counted <= each.required.so_far })
+}
+
+// The committed stock, loose or not, covers both this payment and the earlier ones.
+pub spec fn is_not_paid_again(facts: Facts, ruling: Ruling) -> Bool {
+  ruling.gross.charged == 0
+    or ruling.gross.charged + facts.offsets.paid_before <= ruling.gross.committed
+}
+
+pub spec fn leaves_what_is_wanted(facts: Facts, ruling: Ruling) -> Bool {
+  ruling.netting.payable == 0
+    or ruling.netting.payable + total(facts.offsets) <= ruling.commitment.committed
+}
+
+// Of a part that was cut, nothing else is held back.
+pub spec fn pays_the_rest(facts: Facts, earlier: [Ruling], ruling: Ruling) -> Bool {
+  used = ruling.gross.delivered + held(facts.uses, earlier, gross => gross.committed)
+  offsets = total(facts.offsets)
+    + held(facts.uses, earlier, gross => gross.paid_before)
+    + held(facts.uses, earlier, gross => gross.still_needed)
+    + held(facts.uses, earlier, gross => gross.other_use)
+  ruling.is_cut
+      == (facts.is_cut or facts.uses.any(use => earlier.get(use.assembly)?.is_cut == true))
+    and ruling.commitment.committed == committed_units(facts.purchases, used)
+    and ruling.netting.payable
+      == if ruling.is_cut { max(ruling.commitment.committed - offsets, 0) } else { 0 }
+}
+
+pub spec fn held(uses: [Use], earlier: [Ruling], count: fn(Gross) -> Int) -> Int {
+  uses.sum(use => {
+    if use.assembly < earlier.size { use.quantity * count(earlier[use.assembly].gross) } else { 0 }
+  })
 }
