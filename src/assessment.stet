@@ -38,6 +38,14 @@ pub data Rejected {
 }
 
 pub fn Line.new(name: Str, price: Price, ruling: Ruling) -> Line {
+  claim if succeeds {
+    result.part == name and result.price == price and is_priced(result)
+  }
+
+  claim if succeeds {
+    result.payable == ruling.netting.payable and result.credited == ruling.netting.credited
+  }
+
   commitment = ruling.commitment
   netting = ruling.netting
   Line {
@@ -65,6 +73,8 @@ pub fn Line.new(name: Str, price: Price, ruling: Ruling) -> Line {
 // Credits can exceed charges only if an assembly is priced below its components. They just offset
 // this claim, and are no grounds for a refund.
 pub fn Assessment.new(take lines: List<Line>) -> Assessment {
+  claim if succeeds { result.lines == old lines and is_totaled(result) }
+
   var balance: Money = 0
   for line in lines {
     balance = balance.checked_add(line.charge - line.credit) else fail Problem.too_large
@@ -76,8 +86,40 @@ pub fn Assessment.new(take lines: List<Line>) -> Assessment {
 pub const price_units_per_cent = 10_000
 
 fn worth(quantity: Quantity, price: Price) -> Money {
+  claim if succeeds { is_worth(result, quantity, price) }
+
   cents = price.units.mul_div(quantity, price_units_per_cent, :half_up) else fail Problem.too_large
   Money.units(cents)
+}
+
+pub spec fn is_totaled(assessment: Assessment) -> Bool {
+  assessment.payment.units
+    == max(assessment.lines.sum(line => line.charge.units - line.credit.units), 0)
+}
+
+pub spec fn is_priced(line: Line) -> Bool {
+  is_worth(line.charge, line.payable, line.price)
+    and is_worth(line.credit, line.credited, line.price)
+}
+
+// The amount is the nearest cent, and half a cent goes up. A price counts in millionths.
+pub spec fn is_worth(amount: Money, quantity: Int, price: Price) -> Bool {
+  -5000 < amount.units * 10_000 - quantity * price.units <= 5000
+}
+
+pub spec fn adds_up(line: Line) -> Bool {
+  rejected = line.rejected
+  line.claimed
+    == line.payable
+      + rejected.after_cut
+      + rejected.beyond_forecast
+      + rejected.too_early
+      + rejected.inside_assemblies
+      + rejected.paid_before
+      + rejected.still_needed
+      + rejected.other_use
+      + rejected.returnable
+      + rejected.not_cut
 }
 
 expect worth(3, 19.99) == 59.97

@@ -1,5 +1,5 @@
 // Checks a supplier's claim after a manufacturer cuts its orders.
-import ./assessment { Assessment, Line }
+import ./assessment { Assessment, Line, adds_up, is_priced, is_totaled }
 import ./cancellation { Cancellation, Count, Lot }
 import ./catalog { Catalog }
 import ./commitment { Purchase }
@@ -11,6 +11,15 @@ import ./ruling { Facts, rule_on_all }
 // Returns a line for each part that's claimed or credited, with assemblies before their components.
 // It fails with a Problem if the case is inconsistent.
 pub fn assess(cancellation: Cancellation) -> Assessment {
+  claim if succeeds {
+    every line in result.lines { adds_up(line) and is_priced(line) }
+  }
+
+  claim if succeeds { is_totaled(result) }
+
+  // The supplier never ends up owing money.
+  claim if succeeds { result.payment >= 0 }
+
   catalog = Catalog(cancellation.parts)
   var lines = List<Line>()
   for at, ruling in rule_on_all(facts_of(cancellation, catalog)) {
