@@ -25,3 +25,26 @@ SPEC.md is a brief. These are the readings that were chosen, and each can change
 5. The supplier is paid for all the rest of what it had to order, in whole packs.
 6. Every unit that's claimed is either paid for or rejected for one stated reason, in whole units.
 7. The payment is the payable units at their agreed prices, less credits, and is never negative.
+
+## Other rules
+- On the day that a forecast or the cut is issued, an order may follow the old forecast or the new
+  one, whichever requires more.
+- Stock is taken to be used oldest first, so deliveries and assemblies fill a requirement before any
+  loose lot does.
+- An assembly's pack size is its batch size, and components are required for the whole batch.
+- Remaining demand is subtracted in exact units, so the rest of an opened pack is payable if the
+  part was cut.
+- A cut that only puts demand off, and leaves its total as it was, costs nothing.
+- Overdue demand can't be canceled. It's still needed until it's delivered.
+- Units inside a committed assembly can't be returned or put to another use.
+- Units that were paid for before are taken to be spare loose ones first, and then ones inside
+  payable assemblies.
+- Any part may have a forecast of its own, as a spare does.
+- Repeated lines in a parts list, a forecast, the claim or a list of counts are added up.
+- Each part's charge and credit are rounded once, and half a cent goes up.
+- The answer has a line for each part that's claimed or credited, by depth in the parts lists and
+  then by name. Names are compared exactly.
+- A case is refused if it has an unknown field or part, a part that's given twice or contains
+  itself, a lead time or firm window over 65,535 days, two forecasts for a product on one day, a
+  forecast that's later than the cut or has demand due before its own day, or no forecast on the day
+  of the cut.
