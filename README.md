@@ -93,8 +93,11 @@ older lots and what deliveries have used.
 
 If there are too few committed assemblies to cover remaining demand, another use or an earlier
 payment, the rest comes off their components. Units that were paid for before and are now inside
-payable assemblies are credited at their own price. [NOTES.md](NOTES.md) has the finer rules, and
-the readings of the brief that the owner should confirm.
+payable assemblies are credited at their own price. An assembly that wasn't committed is rejected
+whole, so its components count only if the claim lists them as lots, with their own dates.
+
+[NOTES.md](NOTES.md) has the finer rules, and the readings of the brief that the owner should
+confirm.
 
 ## What's proved, and what's only tested
 
