@@ -107,19 +107,18 @@ pub spec fn is_worth(amount: Money, quantity: Int, price: Price) -> Bool {
   -5000 < amount.units * 10_000 - quantity * price.units <= 5000
 }
 
-pub spec fn adds_up(line: Line) -> Bool {
-  rejected = line.rejected
-  line.claimed
-    == line.payable
-      + rejected.after_cut
-      + rejected.beyond_forecast
-      + rejected.too_early
-      + rejected.inside_assemblies
-      + rejected.paid_before
-      + rejected.still_needed
-      + rejected.other_use
-      + rejected.returnable
-      + rejected.not_cut
+pub spec fn adds_up(line: Line) -> Bool { line.claimed == line.payable + units_in(line.rejected) }
+
+pub spec fn units_in(rejected: Rejected) -> Int {
+  rejected.after_cut
+    + rejected.beyond_forecast
+    + rejected.too_early
+    + rejected.inside_assemblies
+    + rejected.paid_before
+    + rejected.still_needed
+    + rejected.other_use
+    + rejected.returnable
+    + rejected.not_cut
 }
 
 expect worth(3, 19.99) == 59.97

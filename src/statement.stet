@@ -1,6 +1,6 @@
 // Writes an assessment for people to read.
 import unicode
-import ./assessment { Assessment, Money, Rejected, price_units_per_cent }
+import ./assessment { Assessment, Money, Rejected, price_units_per_cent, units_in }
 import ./cancellation { Price }
 import ./quantities { Quantity }
 
@@ -26,7 +26,7 @@ pub fn statement_of(assessment: Assessment) -> Text {
     }
 
     for (quantity, reason) in reasons(line.rejected) {
-      if quantity > 0 { rejections.push([line.part, quantity.with_commas(), reason]) }
+      rejections.push([line.part, quantity.with_commas(), reason])
     }
   }
 
@@ -36,8 +36,12 @@ pub fn statement_of(assessment: Assessment) -> Text {
     + "Justified payment: {money_text(assessment.payment)}\n"
 }
 
+// Returns the reasons that apply, each with its units.
 fn reasons(rejected: Rejected) -> List<(Quantity, Text)> {
-  [
+  // No rejected unit is left without a reason.
+  claim result.sum(row => row.0) == units_in(rejected)
+
+  rows: List<(Quantity, Text)> = [
     (rejected.after_cut, "ordered after the cut"),
     (rejected.beyond_forecast, "more than the forecast called for"),
     (rejected.too_early, "ordered earlier than required"),
@@ -48,6 +52,7 @@ fn reasons(rejected: Rejected) -> List<(Quantity, Text)> {
     (rejected.returnable, "the vendor will take them back"),
     (rejected.not_cut, "not for a product that was cut"),
   ]
+  rows.filter(row => row.0 > 0)
 }
 
 // A table that has only its heading is left out.
