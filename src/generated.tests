@@ -1,9 +1,11 @@
-// Small random cancellations, crowded enough for the rules to meet each other.
+// Random cancellations. The small ones are crowded enough for the rules to meet each other, and the
+// others have the lead times and quantities of real ones.
 import random { Rng }
-import ./assessment { Assessment }
-import ./cancellation { Cancellation, Component, Count, Forecast, Part, Price }
+import ./assessment { Assessment, Line }
+import ./cancellation { Cancellation, Component, Count, Demand, Forecast, Lot, Part, Price }
 import ./liability { assess }
 import ./model { modeled }
+import ./quantities { Positive }
 import ./samples { count, day, forecast, lot }
 
 const names: List<Text> = ["e", "b", "d", "a", "c"]
@@ -72,36 +74,126 @@ fn any_cancellation(seed: Int) -> Cancellation {
   }
 }
 
-test "the assessment matches the model's" {
-  set_time_limit(120s)
+// Returns a lot that was ordered within a day of when some demand required it, by way of one path
+// through the parts lists.
+fn any_close_lot(edit rng: Rng, parts: [Part], forecasts: [Forecast]) -> Lot? {
+  chosen = try rng.choice(forecasts)
+  due = Int((try rng.choice(chosen.demand)).due.day_number())
+  var terms = try parts.first_where(each => each.name == chosen.product)
+  var start = due - terms.lead_days, ordered = due - max(terms.lead_days, terms.firm_days)
+  while rng.below(3) > 0 {
+    component = rng.choice(terms.components) else break
+    terms = try parts.first_where(each => each.name == component.part)
+    start -= terms.lead_days
+    ordered = start
+  }
+
+  lot(terms.name, ordered + rng.below(3) - 1, rng.below(40))
+}
+
+// Lead times and firm windows are up to a year or so, and the forecasts go back for three.
+fn any_long_cancellation(seed: Int) -> Cancellation {
+  var rng = random.new(u64(seed)), world = any_cancellation(seed)
+  cut_on = 20_000 + rng.below(2000)
+  world.cut_on = day(cut_on)
+  for edit terms in world.parts {
+    terms.lead_days = u16(rng.below([30, 400][rng.below(2)]))
+    terms.firm_days = u16(rng.below(400))
+  }
+
+  for edit revision in world.forecasts {
+    weeks_back = 8 * (cut_day - revision.issued.day_number())
+    issued = cut_on - 7 * weeks_back + rng.below(1 + weeks_back)
+    revision.issued = day(issued)
+    for edit line in revision.demand {
+      line.due = day(max(issued, cut_on - 100) + rng.below([200, 900][rng.below(2)]))
+    }
+  }
+
+  world.claimed = []
+  for _ in 0..rng.below(60) {
+    if any_close_lot(edit rng, world.parts, world.forecasts) is some(close) {
+      world.claimed.push(close)
+    }
+  }
+
+  world
+}
+
+fn outcomes(line: Line) -> List<Int> {
+  rejected = line.rejected
+  [
+    line.payable,
+    line.credited,
+    rejected.after_cut,
+    rejected.beyond_forecast,
+    rejected.too_early,
+    rejected.inside_assemblies,
+    rejected.paid_before,
+    rejected.still_needed,
+    rejected.other_use,
+    rejected.returnable,
+    rejected.not_cut,
+  ]
+}
+
+fn compare_with_model(case_for: fn(Int) -> Cancellation) {
   var reached = List.filled(11, 0)
   for seed in 0..cases {
-    world = any_cancellation(seed)
+    world = case_for(seed)
     found = assess(world)
     by_name = Assessment { ..found, lines: found.lines.sorted_by(line => line.part[..]) }
     expect (seed, by_name) == (seed, modeled(world))
 
     for line in found.lines {
-      rejected = line.rejected
-      outcomes = [
-        line.payable,
-        line.credited,
-        rejected.after_cut,
-        rejected.beyond_forecast,
-        rejected.too_early,
-        rejected.inside_assemblies,
-        rejected.paid_before,
-        rejected.still_needed,
-        rejected.other_use,
-        rejected.returnable,
-        rejected.not_cut,
-      ]
-      for at, units in outcomes { reached[at] += units.sign() }
+      for at, units in outcomes(line) { reached[at] += units.sign() }
     }
   }
 
   // The comparison would say little about an outcome that the cases seldom reach.
   expect reached.filter(times => times < 20) == []
+}
+
+test "the assessment matches the model's" {
+  set_time_limit(120s)
+  compare_with_model(any_cancellation)
+}
+
+test "it matches the model's with long lead times, and lots within a day of their time" {
+  set_time_limit(120s)
+  compare_with_model(any_long_cancellation)
+}
+
+fn scaled_counts(counts: [Count], factor: Positive) -> List<Count> {
+  counts.map(each => count(each.part, each.quantity * factor))
+}
+
+fn scaled(world: Cancellation, factor: Positive) -> Cancellation {
+  Cancellation {
+    cut_on: world.cut_on,
+    parts: world.parts.map(terms => Part { ..terms, pack_size: terms.pack_size * factor }),
+    forecasts: world.forecasts.map(each => Forecast {
+      ..each,
+      demand: each.demand.map(line => Demand { ..line, quantity: line.quantity * factor }),
+    }),
+    delivered: scaled_counts(world.delivered, factor),
+    claimed: world.claimed.map(each => Lot { ..each, quantity: each.quantity * factor }),
+    paid_before: scaled_counts(world.paid_before, factor),
+    other_uses: scaled_counts(world.other_uses, factor),
+    returns: scaled_counts(world.returns, factor),
+  }
+}
+
+// The model can't follow this many units, so this carries its answers over to large quantities.
+test "multiplying every quantity and pack size multiplies every outcome" {
+  set_time_limit(120s)
+  for seed in 0..cases {
+    factor = Positive([37, 1009, 250_000, 5_000_000_029][seed % 4])
+    for world in [any_cancellation(seed), any_long_cancellation(seed)] {
+      expect assess(scaled(world, factor)).lines.map(outcomes)
+        == assess(world).lines.map(line => outcomes(line).map(units => units * factor))
+    }
+  }
 }
 
 test "a claim that's sent again after it was paid is worth nothing" {

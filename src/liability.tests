@@ -1,5 +1,5 @@
 import ./assessment { Rejected }
-import ./cancellation { Component, Part }
+import ./cancellation { Component, Days, Part }
 import ./samples { count, day, forecast, lot }
 
 // 100 lamps are due on day 100, and all are canceled on day 90. A lamp may be built from day 85,
@@ -27,6 +27,31 @@ test "stock counts from the day it's required up to the day of the cut" {
   expect line_for("bulb", lamps([lot("bulb", 64, 200)])).rejected == Rejected { too_early: 200 }
   expect assess(lamps([lot("bulb", each(65, 90), 200)])).payment == 300
   expect line_for("bulb", lamps([lot("bulb", 91, 200)])).rejected == Rejected { after_cut: 200 }
+}
+
+type Lamps = Int where 1 <= it <= 1_000_000_000
+
+test "a day early is too early, however long the lead times" (
+  lamp_days: Days,
+  firm_days: Days,
+  bulb_days: Days,
+  wanted: Lamps,
+) {
+  var long = lamps([])
+  long.parts[0] = Part { ..long.parts[0], lead_days: lamp_days, firm_days }
+  long.parts[2].lead_days = bulb_days
+  long.cut_on = day(200_000)
+  long.forecasts = [forecast("lamp", 0, [(200_000, wanted)]), forecast("lamp", 200_000, [])]
+
+  (name, quantity, first_day) = each(
+    ("lamp", Quantity(wanted), 200_000 - Int(max(lamp_days, firm_days))),
+    ("bulb", Quantity(2 * wanted), 200_000 - Int(lamp_days) - Int(bulb_days)),
+  )
+
+  long.claimed = [lot(name, first_day - 1, quantity)]
+  expect line_for(name, long).rejected == Rejected { too_early: quantity }
+  long.claimed = [lot(name, first_day, quantity)]
+  expect line_for(name, long).payable == quantity
 }
 
 test "finished goods count from the start of the firm window" {

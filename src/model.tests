@@ -1,9 +1,11 @@
 // A slow model of README.md's rules, which follows each unit by itself and calls none of the code.
-// It only handles small cases in which each assembly is listed before its components.
+// It only handles small quantities, and cases in which each assembly is listed before its
+// components.
+import time { Date }
 import ./assessment { Assessment, Line, Money, Rejected }
 import ./cancellation { Cancellation, Count, Part }
 
-const last_day = 60
+const last_day = 3_000_000  // This is later than any date.
 
 // What has become of a committed unit.
 type Fate = charged | paid_before | kept
@@ -18,15 +20,23 @@ data Inherited {
   is_cut: Bool = false,
 }
 
+// Returns each day once, in order.
+fn days_of(dates: [Date]) -> List<Int> {
+  var days = dates.map(date => Int(date.day_number())).sorted()
+  days.dedup()
+  days
+}
+
 // The demand for each day comes from the latest forecast that was issued by then.
 fn demand(world: Cancellation, name: Str, known_on: Int, due_by: Int) -> Int {
+  own = world.forecasts.filter(each => each.product == name)
   var total = 0
-  for due in 0..=min(due_by, last_day) {
-    known = world.forecasts.filter(each => {
-      each.product == name and each.issued.day_number() <= min(known_on, due)
-    })
-
-    latest = known.max_by(each => each.issued) else continue
+  for due in days_of(own.flat_map(each => each.demand.map(line => line.due))) {
+    if due > due_by { break }
+    latest = own
+        .filter(each => each.issued.day_number() <= min(known_on, due))
+        .max_by(each => each.issued)
+      else continue
     total += latest.demand
       .filter(line => line.due.day_number() == due)
       .sum(line => Int(line.quantity))
@@ -59,7 +69,8 @@ fn allowed(world: Cancellation, terms: Part, ordered: Int, day: Int) -> Int {
 // Counts the units of a part's lots that fit under the limit of their day.
 fn units_under(world: Cancellation, name: Str, limit_on: fn(Int) -> Int) -> Int {
   var units = 0
-  for day in 0..=Int(world.cut_on.day_number()) {
+  for day in days_of(world.claimed.map(lot => lot.ordered)) {
+    if day > world.cut_on.day_number() { break }
     for lot in world.claimed {
       if lot.part != name or lot.ordered.day_number() != day { continue }
       limit = limit_on(day)
