@@ -23,13 +23,11 @@ pub fn Plan.new(catalog: Catalog, demand: [List<Due>]) -> Plan {
 // The firm window plays no part here. It lets the supplier finish goods early, but it doesn't
 // require any component to be bought sooner.
 fn Plan.builds_of(self, at: Size, entry: Entry) -> Timeline {
-  lead_days = Int(entry.terms.lead_days)
+  lead_days = entry.terms.lead_days
   var starts = List<Due>()
-  @demand[at].each_due((day, quantity) => starts.push(Due { day: day - lead_days, quantity }))
+  @demand[at].add_starts(edit starts, lead_days, factor: 1)
   for use in entry.uses {
-    @builds[use.assembly].each_due((day, quantity) => {
-      starts.push(Due { day: day - lead_days, quantity: times(quantity, use.quantity) })
-    })
+    @builds[use.assembly].add_starts(edit starts, lead_days, use.quantity)
   }
 
   Timeline(starts, entry.terms.pack_size)

@@ -22,7 +22,25 @@ pub fn in_whole_packs(wanted: Quantity, pack_size: Positive) -> Quantity {
     result % pack_size == 0 and wanted <= result < wanted + pack_size
   }
 
+  claim if succeeds { result == whole_packs(wanted, pack_size) }
+
   times(wanted.ceil_div(pack_size), pack_size)
+}
+
+// The least multiple of the pack size that covers `wanted`.
+pub spec fn whole_packs(wanted: Int, pack_size: Positive) -> Int {
+  opaque
+
+  claim result % pack_size == 0 and wanted <= result < wanted + pack_size
+  claim pack_size != 1 or result == wanted
+
+  (wanted + pack_size - 1).floor_div(pack_size) * pack_size
+}
+
+// Wanting more takes no further pack while the last one lasts.
+pub proof fn packs_last(wanted: Int, more: Int, pack_size: Positive) {
+  require wanted <= more <= whole_packs(wanted, pack_size)
+  claim whole_packs(more, pack_size) == whole_packs(wanted, pack_size)
 }
 
 expect in_whole_packs(0, 100) == 0

@@ -1,42 +1,134 @@
 // Quantities that fall due over time, kept as running totals.
-import ./quantities { Positive, Quantity, in_whole_packs, plus }
+import ./quantities { Positive, Quantity, in_whole_packs, packs_last, plus, times, whole_packs }
 
-// A day is a date's day number.
-pub data Due { day: Int, quantity: Quantity }
+// A day is a date's day number, and this is that of the last date, 9999-12-31.
+pub const last_day = 2_932_896
 
-// Each total is all that's due up to and including its day. Both the days and the totals rise.
+pub type Day = Int where it <= last_day
+
+pub data Due { day: Day, quantity: Quantity }
+
+// Lets a claim cover every day, since lead times can add up to more than an Int holds.
+pub spec data AnyDay { number: Int }
+
+pub spec fn due_by(dues: [Due], day: Int) -> Int {
+  dues.sum(due => if due.day <= day { due.quantity } else { 0 })
+}
+
+// Each total is all that's due up to and including its day.
 pub type Timeline { totals: List<Due> }
+  claim is_rising(@totals)
 
 // With a pack size, a pack falls due with the first unit of it that's needed, and what's left of it
 // serves later days.
 pub fn Timeline.new(take dues: List<Due>, pack_size: Positive = 1) -> Timeline {
+  claim if succeeds {
+    every day: AnyDay {
+      result.reached_by(day.number) == whole_packs(due_by(old dues, day.number), pack_size)
+    }
+  }
+
   dues.sort_by_int(due => due.day)
   var totals = List<Due>(), needed: Quantity = 0, covered: Quantity = 0
-  for due in dues {
+  for at, due in dues {
+    invariant needed == dues[..at].sum(each => each.quantity)
+    invariant covered == whole_packs(needed, pack_size)
+    invariant covered == (totals.last()?.quantity else 0)
+    invariant is_rising(totals)
+    invariant every total in totals { at > 0 and total.day <= dues[at - 1].day }
+    invariant every day: AnyDay {
+      latest(totals, day.number) == whole_packs(due_by(dues[..at], day.number), pack_size)
+    }
+
+    spec had = needed
     needed = plus(needed, due.quantity)
-    if needed <= covered { continue }
+    prove every day: AnyDay {
+      due_by(dues[..at + 1], day.number)
+        == if day.number < due.day { due_by(dues[..at], day.number) } else { needed }
+    }
+
+    prove every day: AnyDay {
+      day.number < due.day or latest(totals, day.number) == covered
+    }
+
+    if needed <= covered {
+      proof packs_last(had, needed, pack_size)
+      continue
+    }
+
     covered = in_whole_packs(needed, pack_size)
+    spec before = totals
     if totals.last()?.day == due.day { _ = totals.pop() }
     totals.push(Due { day: due.day, quantity: covered })
+    prove every day: AnyDay {
+      latest(totals, day.number)
+        == if day.number < due.day { latest(before, day.number) } else { covered }
+    }
   }
 
   Timeline { totals }
 }
 
 pub fn Timeline.total_by(self, day: Int) -> Quantity {
+  claim result == @reached_by(day)
+
   count = @totals.partition_point(total => total.day <= day)
+  proof latest_is_at(@totals, day, count)
   if count == 0 { 0 } else { @totals[count - 1].quantity }
 }
 
-pub fn Timeline.total(self) -> Quantity { @totals.last()?.quantity else 0 }
+pub fn Timeline.total(self) -> Quantity {
+  claim every day: AnyDay { day.number < last_day or result == @reached_by(day.number) }
 
-// Calls `visit` with each day on which something falls due, and how much.
-pub fn Timeline.each_due<E>(self, visit: fn(Int, Quantity) fails E) {
+  @totals.last()?.quantity else 0
+}
+
+// Adds `factor` units to `starts` for each one that falls due, `lead_days` ahead of it.
+pub fn Timeline.add_starts(self, edit starts: List<Due>, lead_days: u16, factor: Positive) {
+  claim if succeeds {
+    every day: AnyDay {
+      due_by(starts, day.number)
+        == due_by(old starts, day.number) + factor * @reached_by(day.number + lead_days)
+    }
+  }
+
   var before = 0
-  for total in @totals {
-    visit(total.day, total.quantity - before)
+  for at, total in @totals {
+    invariant before == if at == 0 { 0 } else { @totals[at - 1].quantity }
+    invariant every day: AnyDay {
+      due_by(starts, day.number)
+        == due_by(old starts, day.number) + factor * latest(@totals[..at], day.number + lead_days)
+    }
+
+    starts.push(Due {
+      day: total.day - lead_days,
+      quantity: times(total.quantity - before, factor),
+    })
+
     before = total.quantity
   }
+}
+
+pub spec fn Timeline.reached_by(self, day: Int) -> Int { latest(@totals, day) }
+
+// The last total that's on or before `day`.
+spec fn latest(totals: [Due], day: Int) -> Int {
+  last = totals.last() else return 0
+  if last.day <= day { last.quantity } else { latest(totals[..totals.size - 1], day) }
+}
+
+spec fn is_rising(totals: [Due]) -> Bool {
+  every later in 0..totals.size {
+    every at in 0..later {
+      totals[at].day < totals[later].day and totals[at].quantity <= totals[later].quantity
+    }
+  }
+}
+
+proof fn latest_is_at(totals: [Due], day: Int, count: Int) {
+  require 0 <= count <= totals.size
+  require every at in 0..totals.size { (totals[at].day <= day) == (at < count) }
+  claim latest(totals, day) == if count == 0 { 0 } else { totals[count - 1].quantity }
 }
 
 test "the rest of a pack serves later days" {
