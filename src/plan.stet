@@ -1,7 +1,11 @@
 // Works back from the demand for products to the days on which each part has to be ordered.
-import ./catalog { Catalog, Entry }
-import ./quantities { Quantity, in_whole_packs, plus, times }
-import ./timeline { Due, Timeline }
+import ./cancellation { Forecast }
+import ./catalog { Catalog, Use, uses_match_parts_lists }
+import ./quantities { Quantity, in_whole_packs, plus, times, whole_packs }
+import ./terms { demand_by, needed_by, per_unit }
+import ./timeline { AnyDay, Due, Timeline, due_by, last_day }
+
+part proofs/plan
 
 // Both lists follow the catalog's order. `builds` has the days on which work has to start on an
 // assembly, which is when its components have to be there. It's empty for other parts.
@@ -11,10 +15,19 @@ pub type Plan { demand: List<Timeline>, builds: List<Timeline> }
 pub fn Plan.new(catalog: Catalog, demand: [List<Due>]) -> Plan {
   require demand.size == catalog.entries.size
 
+  claim if succeeds { result.is_for(catalog, demand) }
+
   var plan = Plan { demand: demand.map(dues => Timeline(dues)), builds: [] }
   for at, entry in catalog.entries {
+    invariant plan.builds.size == at and plan.has_demand(demand)
+    invariant every done in 0..at { plan.has_builds(catalog, done) }
+
     is_assembly = not entry.terms.components.is_empty()
-    plan.builds.push(if is_assembly { plan.builds_of(at, entry) } else { Timeline([]) })
+    spec before = plan
+    plan.builds.push(if is_assembly { plan.builds_of(catalog, at) } else { Timeline([]) })
+    prove every done in 0..at + 1 { plan.has_builds(catalog, done) } by {
+      builds_are_kept(before, plan, catalog, done)
+    }
   }
 
   plan
@@ -22,11 +35,24 @@ pub fn Plan.new(catalog: Catalog, demand: [List<Due>]) -> Plan {
 
 // The firm window plays no part here. It lets the supplier finish goods early, but it doesn't
 // require any component to be bought sooner.
-fn Plan.builds_of(self, at: Size, entry: Entry) -> Timeline {
+fn Plan.builds_of(self, catalog: Catalog, at: Size) -> Timeline {
+  claim if succeeds {
+    every day: AnyDay {
+      result.reached_by(day.number) == @needed(catalog, at, day.number, 0)
+    }
+  }
+
+  entry = catalog.entries[at]
   lead_days = entry.terms.lead_days
   var starts = List<Due>()
   @demand[at].add_starts(edit starts, lead_days, factor: 1)
-  for use in entry.uses {
+  for done, use in entry.uses {
+    invariant every day: AnyDay {
+      due_by(starts, day.number)
+        == @demand[at].reached_by(day.number + lead_days)
+          + @for_builds(entry.uses[..done], day.number + lead_days)
+    }
+
     @builds[use.assembly].add_starts(edit starts, lead_days, use.quantity)
   }
 
@@ -35,6 +61,8 @@ fn Plan.builds_of(self, at: Size, entry: Entry) -> Timeline {
 
 // Returns how many of a part had to be ordered or started up to and including `day`.
 pub fn Plan.required_by(self, catalog: Catalog, at: Size, day: Int) -> Quantity {
+  claim if succeeds { result == @required(catalog, at, day) }
+
   terms = catalog.entries[at].terms
   var needed = @demand[at].total_by(day + Int(max(terms.lead_days, terms.firm_days)))
   for use in catalog.entries[at].uses {
@@ -47,6 +75,8 @@ pub fn Plan.required_by(self, catalog: Catalog, at: Size, day: Int) -> Quantity 
 
 // Returns how many of a part have to be ordered or started in the end.
 pub fn Plan.required_in_all(self, catalog: Catalog, at: Size) -> Quantity {
+  claim if succeeds { result == @required(catalog, at, last_day) }
+
   var needed = @demand[at].total()
   for use in catalog.entries[at].uses {
     needed = plus(needed, times(@builds[use.assembly].total(), use.quantity))

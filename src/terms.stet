@@ -1,10 +1,80 @@
 // The terms that the rules are stated in. They read a case as it was given, by its names and dates,
 // and call none of the code that they judge.
-import ./cancellation { Component }
+import time { epoch_day }
+import ./cancellation { Component, Forecast, Part }
+import ./quantities { whole_packs }
 
 // How many of a part go straight into one unit of the assembly that has this parts list.
 pub spec fn per_unit(components: [Component], name: Str) -> Int {
   claim result >= 0
 
   components.sum(each => if each.part == name { each.quantity } else { 0 })
+}
+
+// Whether a later forecast, issued by `known_on`, has replaced what this one said of the day `due`.
+pub spec fn is_replaced(
+  forecasts: [Forecast],
+  forecast: Forecast,
+  known_on: Int,
+  due: Int,
+) -> Bool {
+  any later in forecasts {
+    later.product == forecast.product
+      and epoch_day(forecast.issued) < epoch_day(later.issued) <= min(known_on, due)
+  }
+}
+
+// The units of one forecast that are due by `day`, and still stood at the end of `known_on`.
+pub spec fn standing(forecasts: [Forecast], forecast: Forecast, known_on: Int, day: Int) -> Int {
+  claim result >= 0
+
+  if epoch_day(forecast.issued) > known_on { return 0 }
+  forecast.demand.sum(line => {
+    due = epoch_day(line.due)
+    if due <= day and not is_replaced(forecasts, forecast, known_on, due) {
+      line.quantity
+    } else {
+      0
+    }
+  })
+}
+
+// A product's own demand that's due by `day`, as it stood at the end of `known_on`.
+pub spec fn demand_by(forecasts: [Forecast], product: Str, known_on: Int, day: Int) -> Int {
+  claim result >= 0
+
+  forecasts.sum(each => if each.product == product {
+    standing(forecasts, each, known_on, day)
+  } else {
+    0
+  })
+}
+
+// How many of a part had to be ordered or started by `day`, going by the forecasts that stood at
+// the end of `known_on`. That's its own demand within its lead time or firm window, and the units
+// for the assemblies that have to be started by the time it arrives, all in whole packs. An
+// assembly's firm window doesn't reach its components.
+//
+// It looks up through at most `levels` assemblies. No chain of them is longer than the list of
+// parts.
+pub spec fn needed_by(
+  parts: [Part],
+  forecasts: [Forecast],
+  terms: Part,
+  known_on: Int,
+  day: Int,
+  firm_days: Int,
+  levels: Int,
+) -> Int {
+  decreases levels
+
+  if levels <= 0 { return 0 }
+  arrives = day + terms.lead_days
+  own = demand_by(forecasts, terms.name, known_on, max(arrives, day + firm_days))
+  for_assemblies = parts.sum(assembly => {
+    per_unit(assembly.components, terms.name)
+      * needed_by(parts, forecasts, assembly, known_on, arrives, 0, levels - 1)
+  })
+
+  whole_packs(own + for_assemblies, terms.pack_size)
 }

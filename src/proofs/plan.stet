@@ -1,0 +1,149 @@
+part of plan
+
+// The units of a part that go into the builds which have to start by `day`.
+spec fn Plan.for_builds(self, uses: [Use], day: Int) -> Int {
+  uses.sum(use => if use.assembly < @builds.size {
+    use.quantity * @builds[use.assembly].reached_by(day)
+  } else {
+    0
+  })
+}
+
+// This is `needed_by` for one level, with the plan's timelines standing for the levels above.
+spec fn Plan.needed(self, catalog: Catalog, at: Size, day: Int, firm_days: Int) -> Int {
+  if at >= catalog.entries.size or at >= @demand.size { return 0 }
+  entry = catalog.entries[at]
+  arrives = day + entry.terms.lead_days
+  own = @demand[at].reached_by(max(arrives, day + firm_days))
+  whole_packs(own + @for_builds(entry.uses, arrives), entry.terms.pack_size)
+}
+
+pub spec fn Plan.required(self, catalog: Catalog, at: Size, day: Int) -> Int {
+  if at >= catalog.entries.size {
+    0
+  } else {
+    @needed(catalog, at, day, catalog.terms_at(at).firm_days)
+  }
+}
+
+spec fn Plan.has_demand(self, demand: [List<Due>]) -> Bool {
+  @demand.size == demand.size and every at, dues in demand {
+    every day: AnyDay {
+      @demand[at].reached_by(day.number) == due_by(dues, day.number)
+    }
+  }
+}
+
+spec fn Plan.has_builds(self, catalog: Catalog, at: Size) -> Bool {
+  at < @builds.size
+    and at < catalog.entries.size
+    and (catalog.terms_at(at).components.is_empty() or every day: AnyDay {
+      @builds[at].reached_by(day.number) == @needed(catalog, at, day.number, 0)
+    })
+}
+
+pub spec fn Plan.is_for(self, catalog: Catalog, demand: [List<Due>]) -> Bool {
+  demand.size == catalog.entries.size
+    and @has_demand(demand)
+    and every at in 0..demand.size { @has_builds(catalog, at) }
+}
+
+// A part's builds depend only on those of the parts before it.
+proof fn builds_are_kept(before: Plan, after: Plan, catalog: Catalog, at: Size) {
+  require identical(before.demand, after.demand),
+    before.builds.is_prefix_of(after.builds),
+    at <= before.builds.size
+  claim every day: AnyDay {
+    after.needed(catalog, at, day.number, 0) == before.needed(catalog, at, day.number, 0)
+  }
+}
+
+// Each part's list of dues is its demand as it stood at the end of `known_on`.
+pub spec fn is_demand_on(
+  demand: [List<Due>],
+  catalog: Catalog,
+  forecasts: [Forecast],
+  known_on: Int,
+) -> Bool {
+  demand.size == catalog.entries.size and every at, dues in demand {
+    every day: AnyDay {
+      due_by(dues, day.number)
+        == demand_by(forecasts, catalog.terms_at(at).name, known_on, day.number)
+    }
+  }
+}
+
+// A plan that's made from the demand of one day requires just what that day's forecasts did.
+pub proof fn plan_follows_forecasts(
+  plan: Plan,
+  catalog: Catalog,
+  demand: [List<Due>],
+  forecasts: [Forecast],
+  known_on: Int,
+  at: Size,
+  day: Int,
+) {
+  require plan.is_for(catalog, demand), is_demand_on(demand, catalog, forecasts, known_on)
+  require at < catalog.entries.size
+
+  spec terms = catalog.terms_at(at)
+  claim plan.required(catalog, at, day) == needed_by(
+    catalog.given, forecasts, terms, known_on, day, terms.firm_days, catalog.given.size,
+  )
+
+  level_follows_forecasts(
+    plan, catalog, demand, forecasts, known_on, at, day, terms.firm_days, catalog.given.size,
+  )
+}
+
+proof fn level_follows_forecasts(
+  plan: Plan,
+  catalog: Catalog,
+  demand: [List<Due>],
+  forecasts: [Forecast],
+  known_on: Int,
+  at: Size,
+  day: Int,
+  firm_days: Int,
+  levels: Int,
+) {
+  require plan.is_for(catalog, demand), is_demand_on(demand, catalog, forecasts, known_on)
+  require at < catalog.entries.size, at < levels
+  decreases at
+  claim plan.needed(catalog, at, day, firm_days)
+    == needed_by(catalog.given, forecasts, catalog.terms_at(at), known_on, day, firm_days, levels)
+
+  entry = catalog.entries[at]
+  arrives = day + entry.terms.lead_days
+  prove every use in entry.uses {
+    use.assembly < plan.builds.size
+      and plan.builds[use.assembly].reached_by(arrives) == needed_by(
+        catalog.given,
+        forecasts,
+        catalog.terms_at(use.assembly),
+        known_on,
+        arrives,
+        0,
+        levels - 1,
+      )
+  } by {
+    prove plan.has_builds(catalog, use.assembly)
+    level_follows_forecasts(
+      plan,
+      catalog,
+      demand,
+      forecasts,
+      known_on,
+      use.assembly,
+      arrives,
+      0,
+      levels - 1,
+    )
+  }
+
+  uses_match_parts_lists(
+    catalog,
+    at,
+    assembly => needed_by(catalog.given, forecasts, assembly, known_on, arrives, 0, levels - 1),
+  )
+}
