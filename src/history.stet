@@ -1,16 +1,32 @@
 // The forecasts up to and including the cut, and what they required on the day of each order.
-import time { Date }
+import time { Date, epoch_day, epoch_day_is_monotonic }
 import ./cancellation { Forecast }
 import ./catalog { Catalog }
-import ./plan { Plan }
+import ./plan { Plan, is_demand_on }
 import ./problem { Problem }
 import ./quantities { Quantity, plus }
-import ./timeline { Due }
+import ./terms { demand_by, is_replaced, standing }
+import ./timeline { AnyDay, Due, due_by, last_day }
 
-// The revisions are in order of issue, and each one's demand is in order of its days.
-pub type History { pub readonly cut_day: Int, revisions: List<Revision> }
+part proofs/history
 
-type Revision { product: Size, issued: Int, demand: List<Due> }
+pub type History {
+  pub readonly cut_day: Int,
+  revisions: List<Revision>,
+  pub readonly given: ProofOnly<List<Forecast>>,
+}
+  // There's one revision for each forecast, in order of issue, and a product has one a day at most.
+  claim is_permutation(@revisions.map(revision => revision.given), @given)
+  claim is_in_order(@revisions)
+  claim every revision in @revisions { revision.issued <= @cut_day }
+
+// The demand is in order of its days.
+type Revision { product: Size, issued: Int, demand: List<Due>, given: ProofOnly<Forecast> }
+  claim @issued == epoch_day(@given.issued)
+  claim @demand.sorted((a, b) => a.day < b.day)
+  claim every day: AnyDay {
+    due_by(@demand, day.number) == forecast_by(@given, day.number)
+  }
 
 // An order for the part at this position in the catalog.
 pub data Order { part: Size, day: Int }
@@ -20,8 +36,24 @@ pub data Order { part: Size, day: Int }
 pub data Requirement { so_far: Quantity = 0, in_all: Quantity = 0 } where so_far <= in_all
 
 pub fn History.new(catalog: Catalog, forecasts: [Forecast], cut_on: Date) -> History {
+  claim if succeeds {
+    result.is_for(catalog)
+      and identical(result.given, forecasts)
+      and result.cut_day == epoch_day(cut_on)
+  }
+
   var revisions = List<Revision>(), seen = Set<(Size, Int)>()
-  for forecast in forecasts {
+  for done, forecast in forecasts {
+    invariant identical(revisions.map(revision => revision.given), forecasts[..done])
+    invariant every revision in revisions {
+      revision.is_for(catalog)
+        and revision.issued <= epoch_day(cut_on)
+        and seen.has((revision.product, revision.issued))
+    }
+
+    invariant revisions.all_distinct(revision => (revision.product, revision.issued))
+
+    proof epoch_day_is_monotonic(cut_on, forecast.issued)
     if forecast.issued > cut_on {
       fail Problem.forecast_after_cut(forecast.product, forecast.issued)
     }
@@ -38,28 +70,61 @@ pub fn History.new(catalog: Catalog, forecasts: [Forecast], cut_on: Date) -> His
     }
 
     seen.add((product, issued))
-    var demand =
-      forecast.demand.map(line => Due { day: line.due.day_number(), quantity: line.quantity })
-    demand.sort_by_int(due => due.day)
-    revisions.push(Revision { product, issued, demand })
+    revisions.push(Revision(product, forecast))
   }
 
   // A mistyped date would otherwise look like a cut that costs nothing.
   if not forecasts.any(forecast => forecast.issued == cut_on) { fail Problem.no_cut(cut_on) }
 
+  spec unsorted = revisions
   revisions.sort_by_int(revision => revision.issued)
-  History { cut_day: cut_on.day_number(), revisions }
+  proof permutation_map(revisions, unsorted, revision => revision.given)
+  proof permutation_distinct(revisions, unsorted, revision => (revision.product, revision.issued))
+  History { cut_day: cut_on.day_number(), revisions, given: proof_only(forecasts) }
+}
+
+fn Revision.new(product: Size, forecast: Forecast) -> Revision {
+  claim result.product == product and identical(result.given, forecast)
+
+  var demand =
+    forecast.demand.map(line => Due { day: line.due.day_number(), quantity: line.quantity })
+  demand.sort_by_int(due => due.day)
+  Revision { product, issued: forecast.issued.day_number(), demand, given: proof_only(forecast) }
 }
 
 // Returns each part's own demand, past and future, as it stood at the end of `day`.
 fn History.demand_on(self, catalog: Catalog, day: Int) -> List<List<Due>> {
+  proved require @is_for(catalog)
+  claim is_demand_on(result, catalog, @given, day)
+
   var demand = List.filled(catalog.entries.size, List<Due>())
   var replaced_from = List.filled(catalog.entries.size, Int.max_value())
-  for revision in reverse @revisions {
+  for at, revision in reverse @revisions {
+    invariant demand.size == catalog.entries.size and replaced_from.size == demand.size
+    invariant every product, from in replaced_from {
+      from == next_issue(@revisions[at..], product, day)
+    }
+
+    invariant every product, dues in demand {
+      every by: AnyDay {
+        due_by(dues, by.number) == @standing_from(at, product, day, by.number)
+      }
+    }
+
     if revision.issued > day { continue }
-    standing = revision.demand.partition_point(due => due.day < replaced_from[revision.product])
-    demand[revision.product].extend(revision.demand[..standing])
+    kept = revision.demand.partition_point(due => due.day < replaced_from[revision.product])
+    proof kept_demand_stands(self, catalog, at, day, kept)
+    demand[revision.product].extend(revision.demand[..kept])
     replaced_from[revision.product] = revision.issued
+  }
+
+  prove every product in 0..demand.size {
+    every by: AnyDay {
+      @standing_from(0, product, day, by.number)
+        == demand_by(@given, catalog.terms_at(product).name, day, by.number)
+    }
+  } by {
+    revisions_cover_forecasts(self, catalog, product, day)
   }
 
   demand
@@ -67,11 +132,22 @@ fn History.demand_on(self, catalog: Catalog, day: Int) -> List<List<Due>> {
 
 // Returns the total of each part's own demand, past and future, as it stood at the end of `day`.
 pub fn History.totals_on(self, catalog: Catalog, day: Int) -> List<Quantity> {
-  @demand_on(catalog, day).map(dues => {
-    var total: Quantity = 0
-    for due in dues { total = plus(total, due.quantity) }
-    total
-  })
+  proved require @is_for(catalog)
+  claim if succeeds {
+    result.size == catalog.entries.size and every at, total in result {
+      total == demand_by(@given, catalog.terms_at(at).name, day, last_day)
+    }
+  }
+
+  @demand_on(catalog, day).map(total_of)
+}
+
+fn total_of(dues: [Due]) -> Quantity {
+  claim if succeeds { result == due_by(dues, last_day) }
+
+  var total: Quantity = 0
+  for due in dues { total = plus(total, due.quantity) }
+  total
 }
 
 // Returns what was required on the day of each order. Nothing is required before the first forecast
@@ -79,15 +155,16 @@ pub fn History.totals_on(self, catalog: Catalog, day: Int) -> List<Quantity> {
 // day, so on that day the larger of the old and the new requirement counts.
 pub fn History.requirements(self, catalog: Catalog, orders: [Order]) -> List<Requirement> {
   require orders.map(order => order.day).is_sorted()
+  proved require @is_for(catalog)
 
   var issue_days = @revisions.map(revision => revision.issued)
   issue_days.dedup()
 
   var found = List.filled(orders.size, Requirement {})
   for index, first_day in issue_days {
-    last_day = if index + 1 < issue_days.size { issue_days[index + 1] } else { @cut_day }
+    final_day = if index + 1 < issue_days.size { issue_days[index + 1] } else { @cut_day }
     start = orders.partition_point(order => order.day < first_day)
-    end = orders.partition_point(order => order.day <= last_day)
+    end = orders.partition_point(order => order.day <= final_day)
     if start == end { continue }
 
     plan = Plan(catalog, @demand_on(catalog, first_day))

@@ -58,6 +58,8 @@ fn facts_of(cancellation: Cancellation, catalog: Catalog) -> List<Facts> {
 
 // Each part's purchases are oldest first.
 fn purchases_by_part(claimed: [Lot], catalog: Catalog, history: History) -> List<List<Purchase>> {
+  proved require history.is_for(catalog)
+
   lots = claimed.sorted_by(lot => lot.ordered)
   orders =
     lots.map(lot => Order { part: catalog.position(lot.part), day: lot.ordered.day_number() })

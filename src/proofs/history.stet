@@ -1,0 +1,143 @@
+part of history
+
+// Each revision's product is the position of the part that its forecast names.
+pub spec fn History.is_for(self, catalog: Catalog) -> Bool {
+  every revision in @revisions { revision.is_for(catalog) }
+}
+
+spec fn Revision.is_for(self, catalog: Catalog) -> Bool {
+  @product < catalog.entries.size and every at, entry in catalog.entries {
+    (entry.terms.name == @given.product) == (at == @product)
+  }
+}
+
+spec fn is_in_order(revisions: [Revision]) -> Bool {
+  every later in 0..revisions.size {
+    every at in 0..later {
+      revisions[at].issued < revisions[later].issued
+        or (revisions[at].issued == revisions[later].issued
+          and revisions[at].product != revisions[later].product)
+    }
+  }
+}
+
+// All of one forecast that's due by `day`, whether or not it was replaced.
+spec fn forecast_by(forecast: Forecast, day: Int) -> Int {
+  forecast.demand.sum(line => if epoch_day(line.due) <= day { line.quantity } else { 0 })
+}
+
+// The day of the product's first revision among these, if that's no later than `known_on`.
+spec fn next_issue(revisions: [Revision], product: Int, known_on: Int) -> Int {
+  first = revisions.first() else return Int.max_value()
+  if first.product == product and first.issued <= known_on { return first.issued }
+  next_issue(revisions[1..], product, known_on)
+}
+
+proof fn next_issue_is_first(revisions: [Revision], product: Int, known_on: Int, due: Int) {
+  require is_in_order(revisions), due < Int.max_value()
+  claim (next_issue(revisions, product, known_on) <= due) == any later in revisions {
+    later.product == product and later.issued <= min(known_on, due)
+  }
+
+  if revisions.size > 0 { next_issue_is_first(revisions[1..], product, known_on, due) }
+}
+
+// A product's standing demand in the revisions from position `from` on.
+spec fn History.standing_from(self, from: Int, product: Int, known_on: Int, day: Int) -> Int {
+  require 0 <= from <= @revisions.size
+
+  @revisions[from..].sum(each => if each.product == product {
+    standing(@given, each.given, known_on, day)
+  } else {
+    0
+  })
+}
+
+proof fn replaced_by_next_issue(
+  history: History,
+  catalog: Catalog,
+  at: Size,
+  known_on: Int,
+  due: Int,
+) {
+  require history.is_for(catalog), at < history.revisions.size, due < Int.max_value()
+
+  spec revision = history.revisions[at]
+  claim is_replaced(history.given, revision.given, known_on, due)
+    == (next_issue(history.revisions[at + 1..], revision.product, known_on) <= due)
+
+  next_issue_is_first(history.revisions[at + 1..], revision.product, known_on, due)
+  permutation_has_same_items(history.revisions.map(each => each.given), history.given)
+  prove every other in history.revisions {
+    (other.product == revision.product) == (other.given.product == revision.given.product)
+  }
+
+  prove is_replaced(history.given, revision.given, known_on, due)
+    == any other in history.revisions {
+      other.product == revision.product and revision.issued < other.issued <= min(known_on, due)
+    }
+}
+
+// What stands of a revision is its demand up to the day of the product's next one.
+proof fn kept_demand_stands(
+  history: History,
+  catalog: Catalog,
+  at: Size,
+  known_on: Int,
+  kept: Size,
+) {
+  require history.is_for(catalog), at < history.revisions.size
+
+  spec revision = history.revisions[at]
+  spec next = next_issue(history.revisions[at + 1..], revision.product, known_on)
+
+  require revision.issued <= known_on, kept <= revision.demand.size
+  require every line, due in revision.demand { (due.day < next) == (line < kept) }
+
+  claim every day: AnyDay {
+    due_by(revision.demand[..kept], day.number)
+      == standing(history.given, revision.given, known_on, day.number)
+  }
+
+  prove every line in revision.given.demand {
+    is_replaced(history.given, revision.given, known_on, epoch_day(line.due))
+      == (next <= epoch_day(line.due))
+  } by {
+    replaced_by_next_issue(history, catalog, at, known_on, epoch_day(line.due))
+  }
+
+  prove every day: AnyDay {
+    due_by(revision.demand[..kept], day.number)
+      == standing(history.given, revision.given, known_on, day.number)
+  } by {
+    prove due_by(revision.demand[..kept], day.number)
+      == due_by(revision.demand, min(day.number, next - 1))
+    prove standing(history.given, revision.given, known_on, day.number)
+      == forecast_by(revision.given, min(day.number, next - 1))
+  }
+}
+
+proof fn revisions_cover_forecasts(
+  history: History,
+  catalog: Catalog,
+  product: Int,
+  known_on: Int,
+) {
+  require history.is_for(catalog), 0 <= product < catalog.entries.size
+
+  spec name = catalog.terms_at(product).name
+  claim every day: AnyDay {
+    history.standing_from(0, product, known_on, day.number)
+      == demand_by(history.given, name, known_on, day.number)
+  } by {
+    permutation_sum(
+      history.revisions.map(each => each.given),
+      history.given,
+      each => if each.product == name {
+        standing(history.given, each, known_on, day.number)
+      } else {
+        0
+      },
+    )
+  }
+}
