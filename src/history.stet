@@ -1,11 +1,11 @@
 // The forecasts up to and including the cut, and what they required on the day of each order.
 import time { Date, epoch_day, epoch_day_is_monotonic }
-import ./cancellation { Forecast }
+import ./cancellation { Forecast, Part }
 import ./catalog { Catalog }
-import ./plan { Plan, is_demand_on }
+import ./plan { Plan, is_demand_on, plan_follows_forecasts }
 import ./problem { Problem }
 import ./quantities { Quantity, plus }
-import ./terms { demand_by, is_replaced, standing }
+import ./terms { demand_by, is_replaced, needed_by, required_by, standing }
 import ./timeline { AnyDay, Due, due_by, last_day }
 
 part proofs/history
@@ -18,7 +18,7 @@ pub type History {
   // There's one revision for each forecast, in order of issue, and a product has one a day at most.
   claim is_permutation(@revisions.map(revision => revision.given), @given)
   claim is_in_order(@revisions)
-  claim every revision in @revisions { revision.issued <= @cut_day }
+  claim not @revisions.is_empty() and every revision in @revisions { revision.issued <= @cut_day }
 
 // The demand is in order of its days.
 type Revision { product: Size, issued: Int, demand: List<Due>, given: ProofOnly<Forecast> }
@@ -155,21 +155,48 @@ fn total_of(dues: [Due]) -> Quantity {
 // day, so on that day the larger of the old and the new requirement counts.
 pub fn History.requirements(self, catalog: Catalog, orders: [Order]) -> List<Requirement> {
   require orders.map(order => order.day).is_sorted()
-  proved require @is_for(catalog)
+  proved require @is_for(catalog) and every order in orders { order.part < catalog.entries.size }
+  claim if succeeds {
+    result.size == orders.size
+      and every at, order in orders { @is_required(catalog, order, result[at]) }
+  }
 
-  var issue_days = @revisions.map(revision => revision.issued)
-  issue_days.dedup()
-
+  issue_days = @issue_days()
   var found = List.filled(orders.size, Requirement {})
+  proof nothing_is_found_yet(self, catalog, issue_days[0])
   for index, first_day in issue_days {
+    invariant found.size == orders.size
+    invariant every at, order in orders {
+      @is_found(
+        catalog,
+        order,
+        if index < issue_days.size { issue_days[index] } else { @cut_day + 1 },
+        found[at],
+      )
+    }
+
     final_day = if index + 1 < issue_days.size { issue_days[index + 1] } else { @cut_day }
+    spec next_day = if index + 1 < issue_days.size { issue_days[index + 1] } else { @cut_day + 1 }
     start = orders.partition_point(order => order.day < first_day)
     end = orders.partition_point(order => order.day <= final_day)
+    prove every at, order in orders { (start <= at < end) == (first_day <= order.day <= final_day) }
     if start == end { continue }
 
-    plan = Plan(catalog, @demand_on(catalog, first_day))
+    demand = @demand_on(catalog, first_day)
+    plan = Plan(catalog, demand)
     for at in start..end {
+      invariant found.size == orders.size
+      invariant every other, order in orders {
+        @is_found(
+          catalog,
+          order,
+          if start <= other < at { next_day } else { first_day },
+          found[other],
+        )
+      }
+
       order = orders[at]
+      proof plan_lasts(self, catalog, demand, plan, first_day, next_day, order.part)
       found[at] = Requirement {
         so_far: max(found[at].so_far, plan.required_by(catalog, order.part, order.day)),
         in_all: max(found[at].in_all, plan.required_in_all(catalog, order.part)),
@@ -178,4 +205,26 @@ pub fn History.requirements(self, catalog: Catalog, orders: [Order]) -> List<Req
   }
 
   found
+}
+
+// Returns each day on which a forecast was issued, in order.
+fn History.issue_days(self) -> List<Int> {
+  claim every later in 0..result.size {
+    every at in 0..later { result[at] < result[later] }
+  }
+
+  claim every day in result { day <= @cut_day } and not result.is_empty()
+  claim every forecast in @given { result.has(epoch_day(forecast.issued)) }
+
+  var days = @revisions.map(revision => revision.issued)
+  days.dedup()
+  days
+}
+
+pub spec fn History.is_required(self, catalog: Catalog, order: Order, found: Requirement) -> Bool {
+  if order.part >= catalog.entries.size { return false }
+  if order.day > @cut_day { return found == Requirement {} }
+  terms = catalog.terms_at(order.part)
+  found.so_far == required_by(catalog.given, @given, terms, order.day, order.day)
+    and found.in_all == required_by(catalog.given, @given, terms, order.day, last_day)
 }

@@ -67,6 +67,7 @@ pub spec fn needed_by(
   levels: Int,
 ) -> Int {
   decreases levels
+  claim result >= 0
 
   if levels <= 0 { return 0 }
   arrives = day + terms.lead_days
@@ -77,4 +78,19 @@ pub spec fn needed_by(
   })
 
   whole_packs(own + for_assemblies, terms.pack_size)
+}
+
+// How many of a part had to be ordered by `day`, for a lot that was ordered on `ordered`. On the
+// day of a new forecast, a lot may follow the old one or the new.
+pub spec fn required_by(
+  parts: [Part],
+  forecasts: [Forecast],
+  terms: Part,
+  ordered: Int,
+  day: Int,
+) -> Int {
+  max(
+    needed_by(parts, forecasts, terms, ordered - 1, day, terms.firm_days, parts.size),
+    needed_by(parts, forecasts, terms, ordered, day, terms.firm_days, parts.size),
+  )
 }

@@ -141,3 +141,143 @@ proof fn revisions_cover_forecasts(
     )
   }
 }
+
+// What the forecasts of `known_on` needed, or 0 if that day isn't before `until`.
+spec fn History.needed_until(
+  self,
+  catalog: Catalog,
+  terms: Part,
+  known_on: Int,
+  day: Int,
+  until: Int,
+) -> Int {
+  if known_on >= until { return 0 }
+  needed_by(catalog.given, @given, terms, known_on, day, terms.firm_days, catalog.given.size)
+}
+
+// This is `is_required`, going only by the forecasts that stood before the day `until`.
+spec fn History.is_found(
+  self,
+  catalog: Catalog,
+  order: Order,
+  until: Int,
+  found: Requirement,
+) -> Bool {
+  if order.part >= catalog.entries.size { return false }
+  if order.day > @cut_day { return found == Requirement {} }
+  terms = catalog.terms_at(order.part)
+  found.so_far == max(
+    @needed_until(catalog, terms, order.day - 1, order.day, until),
+    @needed_until(catalog, terms, order.day, order.day, until),
+  )
+    and found.in_all == max(
+      @needed_until(catalog, terms, order.day - 1, last_day, until),
+      @needed_until(catalog, terms, order.day, last_day, until),
+    )
+}
+
+proof fn nothing_is_found_yet(history: History, catalog: Catalog, first_day: Int) {
+  require every forecast in history.given { first_day <= epoch_day(forecast.issued) }
+  claim every entry in catalog.entries {
+    every known_on: AnyDay {
+      every day: AnyDay {
+        history.needed_until(catalog, entry.terms, known_on.number, day.number, first_day) == 0
+      }
+    }
+  } by {
+    terms = entry.terms
+    nothing_is_needed_yet(
+      catalog.given, history.given, terms, known_on.number, day.number, terms.firm_days,
+      catalog.given.size,
+    )
+  }
+}
+
+proof fn nothing_is_needed_yet(
+  parts: [Part],
+  forecasts: [Forecast],
+  terms: Part,
+  known_on: Int,
+  day: Int,
+  firm_days: Int,
+  levels: Int,
+) {
+  decreases levels
+  claim if every forecast in forecasts { known_on < epoch_day(forecast.issued) } {
+    needed_by(parts, forecasts, terms, known_on, day, firm_days, levels) == 0
+  }
+
+  if levels > 0 and every forecast in forecasts { known_on < epoch_day(forecast.issued) } {
+    prove every assembly in parts {
+      needed_by(parts, forecasts, assembly, known_on, day + terms.lead_days, 0, levels - 1) == 0
+    } by {
+      nothing_is_needed_yet(
+        parts,
+        forecasts,
+        assembly,
+        known_on,
+        day + terms.lead_days,
+        0,
+        levels - 1,
+      )
+    }
+  }
+}
+
+// The plan that's made on the day of one forecast is right until the day of the next.
+proof fn plan_lasts(
+  history: History,
+  catalog: Catalog,
+  demand: [List<Due>],
+  plan: Plan,
+  first_day: Int,
+  next_day: Int,
+  at: Size,
+) {
+  require plan.is_for(catalog, demand), is_demand_on(demand, catalog, history.given, first_day)
+  require every forecast in history.given {
+    not (first_day < epoch_day(forecast.issued) < next_day)
+  }
+
+  require at < catalog.entries.size
+
+  spec terms = catalog.terms_at(at)
+  claim every known_on in first_day..next_day {
+    every day: AnyDay {
+      plan.required(catalog, at, day.number)
+        == history.needed_until(catalog, terms, known_on, day.number, next_day)
+    }
+  } by {
+    prove is_demand_on(demand, catalog, history.given, known_on) by {
+      prove every entry in catalog.entries {
+        every by: AnyDay {
+          demand_by(history.given, entry.terms.name, known_on, by.number)
+            == demand_by(history.given, entry.terms.name, first_day, by.number)
+        }
+      } by {
+        demand_lasts(history.given, entry.terms.name, first_day, known_on)
+      }
+    }
+
+    plan_follows_forecasts(plan, catalog, demand, history.given, known_on, at, day.number)
+  }
+}
+
+proof fn demand_lasts(forecasts: [Forecast], product: Str, first_day: Int, known_on: Int) {
+  require first_day <= known_on,
+    every forecast in forecasts { not (first_day < epoch_day(forecast.issued) <= known_on) }
+  claim every day: AnyDay {
+    demand_by(forecasts, product, known_on, day.number)
+      == demand_by(forecasts, product, first_day, day.number)
+  } by {
+    prove every forecast in forecasts {
+      standing(forecasts, forecast, known_on, day.number)
+        == standing(forecasts, forecast, first_day, day.number)
+    } by {
+      prove every line in forecast.demand {
+        is_replaced(forecasts, forecast, known_on, epoch_day(line.due))
+          == is_replaced(forecasts, forecast, first_day, epoch_day(line.due))
+      }
+    }
+  }
+}
