@@ -35,6 +35,7 @@ pub fn commitment_of(purchases: [Purchase], delivered: Quantity, inside: Quantit
   }
 
   claim if succeeds { result.committed == committed_units(purchases, used) }
+  claim if succeeds { has_right_reasons(result, purchases, delivered) }
 
   // No lot counts for more than was required on its own day, or at all if it came after the cut.
   claim if succeeds {
@@ -92,6 +93,28 @@ pub spec fn committed_units(purchases: [Purchase], used: Int) -> Int {
 pub spec fn most_that_counts(purchase: Purchase, met: Int) -> Int {
   if purchase.is_after_cut { return 0 }
   min(purchase.quantity, max(purchase.required.so_far - met, 0))
+}
+
+// Each lot counts as far as the whole forecast of its day wasn't already met.
+pub spec fn forecast_units(purchases: [Purchase], used: Int) -> Int {
+  claim result >= 0
+
+  last = purchases.last() else return 0
+  earlier = forecast_units(purchases[..purchases.size - 1], used)
+  if last.is_after_cut { return earlier }
+  earlier + min(last.quantity, max(last.required.in_all - used - earlier, 0))
+}
+
+// A unit is rejected for the first limit that it doesn't fit under.
+pub spec fn has_right_reasons(
+  commitment: Commitment,
+  purchases: [Purchase],
+  delivered: Int,
+) -> Bool {
+  in_time = commitment.committed + commitment.inside_assemblies
+  commitment.after_cut == purchases.sum(each => if each.is_after_cut { each.quantity } else { 0 })
+    and in_time + commitment.too_early == forecast_units(purchases, delivered)
+    and in_time == committed_units(purchases, delivered)
 }
 
 pub spec fn keeps_pace(purchases: [Purchase], used: Int) -> Bool {

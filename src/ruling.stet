@@ -1,6 +1,8 @@
 // Rules on each part in turn, and carries the outcome for an assembly down to its components.
 import ./catalog { Use }
-import ./commitment { Commitment, Purchase, commitment_of, committed_units, most_that_counts }
+import ./commitment {
+  Commitment, Purchase, commitment_of, committed_units, has_right_reasons, most_that_counts,
+}
 import ./netting { Netting, Offsets, net, total }
 import ./quantities { Quantity, plus, times }
 
@@ -106,6 +108,8 @@ pub spec fn is_sound(facts: Facts, earlier: [Ruling], ruling: Ruling) -> Bool {
     and is_not_paid_again(facts, ruling)
     and leaves_what_is_wanted(facts, ruling)
     and pays_the_rest(facts, earlier, ruling)
+    and has_right_reasons(ruling.commitment, facts.purchases, ruling.gross.delivered)
+    and applies_offsets(facts, earlier, ruling)
 }
 
 // Every claimed unit has exactly one outcome.
@@ -165,6 +169,30 @@ pub spec fn pays_the_rest(facts: Facts, earlier: [Ruling], ruling: Ruling) -> Bo
     and ruling.commitment.committed == committed_units(facts.purchases, used)
     and ruling.netting.payable
       == if ruling.is_cut { max(ruling.commitment.committed - offsets, 0) } else { 0 }
+}
+
+// Each offset, with what the assemblies passed down of it, takes as much as it can of what the ones
+// before it have left. What's then unmet is passed down in turn.
+pub spec fn applies_offsets(facts: Facts, earlier: [Ruling], ruling: Ruling) -> Bool {
+  paid = facts.offsets.paid_before + held(facts.uses, earlier, gross => gross.paid_before)
+  needed = facts.offsets.still_needed + held(facts.uses, earlier, gross => gross.still_needed)
+  used = facts.offsets.other_use + held(facts.uses, earlier, gross => gross.other_use)
+  committed = ruling.commitment.committed
+  spare = max(committed - needed - used - facts.offsets.returnable, 0)
+  unpaid = committed + held(facts.uses, earlier, gross => gross.unpaid) - paid
+  taken = ruling.netting.subtracted
+  left = committed - taken.paid_before
+  ruling.netting.credited
+      == min(held(facts.uses, earlier, gross => gross.charged), max(paid - spare, 0))
+    and taken.paid_before == min(committed, paid - ruling.netting.credited)
+    and taken.still_needed == min(left, needed)
+    and taken.other_use == min(left - taken.still_needed, used)
+    and taken.returnable
+      == min(left - taken.still_needed - taken.other_use, facts.offsets.returnable)
+    and ruling.gross.unpaid == max(unpaid, 0)
+    and ruling.gross.paid_before == max(-unpaid, 0)
+    and ruling.gross.still_needed == needed - taken.still_needed
+    and ruling.gross.other_use == used - taken.other_use
 }
 
 pub spec fn held(uses: [Use], earlier: [Ruling], count: fn(Gross) -> Int) -> Int {
