@@ -1,6 +1,6 @@
 // What the procurement team supplies.
 import json { Json }
-import time { Date }
+import time { Date, epoch_day }
 import ./quantities { Positive, Quantity }
 
 pub type Days = u16  // Calendar days.
@@ -41,5 +41,16 @@ pub data Demand { due: Date, quantity: Quantity }
 
 // Loose units of a part, with the day on which they were ordered, or their build began.
 pub data Lot { part: Text, ordered: Date, quantity: Quantity }
+
+pub fn oldest_first(lots: [Lot]) -> List<Lot> {
+  claim is_permutation(result, lots)
+  claim every at in 1..result.size {
+    epoch_day(result[at - 1].ordered) <= epoch_day(result[at].ordered)
+  }
+
+  var sorted = copy lots
+  sorted.sort_by_int(lot => lot.ordered.day_number())
+  sorted
+}
 
 pub data Count { part: Text, quantity: Quantity }

@@ -1,12 +1,18 @@
 // Checks a supplier's claim after a manufacturer cuts its orders.
+import time { epoch_day }
 import ./assessment { Assessment, Line, adds_up, is_priced, is_totaled }
-import ./cancellation { Cancellation, Count, Lot }
+import ./cancellation { Cancellation, Count, Lot, Part, oldest_first }
 import ./catalog { Catalog }
 import ./commitment { Purchase }
 import ./history { History, Order }
 import ./netting { Offsets }
 import ./quantities { Quantity, plus }
 import ./ruling { Facts, rule_on_all }
+import ./terms {
+  counted, forecast_on_its_day, is_late, is_lowered, lots_of, required_on_its_day, undelivered,
+}
+
+part proofs/liability
 
 // Returns a line for each part that's claimed or credited, with assemblies before their components.
 // It fails with a Problem if the case is inconsistent.
@@ -33,10 +39,13 @@ pub fn assess(cancellation: Cancellation) -> Assessment {
 
 // Gathers what the case says about each part of the catalog.
 fn facts_of(cancellation: Cancellation, catalog: Catalog) -> List<Facts> {
+  proved require identical(catalog.given, cancellation.parts)
+  claim if succeeds { are_facts_of(cancellation, catalog, result) }
+
   history = History(catalog, cancellation.forecasts, cancellation.cut_on)
   before_cut = history.totals_on(catalog, history.cut_day - 1)
   after_cut = history.totals_on(catalog, history.cut_day)
-  purchases = purchases_by_part(cancellation.claimed, catalog, history)
+  purchases = purchases_by_part(cancellation, catalog, history)
   delivered = totals_by_part(cancellation.delivered, catalog)
   paid_before = totals_by_part(cancellation.paid_before, catalog)
   other_uses = totals_by_part(cancellation.other_uses, catalog)
@@ -57,15 +66,41 @@ fn facts_of(cancellation: Cancellation, catalog: Catalog) -> List<Facts> {
 }
 
 // Each part's purchases are oldest first.
-fn purchases_by_part(claimed: [Lot], catalog: Catalog, history: History) -> List<List<Purchase>> {
-  proved require history.is_for(catalog)
+fn purchases_by_part(
+  cancellation: Cancellation,
+  catalog: Catalog,
+  history: History,
+) -> List<List<Purchase>> {
+  proved require history.is_for(catalog) and identical(catalog.given, cancellation.parts)
+  proved require identical(history.given, cancellation.forecasts)
+    and history.cut_day == epoch_day(cancellation.cut_on)
+  claim if succeeds {
+    result.size == catalog.entries.size and every at, entry in catalog.entries {
+      are_purchases_of(
+        cancellation,
+        entry.terms,
+        lots_of(cancellation, entry.terms.name),
+        result[at],
+      )
+    }
+  }
 
-  lots = claimed.sorted_by(lot => lot.ordered)
+  lots = oldest_first(cancellation.claimed)
   orders =
     lots.map(lot => Order { part: catalog.position(lot.part), day: lot.ordered.day_number() })
 
   var purchases = List.filled(catalog.entries.size, List<Purchase>())
   for at, required in history.requirements(catalog, orders) {
+    invariant purchases.size == catalog.entries.size
+    invariant every position, entry in catalog.entries {
+      are_purchases_of(
+        cancellation,
+        entry.terms,
+        lots[..at].filter(lot => lot.part == entry.terms.name),
+        purchases[position],
+      )
+    }
+
     is_after_cut = orders[at].day > history.cut_day
     purchases[orders[at].part].push(Purchase {
       quantity: lots[at].quantity,
@@ -78,6 +113,11 @@ fn purchases_by_part(claimed: [Lot], catalog: Catalog, history: History) -> List
 }
 
 fn totals_by_part(counts: [Count], catalog: Catalog) -> List<Quantity> {
+  claim if succeeds {
+    result.size == catalog.entries.size
+      and every at, entry in catalog.entries { result[at] == counted(counts, entry.terms.name) }
+  }
+
   var totals = List.filled(catalog.entries.size, Quantity(0))
   for count in counts {
     at = catalog.position(count.part)

@@ -1,8 +1,9 @@
 // The terms that the rules are stated in. They read a case as it was given, by its names and dates,
-// and call none of the code that they judge.
+// and share no code with what they judge but `oldest_first`, which has its own claims.
 import time { epoch_day }
-import ./cancellation { Component, Forecast, Part }
+import ./cancellation { Cancellation, Component, Count, Forecast, Lot, Part, oldest_first }
 import ./quantities { whole_packs }
+import ./timeline { last_day }
 
 // How many of a part go straight into one unit of the assembly that has this parts list.
 pub spec fn per_unit(components: [Component], name: Str) -> Int {
@@ -93,4 +94,42 @@ pub spec fn required_by(
     needed_by(parts, forecasts, terms, ordered - 1, day, terms.firm_days, parts.size),
     needed_by(parts, forecasts, terms, ordered, day, terms.firm_days, parts.size),
   )
+}
+
+pub spec fn counted(counts: [Count], name: Str) -> Int {
+  claim result >= 0
+
+  counts.sum(each => if each.part == name { each.quantity } else { 0 })
+}
+
+// A part's lots, oldest first.
+pub spec fn lots_of(given: Cancellation, name: Str) -> [Lot] {
+  oldest_first(given.claimed).filter(lot => lot.part == name)
+}
+
+pub spec fn is_late(given: Cancellation, lot: Lot) -> Bool {
+  epoch_day(lot.ordered) > epoch_day(given.cut_on)
+}
+
+// How many of a part had to be ordered by the day on which this lot was.
+pub spec fn required_on_its_day(given: Cancellation, terms: Part, lot: Lot) -> Int {
+  required_by(given.parts, given.forecasts, terms, epoch_day(lot.ordered), epoch_day(lot.ordered))
+}
+
+// How many of a part the whole forecast called for, on the day that this lot was ordered.
+pub spec fn forecast_on_its_day(given: Cancellation, terms: Part, lot: Lot) -> Int {
+  required_by(given.parts, given.forecasts, terms, epoch_day(lot.ordered), last_day)
+}
+
+// Whether the cut lowered the total of the part's own demand.
+pub spec fn is_lowered(given: Cancellation, name: Str) -> Bool {
+  cut_day = epoch_day(given.cut_on)
+  demand_by(given.forecasts, name, cut_day, last_day)
+    < demand_by(given.forecasts, name, cut_day - 1, last_day)
+}
+
+// The part's own demand that stands after the cut, and hasn't been delivered.
+pub spec fn undelivered(given: Cancellation, name: Str) -> Int {
+  remaining = demand_by(given.forecasts, name, epoch_day(given.cut_on), last_day)
+  max(remaining - counted(given.delivered, name), 0)
 }
