@@ -2,12 +2,13 @@
 import time { epoch_day }
 import ./assessment { Assessment, Line, adds_up, is_priced, is_totaled }
 import ./cancellation { Cancellation, Count, Lot, Part, oldest_first }
-import ./catalog { Catalog }
+import ./catalog { Catalog, names_differ }
 import ./commitment { Purchase }
 import ./history { History, Order }
-import ./netting { Offsets }
+import ./netting { Offsets, total }
 import ./quantities { Quantity, plus }
-import ./ruling { Facts, rule_on_all }
+import ./rules { answers_the_claim, line_about }
+import ./ruling { Facts, Ruling, is_sound, rule_on_all }
 import ./terms {
   counted, forecast_on_its_day, is_late, is_lowered, lots_of, required_on_its_day, undelivered,
 }
@@ -17,6 +18,7 @@ part proofs/liability
 // Returns a line for each part that's claimed or credited, with assemblies before their components.
 // It fails with a Problem if the case is inconsistent.
 pub fn assess(cancellation: Cancellation) -> Assessment {
+  claim if succeeds { answers_the_claim(cancellation, result.lines) }
   claim if succeeds {
     every line in result.lines { adds_up(line) and is_priced(line) }
   }
@@ -27,14 +29,37 @@ pub fn assess(cancellation: Cancellation) -> Assessment {
   claim if succeeds { result.payment >= 0 }
 
   catalog = Catalog(cancellation.parts)
+  facts = facts_of(cancellation, catalog)
+  rulings = rule_on_all(facts)
+  lines = lines_of(catalog, rulings)
+  spec working = Working { given: cancellation, catalog, facts, rulings, lines }
+  proof claim_is_answered(working)
+  Assessment(lines)
+}
+
+fn lines_of(catalog: Catalog, rulings: [Ruling]) -> List<Line> {
+  proved require rulings.size == catalog.entries.size
+    and every ruling in rulings { is_divided_up(ruling) }
+  claim if succeeds { are_lines_of(catalog, rulings, result) }
+  claim if succeeds {
+    every line in result { adds_up(line) and is_priced(line) }
+  }
+
   var lines = List<Line>()
-  for at, ruling in rule_on_all(facts_of(cancellation, catalog)) {
+  for at, ruling in rulings {
+    invariant are_lines_of(catalog, rulings[..at], lines)
+
     terms = catalog.entries[at].terms
     line = Line(terms.name, terms.price, ruling)
+    prove every other in 0..at { catalog.terms_at(other).name != terms.name } by {
+      names_differ(catalog, other, at)
+    }
+
+    prove every earlier in lines { earlier.part != terms.name }
     if line.claimed > 0 or line.credited > 0 { lines.push(line) }
   }
 
-  Assessment(lines)
+  lines
 }
 
 // Gathers what the case says about each part of the catalog.

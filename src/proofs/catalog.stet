@@ -59,3 +59,8 @@ proof fn one_more_assembly(uses: [Use], sorted: [Part], count: fn(Part) -> Int, 
   claim sum_before(uses, sorted, count, at + 1)
     == sum_before(uses, sorted, count, at) + held_by(uses, at) * count(sorted[at])
 }
+
+pub proof fn names_differ(catalog: Catalog, at: Int, other: Int) {
+  require 0 <= at < other < catalog.entries.size
+  claim catalog.terms_at(at).name != catalog.terms_at(other).name
+}

@@ -36,3 +36,104 @@ spec fn is_purchase_of(given: Cancellation, terms: Part, lot: Lot, purchase: Pur
         and purchase.required.in_all == forecast_on_its_day(given, terms, lot)
     }
 }
+
+spec fn is_divided_up(ruling: Ruling) -> Bool {
+  commitment = ruling.commitment
+  commitment.committed
+      == total(ruling.netting.subtracted) + ruling.netting.not_cut + ruling.netting.payable
+    and commitment.claimed
+      == commitment.after_cut
+        + commitment.beyond_forecast
+        + commitment.too_early
+        + commitment.inside_assemblies
+        + commitment.committed
+}
+
+// These are the lines for as many of the catalog's parts as there are rulings.
+spec fn are_lines_of(catalog: Catalog, rulings: [Ruling], lines: [Line]) -> Bool {
+  rulings.size <= catalog.entries.size
+    and lines.all_distinct(line => line.part)
+    and every line in lines {
+      any at in 0..rulings.size { catalog.terms_at(at).name == line.part }
+    }
+    and every at, ruling in rulings {
+      reports(line_about(lines, catalog.terms_at(at)), catalog.terms_at(at), ruling)
+    }
+}
+
+spec fn reports(line: Line, terms: Part, ruling: Ruling) -> Bool {
+  line.price == terms.price
+    and line.claimed == ruling.commitment.claimed
+    and line.rejected.after_cut == ruling.commitment.after_cut
+    and line.rejected.beyond_forecast == ruling.commitment.beyond_forecast
+    and line.rejected.too_early == ruling.commitment.too_early
+    and line.rejected.inside_assemblies == ruling.commitment.inside_assemblies
+    and line.rejected.paid_before == ruling.netting.subtracted.paid_before
+    and line.rejected.still_needed == ruling.netting.subtracted.still_needed
+    and line.rejected.other_use == ruling.netting.subtracted.other_use
+    and line.rejected.returnable == ruling.netting.subtracted.returnable
+    and line.rejected.not_cut == ruling.netting.not_cut
+    and line.payable == ruling.netting.payable
+    and line.credited == ruling.netting.credited
+}
+
+// What `assess` works out on its way from a case to its lines.
+spec data Working {
+  given: Cancellation,
+  catalog: Catalog,
+  facts: List<Facts>,
+  rulings: List<Ruling>,
+  lines: List<Line>,
+}
+
+spec fn Working.is_right(self) -> Bool {
+  identical(@catalog.given, @given.parts)
+    and are_facts_of(@given, @catalog, @facts)
+    and @rulings.size == @facts.size
+    and are_lines_of(@catalog, @rulings, @lines)
+    and every at, ruling in @rulings {
+      is_sound(@facts[at], @rulings[..at], ruling) and is_divided_up(ruling)
+    }
+}
+
+proof fn claim_is_answered(working: Working) {
+  require working.is_right()
+  claim answers_the_claim(working.given, working.lines)
+
+  given = working.given
+  permutation_has_same_items(working.catalog.entries.map(entry => entry.terms), given.parts)
+  prove every at, entry in working.catalog.entries {
+    line_about(working.lines, entry.terms).claimed
+      == given.claimed.sum(lot => if lot.part == entry.terms.name { lot.quantity } else { 0 })
+  } by {
+    lots_are_claimed(given, entry.terms.name)
+    purchases_match_lots(
+      given,
+      entry.terms,
+      lots_of(given, entry.terms.name),
+      working.facts[at].purchases,
+    )
+  }
+}
+
+proof fn purchases_match_lots(
+  given: Cancellation,
+  terms: Part,
+  lots: [Lot],
+  purchases: [Purchase],
+) {
+  require are_purchases_of(given, terms, lots, purchases)
+  claim purchases.sum(each => each.quantity) == lots.sum(lot => lot.quantity)
+}
+
+proof fn lots_are_claimed(given: Cancellation, name: Str) {
+  claim lots_of(given, name).sum(lot => lot.quantity)
+    == given.claimed.sum(lot => if lot.part == name { lot.quantity } else { 0 })
+
+  filter_sum(oldest_first(given.claimed), lot => lot.part == name, lot => lot.quantity)
+  permutation_sum(oldest_first(given.claimed), given.claimed, lot => if lot.part == name {
+    lot.quantity
+  } else {
+    0
+  })
+}
