@@ -2,18 +2,21 @@
 import time { epoch_day }
 import ./assessment { Assessment, Line, adds_up, is_priced, is_totaled }
 import ./cancellation { Cancellation, Count, Lot, Part, oldest_first }
-import ./catalog { Catalog, names_differ }
-import ./commitment { Purchase }
+import ./catalog { Catalog, names_differ, uses_match_parts_lists }
+import ./commitment { Purchase, committed_units, forecast_units, most_that_counts }
 import ./history { History, Order }
 import ./netting { Offsets, total }
 import ./quantities { Quantity, plus }
-import ./rules { answers_the_claim, line_about }
-import ./ruling { Facts, Ruling, is_sound, rule_on_all }
+import ./rules {
+  Measure, answers_the_claim, commits_what_was_required, counts_once, fitting, in_all,
+  in_assemblies, line_about, own, pays_nothing_early_or_late, within,
+}
+import ./ruling { Facts, Ruling, held, is_sound, rule_on_all }
 import ./terms {
   counted, forecast_on_its_day, is_late, is_lowered, lots_of, required_on_its_day, undelivered,
 }
 
-part proofs/liability
+part proofs/liability, proofs/rules
 
 // Returns a line for each part that's claimed or credited, with assemblies before their components.
 // It fails with a Problem if the case is inconsistent.
@@ -21,6 +24,14 @@ pub fn assess(cancellation: Cancellation) -> Assessment {
   claim if succeeds { answers_the_claim(cancellation, result.lines) }
   claim if succeeds {
     every line in result.lines { adds_up(line) and is_priced(line) }
+  }
+
+  claim if succeeds {
+    every terms in cancellation.parts {
+      counts_once(cancellation, result.lines, terms)
+        and pays_nothing_early_or_late(cancellation, result.lines, terms)
+        and commits_what_was_required(cancellation, result.lines, terms)
+    }
   }
 
   claim if succeeds { is_totaled(result) }
@@ -34,6 +45,7 @@ pub fn assess(cancellation: Cancellation) -> Assessment {
   lines = lines_of(catalog, rulings)
   spec working = Working { given: cancellation, catalog, facts, rulings, lines }
   proof claim_is_answered(working)
+  proof rules_are_kept(working)
   Assessment(lines)
 }
 

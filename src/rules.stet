@@ -1,7 +1,8 @@
 // The rules in NOTES.md, stated of a case and the lines of its assessment. `assess` is proved to
 // keep each of them.
 import ./assessment { Line, Rejected }
-import ./cancellation { Cancellation, Part }
+import ./cancellation { Cancellation, Lot, Part }
+import ./terms { counted, forecast_on_its_day, is_late, lots_of, per_unit, required_on_its_day }
 
 // A part that has no line has nothing claimed, paid or credited.
 pub spec fn line_about(lines: [Line], terms: Part) -> Line {
@@ -30,4 +31,109 @@ pub spec fn answers_the_claim(given: Cancellation, lines: [Line]) -> Bool {
         and line.claimed
           == given.claimed.sum(lot => if lot.part == terms.name { lot.quantity } else { 0 })
     }
+}
+
+// Rule 1. Loose units are paid for only if one day's requirement had room for them, along with all
+// that were delivered and all that are inside payable assemblies.
+pub spec fn counts_once(given: Cancellation, lines: [Line], terms: Part) -> Bool {
+  payable = line_about(lines, terms).payable
+  others = in_all(given, lines, terms, :delivered) + in_assemblies(given, lines, terms, :charged)
+  payable == 0 or any lot in lots_of(given, terms.name) {
+    not is_late(given, lot) and payable + others <= required_on_its_day(given, terms, lot)
+  }
+}
+
+// Rule 2. No lot is paid for beyond what was required on its own day, or at all if it came after
+// the cut.
+pub spec fn pays_nothing_early_or_late(given: Cancellation, lines: [Line], terms: Part) -> Bool {
+  line_about(lines, terms).payable <= lots_of(given, terms.name).sum(lot => {
+    if is_late(given, lot) { 0 } else { min(lot.quantity, required_on_its_day(given, terms, lot)) }
+  })
+}
+
+// Rules 5 and 6. Just the units that had to be ordered are committed, and each of the others is
+// rejected for the first limit that it doesn't fit under.
+pub spec fn commits_what_was_required(given: Cancellation, lines: [Line], terms: Part) -> Bool {
+  line = line_about(lines, terms)
+  lots = lots_of(given, terms.name)
+  delivered = in_all(given, lines, terms, :delivered)
+  built_in = in_assemblies(given, lines, terms, :committed)
+
+  by_the_cut = lots.sum(lot => if is_late(given, lot) { 0 } else { lot.quantity })
+  forecast = fitting(given, terms, lots, :forecast, delivered)
+  in_time = fitting(given, terms, lots, :required, delivered)
+  committed = fitting(given, terms, lots, :required, delivered + built_in)
+  line.rejected.after_cut == line.claimed - by_the_cut
+    and line.rejected.beyond_forecast == by_the_cut - forecast
+    and line.rejected.too_early == forecast - in_time
+    and line.rejected.inside_assemblies == in_time - committed
+    and committed_on(line) == committed
+}
+
+pub spec type Limit = forecast | required
+
+// Each lot counts as far as its day's limit wasn't already met, by `used` units and the older lots.
+pub spec fn fitting(given: Cancellation, terms: Part, lots: [Lot], limit: Limit, used: Int) -> Int {
+  lot = lots.last() else return 0
+  older = fitting(given, terms, lots[..lots.size - 1], limit, used)
+  if is_late(given, lot) { return older }
+  most = match limit {
+    :forecast => forecast_on_its_day(given, terms, lot)
+    :required => required_on_its_day(given, terms, lot)
+  }
+
+  older + min(lot.quantity, max(most - used - older, 0))
+}
+
+pub spec fn committed_on(line: Line) -> Int {
+  rejected = line.rejected
+  line.payable
+    + rejected.paid_before
+    + rejected.still_needed
+    + rejected.other_use
+    + rejected.returnable
+    + rejected.not_cut
+}
+
+// Something to count for each part, and so for the components inside it.
+pub spec type Measure = delivered | committed | charged
+
+pub spec fn own(given: Cancellation, lines: [Line], terms: Part, measure: Measure) -> Int {
+  line = line_about(lines, terms)
+  match measure {
+    :delivered => counted(given.delivered, terms.name)
+    :committed => committed_on(line)
+    :charged => line.payable - line.credited
+  }
+}
+
+// Counts a part's own units, and those inside assemblies.
+pub spec fn in_all(given: Cancellation, lines: [Line], terms: Part, measure: Measure) -> Int {
+  own(given, lines, terms, measure) + in_assemblies(given, lines, terms, measure)
+}
+
+// Counts the units of a part that are inside assemblies, at any depth.
+pub spec fn in_assemblies(
+  given: Cancellation,
+  lines: [Line],
+  terms: Part,
+  measure: Measure,
+) -> Int {
+  within(given, lines, terms, measure, given.parts.size)
+}
+
+pub spec fn within(
+  given: Cancellation,
+  lines: [Line],
+  terms: Part,
+  measure: Measure,
+  levels: Int,
+) -> Int {
+  decreases levels
+
+  if levels <= 0 { return 0 }
+  given.parts.sum(assembly => {
+    per_unit(assembly.components, terms.name)
+      * (own(given, lines, assembly, measure) + within(given, lines, assembly, measure, levels - 1))
+  })
 }
