@@ -2,14 +2,15 @@
 import time { epoch_day }
 import ./assessment { Assessment, Line, adds_up, is_priced, is_totaled }
 import ./cancellation { Cancellation, Count, Lot, Part, oldest_first }
-import ./catalog { Catalog, names_differ, uses_match_parts_lists }
+import ./catalog { Catalog, Use, names_differ, uses_match_parts_lists }
 import ./commitment { Purchase, committed_units, forecast_units, most_that_counts }
 import ./history { History, Order }
 import ./netting { Offsets, total }
 import ./quantities { Quantity, plus }
 import ./rules {
   Measure, answers_the_claim, commits_what_was_required, counts_once, fitting, in_all,
-  in_assemblies, line_about, own, pays_nothing_early_or_late, within,
+  in_assemblies, line_about, own, leaves_enough, paid_and_gone, paid_and_taken_apart,
+  pays_nothing_again, pays_what_is_left, pays_nothing_early_or_late, within,
 }
 import ./ruling { Facts, Ruling, held, is_sound, rule_on_all }
 import ./terms {
@@ -30,7 +31,10 @@ pub fn assess(cancellation: Cancellation) -> Assessment {
     every terms in cancellation.parts {
       counts_once(cancellation, result.lines, terms)
         and pays_nothing_early_or_late(cancellation, result.lines, terms)
+        and pays_nothing_again(cancellation, result.lines, terms)
+        and leaves_enough(cancellation, result.lines, terms)
         and commits_what_was_required(cancellation, result.lines, terms)
+        and pays_what_is_left(cancellation, result.lines, terms)
     }
   }
 

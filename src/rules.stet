@@ -2,7 +2,10 @@
 // keep each of them.
 import ./assessment { Line, Rejected }
 import ./cancellation { Cancellation, Lot, Part }
-import ./terms { counted, forecast_on_its_day, is_late, lots_of, per_unit, required_on_its_day }
+import ./terms {
+  counted, forecast_on_its_day, is_late, is_lowered, lots_of, per_unit, required_on_its_day,
+  undelivered,
+}
 
 // A part that has no line has nothing claimed, paid or credited.
 pub spec fn line_about(lines: [Line], terms: Part) -> Line {
@@ -51,6 +54,23 @@ pub spec fn pays_nothing_early_or_late(given: Cancellation, lines: [Line], terms
   })
 }
 
+// Rule 3. If any units are charged for, loose or inside assemblies, the committed stock covers both
+// them and all that were paid for before, loose or inside assemblies.
+pub spec fn pays_nothing_again(given: Cancellation, lines: [Line], terms: Part) -> Bool {
+  charged = in_all(given, lines, terms, :charged)
+  charged == 0
+    or charged + in_all(given, lines, terms, :paid_before)
+      <= in_all(given, lines, terms, :committed)
+}
+
+// Rule 4. If loose units are paid for, the committed stock that isn't charged for covers the part's
+// returns, and the remaining demand and other uses of it and of all that it goes into.
+pub spec fn leaves_enough(given: Cancellation, lines: [Line], terms: Part) -> Bool {
+  uncharged = in_all(given, lines, terms, :committed) - in_all(given, lines, terms, :charged)
+  line_about(lines, terms).payable == 0
+    or in_all(given, lines, terms, :wanted) + counted(given.returns, terms.name) <= uncharged
+}
+
 // Rules 5 and 6. Just the units that had to be ordered are committed, and each of the others is
 // rejected for the first limit that it doesn't fit under.
 pub spec fn commits_what_was_required(given: Cancellation, lines: [Line], terms: Part) -> Bool {
@@ -68,6 +88,39 @@ pub spec fn commits_what_was_required(given: Cancellation, lines: [Line], terms:
     and line.rejected.too_early == forecast - in_time
     and line.rejected.inside_assemblies == in_time - committed
     and committed_on(line) == committed
+}
+
+// Rules 5 and 6. Each offset takes what it can of the committed units that the ones before it have
+// left. The rest are all paid for if the cut reached the part, and otherwise none are.
+pub spec fn pays_what_is_left(given: Cancellation, lines: [Line], terms: Part) -> Bool {
+  line = line_about(lines, terms)
+  rejected = line.rejected
+  paid = counted(given.paid_before, terms.name) + paid_and_taken_apart(given, lines, terms)
+  needed = undelivered(given, terms.name) + in_assemblies(given, lines, terms, :unmet_need)
+  used = counted(given.other_uses, terms.name) + in_assemblies(given, lines, terms, :unmet_use)
+  returned = counted(given.returns, terms.name)
+
+  spare = max(committed_on(line) - needed - used - returned, 0)
+  unpaid = committed_on(line) - rejected.paid_before
+  line.credited == min(in_assemblies(given, lines, terms, :charged), max(paid - spare, 0))
+    and rejected.paid_before == min(committed_on(line), paid - line.credited)
+    and rejected.still_needed == min(unpaid, needed)
+    and rejected.other_use == min(unpaid - rejected.still_needed, used)
+    and rejected.returnable == min(unpaid - rejected.still_needed - rejected.other_use, returned)
+    and line.payable
+      == if in_all(given, lines, terms, :lowered) > 0 { max(spare - paid, 0) } else { 0 }
+}
+
+// The units of a part that were paid for inside assemblies, beyond the assemblies that are
+// committed.
+pub spec fn paid_and_taken_apart(given: Cancellation, lines: [Line], terms: Part) -> Int {
+  given.parts.sum(
+    assembly => per_unit(assembly.components, terms.name) * paid_and_gone(given, lines, assembly)
+  )
+}
+
+pub spec fn paid_and_gone(given: Cancellation, lines: [Line], terms: Part) -> Int {
+  max(in_all(given, lines, terms, :paid_before) - in_all(given, lines, terms, :committed), 0)
 }
 
 pub spec type Limit = forecast | required
@@ -96,7 +149,15 @@ pub spec fn committed_on(line: Line) -> Int {
 }
 
 // Something to count for each part, and so for the components inside it.
-pub spec type Measure = delivered | committed | charged
+pub spec type Measure =
+  | delivered
+  | committed
+  | charged
+  | paid_before
+  | wanted
+  | unmet_need
+  | unmet_use
+  | lowered
 
 pub spec fn own(given: Cancellation, lines: [Line], terms: Part, measure: Measure) -> Int {
   line = line_about(lines, terms)
@@ -104,6 +165,11 @@ pub spec fn own(given: Cancellation, lines: [Line], terms: Part, measure: Measur
     :delivered => counted(given.delivered, terms.name)
     :committed => committed_on(line)
     :charged => line.payable - line.credited
+    :paid_before => counted(given.paid_before, terms.name)
+    :wanted => undelivered(given, terms.name) + counted(given.other_uses, terms.name)
+    :unmet_need => undelivered(given, terms.name) - line.rejected.still_needed
+    :unmet_use => counted(given.other_uses, terms.name) - line.rejected.other_use
+    :lowered => if is_lowered(given, terms.name) { 1 } else { 0 }
   }
 }
 

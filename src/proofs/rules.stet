@@ -9,10 +9,12 @@ spec fn Working.total_at(self, at: Int, measure: Measure) -> Int {
   in_all(@given, @lines, @catalog.terms_at(at), measure)
 }
 
-spec fn Working.through_uses(self, at: Size, measure: Measure) -> Int {
-  require at < @catalog.entries.size
-
-  @catalog.entries[at].uses.sum(use => use.quantity * @total_at(use.assembly, measure))
+spec fn Working.through(self, uses: [Use], measure: Measure) -> Int {
+  uses.sum(use => if use.assembly < @catalog.entries.size {
+    use.quantity * @total_at(use.assembly, measure)
+  } else {
+    0
+  })
 }
 
 // Looking through more levels than there are parts ahead of this one finds nothing more.
@@ -21,7 +23,7 @@ proof fn levels_are_enough(working: Working, at: Size, measure: Measure, levels:
   require at < working.catalog.entries.size, at < levels
   decreases at
   claim within(working.given, working.lines, working.catalog.terms_at(at), measure, levels)
-    == working.through_uses(at, measure)
+    == working.through(working.catalog.entries[at].uses, measure)
 
   (given, lines, catalog) = (working.given, working.lines, working.catalog)
   prove every use in catalog.entries[at].uses {
@@ -48,43 +50,87 @@ spec fn Working.totals_agree(self, at: Int) -> Bool {
   gross.delivered == @total_at(at, :delivered)
     and gross.committed == @total_at(at, :committed)
     and gross.charged == @total_at(at, :charged)
+    and gross.still_needed == @total_at(at, :unmet_need)
+    and gross.other_use == @total_at(at, :unmet_use)
+    and gross.unpaid == max(gross.committed - @total_at(at, :paid_before), 0)
+    and gross.paid_before == max(@total_at(at, :paid_before) - gross.committed, 0)
+    and @total_at(at, :wanted) - gross.still_needed - gross.other_use
+      <= gross.committed - gross.charged
+    and @total_at(at, :lowered) >= 0
+    and @rulings[at].is_cut == (@total_at(at, :lowered) > 0)
 }
 
-// The same, of what the ruling takes from its assemblies.
-spec fn Working.assemblies_agree(self, at: Size) -> Bool {
-  if not (at < @rulings.size and at < @catalog.entries.size) { return false }
-  (uses, earlier, terms) = (@catalog.entries[at].uses, @rulings[..at], @catalog.terms_at(at))
-  held(uses, earlier, gross => gross.delivered) == in_assemblies(@given, @lines, terms, :delivered)
-    and held(uses, earlier, gross => gross.committed)
-      == in_assemblies(@given, @lines, terms, :committed)
-    and held(uses, earlier, gross => gross.charged)
-      == in_assemblies(@given, @lines, terms, :charged)
+// The same, of what a ruling takes from these assemblies.
+spec fn Working.uses_agree(self, uses: [Use], earlier: [Ruling]) -> Bool {
+  committed = @through(uses, :committed)
+  charged = @through(uses, :charged)
+  needed = @through(uses, :unmet_need)
+  used = @through(uses, :unmet_use)
+  held(uses, earlier, gross => gross.delivered) == @through(uses, :delivered)
+    and held(uses, earlier, gross => gross.committed) == committed
+    and held(uses, earlier, gross => gross.charged) == charged
+    and held(uses, earlier, gross => gross.still_needed) == needed
+    and held(uses, earlier, gross => gross.other_use) == used
+    and held(uses, earlier, gross => gross.unpaid) - held(uses, earlier, gross => gross.paid_before)
+      == committed - @through(uses, :paid_before)
+    and @through(uses, :wanted) - needed - used <= committed - charged
+    and @through(uses, :lowered) >= 0
+    and uses.any(use => earlier.get(use.assembly)?.is_cut == true) == (@through(uses, :lowered) > 0)
 }
 
-proof fn assemblies_are_counted(working: Working, at: Size) {
-  require identical(working.catalog.given, working.given.parts)
+proof fn uses_are_counted(working: Working, uses: [Use], at: Size) {
   require at < working.rulings.size == working.catalog.entries.size
-  require every use in working.catalog.entries[at].uses { working.totals_agree(use.assembly) }
-  claim working.assemblies_agree(at)
+  require every use in uses { use.assembly < at and working.totals_agree(use.assembly) }
+  decreases uses.size
+  claim working.uses_agree(uses, working.rulings[..at])
 
-  prove every measure: Measure {
-    in_assemblies(working.given, working.lines, working.catalog.terms_at(at), measure)
-      == working.through_uses(at, measure)
-  } by {
-    levels_are_enough(working, at, measure, working.given.parts.size)
+  if uses.last() is some(use) {
+    others = uses[..uses.size - 1]
+    uses_are_counted(working, others, at)
+    prove every measure: Measure {
+      working.through(uses, measure)
+        == working.through(others, measure) + use.quantity * working.total_at(use.assembly, measure)
+    }
+
+    prove working.totals_agree(use.assembly)
+    counts = working.rulings[use.assembly].gross
+    paid = working.total_at(use.assembly, :paid_before)
+    prove counts.unpaid - counts.paid_before == counts.committed - paid
+    prove use.quantity * counts.unpaid - use.quantity * counts.paid_before
+      == use.quantity * counts.committed - use.quantity * paid
   }
 }
 
 proof fn counts_agree(working: Working, at: Size) {
   require working.is_right(), at < working.rulings.size
   decreases at
-  claim working.totals_agree(at) and working.assemblies_agree(at)
 
-  prove every use in working.catalog.entries[at].uses { working.totals_agree(use.assembly) } by {
+  spec terms = working.catalog.terms_at(at)
+  spec uses = working.catalog.entries[at].uses
+  claim working.totals_agree(at) and working.uses_agree(uses, working.rulings[..at])
+  claim every measure: Measure {
+    in_assemblies(working.given, working.lines, terms, measure) == working.through(uses, measure)
+  }
+
+  claim held(uses, working.rulings[..at], gross => gross.paid_before)
+    == paid_and_taken_apart(working.given, working.lines, terms)
+
+  prove every use in uses { working.totals_agree(use.assembly) } by {
     counts_agree(working, use.assembly)
   }
 
-  assemblies_are_counted(working, at)
+  uses_are_counted(working, uses, at)
+  prove every measure: Measure {
+    in_assemblies(working.given, working.lines, terms, measure) == working.through(uses, measure)
+  } by {
+    levels_are_enough(working, at, measure, working.given.parts.size)
+  }
+
+  uses_match_parts_lists(
+    working.catalog,
+    at,
+    assembly => paid_and_gone(working.given, working.lines, assembly),
+  )
 }
 
 proof fn fitting_agrees(
@@ -142,12 +188,26 @@ proof fn lots_are_judged(working: Working, at: Size) {
   )
 }
 
+proof fn offsets_are_applied(working: Working, at: Size) {
+  require working.is_right(), at < working.rulings.size
+
+  spec terms = working.catalog.terms_at(at)
+  claim pays_nothing_again(working.given, working.lines, terms)
+  claim leaves_enough(working.given, working.lines, terms)
+  claim pays_what_is_left(working.given, working.lines, terms)
+
+  counts_agree(working, at)
+}
+
 proof fn rules_are_kept(working: Working) {
   require working.is_right()
   claim every terms in working.given.parts {
     counts_once(working.given, working.lines, terms)
       and pays_nothing_early_or_late(working.given, working.lines, terms)
+      and pays_nothing_again(working.given, working.lines, terms)
+      and leaves_enough(working.given, working.lines, terms)
       and commits_what_was_required(working.given, working.lines, terms)
+      and pays_what_is_left(working.given, working.lines, terms)
   } by {
     at = working.catalog.entries.find_where(entry => identical(entry.terms, terms)) else 0
     permutation_has_same_items(
@@ -155,5 +215,6 @@ proof fn rules_are_kept(working: Working) {
       working.given.parts,
     )
     lots_are_judged(working, at)
+    offsets_are_applied(working, at)
   }
 }
