@@ -233,6 +233,20 @@ test "one more earlier payment, use or return never raises the payment" {
   }
 }
 
+fn depth_of(name: Str, parts: [Part]) -> Int {
+  holders = parts.filter(terms => terms.components.any(each => each.part == name))
+  holders.map(terms => 1 + depth_of(terms.name, parts)).max() else 0
+}
+
+test "the lines go by depth in the parts lists, and then by name" {
+  for seed in 0..cases {
+    world = any_cancellation(seed)
+    expect assess(world).lines
+      .map(line => (depth_of(line.part, world.parts), copy line.part))
+      .is_sorted()
+  }
+}
+
 test "the order of the input doesn't matter" {
   for seed in 0..cases {
     world = any_cancellation(seed)

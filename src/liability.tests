@@ -115,6 +115,31 @@ test "bulbs that were paid for are credited against the lamps that they went int
   expect assess(built).payment == 0
 }
 
+test "a payment that's too large to add up is refused" {
+  var costly = lamps([lot("lamp", 85, 50), lot("bulb", 65, 100)])
+  costly.parts[0].price = 9_000_000_000_000
+  costly.parts[2].price = 4_500_000_000_000
+  costly.forecasts[0] = forecast("lamp", 0, [(100, 20_000)])
+  expect assess(costly).payment == 900_000_000_000_000
+
+  // Each of these two charges fits by itself.
+  costly.claimed = [lot("lamp", 85, 10_000), lot("bulb", 65, 20_000)]
+  expect assess(costly) fails :too_large
+}
+
+test "the first and last dates are days like any other" {
+  (first, last) = (-719_528, 2_932_896)
+  var ancient = lamps([lot("bulb", first, 200)])
+  ancient.cut_on = day(first)
+  ancient.forecasts = [forecast("lamp", first, [(first, 40), (last, 60)])]
+  expect line_for("bulb", ancient).rejected == Rejected { too_early: 120, still_needed: 80 }
+
+  ancient.cut_on = day(last)
+  ancient.forecasts.push(forecast("lamp", last, []))
+  ancient.claimed = [lot("bulb", last, 200)]
+  expect line_for("bulb", ancient).payable == 120
+}
+
 test "an empty claim costs nothing" {
   expect assess(lamps([])) == Assessment { payment: 0, lines: [] }
 }

@@ -32,6 +32,21 @@ test "--json prints the library's answer" with scenarios {
   })
 }
 
+test "--json keeps the names that other programs read" with scenarios {
+  with_tool(() => {
+    printed = run_command("--json routers.json").stdout.words().list().join("")
+    expect printed.starts_with(`{"payment":22873.00,"lines":[{"part":"router",`)
+    expect printed.contains(
+      [
+        `{"part":"chip","claimed":2200,"rejected":{"after_cut":0,"beyond_forecast":0,`,
+        `"too_early":600,"inside_assemblies":400,"paid_before":100,"still_needed":150,`,
+        `"other_use":0,"returnable":200,"not_cut":0},"payable":750,"price":12.500000,`,
+        `"charge":9375.00,"credited":0,"credit":0.00}`,
+      ].join("")
+    )
+  })
+}
+
 test "a credit has a table of its own" with scenarios {
   with_tool(() => {
     printed = run_changed(`"paid_before": [`, `"paid_before": [{"part": "board", "quantity": 30},`)
@@ -57,6 +72,37 @@ test "a mistake in the case is refused, and nothing is printed" with scenarios {
     expect run_changed("9000", "{Int.max_value()}").exit_code == 0
     expect run_changed("1200", "{Int.max_value()}")
       == refusal("a quantity or an amount is too large to work out exactly")
+  })
+}
+
+test "a field that could be misread is refused, and not rounded or skipped" with scenarios {
+  with_tool(() => {
+    expect run_changed(`"returns"`, `"paid_before"`) == refusal(`"paid_before": appears twice`)
+    expect run_changed("0.0015", "0.0000015")
+      == refusal(`"parts[5].price": must have at most 6 digits after the point`)
+    expect run_changed("0.0015", "-1") == refusal(`"parts[5].price": must be at least 0`)
+    expect run_changed(`"lead_days": 60`, `"lead_days": 65536`)
+      == refusal(`"parts[4].lead_days": must be 0 to 65535`)
+    expect run_changed(`"firm_days": 21`, `"firm_days": 65536`)
+      == refusal(`"parts[0].firm_days": must be 0 to 65535`)
+    expect run_changed(`"firm_days"`, `"firm_day"`)
+      == refusal(`"parts[0]": line 4: firm_day isn't allowed here. Did you mean firm_days?`)
+    expect run_changed(`"delivered": [{"part": "router", "quantity": 200}],`, "")
+      == refusal(`"delivered": is needed`)
+  })
+}
+
+test "a case that contradicts itself is refused with the part and the day" with scenarios {
+  with_tool(() => {
+    expect run_changed(`"name": "modem"`, `"name": "chip"`)
+      == refusal(`"chip" is among the parts twice`)
+    expect run_changed(`"product": "modem"`, `"product": "router"`)
+      == refusal(`"router" has two forecasts issued on 2026-11-02`)
+    expect run_changed(`"cut_on": "2027-03-01"`, `"cut_on": "2027-02-28"`)
+      == refusal(`the forecast for "router" issued on 2027-03-01 is later than the cut`)
+    expect run_changed("2027-08-01", "2026-11-01") == refusal(
+      `the forecast for "modem" issued on 2026-11-02 has demand that's due before that day`
+    )
   })
 }
 
