@@ -1,11 +1,11 @@
 // The forecasts up to and including the cut, and what they required on the day of each order.
 import time { Date, epoch_day, epoch_day_is_monotonic }
-import ./cancellation { Forecast, Part }
+import ./cancellation { Forecast }
 import ./catalog { Catalog }
-import ./plan { Plan, is_demand_on, plan_follows_forecasts }
+import ./plan { Plan, is_demand_on }
 import ./problem { Problem }
 import ./quantities { Quantity, plus }
-import ./terms { demand_by, is_replaced, needed_by, required_by, standing }
+import ./terms { demand_by, required_by }
 import ./timeline { AnyDay, Due, due_by, last_day }
 
 part proofs/history

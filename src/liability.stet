@@ -1,21 +1,18 @@
 // Checks a supplier's claim after a manufacturer cuts its orders.
 import time { epoch_day }
 import ./assessment { Assessment, Line, adds_up, is_priced, is_totaled }
-import ./cancellation { Cancellation, Count, Lot, Part, oldest_first }
-import ./catalog { Catalog, Use, names_differ, uses_match_parts_lists }
-import ./commitment { Purchase, committed_units, forecast_units, most_that_counts }
+import ./cancellation { Cancellation, Count, oldest_first }
+import ./catalog { Catalog }
+import ./commitment { Purchase }
 import ./history { History, Order }
-import ./netting { Offsets, total }
+import ./netting { Offsets }
 import ./quantities { Quantity, plus }
 import ./rules {
-  Measure, answers_the_claim, commits_what_was_required, counts_once, fitting, in_all,
-  in_assemblies, line_about, own, leaves_enough, paid_and_gone, paid_and_taken_apart,
-  pays_nothing_again, pays_what_is_left, pays_nothing_early_or_late, within,
+  answers_the_claim, commits_what_was_required, counts_once, leaves_enough, pays_nothing_again,
+  pays_nothing_early_or_late, pays_what_is_left,
 }
-import ./ruling { Facts, Ruling, held, is_sound, rule_on_all }
-import ./terms {
-  counted, forecast_on_its_day, is_late, is_lowered, lots_of, required_on_its_day, undelivered,
-}
+import ./ruling { Facts, Ruling, rule_on_all }
+import ./terms { counted, lots_of }
 
 part proofs/liability, proofs/rules
 
@@ -27,6 +24,7 @@ pub fn assess(cancellation: Cancellation) -> Assessment {
     every line in result.lines { adds_up(line) and is_priced(line) }
   }
 
+  // Each part's line keeps the rules, going by the case as it was given.
   claim if succeeds {
     every terms in cancellation.parts {
       counts_once(cancellation, result.lines, terms)

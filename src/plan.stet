@@ -1,8 +1,6 @@
 // Works back from the demand for products to the days on which each part has to be ordered.
-import ./cancellation { Forecast }
-import ./catalog { Catalog, Use, uses_match_parts_lists }
-import ./quantities { Quantity, in_whole_packs, plus, times, whole_packs }
-import ./terms { demand_by, needed_by, per_unit }
+import ./catalog { Catalog }
+import ./quantities { Quantity, in_whole_packs, plus, times }
 import ./timeline { AnyDay, Due, Timeline, due_by, last_day }
 
 part proofs/plan

@@ -1,5 +1,9 @@
 part of history
 
+import ../cancellation { Part }
+import ../plan { plan_follows_forecasts }
+import ../terms { is_replaced, needed_by, standing }
+
 // Each revision's product is the position of the part that its forecast names.
 pub spec fn History.is_for(self, catalog: Catalog) -> Bool {
   every revision in @revisions { revision.is_for(catalog) }

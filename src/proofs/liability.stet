@@ -1,5 +1,13 @@
 part of liability
 
+import ../cancellation { Lot, Part }
+import ../catalog { names_differ }
+import ../netting { total }
+import ../rules { line_about }
+import ../ruling { is_sound }
+import ../terms { forecast_on_its_day, is_late, is_lowered, required_on_its_day, undelivered }
+
+// The facts of each part in the catalog are what the case says under its name.
 spec fn are_facts_of(given: Cancellation, catalog: Catalog, facts: [Facts]) -> Bool {
   facts.size == catalog.entries.size and every at, entry in catalog.entries {
     identical(facts[at].uses, entry.uses) and is_about(given, entry.terms, facts[at])
@@ -37,6 +45,7 @@ spec fn is_purchase_of(given: Cancellation, terms: Part, lot: Lot, purchase: Pur
     }
 }
 
+// Each claimed unit has one outcome, so a part with none claimed needs no line for them.
 spec fn is_divided_up(ruling: Ruling) -> Bool {
   commitment = ruling.commitment
   commitment.committed

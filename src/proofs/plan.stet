@@ -1,5 +1,10 @@
 part of plan
 
+import ../cancellation { Forecast }
+import ../catalog { Use, uses_match_parts_lists }
+import ../quantities { whole_packs }
+import ../terms { demand_by, needed_by }
+
 // The units of a part that go into the builds which have to start by `day`.
 spec fn Plan.for_builds(self, uses: [Use], day: Int) -> Int {
   uses.sum(use => if use.assembly < @builds.size {

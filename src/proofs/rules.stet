@@ -1,5 +1,12 @@
 part of liability
 
+import ../catalog { Use, uses_match_parts_lists }
+import ../commitment { committed_units, forecast_units, most_that_counts }
+import ../rules {
+  Measure, fitting, in_all, in_assemblies, own, paid_and_gone, paid_and_taken_apart, within,
+}
+import ../ruling { held }
+
 // The rulings go by positions in the catalog, and the rules go by names. These lemmas carry what's
 // proved of each ruling over to the rules, working down from the finished goods.
 
