@@ -1,5 +1,5 @@
 // The forecasts up to and including the cut, and what they required on the day of each order.
-import time { Date, epoch_day, epoch_day_is_monotonic }
+import time { Date, epoch_day }
 import ./cancellation { Forecast }
 import ./catalog { Catalog }
 import ./plan { Plan, is_demand_on }
@@ -53,7 +53,6 @@ pub fn History.new(catalog: Catalog, forecasts: [Forecast], cut_on: Date) -> His
 
     invariant revisions.all_distinct(revision => (revision.product, revision.issued))
 
-    proof epoch_day_is_monotonic(cut_on, forecast.issued)
     if forecast.issued > cut_on {
       fail Problem.forecast_after_cut(forecast.product, forecast.issued)
     }

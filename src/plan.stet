@@ -17,7 +17,6 @@ pub fn Plan.new(catalog: Catalog, demand: [List<Due>]) -> Plan {
 
   var plan = Plan { demand: demand.map(dues => Timeline(dues)), builds: [] }
   for at, entry in catalog.entries {
-    invariant plan.builds.size == at and plan.has_demand(demand)
     invariant every done in 0..at { plan.has_builds(catalog, done) }
 
     is_assembly = not entry.terms.components.is_empty()

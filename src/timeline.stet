@@ -34,7 +34,6 @@ pub fn Timeline.new(take dues: List<Due>, pack_size: Positive = 1) -> Timeline {
     invariant needed == dues[..at].sum(each => each.quantity)
     invariant covered == whole_packs(needed, pack_size)
     invariant covered == (totals.last()?.quantity else 0)
-    invariant is_rising(totals)
     invariant every total in totals { at > 0 and total.day <= dues[at - 1].day }
     invariant every day: AnyDay {
       latest(totals, day.number) == whole_packs(due_by(dues[..at], day.number), pack_size)
@@ -42,13 +41,11 @@ pub fn Timeline.new(take dues: List<Due>, pack_size: Positive = 1) -> Timeline {
 
     spec had = needed
     needed = plus(needed, due.quantity)
+
+    // The dues are in order, so this one leaves earlier days alone, and completes the later ones.
     prove every day: AnyDay {
       due_by(dues[..at + 1], day.number)
         == if day.number < due.day { due_by(dues[..at], day.number) } else { needed }
-    }
-
-    prove every day: AnyDay {
-      day.number < due.day or latest(totals, day.number) == covered
     }
 
     if needed <= covered {
@@ -57,13 +54,8 @@ pub fn Timeline.new(take dues: List<Due>, pack_size: Positive = 1) -> Timeline {
     }
 
     covered = in_whole_packs(needed, pack_size)
-    spec before = totals
     if totals.last()?.day == due.day { _ = totals.pop() }
     totals.push(Due { day: due.day, quantity: covered })
-    prove every day: AnyDay {
-      latest(totals, day.number)
-        == if day.number < due.day { latest(before, day.number) } else { covered }
-    }
   }
 
   Timeline { totals }
@@ -73,7 +65,6 @@ pub fn Timeline.total_by(self, day: Int) -> Quantity {
   claim result == @reached_by(day)
 
   count = @totals.partition_point(total => total.day <= day)
-  proof latest_is_at(@totals, day, count)
   if count == 0 { 0 } else { @totals[count - 1].quantity }
 }
 
@@ -95,10 +86,6 @@ pub fn Timeline.add_starts(self, edit starts: List<Due>, lead_days: u16, factor:
   var before = 0
   for at, total in @totals {
     invariant before == if at == 0 { 0 } else { @totals[at - 1].quantity }
-    invariant every day: AnyDay {
-      due_by(starts, day.number)
-        == due_by(old starts, day.number) + factor * latest(@totals[..at], day.number + lead_days)
-    }
 
     starts.push(Due {
       day: total.day - lead_days,
@@ -123,12 +110,6 @@ spec fn is_rising(totals: [Due]) -> Bool {
       totals[at].day < totals[later].day and totals[at].quantity <= totals[later].quantity
     }
   }
-}
-
-proof fn latest_is_at(totals: [Due], day: Int, count: Int) {
-  require 0 <= count <= totals.size
-  require every at in 0..totals.size { (totals[at].day <= day) == (at < count) }
-  claim latest(totals, day) == if count == 0 { 0 } else { totals[count - 1].quantity }
 }
 
 test "the rest of a pack serves later days" {

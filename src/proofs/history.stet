@@ -71,15 +71,9 @@ proof fn replaced_by_next_issue(
     == (next_issue(history.revisions[at + 1..], revision.product, known_on) <= due)
 
   next_issue_is_first(history.revisions[at + 1..], revision.product, known_on, due)
-  permutation_has_same_items(history.revisions.map(each => each.given), history.given)
   prove every other in history.revisions {
     (other.product == revision.product) == (other.given.product == revision.given.product)
   }
-
-  prove is_replaced(history.given, revision.given, known_on, due)
-    == any other in history.revisions {
-      other.product == revision.product and revision.issued < other.issued <= min(known_on, due)
-    }
 }
 
 // What stands of a revision is its demand up to the day of the product's next one.
@@ -114,10 +108,11 @@ proof fn kept_demand_stands(
     due_by(revision.demand[..kept], day.number)
       == standing(history.given, revision.given, known_on, day.number)
   } by {
-    prove due_by(revision.demand[..kept], day.number)
-      == due_by(revision.demand, min(day.number, next - 1))
+    // Both sides are the whole forecast, cut off on the day before the next revision.
     prove standing(history.given, revision.given, known_on, day.number)
       == forecast_by(revision.given, min(day.number, next - 1))
+    prove due_by(revision.demand[..kept], day.number)
+      == due_by(revision.demand, min(day.number, next - 1))
   }
 }
 
@@ -277,11 +272,6 @@ proof fn demand_lasts(forecasts: [Forecast], product: Str, first_day: Int, known
     prove every forecast in forecasts {
       standing(forecasts, forecast, known_on, day.number)
         == standing(forecasts, forecast, first_day, day.number)
-    } by {
-      prove every line in forecast.demand {
-        is_replaced(forecasts, forecast, known_on, epoch_day(line.due))
-          == is_replaced(forecasts, forecast, first_day, epoch_day(line.due))
-      }
     }
   }
 }

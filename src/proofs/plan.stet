@@ -132,7 +132,6 @@ proof fn level_follows_forecasts(
         levels - 1,
       )
   } by {
-    prove plan.has_builds(catalog, use.assembly)
     level_follows_forecasts(
       plan,
       catalog,

@@ -94,15 +94,9 @@ proof fn uses_are_counted(working: Working, uses: [Use], at: Size) {
   if uses.last() is some(use) {
     others = uses[..uses.size - 1]
     uses_are_counted(working, others, at)
-    prove every measure: Measure {
-      working.through(uses, measure)
-        == working.through(others, measure) + use.quantity * working.total_at(use.assembly, measure)
-    }
 
-    prove working.totals_agree(use.assembly)
     counts = working.rulings[use.assembly].gross
     paid = working.total_at(use.assembly, :paid_before)
-    prove counts.unpaid - counts.paid_before == counts.committed - paid
     prove use.quantity * counts.unpaid - use.quantity * counts.paid_before
       == use.quantity * counts.committed - use.quantity * paid
   }
@@ -217,10 +211,6 @@ proof fn rules_are_kept(working: Working) {
       and pays_what_is_left(working.given, working.lines, terms)
   } by {
     at = working.catalog.entries.find_where(entry => identical(entry.terms, terms)) else 0
-    permutation_has_same_items(
-      working.catalog.entries.map(entry => entry.terms),
-      working.given.parts,
-    )
     lots_are_judged(working, at)
     offsets_are_applied(working, at)
   }
