@@ -101,30 +101,46 @@ confirm.
 
 ## What's proved, and what's only tested
 
-Proved of every assessment that's returned:
+**Proved** of every assessment that `assess` returns, going by the case as it was given:
 
-- On each line, the payable and rejected units add up to the claimed ones.
-- Each charge and credit is the line's units at the line's price, to the nearest cent. The payment
-  is the charges less the credits, or zero if that would be negative.
+- Each claimed part has one line, with all of its claimed units and its agreed price. The payable
+  and rejected units add up to the claimed ones.
+- No lot is paid for beyond what was required on its day, or at all if it was ordered after the cut.
+  What was required comes from that day's forecasts, the parts lists, lead times, firm windows and
+  packs, as described above.
+- Loose units are paid for only if one day's requirement had room for them, along with the units
+  that were delivered and those inside payable assemblies, at any depth.
+- If any units of a part are charged for, loose or inside assemblies, the committed stock covers
+  both them and those that were paid for before, loose or inside assemblies.
+- If loose units are payable, the committed stock that isn't charged for covers the part's returns,
+  and the remaining demand and other uses of it and of everything that it goes into.
+- Nothing else is held back. The units that are payable, credited, and rejected for each reason are
+  exactly those that the rules above give.
+- Each charge and credit is the line's units at that price, to the nearest cent. The payment is the
+  charges less the credits, or zero if that would be negative.
 
-Proved of the ruling on each part, given its lots, what was required on their days, and its offsets:
+The claims are at the top of `assess`. src/rules.stet spells them out, in terms that src/terms.stet
+defines, and the lemmas are in src/proofs/. They show that the code follows this reading of the
+brief, and not that the reading is the one that the owner meant.
 
-- No lot is paid for beyond what was required on its day, or at all if it's marked as after the cut.
-- Loose units are paid for only if they fit in a requirement along with the units that were
-  delivered and those inside payable assemblies, at any depth.
-- If any units are charged for, loose or inside assemblies, the committed stock covers both them and
-  the earlier payments for that part.
-- If loose units are payable, enough others are left for the part's remaining demand, other uses and
-  returns.
-- If the part was cut, all its committed loose stock is payable, less its own offsets and those that
-  its assemblies passed down. If the lots never ran ahead of what was required, all are committed.
+It's also proved that the reasons which are picked for a line's printed table add up to its rejected
+units.
 
-The rest is only tested: working out requirements from forecasts, lead times, firm windows and
-packs; gathering each part's lots, offsets and price; how much of an offset an assembly passes down;
-which reason a rejected unit gets; and reading and printing. The tests have worked cases, and
-compare 2,000 random ones with a separate model that follows each unit. On those they also check
-that a claim sent again after payment is worth nothing. A case with 21,200 parts, a year of weekly
-forecasts and 200,000 lots takes under a second and about 100 MB.
+**Only tested:**
 
-Sums and products are checked as it runs, and a case that doesn't fit in 64 bits is refused. The
-library can't tell whether the claimed stock exists, or whether its dates are true.
+- Which cases are accepted and which are refused. The proofs say nothing about a call that fails or
+  panics.
+- The order of the lines, and leaving out a part that's neither claimed nor credited.
+- Reading JSON, printing the tables and JSON, the wording of the reasons, and the exit codes.
+- That a claim sent again after payment is worth nothing, that a further offset never raises the
+  payment, and that the order of the input doesn't matter.
+
+Besides worked cases, the tests compare 4,000 random ones with a separate model that follows each
+unit. Half have lead times of up to 400 days, and lots ordered within a day of their time. All are
+run again with their quantities multiplied, by up to five billion. A case with 21,200 parts, a year
+of weekly forecasts and 200,000 lots takes under a second and about 100 MB.
+
+**Checked as it runs:** sums and products, so a case that doesn't fit in 64 bits is refused, and
+that each assembly was sorted ahead of its components, which only a bug could break.
+
+The library can't tell whether the claimed stock exists, or whether its dates are true.
