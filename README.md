@@ -132,8 +132,9 @@ units.
   panics.
 - The order of the lines, and leaving out a part that's neither claimed nor credited.
 - Reading JSON, printing the tables and JSON, the wording of the reasons, and the exit codes.
-- That a claim sent again after payment is worth nothing, that a further offset never raises the
-  payment, and that the order of the input doesn't matter.
+- That a claim sent again after payment is worth nothing, that the order of the input doesn't
+  matter, and that a further offset doesn't raise the payment if no assembly is priced below its
+  components.
 
 Besides worked cases, the tests compare 4,000 random ones with a separate model that follows each
 unit. Half have lead times of up to 400 days, and lots ordered within a day of their time. All are
