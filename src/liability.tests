@@ -106,6 +106,32 @@ test "after a second cancellation, only the new stock is paid for" {
   expect assess(second).payment == 150
 }
 
+// The lamps were built on day 85. Torches are then forecast, their bulbs have to be ordered on day
+// 265, and they're canceled on day 290.
+fn torches_after_lamps(claimed: [Lot]) -> Cancellation {
+  var second = lamps([lot("lamp", 85, 100)] + claimed)
+  second.cut_on = day(290)
+  second.forecasts.append([forecast("torch", 200, [(300, 100)]), forecast("torch", 290, [])])
+  second
+}
+
+test "the bulbs in canceled or postponed lamps don't stand in for those that torches needed" {
+  var canceled = torches_after_lamps([lot("bulb", 265, 200)])
+  canceled.paid_before = [count("lamp", 100)]
+  expect assess(canceled).payment == 300
+
+  var postponed = torches_after_lamps([lot("bulb", 265, 200)])
+  postponed.forecasts[1] = forecast("lamp", 90, [(500, 100)])
+  expect assess(postponed).payment == 300
+}
+
+test "nor do the bulbs in lamps that a firm window let the supplier build early" {
+  var firm = lamps([lot("lamp", 40, 100), lot("bulb", 60, 200)])
+  firm.parts[0].firm_days = 60
+  firm.forecasts.append([forecast("torch", 0, [(95, 100)]), forecast("torch", 90, [])])
+  expect assess(firm).payment == 1300
+}
+
 test "bulbs that were paid for are credited against the lamps that they went into" {
   var built = lamps([lot("lamp", 85, 100)])
   built.paid_before = [count("bulb", 60)]
