@@ -47,7 +47,7 @@ fn any_counts(edit rng: Rng) -> List<Count> {
   List.filled_by(rng.below(3), _ => count(any_name(edit rng), rng.below(7)))
 }
 
-fn any_cancellation(seed: Int) -> Cancellation {
+pub fn any_cancellation(seed: Int) -> Cancellation {
   var rng = random.new(u64(seed)), forecasts = List<Forecast>()
   for at, product in names {
     if at > 0 and rng.below(3) > 0 { continue }

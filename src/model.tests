@@ -28,7 +28,7 @@ fn days_of(dates: [Date]) -> List<Int> {
 }
 
 // The demand for each day comes from the latest forecast that was issued by then.
-fn demand(world: Cancellation, name: Str, known_on: Int, due_by: Int) -> Int {
+pub fn demand(world: Cancellation, name: Str, known_on: Int, due_by: Int) -> Int {
   own = world.forecasts.filter(each => each.product == name)
   var total = 0
   for due in days_of(own.flat_map(each => each.demand.map(line => line.due))) {
