@@ -16,6 +16,11 @@ SPEC.md is a brief. These are the readings that were chosen, and each can change
    that the supplier holds or has on order. One that leaves such stock out is underpaid.
 6. **Where do prices come from?** The brief gives none, so each part has one agreed price. There
    are no restocking fees, markups or disputes over price.
+7. **When were used-up assemblies started?** A case has no dates for those that were delivered or
+   built in, so they count as started only along with a committed loose lot of the same part. If
+   they were built ahead of the forecasts and all are gone, components that had to be ordered for
+   another product meanwhile can be rejected. Ruling that out needs their dates, or the benefit of
+   the doubt for the supplier.
 
 ## Rules that must always hold
 1. We never pay for a component twice, once loose and once inside an assembly.
@@ -30,7 +35,8 @@ SPEC.md is a brief. These are the readings that were chosen, and each can change
 - On the day that a forecast or the cut is issued, an order may follow the old forecast or the new
   one, whichever requires more.
 - Stock is taken to be used oldest first, so deliveries and assemblies fill a requirement before any
-  loose lot does.
+  loose lot does. But an assembly that was started before a lot was ordered fills only the
+  requirement for that assembly.
 - An assembly's pack size is its batch size, and components are required for the whole batch.
 - Remaining demand is subtracted in exact units, so the rest of an opened pack is payable if the
   part was cut.

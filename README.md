@@ -77,6 +77,10 @@ good is also committed once it's within its firm window. Running totals are roun
 packs. Each lot is judged by the forecasts that stood on the day that it was ordered, after the
 older lots and what deliveries have used.
 
+A committed assembly keeps its components from the day that it was started, even if the forecasts
+then drop it or put it off. If that leaves other demand short of a component, the units inside the
+assembly are required on top of that demand.
+
 **What's rejected.** A unit is rejected for the first of these that applies. The rest are payable.
 
 | Reason | The unit |

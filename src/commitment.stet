@@ -3,7 +3,12 @@ import ./history { Requirement }
 import ./quantities { Quantity, plus }
 
 // A claimed lot, with what was required on the day that it was ordered.
-pub data Purchase { quantity: Quantity, required: Requirement, is_after_cut: Bool = false }
+pub data Purchase {
+  day: Int,
+  quantity: Quantity,
+  required: Requirement,
+  is_after_cut: Bool = false,
+}
 
 // The last five fields divide up the first.
 pub data Commitment {
@@ -77,7 +82,7 @@ pub fn commitment_of(purchases: [Purchase], delivered: Quantity, inside: Quantit
 }
 
 // Adds as much of `quantity` as fits under the limit. A limit that has fallen takes nothing back.
-fn topped_up(total: Int, quantity: Quantity, limit: Int) -> Int {
+pub fn topped_up(total: Int, quantity: Quantity, limit: Int) -> Int {
   max(total, min(total + quantity, limit))
 }
 

@@ -1,10 +1,10 @@
 // The whole forecast calls for 1,000.
 fn bought(quantity: Quantity, so_far: Quantity) -> Purchase {
-  Purchase { quantity, required: Requirement { so_far, in_all: 1000 } }
+  Purchase { day: 0, quantity, required: Requirement { so_far, in_all: 1000 } }
 }
 
 test "each rejected unit gets one reason" {
-  late = Purchase { quantity: 7, required: Requirement {}, is_after_cut: true }
+  late = Purchase { day: 9, quantity: 7, required: Requirement {}, is_after_cut: true }
   expect commitment_of([bought(1200, 600), late], delivered: 100, inside: 150) == Commitment {
     claimed: 1207,
     after_cut: 7,

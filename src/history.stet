@@ -1,8 +1,10 @@
 // The forecasts up to and including the cut, and what they required on the day of each order.
 import time { Date, epoch_day }
+import ./builds { Build, started_on }
 import ./cancellation { Forecast }
 import ./catalog { Catalog }
-import ./plan { Plan, is_demand_on }
+import ./outlook { Outlook }
+import ./plan { is_demand_on }
 import ./problem { Problem }
 import ./quantities { Quantity, plus }
 import ./terms { demand_by, required_by }
@@ -152,7 +154,12 @@ fn total_of(dues: [Due]) -> Quantity {
 // Returns what was required on the day of each order. Nothing is required before the first forecast
 // or after the cut. A date can't show whether an order came before or after a forecast of the same
 // day, so on that day the larger of the old and the new requirement counts.
-pub fn History.requirements(self, catalog: Catalog, orders: [Order]) -> List<Requirement> {
+pub fn History.requirements(
+  self,
+  catalog: Catalog,
+  built: [Build],
+  orders: [Order],
+) -> List<Requirement> {
   require orders.map(order => order.day).is_sorted()
   proved require @is_for(catalog) and every order in orders { order.part < catalog.entries.size }
   claim if succeeds {
@@ -160,29 +167,29 @@ pub fn History.requirements(self, catalog: Catalog, orders: [Order]) -> List<Req
       and every at, order in orders { @is_required(catalog, order, result[at]) }
   }
 
-  issue_days = @issue_days()
+  change_days = @change_days(built)
   var found = List.filled(orders.size, Requirement {})
-  proof nothing_is_found_yet(self, catalog, issue_days[0])
-  for index, first_day in issue_days {
+  proof nothing_is_found_yet(self, catalog, change_days[0])
+  for index, first_day in change_days {
     invariant found.size == orders.size
     invariant every at, order in orders {
       @is_found(
         catalog,
         order,
-        if index < issue_days.size { issue_days[index] } else { @cut_day + 1 },
+        if index < change_days.size { change_days[index] } else { @cut_day + 1 },
         found[at],
       )
     }
 
-    final_day = if index + 1 < issue_days.size { issue_days[index + 1] } else { @cut_day }
-    spec next_day = if index + 1 < issue_days.size { issue_days[index + 1] } else { @cut_day + 1 }
+    final_day = if index + 1 < change_days.size { change_days[index + 1] } else { @cut_day }
+    spec next_day = if index + 1 < change_days.size { change_days[index + 1] } else { @cut_day + 1 }
     start = orders.partition_point(order => order.day < first_day)
     end = orders.partition_point(order => order.day <= final_day)
     prove every at, order in orders { (start <= at < end) == (first_day <= order.day <= final_day) }
     if start == end { continue }
 
     demand = @demand_on(catalog, first_day)
-    plan = Plan(catalog, demand)
+    outlook = Outlook(catalog, demand, started_on(catalog, built, first_day))
     for at in start..end {
       invariant found.size == orders.size
       invariant every other, order in orders {
@@ -195,10 +202,9 @@ pub fn History.requirements(self, catalog: Catalog, orders: [Order]) -> List<Req
       }
 
       order = orders[at]
-      proof plan_lasts(self, catalog, demand, plan, first_day, next_day, order.part)
       found[at] = Requirement {
-        so_far: max(found[at].so_far, plan.required_by(catalog, order.part, order.day)),
-        in_all: max(found[at].in_all, plan.required_in_all(catalog, order.part)),
+        so_far: max(found[at].so_far, outlook.required_by(catalog, order.part, order.day)),
+        in_all: max(found[at].in_all, outlook.required_by(catalog, order.part, last_day)),
       }
     }
   }
@@ -206,8 +212,8 @@ pub fn History.requirements(self, catalog: Catalog, orders: [Order]) -> List<Req
   found
 }
 
-// Returns each day on which a forecast was issued, in order.
-fn History.issue_days(self) -> List<Int> {
+// Returns each day up to the cut on which a forecast was issued or a build was started, in order.
+fn History.change_days(self, built: [Build]) -> List<Int> {
   claim every later in 0..result.size {
     every at in 0..later { result[at] < result[later] }
   }
@@ -216,6 +222,8 @@ fn History.issue_days(self) -> List<Int> {
   claim every forecast in @given { result.has(epoch_day(forecast.issued)) }
 
   var days = @revisions.map(revision => revision.issued)
+  days.append(built.map(build => build.day).filter(day => day <= @cut_day))
+  days.sort()
   days.dedup()
   days
 }

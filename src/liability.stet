@@ -1,6 +1,7 @@
 // Checks a supplier's claim after a manufacturer cuts its orders.
 import time { epoch_day }
 import ./assessment { Assessment, Line, adds_up, is_priced, is_totaled }
+import ./builds { Build, committed_builds }
 import ./cancellation { Cancellation, Count, oldest_first }
 import ./catalog { Catalog }
 import ./commitment { Purchase }
@@ -42,13 +43,24 @@ pub fn assess(cancellation: Cancellation) -> Assessment {
   claim if succeeds { result.payment >= 0 }
 
   catalog = Catalog(cancellation.parts)
-  facts = facts_of(cancellation, catalog)
-  rulings = rule_on_all(facts)
-  lines = lines_of(catalog, rulings)
-  spec working = Working { given: cancellation, catalog, facts, rulings, lines }
-  proof claim_is_answered(working)
-  proof rules_are_kept(working)
-  Assessment(lines)
+
+  // What was required of a part depends on which of its assemblies were committed. Each round
+  // settles at least one more level of the parts lists, and two or three usually settle them all.
+  var built = List<Build>()
+  loop {
+    facts = facts_of(cancellation, catalog, built)
+    rulings = rule_on_all(facts)
+    found = committed_builds(catalog, facts, rulings)
+    if found == built {
+      lines = lines_of(catalog, rulings)
+      spec working = Working { given: cancellation, catalog, facts, rulings, lines }
+      proof claim_is_answered(working)
+      proof rules_are_kept(working)
+      return Assessment(lines)
+    }
+
+    built = found
+  }
 }
 
 fn lines_of(catalog: Catalog, rulings: [Ruling]) -> List<Line> {
@@ -77,14 +89,14 @@ fn lines_of(catalog: Catalog, rulings: [Ruling]) -> List<Line> {
 }
 
 // Gathers what the case says about each part of the catalog.
-fn facts_of(cancellation: Cancellation, catalog: Catalog) -> List<Facts> {
+fn facts_of(cancellation: Cancellation, catalog: Catalog, built: [Build]) -> List<Facts> {
   proved require identical(catalog.given, cancellation.parts)
   claim if succeeds { are_facts_of(cancellation, catalog, result) }
 
   history = History(catalog, cancellation.forecasts, cancellation.cut_on)
   before_cut = history.totals_on(catalog, history.cut_day - 1)
   after_cut = history.totals_on(catalog, history.cut_day)
-  purchases = purchases_by_part(cancellation, catalog, history)
+  purchases = purchases_by_part(cancellation, catalog, history, built)
   delivered = totals_by_part(cancellation.delivered, catalog)
   paid_before = totals_by_part(cancellation.paid_before, catalog)
   other_uses = totals_by_part(cancellation.other_uses, catalog)
@@ -109,6 +121,7 @@ fn purchases_by_part(
   cancellation: Cancellation,
   catalog: Catalog,
   history: History,
+  built: [Build],
 ) -> List<List<Purchase>> {
   proved require history.is_for(catalog) and identical(catalog.given, cancellation.parts)
   proved require identical(history.given, cancellation.forecasts)
@@ -129,7 +142,7 @@ fn purchases_by_part(
     lots.map(lot => Order { part: catalog.position(lot.part), day: lot.ordered.day_number() })
 
   var purchases = List.filled(catalog.entries.size, List<Purchase>())
-  for at, required in history.requirements(catalog, orders) {
+  for at, required in history.requirements(catalog, built, orders) {
     invariant purchases.size == catalog.entries.size
     invariant every position, entry in catalog.entries {
       are_purchases_of(
@@ -142,6 +155,7 @@ fn purchases_by_part(
 
     is_after_cut = orders[at].day > history.cut_day
     purchases[orders[at].part].push(Purchase {
+      day: orders[at].day,
       quantity: lots[at].quantity,
       required,
       is_after_cut,

@@ -132,6 +132,30 @@ test "nor do the bulbs in lamps that a firm window let the supplier build early"
   expect assess(firm).payment == 1300
 }
 
+test "what torches need beyond the rest of the lamps' pack takes a whole further pack" {
+  var packed = torches_after_lamps([lot("bulb", 65, 100), lot("bulb", 265, 300)])
+  packed.parts[2].pack_size = 300
+  expect line_for("bulb", packed).payable == 400
+
+  // The first pack would have been enough.
+  packed.forecasts[2] = forecast("torch", 200, [(300, 50)])
+  expect line_for("bulb", packed).payable == 100
+}
+
+test "lamps that were built early are no reason to order bulbs early" {
+  var firm = lamps([lot("lamp", 40, 100), lot("bulb", 64, 1000)])
+  firm.parts[0].firm_days = 60
+  firm.parts[2].pack_size = 1000
+  expect line_for("bulb", firm).rejected == Rejected { too_early: 1000 }
+}
+
+test "bulbs that were left from canceled lamps, and went into torches, are paid for once" {
+  var twice = torches_after_lamps([])
+  twice.parts[1].firm_days = 15
+  twice.claimed = [lot("bulb", 65, 200), lot("torch", 285, 100)]
+  expect line_for("bulb", twice).rejected == Rejected { inside_assemblies: 200 }
+}
+
 test "bulbs that were paid for are credited against the lamps that they went into" {
   var built = lamps([lot("lamp", 85, 100)])
   built.paid_before = [count("bulb", 60)]

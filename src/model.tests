@@ -20,6 +20,16 @@ data Inherited {
   is_cut: Bool = false,
 }
 
+// An assembly's units that were delivered or built in, and the day of each committed loose one.
+data Made { used: Int, days: List<Int> }
+
+// The used units are older than any loose one, and have no days of their own.
+fn started(made: Map<Text, Made>, name: Str, known_on: Int) -> Int {
+  own = made.get(name) else return 0
+  loose = own.days.count(day => day <= known_on)
+  if loose == 0 { 0 } else { own.used + loose }
+}
+
 // Returns each day once, in order.
 fn days_of(dates: [Date]) -> List<Int> {
   var days = dates.map(date => Int(date.day_number())).sorted()
@@ -45,13 +55,21 @@ pub fn demand(world: Cancellation, name: Str, known_on: Int, due_by: Int) -> Int
   total
 }
 
-fn ordered_by(world: Cancellation, terms: Part, known_on: Int, day: Int, firm_days: Int) -> Int {
+fn ordered_by(
+  world: Cancellation,
+  made: Map<Text, Made>,
+  terms: Part,
+  known_on: Int,
+  day: Int,
+  firm_days: Int,
+) -> Int {
   arrives = day + Int(terms.lead_days)
   var needed = demand(world, terms.name, known_on, max(arrives, day + firm_days))
   for assembly in world.parts {
     for component in assembly.components {
       if component.part != terms.name { continue }
-      needed += component.quantity * ordered_by(world, assembly, known_on, arrives, 0)
+      planned = ordered_by(world, made, assembly, known_on, arrives, 0)
+      needed += component.quantity * max(planned, started(made, assembly.name, known_on))
     }
   }
 
@@ -59,23 +77,28 @@ fn ordered_by(world: Cancellation, terms: Part, known_on: Int, day: Int, firm_da
   needed
 }
 
-fn allowed(world: Cancellation, terms: Part, ordered: Int, day: Int) -> Int {
-  max(
-    ordered_by(world, terms, ordered - 1, day, terms.firm_days),
-    ordered_by(world, terms, ordered, day, terms.firm_days),
-  )
+fn allowed(world: Cancellation, made: Map<Text, Made>, terms: Part, ordered: Int, day: Int) -> Int {
+  var most = 0
+  for known_on in [ordered - 1, ordered] {
+    most = max(most, ordered_by(world, Map(), terms, known_on, day, terms.firm_days))
+    needed = ordered_by(world, made, terms, known_on, day, terms.firm_days)
+    opened = ordered_by(Cancellation { ..world, forecasts: [] }, made, terms, known_on, day, 0)
+    if needed > opened { most = max(most, needed) }
+  }
+
+  most
 }
 
-// Counts the units of a part's lots that fit under the limit of their day.
-fn units_under(world: Cancellation, name: Str, limit_on: fn(Int) -> Int) -> Int {
-  var units = 0
+// Returns the day of each unit in a part's lots that fits under the limit of that day.
+fn units_under(world: Cancellation, name: Str, limit_on: fn(Int) -> Int) -> List<Int> {
+  var units = List<Int>()
   for day in days_of(world.claimed.map(lot => lot.ordered)) {
     if day > world.cut_on.day_number() { break }
     for lot in world.claimed {
       if lot.part != name or lot.ordered.day_number() != day { continue }
       limit = limit_on(day)
       for _ in 0..lot.quantity {
-        if units < limit { units += 1 }
+        if units.size < limit { units.push(day) }
       }
     }
   }
@@ -106,7 +129,12 @@ fn cents(quantity: Int, terms: Part) -> Money {
 }
 
 // Returns the part's line, and what each unit of a component inherits from it.
-fn judge(world: Cancellation, terms: Part, above: Inherited) -> (Line, Inherited) {
+fn judge(
+  world: Cancellation,
+  edit made: Map<Text, Made>,
+  terms: Part,
+  above: Inherited,
+) -> (Line, Inherited) {
   name = terms.name
   cut_day = Int(world.cut_on.day_number())
   remaining = demand(world, name, cut_day, last_day)
@@ -117,12 +145,16 @@ fn judge(world: Cancellation, terms: Part, above: Inherited) -> (Line, Inherited
   returns = counted(world.returns, name)
 
   claimed = world.claimed.filter(lot => lot.part == name).sum(lot => Int(lot.quantity))
-  by_cut = units_under(world, name, _ => claimed)
-  forecast = units_under(world, name, day => allowed(world, terms, day, last_day) - delivered)
-  in_time = units_under(world, name, day => allowed(world, terms, day, day) - delivered)
-  committed = units_under(world, name, day => {
-    allowed(world, terms, day, day) - delivered - above.inside.size
+  by_cut = units_under(world, name, _ => claimed).size
+  forecast =
+    units_under(world, name, day => allowed(world, made, terms, day, last_day) - delivered).size
+  in_time = units_under(world, name, day => allowed(world, made, terms, day, day) - delivered).size
+  days = units_under(world, name, day => {
+    allowed(world, made, terms, day, day) - delivered - above.inside.size
   })
+
+  committed = days.size
+  made[name] = Made { used: delivered + above.inside.size, days }
 
   var loose = List.filled(committed, Fate.charged), inside = copy above.inside
   var credited = 0, taken_apart = 0
@@ -173,9 +205,9 @@ fn judge(world: Cancellation, terms: Part, above: Inherited) -> (Line, Inherited
 
 // The lines are in order of their names.
 pub fn modeled(world: Cancellation) -> Assessment {
-  var inherited = Map<Text, Inherited>(), lines = List<Line>()
+  var inherited = Map<Text, Inherited>(), made = Map<Text, Made>(), lines = List<Line>()
   for terms in world.parts {
-    (line, below) = judge(world, terms, inherited.get(terms.name) else Inherited {})
+    (line, below) = judge(world, edit made, terms, inherited.get(terms.name) else Inherited {})
     if line.claimed > 0 or line.credited > 0 { lines.push(line) }
     for component in terms.components {
       edit heir = inherited.get_or_insert(component.part, Inherited {})

@@ -9,9 +9,10 @@ part proofs/plan
 // assembly, which is when its components have to be there. It's empty for other parts.
 pub type Plan { demand: List<Timeline>, builds: List<Timeline> }
 
-// `demand` has what's forecast for each part of the catalog.
-pub fn Plan.new(catalog: Catalog, demand: [List<Due>]) -> Plan {
-  require demand.size == catalog.entries.size
+// `demand` has what's forecast for each part of the catalog. The units of an assembly that were
+// already `started` need their components, even if the demand doesn't call for them.
+pub fn Plan.new(catalog: Catalog, demand: [List<Due>], started: [Quantity]) -> Plan {
+  require demand.size == catalog.entries.size, started.size == demand.size
 
   claim if succeeds { result.is_for(catalog, demand) }
 
@@ -21,7 +22,9 @@ pub fn Plan.new(catalog: Catalog, demand: [List<Due>]) -> Plan {
 
     is_assembly = not entry.terms.components.is_empty()
     spec before = plan
-    plan.builds.push(if is_assembly { plan.builds_of(catalog, at) } else { Timeline([]) })
+    plan.builds.push(
+      if is_assembly { plan.builds_of(catalog, at).at_least(started[at]) } else { Timeline([]) }
+    )
     prove every done in 0..at + 1 { plan.has_builds(catalog, done) } by {
       builds_are_kept(before, plan, catalog, done)
     }
@@ -41,19 +44,20 @@ fn Plan.builds_of(self, catalog: Catalog, at: Size) -> Timeline {
 
   entry = catalog.entries[at]
   lead_days = entry.terms.lead_days
-  var starts = List<Due>()
+  var starts = List<Due>(), earlier: Quantity = 0
   @demand[at].add_starts(edit starts, lead_days, factor: 1)
   for done, use in entry.uses {
     invariant every day: AnyDay {
-      due_by(starts, day.number)
+      earlier + due_by(starts, day.number)
         == @demand[at].reached_by(day.number + lead_days)
           + @for_builds(entry.uses[..done], day.number + lead_days)
     }
 
+    earlier = plus(earlier, times(@builds[use.assembly].opening, use.quantity))
     @builds[use.assembly].add_starts(edit starts, lead_days, use.quantity)
   }
 
-  Timeline(starts, entry.terms.pack_size)
+  Timeline(starts, entry.terms.pack_size, earlier)
 }
 
 // Returns how many of a part had to be ordered or started up to and including `day`.
@@ -68,16 +72,4 @@ pub fn Plan.required_by(self, catalog: Catalog, at: Size, day: Int) -> Quantity 
   }
 
   in_whole_packs(needed, terms.pack_size)
-}
-
-// Returns how many of a part have to be ordered or started in the end.
-pub fn Plan.required_in_all(self, catalog: Catalog, at: Size) -> Quantity {
-  claim if succeeds { result == @required(catalog, at, last_day) }
-
-  var needed = @demand[at].total()
-  for use in catalog.entries[at].uses {
-    needed = plus(needed, times(@builds[use.assembly].total(), use.quantity))
-  }
-
-  in_whole_packs(needed, catalog.entries[at].terms.pack_size)
 }

@@ -26,7 +26,7 @@ fn parts() -> List<Part> {
 // new total.
 fn rises(parts: [Part], name: Str) -> List<(Int, Int)> {
   catalog = Catalog(parts)
-  plan = Plan(catalog, [[Due { day: 100, quantity: 10 }], [], []])
+  plan = Plan(catalog, [[Due { day: 100, quantity: 10 }], [], []], [0, 0, 0])
   at = catalog.position(name)
   var found = List<(Int, Int)>()
   for day in 0..200 {
@@ -34,7 +34,7 @@ fn rises(parts: [Part], name: Str) -> List<(Int, Int)> {
     if required != plan.required_by(catalog, at, day - 1) { found.push((day, required)) }
   }
 
-  expect plan.required_in_all(catalog, at) == plan.required_by(catalog, at, 200)
+  expect plan.required_by(catalog, at, last_day) == plan.required_by(catalog, at, 200)
   found
 }
 

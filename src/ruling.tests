@@ -11,7 +11,7 @@ fn claimed(routers: Quantity, boards: Quantity, chips: Quantity) -> List<Facts> 
 }
 
 fn bought(quantity: Quantity, required: Quantity) -> List<Purchase> {
-  [Purchase { quantity, required: Requirement { so_far: required, in_all: required } }]
+  [Purchase { day: 0, quantity, required: Requirement { so_far: required, in_all: required } }]
 }
 
 fn payable(parts: [Facts]) -> List<Int> {

@@ -15,28 +15,35 @@ pub spec fn due_by(dues: [Due], day: Int) -> Int {
   dues.sum(due => if due.day <= day { due.quantity } else { 0 })
 }
 
-// Each total is all that's due up to and including its day.
-pub type Timeline { totals: List<Due> }
+// Each total is all that's due up to and including its day. No day has less than the `opening`.
+pub type Timeline { pub readonly opening: Quantity, totals: List<Due> }
   claim is_rising(@totals)
 
 // With a pack size, a pack falls due with the first unit of it that's needed, and what's left of it
-// serves later days.
-pub fn Timeline.new(take dues: List<Due>, pack_size: Positive = 1) -> Timeline {
+// serves later days. The `earlier` units are needed before any day.
+pub fn Timeline.new(
+  take dues: List<Due>,
+  pack_size: Positive = 1,
+  earlier: Quantity = 0,
+) -> Timeline {
   claim if succeeds {
     every day: AnyDay {
-      result.reached_by(day.number) == whole_packs(due_by(old dues, day.number), pack_size)
+      result.reached_by(day.number)
+        == whole_packs(earlier + due_by(old dues, day.number), pack_size)
     }
   }
 
   dues.sort_by_int(due => due.day)
-  var totals = List<Due>(), needed: Quantity = 0, covered: Quantity = 0
+  opening = in_whole_packs(earlier, pack_size)
+  var totals = List<Due>(), needed: Quantity = earlier, covered: Quantity = opening
   for at, due in dues {
-    invariant needed == dues[..at].sum(each => each.quantity)
+    invariant needed == earlier + dues[..at].sum(each => each.quantity)
     invariant covered == whole_packs(needed, pack_size)
-    invariant covered == (totals.last()?.quantity else 0)
+    invariant covered == (totals.last()?.quantity else opening) and opening <= covered
     invariant every total in totals { at > 0 and total.day <= dues[at - 1].day }
     invariant every day: AnyDay {
-      latest(totals, day.number) == whole_packs(due_by(dues[..at], day.number), pack_size)
+      max(opening, latest(totals, day.number))
+        == whole_packs(earlier + due_by(dues[..at], day.number), pack_size)
     }
 
     spec had = needed
@@ -45,7 +52,7 @@ pub fn Timeline.new(take dues: List<Due>, pack_size: Positive = 1) -> Timeline {
     // The dues are in order, so this one leaves earlier days alone, and completes the later ones.
     prove every day: AnyDay {
       due_by(dues[..at + 1], day.number)
-        == if day.number < due.day { due_by(dues[..at], day.number) } else { needed }
+        == if day.number < due.day { due_by(dues[..at], day.number) } else { needed - earlier }
     }
 
     if needed <= covered {
@@ -58,35 +65,40 @@ pub fn Timeline.new(take dues: List<Due>, pack_size: Positive = 1) -> Timeline {
     totals.push(Due { day: due.day, quantity: covered })
   }
 
-  Timeline { totals }
+  Timeline { opening, totals }
+}
+
+pub fn Timeline.at_least(take self, least: Quantity) -> Timeline {
+  claim every day: AnyDay {
+    result.reached_by(day.number) == max(least, (old self).reached_by(day.number))
+  }
+
+  Timeline { opening: max(@opening, least), totals: take @totals }
 }
 
 pub fn Timeline.total_by(self, day: Int) -> Quantity {
   claim result == @reached_by(day)
 
   count = @totals.partition_point(total => total.day <= day)
-  if count == 0 { 0 } else { @totals[count - 1].quantity }
+  if count == 0 { @opening } else { max(@opening, @totals[count - 1].quantity) }
 }
 
-pub fn Timeline.total(self) -> Quantity {
-  claim every day: AnyDay { day.number < last_day or result == @reached_by(day.number) }
-
-  @totals.last()?.quantity else 0
-}
-
-// Adds `factor` units to `starts` for each one that falls due, `lead_days` ahead of it.
+// Adds `factor` units to `starts` for each one that falls due after the opening ones, `lead_days`
+// ahead of it.
 pub fn Timeline.add_starts(self, edit starts: List<Due>, lead_days: u16, factor: Positive) {
   claim if succeeds {
     every day: AnyDay {
       due_by(starts, day.number)
-        == due_by(old starts, day.number) + factor * @reached_by(day.number + lead_days)
+        == due_by(old starts, day.number)
+          + factor * (@reached_by(day.number + lead_days) - @opening)
     }
   }
 
-  var before = 0
+  var before: Quantity = @opening
   for at, total in @totals {
-    invariant before == if at == 0 { 0 } else { @totals[at - 1].quantity }
+    invariant before == if at == 0 { @opening } else { max(@opening, @totals[at - 1].quantity) }
 
+    if total.quantity <= before { continue }
     starts.push(Due {
       day: total.day - lead_days,
       quantity: times(total.quantity - before, factor),
@@ -96,7 +108,7 @@ pub fn Timeline.add_starts(self, edit starts: List<Due>, lead_days: u16, factor:
   }
 }
 
-pub spec fn Timeline.reached_by(self, day: Int) -> Int { latest(@totals, day) }
+pub spec fn Timeline.reached_by(self, day: Int) -> Int { max(@opening, latest(@totals, day)) }
 
 // The last total that's on or before `day`.
 spec fn latest(totals: [Due], day: Int) -> Int {
@@ -117,5 +129,5 @@ test "the rest of a pack serves later days" {
     [(9, 60), (1, 30), (5, 20), (9, 100), (5, 0)].map(((day, quantity)) => Due { day, quantity })
   timeline = Timeline(dues, pack_size: 100)
   expect [0, 1, 8, 9, 99].map(day => timeline.total_by(day)) == [0, 100, 100, 300, 300]
-  expect timeline.total() == 300
+  expect timeline.total_by(last_day) == 300
 }

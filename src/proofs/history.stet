@@ -1,7 +1,7 @@
 part of history
 
 import ../cancellation { Part }
-import ../plan { plan_follows_forecasts }
+import ../plan { Plan, plan_follows_forecasts }
 import ../terms { is_replaced, needed_by, standing }
 
 // Each revision's product is the position of the part that its forecast names.

@@ -1,0 +1,27 @@
+// What one day's forecasts require, given the assemblies that had been started by then.
+import ./catalog { Catalog }
+import ./plan { Plan }
+import ./quantities { Quantity }
+import ./timeline { Due }
+
+// The plans for the forecasts alone, for the started assemblies alone, and for both.
+pub type Outlook { forecast: Plan, started: Plan, both: Plan }
+
+// Both lists follow the catalog's order.
+pub fn Outlook.new(catalog: Catalog, demand: [List<Due>], started: [Quantity]) -> Outlook {
+  no_demand = List.filled(catalog.entries.size, List<Due>())
+  none_started = List.filled(catalog.entries.size, Quantity(0))
+  Outlook {
+    forecast: Plan(catalog, demand, none_started),
+    started: Plan(catalog, no_demand, started),
+    both: Plan(catalog, demand, started),
+  }
+}
+
+// The started assemblies count only if they leave the forecasts short of the part. They're no
+// reason by themselves to order it, or the rest of their last pack could be bought on any day.
+pub fn Outlook.required_by(self, catalog: Catalog, at: Size, day: Int) -> Quantity {
+  both = @both.required_by(catalog, at, day)
+  is_short = both > @started.required_by(catalog, at, day)
+  if is_short { both } else { @forecast.required_by(catalog, at, day) }
+}
