@@ -110,10 +110,10 @@ confirm.
 - Each claimed part has one line, with all of its claimed units and its agreed price. The payable
   and rejected units add up to the claimed ones.
 - No lot is paid for beyond what was required on its day, or at all if it was ordered after the cut.
-  What was required comes from that day's forecasts, the parts lists, lead times, firm windows and
-  packs, as described above.
+  What was required comes from that day's forecasts, the parts lists, lead times, firm windows, packs
+  and the committed assemblies that had been started, as described above.
 - Loose units are paid for only if one day's requirement had room for them, along with the units
-  that were delivered and those inside payable assemblies, at any depth.
+  that were delivered and those inside committed assemblies, at any depth.
 - If any units of a part are charged for, loose or inside assemblies, the committed stock covers
   both them and those that were paid for before, loose or inside assemblies.
 - If loose units are payable, the committed stock that isn't charged for covers the part's returns,
@@ -132,8 +132,10 @@ units.
 
 **Only tested:**
 
-- Which cases are accepted and which are refused. The proofs say nothing about a call that fails or
-  panics.
+- Which cases are accepted and which are refused. The proofs say nothing about a call that fails,
+  panics or never ends.
+- That a supplier which orders just what it's short of has all of its stock counted as committed,
+  and gains nothing by buying more. NOTES.md's question 7 is the known exception.
 - The order of the lines, and leaving out a part that's neither claimed nor credited.
 - Reading JSON, printing the tables and JSON, the wording of the reasons, and the exit codes.
 - That a claim sent again after payment is worth nothing, that the order of the input doesn't

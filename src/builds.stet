@@ -1,20 +1,34 @@
 // When the committed assemblies were started. From then on their components are shut inside them,
 // whatever the forecasts go on to say.
 import ./catalog { Catalog }
-import ./commitment { Purchase, topped_up }
+import ./commitment { Purchase, committed_units, topped_up }
 import ./quantities { Quantity, plus }
 import ./ruling { Facts, Ruling }
+import ./terms { started_by }
+import ./timeline { AnyDay }
+
+part proofs/builds
 
 // This many more units of an assembly are known to have been started by this day.
 pub data Build { part: Text, day: Int, quantity: Quantity }
 
 pub fn committed_builds(catalog: Catalog, facts: [Facts], rulings: [Ruling]) -> List<Build> {
+  proved require every each in facts { is_oldest_first(each.purchases) }
+  proved require facts.size == catalog.entries.size and rulings.size == facts.size
+  claim if succeeds {
+    are_builds_of(catalog, facts, rulings, catalog.entries.size, result)
+  }
+
   var built = List<Build>()
   for at, entry in catalog.entries {
+    invariant are_builds_of(catalog, facts, rulings, at, built)
+
     if entry.terms.components.is_empty() { continue }
     ruling = rulings[at]
     used = plus(ruling.gross.delivered, ruling.gross.committed - ruling.commitment.committed)
-    built.append(builds_in(entry.terms.name, facts[at].purchases, used))
+    own = builds_in(entry.terms.name, facts[at].purchases, used)
+    proof one_more_part(catalog, facts, rulings, at, built, own)
+    built.append(own)
   }
 
   built
@@ -23,8 +37,15 @@ pub fn committed_builds(catalog: Catalog, facts: [Facts], rulings: [Ruling]) -> 
 // The units that were `used`, in deliveries or other assemblies, have no date. Stock is used oldest
 // first, so they were started no later than the first committed lot.
 fn builds_in(name: Str, purchases: [Purchase], used: Quantity) -> List<Build> {
+  proved require is_oldest_first(purchases)
+  claim are_builds_in(name, purchases, used, result)
+
   var built = List<Build>(), committed = 0
-  for purchase in purchases {
+  for at, purchase in purchases {
+    invariant committed == committed_units(purchases[..at], used)
+    invariant are_builds_in(name, purchases[..at], used, built)
+
+    proof one_more_purchase(purchases, at)
     if purchase.is_after_cut { continue }
     before = committed
     committed = topped_up(committed, purchase.quantity, purchase.required.so_far - used)
@@ -39,6 +60,8 @@ fn builds_in(name: Str, purchases: [Purchase], used: Quantity) -> List<Build> {
 
 // Returns how many of each part in the catalog had been started by the end of `day`.
 pub fn started_on(catalog: Catalog, built: [Build], day: Int) -> List<Quantity> {
+  claim if succeeds { is_started_on(result, catalog, built, day) }
+
   var started = List.filled(catalog.entries.size, Quantity(0))
   for build in built {
     if build.day > day { continue }

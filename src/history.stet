@@ -164,17 +164,18 @@ pub fn History.requirements(
   proved require @is_for(catalog) and every order in orders { order.part < catalog.entries.size }
   claim if succeeds {
     result.size == orders.size
-      and every at, order in orders { @is_required(catalog, order, result[at]) }
+      and every at, order in orders { @is_required(catalog, built, order, result[at]) }
   }
 
   change_days = @change_days(built)
   var found = List.filled(orders.size, Requirement {})
-  proof nothing_is_found_yet(self, catalog, change_days[0])
+  proof nothing_is_found_yet(self, catalog, built, change_days[0])
   for index, first_day in change_days {
     invariant found.size == orders.size
     invariant every at, order in orders {
       @is_found(
         catalog,
+        built,
         order,
         if index < change_days.size { change_days[index] } else { @cut_day + 1 },
         found[at],
@@ -189,12 +190,14 @@ pub fn History.requirements(
     if start == end { continue }
 
     demand = @demand_on(catalog, first_day)
-    outlook = Outlook(catalog, demand, started_on(catalog, built, first_day))
+    started = started_on(catalog, built, first_day)
+    outlook = Outlook(catalog, demand, started)
     for at in start..end {
       invariant found.size == orders.size
       invariant every other, order in orders {
         @is_found(
           catalog,
+          built,
           order,
           if start <= other < at { next_day } else { first_day },
           found[other],
@@ -202,6 +205,9 @@ pub fn History.requirements(
       }
 
       order = orders[at]
+      proof outlook_lasts(
+        self, catalog, built, demand, started, outlook, first_day, next_day, order.part,
+      )
       found[at] = Requirement {
         so_far: max(found[at].so_far, outlook.required_by(catalog, order.part, order.day)),
         in_all: max(found[at].in_all, outlook.required_by(catalog, order.part, last_day)),
@@ -220,6 +226,7 @@ fn History.change_days(self, built: [Build]) -> List<Int> {
 
   claim every day in result { day <= @cut_day } and not result.is_empty()
   claim every forecast in @given { result.has(epoch_day(forecast.issued)) }
+  claim every build in built { build.day > @cut_day or result.has(build.day) }
 
   var days = @revisions.map(revision => revision.issued)
   days.append(built.map(build => build.day).filter(day => day <= @cut_day))
@@ -228,10 +235,16 @@ fn History.change_days(self, built: [Build]) -> List<Int> {
   days
 }
 
-pub spec fn History.is_required(self, catalog: Catalog, order: Order, found: Requirement) -> Bool {
+pub spec fn History.is_required(
+  self,
+  catalog: Catalog,
+  built: [Build],
+  order: Order,
+  found: Requirement,
+) -> Bool {
   if order.part >= catalog.entries.size { return false }
   if order.day > @cut_day { return found == Requirement {} }
   terms = catalog.terms_at(order.part)
-  found.so_far == required_by(catalog.given, @given, terms, order.day, order.day)
-    and found.in_all == required_by(catalog.given, @given, terms, order.day, last_day)
+  found.so_far == required_by(catalog.given, @given, built, terms, order.day, order.day)
+    and found.in_all == required_by(catalog.given, @given, built, terms, order.day, last_day)
 }

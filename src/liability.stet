@@ -8,10 +8,7 @@ import ./commitment { Purchase }
 import ./history { History, Order }
 import ./netting { Offsets }
 import ./quantities { Quantity, plus }
-import ./rules {
-  answers_the_claim, commits_what_was_required, counts_once, leaves_enough, pays_nothing_again,
-  pays_nothing_early_or_late, pays_what_is_left,
-}
+import ./rules { answers_the_claim, keeps_the_rules }
 import ./ruling { Facts, Ruling, rule_on_all }
 import ./terms { counted, lots_of }
 
@@ -25,16 +22,8 @@ pub fn assess(cancellation: Cancellation) -> Assessment {
     every line in result.lines { adds_up(line) and is_priced(line) }
   }
 
-  // Each part's line keeps the rules, going by the case as it was given.
   claim if succeeds {
-    every terms in cancellation.parts {
-      counts_once(cancellation, result.lines, terms)
-        and pays_nothing_early_or_late(cancellation, result.lines, terms)
-        and pays_nothing_again(cancellation, result.lines, terms)
-        and leaves_enough(cancellation, result.lines, terms)
-        and commits_what_was_required(cancellation, result.lines, terms)
-        and pays_what_is_left(cancellation, result.lines, terms)
-    }
+    any builds: List<Build> { keeps_the_rules(cancellation, builds, result.lines) }
   }
 
   claim if succeeds { is_totaled(result) }
@@ -53,7 +42,7 @@ pub fn assess(cancellation: Cancellation) -> Assessment {
     found = committed_builds(catalog, facts, rulings)
     if found == built {
       lines = lines_of(catalog, rulings)
-      spec working = Working { given: cancellation, catalog, facts, rulings, lines }
+      spec working = Working { given: cancellation, built, catalog, facts, rulings, lines }
       proof claim_is_answered(working)
       proof rules_are_kept(working)
       return Assessment(lines)
@@ -91,12 +80,16 @@ fn lines_of(catalog: Catalog, rulings: [Ruling]) -> List<Line> {
 // Gathers what the case says about each part of the catalog.
 fn facts_of(cancellation: Cancellation, catalog: Catalog, built: [Build]) -> List<Facts> {
   proved require identical(catalog.given, cancellation.parts)
-  claim if succeeds { are_facts_of(cancellation, catalog, result) }
+  claim if succeeds { are_facts_of(cancellation, built, catalog, result) }
 
   history = History(catalog, cancellation.forecasts, cancellation.cut_on)
   before_cut = history.totals_on(catalog, history.cut_day - 1)
   after_cut = history.totals_on(catalog, history.cut_day)
   purchases = purchases_by_part(cancellation, catalog, history, built)
+  prove every at, entry in catalog.entries { is_oldest_first(purchases[at]) } by {
+    lots_are_oldest_first(cancellation, entry.terms.name)
+  }
+
   delivered = totals_by_part(cancellation.delivered, catalog)
   paid_before = totals_by_part(cancellation.paid_before, catalog)
   other_uses = totals_by_part(cancellation.other_uses, catalog)
@@ -130,6 +123,7 @@ fn purchases_by_part(
     result.size == catalog.entries.size and every at, entry in catalog.entries {
       are_purchases_of(
         cancellation,
+        built,
         entry.terms,
         lots_of(cancellation, entry.terms.name),
         result[at],
@@ -147,6 +141,7 @@ fn purchases_by_part(
     invariant every position, entry in catalog.entries {
       are_purchases_of(
         cancellation,
+        built,
         entry.terms,
         lots[..at].filter(lot => lot.part == entry.terms.name),
         purchases[position],

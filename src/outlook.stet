@@ -4,13 +4,17 @@ import ./plan { Plan }
 import ./quantities { Quantity }
 import ./timeline { Due }
 
+part proofs/outlook
+
 // The plans for the forecasts alone, for the started assemblies alone, and for both.
 pub type Outlook { forecast: Plan, started: Plan, both: Plan }
 
 // Both lists follow the catalog's order.
 pub fn Outlook.new(catalog: Catalog, demand: [List<Due>], started: [Quantity]) -> Outlook {
-  no_demand = List.filled(catalog.entries.size, List<Due>())
-  none_started = List.filled(catalog.entries.size, Quantity(0))
+  claim if succeeds { result.is_for(catalog, demand, started) }
+
+  no_demand = catalog.entries.map(_ => List<Due>())
+  none_started = catalog.entries.map(_ => Quantity(0))
   Outlook {
     forecast: Plan(catalog, demand, none_started),
     started: Plan(catalog, no_demand, started),
@@ -21,6 +25,8 @@ pub fn Outlook.new(catalog: Catalog, demand: [List<Due>], started: [Quantity]) -
 // The started assemblies count only if they leave the forecasts short of the part. They're no
 // reason by themselves to order it, or the rest of their last pack could be bought on any day.
 pub fn Outlook.required_by(self, catalog: Catalog, at: Size, day: Int) -> Quantity {
+  claim if succeeds { result == @required(catalog, at, day) }
+
   both = @both.required_by(catalog, at, day)
   is_short = both > @started.required_by(catalog, at, day)
   if is_short { both } else { @forecast.required_by(catalog, at, day) }

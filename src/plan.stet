@@ -14,18 +14,18 @@ pub type Plan { demand: List<Timeline>, builds: List<Timeline> }
 pub fn Plan.new(catalog: Catalog, demand: [List<Due>], started: [Quantity]) -> Plan {
   require demand.size == catalog.entries.size, started.size == demand.size
 
-  claim if succeeds { result.is_for(catalog, demand) }
+  claim if succeeds { result.is_for(catalog, demand, started) }
 
   var plan = Plan { demand: demand.map(dues => Timeline(dues)), builds: [] }
   for at, entry in catalog.entries {
-    invariant every done in 0..at { plan.has_builds(catalog, done) }
+    invariant every done in 0..at { plan.has_builds(catalog, started, done) }
 
     is_assembly = not entry.terms.components.is_empty()
     spec before = plan
     plan.builds.push(
       if is_assembly { plan.builds_of(catalog, at).at_least(started[at]) } else { Timeline([]) }
     )
-    prove every done in 0..at + 1 { plan.has_builds(catalog, done) } by {
+    prove every done in 0..at + 1 { plan.has_builds(catalog, started, done) } by {
       builds_are_kept(before, plan, catalog, done)
     }
   }
@@ -36,6 +36,7 @@ pub fn Plan.new(catalog: Catalog, demand: [List<Due>], started: [Quantity]) -> P
 // The firm window plays no part here. It lets the supplier finish goods early, but it doesn't
 // require any component to be bought sooner.
 fn Plan.builds_of(self, catalog: Catalog, at: Size) -> Timeline {
+  proved require at < @demand.size and @demand[at].opening == 0
   claim if succeeds {
     every day: AnyDay {
       result.reached_by(day.number) == @needed(catalog, at, day.number, 0)

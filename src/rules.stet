@@ -1,11 +1,14 @@
 // The rules in NOTES.md, stated of a case and the lines of its assessment. `assess` is proved to
 // keep each of them.
+import time { epoch_day }
 import ./assessment { Line, Rejected }
+import ./builds { Build }
 import ./cancellation { Cancellation, Lot, Part }
 import ./terms {
   counted, forecast_on_its_day, is_late, is_lowered, lots_of, per_unit, required_on_its_day,
-  undelivered,
+  started_by, undelivered,
 }
+import ./timeline { AnyDay }
 
 // A part that has no line has nothing claimed, paid or credited.
 pub spec fn line_about(lines: [Line], terms: Part) -> Line {
@@ -36,21 +39,70 @@ pub spec fn answers_the_claim(given: Cancellation, lines: [Line]) -> Bool {
     }
 }
 
+// Each part's line keeps the rules. Some go by when the committed assemblies were started, which
+// the lines don't show, so `built` says that.
+pub spec fn keeps_the_rules(given: Cancellation, built: [Build], lines: [Line]) -> Bool {
+  every terms in given.parts {
+    has_its_builds(given, built, lines, terms)
+      and counts_once(given, built, lines, terms)
+      and pays_nothing_early_or_late(given, built, lines, terms)
+      and pays_nothing_again(given, lines, terms)
+      and leaves_enough(given, lines, terms)
+      and commits_what_was_required(given, built, lines, terms)
+      and pays_what_is_left(given, lines, terms)
+  }
+}
+
+// An assembly's committed units were started on the days of their lots, and those that were used up
+// are older than any of them. No other unit counts as started.
+pub spec fn has_its_builds(
+  given: Cancellation,
+  built: [Build],
+  lines: [Line],
+  terms: Part,
+) -> Bool {
+  used = used_up(given, lines, terms)
+  every day: AnyDay {
+    lots = ordered_by(lots_of(given, terms.name), day.number)
+    loose = fitting(given, built, terms, lots, :required, used)
+    started_by(built, terms.name, day.number)
+      == if terms.components.is_empty() or loose == 0 { 0 } else { used + loose }
+  }
+}
+
+pub spec fn ordered_by(lots: [Lot], day: Int) -> [Lot] {
+  lots.filter(lot => epoch_day(lot.ordered) <= day)
+}
+
+// The units of a part that were delivered, or are inside committed assemblies.
+pub spec fn used_up(given: Cancellation, lines: [Line], terms: Part) -> Int {
+  in_all(given, lines, terms, :delivered) + in_assemblies(given, lines, terms, :committed)
+}
+
 // Rule 1. Loose units are paid for only if one day's requirement had room for them, along with all
-// that were delivered and all that are inside payable assemblies.
-pub spec fn counts_once(given: Cancellation, lines: [Line], terms: Part) -> Bool {
+// that were delivered and all that are inside committed assemblies.
+pub spec fn counts_once(given: Cancellation, built: [Build], lines: [Line], terms: Part) -> Bool {
   payable = line_about(lines, terms).payable
-  others = in_all(given, lines, terms, :delivered) + in_assemblies(given, lines, terms, :charged)
+  others = used_up(given, lines, terms)
   payable == 0 or any lot in lots_of(given, terms.name) {
-    not is_late(given, lot) and payable + others <= required_on_its_day(given, terms, lot)
+    not is_late(given, lot) and payable + others <= required_on_its_day(given, built, terms, lot)
   }
 }
 
 // Rule 2. No lot is paid for beyond what was required on its own day, or at all if it came after
 // the cut.
-pub spec fn pays_nothing_early_or_late(given: Cancellation, lines: [Line], terms: Part) -> Bool {
+pub spec fn pays_nothing_early_or_late(
+  given: Cancellation,
+  built: [Build],
+  lines: [Line],
+  terms: Part,
+) -> Bool {
   line_about(lines, terms).payable <= lots_of(given, terms.name).sum(lot => {
-    if is_late(given, lot) { 0 } else { min(lot.quantity, required_on_its_day(given, terms, lot)) }
+    if is_late(given, lot) {
+      0
+    } else {
+      min(lot.quantity, required_on_its_day(given, built, terms, lot))
+    }
   })
 }
 
@@ -73,16 +125,21 @@ pub spec fn leaves_enough(given: Cancellation, lines: [Line], terms: Part) -> Bo
 
 // Rules 5 and 6. Just the units that had to be ordered are committed, and each of the others is
 // rejected for the first limit that it doesn't fit under.
-pub spec fn commits_what_was_required(given: Cancellation, lines: [Line], terms: Part) -> Bool {
+pub spec fn commits_what_was_required(
+  given: Cancellation,
+  built: [Build],
+  lines: [Line],
+  terms: Part,
+) -> Bool {
   line = line_about(lines, terms)
   lots = lots_of(given, terms.name)
   delivered = in_all(given, lines, terms, :delivered)
   built_in = in_assemblies(given, lines, terms, :committed)
 
   by_the_cut = lots.sum(lot => if is_late(given, lot) { 0 } else { lot.quantity })
-  forecast = fitting(given, terms, lots, :forecast, delivered)
-  in_time = fitting(given, terms, lots, :required, delivered)
-  committed = fitting(given, terms, lots, :required, delivered + built_in)
+  forecast = fitting(given, built, terms, lots, :forecast, delivered)
+  in_time = fitting(given, built, terms, lots, :required, delivered)
+  committed = fitting(given, built, terms, lots, :required, delivered + built_in)
   line.rejected.after_cut == line.claimed - by_the_cut
     and line.rejected.beyond_forecast == by_the_cut - forecast
     and line.rejected.too_early == forecast - in_time
@@ -126,13 +183,20 @@ pub spec fn paid_and_gone(given: Cancellation, lines: [Line], terms: Part) -> In
 pub spec type Limit = forecast | required
 
 // Each lot counts as far as its day's limit wasn't already met, by `used` units and the older lots.
-pub spec fn fitting(given: Cancellation, terms: Part, lots: [Lot], limit: Limit, used: Int) -> Int {
+pub spec fn fitting(
+  given: Cancellation,
+  built: [Build],
+  terms: Part,
+  lots: [Lot],
+  limit: Limit,
+  used: Int,
+) -> Int {
   lot = lots.last() else return 0
-  older = fitting(given, terms, lots[..lots.size - 1], limit, used)
+  older = fitting(given, built, terms, lots[..lots.size - 1], limit, used)
   if is_late(given, lot) { return older }
   most = match limit {
-    :forecast => forecast_on_its_day(given, terms, lot)
-    :required => required_on_its_day(given, terms, lot)
+    :forecast => forecast_on_its_day(given, built, terms, lot)
+    :required => required_on_its_day(given, built, terms, lot)
   }
 
   older + min(lot.quantity, max(most - used - older, 0))

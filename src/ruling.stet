@@ -138,9 +138,9 @@ pub spec fn is_carried_down(facts: Facts, earlier: [Ruling], ruling: Ruling) -> 
 }
 
 // No lot is paid for beyond what was required on its day. Loose units are paid for only if they
-// fit in such a requirement along with all that's delivered or charged inside assemblies.
+// fit in such a requirement along with all that's delivered or inside committed assemblies.
 pub spec fn is_counted_once(facts: Facts, ruling: Ruling) -> Bool {
-  counted = ruling.gross.delivered + ruling.gross.charged + ruling.netting.credited
+  counted = ruling.gross.delivered + ruling.gross.committed
   ruling.netting.payable <= facts.purchases.sum(each => most_that_counts(each, 0))
     and (ruling.netting.payable == 0
       or any each in facts.purchases { counted <= each.required.so_far })

@@ -1,6 +1,7 @@
 // The terms that the rules are stated in. They read a case as it was given, by its names and dates,
 // and share no code with what they judge but `oldest_first`, which has its own claims.
 import time { epoch_day }
+import ./builds { Build }
 import ./cancellation { Cancellation, Component, Count, Forecast, Lot, Part, oldest_first }
 import ./quantities { whole_packs }
 import ./timeline { last_day }
@@ -51,16 +52,24 @@ pub spec fn demand_by(forecasts: [Forecast], product: Str, known_on: Int, day: I
   })
 }
 
+// How many of an assembly had been started by the end of `day`.
+pub spec fn started_by(built: [Build], name: Str, day: Int) -> Int {
+  claim result >= 0
+
+  built.sum(build => if build.part == name and build.day <= day { build.quantity } else { 0 })
+}
+
 // How many of a part had to be ordered or started by `day`, going by the forecasts that stood at
 // the end of `known_on`. That's its own demand within its lead time or firm window, and the units
-// for the assemblies that have to be started by the time it arrives, all in whole packs. An
-// assembly's firm window doesn't reach its components.
+// for the assemblies that have to be started by the time it arrives, or already were, all in whole
+// packs. An assembly's firm window doesn't reach its components.
 //
 // It looks up through at most `levels` assemblies. No chain of them is longer than the list of
 // parts.
 pub spec fn needed_by(
   parts: [Part],
   forecasts: [Forecast],
+  built: [Build],
   terms: Part,
   known_on: Int,
   day: Int,
@@ -74,11 +83,31 @@ pub spec fn needed_by(
   arrives = day + terms.lead_days
   own = demand_by(forecasts, terms.name, known_on, max(arrives, day + firm_days))
   for_assemblies = parts.sum(assembly => {
-    per_unit(assembly.components, terms.name)
-      * needed_by(parts, forecasts, assembly, known_on, arrives, 0, levels - 1)
+    per_unit(assembly.components, terms.name) * max(
+      started_by(built, assembly.name, known_on),
+      needed_by(parts, forecasts, built, assembly, known_on, arrives, 0, levels - 1),
+    )
   })
 
   whole_packs(own + for_assemblies, terms.pack_size)
+}
+
+// The started assemblies count only if the forecasts need more of the part than the packs that were
+// opened for them hold.
+pub spec fn called_for(
+  parts: [Part],
+  forecasts: [Forecast],
+  built: [Build],
+  terms: Part,
+  known_on: Int,
+  day: Int,
+) -> Int {
+  claim result >= 0
+
+  both = needed_by(parts, forecasts, built, terms, known_on, day, terms.firm_days, parts.size)
+  opened = needed_by(parts, [], built, terms, known_on, day, terms.firm_days, parts.size)
+  if both > opened { return both }
+  needed_by(parts, forecasts, [], terms, known_on, day, terms.firm_days, parts.size)
 }
 
 // How many of a part had to be ordered by `day`, for a lot that was ordered on `ordered`. On the
@@ -86,13 +115,14 @@ pub spec fn needed_by(
 pub spec fn required_by(
   parts: [Part],
   forecasts: [Forecast],
+  built: [Build],
   terms: Part,
   ordered: Int,
   day: Int,
 ) -> Int {
   max(
-    needed_by(parts, forecasts, terms, ordered - 1, day, terms.firm_days, parts.size),
-    needed_by(parts, forecasts, terms, ordered, day, terms.firm_days, parts.size),
+    called_for(parts, forecasts, built, terms, ordered - 1, day),
+    called_for(parts, forecasts, built, terms, ordered, day),
   )
 }
 
@@ -112,13 +142,20 @@ pub spec fn is_late(given: Cancellation, lot: Lot) -> Bool {
 }
 
 // How many of a part had to be ordered by the day on which this lot was.
-pub spec fn required_on_its_day(given: Cancellation, terms: Part, lot: Lot) -> Int {
-  required_by(given.parts, given.forecasts, terms, epoch_day(lot.ordered), epoch_day(lot.ordered))
+pub spec fn required_on_its_day(given: Cancellation, built: [Build], terms: Part, lot: Lot) -> Int {
+  required_by(
+    given.parts,
+    given.forecasts,
+    built,
+    terms,
+    epoch_day(lot.ordered),
+    epoch_day(lot.ordered),
+  )
 }
 
 // How many of a part the whole forecast called for, on the day that this lot was ordered.
-pub spec fn forecast_on_its_day(given: Cancellation, terms: Part, lot: Lot) -> Int {
-  required_by(given.parts, given.forecasts, terms, epoch_day(lot.ordered), last_day)
+pub spec fn forecast_on_its_day(given: Cancellation, built: [Build], terms: Part, lot: Lot) -> Int {
+  required_by(given.parts, given.forecasts, built, terms, epoch_day(lot.ordered), last_day)
 }
 
 // Whether the cut lowered the total of the part's own demand.

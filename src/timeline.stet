@@ -26,6 +26,7 @@ pub fn Timeline.new(
   pack_size: Positive = 1,
   earlier: Quantity = 0,
 ) -> Timeline {
+  claim if succeeds { result.opening == whole_packs(earlier, pack_size) }
   claim if succeeds {
     every day: AnyDay {
       result.reached_by(day.number)

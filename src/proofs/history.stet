@@ -1,8 +1,9 @@
 part of history
 
+import ../builds { is_started_on }
 import ../cancellation { Part }
-import ../plan { Plan, plan_follows_forecasts }
-import ../terms { is_replaced, needed_by, standing }
+import ../outlook { outlook_follows_forecasts }
+import ../terms { called_for, is_replaced, needed_by, standing, started_by }
 
 // Each revision's product is the position of the part that its forecast names.
 pub spec fn History.is_for(self, catalog: Catalog) -> Bool {
@@ -145,19 +146,21 @@ proof fn revisions_cover_forecasts(
 spec fn History.needed_until(
   self,
   catalog: Catalog,
+  built: [Build],
   terms: Part,
   known_on: Int,
   day: Int,
   until: Int,
 ) -> Int {
   if known_on >= until { return 0 }
-  needed_by(catalog.given, @given, terms, known_on, day, terms.firm_days, catalog.given.size)
+  called_for(catalog.given, @given, built, terms, known_on, day)
 }
 
 // This is `is_required`, going only by the forecasts that stood before the day `until`.
 spec fn History.is_found(
   self,
   catalog: Catalog,
+  built: [Build],
   order: Order,
   until: Int,
   found: Requirement,
@@ -166,35 +169,53 @@ spec fn History.is_found(
   if order.day > @cut_day { return found == Requirement {} }
   terms = catalog.terms_at(order.part)
   found.so_far == max(
-    @needed_until(catalog, terms, order.day - 1, order.day, until),
-    @needed_until(catalog, terms, order.day, order.day, until),
+    @needed_until(catalog, built, terms, order.day - 1, order.day, until),
+    @needed_until(catalog, built, terms, order.day, order.day, until),
   )
     and found.in_all == max(
-      @needed_until(catalog, terms, order.day - 1, last_day, until),
-      @needed_until(catalog, terms, order.day, last_day, until),
+      @needed_until(catalog, built, terms, order.day - 1, last_day, until),
+      @needed_until(catalog, built, terms, order.day, last_day, until),
     )
 }
 
-proof fn nothing_is_found_yet(history: History, catalog: Catalog, first_day: Int) {
+proof fn nothing_is_found_yet(history: History, catalog: Catalog, built: [Build], first_day: Int) {
+  require every build in built { first_day <= build.day }
   require every forecast in history.given { first_day <= epoch_day(forecast.issued) }
   claim every entry in catalog.entries {
     every known_on: AnyDay {
       every day: AnyDay {
-        history.needed_until(catalog, entry.terms, known_on.number, day.number, first_day) == 0
+        history.needed_until(catalog, built, entry.terms, known_on.number, day.number, first_day)
+          == 0
       }
     }
   } by {
     terms = entry.terms
     nothing_is_needed_yet(
-      catalog.given, history.given, terms, known_on.number, day.number, terms.firm_days,
+      catalog.given, history.given, built, terms, known_on.number, day.number, terms.firm_days,
+      catalog.given.size,
+    )
+    nothing_is_needed_yet(
+      catalog.given,
+      history.given,
+      [],
+      terms,
+      known_on.number,
+      day.number,
+      terms.firm_days,
       catalog.given.size,
     )
   }
 }
 
+spec fn is_before_all(forecasts: [Forecast], built: [Build], day: Int) -> Bool {
+  every forecast in forecasts { day < epoch_day(forecast.issued) }
+    and every build in built { day < build.day }
+}
+
 proof fn nothing_is_needed_yet(
   parts: [Part],
   forecasts: [Forecast],
+  built: [Build],
   terms: Part,
   known_on: Int,
   day: Int,
@@ -202,17 +223,28 @@ proof fn nothing_is_needed_yet(
   levels: Int,
 ) {
   decreases levels
-  claim if every forecast in forecasts { known_on < epoch_day(forecast.issued) } {
-    needed_by(parts, forecasts, terms, known_on, day, firm_days, levels) == 0
+  claim if is_before_all(forecasts, built, known_on) {
+    needed_by(parts, forecasts, built, terms, known_on, day, firm_days, levels) == 0
   }
 
-  if levels > 0 and every forecast in forecasts { known_on < epoch_day(forecast.issued) } {
+  if levels > 0 and is_before_all(forecasts, built, known_on) {
     prove every assembly in parts {
-      needed_by(parts, forecasts, assembly, known_on, day + terms.lead_days, 0, levels - 1) == 0
+      started_by(built, assembly.name, known_on) == 0
+        and needed_by(
+          parts,
+          forecasts,
+          built,
+          assembly,
+          known_on,
+          day + terms.lead_days,
+          0,
+          levels - 1,
+        ) == 0
     } by {
       nothing_is_needed_yet(
         parts,
         forecasts,
+        built,
         assembly,
         known_on,
         day + terms.lead_days,
@@ -223,17 +255,22 @@ proof fn nothing_is_needed_yet(
   }
 }
 
-// The plan that's made on the day of one forecast is right until the day of the next.
-proof fn plan_lasts(
+// The outlook of one day is right until the next forecast or build.
+proof fn outlook_lasts(
   history: History,
   catalog: Catalog,
+  built: [Build],
   demand: [List<Due>],
-  plan: Plan,
+  started: [Quantity],
+  outlook: Outlook,
   first_day: Int,
   next_day: Int,
   at: Size,
 ) {
-  require plan.is_for(catalog, demand), is_demand_on(demand, catalog, history.given, first_day)
+  require outlook.is_for(catalog, demand, started)
+  require is_demand_on(demand, catalog, history.given, first_day)
+  require is_started_on(started, catalog, built, first_day)
+  require every build in built { not (first_day < build.day < next_day) }
   require every forecast in history.given {
     not (first_day < epoch_day(forecast.issued) < next_day)
   }
@@ -243,8 +280,8 @@ proof fn plan_lasts(
   spec terms = catalog.terms_at(at)
   claim every known_on in first_day..next_day {
     every day: AnyDay {
-      plan.required(catalog, at, day.number)
-        == history.needed_until(catalog, terms, known_on, day.number, next_day)
+      outlook.required(catalog, at, day.number)
+        == history.needed_until(catalog, built, terms, known_on, day.number, next_day)
     }
   } by {
     prove is_demand_on(demand, catalog, history.given, known_on) by {
@@ -258,7 +295,14 @@ proof fn plan_lasts(
       }
     }
 
-    plan_follows_forecasts(plan, catalog, demand, history.given, known_on, at, day.number)
+    prove every entry in catalog.entries {
+      started_by(built, entry.terms.name, known_on)
+        == started_by(built, entry.terms.name, first_day)
+    }
+
+    outlook_follows_forecasts(
+      outlook, catalog, demand, started, history.given, built, known_on, at, day.number,
+    )
   }
 }
 

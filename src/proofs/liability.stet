@@ -1,5 +1,6 @@
 part of liability
 
+import ../builds { are_builds_of, is_oldest_first }
 import ../cancellation { Lot, Part }
 import ../catalog { names_differ }
 import ../netting { total }
@@ -8,14 +9,20 @@ import ../ruling { is_sound }
 import ../terms { forecast_on_its_day, is_late, is_lowered, required_on_its_day, undelivered }
 
 // The facts of each part in the catalog are what the case says under its name.
-spec fn are_facts_of(given: Cancellation, catalog: Catalog, facts: [Facts]) -> Bool {
+spec fn are_facts_of(
+  given: Cancellation,
+  built: [Build],
+  catalog: Catalog,
+  facts: [Facts],
+) -> Bool {
   facts.size == catalog.entries.size and every at, entry in catalog.entries {
-    identical(facts[at].uses, entry.uses) and is_about(given, entry.terms, facts[at])
+    identical(facts[at].uses, entry.uses) and is_about(given, built, entry.terms, facts[at])
   }
 }
 
-spec fn is_about(given: Cancellation, terms: Part, facts: Facts) -> Bool {
-  are_purchases_of(given, terms, lots_of(given, terms.name), facts.purchases)
+spec fn is_about(given: Cancellation, built: [Build], terms: Part, facts: Facts) -> Bool {
+  are_purchases_of(given, built, terms, lots_of(given, terms.name), facts.purchases)
+    and is_oldest_first(facts.purchases)
     and facts.delivered == counted(given.delivered, terms.name)
     and facts.offsets.paid_before == counted(given.paid_before, terms.name)
     and facts.offsets.still_needed == undelivered(given, terms.name)
@@ -26,22 +33,30 @@ spec fn is_about(given: Cancellation, terms: Part, facts: Facts) -> Bool {
 
 spec fn are_purchases_of(
   given: Cancellation,
+  built: [Build],
   terms: Part,
   lots: [Lot],
   purchases: [Purchase],
 ) -> Bool {
   purchases.size == lots.size
-    and every at, lot in lots { is_purchase_of(given, terms, lot, purchases[at]) }
+    and every at, lot in lots { is_purchase_of(given, built, terms, lot, purchases[at]) }
 }
 
-spec fn is_purchase_of(given: Cancellation, terms: Part, lot: Lot, purchase: Purchase) -> Bool {
-  purchase.quantity == lot.quantity
+spec fn is_purchase_of(
+  given: Cancellation,
+  built: [Build],
+  terms: Part,
+  lot: Lot,
+  purchase: Purchase,
+) -> Bool {
+  purchase.day == epoch_day(lot.ordered)
+    and purchase.quantity == lot.quantity
     and purchase.is_after_cut == is_late(given, lot)
     and if purchase.is_after_cut {
       purchase.required.so_far == 0
     } else {
-      purchase.required.so_far == required_on_its_day(given, terms, lot)
-        and purchase.required.in_all == forecast_on_its_day(given, terms, lot)
+      purchase.required.so_far == required_on_its_day(given, built, terms, lot)
+        and purchase.required.in_all == forecast_on_its_day(given, built, terms, lot)
     }
 }
 
@@ -89,6 +104,7 @@ spec fn reports(line: Line, terms: Part, ruling: Ruling) -> Bool {
 // What `assess` works out on its way from a case to its lines.
 spec data Working {
   given: Cancellation,
+  built: List<Build>,
   catalog: Catalog,
   facts: List<Facts>,
   rulings: List<Ruling>,
@@ -97,8 +113,9 @@ spec data Working {
 
 spec fn Working.is_right(self) -> Bool {
   identical(@catalog.given, @given.parts)
-    and are_facts_of(@given, @catalog, @facts)
+    and are_facts_of(@given, @built, @catalog, @facts)
     and @rulings.size == @facts.size
+    and are_builds_of(@catalog, @facts, @rulings, @rulings.size, @built)
     and are_lines_of(@catalog, @rulings, @lines)
     and every at, ruling in @rulings {
       is_sound(@facts[at], @rulings[..at], ruling) and is_divided_up(ruling)
@@ -109,7 +126,7 @@ proof fn claim_is_answered(working: Working) {
   require working.is_right()
   claim answers_the_claim(working.given, working.lines)
 
-  given = working.given
+  (given, built) = (working.given, working.built)
   permutation_has_same_items(working.catalog.entries.map(entry => entry.terms), given.parts)
   prove every at, entry in working.catalog.entries {
     line_about(working.lines, entry.terms).claimed
@@ -118,6 +135,7 @@ proof fn claim_is_answered(working: Working) {
     lots_are_claimed(given, entry.terms.name)
     purchases_match_lots(
       given,
+      built,
       entry.terms,
       lots_of(given, entry.terms.name),
       working.facts[at].purchases,
@@ -127,11 +145,12 @@ proof fn claim_is_answered(working: Working) {
 
 proof fn purchases_match_lots(
   given: Cancellation,
+  built: [Build],
   terms: Part,
   lots: [Lot],
   purchases: [Purchase],
 ) {
-  require are_purchases_of(given, terms, lots, purchases)
+  require are_purchases_of(given, built, terms, lots, purchases)
   claim purchases.sum(each => each.quantity) == lots.sum(lot => lot.quantity)
 }
 
@@ -145,4 +164,8 @@ proof fn lots_are_claimed(given: Cancellation, name: Str) {
   } else {
     0
   })
+}
+
+proof fn lots_are_oldest_first(given: Cancellation, name: Str) {
+  claim lots_of(given, name).sorted((a, b) => epoch_day(a.ordered) < epoch_day(b.ordered))
 }

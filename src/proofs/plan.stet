@@ -1,9 +1,10 @@
 part of plan
 
+import ../builds { Build, is_started_on }
 import ../cancellation { Forecast }
 import ../catalog { Use, uses_match_parts_lists }
 import ../quantities { whole_packs }
-import ../terms { demand_by, needed_by }
+import ../terms { demand_by, needed_by, started_by }
 
 // The units of a part that go into the builds which have to start by `day`.
 spec fn Plan.for_builds(self, uses: [Use], day: Int) -> Int {
@@ -39,18 +40,19 @@ spec fn Plan.has_demand(self, demand: [List<Due>]) -> Bool {
   }
 }
 
-spec fn Plan.has_builds(self, catalog: Catalog, at: Size) -> Bool {
+spec fn Plan.has_builds(self, catalog: Catalog, started: [Quantity], at: Size) -> Bool {
   at < @builds.size
     and at < catalog.entries.size
+    and at < started.size
     and (catalog.terms_at(at).components.is_empty() or every day: AnyDay {
-      @builds[at].reached_by(day.number) == @needed(catalog, at, day.number, 0)
+      @builds[at].reached_by(day.number) == max(started[at], @needed(catalog, at, day.number, 0))
     })
 }
 
-pub spec fn Plan.is_for(self, catalog: Catalog, demand: [List<Due>]) -> Bool {
+pub spec fn Plan.is_for(self, catalog: Catalog, demand: [List<Due>], started: [Quantity]) -> Bool {
   demand.size == catalog.entries.size
     and @has_demand(demand)
-    and every at in 0..demand.size { @has_builds(catalog, at) }
+    and every at in 0..demand.size { @has_builds(catalog, started, at) }
 }
 
 // A part's builds depend only on those of the parts before it.
@@ -83,21 +85,25 @@ pub proof fn plan_follows_forecasts(
   plan: Plan,
   catalog: Catalog,
   demand: [List<Due>],
+  started: [Quantity],
   forecasts: [Forecast],
+  built: [Build],
   known_on: Int,
   at: Size,
   day: Int,
 ) {
-  require plan.is_for(catalog, demand), is_demand_on(demand, catalog, forecasts, known_on)
+  require plan.is_for(catalog, demand, started), is_demand_on(demand, catalog, forecasts, known_on)
+  require is_started_on(started, catalog, built, known_on)
   require at < catalog.entries.size
 
   spec terms = catalog.terms_at(at)
   claim plan.required(catalog, at, day) == needed_by(
-    catalog.given, forecasts, terms, known_on, day, terms.firm_days, catalog.given.size,
+    catalog.given, forecasts, built, terms, known_on, day, terms.firm_days, catalog.given.size,
   )
 
   level_follows_forecasts(
-    plan, catalog, demand, forecasts, known_on, at, day, terms.firm_days, catalog.given.size,
+    plan, catalog, demand, started, forecasts, built, known_on, at, day, terms.firm_days,
+    catalog.given.size,
   )
 }
 
@@ -105,38 +111,55 @@ proof fn level_follows_forecasts(
   plan: Plan,
   catalog: Catalog,
   demand: [List<Due>],
+  started: [Quantity],
   forecasts: [Forecast],
+  built: [Build],
   known_on: Int,
   at: Size,
   day: Int,
   firm_days: Int,
   levels: Int,
 ) {
-  require plan.is_for(catalog, demand), is_demand_on(demand, catalog, forecasts, known_on)
+  require plan.is_for(catalog, demand, started), is_demand_on(demand, catalog, forecasts, known_on)
+  require is_started_on(started, catalog, built, known_on)
   require at < catalog.entries.size, at < levels
   decreases at
-  claim plan.needed(catalog, at, day, firm_days)
-    == needed_by(catalog.given, forecasts, catalog.terms_at(at), known_on, day, firm_days, levels)
+  claim plan.needed(catalog, at, day, firm_days) == needed_by(
+    catalog.given,
+    forecasts,
+    built,
+    catalog.terms_at(at),
+    known_on,
+    day,
+    firm_days,
+    levels,
+  )
 
   entry = catalog.entries[at]
   arrives = day + entry.terms.lead_days
   prove every use in entry.uses {
     use.assembly < plan.builds.size
-      and plan.builds[use.assembly].reached_by(arrives) == needed_by(
-        catalog.given,
-        forecasts,
-        catalog.terms_at(use.assembly),
-        known_on,
-        arrives,
-        0,
-        levels - 1,
+      and plan.builds[use.assembly].reached_by(arrives) == max(
+        started_by(built, catalog.terms_at(use.assembly).name, known_on),
+        needed_by(
+          catalog.given,
+          forecasts,
+          built,
+          catalog.terms_at(use.assembly),
+          known_on,
+          arrives,
+          0,
+          levels - 1,
+        ),
       )
   } by {
     level_follows_forecasts(
       plan,
       catalog,
       demand,
+      started,
       forecasts,
+      built,
       known_on,
       use.assembly,
       arrives,
@@ -148,6 +171,9 @@ proof fn level_follows_forecasts(
   uses_match_parts_lists(
     catalog,
     at,
-    assembly => needed_by(catalog.given, forecasts, assembly, known_on, arrives, 0, levels - 1),
+    assembly => max(
+      started_by(built, assembly.name, known_on),
+      needed_by(catalog.given, forecasts, built, assembly, known_on, arrives, 0, levels - 1),
+    ),
   )
 }

@@ -1,11 +1,15 @@
 part of liability
 
+import ../builds { made_by, used_in }
 import ../catalog { Use, uses_match_parts_lists }
 import ../commitment { committed_units, forecast_units, most_that_counts }
 import ../rules {
-  Measure, fitting, in_all, in_assemblies, own, paid_and_gone, paid_and_taken_apart, within,
+  Measure, commits_what_was_required, counts_once, has_its_builds, leaves_enough, ordered_by,
+  pays_nothing_again, pays_nothing_early_or_late, pays_what_is_left, used_up, fitting, in_all,
+  in_assemblies, own, paid_and_gone, paid_and_taken_apart, within,
 }
 import ../ruling { held }
+import ../timeline { AnyDay }
 
 // The rulings go by positions in the catalog, and the rules go by names. These lemmas carry what's
 // proved of each ruling over to the rules, working down from the finished goods.
@@ -136,33 +140,44 @@ proof fn counts_agree(working: Working, at: Size) {
 
 proof fn fitting_agrees(
   given: Cancellation,
+  built: [Build],
   terms: Part,
   lots: [Lot],
   purchases: [Purchase],
   used: Int,
 ) {
-  require are_purchases_of(given, terms, lots, purchases)
+  require are_purchases_of(given, built, terms, lots, purchases)
   decreases lots.size
-  claim committed_units(purchases, used) == fitting(given, terms, lots, :required, used)
-  claim forecast_units(purchases, used) == fitting(given, terms, lots, :forecast, used)
+  claim committed_units(purchases, used) == fitting(given, built, terms, lots, :required, used)
+  claim forecast_units(purchases, used) == fitting(given, built, terms, lots, :forecast, used)
 
   if lots.size > 0 {
-    fitting_agrees(given, terms, lots[..lots.size - 1], purchases[..lots.size - 1], used)
+    fitting_agrees(given, built, terms, lots[..lots.size - 1], purchases[..lots.size - 1], used)
   }
 }
 
-proof fn sums_agree(given: Cancellation, terms: Part, lots: [Lot], purchases: [Purchase]) {
-  require are_purchases_of(given, terms, lots, purchases)
+proof fn sums_agree(
+  given: Cancellation,
+  built: [Build],
+  terms: Part,
+  lots: [Lot],
+  purchases: [Purchase],
+) {
+  require are_purchases_of(given, built, terms, lots, purchases)
   decreases lots.size
   claim purchases.sum(each => each.quantity)
       - purchases.sum(each => if each.is_after_cut { each.quantity } else { 0 })
     == lots.sum(lot => if is_late(given, lot) { 0 } else { lot.quantity })
   claim purchases.sum(each => most_that_counts(each, 0)) == lots.sum(lot => {
-    if is_late(given, lot) { 0 } else { min(lot.quantity, required_on_its_day(given, terms, lot)) }
+    if is_late(given, lot) {
+      0
+    } else {
+      min(lot.quantity, required_on_its_day(given, built, terms, lot))
+    }
   })
 
   if lots.size > 0 {
-    sums_agree(given, terms, lots[..lots.size - 1], purchases[..lots.size - 1])
+    sums_agree(given, built, terms, lots[..lots.size - 1], purchases[..lots.size - 1])
   }
 }
 
@@ -170,18 +185,20 @@ proof fn lots_are_judged(working: Working, at: Size) {
   require working.is_right(), at < working.rulings.size
 
   spec terms = working.catalog.terms_at(at)
-  claim counts_once(working.given, working.lines, terms)
-  claim pays_nothing_early_or_late(working.given, working.lines, terms)
-  claim commits_what_was_required(working.given, working.lines, terms)
+  claim counts_once(working.given, working.built, working.lines, terms)
+  claim pays_nothing_early_or_late(working.given, working.built, working.lines, terms)
+  claim commits_what_was_required(working.given, working.built, working.lines, terms)
 
+  built = working.built
   (given, lots, purchases) =
     (working.given, lots_of(working.given, terms.name), working.facts[at].purchases)
   delivered = working.total_at(at, :delivered)
   counts_agree(working, at)
-  sums_agree(given, terms, lots, purchases)
-  fitting_agrees(given, terms, lots, purchases, delivered)
+  sums_agree(given, built, terms, lots, purchases)
+  fitting_agrees(given, built, terms, lots, purchases, delivered)
   fitting_agrees(
     given,
+    built,
     terms,
     lots,
     purchases,
@@ -200,17 +217,65 @@ proof fn offsets_are_applied(working: Working, at: Size) {
   counts_agree(working, at)
 }
 
+proof fn days_agree(
+  given: Cancellation,
+  built: [Build],
+  terms: Part,
+  lots: [Lot],
+  purchases: [Purchase],
+  day: Int,
+) {
+  require are_purchases_of(given, built, terms, lots, purchases)
+  decreases lots.size
+  claim are_purchases_of(given, built, terms, ordered_by(lots, day), made_by(purchases, day))
+
+  if lots.size > 0 {
+    days_agree(given, built, terms, lots[..lots.size - 1], purchases[..lots.size - 1], day)
+  }
+}
+
+proof fn builds_are_dated(working: Working, at: Size) {
+  require working.is_right(), at < working.rulings.size
+
+  spec terms = working.catalog.terms_at(at)
+  claim has_its_builds(working.given, working.built, working.lines, terms)
+
+  (given, built, purchases) = (working.given, working.built, working.facts[at].purchases)
+  lots = lots_of(given, terms.name)
+  used = used_up(given, working.lines, terms)
+  prove used == used_in(working.rulings[at]) by { counts_agree(working, at) }
+  prove every day: AnyDay {
+    committed_units(made_by(purchases, day.number), used)
+      == fitting(given, built, terms, ordered_by(lots, day.number), :required, used)
+  } by {
+    days_agree(given, built, terms, lots, purchases, day.number)
+    fitting_agrees(
+      given,
+      built,
+      terms,
+      ordered_by(lots, day.number),
+      made_by(purchases, day.number),
+      used,
+    )
+  }
+}
+
 proof fn rules_are_kept(working: Working) {
   require working.is_right()
-  claim every terms in working.given.parts {
-    counts_once(working.given, working.lines, terms)
-      and pays_nothing_early_or_late(working.given, working.lines, terms)
-      and pays_nothing_again(working.given, working.lines, terms)
-      and leaves_enough(working.given, working.lines, terms)
-      and commits_what_was_required(working.given, working.lines, terms)
-      and pays_what_is_left(working.given, working.lines, terms)
+  claim keeps_the_rules(working.given, working.built, working.lines)
+
+  (given, built, lines) = (working.given, working.built, working.lines)
+  prove every terms in given.parts {
+    has_its_builds(given, built, lines, terms)
+      and counts_once(given, built, lines, terms)
+      and pays_nothing_early_or_late(given, built, lines, terms)
+      and pays_nothing_again(given, lines, terms)
+      and leaves_enough(given, lines, terms)
+      and commits_what_was_required(given, built, lines, terms)
+      and pays_what_is_left(given, lines, terms)
   } by {
     at = working.catalog.entries.find_where(entry => identical(entry.terms, terms)) else 0
+    builds_are_dated(working, at)
     lots_are_judged(working, at)
     offsets_are_applied(working, at)
   }

@@ -1,0 +1,91 @@
+part of builds
+
+import ../catalog { names_differ }
+
+// Each part's count is what had been started of it by the end of `day`.
+pub spec fn is_started_on(started: [Quantity], catalog: Catalog, built: [Build], day: Int) -> Bool {
+  started.size == catalog.entries.size and every at, entry in catalog.entries {
+    started[at] == started_by(built, entry.terms.name, day)
+  }
+}
+
+pub spec fn is_oldest_first(purchases: [Purchase]) -> Bool {
+  every later in 0..purchases.size {
+    every at in 0..later { purchases[at].day <= purchases[later].day }
+  }
+}
+
+pub spec fn made_by(purchases: [Purchase], day: Int) -> [Purchase] {
+  purchases.filter(each => each.day <= day)
+}
+
+// The committed units among the purchases up to `day`, with the used ones if there are any.
+pub spec fn started_units(purchases: [Purchase], used: Int, day: Int) -> Int {
+  loose = committed_units(made_by(purchases, day), used)
+  if loose == 0 { 0 } else { used + loose }
+}
+
+spec fn are_builds_in(name: Str, purchases: [Purchase], used: Int, built: [Build]) -> Bool {
+  every build in built { build.part == name } and every day: AnyDay {
+    started_by(built, name, day.number) == started_units(purchases, used, day.number)
+  }
+}
+
+pub spec fn used_in(ruling: Ruling) -> Int {
+  ruling.gross.delivered + ruling.gross.committed - ruling.commitment.committed
+}
+
+// These are the builds of the assemblies among the first `done` parts of the catalog.
+pub spec fn are_builds_of(
+  catalog: Catalog,
+  facts: [Facts],
+  rulings: [Ruling],
+  done: Int,
+  built: [Build],
+) -> Bool {
+  facts.size == catalog.entries.size
+    and rulings.size == facts.size
+    and every at, entry in catalog.entries {
+      every day: AnyDay {
+        started_by(built, entry.terms.name, day.number)
+          == if at < done and not entry.terms.components.is_empty() {
+            started_units(facts[at].purchases, used_in(rulings[at]), day.number)
+          } else {
+            0
+          }
+      }
+    }
+}
+
+// A purchase leaves earlier days alone, and completes the later ones.
+proof fn one_more_purchase(purchases: [Purchase], at: Size) {
+  require is_oldest_first(purchases), at < purchases.size
+  claim every day: AnyDay {
+    if day.number < purchases[at].day {
+      identical(made_by(purchases[..at + 1], day.number), made_by(purchases[..at], day.number))
+    } else {
+      identical(made_by(purchases[..at + 1], day.number), purchases[..at + 1])
+        and identical(made_by(purchases[..at], day.number), purchases[..at])
+    }
+  }
+}
+
+proof fn one_more_part(
+  catalog: Catalog,
+  facts: [Facts],
+  rulings: [Ruling],
+  at: Size,
+  built: [Build],
+  own: [Build],
+) {
+  require are_builds_of(catalog, facts, rulings, at, built), at < catalog.entries.size
+  require not catalog.terms_at(at).components.is_empty()
+  require are_builds_in(catalog.terms_at(at).name, facts[at].purchases, used_in(rulings[at]), own)
+  claim are_builds_of(catalog, facts, rulings, at + 1, built + own)
+
+  prove every other, entry in catalog.entries {
+    other == at or entry.terms.name != catalog.terms_at(at).name
+  } by {
+    if other != at { names_differ(catalog, min(at, other), max(at, other)) }
+  }
+}

@@ -1,0 +1,75 @@
+part of outlook
+
+import ../builds { Build, is_started_on }
+import ../cancellation { Forecast }
+import ../plan { is_demand_on, plan_follows_forecasts }
+import ../terms { called_for }
+
+spec fn no_demand_for(catalog: Catalog) -> [List<Due>] { catalog.entries.map(_ => List<Due>()) }
+
+spec fn none_started_of(catalog: Catalog) -> [Quantity] { catalog.entries.map(_ => Quantity(0)) }
+
+pub spec fn Outlook.is_for(
+  self,
+  catalog: Catalog,
+  demand: [List<Due>],
+  started: [Quantity],
+) -> Bool {
+  @forecast.is_for(catalog, demand, none_started_of(catalog))
+    and @started.is_for(catalog, no_demand_for(catalog), started)
+    and @both.is_for(catalog, demand, started)
+}
+
+pub spec fn Outlook.required(self, catalog: Catalog, at: Size, day: Int) -> Int {
+  both = @both.required(catalog, at, day)
+  if both > @started.required(catalog, at, day) {
+    both
+  } else {
+    @forecast.required(catalog, at, day)
+  }
+}
+
+// The outlook of one day requires just what that day's forecasts and builds called for.
+pub proof fn outlook_follows_forecasts(
+  outlook: Outlook,
+  catalog: Catalog,
+  demand: [List<Due>],
+  started: [Quantity],
+  forecasts: [Forecast],
+  built: [Build],
+  known_on: Int,
+  at: Size,
+  day: Int,
+) {
+  require outlook.is_for(catalog, demand, started), at < catalog.entries.size
+  require is_demand_on(demand, catalog, forecasts, known_on)
+  require is_started_on(started, catalog, built, known_on)
+  claim outlook.required(catalog, at, day)
+    == called_for(catalog.given, forecasts, built, catalog.terms_at(at), known_on, day)
+
+  plan_follows_forecasts(
+    outlook.forecast,
+    catalog,
+    demand,
+    none_started_of(catalog),
+    forecasts,
+    [],
+    known_on,
+    at,
+    day,
+  )
+  plan_follows_forecasts(
+    outlook.started,
+    catalog,
+    no_demand_for(catalog),
+    started,
+    [],
+    built,
+    known_on,
+    at,
+    day,
+  )
+  plan_follows_forecasts(
+    outlook.both, catalog, demand, started, forecasts, built, known_on, at, day,
+  )
+}
