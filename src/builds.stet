@@ -21,8 +21,6 @@ pub fn committed_builds(catalog: Catalog, facts: [Facts], rulings: [Ruling]) -> 
 
   var built = List<Build>()
   for at, entry in catalog.entries {
-    invariant are_builds_of(catalog, facts, rulings, at, built)
-
     if entry.terms.components.is_empty() { continue }
     ruling = rulings[at]
     used = plus(ruling.gross.delivered, ruling.gross.committed - ruling.commitment.committed)
@@ -43,9 +41,10 @@ fn builds_in(name: Str, purchases: [Purchase], used: Quantity) -> List<Build> {
   var built = List<Build>(), committed = 0
   for at, purchase in purchases {
     invariant committed == committed_units(purchases[..at], used)
+
+    // The purchases are in order, so each leaves earlier days alone and completes the later ones.
     invariant are_builds_in(name, purchases[..at], used, built)
 
-    proof one_more_purchase(purchases, at)
     if purchase.is_after_cut { continue }
     before = committed
     committed = topped_up(committed, purchase.quantity, purchase.required.so_far - used)

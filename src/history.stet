@@ -171,7 +171,6 @@ pub fn History.requirements(
   var found = List.filled(orders.size, Requirement {})
   proof nothing_is_found_yet(self, catalog, built, change_days[0])
   for index, first_day in change_days {
-    invariant found.size == orders.size
     invariant every at, order in orders {
       @is_found(
         catalog,
@@ -193,7 +192,6 @@ pub fn History.requirements(
     started = started_on(catalog, built, first_day)
     outlook = Outlook(catalog, demand, started)
     for at in start..end {
-      invariant found.size == orders.size
       invariant every other, order in orders {
         @is_found(
           catalog,

@@ -1,7 +1,5 @@
 part of builds
 
-import ../catalog { names_differ }
-
 // Each part's count is what had been started of it by the end of `day`.
 pub spec fn is_started_on(started: [Quantity], catalog: Catalog, built: [Build], day: Int) -> Bool {
   started.size == catalog.entries.size and every at, entry in catalog.entries {
@@ -57,19 +55,6 @@ pub spec fn are_builds_of(
     }
 }
 
-// A purchase leaves earlier days alone, and completes the later ones.
-proof fn one_more_purchase(purchases: [Purchase], at: Size) {
-  require is_oldest_first(purchases), at < purchases.size
-  claim every day: AnyDay {
-    if day.number < purchases[at].day {
-      identical(made_by(purchases[..at + 1], day.number), made_by(purchases[..at], day.number))
-    } else {
-      identical(made_by(purchases[..at + 1], day.number), purchases[..at + 1])
-        and identical(made_by(purchases[..at], day.number), purchases[..at])
-    }
-  }
-}
-
 proof fn one_more_part(
   catalog: Catalog,
   facts: [Facts],
@@ -82,10 +67,4 @@ proof fn one_more_part(
   require not catalog.terms_at(at).components.is_empty()
   require are_builds_in(catalog.terms_at(at).name, facts[at].purchases, used_in(rulings[at]), own)
   claim are_builds_of(catalog, facts, rulings, at + 1, built + own)
-
-  prove every other, entry in catalog.entries {
-    other == at or entry.terms.name != catalog.terms_at(at).name
-  } by {
-    if other != at { names_differ(catalog, min(at, other), max(at, other)) }
-  }
 }

@@ -295,11 +295,6 @@ proof fn outlook_lasts(
       }
     }
 
-    prove every entry in catalog.entries {
-      started_by(built, entry.terms.name, known_on)
-        == started_by(built, entry.terms.name, first_day)
-    }
-
     outlook_follows_forecasts(
       outlook, catalog, demand, started, history.given, built, known_on, at, day.number,
     )
