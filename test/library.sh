@@ -1,0 +1,36 @@
+#!/bin/sh
+# Adds this project to a new one, as a user of the library would, and calls it from there.
+set -e
+project="$(cd "$(dirname "$0")/.." && pwd)"
+
+stet new caller tool empty
+cd caller
+stet add "$project" acme/liability
+
+cat > src/claims.tests <<'END'
+import json
+import time { Date }
+import acme/liability { Cancellation, Demand, Forecast, Lot, Part, assess }
+
+fn lamps(claimed: Str) -> Cancellation {
+  (ordered, cut_on, due) = (Date(2027, 1, 4), Date(2027, 1, 11), Date(2027, 1, 18))
+  Cancellation {
+    cut_on,
+    parts: [Part { name: "lamp", price: 2.5, lead_days: 14 }],
+    forecasts: [
+      Forecast { product: "lamp", issued: ordered, demand: [Demand { due, quantity: 10 }] },
+      Forecast { product: "lamp", issued: cut_on, demand: [] },
+    ],
+    delivered: [],
+    claimed: [Lot { part: claimed, ordered, quantity: 12 }],
+  }
+}
+
+test "another project can build a case, assess it, and read the answer or the problem" {
+  answer = assess(lamps("lamp"))
+  expect answer.payment == 25 and answer.lines[0].rejected.beyond_forecast == 2
+  expect assess(json.decode_strict<Cancellation>(json.encode(lamps("lamp")))) == answer
+  expect assess(lamps("bulb")) fails :unknown_part("bulb")
+}
+END
+stet test src/claims.tests
