@@ -36,15 +36,14 @@ and 3 if output was lost.
 
 ## The library
 
-`assess`, in src/liability.stet, takes a `Cancellation` (src/cancellation.stet) and returns an
-`Assessment` (src/assessment.stet), or fails with a `Problem` (src/problem.stet). It uses no files
-and no clock. Build the record in code, or read it from JSON, as this module in src/ would:
+Add this folder to your project with `stet add DIR acme/liability`, under any scope. `assess` takes
+a `Cancellation` (src/cancellation.stet) and returns an `Assessment` (src/assessment.stet), or fails
+with a `Problem` (src/problem.stet). It uses no files and no clock. Build the record in code, or
+read it from JSON:
 
 ```stet
 import json
-import ./assessment { Money }
-import ./cancellation { Cancellation }
-import ./liability { assess }
+import acme/liability { Cancellation, Money, assess }
 
 pub fn payment_for(case_json: Str) -> Money {
   assess(json.decode_strict<Cancellation>(case_json)).payment
@@ -123,9 +122,9 @@ confirm.
 - Each charge and credit is the line's units at that price, to the nearest cent. The payment is the
   charges less the credits, or zero if that would be negative.
 
-The claims are at the top of `assess`. src/rules.stet spells them out, in terms that src/terms.stet
-defines, and the lemmas are in src/proofs/. They show that the code follows this reading of the
-brief, and not that the reading is the one that the owner meant.
+The claims are at the top of `assess`, in src/liability.stet. src/rules.stet spells them out, in
+terms that src/terms.stet defines, and the lemmas are in src/proofs/. They show that the code follows
+this reading of the brief, and not that the reading is the one that the owner meant.
 
 It's also proved that the reasons which are picked for a line's printed table add up to its rejected
 units.

@@ -37,7 +37,7 @@ pub data Rejected {
   not_cut: Quantity = 0,
 }
 
-pub fn Line.new(name: Str, price: Price, ruling: Ruling) -> Line {
+internal fn Line.new(name: Str, price: Price, ruling: Ruling) -> Line {
   claim if succeeds {
     result.part == name and result.price == price and is_priced(result)
   }
@@ -72,7 +72,7 @@ pub fn Line.new(name: Str, price: Price, ruling: Ruling) -> Line {
 
 // Credits can exceed charges only if an assembly is priced below its components. They just offset
 // this claim, and are no grounds for a refund.
-pub fn Assessment.new(take lines: List<Line>) -> Assessment {
+internal fn Assessment.new(take lines: List<Line>) -> Assessment {
   claim if succeeds { result.lines == old lines and is_totaled(result) }
 
   var balance: Money = 0

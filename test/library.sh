@@ -12,8 +12,10 @@ import json
 import time { Date }
 import acme/liability { Cancellation, Demand, Forecast, Lot, Part, assess }
 
+fn day(number: Int) -> Date { Date.from_day_number(number) }
+
 fn lamps(claimed: Str) -> Cancellation {
-  (ordered, cut_on, due) = (Date(2027, 1, 4), Date(2027, 1, 11), Date(2027, 1, 18))
+  (ordered, cut_on, due) = (day(0), day(7), day(14))
   Cancellation {
     cut_on,
     parts: [Part { name: "lamp", price: 2.5, lead_days: 14 }],
