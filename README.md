@@ -144,7 +144,8 @@ units.
 Besides worked cases, the tests compare 4,000 random ones with a separate model that follows each
 unit. Half have lead times of up to 400 days, and lots ordered within a day of their time. All are
 run again with their quantities multiplied, by up to five billion. A case with 21,200 parts, a year
-of weekly forecasts and 200,000 lots takes under a second and about 100 MB.
+of weekly forecasts and 200,000 lots takes about a second and 115 MB, or about four seconds if
+assemblies were started on each day of that year.
 
 **Checked as it runs:** sums and products, so a case that doesn't fit in 64 bits is refused, and
 that each assembly was sorted ahead of its components, which only a bug could break.

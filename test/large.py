@@ -56,19 +56,37 @@ def a_year_of_weekly_forecasts():
         for n in range(10)
     ]
     delivered = [{"part": f"p{at}", "quantity": WEEKS * WEEKLY_DEMAND} for at in range(PRODUCTS)]
-    answer = assess("a year of weekly forecasts", {
+    case = {
         "cut_on": date(7 * WEEKS),
         "parts": parts,
         "forecasts": forecasts,
         "delivered": delivered,
         "claimed": claimed,
-    })
+    }
+    answer = assess("a year of weekly forecasts", case)
 
     # What had to be ordered covers the week of the cut, the two builds and the part's lead time.
     uses = PRODUCTS * BOARDS_PER_PRODUCT * COMPONENTS_PER_BOARD // COMPONENTS
     expected = {f"c{at}": (3 + at % 10) * WEEKLY_DEMAND * uses for at in range(COMPONENTS)}
     assert {line["part"]: line["payable"] for line in answer["lines"]} == expected
     assert answer["payment"] == sum(expected.values())
+
+    # An assembly that's started on a new day makes a new plan for every part. The kits that were
+    # started each day are dropped just before the cut, and a box then needs a bolt of its own.
+    days = 7 * WEEKS
+    parts += [part("kit", 1, 400, ["bolt"]), part("box", 1, 0, ["bolt"]), part("bolt", 1, 9)]
+    forecasts += [
+        {"product": "kit", "issued": date(0), "demand": [{"due": date(400), "quantity": days}]},
+        {"product": "kit", "issued": date(days - 2), "demand": []},
+        {"product": "box", "issued": date(0), "demand": [{"due": date(days + 8), "quantity": 1}]},
+        {"product": "box", "issued": date(days), "demand": []},
+    ]
+    claimed += [{"part": "kit", "ordered": date(day), "quantity": 1} for day in range(days - 2)]
+    claimed += [{"part": "bolt", "ordered": date(days - 1), "quantity": 5}]
+    answer = assess("the same, with an assembly started each day", case)
+    assert answer["payment"] == sum(expected.values()) + 1
+    lines = {line["part"]: line for line in answer["lines"]}
+    assert lines["kit"]["rejected"]["not_cut"] == days - 2 and lines["bolt"]["payable"] == 1
 
 
 def a_long_chain_of_assemblies():
