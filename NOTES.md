@@ -20,7 +20,21 @@ SPEC.md is a brief. These are the readings that were chosen, and each can change
    built in, so they count as started only along with a committed loose lot of the same part. If
    they were built ahead of the forecasts and all are gone, components that had to be ordered for
    another product meanwhile can be rejected. Ruling that out needs their dates, or the benefit of
-   the doubt for the supplier.
+   the doubt for the supplier. A lot's date is taken as given too, so a supplier that used its newer
+   stock first has the older stock rejected.
+8. **What if paid stock has left the supplier?** A case then has no record of it, and the requirement
+   that it filled looks open. Of 400 bulbs, 200 were paid for and collected, and 200 were rejected as
+   too early. If those are claimed again in a later cut they're paid for, against rule 2. Stock that
+   was returned does the same. Ruling that out needs the dates of the lots that have left.
+9. **Must a supplier use paid stock before it makes more?** Here it must. If it sets 100 paid lamps
+   aside and delivers new ones, the paid ones are taken to have been taken apart, and their 200 bulbs
+   come off the bulbs that it bought for other products. That favors rule 3 over rule 5.
+10. **Should a payment be limited to what this cut changed?** Here any cut of a product makes all of
+    its leftovers payable, and no cut makes none. Cutting 100 lamps to 99 pays for 802 bulbs of a
+    pack of 1,000, though 800 would have been left anyway. Stock for a product that was only lowered
+    earlier is `not_cut`, and has to be assessed with that earlier day as the cut.
+11. **Should a credit be limited to the charge for its assembly?** Here it isn't. If an assembly is
+    priced below its components, their credit also lowers the payment for unrelated parts.
 
 ## Rules that must always hold
 1. We never pay for a component twice, once loose and once inside an assembly.

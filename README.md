@@ -59,10 +59,10 @@ be left out.
 |-|-|
 | `cut_on` | The day of the cut. |
 | `parts` | Every finished good, assembly and component: its `name`, the agreed `price` of a unit with all that's inside it, the `lead_days` to buy or build it, its firm window in `firm_days`?, its `pack_size`?, and its `components`? as a `part` and a `quantity`. |
-| `forecasts` | Each has a `product`, the day it was `issued`, and its `demand` as a `due` day and a `quantity`. It replaces all of that product's demand from its day of issue on, and demand that was due earlier stands. Those issued on `cut_on` are the cut. Go back as far as the oldest lot in the claim. |
+| `forecasts` | Each has a `product`, the day it was `issued`, and its `demand` as a `due` day and a `quantity`. It replaces all of that product's demand from its day of issue on, and demand that was due earlier stands. Those issued on `cut_on` are the cut. Go back to those that stood when the oldest claimed lot was ordered, or it will be rejected. |
 | `delivered` | All that was delivered against those forecasts. |
 | `claimed` | All the loose stock that the supplier holds or has on order, even if it's still needed or was paid for. Each lot has a `part`, a `quantity`, and the day it was `ordered` or its build began. |
-| `paid_before`? | Stock that was paid for in earlier cancellations and is still with the supplier, even inside an assembly. After a payment, add each line's `payable` to it and take off its `credited`. |
+| `paid_before`? | Stock that was paid for in earlier cancellations and is still with the supplier, even inside an assembly. After a payment, add each line's `payable` to it and take off its `credited`, down to zero. |
 | `other_uses`? | What products outside these forecasts will use. |
 | `returns`? | What vendors will take back. |
 
@@ -150,4 +150,6 @@ assemblies were started on each day of that year.
 **Checked as it runs:** sums and products, so a case that doesn't fit in 64 bits is refused, and
 that each assembly was sorted ahead of its components, which only a bug could break.
 
-The library can't tell whether the claimed stock exists, or whether its dates are true.
+The library can't tell whether the claimed stock exists, or whether its dates are true. So units that
+are listed as loose, but are really inside a claimed assembly, are paid for twice if the supplier
+bought so few that the requirement has room for both.
