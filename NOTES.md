@@ -22,13 +22,14 @@ SPEC.md is a brief. These are the readings that were chosen, and each can change
    another product meanwhile can be rejected. Ruling that out needs their dates, or the benefit of
    the doubt for the supplier. A lot's date is taken as given too, so a supplier that used its newer
    stock first has the older stock rejected.
-8. **What if paid stock has left the supplier?** A case then has no record of it, and the requirement
-   that it filled looks open. Of 400 bulbs, 200 were paid for and collected, and 200 were rejected as
-   too early. If those are claimed again in a later cut they're paid for, against rule 2. Stock that
-   was returned does the same. Ruling that out needs the dates of the lots that have left.
+8. **What if paid stock has left the supplier?** A case then has no record of it, and the
+   requirement that it filled looks open. Of 400 bulbs, 200 were paid for and collected, and 200
+   were rejected as too early. If those are claimed again in a later cut they're paid for, against
+   rule 2. Stock that was returned does the same. Ruling that out needs the dates of the lots that
+   have left.
 9. **Must a supplier use paid stock before it makes more?** Here it must. If it sets 100 paid lamps
-   aside and delivers new ones, the paid ones are taken to have been taken apart, and their 200 bulbs
-   come off the bulbs that it bought for other products. That favors rule 3 over rule 5.
+   aside and delivers new ones, the paid ones are taken to have been taken apart, and their 200
+   bulbs come off the bulbs that it bought for other products. That favors rule 3 over rule 5.
 10. **Should a payment be limited to what this cut changed?** Here any cut of a product makes all of
     its leftovers payable, and no cut makes none. Cutting 100 lamps to 99 pays for 802 bulbs of a
     pack of 1,000, though 800 would have been left anyway. Stock for a product that was only lowered

@@ -109,8 +109,8 @@ confirm.
 - Each claimed part has one line, with all of its claimed units and its agreed price. The payable
   and rejected units add up to the claimed ones.
 - No lot is paid for beyond what was required on its day, or at all if it was ordered after the cut.
-  What was required comes from that day's forecasts, the parts lists, lead times, firm windows, packs
-  and the committed assemblies that had been started, as described above.
+  What was required comes from that day's forecasts, the parts lists, lead times, firm windows,
+  packs and the committed assemblies that had been started, as described above.
 - Loose units are paid for only if one day's requirement had room for them, along with the units
   that were delivered and those inside committed assemblies, at any depth.
 - If any units of a part are charged for, loose or inside assemblies, the committed stock covers
@@ -123,8 +123,8 @@ confirm.
   charges less the credits, or zero if that would be negative.
 
 The claims are at the top of `assess`, in src/liability.stet. src/rules.stet spells them out, in
-terms that src/terms.stet defines, and the lemmas are in src/proofs/. They show that the code follows
-this reading of the brief, and not that the reading is the one that the owner meant.
+terms that src/terms.stet defines, and the lemmas are in src/proofs/. They show that the code
+follows this reading of the brief, and not that the reading is the one that the owner meant.
 
 It's also proved that the reasons which are picked for a line's printed table add up to its rejected
 units.
@@ -150,6 +150,6 @@ assemblies were started on each day of that year.
 **Checked as it runs:** sums and products, so a case that doesn't fit in 64 bits is refused, and
 that each assembly was sorted ahead of its components, which only a bug could break.
 
-The library can't tell whether the claimed stock exists, or whether its dates are true. So units that
-are listed as loose, but are really inside a claimed assembly, are paid for twice if the supplier
-bought so few that the requirement has room for both.
+The library can't tell whether the claimed stock exists, or whether its dates are true. So units
+that are listed as loose, but are really inside a claimed assembly, are paid for twice if the
+supplier bought so few that the requirement has room for both.
