@@ -1,27 +1,10 @@
 # Notes
 
 ## Open questions
-SPEC.md is a brief. These are the readings that were chosen, and each can change a payment.
+The owner has settled these, and the fields that do so are still to come.
 
-1. **Does an early purchase become liable once its proper day arrives?** Here it doesn't. Stock that
-   was ordered one day early is rejected, even if it would have been due before the cut. Any agreed
-   margin has to be part of the lead time.
-2. **Does a firm window cover loose components?** Here it covers finished goods alone. A loose
-   component is judged by lead times, even if it's for a firm order.
-3. **Which stock do other uses and returns come off?** Here they come off the committed stock, as
-   the brief words it. A supplier that overbought can't set them against its own excess first.
 4. **Are the components of a rejected assembly paid for?** Only if the claim lists them as lots of
    their own, since nothing else shows when they were ordered.
-5. **Does the claim list stock that's still needed, or already paid for?** It's taken to list all
-   that the supplier holds or has on order. One that leaves such stock out is underpaid.
-6. **Where do prices come from?** The brief gives none, so each part has one agreed price. There
-   are no restocking fees, markups or disputes over price.
-7. **When were used-up assemblies started?** A case has no dates for those that were delivered or
-   built in, so they count as started only along with a committed loose lot of the same part. If
-   they were built ahead of the forecasts and all are gone, components that had to be ordered for
-   another product meanwhile can be rejected. Ruling that out needs their dates, or the benefit of
-   the doubt for the supplier. A lot's date is taken as given too, so a supplier that used its newer
-   stock first has the older stock rejected.
 8. **What if paid stock has left the supplier?** A case then has no record of it, and the
    requirement that it filled looks open. Of 400 bulbs, 200 were paid for and collected, and 200
    were rejected as too early. If those are claimed again in a later cut they're paid for, against
@@ -30,12 +13,6 @@ SPEC.md is a brief. These are the readings that were chosen, and each can change
 9. **Must a supplier use paid stock before it makes more?** Here it must. If it sets 100 paid lamps
    aside and delivers new ones, the paid ones are taken to have been taken apart, and their 200
    bulbs come off the bulbs that it bought for other products. That favors rule 3 over rule 5.
-10. **Should a payment be limited to what this cut changed?** Here any cut of a product makes all of
-    its leftovers payable, and no cut makes none. Cutting 100 lamps to 99 pays for 802 bulbs of a
-    pack of 1,000, though 800 would have been left anyway. Stock for a product that was only lowered
-    earlier is `not_cut`, and has to be assessed with that earlier day as the cut.
-11. **Should a credit be limited to the charge for its assembly?** Here it isn't. If an assembly is
-    priced below its components, their credit also lowers the payment for unrelated parts.
 
 ## Rules that must always hold
 1. We never pay for a component twice, once loose and once inside an assembly.
@@ -47,6 +24,20 @@ SPEC.md is a brief. These are the readings that were chosen, and each can change
 7. The payment is the payable units at their agreed prices, less credits, and is never negative.
 
 ## Other rules
+- An early purchase stays rejected, even if its proper day came before the cut. Any agreed margin
+  has to be part of the lead time.
+- A firm window covers finished goods alone. A loose component is judged by lead times, even if it's
+  for a firm order.
+- Other uses and returns come off the committed stock. A supplier that overbought can't set them
+  against its own excess first.
+- A claim is taken to list all that the supplier holds or has on order. One that leaves out stock
+  that's still needed, or already paid for, is underpaid.
+- Each part has one agreed price, with no restocking fees or markups.
+- Any cut of a product makes all of its leftovers payable, and no cut makes none. Cutting 100 lamps
+  to 99 pays for 802 bulbs of a pack of 1,000. Stock for a product that was only lowered earlier is
+  `not_cut`, and has to be assessed with that earlier day as the cut.
+- A credit isn't limited to the charge for its assembly. If an assembly is priced below its
+  components, their credit also lowers the payment for unrelated parts.
 - On the day that a forecast or the cut is issued, an order may follow the old forecast or the new
   one, whichever requires more.
 - Stock is taken to be used oldest first, so deliveries and assemblies fill a requirement before any

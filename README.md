@@ -99,8 +99,18 @@ payment, the rest comes off their components. Units that were paid for before an
 payable assemblies are credited at their own price. An assembly that wasn't committed is rejected
 whole, so its components count only if the claim lists them as lots, with their own dates.
 
-[NOTES.md](NOTES.md) has the finer rules, and the readings of the brief that the owner should
-confirm.
+[NOTES.md](NOTES.md) has the finer rules.
+
+## Limits
+
+- The library can't tell whether the claimed stock exists, or whether its dates are true. A supplier
+  that used its newer stock first has the older stock rejected.
+- A case has no dates for assemblies that were used up, in deliveries or in other assemblies. They
+  count as started only along with a committed lot of the same part. If they were built ahead of the
+  forecasts and all are gone, components that had to be ordered for another product meanwhile can be
+  rejected.
+- Units that are listed as loose, but are really inside a claimed assembly, are paid for twice if
+  the supplier bought so few that the requirement has room for both.
 
 ## What's proved, and what's only tested
 
@@ -134,7 +144,7 @@ units.
 - Which cases are accepted and which are refused. The proofs say nothing about a call that fails,
   panics or never ends.
 - That a supplier which orders just what it's short of has all of its stock counted as committed,
-  and gains nothing by buying more. NOTES.md's question 7 is the known exception.
+  and gains nothing by buying more. Used-up assemblies, under Limits, are the known exception.
 - The order of the lines, and leaving out a part that's neither claimed nor credited.
 - Reading JSON, printing the tables and JSON, the wording of the reasons, and the exit codes.
 - That a claim sent again after payment is worth nothing, that the order of the input doesn't
@@ -149,7 +159,3 @@ assemblies were started on each day of that year.
 
 **Checked as it runs:** sums and products, so a case that doesn't fit in 64 bits is refused, and
 that each assembly was sorted ahead of its components, which only a bug could break.
-
-The library can't tell whether the claimed stock exists, or whether its dates are true. So units
-that are listed as loose, but are really inside a claimed assembly, are paid for twice if the
-supplier bought so few that the requirement has room for both.

@@ -111,7 +111,7 @@ fn Supplier.claim_at_cut(self) -> Cancellation {
 }
 
 // Whether the claim still has a lot to show each day on which it was ahead. Once those assemblies
-// are used up, a case doesn't say when they were started. NOTES.md has that as an open question.
+// are used up, a case doesn't say when they were started. README.md has that as a limit.
 fn Supplier.is_on_record(self) -> Bool {
   lots = @claim_at_cut().claimed
   @ahead.all(((name, today)) => lots.any(each => each.part == name and each.ordered <= day(today)))
