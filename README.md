@@ -132,9 +132,10 @@ whole, so its components count only if the claim lists them as lots, with their 
 - Each charge and credit is the line's units at that price, to the nearest cent. The payment is the
   charges less the credits, or zero if that would be negative.
 
-The claims are at the top of `assess`, in src/liability.stet. src/rules.stet spells them out, in
-terms that src/terms.stet defines, and the lemmas are in src/proofs/. They show that the code
-follows this reading of the brief, and not that the reading is the one that the owner meant.
+The claims are at the top of `assess`, in src/liability.stet, and the public `assess` is proved to
+give the same answer or problem for every case. src/rules.stet spells the claims out, in terms that
+src/terms.stet defines, and the lemmas are in src/proofs/. They show that the code follows this
+reading of the brief, and not that the reading is the one that the owner meant.
 
 It's also proved that the reasons which are picked for a line's printed table add up to its rejected
 units.

@@ -29,4 +29,9 @@ pub type Money = assessment.Money
 pub type Problem = problem.Problem
 
 // Returns the justified payment, and a line for each part that's claimed or credited.
-pub fn assess(given: Cancellation) -> Assessment fails Problem { engine.assess(given) }
+pub fn assess(given: Cancellation) -> Assessment fails Problem {
+  // So all that's proved of the engine holds for other projects, of the whole case that they gave.
+  claim same as engine.assess
+
+  engine.assess(given)
+}

@@ -1,9 +1,9 @@
 // Random cancellations. The small ones are crowded enough for the rules to meet each other, and the
 // others have the lead times and quantities of real ones.
 import random { Rng }
+import ../liability { assess }
 import ./assessment { Assessment, Line }
 import ./cancellation { Cancellation, Component, Count, Demand, Forecast, Lot, Part, Price }
-import ./liability { assess }
 import ./model { modeled }
 import ./quantities { Positive }
 import ./samples { count, day, forecast, lot }

@@ -16,14 +16,14 @@ part proofs/liability, proofs/rules
 
 // Returns a line for each part that's claimed or credited, with assemblies before their components.
 // It fails with a Problem if the case is inconsistent.
-pub fn assess(cancellation: Cancellation) -> Assessment {
-  claim if succeeds { answers_the_claim(cancellation, result.lines) }
+pub fn assess(given: Cancellation) -> Assessment {
+  claim if succeeds { answers_the_claim(given, result.lines) }
   claim if succeeds {
     every line in result.lines { adds_up(line) and is_priced(line) }
   }
 
   claim if succeeds {
-    any builds: List<Build> { keeps_the_rules(cancellation, builds, result.lines) }
+    any builds: List<Build> { keeps_the_rules(given, builds, result.lines) }
   }
 
   claim if succeeds { is_totaled(result) }
@@ -31,18 +31,18 @@ pub fn assess(cancellation: Cancellation) -> Assessment {
   // The supplier never ends up owing money.
   claim if succeeds { result.payment >= 0 }
 
-  catalog = Catalog(cancellation.parts)
+  catalog = Catalog(given.parts)
 
   // What was required of a part depends on which of its assemblies were committed. Each round
   // settles at least one more level of the parts lists, and two or three usually settle them all.
   var built = List<Build>()
   loop {
-    facts = facts_of(cancellation, catalog, built)
+    facts = facts_of(given, catalog, built)
     rulings = rule_on_all(facts)
     found = committed_builds(catalog, facts, rulings)
     if found == built {
       lines = lines_of(catalog, rulings)
-      spec working = Working { given: cancellation, built, catalog, facts, rulings, lines }
+      spec working = Working { given, built, catalog, facts, rulings, lines }
       proof claim_is_answered(working)
       proof rules_are_kept(working)
       return Assessment(lines)

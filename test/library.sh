@@ -34,5 +34,27 @@ test "another project can build a case, assess it, and read the answer or the pr
   expect assess(json.decode_strict<Cancellation>(json.encode(lamps("lamp")))) == answer
   expect assess(lamps("bulb")) fails :unknown_part("bulb")
 }
+
+test "stock that was paid for isn't paid for again" {
+  answer = assess(json.decode_strict<Cancellation>("""
+    \{
+      "cut_on": "2026-03-28",
+      "parts": [
+        \{"name": "lamp", "price": 10, "lead_days": 5,
+         "components": [\{"part": "bulb", "quantity": 2}]},
+        \{"name": "bulb", "price": 1.5, "lead_days": 20}
+      ],
+      "forecasts": [
+        \{"product": "lamp", "issued": "2026-03-01",
+         "demand": [\{"due": "2026-03-31", "quantity": 100}]},
+        \{"product": "lamp", "issued": "2026-03-28", "demand": []}
+      ],
+      "delivered": [],
+      "claimed": [\{"part": "bulb", "ordered": "2026-03-06", "quantity": 200}],
+      "paid_before": [\{"part": "bulb", "quantity": 200}]
+    }
+    """))
+  expect answer.payment == 0 and answer.lines[0].rejected.paid_before == 200
+}
 END
 stet test src/claims.tests
