@@ -16,6 +16,7 @@ pub type Forecast = cancellation.Forecast
 pub type Demand = cancellation.Demand
 pub type Lot = cancellation.Lot
 pub type Count = cancellation.Count
+pub type Removal = cancellation.Removal
 pub type Days = cancellation.Days
 pub type Price = cancellation.Price
 pub type Quantity = quantities.Quantity

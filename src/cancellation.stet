@@ -17,6 +17,7 @@ pub data Cancellation {
   paid_before: List<Count> = [],  // Paid for in earlier cancellations, and still with the supplier.
   other_uses: List<Count> = [],  // What products outside these forecasts will use.
   returns: List<Count> = [],  // What vendors will take back.
+  removed: List<Removal> = [],  // Settled in earlier cancellations, and gone since.
 }
 
 pub Cancellation is Json
@@ -54,3 +55,7 @@ pub fn oldest_first(lots: [Lot]) -> List<Lot> {
 }
 
 pub data Count { part: Text, quantity: Quantity }
+
+// Stock that was paid for or found returnable under the cut of `cut_on`, and has since been
+// collected, scrapped, returned or set aside.
+pub data Removal { part: Text, quantity: Quantity, cut_on: Date }

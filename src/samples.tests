@@ -1,6 +1,6 @@
 // Short ways to write a case in a test. Days are counted from 1970-01-01.
 import time { Date }
-import ./cancellation { Count, Demand, Forecast, Lot }
+import ./cancellation { Component, Count, Demand, Forecast, Lot, Part, Removal }
 import ./quantities { Quantity }
 
 pub fn day(number: Int) -> Date { Date.from_day_number(number) }
@@ -16,3 +16,22 @@ pub fn lot(name: Str, ordered: Int, quantity: Quantity) -> Lot {
 }
 
 pub fn count(name: Str, quantity: Quantity) -> Count { Count { part: name, quantity } }
+
+pub fn removal(name: Str, quantity: Quantity, cut_on: Int) -> Removal {
+  Removal { part: name, quantity, cut_on: day(cut_on) }
+}
+
+pub fn march(number: Int) -> Int { 20_512 + number }  // These are the months of 2026.
+pub fn april(number: Int) -> Int { march(31) + number }
+pub fn may(number: Int) -> Int { april(30) + number }
+pub fn june(number: Int) -> Int { may(31) + number }
+
+expect "{day(march(1))} {day(june(30))}" == "2026-03-01 2026-06-30"
+
+pub fn lamp_and_bulb() -> List<Part> {
+  bulbs = [Component { part: "bulb", quantity: 2 }]
+  [
+    Part { name: "lamp", price: 10, lead_days: 5, components: bulbs },
+    Part { name: "bulb", price: 1.5, lead_days: 20 },
+  ]
+}
