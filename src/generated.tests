@@ -39,7 +39,7 @@ fn any_parts(edit rng: Rng) -> List<Part> {
   parts
 }
 
-fn any_forecast(edit rng: Rng, product: Str, issued: Int, lines: Int) -> Forecast {
+pub fn any_forecast(edit rng: Rng, product: Str, issued: Int, lines: Int) -> Forecast {
   forecast(product, issued, List.filled_by(lines, _ => (issued + rng.below(35), rng.below(12))))
 }
 

@@ -1,11 +1,12 @@
 // Plays a supplier that orders each day just what it's short of, and then assesses what it's left
 // with at the cut. The right answer is known from how the stock came about, and not from the rules.
+import random
 import ./assessment { Line }
 import ./cancellation { Cancellation, Lot }
-import ./generated { any_cancellation }
+import ./generated { any_cancellation, any_forecast }
 import ./liability { assess }
 import ./model { demand }
-import ./samples { count, day, lot }
+import ./samples { count, day, lot, removal }
 
 const cases = 1000
 
@@ -37,7 +38,11 @@ fn Supplier.holders(self, at: Int) -> List<(Int, Int)> {
 }
 
 fn Supplier.used(self, at: Int) -> Int {
-  @delivered[at] + @holders(at).sum(((assembly, quantity)) => quantity * @made[assembly])
+  @delivered[at]
+    + @world.removed
+      .filter(each => each.part == @world.parts[at].name)
+      .sum(each => Int(each.quantity))
+    + @holders(at).sum(((assembly, quantity)) => quantity * @made[assembly])
 }
 
 fn Supplier.loose(self, at: Int) -> Int { @made[at] - @used(at) }
@@ -117,13 +122,43 @@ fn Supplier.is_on_record(self) -> Bool {
   @ahead.all(((name, today)) => lots.any(each => each.part == name and each.ordered <= day(today)))
 }
 
+fn Supplier.cut_day(self) -> Int { @world.cut_on.day_number() }
+
+fn Supplier.new(take world: Cancellation) -> Supplier {
+  nothing = List.filled(world.parts.size, 0)
+  var supplier = Supplier { world, made: nothing, delivered: nothing }
+  for today in 0..=supplier.cut_day() { supplier.work(today) }
+  supplier
+}
+
+// Its claim, with more of each bought part than it had any reason to order, on every day.
+fn Supplier.padded_claim(self) -> Cancellation {
+  var padded = @claim_at_cut()
+  for terms in padded.parts.filter(each => each.components.is_empty()) {
+    for today in 0..=@cut_day() { padded.claimed.push(lot(terms.name, today, 50)) }
+  }
+
+  padded
+}
+
+// The stock that's paid for or returnable is collected. New forecasts follow, and another cut.
+fn Supplier.settle(edit self, seed: Int) {
+  settled_on = @cut_day()
+  for line in assess(@claim_at_cut()).lines {
+    @world.removed.push(removal(line.part, line.payable + line.rejected.returnable, settled_on))
+  }
+
+  var rng = random.new(u64(seed + settled_on))
+  product = copy @world.parts[0].name
+  @world.forecasts.push(any_forecast(edit rng, product, settled_on + 1 + rng.below(5), 4))
+  @world.forecasts.push(any_forecast(edit rng, product, settled_on + 10, rng.below(2)))
+  @world.cut_on = day(settled_on + 10)
+}
+
 fn each_history(check: fn(Int, Supplier)) {
   var were_ahead = 0
   for seed in 0..cases {
-    world = any_cancellation(seed)
-    nothing = List.filled(world.parts.size, 0)
-    var supplier = Supplier { world, made: nothing, delivered: nothing }
-    for today in 0..=Int(world.cut_on.day_number()) { supplier.work(today) }
+    supplier = Supplier(any_cancellation(seed))
     if not supplier.is_on_record() { continue }
     were_ahead += supplier.ahead.size.sign()
     check(seed, supplier)
@@ -152,18 +187,56 @@ test "a supplier is never told that it needn't have ordered what it was short of
   })
 }
 
+// Just what the supplier was short of has to be committed, however much more it claims.
+fn expect_no_gain_or_loss(seed: Int, supplier: Supplier, padded: Cancellation) {
+  for line in assess(padded).lines {
+    expect (seed, committed(line)) == (seed, supplier.loose(supplier.position(line.part)))
+  }
+}
+
 test "and it gains nothing by buying more, on any day" {
   set_time_limit(120s)
-  each_history((seed, supplier) => {
-    var padded = supplier.claim_at_cut()
-    for terms in padded.parts.filter(each => each.components.is_empty()) {
-      for today in 0..=Int(padded.cut_on.day_number()) {
-        padded.claimed.push(lot(terms.name, today, 50))
-      }
+  each_history((seed, supplier) => expect_no_gain_or_loss(seed, supplier, supplier.padded_claim()))
+}
+
+fn Supplier.has_lost_stock(self) -> Bool { @world.removed.any(each => each.quantity > 0) }
+
+test "when the settled stock has left, none that was rejected counts in its place" {
+  set_time_limit(120s)
+  var checked = 0
+  for seed in 0..cases {
+    var supplier = Supplier(any_cancellation(seed))
+    extra = supplier.padded_claim().claimed[supplier.claim_at_cut().claimed.size..]
+    supplier.settle(seed)
+    if not supplier.is_on_record() { continue }
+    var second = supplier.claim_at_cut()
+    second.claimed.extend(extra)
+    expect_no_gain_or_loss(seed, supplier, second)
+    if supplier.has_lost_stock() { checked += 1 }
+  }
+
+  expect checked >= cases / 4
+}
+
+// There are no packs here, since a later lot is judged as if the rest of a removed pack were still
+// to be bought. NOTES.md has that as an open question.
+test "nor does it gain or lose by stock that left under either of two earlier cuts" {
+  set_time_limit(120s)
+  var checked = 0
+  for seed in 0..cases {
+    var world = any_cancellation(seed)
+    for edit terms in world.parts { terms.pack_size = 1 }
+    var supplier = Supplier(world)
+    for _ in 0..2 {
+      first_day = supplier.cut_day() + 1
+      supplier.settle(seed)
+      for today in first_day..=supplier.cut_day() { supplier.work(today) }
     }
 
-    for line in assess(padded).lines {
-      expect (seed, committed(line)) == (seed, supplier.loose(supplier.position(line.part)))
-    }
-  })
+    if not supplier.is_on_record() { continue }
+    expect_no_gain_or_loss(seed, supplier, supplier.padded_claim())
+    if supplier.has_lost_stock() { checked += 1 }
+  }
+
+  expect checked >= cases / 20
 }
