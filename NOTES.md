@@ -1,18 +1,13 @@
 # Notes
 
 ## Open questions
-The owner has settled these, and the fields that do so are still to come.
-
+1. **Should a later lot see that the rest of a pack has left?** Here it doesn't, since it's judged
+   without removed stock. Of a pack of 1,000 bulbs, 200 are still needed, and 800 were paid for and
+   removed. The requirement is still that whole pack, so 800 bulbs of a later pack are committed.
+   That's too many if the 200 were enough, and too few if the supplier ran short and had to buy all
+   1,000. Ruling that out needs the packs to be counted afresh after each removal.
 4. **Are the components of a rejected assembly paid for?** Only if the claim lists them as lots of
    their own, since nothing else shows when they were ordered.
-8. **What if paid stock has left the supplier?** A case then has no record of it, and the
-   requirement that it filled looks open. Of 400 bulbs, 200 were paid for and collected, and 200
-   were rejected as too early. If those are claimed again in a later cut they're paid for, against
-   rule 2. Stock that was returned does the same. Ruling that out needs the dates of the lots that
-   have left.
-9. **Must a supplier use paid stock before it makes more?** Here it must. If it sets 100 paid lamps
-   aside and delivers new ones, the paid ones are taken to have been taken apart, and their 200
-   bulbs come off the bulbs that it bought for other products. That favors rule 3 over rule 5.
 
 ## Rules that must always hold
 1. We never pay for a component twice, once loose and once inside an assembly.
@@ -22,8 +17,13 @@ The owner has settled these, and the fields that do so are still to come.
 5. The supplier is paid for all the rest of what it had to order, in whole packs.
 6. Every unit that's claimed is either paid for or rejected for one stated reason, in whole units.
 7. The payment is the payable units at their agreed prices, less credits, and is never negative.
+8. The requirement that removed stock filled stays filled, for every lot ordered by the day of its
+   cut.
 
 ## Other rules
+- A supplier must use paid stock before it makes more, unless that stock is listed in `removed`. So
+  paid lamps that are neither committed nor removed are taken to have been taken apart, and their
+  bulbs come off the loose ones.
 - An early purchase stays rejected, even if its proper day came before the cut. Any agreed margin
   has to be part of the lead time.
 - A firm window covers finished goods alone. A loose component is judged by lead times, even if it's
@@ -58,5 +58,5 @@ The owner has settled these, and the fields that do so are still to come.
   then by name. Names are compared exactly.
 - A case is refused if it has an unknown field or part, a part that's given twice or contains
   itself, a lead time or firm window over 65,535 days, two forecasts for a product on one day, a
-  forecast that's later than the cut or has demand due before its own day, or no forecast on the day
-  of the cut.
+  forecast that's later than the cut or has demand due before its own day, no forecast on the day of
+  the cut, or a removal whose `cut_on` isn't before its own.

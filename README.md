@@ -65,8 +65,23 @@ be left out.
 | `paid_before`? | Stock that was paid for in earlier cancellations and is still with the supplier, even inside an assembly. After a payment, add each line's `payable` to it and take off its `credited`, down to zero. |
 | `other_uses`? | What products outside these forecasts will use. |
 | `returns`? | What vendors will take back. |
+| `removed`? | Stock that was paid for or found returnable under an earlier cut, and has since been collected, scrapped, returned or set aside for us. Each entry has a `part`, a `quantity` and the `cut_on` of that cut. Leave it out of `claimed` and `paid_before`. |
 
-`delivered` and the last three are lists of a `part` and a `quantity`.
+`delivered`, `paid_before`, `other_uses` and `returns` are lists of a `part` and a `quantity`.
+
+### Carrying an answer into `removed`
+
+When a line's `payable` or `returnable` units leave the supplier, change the next case like this:
+
+1. Add them to `removed`, with the `cut_on` of the case that settled them, and not the day on which
+   they left. An assembly's entry covers all that's inside it, so don't add its components too.
+2. Take the paid ones back off `paid_before`, and the returned ones off `returns`.
+3. Drop them from `claimed`, starting with the oldest units that had to be ordered.
+
+Keep the entries in every later case. If 200 of 400 bulbs were paid for under the cut of 28 March
+and collected, the next case claims the other 200, and has:
+
+    "removed": [{"part": "bulb", "quantity": 200, "cut_on": "2026-03-28"}]
 
 ## How a claim is assessed
 
@@ -79,6 +94,10 @@ older lots and what deliveries have used.
 A committed assembly keeps its components from the day that it was started, even if the forecasts
 then drop it or put it off. If that leaves other demand short of a component, the units inside the
 assembly are required on top of that demand.
+
+**Removed stock.** A lot that was ordered on or before an entry's `cut_on` is judged as if those
+units had been delivered, with all that's inside them. A later lot is judged without them. They meet
+no remaining demand, cover no other use or return, earn no credit and get no line.
 
 **What's rejected.** A unit is rejected for the first of these that applies. The rest are payable.
 
@@ -105,10 +124,13 @@ whole, so its components count only if the claim lists them as lots, with their 
 
 - The library can't tell whether the claimed stock exists, or whether its dates are true. A supplier
   that used its newer stock first has the older stock rejected.
-- A case has no dates for assemblies that were used up, in deliveries or in other assemblies. They
-  count as started only along with a committed lot of the same part. If they were built ahead of the
-  forecasts and all are gone, components that had to be ordered for another product meanwhile can be
-  rejected.
+- Dates are taken as given when stock is removed too, so the claim has to drop the lots that were
+  settled, and not those that were rejected. If it drops a rejected lot and keeps the settled one,
+  that one can be paid for again.
+- A case has no dates for assemblies that were removed, or used up in deliveries or in other
+  assemblies. They count as started only along with a committed lot of the same part. If they were
+  built ahead of the forecasts and all are gone, components that had to be ordered for another
+  product meanwhile can be rejected.
 - Units that are listed as loose, but are really inside a claimed assembly, are paid for twice if
   the supplier bought so few that the requirement has room for both.
 

@@ -57,8 +57,14 @@ fn builds_in(name: Str, purchases: [Purchase], used: Quantity) -> List<Build> {
   built
 }
 
-// Returns how many of each part in the catalog had been started by the end of `day`.
-pub fn started_on(catalog: Catalog, built: [Build], day: Int) -> List<Quantity> {
+// Returns how many of each part in the catalog had been started by the end of `day`. The
+// `removed` units have no date either, so they too go with the first committed lot.
+pub fn started_on(
+  catalog: Catalog,
+  built: [Build],
+  removed: [Quantity],
+  day: Int,
+) -> List<Quantity> {
   claim if succeeds { is_started_on(result, catalog, built, day) }
 
   var started = List.filled(catalog.entries.size, Quantity(0))
@@ -66,6 +72,10 @@ pub fn started_on(catalog: Catalog, built: [Build], day: Int) -> List<Quantity> 
     if build.day > day { continue }
     at = catalog.position(build.part)
     started[at] = plus(started[at], build.quantity)
+  }
+
+  for at, units in removed {
+    if started[at] > 0 { started[at] = plus(started[at], units) }
   }
 
   started

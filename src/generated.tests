@@ -3,10 +3,12 @@
 import random { Rng }
 import ../liability { assess }
 import ./assessment { Assessment, Line }
-import ./cancellation { Cancellation, Component, Count, Demand, Forecast, Lot, Part, Price }
+import ./cancellation {
+  Cancellation, Component, Count, Demand, Forecast, Lot, Part, Price, Removal,
+}
 import ./model { modeled }
 import ./quantities { Positive }
-import ./samples { count, day, forecast, lot }
+import ./samples { count, day, forecast, lot, removal }
 
 const names: List<Text> = ["e", "b", "d", "a", "c"]
 const cut_day = 20
@@ -120,6 +122,16 @@ fn any_long_cancellation(seed: Int) -> Cancellation {
   world
 }
 
+// A crowded case, with stock that left under earlier cuts.
+fn any_later_cancellation(seed: Int) -> Cancellation {
+  var rng = random.new(u64(cases + seed)), world = any_cancellation(seed)
+  world.removed = List.filled_by(1 + rng.below(5), _ => {
+    removal(any_name(edit rng), rng.below(7), cut_day - 1 - rng.below([6, 20][rng.below(2)]))
+  })
+
+  world
+}
+
 fn outcomes(line: Line) -> List<Int> {
   rejected = line.rejected
   [
@@ -164,6 +176,42 @@ test "it matches the model's with long lead times, and lots within a day of thei
   compare_with_model(any_long_cancellation)
 }
 
+test "it matches the model's when stock has been removed" {
+  set_time_limit(120s)
+  compare_with_model(any_later_cancellation)
+}
+
+// The claimed units, and those of them that needn't have been ordered.
+fn verdicts(world: Cancellation) -> List<List<Int>> {
+  assess(world).lines
+    .filter(line => line.claimed > 0)
+    .map(line => [Int(line.claimed)] + outcomes(line)[2..6])
+}
+
+test "removed stock is as if delivered for the lots up to its cut, and nothing to later ones" {
+  set_time_limit(120s)
+  for seed in 0..cases {
+    var world = any_later_cancellation(seed)
+    settled_on = world.removed[0].cut_on
+    for edit each in world.removed { each.cut_on = settled_on }
+
+    older = Cancellation {
+      ..world,
+      claimed: world.claimed.filter(each => each.ordered <= settled_on),
+    }
+
+    delivered = world.delivered + world.removed.map(each => count(each.part, each.quantity))
+    expect verdicts(older) == verdicts(Cancellation { ..older, removed: [], delivered })
+
+    newer = Cancellation {
+      ..world,
+      claimed: world.claimed.filter(each => each.ordered > settled_on),
+    }
+
+    expect assess(newer) == assess(Cancellation { ..newer, removed: [] })
+  }
+}
+
 fn scaled_counts(counts: [Count], factor: Positive) -> List<Count> {
   counts.map(each => count(each.part, each.quantity * factor))
 }
@@ -181,6 +229,7 @@ fn scaled(world: Cancellation, factor: Positive) -> Cancellation {
     paid_before: scaled_counts(world.paid_before, factor),
     other_uses: scaled_counts(world.other_uses, factor),
     returns: scaled_counts(world.returns, factor),
+    removed: world.removed.map(each => Removal { ..each, quantity: each.quantity * factor }),
   }
 }
 
@@ -189,7 +238,11 @@ test "multiplying every quantity and pack size multiplies every outcome" {
   set_time_limit(120s)
   for seed in 0..cases {
     factor = Positive([37, 1009, 250_000, 5_000_000_029][seed % 4])
-    for world in [any_cancellation(seed), any_long_cancellation(seed)] {
+    for world in [
+      any_cancellation(seed),
+      any_long_cancellation(seed),
+      any_later_cancellation(seed),
+    ] {
       expect assess(scaled(world, factor)).lines.map(outcomes)
         == assess(world).lines.map(line => outcomes(line).map(units => units * factor))
     }

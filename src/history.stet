@@ -1,12 +1,13 @@
 // The forecasts up to and including the cut, and what they required on the day of each order.
 import time { Date, epoch_day }
 import ./builds { Build, started_on }
-import ./cancellation { Forecast }
+import ./cancellation { Count, Forecast, Removal }
 import ./catalog { Catalog }
 import ./outlook { Outlook }
 import ./plan { is_demand_on }
 import ./problem { Problem }
 import ./quantities { Quantity, plus }
+import ./removals { removed_by_part, removed_for, same_until }
 import ./terms { demand_by, required_by }
 import ./timeline { AnyDay, Due, due_by, last_day }
 
@@ -33,8 +34,8 @@ type Revision { product: Size, issued: Int, demand: List<Due>, given: ProofOnly<
 // An order for the part at this position in the catalog.
 pub data Order { part: Size, day: Int }
 
-// How many of a part the forecasts of one day called for since they began: `so_far` had to be
-// ordered by that day, and `in_all` sooner or later.
+// How many of a part the forecasts of one day called for since they began, beyond what removed
+// stock has filled: `so_far` had to be ordered by that day, and `in_all` sooner or later.
 pub data Requirement { so_far: Quantity = 0, in_all: Quantity = 0 } where so_far <= in_all
 
 pub fn History.new(catalog: Catalog, forecasts: [Forecast], cut_on: Date) -> History {
@@ -151,13 +152,38 @@ fn total_of(dues: [Due]) -> Quantity {
   total
 }
 
-// Returns what was required on the day of each order. Nothing is required before the first forecast
-// or after the cut. A date can't show whether an order came before or after a forecast of the same
-// day, so on that day the larger of the old and the new requirement counts.
+// Returns what was required on the day of each order. The orders between one earlier cut and the
+// next are judged together, since the same removed stock counts against them all.
 pub fn History.requirements(
   self,
   catalog: Catalog,
   built: [Build],
+  removals: [Removal],
+  orders: [Order],
+) -> List<Requirement> {
+  require orders.map(order => order.day).is_sorted()
+  proved require @is_for(catalog) and every order in orders { order.part < catalog.entries.size }
+
+  var found = List<Requirement>()
+  while found.size < orders.size {
+    first_day = orders[found.size].day
+    final_day = same_until(removals, first_day)
+    end = orders.partition_point(order => order.day <= final_day)
+    removed = removed_for(removals, first_day)
+    found.append(@requirements_less(catalog, built, removed, orders[found.size..end]))
+  }
+
+  found
+}
+
+// Nothing is required before the first forecast or after the cut. A date can't show whether an
+// order came before or after a forecast of the same day, so on that day the larger of the old and
+// the new requirement counts.
+fn History.requirements_less(
+  self,
+  catalog: Catalog,
+  built: [Build],
+  removed: [Count],
   orders: [Order],
 ) -> List<Requirement> {
   require orders.map(order => order.day).is_sorted()
@@ -167,6 +193,7 @@ pub fn History.requirements(
       and every at, order in orders { @is_required(catalog, built, order, result[at]) }
   }
 
+  gone = removed_by_part(removed, catalog)
   change_days = @change_days(built)
   var found = List.filled(orders.size, Requirement {})
   proof nothing_is_found_yet(self, catalog, built, change_days[0])
@@ -189,7 +216,7 @@ pub fn History.requirements(
     if start == end { continue }
 
     demand = @demand_on(catalog, first_day)
-    started = started_on(catalog, built, first_day)
+    started = started_on(catalog, built, gone, first_day)
     outlook = Outlook(catalog, demand, started)
     for at in start..end {
       invariant every other, order in orders {
@@ -206,9 +233,11 @@ pub fn History.requirements(
       proof outlook_lasts(
         self, catalog, built, demand, started, outlook, first_day, next_day, order.part,
       )
+      so_far = outlook.required_by(catalog, order.part, order.day) - gone[order.part]
+      in_all = outlook.required_by(catalog, order.part, last_day) - gone[order.part]
       found[at] = Requirement {
-        so_far: max(found[at].so_far, outlook.required_by(catalog, order.part, order.day)),
-        in_all: max(found[at].in_all, outlook.required_by(catalog, order.part, last_day)),
+        so_far: max(found[at].so_far, so_far),
+        in_all: max(found[at].in_all, in_all),
       }
     }
   }

@@ -2,15 +2,16 @@
 import time { epoch_day }
 import ./assessment { Assessment, Line, adds_up, is_priced, is_totaled }
 import ./builds { Build, committed_builds }
-import ./cancellation { Cancellation, Count, oldest_first }
+import ./cancellation { Cancellation, oldest_first }
 import ./catalog { Catalog }
 import ./commitment { Purchase }
+import ./counts { totals_by_part }
 import ./history { History, Order }
 import ./netting { Offsets }
-import ./quantities { Quantity, plus }
+import ./removals { check_removals }
 import ./rules { answers_the_claim, keeps_the_rules }
 import ./ruling { Facts, Ruling, rule_on_all }
-import ./terms { counted, lots_of }
+import ./terms { lots_of }
 
 part proofs/liability, proofs/rules
 
@@ -32,6 +33,7 @@ pub fn assess(given: Cancellation) -> Assessment {
   claim if succeeds { result.payment >= 0 }
 
   catalog = Catalog(given.parts)
+  check_removals(given.removed, catalog, given.cut_on)
 
   // What was required of a part depends on which of its assemblies were committed. Each round
   // settles at least one more level of the parts lists, and two or three usually settle them all.
@@ -136,7 +138,7 @@ fn purchases_by_part(
     lots.map(lot => Order { part: catalog.position(lot.part), day: lot.ordered.day_number() })
 
   var purchases = List.filled(catalog.entries.size, List<Purchase>())
-  for at, required in history.requirements(catalog, built, orders) {
+  for at, required in history.requirements(catalog, built, cancellation.removed, orders) {
     invariant purchases.size == catalog.entries.size
     invariant every position, entry in catalog.entries {
       are_purchases_of(
@@ -158,19 +160,4 @@ fn purchases_by_part(
   }
 
   purchases
-}
-
-fn totals_by_part(counts: [Count], catalog: Catalog) -> List<Quantity> {
-  claim if succeeds {
-    result.size == catalog.entries.size
-      and every at, entry in catalog.entries { result[at] == counted(counts, entry.terms.name) }
-  }
-
-  var totals = List.filled(catalog.entries.size, Quantity(0))
-  for count in counts {
-    at = catalog.position(count.part)
-    totals[at] = plus(totals[at], count.quantity)
-  }
-
-  totals
 }

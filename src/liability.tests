@@ -1,6 +1,7 @@
 import ./assessment { Rejected }
 import ./cancellation { Component, Days, Part }
-import ./samples { count, day, forecast, lot }
+import ./quantities { Quantity }
+import ./samples { count, day, forecast, lot, removal }
 
 // 100 lamps are due on day 100, and all are canceled on day 90. A lamp may be built from day 85,
 // and its two bulbs have to be ordered on day 65.
@@ -132,6 +133,14 @@ test "nor do the bulbs in lamps that a firm window let the supplier build early"
   expect assess(firm).payment == 1300
 }
 
+test "removed lamps were started with those that remain, for lots up to the day of their cut" {
+  var firm = lamps([lot("lamp", 40, 1), lot("bulb", 60, 400)])
+  firm.parts[0].firm_days = 60
+  firm.forecasts.append([forecast("torch", 0, [(95, 100)]), forecast("torch", 90, [])])
+  firm.removed = [removal("lamp", 99, each(59, 60))]
+  expect line_for("bulb", firm).payable == 200
+}
+
 test "what torches need beyond the rest of the lamps' pack takes a whole further pack" {
   var packed = torches_after_lamps([lot("bulb", 65, 100), lot("bulb", 265, 300)])
   packed.parts[2].pack_size = 300
@@ -196,11 +205,12 @@ test "an empty claim costs nothing" {
 
 test "a name that isn't a part is refused wherever it is" {
   var mistyped = lamps([])
-  match each(0..5) {
+  match each(0..6) {
     0 => mistyped.claimed = [lot("blub", 65, 1)]
     1 => mistyped.delivered = [count("blub", 1)]
     2 => mistyped.paid_before = [count("blub", 1)]
     3 => mistyped.other_uses = [count("blub", 1)]
+    4 => mistyped.removed = [removal("blub", 0, 1)]
     else => mistyped.returns = [count("blub", 1)]
   }
 

@@ -100,6 +100,10 @@ test "a case that contradicts itself is refused with the part and the day" with 
       == refusal(`"router" has two forecasts issued on 2026-11-02`)
     expect run_changed(`"cut_on": "2027-03-01"`, `"cut_on": "2027-02-28"`)
       == refusal(`the forecast for "router" issued on 2027-03-01 is later than the cut`)
+    expect run_changed(
+      `"returns"`,
+      `"removed": [{"part": "chip", "quantity": 200, "cut_on": "2027-03-01"}], "returns"`,
+    ) == refusal(`"chip" was removed under a cut on 2027-03-01, which isn't before this one`)
     expect run_changed("2027-08-01", "2026-11-01") == refusal(
       `the forecast for "modem" issued on 2026-11-02 has demand that's due before that day`
     )

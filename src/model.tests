@@ -14,6 +14,7 @@ type Fate = charged | paid_before | kept
 data Inherited {
   inside: List<Fate> = [],
   delivered: Int = 0,
+  removed: List<Int> = [],  // The day of the cut that settled each removed unit.
   paid_before: Int = 0,
   still_needed: Int = 0,
   other_use: Int = 0,
@@ -21,7 +22,15 @@ data Inherited {
 }
 
 // An assembly's units that were delivered or built in, and the day of each committed loose one.
-data Made { used: Int, days: List<Int> }
+data Made { used: Int, days: List<Int>, removed: List<Int> }
+
+// For a lot that was ordered on this day, the units that were removed since are as good as
+// delivered.
+fn as_of(made: Map<Text, Made>, ordered: Int) -> Map<Text, Made> {
+  var seen = copy made
+  for _, edit own in seen { own.used += own.removed.count(cut_day => ordered <= cut_day) }
+  seen
+}
 
 // The used units are older than any loose one, and have no days of their own.
 fn started(made: Map<Text, Made>, name: Str, known_on: Int) -> Int {
@@ -77,7 +86,14 @@ fn ordered_by(
   needed
 }
 
-fn allowed(world: Cancellation, made: Map<Text, Made>, terms: Part, ordered: Int, day: Int) -> Int {
+fn allowed(
+  world: Cancellation,
+  all_made: Map<Text, Made>,
+  terms: Part,
+  ordered: Int,
+  day: Int,
+) -> Int {
+  made = as_of(all_made, ordered)
   var most = 0
   for known_on in [ordered - 1, ordered] {
     most = max(most, ordered_by(world, Map(), terms, known_on, day, terms.firm_days))
@@ -90,13 +106,18 @@ fn allowed(world: Cancellation, made: Map<Text, Made>, terms: Part, ordered: Int
 }
 
 // Returns the day of each unit in a part's lots that fits under the limit of that day.
-fn units_under(world: Cancellation, name: Str, limit_on: fn(Int) -> Int) -> List<Int> {
+fn units_under(
+  world: Cancellation,
+  name: Str,
+  removed: [Int],
+  limit_on: fn(Int) -> Int,
+) -> List<Int> {
   var units = List<Int>()
   for day in days_of(world.claimed.map(lot => lot.ordered)) {
     if day > world.cut_on.day_number() { break }
     for lot in world.claimed {
       if lot.part != name or lot.ordered.day_number() != day { continue }
-      limit = limit_on(day)
+      limit = limit_on(day) - removed.count(cut_day => day <= cut_day)
       for _ in 0..lot.quantity {
         if units.size < limit { units.push(day) }
       }
@@ -143,18 +164,26 @@ fn judge(
   needed = above.still_needed + max(remaining - counted(world.delivered, name), 0)
   other_use = above.other_use + counted(world.other_uses, name)
   returns = counted(world.returns, name)
+  removed = above.removed + world.removed
+    .filter(each => each.part == name)
+    .flat_map(each => List.filled(each.quantity, Int(each.cut_on.day_number())))
 
   claimed = world.claimed.filter(lot => lot.part == name).sum(lot => Int(lot.quantity))
-  by_cut = units_under(world, name, _ => claimed).size
-  forecast =
-    units_under(world, name, day => allowed(world, made, terms, day, last_day) - delivered).size
-  in_time = units_under(world, name, day => allowed(world, made, terms, day, day) - delivered).size
-  days = units_under(world, name, day => {
+  by_cut = units_under(world, name, [], _ => claimed).size
+  forecast = units_under(
+    world,
+    name,
+    removed,
+    day => allowed(world, made, terms, day, last_day) - delivered,
+  ).size
+  in_time =
+    units_under(world, name, removed, day => allowed(world, made, terms, day, day) - delivered).size
+  days = units_under(world, name, removed, day => {
     allowed(world, made, terms, day, day) - delivered - above.inside.size
   })
 
   committed = days.size
-  made[name] = Made { used: delivered + above.inside.size, days }
+  made[name] = Made { used: delivered + above.inside.size, days, removed }
 
   var loose = List.filled(committed, Fate.charged), inside = copy above.inside
   var credited = 0, taken_apart = 0
@@ -194,6 +223,7 @@ fn judge(
   below = Inherited {
     inside: inside + loose,
     delivered,
+    removed,
     paid_before: taken_apart,
     still_needed: needed - rejected.still_needed,
     other_use: other_use - rejected.other_use,
@@ -214,6 +244,7 @@ pub fn modeled(world: Cancellation) -> Assessment {
       for _ in 0..component.quantity {
         heir.inside.extend(below.inside)
         heir.delivered += below.delivered
+        heir.removed.extend(below.removed)
         heir.paid_before += below.paid_before
         heir.still_needed += below.still_needed
         heir.other_use += below.other_use

@@ -9,6 +9,7 @@ pub type Problem =
   | forecast_of_the_past(product: Text, issued: Date)
   | forecast_after_cut(product: Text, issued: Date)
   | no_cut(Date)
+  | removal_not_before_cut(part: Text, cut_on: Date)
   | too_large
 
 pub Problem is Shown {
@@ -25,6 +26,9 @@ pub Problem is Shown {
         "the forecast for \"{product}\" issued on {issued} is later than the cut"
       }
       :no_cut(date) => "no forecast was issued on {date}, the day of the cut"
+      :removal_not_before_cut(name, date) => {
+        "\"{name}\" was removed under a cut on {date}, which isn't before this one"
+      }
       :too_large => "a quantity or an amount is too large to work out exactly"
     }
   }

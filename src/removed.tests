@@ -2,7 +2,7 @@
 import ./assessment { Rejected }
 import ./cancellation { Cancellation, Lot }
 import ./liability { assess }
-import ./samples { april, day, forecast, june, lamp_and_bulb, lot, march, may, removal }
+import ./samples { april, count, day, forecast, june, lamp_and_bulb, lot, march, may, removal }
 
 // Of 400 bulbs that were ordered on 6 March, 200 were paid for and collected after the cut of 28
 // March, and 200 were too early. More lamps are then forecast, and canceled on 10 June.
@@ -42,4 +42,55 @@ test "removed lamps take their bulbs with them, meet no demand and get no line" 
     line => (copy line.part, line.claimed, line.rejected.still_needed, line.payable)
   ) == [("bulb", 300, 40, 60)]
   expect answer.payment == 90
+}
+
+test "a removal under this cut or a later one is refused" {
+  var second = second_claim()
+  cut_on = june(each(10, 11))
+  second.removed = [removal("bulb", 200, cut_on)]
+  expect assess(second) fails :removal_not_before_cut("bulb", _)
+}
+
+test "removed stock counts against a lot of the very day of its cut, and entries add up" {
+  var second = second_claim()
+  second.removed = [
+    removal("bulb", 30, march(6)),
+    removal("lamp", 10, june(9)),
+    removal("bulb", 7, march(5)),
+    removal("bulb", 30, march(6)),
+  ]
+  expect assess(second).lines[0].payable == 120
+}
+
+test "removed stock covers no other use or return, and earns no credit" {
+  var second = second_claim([lot("lamp", march(26), 10), lot("bulb", june(5), 100)])
+  second.other_uses = [count("bulb", 5)]
+  second.returns = [count("bulb", 7)]
+  bulbs = assess(second).lines[1]
+  expect (bulbs.rejected.other_use, bulbs.rejected.returnable, bulbs.credited) == (5, 7, 0)
+}
+
+test "removed stock that's too much to count is refused" {
+  var second = second_claim()
+  second.removed = [removal("lamp", Int.max_value(), march(28))]
+  expect assess(second) fails :too_large
+}
+
+// These two pin what README.md's limits and NOTES.md's open question say.
+test "a claim that keeps the settled lot in place of a rejected one can be paid again" {
+  var second = second_claim()
+  second.forecasts[0] = forecast("lamp", march(1), [(march(31), 200)])
+  second.claimed = [lot("bulb", march(5), 200)]
+  expect assess(second).payment == 0
+  second.claimed = [lot("bulb", march(6), 200)]
+  expect assess(second).payment == 300
+}
+
+test "a later lot is judged as if the rest of a removed pack were still to be bought" {
+  var second = second_claim([lot("bulb", june(5), 1000)])
+  second.parts[1].pack_size = 1000
+  second.removed = [removal("bulb", 800, march(28))]
+  second.forecasts[1] = forecast("lamp", march(28), [(june(30), 100)])
+  second.forecasts[2] = forecast("lamp", may(1), [(june(30), each(100, 150))])
+  expect assess(second).lines[0].payable == 200 + 800
 }

@@ -6,7 +6,9 @@ import ../catalog { names_differ }
 import ../netting { total }
 import ../rules { line_about }
 import ../ruling { is_sound }
-import ../terms { forecast_on_its_day, is_late, is_lowered, required_on_its_day, undelivered }
+import ../terms {
+  counted, forecast_on_its_day, is_late, is_lowered, required_on_its_day, undelivered,
+}
 
 // The facts of each part in the catalog are what the case says under its name.
 spec fn are_facts_of(

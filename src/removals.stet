@@ -1,0 +1,46 @@
+// Stock that was settled under an earlier cut and has left the supplier. The requirement that it
+// filled stays filled for the lots that were ordered by the day of that cut, and for no others.
+import time { Date }
+import ./cancellation { Count, Removal }
+import ./catalog { Catalog }
+import ./counts { contents_by_part, totals_by_part }
+import ./problem { Problem }
+import ./quantities { Quantity, plus }
+
+pub fn check_removals(removals: [Removal], catalog: Catalog, cut_on: Date) {
+  for removal in removals {
+    _ = catalog.position(removal.part)
+    if removal.cut_on >= cut_on {
+      fail Problem.removal_not_before_cut(removal.part, removal.cut_on)
+    }
+  }
+}
+
+// Returns the removed stock that counts against a lot that was ordered on `day`.
+pub fn removed_for(removals: [Removal], day: Int) -> List<Count> {
+  removals
+    .filter(each => each.cut_on.day_number() >= day)
+    .map(each => Count { part: each.part, quantity: each.quantity })
+}
+
+// Returns the last day for which `removed_for` gives the same as for `day`.
+pub fn same_until(removals: [Removal], day: Int) -> Int {
+  var until = Int.max_value()
+  for each in removals {
+    cut_day = Int(each.cut_on.day_number())
+    if cut_day >= day { until = min(until, cut_day) }
+  }
+
+  until
+}
+
+// Returns how many of each part were removed, by themselves or inside assemblies.
+pub fn removed_by_part(removed: [Count], catalog: Catalog) -> List<Quantity> {
+  var totals = totals_by_part(removed, catalog)
+  for at, inside in contents_by_part(totals, catalog) {
+    if inside > u64(Int.max_value()) { fail Problem.too_large }
+    totals[at] = plus(totals[at], Int(inside))
+  }
+
+  totals
+}
