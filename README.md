@@ -142,9 +142,10 @@ whole, so its components count only if the claim lists them as lots, with their 
   and rejected units add up to the claimed ones.
 - No lot is paid for beyond what was required on its day, or at all if it was ordered after the cut.
   What was required comes from that day's forecasts, the parts lists, lead times, firm windows,
-  packs and the committed assemblies that had been started, as described above.
+  packs and the committed assemblies that had been started, as described above. Stock that was
+  removed under a cut of that day or later comes off it, with all that's inside it.
 - Loose units are paid for only if one day's requirement had room for them, along with the units
-  that were delivered and those inside committed assemblies, at any depth.
+  that were delivered, those inside committed assemblies and those removed since, at any depth.
 - If any units of a part are charged for, loose or inside assemblies, the committed stock covers
   both them and those that were paid for before, loose or inside assemblies.
 - If loose units are payable, the committed stock that isn't charged for covers the part's returns,
@@ -167,7 +168,8 @@ units.
 - Which cases are accepted and which are refused. The proofs say nothing about a call that fails,
   panics or never ends.
 - That a supplier which orders just what it's short of has all of its stock counted as committed,
-  and gains nothing by buying more. Used-up assemblies, under Limits, are the known exception.
+  and gains nothing by buying more, even in later claims once its settled stock has left. The known
+  exceptions are used-up assemblies, under Limits, and the packs in NOTES.md's open question.
 - The order of the lines, and leaving out a part that's neither claimed nor credited.
 - Reading JSON, printing the tables and JSON, the wording of the reasons, and the exit codes.
 - That a claim sent again after payment is worth nothing, that the order of the input doesn't

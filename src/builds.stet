@@ -57,15 +57,13 @@ fn builds_in(name: Str, purchases: [Purchase], used: Quantity) -> List<Build> {
   built
 }
 
-// Returns how many of each part in the catalog had been started by the end of `day`. The
-// `removed` units have no date either, so they too go with the first committed lot.
-pub fn started_on(
-  catalog: Catalog,
-  built: [Build],
-  removed: [Quantity],
-  day: Int,
-) -> List<Quantity> {
-  claim if succeeds { is_started_on(result, catalog, built, day) }
+// Returns how many of each part in the catalog had been started by the end of `day`.
+pub fn started_on(catalog: Catalog, built: [Build], day: Int) -> List<Quantity> {
+  claim if succeeds {
+    result.size == catalog.entries.size and every at, entry in catalog.entries {
+      result[at] == started_by(built, entry.terms.name, day)
+    }
+  }
 
   var started = List.filled(catalog.entries.size, Quantity(0))
   for build in built {
@@ -74,9 +72,23 @@ pub fn started_on(
     started[at] = plus(started[at], build.quantity)
   }
 
-  for at, units in removed {
-    if started[at] > 0 { started[at] = plus(started[at], units) }
+  started
+}
+
+// Removed units have no date either, so they too are started with the first committed lot.
+pub fn with_removed(started: [Quantity], removed: [Quantity]) -> List<Quantity> {
+  require removed.size == started.size
+
+  claim if succeeds {
+    result.size == started.size and every at, units in started {
+      result[at] == if units == 0 { 0 } else { units + removed[at] }
+    }
   }
 
-  started
+  var all = List<Quantity>()
+  for at, units in started {
+    all.push(if units == 0 { 0 } else { plus(units, removed[at]) })
+  }
+
+  all
 }

@@ -1,6 +1,6 @@
 // The forecasts up to and including the cut, and what they required on the day of each order.
 import time { Date, epoch_day }
-import ./builds { Build, started_on }
+import ./builds { Build, started_on, with_removed }
 import ./cancellation { Count, Forecast, Removal }
 import ./catalog { Catalog }
 import ./outlook { Outlook }
@@ -8,7 +8,7 @@ import ./plan { is_demand_on }
 import ./problem { Problem }
 import ./quantities { Quantity, plus }
 import ./removals { removed_by_part, removed_for, same_until }
-import ./terms { demand_by, required_by }
+import ./terms { demand_by, removed_since, required_by }
 import ./timeline { AnyDay, Due, due_by, last_day }
 
 part proofs/history
@@ -163,13 +163,23 @@ pub fn History.requirements(
 ) -> List<Requirement> {
   require orders.map(order => order.day).is_sorted()
   proved require @is_for(catalog) and every order in orders { order.part < catalog.entries.size }
+  claim if succeeds {
+    result.size == orders.size and every at, order in orders {
+      @is_required(catalog, built, removed_since(removals, order.day), order, result[at])
+    }
+  }
 
   var found = List<Requirement>()
   while found.size < orders.size {
+    invariant found.size <= orders.size and every at, each in found {
+      @is_required(catalog, built, removed_since(removals, orders[at].day), orders[at], each)
+    }
+
     first_day = orders[found.size].day
     final_day = same_until(removals, first_day)
     end = orders.partition_point(order => order.day <= final_day)
     removed = removed_for(removals, first_day)
+    prove every at in found.size..end { removed_since(removals, orders[at].day) == removed }
     found.append(@requirements_less(catalog, built, removed, orders[found.size..end]))
   }
 
@@ -190,18 +200,19 @@ fn History.requirements_less(
   proved require @is_for(catalog) and every order in orders { order.part < catalog.entries.size }
   claim if succeeds {
     result.size == orders.size
-      and every at, order in orders { @is_required(catalog, built, order, result[at]) }
+      and every at, order in orders { @is_required(catalog, built, removed, order, result[at]) }
   }
 
   gone = removed_by_part(removed, catalog)
   change_days = @change_days(built)
   var found = List.filled(orders.size, Requirement {})
-  proof nothing_is_found_yet(self, catalog, built, change_days[0])
+  proof nothing_is_found_yet(self, catalog, built, removed, change_days[0])
   for index, first_day in change_days {
     invariant every at, order in orders {
       @is_found(
         catalog,
         built,
+        removed,
         order,
         if index < change_days.size { change_days[index] } else { @cut_day + 1 },
         found[at],
@@ -216,13 +227,14 @@ fn History.requirements_less(
     if start == end { continue }
 
     demand = @demand_on(catalog, first_day)
-    started = started_on(catalog, built, gone, first_day)
+    started = with_removed(started_on(catalog, built, first_day), gone)
     outlook = Outlook(catalog, demand, started)
     for at in start..end {
       invariant every other, order in orders {
         @is_found(
           catalog,
           built,
+          removed,
           order,
           if start <= other < at { next_day } else { first_day },
           found[other],
@@ -231,7 +243,7 @@ fn History.requirements_less(
 
       order = orders[at]
       proof outlook_lasts(
-        self, catalog, built, demand, started, outlook, first_day, next_day, order.part,
+        self, catalog, built, removed, demand, started, outlook, first_day, next_day, order.part,
       )
       so_far = outlook.required_by(catalog, order.part, order.day) - gone[order.part]
       in_all = outlook.required_by(catalog, order.part, last_day) - gone[order.part]
@@ -266,12 +278,14 @@ pub spec fn History.is_required(
   self,
   catalog: Catalog,
   built: [Build],
+  removed: [Count],
   order: Order,
   found: Requirement,
 ) -> Bool {
   if order.part >= catalog.entries.size { return false }
   if order.day > @cut_day { return found == Requirement {} }
   terms = catalog.terms_at(order.part)
-  found.so_far == required_by(catalog.given, @given, built, terms, order.day, order.day)
-    and found.in_all == required_by(catalog.given, @given, built, terms, order.day, last_day)
+  found.so_far == required_by(catalog.given, @given, built, removed, terms, order.day, order.day)
+    and found.in_all
+      == required_by(catalog.given, @given, built, removed, terms, order.day, last_day)
 }

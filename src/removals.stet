@@ -1,11 +1,12 @@
 // Stock that was settled under an earlier cut and has left the supplier. The requirement that it
 // filled stays filled for the lots that were ordered by the day of that cut, and for no others.
-import time { Date }
+import time { Date, epoch_day }
 import ./cancellation { Count, Removal }
 import ./catalog { Catalog }
 import ./counts { contents_by_part, totals_by_part }
 import ./problem { Problem }
 import ./quantities { Quantity, plus }
+import ./terms { removed_since, with_contents }
 
 pub fn check_removals(removals: [Removal], catalog: Catalog, cut_on: Date) {
   for removal in removals {
@@ -18,6 +19,8 @@ pub fn check_removals(removals: [Removal], catalog: Catalog, cut_on: Date) {
 
 // Returns the removed stock that counts against a lot that was ordered on `day`.
 pub fn removed_for(removals: [Removal], day: Int) -> List<Count> {
+  claim result == removed_since(removals, day)
+
   removals
     .filter(each => each.cut_on.day_number() >= day)
     .map(each => Count { part: each.part, quantity: each.quantity })
@@ -25,6 +28,9 @@ pub fn removed_for(removals: [Removal], day: Int) -> List<Count> {
 
 // Returns the last day for which `removed_for` gives the same as for `day`.
 pub fn same_until(removals: [Removal], day: Int) -> Int {
+  claim day <= result
+  claim every each in removals { not (day <= epoch_day(each.cut_on) < result) }
+
   var until = Int.max_value()
   for each in removals {
     cut_day = Int(each.cut_on.day_number())
@@ -36,8 +42,14 @@ pub fn same_until(removals: [Removal], day: Int) -> Int {
 
 // Returns how many of each part were removed, by themselves or inside assemblies.
 pub fn removed_by_part(removed: [Count], catalog: Catalog) -> List<Quantity> {
+  claim if succeeds {
+    result.size == catalog.entries.size and every at, entry in catalog.entries {
+      result[at] == with_contents(catalog.given, removed, entry.terms)
+    }
+  }
+
   var totals = totals_by_part(removed, catalog)
-  for at, inside in contents_by_part(totals, catalog) {
+  for at, inside in contents_by_part(removed, catalog) {
     if inside > u64(Int.max_value()) { fail Problem.too_large }
     totals[at] = plus(totals[at], Int(inside))
   }

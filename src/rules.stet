@@ -54,7 +54,8 @@ pub spec fn keeps_the_rules(given: Cancellation, built: [Build], lines: [Line]) 
 }
 
 // An assembly's committed units were started on the days of their lots, and those that were used up
-// are older than any of them. No other unit counts as started.
+// are older than any of them. No other unit counts as started, but for the removed ones that
+// `started_with` adds.
 pub spec fn has_its_builds(
   given: Cancellation,
   built: [Build],
@@ -79,8 +80,9 @@ pub spec fn used_up(given: Cancellation, lines: [Line], terms: Part) -> Int {
   in_all(given, lines, terms, :delivered) + in_assemblies(given, lines, terms, :committed)
 }
 
-// Rule 1. Loose units are paid for only if one day's requirement had room for them, along with all
-// that were delivered and all that are inside committed assemblies.
+// Rules 1 and 8. Loose units are paid for only if one day's requirement had room for them, along
+// with all that were delivered, all that are inside committed assemblies, and all that were removed
+// under a cut of that day or later.
 pub spec fn counts_once(given: Cancellation, built: [Build], lines: [Line], terms: Part) -> Bool {
   payable = line_about(lines, terms).payable
   others = used_up(given, lines, terms)

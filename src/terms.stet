@@ -2,7 +2,7 @@
 // and share no code with what they judge but `oldest_first`, which has its own claims.
 import time { epoch_day }
 import ./builds { Build }
-import ./cancellation { Cancellation, Component, Count, Forecast, Lot, Part, oldest_first }
+import ./cancellation { Cancellation, Component, Count, Forecast, Lot, Part, Removal, oldest_first }
 import ./quantities { whole_packs }
 import ./timeline { last_day }
 
@@ -59,6 +59,46 @@ pub spec fn started_by(built: [Build], name: Str, day: Int) -> Int {
   built.sum(build => if build.part == name and build.day <= day { build.quantity } else { 0 })
 }
 
+// How many of a part are inside these units, looking up through at most `levels` assemblies.
+pub spec fn contained(parts: [Part], counts: [Count], terms: Part, levels: Int) -> Int {
+  decreases levels
+  claim result >= 0
+
+  if levels <= 0 { return 0 }
+  parts.sum(assembly => {
+    per_unit(assembly.components, terms.name)
+      * (counted(counts, assembly.name) + contained(parts, counts, assembly, levels - 1))
+  })
+}
+
+// How many of a part these units come to, by themselves or inside assemblies at any depth.
+pub spec fn with_contents(parts: [Part], counts: [Count], terms: Part) -> Int {
+  claim result >= 0
+
+  counted(counts, terms.name) + contained(parts, counts, terms, parts.size)
+}
+
+// The stock that was removed under a cut on `day` or later.
+pub spec fn removed_since(removals: [Removal], day: Int) -> [Count] {
+  removals
+    .filter(each => day <= epoch_day(each.cut_on))
+    .map(each => Count { part: each.part, quantity: each.quantity })
+}
+
+// Removed assemblies have no date, and count as started once any other unit of the part does.
+pub spec fn started_with(
+  parts: [Part],
+  built: [Build],
+  removed: [Count],
+  terms: Part,
+  day: Int,
+) -> Int {
+  claim result >= 0
+
+  started = started_by(built, terms.name, day)
+  if started == 0 { 0 } else { started + with_contents(parts, removed, terms) }
+}
+
 // How many of a part had to be ordered or started by `day`, going by the forecasts that stood at
 // the end of `known_on`. That's its own demand within its lead time or firm window, and the units
 // for the assemblies that have to be started by the time it arrives, or already were, all in whole
@@ -70,6 +110,7 @@ pub spec fn needed_by(
   parts: [Part],
   forecasts: [Forecast],
   built: [Build],
+  removed: [Count],
   terms: Part,
   known_on: Int,
   day: Int,
@@ -84,8 +125,8 @@ pub spec fn needed_by(
   own = demand_by(forecasts, terms.name, known_on, max(arrives, day + firm_days))
   for_assemblies = parts.sum(assembly => {
     per_unit(assembly.components, terms.name) * max(
-      started_by(built, assembly.name, known_on),
-      needed_by(parts, forecasts, built, assembly, known_on, arrives, 0, levels - 1),
+      started_with(parts, built, removed, assembly, known_on),
+      needed_by(parts, forecasts, built, removed, assembly, known_on, arrives, 0, levels - 1),
     )
   })
 
@@ -98,32 +139,38 @@ pub spec fn called_for(
   parts: [Part],
   forecasts: [Forecast],
   built: [Build],
+  removed: [Count],
   terms: Part,
   known_on: Int,
   day: Int,
 ) -> Int {
   claim result >= 0
 
-  both = needed_by(parts, forecasts, built, terms, known_on, day, terms.firm_days, parts.size)
-  opened = needed_by(parts, [], built, terms, known_on, day, terms.firm_days, parts.size)
+  both =
+    needed_by(parts, forecasts, built, removed, terms, known_on, day, terms.firm_days, parts.size)
+  opened = needed_by(parts, [], built, removed, terms, known_on, day, terms.firm_days, parts.size)
   if both > opened { return both }
-  needed_by(parts, forecasts, [], terms, known_on, day, terms.firm_days, parts.size)
+  needed_by(parts, forecasts, [], [], terms, known_on, day, terms.firm_days, parts.size)
 }
 
-// How many of a part had to be ordered by `day`, for a lot that was ordered on `ordered`. On the
-// day of a new forecast, a lot may follow the old one or the new.
+// How many of a part had to be ordered by `day`, for a lot that was ordered on `ordered`, beyond
+// what removed stock has filled. On the day of a new forecast, a lot may follow the old one or the
+// new.
 pub spec fn required_by(
   parts: [Part],
   forecasts: [Forecast],
   built: [Build],
+  removed: [Count],
   terms: Part,
   ordered: Int,
   day: Int,
 ) -> Int {
-  max(
-    called_for(parts, forecasts, built, terms, ordered - 1, day),
-    called_for(parts, forecasts, built, terms, ordered, day),
+  most = max(
+    called_for(parts, forecasts, built, removed, terms, ordered - 1, day),
+    called_for(parts, forecasts, built, removed, terms, ordered, day),
   )
+
+  max(most - with_contents(parts, removed, terms), 0)
 }
 
 pub spec fn counted(counts: [Count], name: Str) -> Int {
@@ -141,21 +188,27 @@ pub spec fn is_late(given: Cancellation, lot: Lot) -> Bool {
   epoch_day(lot.ordered) > epoch_day(given.cut_on)
 }
 
-// How many of a part had to be ordered by the day on which this lot was.
+// How many of a part had to be ordered by the day on which this lot was, beyond what removed stock
+// has filled.
 pub spec fn required_on_its_day(given: Cancellation, built: [Build], terms: Part, lot: Lot) -> Int {
+  day = epoch_day(lot.ordered)
   required_by(
     given.parts,
     given.forecasts,
     built,
+    removed_since(given.removed, day),
     terms,
-    epoch_day(lot.ordered),
-    epoch_day(lot.ordered),
+    day,
+    day,
   )
 }
 
-// How many of a part the whole forecast called for, on the day that this lot was ordered.
+// How many of a part the whole forecast called for, on the day that this lot was ordered, beyond
+// what removed stock has filled.
 pub spec fn forecast_on_its_day(given: Cancellation, built: [Build], terms: Part, lot: Lot) -> Int {
-  required_by(given.parts, given.forecasts, built, terms, epoch_day(lot.ordered), last_day)
+  day = epoch_day(lot.ordered)
+  removed = removed_since(given.removed, day)
+  required_by(given.parts, given.forecasts, built, removed, terms, day, last_day)
 }
 
 // Whether the cut lowered the total of the part's own demand.

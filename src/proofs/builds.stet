@@ -1,9 +1,18 @@
 part of builds
 
+import ../cancellation { Count }
+import ../terms { started_with }
+
 // Each part's count is what had been started of it by the end of `day`.
-pub spec fn is_started_on(started: [Quantity], catalog: Catalog, built: [Build], day: Int) -> Bool {
+pub spec fn is_started_on(
+  started: [Quantity],
+  catalog: Catalog,
+  built: [Build],
+  removed: [Count],
+  day: Int,
+) -> Bool {
   started.size == catalog.entries.size and every at, entry in catalog.entries {
-    started[at] == started_by(built, entry.terms.name, day)
+    started[at] == started_with(catalog.given, built, removed, entry.terms, day)
   }
 }
 

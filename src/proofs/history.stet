@@ -3,7 +3,7 @@ part of history
 import ../builds { is_started_on }
 import ../cancellation { Part }
 import ../outlook { outlook_follows_forecasts }
-import ../terms { called_for, is_replaced, needed_by, standing, started_by }
+import ../terms { called_for, is_replaced, needed_by, standing, started_by, with_contents }
 
 // Each revision's product is the position of the part that its forecast names.
 pub spec fn History.is_for(self, catalog: Catalog) -> Bool {
@@ -147,13 +147,14 @@ spec fn History.needed_until(
   self,
   catalog: Catalog,
   built: [Build],
+  removed: [Count],
   terms: Part,
   known_on: Int,
   day: Int,
   until: Int,
 ) -> Int {
   if known_on >= until { return 0 }
-  called_for(catalog.given, @given, built, terms, known_on, day)
+  called_for(catalog.given, @given, built, removed, terms, known_on, day)
 }
 
 // This is `is_required`, going only by the forecasts that stood before the day `until`.
@@ -161,6 +162,7 @@ spec fn History.is_found(
   self,
   catalog: Catalog,
   built: [Build],
+  removed: [Count],
   order: Order,
   until: Int,
   found: Requirement,
@@ -168,35 +170,50 @@ spec fn History.is_found(
   if order.part >= catalog.entries.size { return false }
   if order.day > @cut_day { return found == Requirement {} }
   terms = catalog.terms_at(order.part)
-  found.so_far == max(
-    @needed_until(catalog, built, terms, order.day - 1, order.day, until),
-    @needed_until(catalog, built, terms, order.day, order.day, until),
+  gone = with_contents(catalog.given, removed, terms)
+  found.so_far + gone == max(
+    gone,
+    max(
+      @needed_until(catalog, built, removed, terms, order.day - 1, order.day, until),
+      @needed_until(catalog, built, removed, terms, order.day, order.day, until),
+    ),
   )
-    and found.in_all == max(
-      @needed_until(catalog, built, terms, order.day - 1, last_day, until),
-      @needed_until(catalog, built, terms, order.day, last_day, until),
+    and found.in_all + gone == max(
+      gone,
+      max(
+        @needed_until(catalog, built, removed, terms, order.day - 1, last_day, until),
+        @needed_until(catalog, built, removed, terms, order.day, last_day, until),
+      ),
     )
 }
 
-proof fn nothing_is_found_yet(history: History, catalog: Catalog, built: [Build], first_day: Int) {
+proof fn nothing_is_found_yet(
+  history: History,
+  catalog: Catalog,
+  built: [Build],
+  removed: [Count],
+  first_day: Int,
+) {
   require every build in built { first_day <= build.day }
   require every forecast in history.given { first_day <= epoch_day(forecast.issued) }
   claim every entry in catalog.entries {
     every known_on: AnyDay {
       every day: AnyDay {
-        history.needed_until(catalog, built, entry.terms, known_on.number, day.number, first_day)
-          == 0
+        history.needed_until(
+          catalog, built, removed, entry.terms, known_on.number, day.number, first_day,
+        ) == 0
       }
     }
   } by {
     terms = entry.terms
     nothing_is_needed_yet(
-      catalog.given, history.given, built, terms, known_on.number, day.number, terms.firm_days,
-      catalog.given.size,
+      catalog.given, history.given, built, removed, terms, known_on.number, day.number,
+      terms.firm_days, catalog.given.size,
     )
     nothing_is_needed_yet(
       catalog.given,
       history.given,
+      [],
       [],
       terms,
       known_on.number,
@@ -216,6 +233,7 @@ proof fn nothing_is_needed_yet(
   parts: [Part],
   forecasts: [Forecast],
   built: [Build],
+  removed: [Count],
   terms: Part,
   known_on: Int,
   day: Int,
@@ -224,7 +242,7 @@ proof fn nothing_is_needed_yet(
 ) {
   decreases levels
   claim if is_before_all(forecasts, built, known_on) {
-    needed_by(parts, forecasts, built, terms, known_on, day, firm_days, levels) == 0
+    needed_by(parts, forecasts, built, removed, terms, known_on, day, firm_days, levels) == 0
   }
 
   if levels > 0 and is_before_all(forecasts, built, known_on) {
@@ -234,6 +252,7 @@ proof fn nothing_is_needed_yet(
           parts,
           forecasts,
           built,
+          removed,
           assembly,
           known_on,
           day + terms.lead_days,
@@ -245,6 +264,7 @@ proof fn nothing_is_needed_yet(
         parts,
         forecasts,
         built,
+        removed,
         assembly,
         known_on,
         day + terms.lead_days,
@@ -260,6 +280,7 @@ proof fn outlook_lasts(
   history: History,
   catalog: Catalog,
   built: [Build],
+  removed: [Count],
   demand: [List<Due>],
   started: [Quantity],
   outlook: Outlook,
@@ -269,7 +290,7 @@ proof fn outlook_lasts(
 ) {
   require outlook.is_for(catalog, demand, started)
   require is_demand_on(demand, catalog, history.given, first_day)
-  require is_started_on(started, catalog, built, first_day)
+  require is_started_on(started, catalog, built, removed, first_day)
   require every build in built { not (first_day < build.day < next_day) }
   require every forecast in history.given {
     not (first_day < epoch_day(forecast.issued) < next_day)
@@ -281,7 +302,7 @@ proof fn outlook_lasts(
   claim every known_on in first_day..next_day {
     every day: AnyDay {
       outlook.required(catalog, at, day.number)
-        == history.needed_until(catalog, built, terms, known_on, day.number, next_day)
+        == history.needed_until(catalog, built, removed, terms, known_on, day.number, next_day)
     }
   } by {
     prove is_demand_on(demand, catalog, history.given, known_on) by {
@@ -296,7 +317,7 @@ proof fn outlook_lasts(
     }
 
     outlook_follows_forecasts(
-      outlook, catalog, demand, started, history.given, built, known_on, at, day.number,
+      outlook, catalog, demand, started, history.given, built, removed, known_on, at, day.number,
     )
   }
 }

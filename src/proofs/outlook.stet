@@ -1,7 +1,7 @@
 part of outlook
 
 import ../builds { Build, is_started_on }
-import ../cancellation { Forecast }
+import ../cancellation { Count, Forecast }
 import ../plan { is_demand_on, plan_follows_forecasts }
 import ../terms { called_for }
 
@@ -37,15 +37,16 @@ pub proof fn outlook_follows_forecasts(
   started: [Quantity],
   forecasts: [Forecast],
   built: [Build],
+  removed: [Count],
   known_on: Int,
   at: Size,
   day: Int,
 ) {
   require outlook.is_for(catalog, demand, started), at < catalog.entries.size
   require is_demand_on(demand, catalog, forecasts, known_on)
-  require is_started_on(started, catalog, built, known_on)
+  require is_started_on(started, catalog, built, removed, known_on)
   claim outlook.required(catalog, at, day)
-    == called_for(catalog.given, forecasts, built, catalog.terms_at(at), known_on, day)
+    == called_for(catalog.given, forecasts, built, removed, catalog.terms_at(at), known_on, day)
 
   plan_follows_forecasts(
     outlook.forecast,
@@ -53,6 +54,7 @@ pub proof fn outlook_follows_forecasts(
     demand,
     none_started_of(catalog),
     forecasts,
+    [],
     [],
     known_on,
     at,
@@ -65,11 +67,12 @@ pub proof fn outlook_follows_forecasts(
     started,
     [],
     built,
+    removed,
     known_on,
     at,
     day,
   )
   plan_follows_forecasts(
-    outlook.both, catalog, demand, started, forecasts, built, known_on, at, day,
+    outlook.both, catalog, demand, started, forecasts, built, removed, known_on, at, day,
   )
 }

@@ -1,10 +1,10 @@
 part of plan
 
 import ../builds { Build, is_started_on }
-import ../cancellation { Forecast }
+import ../cancellation { Count, Forecast }
 import ../catalog { Use, uses_match_parts_lists }
 import ../quantities { whole_packs }
-import ../terms { demand_by, needed_by, started_by }
+import ../terms { demand_by, needed_by, started_with }
 
 // The units of a part that go into the builds which have to start by `day`.
 spec fn Plan.for_builds(self, uses: [Use], day: Int) -> Int {
@@ -88,21 +88,23 @@ pub proof fn plan_follows_forecasts(
   started: [Quantity],
   forecasts: [Forecast],
   built: [Build],
+  removed: [Count],
   known_on: Int,
   at: Size,
   day: Int,
 ) {
   require plan.is_for(catalog, demand, started), is_demand_on(demand, catalog, forecasts, known_on)
-  require is_started_on(started, catalog, built, known_on)
+  require is_started_on(started, catalog, built, removed, known_on)
   require at < catalog.entries.size
 
   spec terms = catalog.terms_at(at)
   claim plan.required(catalog, at, day) == needed_by(
-    catalog.given, forecasts, built, terms, known_on, day, terms.firm_days, catalog.given.size,
+    catalog.given, forecasts, built, removed, terms, known_on, day, terms.firm_days,
+    catalog.given.size,
   )
 
   level_follows_forecasts(
-    plan, catalog, demand, started, forecasts, built, known_on, at, day, terms.firm_days,
+    plan, catalog, demand, started, forecasts, built, removed, known_on, at, day, terms.firm_days,
     catalog.given.size,
   )
 }
@@ -114,6 +116,7 @@ proof fn level_follows_forecasts(
   started: [Quantity],
   forecasts: [Forecast],
   built: [Build],
+  removed: [Count],
   known_on: Int,
   at: Size,
   day: Int,
@@ -121,13 +124,14 @@ proof fn level_follows_forecasts(
   levels: Int,
 ) {
   require plan.is_for(catalog, demand, started), is_demand_on(demand, catalog, forecasts, known_on)
-  require is_started_on(started, catalog, built, known_on)
+  require is_started_on(started, catalog, built, removed, known_on)
   require at < catalog.entries.size, at < levels
   decreases at
   claim plan.needed(catalog, at, day, firm_days) == needed_by(
     catalog.given,
     forecasts,
     built,
+    removed,
     catalog.terms_at(at),
     known_on,
     day,
@@ -140,11 +144,12 @@ proof fn level_follows_forecasts(
   prove every use in entry.uses {
     use.assembly < plan.builds.size
       and plan.builds[use.assembly].reached_by(arrives) == max(
-        started_by(built, catalog.terms_at(use.assembly).name, known_on),
+        started_with(catalog.given, built, removed, catalog.terms_at(use.assembly), known_on),
         needed_by(
           catalog.given,
           forecasts,
           built,
+          removed,
           catalog.terms_at(use.assembly),
           known_on,
           arrives,
@@ -160,6 +165,7 @@ proof fn level_follows_forecasts(
       started,
       forecasts,
       built,
+      removed,
       known_on,
       use.assembly,
       arrives,
@@ -172,8 +178,18 @@ proof fn level_follows_forecasts(
     catalog,
     at,
     assembly => max(
-      started_by(built, assembly.name, known_on),
-      needed_by(catalog.given, forecasts, built, assembly, known_on, arrives, 0, levels - 1),
+      started_with(catalog.given, built, removed, assembly, known_on),
+      needed_by(
+        catalog.given,
+        forecasts,
+        built,
+        removed,
+        assembly,
+        known_on,
+        arrives,
+        0,
+        levels - 1,
+      ),
     ),
   )
 }

@@ -1,0 +1,45 @@
+part of counts
+
+import ../catalog { Use, uses_match_parts_lists }
+
+// The units of a part that come with the counted ones by way of these assemblies.
+spec fn through(uses: [Use], counts: [Count], catalog: Catalog) -> Int {
+  claim result >= 0
+
+  uses.sum(use => if use.assembly < catalog.entries.size {
+    use.quantity * with_contents(catalog.given, counts, catalog.terms_at(use.assembly))
+  } else {
+    0
+  })
+}
+
+// Looking through more levels than there are parts ahead of this one finds nothing more.
+proof fn levels_are_enough(counts: [Count], catalog: Catalog, at: Size, levels: Int) {
+  require at < catalog.entries.size, at < levels
+  decreases at
+  claim contained(catalog.given, counts, catalog.terms_at(at), levels)
+    == through(catalog.entries[at].uses, counts, catalog)
+
+  prove every use in catalog.entries[at].uses {
+    assembly = catalog.terms_at(use.assembly)
+    counted(counts, assembly.name) + contained(catalog.given, counts, assembly, levels - 1)
+      == with_contents(catalog.given, counts, assembly)
+  } by {
+    levels_are_enough(counts, catalog, use.assembly, levels - 1)
+    levels_are_enough(counts, catalog, use.assembly, catalog.given.size)
+  }
+
+  uses_match_parts_lists(
+    catalog,
+    at,
+    assembly => counted(counts, assembly.name)
+      + contained(catalog.given, counts, assembly, levels - 1),
+  )
+}
+
+// Stopping a count before it's multiplied loses nothing that stopping the product wouldn't.
+proof fn product_stops(count: Int, factor: Int) {
+  require count >= 0, factor >= 1
+  claim min(factor * min(count, u64.max_value()), u64.max_value())
+    == min(factor * count, u64.max_value())
+}
