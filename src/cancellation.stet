@@ -40,8 +40,13 @@ pub data Forecast { product: Text, issued: Date, demand: List<Demand> }
 
 pub data Demand { due: Date, quantity: Quantity }
 
-// Loose units of a part, with the day on which they were ordered, or their build began.
-pub data Lot { part: Text, ordered: Date, quantity: Quantity }
+// Units of a part, with the day on which they were ordered, or their build began.
+pub data Lot {
+  part: Text,
+  ordered: Date,
+  quantity: Quantity,
+  built_in: Bool = false,  // They're inside claimed assemblies, and not loose.
+}
 
 pub fn oldest_first(lots: [Lot]) -> List<Lot> {
   claim is_permutation(result, lots)

@@ -15,6 +15,10 @@ pub fn lot(name: Str, ordered: Int, quantity: Quantity) -> Lot {
   Lot { part: name, ordered: day(ordered), quantity }
 }
 
+pub fn built_in(name: Str, ordered: Int, quantity: Quantity) -> Lot {
+  Lot { ..lot(name, ordered, quantity), built_in: true }
+}
+
 pub fn count(name: Str, quantity: Quantity) -> Count { Count { part: name, quantity } }
 
 pub fn removal(name: Str, quantity: Quantity, cut_on: Int) -> Removal {
