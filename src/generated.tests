@@ -132,6 +132,20 @@ fn any_later_cancellation(seed: Int) -> Cancellation {
   world
 }
 
+// The same, with some of the lots said to be inside claimed assemblies. The lots are smaller
+// further up the parts lists, so that the assemblies often have no room for all of those units.
+fn any_marked_cancellation(seed: Int) -> Cancellation {
+  var rng = random.new(u64(2 * cases + seed)), world = any_later_cancellation(seed)
+  for at, name in names {
+    for _ in 0..rng.below(4) {
+      world.claimed.push(lot(name, cut_day + 1 - rng.below(8), rng.below(4 + 10 * at)))
+    }
+  }
+
+  for edit each in world.claimed { each.built_in = rng.below(2) == 0 }
+  world
+}
+
 fn outcomes(line: Line) -> List<Int> {
   rejected = line.rejected
   [
@@ -209,6 +223,29 @@ test "removed stock is as if delivered for the lots up to its cut, and nothing t
     }
 
     expect assess(newer) == assess(Cancellation { ..newer, removed: [] })
+  }
+}
+
+// Counts a part's own units, and those inside assemblies at any depth.
+fn with_contents(name: Str, parts: [Part], counts: [Count]) -> Int {
+  counts.filter(each => each.part == name).sum(each => Int(each.quantity)) + parts.sum(assembly => {
+    assembly.components
+      .filter(each => each.part == name)
+      .sum(each => each.quantity * with_contents(assembly.name, parts, counts))
+  })
+}
+
+// A built-in lot adds nothing to what the supplier has, since its units are inside other lots.
+test "no more of a part is paid for, by itself and inside assemblies, than the supplier has" {
+  for seed in 0..cases {
+    world = any_marked_cancellation(seed)
+    held =
+      world.claimed.filter(each => not each.built_in).map(each => count(each.part, each.quantity))
+    paid = assess(world).lines.map(line => count(line.part, line.payable))
+    for name in names {
+      excess = with_contents(name, world.parts, paid) - with_contents(name, world.parts, held)
+      expect (seed, max(excess, 0)) == (seed, 0)
+    }
   }
 }
 

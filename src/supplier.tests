@@ -6,7 +6,7 @@ import ./cancellation { Cancellation, Lot }
 import ./generated { any_cancellation, any_forecast }
 import ./liability { assess }
 import ./model { demand }
-import ./samples { count, day, lot, removal }
+import ./samples { built_in, count, day, lot, removal }
 
 const cases = 1000
 
@@ -197,6 +197,21 @@ fn expect_no_gain_or_loss(seed: Int, supplier: Supplier, padded: Cancellation) {
 test "and it gains nothing by buying more, on any day" {
   set_time_limit(120s)
   each_history((seed, supplier) => expect_no_gain_or_loss(seed, supplier, supplier.padded_claim()))
+}
+
+test "or by listing the components of its assemblies, on any day" {
+  set_time_limit(120s)
+  each_history((seed, supplier) => {
+    // With no loose lots of the bought parts, each of their requirements has room to spare.
+    var sent = supplier.claim_at_cut()
+    sent.claimed.retain(each => not sent.parts[supplier.position(each.part)].components.is_empty())
+    var listed = copy sent
+    for terms in sent.parts {
+      for today in 0..=supplier.cut_day() { listed.claimed.push(built_in(terms.name, today, 50)) }
+    }
+
+    expect (seed, assess(listed).payment) == (seed, assess(sent).payment)
+  })
 }
 
 fn Supplier.has_lost_stock(self) -> Bool { @world.removed.any(each => each.quantity > 0) }
