@@ -6,8 +6,6 @@
    removed. The requirement is still that whole pack, so 800 bulbs of a later pack are committed.
    That's too many if the 200 were enough, and too few if the supplier ran short and had to buy all
    1,000. Ruling that out needs the packs to be counted afresh after each removal.
-4. **Are the components of a rejected assembly paid for?** Only if the claim lists them as lots of
-   their own, since nothing else shows when they were ordered.
 
 ## Rules that must always hold
 1. We never pay for a component twice, once loose and once inside an assembly.
@@ -19,6 +17,7 @@
 7. The payment is the payable units at their agreed prices, less credits, and is never negative.
 8. The requirement that removed stock filled stays filled, for every lot ordered by the day of its
    cut.
+9. A built-in unit is never paid for both by itself and inside an assembly.
 
 ## Other rules
 - A supplier must use paid stock before it makes more, unless that stock is listed in `removed`. So
@@ -48,6 +47,7 @@
   part was cut.
 - A cut that only puts demand off, and leaves its total as it was, costs nothing.
 - Overdue demand can't be canceled. It's still needed until it's delivered.
+- A built-in unit that's judged as a loose one can be still needed, put to another use or returned.
 - Units inside a committed assembly can't be returned or put to another use.
 - Units that were paid for before are taken to be spare loose ones first, and then ones inside
   payable assemblies.

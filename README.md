@@ -61,7 +61,7 @@ be left out.
 | `parts` | Every finished good, assembly and component: its `name`, the agreed `price` of a unit with all that's inside it, the `lead_days` to buy or build it, its firm window in `firm_days`?, its `pack_size`?, and its `components`? as a `part` and a `quantity`. |
 | `forecasts` | Each has a `product`, the day it was `issued`, and its `demand` as a `due` day and a `quantity`. It replaces all of that product's demand from its day of issue on, and demand that was due earlier stands. Those issued on `cut_on` are the cut. Go back to those that stood when the oldest claimed lot was ordered, or it will be rejected. |
 | `delivered` | All that was delivered against those forecasts. |
-| `claimed` | All the loose stock that the supplier holds or has on order, even if it's still needed or was paid for. Each lot has a `part`, a `quantity`, and the day it was `ordered` or its build began. |
+| `claimed` | All the stock that the supplier holds or has on order, even if it's still needed or was paid for. Each lot has a `part`, a `quantity`, and the day it was `ordered` or its build began. Its `built_in`? is true if its units are inside claimed assemblies. |
 | `paid_before`? | Stock that was paid for in earlier cancellations and is still with the supplier, even inside an assembly. After a payment, add each line's `payable` to it and take off its `credited`, down to zero. |
 | `other_uses`? | What products outside these forecasts will use. |
 | `returns`? | What vendors will take back. |
@@ -76,7 +76,8 @@ When a line's `payable` or `returnable` units leave the supplier, change the nex
 1. Add them to `removed`, with the `cut_on` of the case that settled them, and not the day on which
    they left. An assembly's entry covers all that's inside it, so don't add its components too.
 2. Take the paid ones back off `paid_before`, and the returned ones off `returns`.
-3. Drop them from `claimed`, starting with the oldest units that had to be ordered.
+3. Drop them from `claimed`, starting with the oldest units that had to be ordered, and drop the
+   built-in lots that left inside them.
 
 Keep the entries in every later case. If 200 of 400 bulbs were paid for under the cut of 28 March
 and collected, the next case claims the other 200, and has:
@@ -95,6 +96,12 @@ A committed assembly keeps its components from the day that it was started, even
 then drop it or put it off. If that leaves other demand short of a component, the units inside the
 assembly are required on top of that demand.
 
+**Built-in lots.** An assembly that wasn't committed is rejected whole, so its components count only
+if the claim lists them as lots, with their own dates. Count the units of a part that are inside the
+claim's unmarked assemblies, at any depth, and take off those inside committed assemblies, marked or
+not. Up to that many of the part's built-in units, the newest, are judged as loose ones. Its other
+built-in units are rejected as `inside_assemblies`, ahead of any other reason.
+
 **Removed stock.** A lot that was ordered on or before an entry's `cut_on` is judged as if those
 units had been delivered, with all that's inside them. A later lot is judged without them. They meet
 no remaining demand, cover no other use or return, earn no credit and get no line.
@@ -106,7 +113,7 @@ no remaining demand, cover no other use or return, earn no credit and get no lin
 | `after_cut` | was ordered after the day of the cut. |
 | `beyond_forecast` | is more than the whole forecast of its day called for. |
 | `too_early` | was forecast, but didn't yet have to be ordered. |
-| `inside_assemblies` | is for a requirement that committed assemblies already fill. |
+| `inside_assemblies` | is for a requirement that committed assemblies already fill, or is built in, as above. |
 | `paid_before` | was paid for in an earlier cancellation. |
 | `still_needed` | is for undelivered demand that remains, for any product in the forecasts. |
 | `other_use` | will be used elsewhere. |
@@ -115,8 +122,7 @@ no remaining demand, cover no other use or return, earn no credit and get no lin
 
 If there are too few committed assemblies to cover remaining demand, another use or an earlier
 payment, the rest comes off their components. Units that were paid for before and are now inside
-payable assemblies are credited at their own price. An assembly that wasn't committed is rejected
-whole, so its components count only if the claim lists them as lots, with their own dates.
+payable assemblies are credited at their own price.
 
 [NOTES.md](NOTES.md) has the finer rules.
 
@@ -131,8 +137,8 @@ whole, so its components count only if the claim lists them as lots, with their 
   assemblies. They count as started only along with a committed lot of the same part. If they were
   built ahead of the forecasts and all are gone, components that had to be ordered for another
   product meanwhile can be rejected.
-- Units that are listed as loose, but are really inside a claimed assembly, are paid for twice if
-  the supplier bought so few that the requirement has room for both.
+- An unmarked lot is taken to be loose. If its units are really inside a claimed assembly, they're
+  paid for twice when the supplier bought so few that the requirement has room for both.
 
 ## What's proved, and what's only tested
 

@@ -24,7 +24,7 @@ pub fn committed_builds(catalog: Catalog, facts: [Facts], rulings: [Ruling]) -> 
     if entry.terms.components.is_empty() { continue }
     ruling = rulings[at]
     used = plus(ruling.gross.delivered, ruling.gross.committed - ruling.commitment.committed)
-    own = builds_in(entry.terms.name, facts[at].purchases, used)
+    own = builds_in(entry.terms.name, ruling.judged, used)
     proof one_more_part(catalog, facts, rulings, at, built, own)
     built.append(own)
   }

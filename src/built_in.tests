@@ -60,3 +60,23 @@ test "built-in lamps that are paid for hold their bulbs, though their crates are
     == [(Rejected { too_early: 10 }, 0), (Rejected {}, 40), (Rejected { inside_assemblies: 80 }, 0)]
   expect answer.payment == 400
 }
+
+test "a built-in unit that no assembly has room for is rejected for that, whatever its date" {
+  ordered = march(each(0, 5, 6, 29))
+  expect assess(lamps([built_in("bulb", ordered, 80)])).lines[0].rejected
+    == Rejected { inside_assemblies: 80 }
+}
+
+test "a marked assembly that's inside nothing makes no room for its components" {
+  answer = assess(lamps([built_in("lamp", march(26), 40), built_in("bulb", march(6), 80)]))
+  expect answer.payment == 0 and answer.lines[1].rejected == Rejected { inside_assemblies: 80 }
+}
+
+test "a case isn't refused because its rejected assemblies hold too many units to count" {
+  var huge = lamps([
+    lot("lamp", march(25), Int.max_value()),
+    each(lot("bulb", march(6), 80), built_in("bulb", march(6), 80)),
+  ])
+  huge.parts[0].components[0].quantity = each(2, 1_000_000)
+  expect assess(huge).payment == 120
+}

@@ -8,6 +8,7 @@ pub data Purchase {
   quantity: Quantity,
   required: Requirement,
   is_after_cut: Bool = false,
+  is_built_in: Bool = false,
 }
 
 // The last five fields divide up the first.
@@ -20,10 +21,38 @@ pub data Commitment {
   committed: Quantity,
 }
 
+// Returns how many of the built-in units don't fit in the `room` that rejected assemblies have.
+pub fn shut_in_units(purchases: [Purchase], room: u64) -> Quantity {
+  var built_in: Quantity = 0
+  for purchase in purchases {
+    if purchase.is_built_in { built_in = plus(built_in, purchase.quantity) }
+  }
+
+  Quantity(u64(built_in).saturating_sub(room))
+}
+
+// The purchases are oldest first. Returns them without their oldest `shut_in` built-in units.
+pub fn left_to_judge(purchases: [Purchase], shut_in: Quantity) -> List<Purchase> {
+  var judged = List<Purchase>(), to_drop: Quantity = shut_in
+  for purchase in purchases {
+    dropped = if purchase.is_built_in { min(purchase.quantity, to_drop) } else { 0 }
+    to_drop -= dropped
+    judged.push(Purchase { ..purchase, quantity: purchase.quantity - dropped })
+  }
+
+  judged
+}
+
 // The purchases are oldest first. Stock is taken to be used oldest first too, so the units that
 // were `delivered`, and those `inside` committed assemblies, fill each requirement before any loose
-// lot does. A rejected unit fills none of it.
-pub fn commitment_of(purchases: [Purchase], delivered: Quantity, inside: Quantity) -> Commitment {
+// lot does. A rejected unit fills none of it. The units that are `shut_in` were claimed too, but
+// aren't among the purchases, since they're rejected whatever their dates.
+pub fn commitment_of(
+  purchases: [Purchase],
+  delivered: Quantity,
+  inside: Quantity,
+  shut_in: Quantity = 0,
+) -> Commitment {
   spec used = delivered + inside
 
   claim succeeds == (max(used, purchases.sum(each => each.quantity)) <= Int.max_value())
@@ -72,11 +101,11 @@ pub fn commitment_of(purchases: [Purchase], delivered: Quantity, inside: Quantit
   }
 
   Commitment {
-    claimed,
+    claimed: plus(claimed, shut_in),
     after_cut,
     beyond_forecast: claimed - after_cut - forecast,
     too_early: forecast - in_time,
-    inside_assemblies: in_time - committed,
+    inside_assemblies: in_time - committed + shut_in,
     committed,
   }
 }

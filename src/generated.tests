@@ -146,6 +146,10 @@ fn any_marked_cancellation(seed: Int) -> Cancellation {
   world
 }
 
+fn any_crowded(seed: Int, has_all_fields: Bool) -> Cancellation {
+  if has_all_fields { any_marked_cancellation(seed) } else { any_cancellation(seed) }
+}
+
 fn outcomes(line: Line) -> List<Int> {
   rejected = line.rejected
   [
@@ -193,6 +197,11 @@ test "it matches the model's with long lead times, and lots within a day of thei
 test "it matches the model's when stock has been removed" {
   set_time_limit(120s)
   compare_with_model(any_later_cancellation)
+}
+
+test "it matches the model's when lots are built in too" {
+  set_time_limit(120s)
+  compare_with_model(any_marked_cancellation)
 }
 
 // The claimed units, and those of them that needn't have been ordered.
@@ -278,7 +287,7 @@ test "multiplying every quantity and pack size multiplies every outcome" {
     for world in [
       any_cancellation(seed),
       any_long_cancellation(seed),
-      any_later_cancellation(seed),
+      any_marked_cancellation(seed),
     ] {
       expect assess(scaled(world, factor)).lines.map(outcomes)
         == assess(world).lines.map(line => outcomes(line).map(units => units * factor))
@@ -287,8 +296,9 @@ test "multiplying every quantity and pack size multiplies every outcome" {
 }
 
 test "a claim that's sent again after it was paid is worth nothing" {
+  has_all_fields = each(false, true)
   for seed in 0..cases {
-    var world = any_cancellation(seed)
+    var world = any_crowded(seed, has_all_fields)
     for line in assess(world).lines {
       held =
         world.paid_before.filter(each => each.part == line.part).sum(each => Int(each.quantity))
@@ -310,8 +320,9 @@ test "stock from before the first forecast or after the cut changes no payment" 
 }
 
 test "one more earlier payment, use or return never raises the payment" {
+  has_all_fields = each(false, true)
   for seed in 0..cases {
-    world = any_cancellation(seed)
+    world = any_crowded(seed, has_all_fields)
     more = [count(names[seed % names.size], 3)]
     for changed in [
       Cancellation { ..world, paid_before: world.paid_before + more },
@@ -338,13 +349,15 @@ test "the lines go by depth in the parts lists, and then by name" {
 }
 
 test "the order of the input doesn't matter" {
+  has_all_fields = each(false, true)
   for seed in 0..cases {
-    world = any_cancellation(seed)
+    world = any_crowded(seed, has_all_fields)
     reordered = Cancellation {
       ..world,
       parts: world.parts.reversed(),
       forecasts: world.forecasts.reversed(),
       claimed: world.claimed.reversed(),
+      removed: world.removed.reversed(),
     }
 
     expect assess(reordered) == assess(world)

@@ -2,10 +2,10 @@
 import time { epoch_day }
 import ./assessment { Assessment, Line, adds_up, is_priced, is_totaled }
 import ./builds { Build, committed_builds }
-import ./cancellation { Cancellation, oldest_first }
+import ./cancellation { Cancellation, Count, oldest_first }
 import ./catalog { Catalog }
 import ./commitment { Purchase }
-import ./counts { totals_by_part }
+import ./counts { contents_by_part, totals_by_part }
 import ./history { History, Order }
 import ./netting { Offsets }
 import ./removals { check_removals }
@@ -96,10 +96,15 @@ fn facts_of(cancellation: Cancellation, catalog: Catalog, built: [Build]) -> Lis
   paid_before = totals_by_part(cancellation.paid_before, catalog)
   other_uses = totals_by_part(cancellation.other_uses, catalog)
   returns = totals_by_part(cancellation.returns, catalog)
+  unmarked = cancellation.claimed
+    .filter(lot => not lot.built_in)
+    .map(lot => Count { part: lot.part, quantity: lot.quantity })
+  enclosed = contents_by_part(unmarked, catalog)
 
   List.filled_by(catalog.entries.size, at => Facts {
     uses: catalog.entries[at].uses,
     purchases: purchases[at],
+    enclosed: enclosed[at],
     delivered: delivered[at],
     offsets: Offsets {
       paid_before: paid_before[at],
@@ -156,6 +161,7 @@ fn purchases_by_part(
       quantity: lots[at].quantity,
       required,
       is_after_cut,
+      is_built_in: lots[at].built_in,
     })
   }
 

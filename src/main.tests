@@ -58,6 +58,15 @@ test "a credit has a table of its own" with scenarios {
   })
 }
 
+test "a lot can be marked as built in" with scenarios {
+  with_tool(() => {
+    // The rejected routers hold 1,500 resistors, which other products will use.
+    printed = run_changed(`"quantity": 9000`, `"quantity": 9000, "built_in": true`).stdout
+    expect printed.contains("resistor     7,500  already counted inside assemblies")
+    expect printed.ends_with("Justified payment: 22,862.50\n")
+  })
+}
+
 test "a mistake in the case is refused, and nothing is printed" with scenarios {
   with_tool(() => {
     expect run_changed("9000", "2.5") == refusal(`"claimed[5].quantity": must be a whole number`)

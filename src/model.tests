@@ -3,7 +3,7 @@
 // components.
 import time { Date }
 import ./assessment { Assessment, Line, Money, Rejected }
-import ./cancellation { Cancellation, Count, Part }
+import ./cancellation { Cancellation, Count, Lot, Part }
 
 const last_day = 3_000_000  // This is later than any date.
 
@@ -13,6 +13,7 @@ type Fate = charged | paid_before | kept
 // What a part's assemblies have left to it.
 data Inherited {
   inside: List<Fate> = [],
+  enclosed: Int = 0,  // The units inside unmarked assemblies.
   delivered: Int = 0,
   removed: List<Int> = [],  // The day of the cut that settled each removed unit.
   paid_before: Int = 0,
@@ -108,16 +109,16 @@ fn allowed(
 // Returns the day of each unit in a part's lots that fits under the limit of that day.
 fn units_under(
   world: Cancellation,
-  name: Str,
+  lots: [Lot],
   removed: [Int],
   limit_on: fn(Int) -> Int,
 ) -> List<Int> {
   var units = List<Int>()
-  for day in days_of(world.claimed.map(lot => lot.ordered)) {
+  for day in days_of(lots.map(lot => lot.ordered)) {
     if day > world.cut_on.day_number() { break }
-    for lot in world.claimed {
-      if lot.part != name or lot.ordered.day_number() != day { continue }
-      limit = limit_on(day) - removed.count(cut_day => day <= cut_day)
+    limit = limit_on(day) - removed.count(cut_day => day <= cut_day)
+    for lot in lots {
+      if lot.ordered.day_number() != day { continue }
       for _ in 0..lot.quantity {
         if units.size < limit { units.push(day) }
       }
@@ -125,6 +126,16 @@ fn units_under(
   }
 
   units
+}
+
+// Returns the part's loose lots, and as many of its built-in units as there's room for, newest
+// first.
+fn lots_to_judge(world: Cancellation, name: Str, room: Int) -> List<Lot> {
+  own = world.claimed.filter(lot => lot.part == name)
+  units = own
+    .filter(lot => lot.built_in)
+    .flat_map(lot => List.filled(lot.quantity, Lot { ..lot, quantity: 1 }))
+  own.filter(lot => not lot.built_in) + units.sorted_by(unit => unit.ordered).last_items(room)
 }
 
 fn counted(counts: [Count], name: Str) -> Int {
@@ -168,17 +179,20 @@ fn judge(
     .filter(each => each.part == name)
     .flat_map(each => List.filled(each.quantity, Int(each.cut_on.day_number())))
 
-  claimed = world.claimed.filter(lot => lot.part == name).sum(lot => Int(lot.quantity))
-  by_cut = units_under(world, name, [], _ => claimed).size
+  own = world.claimed.filter(lot => lot.part == name)
+  claimed = own.sum(lot => Int(lot.quantity))
+  lots = lots_to_judge(world, name, above.enclosed - above.inside.size)
+  judged = lots.sum(lot => Int(lot.quantity))
+  by_cut = units_under(world, lots, [], _ => claimed).size
   forecast = units_under(
     world,
-    name,
+    lots,
     removed,
     day => allowed(world, made, terms, day, last_day) - delivered,
   ).size
   in_time =
-    units_under(world, name, removed, day => allowed(world, made, terms, day, day) - delivered).size
-  days = units_under(world, name, removed, day => {
+    units_under(world, lots, removed, day => allowed(world, made, terms, day, day) - delivered).size
+  days = units_under(world, lots, removed, day => {
     allowed(world, made, terms, day, day) - delivered - above.inside.size
   })
 
@@ -197,10 +211,10 @@ fn judge(
   }
 
   rejected = Rejected {
-    after_cut: claimed - by_cut,
+    after_cut: judged - by_cut,
     beyond_forecast: by_cut - forecast,
     too_early: forecast - in_time,
-    inside_assemblies: in_time - committed,
+    inside_assemblies: claimed - judged + in_time - committed,
     paid_before: loose.count(fate => fate == :paid_before),
     still_needed: keep(edit loose, needed),
     other_use: keep(edit loose, other_use),
@@ -223,6 +237,7 @@ fn judge(
   below = Inherited {
     inside: inside + loose,
     delivered,
+    enclosed: above.enclosed + own.filter(lot => not lot.built_in).sum(lot => Int(lot.quantity)),
     removed,
     paid_before: taken_apart,
     still_needed: needed - rejected.still_needed,
@@ -243,6 +258,7 @@ pub fn modeled(world: Cancellation) -> Assessment {
       edit heir = inherited.get_or_insert(component.part, Inherited {})
       for _ in 0..component.quantity {
         heir.inside.extend(below.inside)
+        heir.enclosed += below.enclosed
         heir.delivered += below.delivered
         heir.removed.extend(below.removed)
         heir.paid_before += below.paid_before

@@ -1,7 +1,8 @@
 // Rules on each part in turn, and carries the outcome for an assembly down to its components.
 import ./catalog { Use }
 import ./commitment {
-  Commitment, Purchase, commitment_of, committed_units, has_right_reasons, most_that_counts,
+  Commitment, Purchase, commitment_of, committed_units, has_right_reasons, left_to_judge,
+  most_that_counts, shut_in_units,
 }
 import ./netting { Netting, Offsets, net, total }
 import ./quantities { Quantity, plus, times }
@@ -10,12 +11,19 @@ import ./quantities { Quantity, plus, times }
 pub data Facts {
   uses: List<Use> = [],
   purchases: List<Purchase> = [],
+  enclosed: u64 = 0,  // The units inside the claim's unmarked assemblies, committed or not.
   delivered: Quantity = 0,
   offsets: Offsets = Offsets {},
   is_cut: Bool = false,
 }
 
-pub data Ruling { commitment: Commitment, netting: Netting, gross: Gross, is_cut: Bool }
+pub data Ruling {
+  judged: List<Purchase>,  // The purchases, less the built-in units that were rejected outright.
+  commitment: Commitment,
+  netting: Netting,
+  gross: Gross,
+  is_cut: Bool,
+}
 
 // Counts of a part that take in the units inside assemblies, at any depth.
 pub data Gross {
@@ -58,7 +66,10 @@ fn rule_on(facts: Facts, earlier: [Ruling]) -> Ruling {
     returnable: facts.offsets.returnable,
   }
 
-  commitment = commitment_of(facts.purchases, delivered, above.committed)
+  // A built-in unit can count by itself only if it's inside no committed assembly.
+  shut_in = shut_in_units(facts.purchases, facts.enclosed.saturating_sub(u64(above.committed)))
+  judged = left_to_judge(facts.purchases, shut_in)
+  commitment = commitment_of(judged, delivered, above.committed, shut_in)
   netting = net(commitment.committed, above.charged, offsets, is_cut)
 
   // Paid units may also be inside assemblies that aren't charged for. Any that aren't there either
@@ -75,7 +86,7 @@ fn rule_on(facts: Facts, earlier: [Ruling]) -> Ruling {
     other_use: offsets.other_use - netting.subtracted.other_use,
   }
 
-  Ruling { commitment, netting, gross, is_cut }
+  Ruling { judged, commitment, netting, gross, is_cut }
 }
 
 // Converts the assemblies' counts to units of a part that they hold.
