@@ -152,6 +152,8 @@ payable assemblies are credited at their own price.
   removed under a cut of that day or later comes off it, with all that's inside it.
 - Loose units are paid for only if one day's requirement had room for them, along with the units
   that were delivered, those inside committed assemblies and those removed since, at any depth.
+- A built-in unit isn't paid for both by itself and inside an assembly. A part's payable units and
+  those inside committed assemblies never come to more than the unmarked lots hold, at any depth.
 - If any units of a part are charged for, loose or inside assemblies, the committed stock covers
   both them and those that were paid for before, loose or inside assemblies.
 - If loose units are payable, the committed stock that isn't charged for covers the part's returns,

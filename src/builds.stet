@@ -3,7 +3,7 @@
 import ./catalog { Catalog }
 import ./commitment { Purchase, committed_units, topped_up }
 import ./quantities { Quantity, plus }
-import ./ruling { Facts, Ruling }
+import ./ruling { Ruling }
 import ./terms { started_by }
 import ./timeline { AnyDay }
 
@@ -12,11 +12,11 @@ part proofs/builds
 // This many more units of an assembly are known to have been started by this day.
 pub data Build { part: Text, day: Int, quantity: Quantity }
 
-pub fn committed_builds(catalog: Catalog, facts: [Facts], rulings: [Ruling]) -> List<Build> {
-  proved require every each in facts { is_oldest_first(each.purchases) }
-  proved require facts.size == catalog.entries.size and rulings.size == facts.size
+pub fn committed_builds(catalog: Catalog, rulings: [Ruling]) -> List<Build> {
+  proved require every ruling in rulings { is_oldest_first(ruling.judged) }
+  proved require rulings.size == catalog.entries.size
   claim if succeeds {
-    are_builds_of(catalog, facts, rulings, catalog.entries.size, result)
+    are_builds_of(catalog, rulings, catalog.entries.size, result)
   }
 
   var built = List<Build>()
@@ -25,7 +25,7 @@ pub fn committed_builds(catalog: Catalog, facts: [Facts], rulings: [Ruling]) -> 
     ruling = rulings[at]
     used = plus(ruling.gross.delivered, ruling.gross.committed - ruling.commitment.committed)
     own = builds_in(entry.terms.name, ruling.judged, used)
-    proof one_more_part(catalog, facts, rulings, at, built, own)
+    proof one_more_part(catalog, rulings, at, built, own)
     built.append(own)
   }
 

@@ -23,6 +23,8 @@ pub data Commitment {
 
 // Returns how many of the built-in units don't fit in the `room` that rejected assemblies have.
 pub fn shut_in_units(purchases: [Purchase], room: u64) -> Quantity {
+  claim if succeeds { result == max(built_in_units(purchases) - room, 0) }
+
   var built_in: Quantity = 0
   for purchase in purchases {
     if purchase.is_built_in { built_in = plus(built_in, purchase.quantity) }
@@ -33,8 +35,13 @@ pub fn shut_in_units(purchases: [Purchase], room: u64) -> Quantity {
 
 // The purchases are oldest first. Returns them without their oldest `shut_in` built-in units.
 pub fn left_to_judge(purchases: [Purchase], shut_in: Quantity) -> List<Purchase> {
+  claim result == without_oldest(purchases, shut_in)
+
   var judged = List<Purchase>(), to_drop: Quantity = shut_in
-  for purchase in purchases {
+  for at, purchase in purchases {
+    invariant judged == without_oldest(purchases[..at], shut_in)
+    invariant to_drop == max(shut_in - built_in_units(purchases[..at]), 0)
+
     dropped = if purchase.is_built_in { min(purchase.quantity, to_drop) } else { 0 }
     to_drop -= dropped
     judged.push(Purchase { ..purchase, quantity: purchase.quantity - dropped })
@@ -55,10 +62,13 @@ pub fn commitment_of(
 ) -> Commitment {
   spec used = delivered + inside
 
-  claim succeeds == (max(used, purchases.sum(each => each.quantity)) <= Int.max_value())
+  claim succeeds == (max(used, purchases.sum(each => each.quantity) + shut_in) <= Int.max_value())
 
   // Every unit has exactly one outcome.
-  claim if succeeds { result.claimed == purchases.sum(each => each.quantity) }
+  claim if succeeds {
+    result.claimed == purchases.sum(each => each.quantity) + shut_in
+  }
+
   claim if succeeds {
     result.claimed
       == result.after_cut
@@ -69,7 +79,7 @@ pub fn commitment_of(
   }
 
   claim if succeeds { result.committed == committed_units(purchases, used) }
-  claim if succeeds { has_right_reasons(result, purchases, delivered) }
+  claim if succeeds { has_right_reasons(result, purchases, delivered, shut_in) }
 
   // No lot counts for more than was required on its own day, or at all if it came after the cut.
   claim if succeeds {
@@ -82,7 +92,7 @@ pub fn commitment_of(
   }
 
   // A supplier that never got ahead of what was required loses nothing.
-  claim if succeeds and keeps_pace(purchases, used) { result.committed == result.claimed }
+  claim if succeeds and keeps_pace(purchases, used) { result.committed == result.claimed - shut_in }
 
   // The same lots are held to three limits, each tighter than the last, so that the differences
   // say why units were rejected.
@@ -115,6 +125,36 @@ pub fn topped_up(total: Int, quantity: Quantity, limit: Int) -> Int {
   max(total, min(total + quantity, limit))
 }
 
+pub spec fn built_in_units(purchases: [Purchase]) -> Int {
+  claim 0 <= result <= purchases.sum(each => each.quantity)
+
+  purchases.sum(each => if each.is_built_in { each.quantity } else { 0 })
+}
+
+// A built-in lot loses as many of the `shut_in` units as the older ones haven't.
+pub spec fn without_oldest(purchases: [Purchase], shut_in: Int) -> [Purchase] {
+  require shut_in >= 0
+
+  claim result.size == purchases.size and every at, each in purchases {
+    result[at] == Purchase { ..each, quantity: min(each.quantity, result[at].quantity) }
+  }
+
+  claim result.sum(each => each.quantity)
+    == purchases.sum(each => each.quantity) - min(shut_in, built_in_units(purchases))
+  claim result.sum(each => most_that_counts(each, 0))
+    <= purchases.sum(each => most_that_counts(each, 0))
+
+  last = purchases.last() else return []
+  older = purchases[..purchases.size - 1]
+  dropped = if last.is_built_in {
+    min(last.quantity, max(shut_in - built_in_units(older), 0))
+  } else {
+    0
+  }
+
+  without_oldest(older, shut_in) + [Purchase { ..last, quantity: last.quantity - dropped }]
+}
+
 // Each lot counts as far as its day's requirement wasn't already met.
 pub spec fn committed_units(purchases: [Purchase], used: Int) -> Int {
   claim result >= 0
@@ -144,8 +184,9 @@ pub spec fn has_right_reasons(
   commitment: Commitment,
   purchases: [Purchase],
   delivered: Int,
+  shut_in: Int,
 ) -> Bool {
-  in_time = commitment.committed + commitment.inside_assemblies
+  in_time = commitment.committed + commitment.inside_assemblies - shut_in
   commitment.after_cut == purchases.sum(each => if each.is_after_cut { each.quantity } else { 0 })
     and in_time + commitment.too_early == forecast_units(purchases, delivered)
     and in_time == committed_units(purchases, delivered)

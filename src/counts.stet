@@ -35,7 +35,8 @@ pub fn contents_by_part(counts: [Count], catalog: Catalog) -> List<u64> {
 
     var inside: u64 = 0
     for done, use in entry.uses {
-      invariant inside == min(through(entry.uses[..done], counts, catalog), u64.max_value())
+      invariant inside
+        == min(contained_through(entry.uses[..done], counts, catalog), u64.max_value())
 
       proof product_stops(
         with_contents(catalog.given, counts, catalog.terms_at(use.assembly)),
@@ -45,7 +46,7 @@ pub fn contents_by_part(counts: [Count], catalog: Catalog) -> List<u64> {
       inside = inside.saturating_add(assemblies.saturating_mul(u64(use.quantity)))
     }
 
-    proof levels_are_enough(counts, catalog, at, catalog.given.size)
+    proof contents_follow_uses(counts, catalog, at, catalog.given.size)
     contents.push(inside)
   }
 

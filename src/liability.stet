@@ -41,7 +41,8 @@ pub fn assess(given: Cancellation) -> Assessment {
   loop {
     facts = facts_of(given, catalog, built)
     rulings = rule_on_all(facts)
-    found = committed_builds(catalog, facts, rulings)
+    prove every ruling in rulings { is_oldest_first(ruling.judged) }
+    found = committed_builds(catalog, rulings)
     if found == built {
       lines = lines_of(catalog, rulings)
       spec working = Working { given, built, catalog, facts, rulings, lines }
@@ -96,15 +97,15 @@ fn facts_of(cancellation: Cancellation, catalog: Catalog, built: [Build]) -> Lis
   paid_before = totals_by_part(cancellation.paid_before, catalog)
   other_uses = totals_by_part(cancellation.other_uses, catalog)
   returns = totals_by_part(cancellation.returns, catalog)
-  unmarked = cancellation.claimed
+  loose = cancellation.claimed
     .filter(lot => not lot.built_in)
     .map(lot => Count { part: lot.part, quantity: lot.quantity })
-  enclosed = contents_by_part(unmarked, catalog)
+  inside = contents_by_part(loose, catalog)
 
   List.filled_by(catalog.entries.size, at => Facts {
     uses: catalog.entries[at].uses,
     purchases: purchases[at],
-    enclosed: enclosed[at],
+    enclosed: inside[at],
     delivered: delivered[at],
     offsets: Offsets {
       paid_before: paid_before[at],

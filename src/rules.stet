@@ -5,8 +5,8 @@ import ./assessment { Line, Rejected }
 import ./builds { Build }
 import ./cancellation { Cancellation, Lot, Part }
 import ./terms {
-  counted, forecast_on_its_day, is_late, is_lowered, lots_of, per_unit, required_on_its_day,
-  started_by, undelivered,
+  counted, enclosed, forecast_on_its_day, is_late, is_lowered, lots_of, per_unit,
+  required_on_its_day, started_by, undelivered, unmarked, with_contents,
 }
 import ./timeline { AnyDay }
 
@@ -45,6 +45,7 @@ pub spec fn keeps_the_rules(given: Cancellation, built: [Build], lines: [Line]) 
   every terms in given.parts {
     has_its_builds(given, built, lines, terms)
       and counts_once(given, built, lines, terms)
+      and pays_for_no_more_than_there_is(given, lines, terms)
       and pays_nothing_early_or_late(given, built, lines, terms)
       and pays_nothing_again(given, lines, terms)
       and leaves_enough(given, lines, terms)
@@ -64,11 +65,27 @@ pub spec fn has_its_builds(
 ) -> Bool {
   used = used_up(given, lines, terms)
   every day: AnyDay {
-    lots = ordered_by(lots_of(given, terms.name), day.number)
+    lots = ordered_by(judged_lots(given, lines, terms), day.number)
     loose = fitting(given, built, terms, lots, :required, used)
     started_by(built, terms.name, day.number)
       == if terms.components.is_empty() or loose == 0 { 0 } else { used + loose }
   }
+}
+
+// A part's loose units, and as many of its built-in ones as are inside assemblies that weren't
+// committed.
+pub spec fn judged_lots(given: Cancellation, lines: [Line], terms: Part) -> [Lot] {
+  room = enclosed(given, terms) - in_assemblies(given, lines, terms, :committed)
+  with_newest(lots_of(given, terms.name), room)
+}
+
+// Keeps the newest built-in units, up to `room` of them, and all the others.
+pub spec fn with_newest(lots: [Lot], room: Int) -> [Lot] {
+  newest = lots.last() else return []
+  older = lots[..lots.size - 1]
+  if not newest.built_in { return with_newest(older, room) + [newest] }
+  kept = min(newest.quantity, max(room, 0))
+  with_newest(older, room - kept) + [Lot { ..newest, quantity: kept }]
 }
 
 pub spec fn ordered_by(lots: [Lot], day: Int) -> [Lot] {
@@ -89,6 +106,17 @@ pub spec fn counts_once(given: Cancellation, built: [Build], lines: [Line], term
   payable == 0 or any lot in lots_of(given, terms.name) {
     not is_late(given, lot) and payable + others <= required_on_its_day(given, built, terms, lot)
   }
+}
+
+// Rule 9. A built-in lot adds nothing to the supplier's stock, since its units are inside other
+// lots. That stock covers both the payable units and all that are inside committed assemblies.
+pub spec fn pays_for_no_more_than_there_is(
+  given: Cancellation,
+  lines: [Line],
+  terms: Part,
+) -> Bool {
+  line_about(lines, terms).payable + in_assemblies(given, lines, terms, :committed)
+    <= with_contents(given.parts, unmarked(given), terms)
 }
 
 // Rule 2. No lot is paid for beyond what was required on its own day, or at all if it came after
@@ -126,7 +154,8 @@ pub spec fn leaves_enough(given: Cancellation, lines: [Line], terms: Part) -> Bo
 }
 
 // Rules 5 and 6. Just the units that had to be ordered are committed, and each of the others is
-// rejected for the first limit that it doesn't fit under.
+// rejected for the first limit that it doesn't fit under. A built-in unit that isn't judged is
+// rejected ahead of those.
 pub spec fn commits_what_was_required(
   given: Cancellation,
   built: [Build],
@@ -134,7 +163,8 @@ pub spec fn commits_what_was_required(
   terms: Part,
 ) -> Bool {
   line = line_about(lines, terms)
-  lots = lots_of(given, terms.name)
+  lots = judged_lots(given, lines, terms)
+  judged = lots.sum(lot => lot.quantity)
   delivered = in_all(given, lines, terms, :delivered)
   built_in = in_assemblies(given, lines, terms, :committed)
 
@@ -142,10 +172,10 @@ pub spec fn commits_what_was_required(
   forecast = fitting(given, built, terms, lots, :forecast, delivered)
   in_time = fitting(given, built, terms, lots, :required, delivered)
   committed = fitting(given, built, terms, lots, :required, delivered + built_in)
-  line.rejected.after_cut == line.claimed - by_the_cut
+  line.rejected.after_cut == judged - by_the_cut
     and line.rejected.beyond_forecast == by_the_cut - forecast
     and line.rejected.too_early == forecast - in_time
-    and line.rejected.inside_assemblies == in_time - committed
+    and line.rejected.inside_assemblies == line.claimed - judged + in_time - committed
     and committed_on(line) == committed
 }
 

@@ -1,8 +1,8 @@
 // Rules on each part in turn, and carries the outcome for an assembly down to its components.
 import ./catalog { Use }
 import ./commitment {
-  Commitment, Purchase, commitment_of, committed_units, has_right_reasons, left_to_judge,
-  most_that_counts, shut_in_units,
+  Commitment, Purchase, built_in_units, commitment_of, committed_units, has_right_reasons,
+  left_to_judge, most_that_counts, shut_in_units, without_oldest,
 }
 import ./netting { Netting, Offsets, net, total }
 import ./quantities { Quantity, plus, times }
@@ -91,6 +91,16 @@ fn rule_on(facts: Facts, earlier: [Ruling]) -> Ruling {
 
 // Converts the assemblies' counts to units of a part that they hold.
 fn inside_assemblies(uses: [Use], earlier: [Ruling]) -> Gross {
+  claim if succeeds {
+    result.delivered == held(uses, earlier, gross => gross.delivered)
+      and result.committed == held(uses, earlier, gross => gross.committed)
+      and result.unpaid == held(uses, earlier, gross => gross.unpaid)
+      and result.charged == held(uses, earlier, gross => gross.charged)
+      and result.paid_before == held(uses, earlier, gross => gross.paid_before)
+      and result.still_needed == held(uses, earlier, gross => gross.still_needed)
+      and result.other_use == held(uses, earlier, gross => gross.other_use)
+  }
+
   Gross {
     delivered: units_in(uses, earlier, gross => gross.delivered),
     committed: units_in(uses, earlier, gross => gross.committed),
@@ -119,7 +129,7 @@ pub spec fn is_sound(facts: Facts, earlier: [Ruling], ruling: Ruling) -> Bool {
     and is_not_paid_again(facts, ruling)
     and leaves_what_is_wanted(facts, ruling)
     and pays_the_rest(facts, earlier, ruling)
-    and has_right_reasons(ruling.commitment, facts.purchases, ruling.gross.delivered)
+    and judges_what_has_room(facts, earlier, ruling)
     and applies_offsets(facts, earlier, ruling)
 }
 
@@ -168,6 +178,15 @@ pub spec fn leaves_what_is_wanted(facts: Facts, ruling: Ruling) -> Bool {
     or ruling.netting.payable + total(facts.offsets) <= ruling.commitment.committed
 }
 
+// The built-in units that the rejected assemblies have no room for are left out, and the rest of
+// the units are given their reasons.
+pub spec fn judges_what_has_room(facts: Facts, earlier: [Ruling], ruling: Ruling) -> Bool {
+  room = max(facts.enclosed - held(facts.uses, earlier, gross => gross.committed), 0)
+  shut_in = max(built_in_units(facts.purchases) - room, 0)
+  ruling.judged == without_oldest(facts.purchases, shut_in)
+    and has_right_reasons(ruling.commitment, ruling.judged, ruling.gross.delivered, shut_in)
+}
+
 // Of a part that was cut, nothing else is held back.
 pub spec fn pays_the_rest(facts: Facts, earlier: [Ruling], ruling: Ruling) -> Bool {
   used = ruling.gross.delivered + held(facts.uses, earlier, gross => gross.committed)
@@ -177,7 +196,7 @@ pub spec fn pays_the_rest(facts: Facts, earlier: [Ruling], ruling: Ruling) -> Bo
     + held(facts.uses, earlier, gross => gross.other_use)
   ruling.is_cut
       == (facts.is_cut or facts.uses.any(use => earlier.get(use.assembly)?.is_cut == true))
-    and ruling.commitment.committed == committed_units(facts.purchases, used)
+    and ruling.commitment.committed == committed_units(ruling.judged, used)
     and ruling.netting.payable
       == if ruling.is_cut { max(ruling.commitment.committed - offsets, 0) } else { 0 }
 }

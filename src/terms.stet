@@ -184,6 +184,18 @@ pub spec fn lots_of(given: Cancellation, name: Str) -> [Lot] {
   oldest_first(given.claimed).filter(lot => lot.part == name)
 }
 
+// The claimed units that aren't marked as being inside others.
+pub spec fn unmarked(given: Cancellation) -> [Count] {
+  given.claimed
+    .filter(lot => not lot.built_in)
+    .map(lot => Count { part: lot.part, quantity: lot.quantity })
+}
+
+// How many of a part are inside the claim's unmarked assemblies, at any depth.
+pub spec fn enclosed(given: Cancellation, terms: Part) -> Int {
+  contained(given.parts, unmarked(given), terms, given.parts.size)
+}
+
 pub spec fn is_late(given: Cancellation, lot: Lot) -> Bool {
   epoch_day(lot.ordered) > epoch_day(given.cut_on)
 }

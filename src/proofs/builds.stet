@@ -43,37 +43,28 @@ pub spec fn used_in(ruling: Ruling) -> Int {
 }
 
 // These are the builds of the assemblies among the first `done` parts of the catalog.
-pub spec fn are_builds_of(
-  catalog: Catalog,
-  facts: [Facts],
-  rulings: [Ruling],
-  done: Int,
-  built: [Build],
-) -> Bool {
-  facts.size == catalog.entries.size
-    and rulings.size == facts.size
-    and every at, entry in catalog.entries {
-      every day: AnyDay {
-        started_by(built, entry.terms.name, day.number)
-          == if at < done and not entry.terms.components.is_empty() {
-            started_units(facts[at].purchases, used_in(rulings[at]), day.number)
-          } else {
-            0
-          }
-      }
+pub spec fn are_builds_of(catalog: Catalog, rulings: [Ruling], done: Int, built: [Build]) -> Bool {
+  rulings.size == catalog.entries.size and every at, entry in catalog.entries {
+    every day: AnyDay {
+      started_by(built, entry.terms.name, day.number)
+        == if at < done and not entry.terms.components.is_empty() {
+          started_units(rulings[at].judged, used_in(rulings[at]), day.number)
+        } else {
+          0
+        }
     }
+  }
 }
 
 proof fn one_more_part(
   catalog: Catalog,
-  facts: [Facts],
   rulings: [Ruling],
   at: Size,
   built: [Build],
   own: [Build],
 ) {
-  require are_builds_of(catalog, facts, rulings, at, built), at < catalog.entries.size
+  require are_builds_of(catalog, rulings, at, built), at < catalog.entries.size
   require not catalog.terms_at(at).components.is_empty()
-  require are_builds_in(catalog.terms_at(at).name, facts[at].purchases, used_in(rulings[at]), own)
-  claim are_builds_of(catalog, facts, rulings, at + 1, built + own)
+  require are_builds_in(catalog.terms_at(at).name, rulings[at].judged, used_in(rulings[at]), own)
+  claim are_builds_of(catalog, rulings, at + 1, built + own)
 }

@@ -3,7 +3,7 @@ part of counts
 import ../catalog { Use, uses_match_parts_lists }
 
 // The units of a part that come with the counted ones by way of these assemblies.
-spec fn through(uses: [Use], counts: [Count], catalog: Catalog) -> Int {
+pub spec fn contained_through(uses: [Use], counts: [Count], catalog: Catalog) -> Int {
   claim result >= 0
 
   uses.sum(use => if use.assembly < catalog.entries.size {
@@ -14,19 +14,19 @@ spec fn through(uses: [Use], counts: [Count], catalog: Catalog) -> Int {
 }
 
 // Looking through more levels than there are parts ahead of this one finds nothing more.
-proof fn levels_are_enough(counts: [Count], catalog: Catalog, at: Size, levels: Int) {
+pub proof fn contents_follow_uses(counts: [Count], catalog: Catalog, at: Size, levels: Int) {
   require at < catalog.entries.size, at < levels
   decreases at
   claim contained(catalog.given, counts, catalog.terms_at(at), levels)
-    == through(catalog.entries[at].uses, counts, catalog)
+    == contained_through(catalog.entries[at].uses, counts, catalog)
 
   prove every use in catalog.entries[at].uses {
     assembly = catalog.terms_at(use.assembly)
     counted(counts, assembly.name) + contained(catalog.given, counts, assembly, levels - 1)
       == with_contents(catalog.given, counts, assembly)
   } by {
-    levels_are_enough(counts, catalog, use.assembly, levels - 1)
-    levels_are_enough(counts, catalog, use.assembly, catalog.given.size)
+    contents_follow_uses(counts, catalog, use.assembly, levels - 1)
+    contents_follow_uses(counts, catalog, use.assembly, catalog.given.size)
   }
 
   uses_match_parts_lists(

@@ -7,7 +7,7 @@ import ../netting { total }
 import ../rules { line_about }
 import ../ruling { is_sound }
 import ../terms {
-  counted, forecast_on_its_day, is_late, is_lowered, required_on_its_day, undelivered,
+  counted, enclosed, forecast_on_its_day, is_late, is_lowered, required_on_its_day, undelivered,
 }
 
 // The facts of each part in the catalog are what the case says under its name.
@@ -25,6 +25,7 @@ spec fn are_facts_of(
 spec fn is_about(given: Cancellation, built: [Build], terms: Part, facts: Facts) -> Bool {
   are_purchases_of(given, built, terms, lots_of(given, terms.name), facts.purchases)
     and is_oldest_first(facts.purchases)
+    and facts.enclosed == min(enclosed(given, terms), u64.max_value())
     and facts.delivered == counted(given.delivered, terms.name)
     and facts.offsets.paid_before == counted(given.paid_before, terms.name)
     and facts.offsets.still_needed == undelivered(given, terms.name)
@@ -53,6 +54,7 @@ spec fn is_purchase_of(
 ) -> Bool {
   purchase.day == epoch_day(lot.ordered)
     and purchase.quantity == lot.quantity
+    and purchase.is_built_in == lot.built_in
     and purchase.is_after_cut == is_late(given, lot)
     and if purchase.is_after_cut {
       purchase.required.so_far == 0
@@ -117,7 +119,7 @@ spec fn Working.is_right(self) -> Bool {
   identical(@catalog.given, @given.parts)
     and are_facts_of(@given, @built, @catalog, @facts)
     and @rulings.size == @facts.size
-    and are_builds_of(@catalog, @facts, @rulings, @rulings.size, @built)
+    and are_builds_of(@catalog, @rulings, @rulings.size, @built)
     and are_lines_of(@catalog, @rulings, @lines)
     and every at, ruling in @rulings {
       is_sound(@facts[at], @rulings[..at], ruling) and is_divided_up(ruling)

@@ -2,13 +2,19 @@ part of liability
 
 import ../builds { made_by, used_in }
 import ../catalog { Use, uses_match_parts_lists }
-import ../commitment { committed_units, forecast_units, most_that_counts }
+import ../commitment {
+  built_in_units, committed_units, forecast_units, has_right_reasons, most_that_counts,
+  without_oldest,
+}
+import ../counts { contained_through, contents_follow_uses }
 import ../rules {
   Measure, commits_what_was_required, counts_once, has_its_builds, leaves_enough, ordered_by,
   pays_nothing_again, pays_nothing_early_or_late, pays_what_is_left, used_up, fitting, in_all,
-  in_assemblies, own, paid_and_gone, paid_and_taken_apart, within,
+  in_assemblies, own, paid_and_gone, paid_and_taken_apart, within, judged_lots,
+  pays_for_no_more_than_there_is, with_newest,
 }
 import ../ruling { held }
+import ../terms { unmarked, with_contents }
 import ../timeline { AnyDay }
 
 // The rulings go by positions in the catalog, and the rules go by names. These lemmas carry what's
@@ -181,6 +187,143 @@ proof fn sums_agree(
   }
 }
 
+// Dropping the oldest built-in units comes to the same as keeping the newest.
+proof fn newest_are_kept(
+  given: Cancellation,
+  built: [Build],
+  terms: Part,
+  lots: [Lot],
+  purchases: [Purchase],
+  shut_in: Int,
+  room: Int,
+) {
+  require are_purchases_of(given, built, terms, lots, purchases), shut_in >= 0
+  require min(shut_in, built_in_units(purchases))
+    == max(built_in_units(purchases) - max(room, 0), 0)
+  decreases lots.size
+  claim are_purchases_of(
+    given,
+    built,
+    terms,
+    with_newest(lots, room),
+    without_oldest(purchases, shut_in),
+  )
+
+  if lots.last() is some(newest) {
+    kept = if newest.built_in { min(newest.quantity, max(room, 0)) } else { 0 }
+    newest_are_kept(
+      given,
+      built,
+      terms,
+      lots[..lots.size - 1],
+      purchases[..lots.size - 1],
+      shut_in,
+      room - kept,
+    )
+  }
+}
+
+spec fn Working.shut_in(self, at: Int) -> Int {
+  require 0 <= at < @catalog.entries.size and at < @facts.size
+
+  terms = @catalog.terms_at(at)
+  room = enclosed(@given, terms) - in_assemblies(@given, @lines, terms, :committed)
+  max(built_in_units(@facts[at].purchases) - max(room, 0), 0)
+}
+
+proof fn judged_lots_agree(working: Working, at: Size) {
+  require working.is_right(), at < working.rulings.size
+
+  spec terms = working.catalog.terms_at(at)
+  spec lots = judged_lots(working.given, working.lines, terms)
+  claim are_purchases_of(working.given, working.built, terms, lots, working.rulings[at].judged)
+  claim working.rulings[at].judged
+    == without_oldest(working.facts[at].purchases, working.shut_in(at))
+  claim has_right_reasons(
+    working.rulings[at].commitment,
+    working.rulings[at].judged,
+    working.rulings[at].gross.delivered,
+    working.shut_in(at),
+  )
+
+  counts_agree(working, at)
+  (given, purchases) = (working.given, working.facts[at].purchases)
+  room = enclosed(given, terms) - in_assemblies(given, working.lines, terms, :committed)
+  newest_are_kept(
+    given,
+    working.built,
+    terms,
+    lots_of(given, terms.name),
+    purchases,
+    working.shut_in(at),
+    room,
+  )
+}
+
+proof fn loose_units_agree(
+  given: Cancellation,
+  built: [Build],
+  terms: Part,
+  lots: [Lot],
+  purchases: [Purchase],
+) {
+  require are_purchases_of(given, built, terms, lots, purchases)
+  decreases lots.size
+  claim purchases.sum(each => each.quantity) - built_in_units(purchases)
+    == lots.sum(lot => if lot.built_in { 0 } else { lot.quantity })
+
+  if lots.size > 0 {
+    loose_units_agree(given, built, terms, lots[..lots.size - 1], purchases[..lots.size - 1])
+  }
+}
+
+proof fn loose_units_are_unmarked(given: Cancellation, name: Str) {
+  claim lots_of(given, name).sum(lot => if lot.built_in { 0 } else { lot.quantity })
+    == counted(unmarked(given), name)
+
+  filter_sum(
+    oldest_first(given.claimed),
+    lot => lot.part == name,
+    lot => if lot.built_in { 0 } else { lot.quantity },
+  )
+  permutation_sum(oldest_first(given.claimed), given.claimed, lot => if lot.part == name {
+    if lot.built_in { 0 } else { lot.quantity }
+  } else {
+    0
+  })
+}
+
+proof fn stock_is_there(working: Working, at: Size) {
+  require working.is_right(), at < working.rulings.size
+  decreases at
+
+  spec terms = working.catalog.terms_at(at)
+  claim working.total_at(at, :committed)
+    <= with_contents(working.given.parts, unmarked(working.given), terms)
+  claim pays_for_no_more_than_there_is(working.given, working.lines, terms)
+
+  (given, catalog, uses) = (working.given, working.catalog, working.catalog.entries[at].uses)
+  prove every use in uses {
+    working.total_at(use.assembly, :committed)
+      <= with_contents(given.parts, unmarked(given), catalog.terms_at(use.assembly))
+  } by {
+    stock_is_there(working, use.assembly)
+  }
+
+  prove working.through(uses, :committed) <= contained_through(uses, unmarked(given), catalog)
+  contents_follow_uses(unmarked(given), catalog, at, given.parts.size)
+  counts_agree(working, at)
+  judged_lots_agree(working, at)
+  loose_units_agree(
+    given,
+    working.built,
+    terms,
+    lots_of(given, terms.name),
+    working.facts[at].purchases,
+  )
+  loose_units_are_unmarked(given, terms.name)
+}
+
 proof fn lots_are_judged(working: Working, at: Size) {
   require working.is_right(), at < working.rulings.size
 
@@ -191,9 +334,12 @@ proof fn lots_are_judged(working: Working, at: Size) {
 
   built = working.built
   (given, lots, purchases) =
-    (working.given, lots_of(working.given, terms.name), working.facts[at].purchases)
+    (working.given, judged_lots(working.given, working.lines, terms), working.rulings[at].judged)
   delivered = working.total_at(at, :delivered)
   counts_agree(working, at)
+  judged_lots_agree(working, at)
+  sums_agree(given, built, terms, lots_of(given, terms.name), working.facts[at].purchases)
+  purchases_match_lots(given, built, terms, lots, purchases)
   sums_agree(given, built, terms, lots, purchases)
   fitting_agrees(given, built, terms, lots, purchases, delivered)
   fitting_agrees(
@@ -240,8 +386,9 @@ proof fn builds_are_dated(working: Working, at: Size) {
   spec terms = working.catalog.terms_at(at)
   claim has_its_builds(working.given, working.built, working.lines, terms)
 
-  (given, built, purchases) = (working.given, working.built, working.facts[at].purchases)
-  lots = lots_of(given, terms.name)
+  (given, built, purchases) = (working.given, working.built, working.rulings[at].judged)
+  lots = judged_lots(given, working.lines, terms)
+  judged_lots_agree(working, at)
   used = used_up(given, working.lines, terms)
   prove used == used_in(working.rulings[at]) by { counts_agree(working, at) }
   prove every day: AnyDay {
@@ -268,6 +415,7 @@ proof fn rules_are_kept(working: Working) {
   prove every terms in given.parts {
     has_its_builds(given, built, lines, terms)
       and counts_once(given, built, lines, terms)
+      and pays_for_no_more_than_there_is(given, lines, terms)
       and pays_nothing_early_or_late(given, built, lines, terms)
       and pays_nothing_again(given, lines, terms)
       and leaves_enough(given, lines, terms)
@@ -277,6 +425,7 @@ proof fn rules_are_kept(working: Working) {
     at = working.catalog.entries.find_where(entry => identical(entry.terms, terms)) else 0
     builds_are_dated(working, at)
     lots_are_judged(working, at)
+    stock_is_there(working, at)
     offsets_are_applied(working, at)
   }
 }
