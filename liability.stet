@@ -33,6 +33,7 @@ pub type Problem = problem.Problem
 pub fn assess(given: Cancellation) -> Assessment fails Problem {
   // So all that's proved of the engine holds for other projects, of the whole case that they gave.
   claim same as engine.assess
+  claim terminates
 
   engine.assess(given)
 }

@@ -32,6 +32,8 @@ pub fn assess(given: Cancellation) -> Assessment {
   // The supplier never ends up owing money.
   claim if succeeds { result.payment >= 0 }
 
+  claim terminates
+
   catalog = Catalog(given.parts)
   check_removals(given.removed, catalog, given.cut_on)
 

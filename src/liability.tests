@@ -216,3 +216,31 @@ test "a name that isn't a part is refused wherever it is" {
 
   expect assess(mistyped) fails :unknown_part("blub")
 }
+
+// Each assembly was started for demand that's then dropped. Its component's lot was ordered for
+// demand of its own, so it counts only once the assembly above it is known to have been started.
+test "a case that settles just one level of its parts lists in each round is assessed in full" {
+  depth = each(1, 2, 3, 150)
+  var chain = Cancellation {
+    cut_on: day(999),
+    parts: [],
+    forecasts: [],
+    delivered: [],
+    claimed: [],
+  }
+
+  for level in 0..=depth {
+    name = "level {level}"
+    components = if level < depth {
+      [Component { part: "level {level + 1}", quantity: 1 }]
+    } else {
+      List<Component>()
+    }
+
+    chain.parts.push(Part { name, price: 1, lead_days: 0, firm_days: 1000, components })
+    chain.forecasts.append([forecast(name, 3 * level, [(1000, 1)]), forecast(name, 999, [])])
+    chain.claimed.push(lot(name, 3 * level, 2))
+  }
+
+  expect assess(chain).lines.map(line => Int(line.payable)) == List.filled(depth + 1, 1)
+}
