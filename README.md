@@ -142,6 +142,8 @@ payable assemblies are credited at their own price.
 
 ## What's proved, and what's only tested
 
+**Proved** of every case: `assess` comes to an end, with no limit on the case's size or depth.
+
 **Proved** of every assessment that `assess` returns, going by the case as it was given:
 
 - Each claimed part has one line, with all of its claimed units and its agreed price. The payable
@@ -173,8 +175,8 @@ units.
 
 **Only tested:**
 
-- Which cases are accepted and which are refused. The proofs say nothing about a call that fails,
-  panics or never ends.
+- Which cases are accepted and which are refused. The proofs say nothing about whether a call fails
+  or panics, or how long it takes.
 - That a supplier which orders just what it's short of has all of its stock counted as committed,
   and gains nothing by buying more, even in later claims once its settled stock has left. The known
   exceptions are used-up assemblies, under Limits, and the packs in NOTES.md's open question.

@@ -13,7 +13,7 @@ import ./rules { answers_the_claim, keeps_the_rules }
 import ./ruling { Facts, Ruling, rule_on_all }
 import ./terms { lots_of }
 
-part proofs/liability, proofs/rules
+part proofs/liability, proofs/rounds, proofs/rules
 
 // Returns a line for each part that's claimed or credited, with assemblies before their components.
 // It fails with a Problem if the case is inconsistent.
@@ -37,23 +37,33 @@ pub fn assess(given: Cancellation) -> Assessment {
   catalog = Catalog(given.parts)
   check_removals(given.removed, catalog, given.cut_on)
 
-  // What was required of a part depends on which of its assemblies were committed. Each round
-  // settles at least one more level of the parts lists, and two or three usually settle them all.
-  var built = List<Build>()
+  // What was required of a part depends on which of its assemblies were committed. Those come
+  // before it in the catalog, so each round settles at least one more part. Two or three usually
+  // settle all.
+  var built = List<Build>(), settled: Size = 0
+  spec var last = Working { given, built, catalog, facts: [], rulings: [], lines: [] }
   loop {
+    invariant settled <= catalog.entries.size
+    invariant identical(last.given, given) and identical(last.catalog, catalog)
+    invariant settled == 0 or last.has_settled(built, settled - 1)
+    decreases catalog.entries.size - settled
+
     facts = facts_of(given, catalog, built)
     rulings = rule_on_all(facts)
     prove every ruling in rulings { is_oldest_first(ruling.judged) }
     found = committed_builds(catalog, rulings)
-    if found == built {
+    spec round = Working { given, built, catalog, facts, rulings, lines: [] }
+    proof one_more_is_settled(last, round, found, settled)
+    if found == built or settled == catalog.entries.size {
       lines = lines_of(catalog, rulings)
-      spec working = Working { given, built, catalog, facts, rulings, lines }
-      proof claim_is_answered(working)
-      proof rules_are_kept(working)
+      proof claim_is_answered(Working { ..round, lines })
+      proof rules_are_kept(Working { ..round, lines })
       return Assessment(lines)
     }
 
     built = found
+    settled += 1
+    spec last = round
   }
 }
 

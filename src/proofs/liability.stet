@@ -57,7 +57,7 @@ spec fn is_purchase_of(
     and purchase.is_built_in == lot.built_in
     and purchase.is_after_cut == is_late(given, lot)
     and if purchase.is_after_cut {
-      purchase.required.so_far == 0
+      purchase.required.in_all == 0
     } else {
       purchase.required.so_far == required_on_its_day(given, built, terms, lot)
         and purchase.required.in_all == forecast_on_its_day(given, built, terms, lot)
@@ -115,15 +115,20 @@ spec data Working {
   lines: List<Line>,
 }
 
-spec fn Working.is_right(self) -> Bool {
+// Each part was ruled on, going by the builds that were assumed.
+spec fn Working.is_ruled(self) -> Bool {
   identical(@catalog.given, @given.parts)
     and are_facts_of(@given, @built, @catalog, @facts)
     and @rulings.size == @facts.size
-    and are_builds_of(@catalog, @rulings, @rulings.size, @built)
-    and are_lines_of(@catalog, @rulings, @lines)
     and every at, ruling in @rulings {
       is_sound(@facts[at], @rulings[..at], ruling) and is_divided_up(ruling)
     }
+}
+
+spec fn Working.is_right(self) -> Bool {
+  @is_ruled()
+    and are_builds_of(@catalog, @rulings, @rulings.size, @built)
+    and are_lines_of(@catalog, @rulings, @lines)
 }
 
 proof fn claim_is_answered(working: Working) {

@@ -293,6 +293,26 @@ proof fn loose_units_are_unmarked(given: Cancellation, name: Str) {
   })
 }
 
+// A part's committed units are unmarked ones, or built-in ones that there was room for.
+proof fn committed_units_fit(working: Working, at: Size) {
+  require working.is_right(), at < working.rulings.size
+
+  spec terms = working.catalog.terms_at(at)
+  spec inside = in_assemblies(working.given, working.lines, terms, :committed)
+  claim own(working.given, working.lines, terms, :committed)
+    <= counted(unmarked(working.given), terms.name)
+      + max(enclosed(working.given, terms) - inside, 0)
+
+  (given, purchases) = (working.given, working.facts[at].purchases)
+  prove own(given, working.lines, terms, :committed)
+      <= purchases.sum(each => each.quantity) - working.shut_in(at) by {
+    judged_lots_agree(working, at)
+  }
+
+  loose_units_agree(given, working.built, terms, lots_of(given, terms.name), purchases)
+  loose_units_are_unmarked(given, terms.name)
+}
+
 proof fn stock_is_there(working: Working, at: Size) {
   require working.is_right(), at < working.rulings.size
   decreases at
@@ -312,24 +332,26 @@ proof fn stock_is_there(working: Working, at: Size) {
 
   prove working.through(uses, :committed) <= contained_through(uses, unmarked(given), catalog)
   contents_follow_uses(unmarked(given), catalog, at, given.parts.size)
+  levels_are_enough(working, at, :committed, given.parts.size)
+  committed_units_fit(working, at)
+}
+
+proof fn payments_were_required(working: Working, at: Size) {
+  require working.is_right(), at < working.rulings.size
+
+  spec terms = working.catalog.terms_at(at)
+  claim counts_once(working.given, working.built, working.lines, terms)
+  claim pays_nothing_early_or_late(working.given, working.built, working.lines, terms)
+
+  lots = lots_of(working.given, terms.name)
   counts_agree(working, at)
-  judged_lots_agree(working, at)
-  loose_units_agree(
-    given,
-    working.built,
-    terms,
-    lots_of(given, terms.name),
-    working.facts[at].purchases,
-  )
-  loose_units_are_unmarked(given, terms.name)
+  sums_agree(working.given, working.built, terms, lots, working.facts[at].purchases)
 }
 
 proof fn lots_are_judged(working: Working, at: Size) {
   require working.is_right(), at < working.rulings.size
 
   spec terms = working.catalog.terms_at(at)
-  claim counts_once(working.given, working.built, working.lines, terms)
-  claim pays_nothing_early_or_late(working.given, working.built, working.lines, terms)
   claim commits_what_was_required(working.given, working.built, working.lines, terms)
 
   built = working.built
@@ -338,7 +360,6 @@ proof fn lots_are_judged(working: Working, at: Size) {
   delivered = working.total_at(at, :delivered)
   counts_agree(working, at)
   judged_lots_agree(working, at)
-  sums_agree(given, built, terms, lots_of(given, terms.name), working.facts[at].purchases)
   purchases_match_lots(given, built, terms, lots, purchases)
   sums_agree(given, built, terms, lots, purchases)
   fitting_agrees(given, built, terms, lots, purchases, delivered)
@@ -424,6 +445,7 @@ proof fn rules_are_kept(working: Working) {
   } by {
     at = working.catalog.entries.find_where(entry => identical(entry.terms, terms)) else 0
     builds_are_dated(working, at)
+    payments_were_required(working, at)
     lots_are_judged(working, at)
     stock_is_there(working, at)
     offsets_are_applied(working, at)
