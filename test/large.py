@@ -88,6 +88,23 @@ def a_year_of_weekly_forecasts():
     lines = {line["part"]: line for line in answer["lines"]}
     assert lines["kit"]["rejected"]["not_cut"] == days - 2 and lines["bolt"]["payable"] == 1
 
+    # Each day of an earlier cut makes new plans too. The lots of the last day are judged without the
+    # removed stock, and fill the requirement as before, so the payment stands.
+    case["removed"] = [
+        {"part": each["name"], "quantity": 1, "cut_on": date(at % days)}
+        for at, each in enumerate(parts[: COMPONENTS + BOARDS])
+    ]
+    claimed += [{"part": f"b{at}", "ordered": date(-1), "quantity": 1} for at in range(BOARDS)]
+    claimed += [
+        {"part": f"c{at}", "ordered": date(-1), "quantity": 12, "built_in": True}
+        for at in range(COMPONENTS)
+    ]
+    answer = assess("the same, with stock removed each day and built-in lots", case)
+    assert answer["payment"] == sum(expected.values()) + 1
+    in_boards = BOARDS * COMPONENTS_PER_BOARD // COMPONENTS
+    shut_in = {line["part"]: line["rejected"]["inside_assemblies"] for line in answer["lines"]}
+    assert all(shut_in[name] == 12 - in_boards for name in expected)
+
 
 def a_long_chain_of_assemblies():
     depth = 100_000
