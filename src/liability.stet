@@ -5,13 +5,13 @@ import ./builds { Build, committed_builds }
 import ./cancellation { Cancellation, Count, oldest_first }
 import ./catalog { Catalog }
 import ./commitment { Purchase }
-import ./counts { contents_by_part, totals_by_part }
+import ./counts { are_contents, contents_by_part, totals_by_part }
 import ./history { History, Order }
 import ./netting { Offsets }
 import ./removals { check_removals }
 import ./rules { answers_the_claim, keeps_the_rules }
 import ./ruling { Facts, Ruling, rule_on_all }
-import ./terms { lots_of }
+import ./terms { lots_of, unmarked }
 
 part proofs/liability, proofs/rounds, proofs/rules
 
@@ -109,10 +109,7 @@ fn facts_of(cancellation: Cancellation, catalog: Catalog, built: [Build]) -> Lis
   paid_before = totals_by_part(cancellation.paid_before, catalog)
   other_uses = totals_by_part(cancellation.other_uses, catalog)
   returns = totals_by_part(cancellation.returns, catalog)
-  loose = cancellation.claimed
-    .filter(lot => not lot.built_in)
-    .map(lot => Count { part: lot.part, quantity: lot.quantity })
-  inside = contents_by_part(loose, catalog)
+  inside = enclosed_by_part(cancellation, catalog)
 
   List.filled_by(catalog.entries.size, at => Facts {
     uses: catalog.entries[at].uses,
@@ -127,6 +124,24 @@ fn facts_of(cancellation: Cancellation, catalog: Catalog, built: [Build]) -> Lis
     },
     is_cut: after_cut[at] < before_cut[at],
   })
+}
+
+// Returns how many of each part are inside the claim's unmarked assemblies. Only a built-in lot
+// needs that, so a claim that has none is spared the work.
+fn enclosed_by_part(cancellation: Cancellation, catalog: Catalog) -> List<u64> {
+  claim if succeeds {
+    result.size == catalog.entries.size
+      and (not has_built_in(cancellation) or are_contents(result, unmarked(cancellation), catalog))
+  }
+
+  if not cancellation.claimed.any(lot => lot.built_in) {
+    return List.filled(catalog.entries.size, u64(0))
+  }
+
+  loose = cancellation.claimed
+    .filter(lot => not lot.built_in)
+    .map(lot => Count { part: lot.part, quantity: lot.quantity })
+  contents_by_part(loose, catalog)
 }
 
 // Each part's purchases are oldest first.

@@ -22,10 +22,12 @@ spec fn are_facts_of(
   }
 }
 
+spec fn has_built_in(given: Cancellation) -> Bool { given.claimed.any(lot => lot.built_in) }
+
 spec fn is_about(given: Cancellation, built: [Build], terms: Part, facts: Facts) -> Bool {
   are_purchases_of(given, built, terms, lots_of(given, terms.name), facts.purchases)
     and is_oldest_first(facts.purchases)
-    and facts.enclosed == min(enclosed(given, terms), u64.max_value())
+    and (not has_built_in(given) or facts.enclosed == min(enclosed(given, terms), u64.max_value()))
     and facts.delivered == counted(given.delivered, terms.name)
     and facts.offsets.paid_before == counted(given.paid_before, terms.name)
     and facts.offsets.still_needed == undelivered(given, terms.name)
@@ -161,6 +163,20 @@ proof fn purchases_match_lots(
 ) {
   require are_purchases_of(given, built, terms, lots, purchases)
   claim purchases.sum(each => each.quantity) == lots.sum(lot => lot.quantity)
+}
+
+proof fn no_unit_is_built_in(
+  given: Cancellation,
+  built: [Build],
+  terms: Part,
+  purchases: [Purchase],
+) {
+  require are_purchases_of(given, built, terms, lots_of(given, terms.name), purchases)
+  claim has_built_in(given) or built_in_units(purchases) == 0
+
+  permutation_has_same_items(oldest_first(given.claimed), given.claimed)
+  prove has_built_in(given) or every lot in lots_of(given, terms.name) { not lot.built_in }
+  prove has_built_in(given) or every each in purchases { not each.is_built_in }
 }
 
 proof fn lots_are_claimed(given: Cancellation, name: Str) {

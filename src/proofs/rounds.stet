@@ -157,6 +157,7 @@ proof fn rulings_agree(one: Working, other: Working, at: Size) {
   prove held(uses, one.rulings[..at], gross => gross.committed)
     == held(uses, other.rulings[..at], gross => gross.committed)
   purchases_agree(one, other, at)
+  no_unit_is_built_in(one.given, one.built, one.catalog.terms_at(at), one.facts[at].purchases)
 }
 
 proof fn one_more_is_settled(last: Working, round: Working, found: [Build], settled: Size) {

@@ -14,7 +14,7 @@ import ../rules {
   pays_for_no_more_than_there_is, with_newest,
 }
 import ../ruling { held }
-import ../terms { unmarked, with_contents }
+import ../terms { with_contents }
 import ../timeline { AnyDay }
 
 // The rulings go by positions in the catalog, and the rules go by names. These lemmas carry what's
@@ -248,6 +248,7 @@ proof fn judged_lots_agree(working: Working, at: Size) {
 
   counts_agree(working, at)
   (given, purchases) = (working.given, working.facts[at].purchases)
+  no_unit_is_built_in(given, working.built, terms, purchases)
   room = enclosed(given, terms) - in_assemblies(given, working.lines, terms, :committed)
   newest_are_kept(
     given,
