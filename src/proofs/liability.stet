@@ -175,8 +175,6 @@ proof fn no_unit_is_built_in(
   claim has_built_in(given) or built_in_units(purchases) == 0
 
   permutation_has_same_items(oldest_first(given.claimed), given.claimed)
-  prove has_built_in(given) or every lot in lots_of(given, terms.name) { not lot.built_in }
-  prove has_built_in(given) or every each in purchases { not each.is_built_in }
 }
 
 proof fn lots_are_claimed(given: Cancellation, name: Str) {

@@ -331,7 +331,6 @@ proof fn stock_is_there(working: Working, at: Size) {
     stock_is_there(working, use.assembly)
   }
 
-  prove working.through(uses, :committed) <= contained_through(uses, unmarked(given), catalog)
   contents_follow_uses(unmarked(given), catalog, at, given.parts.size)
   levels_are_enough(working, at, :committed, given.parts.size)
   committed_units_fit(working, at)
