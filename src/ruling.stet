@@ -142,9 +142,9 @@ pub spec fn is_accounted_for(facts: Facts, ruling: Ruling) -> Bool {
         + commitment.beyond_forecast
         + commitment.too_early
         + commitment.inside_assemblies
-        + total(ruling.netting.subtracted)
-        + ruling.netting.not_cut
-        + ruling.netting.payable
+        + commitment.committed
+    and commitment.committed
+      == total(ruling.netting.subtracted) + ruling.netting.not_cut + ruling.netting.payable
 }
 
 // The gross counts are the loose units and those inside every assembly that holds the part.
