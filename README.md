@@ -75,7 +75,8 @@ When a line's `payable` or `returnable` units leave the supplier, change the nex
 
 1. Add them to `removed`, with the `cut_on` of the case that settled them, and not the day on which
    they left. An assembly's entry covers all that's inside it, so don't add its components too.
-2. Take the paid ones back off `paid_before`, and the returned ones off `returns`.
+2. Take the paid ones back off `paid_before`, with any components that it still lists and that left
+   inside them. Take the returned ones off `returns`.
 3. Drop them from `claimed`, starting with the oldest units that had to be ordered, and drop the
    built-in lots that left inside them.
 
@@ -154,8 +155,9 @@ payable assemblies are credited at their own price.
   removed under a cut of that day or later comes off it, with all that's inside it.
 - Loose units are paid for only if one day's requirement had room for them, along with the units
   that were delivered, those inside committed assemblies and those removed since, at any depth.
-- A built-in unit isn't paid for both by itself and inside an assembly. A part's payable units and
-  those inside committed assemblies never come to more than the unmarked lots hold, at any depth.
+- A built-in lot adds nothing to the stock that can be paid for. A part's payable units and those
+  inside committed assemblies never come to more than the unmarked lots hold, at any depth. So no
+  built-in unit is paid for both by itself and inside an assembly.
 - If any units of a part are charged for, loose or inside assemblies, the committed stock covers
   both them and those that were paid for before, loose or inside assemblies.
 - If loose units are payable, the committed stock that isn't charged for covers the part's returns,
@@ -186,11 +188,13 @@ units.
   matter, and that a further offset doesn't raise the payment if no assembly is priced below its
   components.
 
-Besides worked cases, the tests compare 4,000 random ones with a separate model that follows each
-unit. Half have lead times of up to 400 days, and lots ordered within a day of their time. All are
-run again with their quantities multiplied, by up to five billion. A case with 21,200 parts, a year
-of weekly forecasts and 200,000 lots takes about a second and 115 MB, or about four seconds if
-assemblies were started on each day of that year.
+Besides worked cases, the tests compare 8,000 random ones with a separate model that follows each
+unit. A quarter have lead times of up to 400 days, and lots ordered within a day of their time. Half
+have removed stock, and half of those have built-in lots too. 6,000 are run again with their
+quantities multiplied, by up to five billion. A case with 21,200 parts, a year of weekly forecasts
+and 200,000 lots takes under a second and 115 MB. It takes about three seconds if assemblies were
+started on each day of that year, and six to eight if stock was removed under each day too.
 
 **Checked as it runs:** sums and products, so a case that doesn't fit in 64 bits is refused, and
-that each assembly was sorted ahead of its components, which only a bug could break.
+that each assembly was sorted ahead of its components, which only a bug could break. The units
+inside rejected assemblies may be any number.

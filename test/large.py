@@ -88,8 +88,8 @@ def a_year_of_weekly_forecasts():
     lines = {line["part"]: line for line in answer["lines"]}
     assert lines["kit"]["rejected"]["not_cut"] == days - 2 and lines["bolt"]["payable"] == 1
 
-    # Each day of an earlier cut makes new plans too. The lots of the last day are judged without the
-    # removed stock, and fill the requirement as before, so the payment stands.
+    # Each day of an earlier cut makes new plans too. The lots of the last day are judged without
+    # the removed stock, and fill the requirement as before, so the payment stands.
     case["removed"] = [
         {"part": each["name"], "quantity": 1, "cut_on": date(at % days)}
         for at, each in enumerate(parts[: COMPONENTS + BOARDS])
