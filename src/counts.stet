@@ -21,8 +21,8 @@ pub fn totals_by_part(counts: [Count], catalog: Catalog) -> List<Quantity> {
   totals
 }
 
-// Returns how many of each part are inside these units, at any depth. A
-// count stops at the largest u64, so that the caller can decide whether one so large matters.
+// Returns how many of each part are inside these units, at any depth. A count stops at the largest
+// u64, so that the caller can decide whether one so large matters.
 pub fn contents_by_part(counts: [Count], catalog: Catalog) -> List<u64> {
   claim if succeeds {
     result.size == catalog.entries.size and are_contents(result, counts, catalog)
