@@ -1,11 +1,11 @@
 # Notes
 
 ## Open questions
-1. **Should a later lot see that the rest of a pack has left?** Here it doesn't, since it's judged
-   without removed stock. Of a pack of 1,000 bulbs, 200 are still needed, and 800 were paid for and
-   removed. The requirement is still that whole pack, so 800 bulbs of a later pack are committed.
-   That's too many if the 200 were enough, and too few if the supplier ran short and had to buy all
-   1,000. Ruling that out needs the packs to be counted afresh after each removal.
+1. **Should the rest of a removed pack be required, if the case doesn't show where it went?** Here
+   it is, since removed units count as demand. If 800 bulbs of a pack of 1,000 were removed, the
+   other 200 are required from the next day on. Deliveries or an older lot usually fill that. But if
+   other products used them, or the case leaves out the deliveries that did, 200 bulbs of any later
+   lot are committed, however early it was. Ruling that out needs the case to list those units.
 
 ## Rules that must always hold
 1. We never pay for a component twice, once loose and once inside an assembly.
@@ -18,6 +18,8 @@
 8. The requirement that removed stock filled stays filled, for every lot ordered by the day of its
    cut.
 9. A built-in unit is never paid for both by itself and inside an assembly.
+10. A unit of demand never counts twice, once as forecast and once as our order.
+11. The demand that a lot is judged by never depends on an order placed or canceled on a later day.
 
 ## Other rules
 - A supplier must use paid stock before it makes more, unless that stock is listed in `removed`. So
@@ -37,8 +39,10 @@
   `not_cut`, and has to be assessed with that earlier day as the cut.
 - A credit isn't limited to the charge for its assembly. If an assembly is priced below its
   components, their credit also lowers the payment for unrelated parts.
-- On the day that a forecast or the cut is issued, an order may follow the old forecast or the new
-  one, whichever requires more.
+- A lot may follow the demand at the end of its own day or of the day before, whichever requires
+  more. It follows the same day's demand for every product.
+- Canceling an order lowers nothing while the latest forecast still covers its units. An order
+  that's placed and canceled on one day never stands.
 - Stock is taken to be used oldest first, so deliveries and assemblies fill a requirement before any
   loose lot does. But an assembly that was started before a lot was ordered fills only the
   requirement for that assembly.
@@ -46,17 +50,25 @@
 - Remaining demand is subtracted in exact units, so the rest of an opened pack is payable if the
   part was cut.
 - A cut that only puts demand off, and leaves its total as it was, costs nothing.
-- Overdue demand can't be canceled. It's still needed until it's delivered.
+- Overdue demand can't be canceled, unless the part goes by order. It's still needed until it's
+  delivered.
+- For a lot ordered after their cut, removed units come on top of the forecasts and orders, and
+  count among the packs that were opened for started assemblies. So they change only where a pack
+  ends.
 - A built-in unit that's judged as a loose one can be still needed, put to another use or returned.
 - Units inside a committed assembly can't be returned or put to another use.
 - Units that were paid for before are taken to be spare loose ones first, and then ones inside
   payable assemblies.
 - Any part may have a forecast of its own, as a spare does.
-- Repeated lines in a parts list, a forecast, the claim or a list of counts are added up.
+- Repeated lines in a parts list, a forecast, the orders, the claim or a list of counts are added
+  up.
 - Each part's charge and credit are rounded once, and half a cent goes up.
 - The answer has a line for each part that's claimed or credited, by depth in the parts lists and
   then by name. Names are compared exactly.
 - A case is refused if it has an unknown field or part, a part that's given twice or contains
   itself, a lead time or firm window over 65,535 days, two forecasts for a product on one day, a
-  forecast that's later than the cut or has demand due before its own day, no forecast on the day of
-  the cut, or a removal whose `cut_on` isn't before its own.
+  forecast that's later than the cut or has demand due before its own day, neither a forecast nor a
+  canceled order on the day of the cut, or a removal whose `cut_on` isn't before its own.
+- It's also refused if an order is for a part that doesn't go by order, is due or canceled before it
+  was placed, or is placed or canceled after the cut, or if more of a part that goes by order was
+  delivered than its orders that stand after the cut. Units inside other products don't count there.
