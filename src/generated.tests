@@ -211,7 +211,7 @@ fn verdicts(world: Cancellation) -> List<List<Int>> {
     .map(line => [Int(line.claimed)] + outcomes(line)[2..6])
 }
 
-test "removed stock is as if delivered for the lots up to its cut, and nothing to later ones" {
+test "removed stock is as if delivered for lots up to its cut, and changes only later ones' packs" {
   set_time_limit(120s)
   for seed in 0..cases {
     var world = any_later_cancellation(seed)
@@ -228,10 +228,16 @@ test "removed stock is as if delivered for the lots up to its cut, and nothing t
 
     newer = Cancellation {
       ..world,
+      parts: world.parts.map(terms => Part { ..terms, pack_size: 1 }),
       claimed: world.claimed.filter(each => each.ordered > settled_on),
     }
 
     expect assess(newer) == assess(Cancellation { ..newer, removed: [] })
+
+    // Every pack size divides 140, so these are whole packs of each part and of all inside it.
+    var packed = Cancellation { ..newer, parts: world.parts }
+    for edit each in packed.removed { each.quantity *= 140 }
+    expect assess(packed) == assess(Cancellation { ..packed, removed: [] })
   }
 }
 

@@ -1,15 +1,15 @@
 // The forecasts up to and including the cut, and what they required on the day of each order.
 import time { Date, epoch_day }
 import ./builds { Build, started_on, with_removed }
-import ./cancellation { Count, Forecast, Removal }
+import ./cancellation { Forecast, Removal }
 import ./catalog { Catalog }
 import ./outlook { Outlook }
 import ./plan { is_demand_on }
 import ./problem { Problem }
 import ./quantities { Quantity, plus }
-import ./removals { removed_by_part, removed_for, same_until }
-import ./terms { demand_by, removed_since, required_by }
-import ./timeline { AnyDay, Due, due_by, last_day }
+import ./removals { Removed, gone_by_part, removed_by_part, removed_for, same_until }
+import ./terms { demand_by, removed_as_of, required_by }
+import ./timeline { AnyDay, Due, before_any_date, due_by, last_day }
 
 part proofs/history
 
@@ -165,35 +165,35 @@ pub fn History.requirements(
   proved require @is_for(catalog) and every order in orders { order.part < catalog.entries.size }
   claim if succeeds {
     result.size == orders.size and every at, order in orders {
-      @is_required(catalog, built, removed_since(removals, order.day), order, result[at])
+      @is_required(catalog, built, removed_as_of(removals, order.day), order, result[at])
     }
   }
 
   var found = List<Requirement>()
   while found.size < orders.size {
     invariant found.size <= orders.size and every at, each in found {
-      @is_required(catalog, built, removed_since(removals, orders[at].day), orders[at], each)
+      @is_required(catalog, built, removed_as_of(removals, orders[at].day), orders[at], each)
     }
 
     first_day = orders[found.size].day
     final_day = same_until(removals, first_day)
     end = orders.partition_point(order => order.day <= final_day)
     removed = removed_for(removals, first_day)
-    prove every at in found.size..end { removed_since(removals, orders[at].day) == removed }
+    prove every at in found.size..end { removed_as_of(removals, orders[at].day) == removed }
     found.append(@requirements_less(catalog, built, removed, orders[found.size..end]))
   }
 
   found
 }
 
-// Nothing is required before the first forecast or after the cut. A date can't show whether an
+// Nothing is required after the cut. A date can't show whether an
 // order came before or after a forecast of the same day, so on that day the larger of the old and
 // the new requirement counts.
 fn History.requirements_less(
   self,
   catalog: Catalog,
   built: [Build],
-  removed: [Count],
+  removed: Removed,
   orders: [Order],
 ) -> List<Requirement> {
   require orders.map(order => order.day).is_sorted()
@@ -203,10 +203,10 @@ fn History.requirements_less(
       and every at, order in orders { @is_required(catalog, built, removed, order, result[at]) }
   }
 
-  gone = removed_by_part(removed, catalog)
+  filled = removed_by_part(removed.since, catalog)
+  gone = gone_by_part(removed, catalog)
   change_days = @change_days(built)
   var found = List.filled(orders.size, Requirement {})
-  proof nothing_is_found_yet(self, catalog, built, removed, change_days[0])
   for index, first_day in change_days {
     invariant every at, order in orders {
       @is_found(
@@ -227,8 +227,8 @@ fn History.requirements_less(
     if start == end { continue }
 
     demand = @demand_on(catalog, first_day)
-    started = with_removed(started_on(catalog, built, first_day), gone)
-    outlook = Outlook(catalog, demand, started)
+    started = with_removed(started_on(catalog, built, first_day), filled)
+    outlook = Outlook(catalog, demand, started, gone)
     for at in start..end {
       invariant every other, order in orders {
         @is_found(
@@ -243,10 +243,11 @@ fn History.requirements_less(
 
       order = orders[at]
       proof outlook_lasts(
-        self, catalog, built, removed, demand, started, outlook, first_day, next_day, order.part,
+        self, catalog, built, removed, demand, started, gone, outlook, first_day, next_day,
+        order.part,
       )
-      so_far = outlook.required_by(catalog, order.part, order.day) - gone[order.part]
-      in_all = outlook.required_by(catalog, order.part, last_day) - gone[order.part]
+      so_far = outlook.required_by(catalog, order.part, order.day) - filled[order.part]
+      in_all = outlook.required_by(catalog, order.part, last_day) - filled[order.part]
       found[at] = Requirement {
         so_far: max(found[at].so_far, so_far),
         in_all: max(found[at].in_all, in_all),
@@ -258,17 +259,21 @@ fn History.requirements_less(
 }
 
 // Returns each day up to the cut on which a forecast was issued or a build was started, in order.
+// They begin before any date, since the rest of a removed pack is required even with no demand.
 fn History.change_days(self, built: [Build]) -> List<Int> {
   claim every later in 0..result.size {
     every at in 0..later { result[at] < result[later] }
   }
 
-  claim every day in result { day <= @cut_day } and not result.is_empty()
+  claim every day in result { day <= @cut_day }
+    and not result.is_empty()
+    and result[0] <= before_any_date
   claim every forecast in @given { result.has(epoch_day(forecast.issued)) }
   claim every build in built { build.day > @cut_day or result.has(build.day) }
 
   var days = @revisions.map(revision => revision.issued)
   days.append(built.map(build => build.day).filter(day => day <= @cut_day))
+  days.push(before_any_date)
   days.sort()
   days.dedup()
   days
@@ -278,7 +283,7 @@ pub spec fn History.is_required(
   self,
   catalog: Catalog,
   built: [Build],
-  removed: [Count],
+  removed: Removed,
   order: Order,
   found: Requirement,
 ) -> Bool {

@@ -13,9 +13,8 @@ type Fate = charged | paid_before | kept
 // What a part's assemblies have left to it.
 data Inherited {
   inside: List<Fate> = [],
-  enclosed: Int = 0,  // The units inside unmarked assemblies.
-  delivered: Int = 0,
-  removed: List<Int> = [],  // The day of the cut that settled each removed unit.
+  enclosed: Int = 0,   // The units inside unmarked assemblies.
+  delivered: Int = 0,  // Removed units count as delivered, for every lot.
   paid_before: Int = 0,
   still_needed: Int = 0,
   other_use: Int = 0,
@@ -23,14 +22,13 @@ data Inherited {
 }
 
 // An assembly's units that were delivered or built in, and the day of each committed loose one.
-data Made { used: Int, days: List<Int>, removed: List<Int> }
+data Made { used: Int, days: List<Int> }
 
-// For a lot that was ordered on this day, the units that were removed since are as good as
-// delivered.
-fn as_of(made: Map<Text, Made>, ordered: Int) -> Map<Text, Made> {
-  var seen = copy made
-  for _, edit own in seen { own.used += own.removed.count(cut_day => ordered <= cut_day) }
-  seen
+// For a lot that was ordered after its cut, a removed unit is also demand that's already due.
+fn already_due(world: Cancellation, name: Str, ordered: Int) -> Int {
+  world.removed
+    .filter(each => each.part == name and each.cut_on.day_number() < ordered)
+    .sum(each => Int(each.quantity))
 }
 
 // The used units are older than any loose one, and have no days of their own.
@@ -69,16 +67,18 @@ fn ordered_by(
   world: Cancellation,
   made: Map<Text, Made>,
   terms: Part,
+  ordered: Int,
   known_on: Int,
   day: Int,
   firm_days: Int,
 ) -> Int {
   arrives = day + Int(terms.lead_days)
   var needed = demand(world, terms.name, known_on, max(arrives, day + firm_days))
+  needed += already_due(world, terms.name, ordered)
   for assembly in world.parts {
     for component in assembly.components {
       if component.part != terms.name { continue }
-      planned = ordered_by(world, made, assembly, known_on, arrives, 0)
+      planned = ordered_by(world, made, assembly, ordered, known_on, arrives, 0)
       needed += component.quantity * max(planned, started(made, assembly.name, known_on))
     }
   }
@@ -87,19 +87,13 @@ fn ordered_by(
   needed
 }
 
-fn allowed(
-  world: Cancellation,
-  all_made: Map<Text, Made>,
-  terms: Part,
-  ordered: Int,
-  day: Int,
-) -> Int {
-  made = as_of(all_made, ordered)
+fn allowed(world: Cancellation, made: Map<Text, Made>, terms: Part, ordered: Int, day: Int) -> Int {
   var most = 0
   for known_on in [ordered - 1, ordered] {
-    most = max(most, ordered_by(world, Map(), terms, known_on, day, terms.firm_days))
-    needed = ordered_by(world, made, terms, known_on, day, terms.firm_days)
-    opened = ordered_by(Cancellation { ..world, forecasts: [] }, made, terms, known_on, day, 0)
+    most = max(most, ordered_by(world, Map(), terms, ordered, known_on, day, terms.firm_days))
+    needed = ordered_by(world, made, terms, ordered, known_on, day, terms.firm_days)
+    opened =
+      ordered_by(Cancellation { ..world, forecasts: [] }, made, terms, ordered, known_on, day, 0)
     if needed > opened { most = max(most, needed) }
   }
 
@@ -107,16 +101,11 @@ fn allowed(
 }
 
 // Returns the day of each unit in a part's lots that fits under the limit of that day.
-fn units_under(
-  world: Cancellation,
-  lots: [Lot],
-  removed: [Int],
-  limit_on: fn(Int) -> Int,
-) -> List<Int> {
+fn units_under(world: Cancellation, lots: [Lot], limit_on: fn(Int) -> Int) -> List<Int> {
   var units = List<Int>()
   for day in days_of(lots.map(lot => lot.ordered)) {
     if day > world.cut_on.day_number() { break }
-    limit = limit_on(day) - removed.count(cut_day => day <= cut_day)
+    limit = limit_on(day)
     for lot in lots {
       if lot.ordered.day_number() != day { continue }
       for _ in 0..lot.quantity {
@@ -171,33 +160,26 @@ fn judge(
   cut_day = Int(world.cut_on.day_number())
   remaining = demand(world, name, cut_day, last_day)
   is_cut = above.is_cut or remaining < demand(world, name, cut_day - 1, last_day)
-  delivered = above.delivered + counted(world.delivered, name)
+  removed = world.removed.filter(each => each.part == name).sum(each => Int(each.quantity))
+  delivered = above.delivered + counted(world.delivered, name) + removed
   needed = above.still_needed + max(remaining - counted(world.delivered, name), 0)
   other_use = above.other_use + counted(world.other_uses, name)
   returns = counted(world.returns, name)
-  removed = above.removed + world.removed
-    .filter(each => each.part == name)
-    .flat_map(each => List.filled(each.quantity, Int(each.cut_on.day_number())))
 
   own = world.claimed.filter(lot => lot.part == name)
   claimed = own.sum(lot => Int(lot.quantity))
   lots = lots_to_judge(world, name, above.enclosed - above.inside.size)
   judged = lots.sum(lot => Int(lot.quantity))
-  by_cut = units_under(world, lots, [], _ => claimed).size
-  forecast = units_under(
-    world,
-    lots,
-    removed,
-    day => allowed(world, made, terms, day, last_day) - delivered,
-  ).size
-  in_time =
-    units_under(world, lots, removed, day => allowed(world, made, terms, day, day) - delivered).size
-  days = units_under(world, lots, removed, day => {
+  by_cut = units_under(world, lots, _ => claimed).size
+  forecast =
+    units_under(world, lots, day => allowed(world, made, terms, day, last_day) - delivered).size
+  in_time = units_under(world, lots, day => allowed(world, made, terms, day, day) - delivered).size
+  days = units_under(world, lots, day => {
     allowed(world, made, terms, day, day) - delivered - above.inside.size
   })
 
   committed = days.size
-  made[name] = Made { used: delivered + above.inside.size, days, removed }
+  made[name] = Made { used: delivered + above.inside.size, days }
 
   var loose = List.filled(committed, Fate.charged), inside = copy above.inside
   var credited = 0, taken_apart = 0
@@ -238,7 +220,6 @@ fn judge(
     inside: inside + loose,
     delivered,
     enclosed: above.enclosed + own.filter(lot => not lot.built_in).sum(lot => Int(lot.quantity)),
-    removed,
     paid_before: taken_apart,
     still_needed: needed - rejected.still_needed,
     other_use: other_use - rejected.other_use,
@@ -260,7 +241,6 @@ pub fn modeled(world: Cancellation) -> Assessment {
         heir.inside.extend(below.inside)
         heir.enclosed += below.enclosed
         heir.delivered += below.delivered
-        heir.removed.extend(below.removed)
         heir.paid_before += below.paid_before
         heir.still_needed += below.still_needed
         heir.other_use += below.other_use

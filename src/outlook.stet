@@ -9,16 +9,21 @@ part proofs/outlook
 // The plans for the forecasts alone, for the started assemblies alone, and for both.
 pub type Outlook { forecast: Plan, started: Plan, both: Plan }
 
-// Both lists follow the catalog's order.
-pub fn Outlook.new(catalog: Catalog, demand: [List<Due>], started: [Quantity]) -> Outlook {
-  claim if succeeds { result.is_for(catalog, demand, started) }
+// The lists follow the catalog's order.
+pub fn Outlook.new(
+  catalog: Catalog,
+  demand: [List<Due>],
+  started: [Quantity],
+  gone: [Quantity],
+) -> Outlook {
+  claim if succeeds { result.is_for(catalog, demand, started, gone) }
 
   no_demand = catalog.entries.map(_ => List<Due>())
   none_started = catalog.entries.map(_ => Quantity(0))
   Outlook {
-    forecast: Plan(catalog, demand, none_started),
-    started: Plan(catalog, no_demand, started),
-    both: Plan(catalog, demand, started),
+    forecast: Plan(catalog, demand, none_started, gone),
+    started: Plan(catalog, no_demand, started, gone),
+    both: Plan(catalog, demand, started, gone),
   }
 }
 

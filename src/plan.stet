@@ -1,22 +1,28 @@
 // Works back from the demand for products to the days on which each part has to be ordered.
 import ./catalog { Catalog }
-import ./quantities { Quantity, in_whole_packs, plus, times }
+import ./quantities { Quantity, in_packs_after, plus, times }
 import ./timeline { AnyDay, Due, Timeline, due_by, last_day }
 
 part proofs/plan
 
-// Both lists follow the catalog's order. `builds` has the days on which work has to start on an
+// The lists follow the catalog's order. `builds` has the days on which work has to start on an
 // assembly, which is when its components have to be there. It's empty for other parts.
-pub type Plan { demand: List<Timeline>, builds: List<Timeline> }
+pub type Plan { demand: List<Timeline>, builds: List<Timeline>, gone: List<Quantity> }
 
 // `demand` has what's forecast for each part of the catalog. The units of an assembly that were
-// already `started` need their components, even if the demand doesn't call for them.
-pub fn Plan.new(catalog: Catalog, demand: [List<Due>], started: [Quantity]) -> Plan {
-  require demand.size == catalog.entries.size, started.size == demand.size
+// already `started` need their components, even if the demand doesn't call for them. Each
+// part's packs start with its units that are `gone`, which the plan doesn't otherwise count.
+pub fn Plan.new(
+  catalog: Catalog,
+  demand: [List<Due>],
+  started: [Quantity],
+  gone: [Quantity],
+) -> Plan {
+  require demand.size == catalog.entries.size, started.size == demand.size, gone.size == demand.size
 
-  claim if succeeds { result.is_for(catalog, demand, started) }
+  claim if succeeds { result.is_for(catalog, demand, started, gone) }
 
-  var plan = Plan { demand: demand.map(dues => Timeline(dues)), builds: [] }
+  var plan = Plan { demand: demand.map(dues => Timeline(dues)), builds: [], gone }
   for at, entry in catalog.entries {
     invariant every done in 0..at { plan.has_builds(catalog, started, done) }
 
@@ -58,7 +64,7 @@ fn Plan.builds_of(self, catalog: Catalog, at: Size) -> Timeline {
     @builds[use.assembly].add_starts(edit starts, lead_days, use.quantity)
   }
 
-  Timeline(starts, entry.terms.pack_size, earlier)
+  Timeline(starts, entry.terms.pack_size, earlier, @gone[at])
 }
 
 // Returns how many of a part had to be ordered or started up to and including `day`.
@@ -72,5 +78,5 @@ pub fn Plan.required_by(self, catalog: Catalog, at: Size, day: Int) -> Quantity 
     needed = plus(needed, times(assemblies, use.quantity))
   }
 
-  in_whole_packs(needed, terms.pack_size)
+  in_packs_after(@gone[at], needed, terms.pack_size)
 }

@@ -26,7 +26,7 @@ fn parts() -> List<Part> {
 // new total.
 fn rises(parts: [Part], name: Str) -> List<(Int, Int)> {
   catalog = Catalog(parts)
-  plan = Plan(catalog, [[Due { day: 100, quantity: 10 }], [], []], [0, 0, 0])
+  plan = Plan(catalog, [[Due { day: 100, quantity: 10 }], [], []], [0, 0, 0], [0, 0, 0])
   at = catalog.position(name)
   var found = List<(Int, Int)>()
   for day in 0..200 {

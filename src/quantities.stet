@@ -27,6 +27,17 @@ pub fn in_whole_packs(wanted: Quantity, pack_size: Positive) -> Quantity {
   times(wanted.ceil_div(pack_size), pack_size)
 }
 
+// The same, once the packs have had to cover units that are `gone` as well. Those aren't counted.
+pub fn in_packs_after(gone: Quantity, wanted: Quantity, pack_size: Positive) -> Quantity {
+  claim if succeeds { result == packs_after(gone, wanted, pack_size) }
+
+  in_whole_packs(plus(gone, wanted), pack_size) - gone
+}
+
+pub spec fn packs_after(gone: Int, wanted: Int, pack_size: Positive) -> Int {
+  whole_packs(gone + wanted, pack_size) - gone
+}
+
 // The least multiple of the pack size that covers `wanted`.
 pub spec fn whole_packs(wanted: Int, pack_size: Positive) -> Int {
   opaque
@@ -47,4 +58,5 @@ expect in_whole_packs(0, 100) == 0
 expect in_whole_packs(100, 100) == 100
 expect in_whole_packs(101, 100) == 200
 expect in_whole_packs(Int.max_value(), 2) fails :too_large
+expect [0, 200, 201].map(wanted => in_packs_after(800, Quantity(wanted), 1000)) == [200, 200, 1200]
 expect plus(Int.max_value(), 1) fails :too_large

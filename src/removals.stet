@@ -1,12 +1,16 @@
 // Stock that was settled under an earlier cut and has left the supplier. The requirement that it
-// filled stays filled for the lots that were ordered by the day of that cut, and for no others.
+// filled stays filled for the lots that were ordered by the day of that cut. For later lots it's
+// both demand and a delivery, so it changes only where their packs end.
 import time { Date, epoch_day }
 import ./cancellation { Count, Removal }
 import ./catalog { Catalog }
 import ./counts { contents_by_part, totals_by_part }
 import ./problem { Problem }
 import ./quantities { Quantity, plus }
-import ./terms { removed_since, with_contents }
+import ./terms { removed_as_of, with_contents }
+
+// The stock that was removed under a cut of some day or later, and under the cuts before that day.
+pub data Removed { since: List<Count>, before: List<Count> }
 
 pub fn check_removals(removals: [Removal], catalog: Catalog, cut_on: Date) {
   for removal in removals {
@@ -17,13 +21,18 @@ pub fn check_removals(removals: [Removal], catalog: Catalog, cut_on: Date) {
   }
 }
 
-// Returns the removed stock that counts against a lot that was ordered on `day`.
-pub fn removed_for(removals: [Removal], day: Int) -> List<Count> {
-  claim result == removed_since(removals, day)
+// Divides up the removed stock for a lot that was ordered on `day`.
+pub fn removed_for(removals: [Removal], day: Int) -> Removed {
+  claim result == removed_as_of(removals, day)
 
-  removals
-    .filter(each => each.cut_on.day_number() >= day)
-    .map(each => Count { part: each.part, quantity: each.quantity })
+  Removed {
+    since: removals
+      .filter(each => each.cut_on.day_number() >= day)
+      .map(each => Count { part: each.part, quantity: each.quantity }),
+    before: removals
+      .filter(each => each.cut_on.day_number() < day)
+      .map(each => Count { part: each.part, quantity: each.quantity }),
+  }
 }
 
 // Returns the last day for which `removed_for` gives the same as for `day`.
@@ -55,4 +64,23 @@ pub fn removed_by_part(removed: [Count], catalog: Catalog) -> List<Quantity> {
   }
 
   totals
+}
+
+// Returns how many of each part left under the earlier cuts. Only packs go by that, so a case that
+// has none is spared the work.
+pub fn gone_by_part(removed: Removed, catalog: Catalog) -> List<Quantity> {
+  claim if succeeds { are_gone(result, catalog, removed) }
+
+  if catalog.entries.all(entry => entry.terms.pack_size == 1) {
+    return List.filled(catalog.entries.size, Quantity(0))
+  }
+
+  removed_by_part(removed.before, catalog)
+}
+
+pub spec fn are_gone(gone: [Quantity], catalog: Catalog, removed: Removed) -> Bool {
+  gone.size == catalog.entries.size and every at, entry in catalog.entries {
+    entry.terms.pack_size == 1
+      or gone[at] == with_contents(catalog.given, removed.before, entry.terms)
+  }
 }

@@ -27,7 +27,7 @@ test "stock that was too early stays so once the paid stock has left" {
   expect answer.payment == 0 and answer.lines[0].rejected == Rejected { too_early: 200 }
 }
 
-test "a lot that was ordered after that cut is judged without the removed stock" {
+test "with no packs, a lot that was ordered after that cut is judged without the removed stock" {
   answer = assess(second_claim([lot("bulb", june(5), 100)]))
   expect (answer.lines[0].claimed, answer.lines[0].payable) == (300, 100)
   expect answer.payment == 150
@@ -76,7 +76,7 @@ test "removed stock that's too much to count is refused" {
   expect assess(second) fails :too_large
 }
 
-// These two pin what README.md's limits and NOTES.md's open question say.
+// This pins what README.md's limits say.
 test "a claim that keeps the settled lot in place of a rejected one can be paid again" {
   var second = second_claim()
   second.forecasts[0] = forecast("lamp", march(1), [(march(31), 200)])
@@ -86,11 +86,53 @@ test "a claim that keeps the settled lot in place of a rejected one can be paid 
   expect assess(second).payment == 300
 }
 
-test "a later lot is judged as if the rest of a removed pack were still to be bought" {
+// Of a pack of 1,000 bulbs, 200 went into lamps that were delivered, and 800 were removed. The
+// bulbs for 250 more lamps have to be ordered on 5 June.
+fn after_a_pack(claimed: [Lot]) -> Cancellation {
+  var second = Cancellation { ..second_claim(), claimed, delivered: [count("lamp", 100)] }
+  second.parts[1].pack_size = 1000
+  second.removed = [removal("bulb", 800, march(28))]
+  second.forecasts[1] = forecast("lamp", march(28), [(march(31), 100)])
+  second.forecasts[2] = forecast("lamp", may(1), [(june(30), 250)])
+  second
+}
+
+test "once the rest of a pack has left, the next demand takes a whole new one, and no sooner" {
+  in_time = assess(after_a_pack([lot("bulb", june(5), 1000)]))
+  expect in_time.lines[0].payable == 1000 and in_time.payment == 1500
+
+  early = assess(after_a_pack([lot("bulb", june(4), 1000)]))
+  expect early.lines[0].rejected == Rejected { too_early: 1000 } and early.payment == 0
+}
+
+test "the bulbs inside removed lamps have left their pack too" {
+  var second = after_a_pack([lot("bulb", june(4), 1000), lot("bulb", june(5), 1000)])
+  second.removed = [removal("lamp", 150, march(28)), removal("bulb", 500, april(2))]
+  expect assess(second).lines[0].payable == 1000
+  second.claimed = [lot("bulb", june(4), 1000)]
+  expect assess(second).payment == 0
+}
+
+test "no new pack is required while the units that stayed are enough" {
   var second = second_claim([lot("bulb", june(5), 1000)])
   second.parts[1].pack_size = 1000
   second.removed = [removal("bulb", 800, march(28))]
   second.forecasts[1] = forecast("lamp", march(28), [(june(30), 100)])
-  second.forecasts[2] = forecast("lamp", may(1), [(june(30), each(100, 150))])
-  expect assess(second).lines[0].payable == 200 + 800
+  (lamps, payable) = each((100, 200), (150, 200 + 1000))
+  second.forecasts[2] = forecast("lamp", may(1), [(june(30), lamps)])
+  expect assess(second).lines[0].payable == payable
+}
+
+// This pins NOTES.md's open question.
+test "the rest of a removed pack is required of any later lot, if nothing shows where it went" {
+  var second = after_a_pack([lot("bulb", april(1), 1000)])
+  second.forecasts.remove_range(0, 2)
+  second.delivered = []
+  expect assess(second).lines[0].payable == 200
+}
+
+test "with no packs, stock that left before every lot needn't be counted, however much it is" {
+  var second = second_claim()
+  second.removed = List.filled(2, removal("lamp", Int.max_value(), march(5)))
+  expect assess(second).payment == 300
 }

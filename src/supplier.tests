@@ -233,14 +233,16 @@ test "when the settled stock has left, none that was rejected counts in its plac
   expect checked >= cases / 4
 }
 
-// There are no packs here, since a later lot is judged as if the rest of a removed pack were still
-// to be bought. NOTES.md has that as an open question.
 test "nor does it gain or lose by stock that left under either of two earlier cuts" {
   set_time_limit(120s)
+  has_packs = each(false, true)
   var checked = 0
   for seed in 0..cases {
     var world = any_cancellation(seed)
-    for edit terms in world.parts { terms.pack_size = 1 }
+    if not has_packs {
+      for edit terms in world.parts { terms.pack_size = 1 }
+    }
+
     var supplier = Supplier(world)
     for _ in 0..2 {
       first_day = supplier.cut_day() + 1

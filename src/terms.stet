@@ -4,6 +4,7 @@ import time { epoch_day }
 import ./builds { Build }
 import ./cancellation { Cancellation, Component, Count, Forecast, Lot, Part, Removal, oldest_first }
 import ./quantities { whole_packs }
+import ./removals { Removed }
 import ./timeline { last_day }
 
 // How many of a part go straight into one unit of the assembly that has this parts list.
@@ -78,25 +79,30 @@ pub spec fn with_contents(parts: [Part], counts: [Count], terms: Part) -> Int {
   counted(counts, terms.name) + contained(parts, counts, terms, parts.size)
 }
 
-// The stock that was removed under a cut on `day` or later.
-pub spec fn removed_since(removals: [Removal], day: Int) -> [Count] {
-  removals
-    .filter(each => day <= epoch_day(each.cut_on))
-    .map(each => Count { part: each.part, quantity: each.quantity })
+// The stock that was removed under a cut on `day` or later, and under the cuts before it.
+pub spec fn removed_as_of(removals: [Removal], day: Int) -> Removed {
+  Removed {
+    since: removals
+      .filter(each => day <= epoch_day(each.cut_on))
+      .map(each => Count { part: each.part, quantity: each.quantity }),
+    before: removals
+      .filter(each => epoch_day(each.cut_on) < day)
+      .map(each => Count { part: each.part, quantity: each.quantity }),
+  }
 }
 
 // Removed assemblies have no date, and count as started once any other unit of the part does.
 pub spec fn started_with(
   parts: [Part],
   built: [Build],
-  removed: [Count],
+  removed: Removed,
   terms: Part,
   day: Int,
 ) -> Int {
   claim result >= 0
 
   started = started_by(built, terms.name, day)
-  if started == 0 { 0 } else { started + with_contents(parts, removed, terms) }
+  if started == 0 { 0 } else { started + with_contents(parts, removed.since, terms) }
 }
 
 // How many of a part had to be ordered or started by `day`, going by the forecasts that stood at
@@ -104,13 +110,16 @@ pub spec fn started_with(
 // for the assemblies that have to be started by the time it arrives, or already were, all in whole
 // packs. An assembly's firm window doesn't reach its components.
 //
+// The units that were removed under earlier cuts count both as demand that's already due and as
+// delivered, with all that's inside them.
+//
 // It looks up through at most `levels` assemblies. No chain of them is longer than the list of
 // parts.
 pub spec fn needed_by(
   parts: [Part],
   forecasts: [Forecast],
   built: [Build],
-  removed: [Count],
+  removed: Removed,
   terms: Part,
   known_on: Int,
   day: Int,
@@ -130,7 +139,8 @@ pub spec fn needed_by(
     )
   })
 
-  whole_packs(own + for_assemblies, terms.pack_size)
+  gone = with_contents(parts, removed.before, terms)
+  whole_packs(gone + own + for_assemblies, terms.pack_size) - gone
 }
 
 // The started assemblies count only if the forecasts need more of the part than the packs that were
@@ -139,7 +149,7 @@ pub spec fn called_for(
   parts: [Part],
   forecasts: [Forecast],
   built: [Build],
-  removed: [Count],
+  removed: Removed,
   terms: Part,
   known_on: Int,
   day: Int,
@@ -150,7 +160,7 @@ pub spec fn called_for(
     needed_by(parts, forecasts, built, removed, terms, known_on, day, terms.firm_days, parts.size)
   opened = needed_by(parts, [], built, removed, terms, known_on, day, terms.firm_days, parts.size)
   if both > opened { return both }
-  needed_by(parts, forecasts, [], [], terms, known_on, day, terms.firm_days, parts.size)
+  needed_by(parts, forecasts, [], removed, terms, known_on, day, terms.firm_days, parts.size)
 }
 
 // How many of a part had to be ordered by `day`, for a lot that was ordered on `ordered`, beyond
@@ -160,7 +170,7 @@ pub spec fn required_by(
   parts: [Part],
   forecasts: [Forecast],
   built: [Build],
-  removed: [Count],
+  removed: Removed,
   terms: Part,
   ordered: Int,
   day: Int,
@@ -170,7 +180,7 @@ pub spec fn required_by(
     called_for(parts, forecasts, built, removed, terms, ordered, day),
   )
 
-  max(most - with_contents(parts, removed, terms), 0)
+  max(most - with_contents(parts, removed.since, terms), 0)
 }
 
 pub spec fn counted(counts: [Count], name: Str) -> Int {
@@ -208,7 +218,7 @@ pub spec fn required_on_its_day(given: Cancellation, built: [Build], terms: Part
     given.parts,
     given.forecasts,
     built,
-    removed_since(given.removed, day),
+    removed_as_of(given.removed, day),
     terms,
     day,
     day,
@@ -219,7 +229,7 @@ pub spec fn required_on_its_day(given: Cancellation, built: [Build], terms: Part
 // what removed stock has filled.
 pub spec fn forecast_on_its_day(given: Cancellation, built: [Build], terms: Part, lot: Lot) -> Int {
   day = epoch_day(lot.ordered)
-  removed = removed_since(given.removed, day)
+  removed = removed_as_of(given.removed, day)
   required_by(given.parts, given.forecasts, built, removed, terms, day, last_day)
 }
 

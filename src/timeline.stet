@@ -1,8 +1,9 @@
 // Quantities that fall due over time, kept as running totals.
-import ./quantities { Positive, Quantity, in_whole_packs, packs_last, plus, times, whole_packs }
+import ./quantities { Positive, Quantity, in_packs_after, packs_after, packs_last, plus, times }
 
 // A day is a date's day number, and this is that of the last date, 9999-12-31.
 pub const last_day = 2_932_896
+pub const before_any_date = -719_529  // The first is 0000-01-01.
 
 pub type Day = Int where it <= last_day
 
@@ -20,31 +21,33 @@ pub type Timeline { pub readonly opening: Quantity, totals: List<Due> }
   claim is_rising(@totals)
 
 // With a pack size, a pack falls due with the first unit of it that's needed, and what's left of it
-// serves later days. The `earlier` units are needed before any day.
+// serves later days. The `earlier` units are needed before any day, and the packs start with
+// the units that are `gone`.
 pub fn Timeline.new(
   take dues: List<Due>,
   pack_size: Positive = 1,
   earlier: Quantity = 0,
+  gone: Quantity = 0,
 ) -> Timeline {
-  claim if succeeds { result.opening == whole_packs(earlier, pack_size) }
+  claim if succeeds { result.opening == packs_after(gone, earlier, pack_size) }
   claim if succeeds {
     every day: AnyDay {
       result.reached_by(day.number)
-        == whole_packs(earlier + due_by(old dues, day.number), pack_size)
+        == packs_after(gone, earlier + due_by(old dues, day.number), pack_size)
     }
   }
 
   dues.sort_by_int(due => due.day)
-  opening = in_whole_packs(earlier, pack_size)
+  opening = in_packs_after(gone, earlier, pack_size)
   var totals = List<Due>(), needed: Quantity = earlier, covered: Quantity = opening
   for at, due in dues {
     invariant needed == earlier + dues[..at].sum(each => each.quantity)
-    invariant covered == whole_packs(needed, pack_size)
+    invariant covered == packs_after(gone, needed, pack_size)
     invariant covered == (totals.last()?.quantity else opening) and opening <= covered
     invariant every total in totals { at > 0 and total.day <= dues[at - 1].day }
     invariant every day: AnyDay {
       max(opening, latest(totals, day.number))
-        == whole_packs(earlier + due_by(dues[..at], day.number), pack_size)
+        == packs_after(gone, earlier + due_by(dues[..at], day.number), pack_size)
     }
 
     spec had = needed
@@ -57,11 +60,11 @@ pub fn Timeline.new(
     }
 
     if needed <= covered {
-      proof packs_last(had, needed, pack_size)
+      proof packs_last(gone + had, gone + needed, pack_size)
       continue
     }
 
-    covered = in_whole_packs(needed, pack_size)
+    covered = in_packs_after(gone, needed, pack_size)
     if totals.last()?.day == due.day { _ = totals.pop() }
     totals.push(Due { day: due.day, quantity: covered })
   }

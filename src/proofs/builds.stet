@@ -1,6 +1,6 @@
 part of builds
 
-import ../cancellation { Count }
+import ../removals { Removed }
 import ../terms { started_with }
 
 // Each part's count is what had been started of it by the end of `day`.
@@ -8,7 +8,7 @@ pub spec fn is_started_on(
   started: [Quantity],
   catalog: Catalog,
   built: [Build],
-  removed: [Count],
+  removed: Removed,
   day: Int,
 ) -> Bool {
   started.size == catalog.entries.size and every at, entry in catalog.entries {

@@ -3,7 +3,8 @@ part of history
 import ../builds { is_started_on }
 import ../cancellation { Part }
 import ../outlook { outlook_follows_forecasts }
-import ../terms { called_for, is_replaced, needed_by, standing, started_by, with_contents }
+import ../removals { are_gone }
+import ../terms { called_for, is_replaced, standing, with_contents }
 
 // Each revision's product is the position of the part that its forecast names.
 pub spec fn History.is_for(self, catalog: Catalog) -> Bool {
@@ -147,7 +148,7 @@ spec fn History.needed_until(
   self,
   catalog: Catalog,
   built: [Build],
-  removed: [Count],
+  removed: Removed,
   terms: Part,
   known_on: Int,
   day: Int,
@@ -162,7 +163,7 @@ spec fn History.is_found(
   self,
   catalog: Catalog,
   built: [Build],
-  removed: [Count],
+  removed: Removed,
   order: Order,
   until: Int,
   found: Requirement,
@@ -170,16 +171,16 @@ spec fn History.is_found(
   if order.part >= catalog.entries.size { return false }
   if order.day > @cut_day { return found == Requirement {} }
   terms = catalog.terms_at(order.part)
-  gone = with_contents(catalog.given, removed, terms)
-  found.so_far + gone == max(
-    gone,
+  filled = with_contents(catalog.given, removed.since, terms)
+  found.so_far + filled == max(
+    filled,
     max(
       @needed_until(catalog, built, removed, terms, order.day - 1, order.day, until),
       @needed_until(catalog, built, removed, terms, order.day, order.day, until),
     ),
   )
-    and found.in_all + gone == max(
-      gone,
+    and found.in_all + filled == max(
+      filled,
       max(
         @needed_until(catalog, built, removed, terms, order.day - 1, last_day, until),
         @needed_until(catalog, built, removed, terms, order.day, last_day, until),
@@ -187,108 +188,21 @@ spec fn History.is_found(
     )
 }
 
-proof fn nothing_is_found_yet(
-  history: History,
-  catalog: Catalog,
-  built: [Build],
-  removed: [Count],
-  first_day: Int,
-) {
-  require every build in built { first_day <= build.day }
-  require every forecast in history.given { first_day <= epoch_day(forecast.issued) }
-  claim every entry in catalog.entries {
-    every known_on: AnyDay {
-      every day: AnyDay {
-        history.needed_until(
-          catalog, built, removed, entry.terms, known_on.number, day.number, first_day,
-        ) == 0
-      }
-    }
-  } by {
-    terms = entry.terms
-    nothing_is_needed_yet(
-      catalog.given, history.given, built, removed, terms, known_on.number, day.number,
-      terms.firm_days, catalog.given.size,
-    )
-    nothing_is_needed_yet(
-      catalog.given,
-      history.given,
-      [],
-      [],
-      terms,
-      known_on.number,
-      day.number,
-      terms.firm_days,
-      catalog.given.size,
-    )
-  }
-}
-
-spec fn is_before_all(forecasts: [Forecast], built: [Build], day: Int) -> Bool {
-  every forecast in forecasts { day < epoch_day(forecast.issued) }
-    and every build in built { day < build.day }
-}
-
-proof fn nothing_is_needed_yet(
-  parts: [Part],
-  forecasts: [Forecast],
-  built: [Build],
-  removed: [Count],
-  terms: Part,
-  known_on: Int,
-  day: Int,
-  firm_days: Int,
-  levels: Int,
-) {
-  decreases levels
-  claim if is_before_all(forecasts, built, known_on) {
-    needed_by(parts, forecasts, built, removed, terms, known_on, day, firm_days, levels) == 0
-  }
-
-  if levels > 0 and is_before_all(forecasts, built, known_on) {
-    prove every assembly in parts {
-      started_by(built, assembly.name, known_on) == 0
-        and needed_by(
-          parts,
-          forecasts,
-          built,
-          removed,
-          assembly,
-          known_on,
-          day + terms.lead_days,
-          0,
-          levels - 1,
-        ) == 0
-    } by {
-      nothing_is_needed_yet(
-        parts,
-        forecasts,
-        built,
-        removed,
-        assembly,
-        known_on,
-        day + terms.lead_days,
-        0,
-        levels - 1,
-      )
-    }
-  }
-}
-
 // The outlook of one day is right until the next forecast or build.
 proof fn outlook_lasts(
   history: History,
   catalog: Catalog,
   built: [Build],
-  removed: [Count],
+  removed: Removed,
   demand: [List<Due>],
   started: [Quantity],
+  gone: [Quantity],
   outlook: Outlook,
   first_day: Int,
   next_day: Int,
   at: Size,
 ) {
-  require outlook.is_for(catalog, demand, started)
+  require outlook.is_for(catalog, demand, started, gone), are_gone(gone, catalog, removed)
   require is_demand_on(demand, catalog, history.given, first_day)
   require is_started_on(started, catalog, built, removed, first_day)
   require every build in built { not (first_day < build.day < next_day) }
@@ -317,7 +231,8 @@ proof fn outlook_lasts(
     }
 
     outlook_follows_forecasts(
-      outlook, catalog, demand, started, history.given, built, removed, known_on, at, day.number,
+      outlook, catalog, demand, started, gone, history.given, built, removed, known_on, at,
+      day.number,
     )
   }
 }

@@ -1,8 +1,9 @@
 part of outlook
 
 import ../builds { Build, is_started_on }
-import ../cancellation { Count, Forecast }
+import ../cancellation { Forecast }
 import ../plan { is_demand_on, plan_follows_forecasts }
+import ../removals { Removed, are_gone }
 import ../terms { called_for }
 
 spec fn no_demand_for(catalog: Catalog) -> [List<Due>] { catalog.entries.map(_ => List<Due>()) }
@@ -14,10 +15,11 @@ pub spec fn Outlook.is_for(
   catalog: Catalog,
   demand: [List<Due>],
   started: [Quantity],
+  gone: [Quantity],
 ) -> Bool {
-  @forecast.is_for(catalog, demand, none_started_of(catalog))
-    and @started.is_for(catalog, no_demand_for(catalog), started)
-    and @both.is_for(catalog, demand, started)
+  @forecast.is_for(catalog, demand, none_started_of(catalog), gone)
+    and @started.is_for(catalog, no_demand_for(catalog), started, gone)
+    and @both.is_for(catalog, demand, started, gone)
 }
 
 pub spec fn Outlook.required(self, catalog: Catalog, at: Size, day: Int) -> Int {
@@ -35,16 +37,18 @@ pub proof fn outlook_follows_forecasts(
   catalog: Catalog,
   demand: [List<Due>],
   started: [Quantity],
+  gone: [Quantity],
   forecasts: [Forecast],
   built: [Build],
-  removed: [Count],
+  removed: Removed,
   known_on: Int,
   at: Size,
   day: Int,
 ) {
-  require outlook.is_for(catalog, demand, started), at < catalog.entries.size
+  require outlook.is_for(catalog, demand, started, gone), at < catalog.entries.size
   require is_demand_on(demand, catalog, forecasts, known_on)
   require is_started_on(started, catalog, built, removed, known_on)
+  require are_gone(gone, catalog, removed)
   claim outlook.required(catalog, at, day)
     == called_for(catalog.given, forecasts, built, removed, catalog.terms_at(at), known_on, day)
 
@@ -53,9 +57,10 @@ pub proof fn outlook_follows_forecasts(
     catalog,
     demand,
     none_started_of(catalog),
+    gone,
     forecasts,
     [],
-    [],
+    removed,
     known_on,
     at,
     day,
@@ -65,6 +70,7 @@ pub proof fn outlook_follows_forecasts(
     catalog,
     no_demand_for(catalog),
     started,
+    gone,
     [],
     built,
     removed,
@@ -73,6 +79,6 @@ pub proof fn outlook_follows_forecasts(
     day,
   )
   plan_follows_forecasts(
-    outlook.both, catalog, demand, started, forecasts, built, removed, known_on, at, day,
+    outlook.both, catalog, demand, started, gone, forecasts, built, removed, known_on, at, day,
   )
 }

@@ -1,9 +1,10 @@
 part of plan
 
 import ../builds { Build, is_started_on }
-import ../cancellation { Count, Forecast }
+import ../cancellation { Forecast }
 import ../catalog { Use, uses_match_parts_lists }
-import ../quantities { whole_packs }
+import ../quantities { packs_after }
+import ../removals { Removed, are_gone }
 import ../terms { demand_by, needed_by, started_with }
 
 // The units of a part that go into the builds which have to start by `day`.
@@ -17,11 +18,11 @@ spec fn Plan.for_builds(self, uses: [Use], day: Int) -> Int {
 
 // This is `needed_by` for one level, with the plan's timelines standing for the levels above.
 spec fn Plan.needed(self, catalog: Catalog, at: Size, day: Int, firm_days: Int) -> Int {
-  if at >= catalog.entries.size or at >= @demand.size { return 0 }
+  if at >= catalog.entries.size or at >= @demand.size or at >= @gone.size { return 0 }
   entry = catalog.entries[at]
   arrives = day + entry.terms.lead_days
   own = @demand[at].reached_by(max(arrives, day + firm_days))
-  whole_packs(own + @for_builds(entry.uses, arrives), entry.terms.pack_size)
+  packs_after(@gone[at], own + @for_builds(entry.uses, arrives), entry.terms.pack_size)
 }
 
 pub spec fn Plan.required(self, catalog: Catalog, at: Size, day: Int) -> Int {
@@ -49,8 +50,16 @@ spec fn Plan.has_builds(self, catalog: Catalog, started: [Quantity], at: Size) -
     })
 }
 
-pub spec fn Plan.is_for(self, catalog: Catalog, demand: [List<Due>], started: [Quantity]) -> Bool {
+pub spec fn Plan.is_for(
+  self,
+  catalog: Catalog,
+  demand: [List<Due>],
+  started: [Quantity],
+  gone: [Quantity],
+) -> Bool {
   demand.size == catalog.entries.size
+    and gone.size == demand.size
+    and @gone == gone
     and @has_demand(demand)
     and every at in 0..demand.size { @has_builds(catalog, started, at) }
 }
@@ -58,6 +67,7 @@ pub spec fn Plan.is_for(self, catalog: Catalog, demand: [List<Due>], started: [Q
 // A part's builds depend only on those of the parts before it.
 proof fn builds_are_kept(before: Plan, after: Plan, catalog: Catalog, at: Size) {
   require identical(before.demand, after.demand),
+    before.gone == after.gone,
     before.builds.is_prefix_of(after.builds),
     at <= before.builds.size
   claim every day: AnyDay {
@@ -86,15 +96,18 @@ pub proof fn plan_follows_forecasts(
   catalog: Catalog,
   demand: [List<Due>],
   started: [Quantity],
+  gone: [Quantity],
   forecasts: [Forecast],
   built: [Build],
-  removed: [Count],
+  removed: Removed,
   known_on: Int,
   at: Size,
   day: Int,
 ) {
-  require plan.is_for(catalog, demand, started), is_demand_on(demand, catalog, forecasts, known_on)
+  require plan.is_for(catalog, demand, started, gone),
+    is_demand_on(demand, catalog, forecasts, known_on)
   require is_started_on(started, catalog, built, removed, known_on)
+  require are_gone(gone, catalog, removed)
   require at < catalog.entries.size
 
   spec terms = catalog.terms_at(at)
@@ -104,8 +117,8 @@ pub proof fn plan_follows_forecasts(
   )
 
   level_follows_forecasts(
-    plan, catalog, demand, started, forecasts, built, removed, known_on, at, day, terms.firm_days,
-    catalog.given.size,
+    plan, catalog, demand, started, gone, forecasts, built, removed, known_on, at, day,
+    terms.firm_days, catalog.given.size,
   )
 }
 
@@ -114,17 +127,20 @@ proof fn level_follows_forecasts(
   catalog: Catalog,
   demand: [List<Due>],
   started: [Quantity],
+  gone: [Quantity],
   forecasts: [Forecast],
   built: [Build],
-  removed: [Count],
+  removed: Removed,
   known_on: Int,
   at: Size,
   day: Int,
   firm_days: Int,
   levels: Int,
 ) {
-  require plan.is_for(catalog, demand, started), is_demand_on(demand, catalog, forecasts, known_on)
+  require plan.is_for(catalog, demand, started, gone),
+    is_demand_on(demand, catalog, forecasts, known_on)
   require is_started_on(started, catalog, built, removed, known_on)
+  require are_gone(gone, catalog, removed)
   require at < catalog.entries.size, at < levels
   decreases at
   claim plan.needed(catalog, at, day, firm_days) == needed_by(
@@ -163,6 +179,7 @@ proof fn level_follows_forecasts(
       catalog,
       demand,
       started,
+      gone,
       forecasts,
       built,
       removed,

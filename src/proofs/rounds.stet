@@ -1,7 +1,8 @@
 part of liability
 
 import ../cancellation { Forecast }
-import ../terms { called_for, needed_by, removed_since, started_by, started_with }
+import ../removals { Removed }
+import ../terms { called_for, needed_by, removed_as_of, started_by, started_with }
 import ../timeline { last_day }
 
 // Why `assess` needs no more rounds than there are parts. A part's ruling depends only on the
@@ -30,7 +31,7 @@ proof fn needs_agree(
   one: [Build],
   other: [Build],
   forecasts: [Forecast],
-  removed: [Count],
+  removed: Removed,
   at: Size,
   known_on: Int,
   day: Int,
@@ -90,7 +91,7 @@ proof fn calls_agree(
   one: [Build],
   other: [Build],
   forecasts: [Forecast],
-  removed: [Count],
+  removed: Removed,
   at: Size,
   known_on: Int,
   day: Int,
@@ -124,7 +125,7 @@ proof fn purchases_agree(one: Working, other: Working, at: Size) {
     one.facts[at].purchases[index] == other.facts[at].purchases[index]
   } by {
     day = epoch_day(lot.ordered)
-    removed = removed_since(given.removed, day)
+    removed = removed_as_of(given.removed, day)
     calls_agree(catalog, one.built, other.built, given.forecasts, removed, at, day - 1, day)
     calls_agree(catalog, one.built, other.built, given.forecasts, removed, at, day, day)
     calls_agree(catalog, one.built, other.built, given.forecasts, removed, at, day - 1, last_day)
