@@ -1,4 +1,4 @@
-// The forecasts up to and including the cut, and what they required on the day of each order.
+// The forecasts up to and including the cut, and what they required on the day of each lot.
 import time { Date, epoch_day }
 import ./builds { Build, started_on, with_removed }
 import ./cancellation { Forecast, Removal }
@@ -31,8 +31,8 @@ type Revision { product: Size, issued: Int, demand: List<Due>, given: ProofOnly<
     due_by(@demand, day.number) == forecast_by(@given, day.number)
   }
 
-// An order for the part at this position in the catalog.
-pub data Order { part: Size, day: Int }
+// The day on which a lot of the part at this position in the catalog was ordered.
+pub data LotDay { part: Size, day: Int }
 
 // How many of a part the forecasts of one day called for since they began, beyond what removed
 // stock has filled: `so_far` had to be ordered by that day, and `in_all` sooner or later.
@@ -152,68 +152,68 @@ fn total_of(dues: [Due]) -> Quantity {
   total
 }
 
-// Returns what was required on the day of each order. The orders between one earlier cut and the
+// Returns what was required on the day of each lot. The lots between one earlier cut and the
 // next are judged together, since the same removed stock counts against them all.
 pub fn History.requirements(
   self,
   catalog: Catalog,
   built: [Build],
   removals: [Removal],
-  orders: [Order],
+  lots: [LotDay],
 ) -> List<Requirement> {
-  require orders.map(order => order.day).is_sorted()
-  proved require @is_for(catalog) and every order in orders { order.part < catalog.entries.size }
+  require lots.map(lot => lot.day).is_sorted()
+  proved require @is_for(catalog) and every lot in lots { lot.part < catalog.entries.size }
   claim if succeeds {
-    result.size == orders.size and every at, order in orders {
-      @is_required(catalog, built, removed_as_of(removals, order.day), order, result[at])
+    result.size == lots.size and every at, lot in lots {
+      @is_required(catalog, built, removed_as_of(removals, lot.day), lot, result[at])
     }
   }
 
   var found = List<Requirement>()
-  while found.size < orders.size {
-    invariant found.size <= orders.size and every at, each in found {
-      @is_required(catalog, built, removed_as_of(removals, orders[at].day), orders[at], each)
+  while found.size < lots.size {
+    invariant found.size <= lots.size and every at, each in found {
+      @is_required(catalog, built, removed_as_of(removals, lots[at].day), lots[at], each)
     }
 
-    first_day = orders[found.size].day
+    first_day = lots[found.size].day
     final_day = same_until(removals, first_day)
-    end = orders.partition_point(order => order.day <= final_day)
+    end = lots.partition_point(lot => lot.day <= final_day)
     removed = removed_for(removals, first_day)
-    prove every at in found.size..end { removed_as_of(removals, orders[at].day) == removed }
-    found.append(@requirements_less(catalog, built, removed, orders[found.size..end]))
+    prove every at in found.size..end { removed_as_of(removals, lots[at].day) == removed }
+    found.append(@requirements_less(catalog, built, removed, lots[found.size..end]))
   }
 
   found
 }
 
-// Nothing is required after the cut. A date can't show whether an
-// order came before or after a forecast of the same day, so on that day the larger of the old and
+// Nothing is required after the cut. A date can't show whether a
+// lot came before or after a forecast of the same day, so on that day the larger of the old and
 // the new requirement counts.
 fn History.requirements_less(
   self,
   catalog: Catalog,
   built: [Build],
   removed: Removed,
-  orders: [Order],
+  lots: [LotDay],
 ) -> List<Requirement> {
-  require orders.map(order => order.day).is_sorted()
-  proved require @is_for(catalog) and every order in orders { order.part < catalog.entries.size }
+  require lots.map(lot => lot.day).is_sorted()
+  proved require @is_for(catalog) and every lot in lots { lot.part < catalog.entries.size }
   claim if succeeds {
-    result.size == orders.size
-      and every at, order in orders { @is_required(catalog, built, removed, order, result[at]) }
+    result.size == lots.size
+      and every at, lot in lots { @is_required(catalog, built, removed, lot, result[at]) }
   }
 
   filled = removed_by_part(removed.since, catalog)
   gone = gone_by_part(removed, catalog)
   change_days = @change_days(built)
-  var found = List.filled(orders.size, Requirement {})
+  var found = List.filled(lots.size, Requirement {})
   for index, first_day in change_days {
-    invariant every at, order in orders {
+    invariant every at, lot in lots {
       @is_found(
         catalog,
         built,
         removed,
-        order,
+        lot,
         if index < change_days.size { change_days[index] } else { @cut_day + 1 },
         found[at],
       )
@@ -221,33 +221,33 @@ fn History.requirements_less(
 
     final_day = if index + 1 < change_days.size { change_days[index + 1] } else { @cut_day }
     spec next_day = if index + 1 < change_days.size { change_days[index + 1] } else { @cut_day + 1 }
-    start = orders.partition_point(order => order.day < first_day)
-    end = orders.partition_point(order => order.day <= final_day)
-    prove every at, order in orders { (start <= at < end) == (first_day <= order.day <= final_day) }
+    start = lots.partition_point(lot => lot.day < first_day)
+    end = lots.partition_point(lot => lot.day <= final_day)
+    prove every at, lot in lots { (start <= at < end) == (first_day <= lot.day <= final_day) }
     if start == end { continue }
 
     demand = @demand_on(catalog, first_day)
     started = with_removed(started_on(catalog, built, first_day), filled)
     outlook = Outlook(catalog, demand, started, gone)
     for at in start..end {
-      invariant every other, order in orders {
+      invariant every other, lot in lots {
         @is_found(
           catalog,
           built,
           removed,
-          order,
+          lot,
           if start <= other < at { next_day } else { first_day },
           found[other],
         )
       }
 
-      order = orders[at]
+      lot = lots[at]
       proof outlook_lasts(
         self, catalog, built, removed, demand, started, gone, outlook, first_day, next_day,
-        order.part,
+        lot.part,
       )
-      so_far = outlook.required_by(catalog, order.part, order.day) - filled[order.part]
-      in_all = outlook.required_by(catalog, order.part, last_day) - filled[order.part]
+      so_far = outlook.required_by(catalog, lot.part, lot.day) - filled[lot.part]
+      in_all = outlook.required_by(catalog, lot.part, last_day) - filled[lot.part]
       found[at] = Requirement {
         so_far: max(found[at].so_far, so_far),
         in_all: max(found[at].in_all, in_all),
@@ -284,13 +284,12 @@ pub spec fn History.is_required(
   catalog: Catalog,
   built: [Build],
   removed: Removed,
-  order: Order,
+  lot: LotDay,
   found: Requirement,
 ) -> Bool {
-  if order.part >= catalog.entries.size { return false }
-  if order.day > @cut_day { return found == Requirement {} }
-  terms = catalog.terms_at(order.part)
-  found.so_far == required_by(catalog.given, @given, built, removed, terms, order.day, order.day)
-    and found.in_all
-      == required_by(catalog.given, @given, built, removed, terms, order.day, last_day)
+  if lot.part >= catalog.entries.size { return false }
+  if lot.day > @cut_day { return found == Requirement {} }
+  terms = catalog.terms_at(lot.part)
+  found.so_far == required_by(catalog.given, @given, built, removed, terms, lot.day, lot.day)
+    and found.in_all == required_by(catalog.given, @given, built, removed, terms, lot.day, last_day)
 }

@@ -11,11 +11,11 @@ fn lamps() -> Catalog {
 // The cut is on day 90. Returns how many lamps had to be ordered by each of these days.
 fn required_on(days: [Int], forecasts: [Forecast]) -> List<Int> {
   History(lamps(), forecasts + [forecast("lamp", 90, [])], day(90))
-    .requirements(lamps(), [], [], days.map(each => Order { part: 0, day: each }))
+    .requirements(lamps(), [], [], days.map(each => LotDay { part: 0, day: each }))
     .map(requirement => Int(requirement.so_far))
 }
 
-test "an order is judged by the forecast of its own day" {
+test "a lot is judged by the forecast of its own day" {
   forecasts = [
     forecast("lamp", 80, [(100, 20)]),
     forecast("lamp", 72, [(100, 70)]),

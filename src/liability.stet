@@ -6,7 +6,7 @@ import ./cancellation { Cancellation, Count, oldest_first }
 import ./catalog { Catalog }
 import ./commitment { Purchase }
 import ./counts { are_contents, contents_by_part, totals_by_part }
-import ./history { History, Order }
+import ./history { History, LotDay }
 import ./netting { Offsets }
 import ./removals { check_removals }
 import ./rules { answers_the_claim, keeps_the_rules }
@@ -167,11 +167,11 @@ fn purchases_by_part(
   }
 
   lots = oldest_first(cancellation.claimed)
-  orders =
-    lots.map(lot => Order { part: catalog.position(lot.part), day: lot.ordered.day_number() })
+  lot_days =
+    lots.map(lot => LotDay { part: catalog.position(lot.part), day: lot.ordered.day_number() })
 
   var purchases = List.filled(catalog.entries.size, List<Purchase>())
-  for at, required in history.requirements(catalog, built, cancellation.removed, orders) {
+  for at, required in history.requirements(catalog, built, cancellation.removed, lot_days) {
     invariant purchases.size == catalog.entries.size
     invariant every position, entry in catalog.entries {
       are_purchases_of(
@@ -183,9 +183,9 @@ fn purchases_by_part(
       )
     }
 
-    is_after_cut = orders[at].day > history.cut_day
-    purchases[orders[at].part].push(Purchase {
-      day: orders[at].day,
+    is_after_cut = lot_days[at].day > history.cut_day
+    purchases[lot_days[at].part].push(Purchase {
+      day: lot_days[at].day,
       quantity: lots[at].quantity,
       required,
       is_after_cut,

@@ -164,26 +164,26 @@ spec fn History.is_found(
   catalog: Catalog,
   built: [Build],
   removed: Removed,
-  order: Order,
+  lot: LotDay,
   until: Int,
   found: Requirement,
 ) -> Bool {
-  if order.part >= catalog.entries.size { return false }
-  if order.day > @cut_day { return found == Requirement {} }
-  terms = catalog.terms_at(order.part)
+  if lot.part >= catalog.entries.size { return false }
+  if lot.day > @cut_day { return found == Requirement {} }
+  terms = catalog.terms_at(lot.part)
   filled = with_contents(catalog.given, removed.since, terms)
   found.so_far + filled == max(
     filled,
     max(
-      @needed_until(catalog, built, removed, terms, order.day - 1, order.day, until),
-      @needed_until(catalog, built, removed, terms, order.day, order.day, until),
+      @needed_until(catalog, built, removed, terms, lot.day - 1, lot.day, until),
+      @needed_until(catalog, built, removed, terms, lot.day, lot.day, until),
     ),
   )
     and found.in_all + filled == max(
       filled,
       max(
-        @needed_until(catalog, built, removed, terms, order.day - 1, last_day, until),
-        @needed_until(catalog, built, removed, terms, order.day, last_day, until),
+        @needed_until(catalog, built, removed, terms, lot.day - 1, last_day, until),
+        @needed_until(catalog, built, removed, terms, lot.day, last_day, until),
       ),
     )
 }
