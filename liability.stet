@@ -14,6 +14,7 @@ pub type Part = cancellation.Part
 pub type Component = cancellation.Component
 pub type Forecast = cancellation.Forecast
 pub type Demand = cancellation.Demand
+pub type Order = cancellation.Order
 pub type Lot = cancellation.Lot
 pub type Count = cancellation.Count
 pub type Removal = cancellation.Removal

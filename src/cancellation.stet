@@ -12,7 +12,8 @@ pub data Cancellation {
   cut_on: Date,
   parts: List<Part>,
   forecasts: List<Forecast>,  // The past ones, and those issued on `cut_on`, which are the cut.
-  delivered: List<Count>,  // All that was delivered against those forecasts.
+  orders: List<Order> = [],  // Ours, for the parts that go by order.
+  delivered: List<Count>,  // All that was delivered against those forecasts and orders.
   claimed: List<Lot>,  // All that the supplier holds or has on order, even if it's been paid for.
   paid_before: List<Count> = [],  // Paid for in earlier cancellations, and still with the supplier.
   other_uses: List<Count> = [],  // What products outside these forecasts will use.
@@ -29,16 +30,27 @@ pub data Part {
   lead_days: Days,          // The time to buy it, or to build it once its components are there.
   firm_days: Days = 0,      // Demand for the part itself is a firm order this long before it's due.
   pack_size: Positive = 1,  // It's bought or built in multiples of this.
+  by_order: Bool = false,   // Our orders take the place of its forecast.
   components: List<Component> = [],
 }
 
 // A line of a parts list: how many of a part go into one assembly.
 pub data Component { part: Text, quantity: Positive }
 
-// It replaces all of the product's demand that's due on or after the day it's issued.
+// It replaces all of the product's demand that's due on or after the day it's issued. If the
+// product goes by order, it replaces the whole of the last forecast, and no order.
 pub data Forecast { product: Text, issued: Date, demand: List<Demand> }
 
 pub data Demand { due: Date, quantity: Quantity }
+
+// It stands from the day that it's placed until it's canceled, even if it's overdue by then.
+pub data Order {
+  product: Text,
+  placed: Date,
+  due: Date,
+  quantity: Quantity,
+  canceled_on: Date? = none,
+}
 
 // Units of a part, with the day on which they were ordered, or their build began.
 pub data Lot {

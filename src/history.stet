@@ -1,8 +1,10 @@
-// The forecasts up to and including the cut, and what they required on the day of each lot.
+// The forecasts and our orders up to and including the cut, and what they required on the day of
+// each lot.
 import time { Date, epoch_day }
 import ./builds { Build, started_on, with_removed }
-import ./cancellation { Forecast, Removal }
+import ./cancellation { Forecast, Order, Removal }
 import ./catalog { Catalog }
+import ./orders { Booking, bookings_of, standing_on, with_forecast }
 import ./outlook { Outlook }
 import ./plan { is_demand_on }
 import ./problem { Problem }
@@ -16,12 +18,13 @@ part proofs/history
 pub type History {
   pub readonly cut_day: Int,
   revisions: List<Revision>,
+  bookings: List<Booking>,
   pub readonly given: ProofOnly<List<Forecast>>,
 }
   // There's one revision for each forecast, in order of issue, and a product has one a day at most.
   claim is_permutation(@revisions.map(revision => revision.given), @given)
   claim is_in_order(@revisions)
-  claim not @revisions.is_empty() and every revision in @revisions { revision.issued <= @cut_day }
+  claim every revision in @revisions { revision.issued <= @cut_day }
 
 // The demand is in order of its days.
 type Revision { product: Size, issued: Int, demand: List<Due>, given: ProofOnly<Forecast> }
@@ -38,7 +41,12 @@ pub data LotDay { part: Size, day: Int }
 // stock has filled: `so_far` had to be ordered by that day, and `in_all` sooner or later.
 pub data Requirement { so_far: Quantity = 0, in_all: Quantity = 0 } where so_far <= in_all
 
-pub fn History.new(catalog: Catalog, forecasts: [Forecast], cut_on: Date) -> History {
+pub fn History.new(
+  catalog: Catalog,
+  forecasts: [Forecast],
+  orders: [Order],
+  cut_on: Date,
+) -> History {
   claim if succeeds {
     result.is_for(catalog)
       and identical(result.given, forecasts)
@@ -75,14 +83,18 @@ pub fn History.new(catalog: Catalog, forecasts: [Forecast], cut_on: Date) -> His
     revisions.push(Revision(product, forecast))
   }
 
+  bookings = bookings_of(orders, catalog)
+
   // A mistyped date would otherwise look like a cut that costs nothing.
-  if not forecasts.any(forecast => forecast.issued == cut_on) { fail Problem.no_cut(cut_on) }
+  has_cut = forecasts.any(forecast => forecast.issued == cut_on)
+    or orders.any(order => order.canceled_on == cut_on)
+  if not has_cut { fail Problem.no_cut(cut_on) }
 
   spec unsorted = revisions
   revisions.sort_by_int(revision => revision.issued)
   proof permutation_map(revisions, unsorted, revision => revision.given)
   proof permutation_distinct(revisions, unsorted, revision => (revision.product, revision.issued))
-  History { cut_day: cut_on.day_number(), revisions, given: proof_only(forecasts) }
+  History { cut_day: cut_on.day_number(), revisions, bookings, given: proof_only(forecasts) }
 }
 
 fn Revision.new(product: Size, forecast: Forecast) -> Revision {
@@ -96,6 +108,34 @@ fn Revision.new(product: Size, forecast: Forecast) -> Revision {
 
 // Returns each part's own demand, past and future, as it stood at the end of `day`.
 fn History.demand_on(self, catalog: Catalog, day: Int) -> List<List<Due>> {
+  var demand = @forecast_on(catalog, day)
+  ordered = standing_on(@bookings, catalog, day)
+  latest = @latest_on(catalog, day)
+  for at, entry in catalog.entries {
+    if not entry.terms.by_order { continue }
+    demand[at] = if latest[at] is some(position) {
+      with_forecast(ordered[at], @revisions[position].demand, @revisions[position].issued)
+    } else {
+      ordered[at]
+    }
+  }
+
+  demand
+}
+
+// Returns the position of each part's latest revision by the end of `day`, if it has one.
+fn History.latest_on(self, catalog: Catalog, day: Int) -> List<Size?> {
+  var latest = List<Size?>.filled(catalog.entries.size, none)
+  for position, revision in @revisions {
+    if revision.issued <= day { latest[revision.product] = position }
+  }
+
+  latest
+}
+
+// Returns what the forecasts alone said of each part at the end of `day`, with all that was
+// overdue.
+fn History.forecast_on(self, catalog: Catalog, day: Int) -> List<List<Due>> {
   proved require @is_for(catalog)
   claim is_demand_on(result, catalog, @given, day)
 
@@ -186,9 +226,8 @@ pub fn History.requirements(
   found
 }
 
-// Nothing is required after the cut. A date can't show whether a
-// lot came before or after a forecast of the same day, so on that day the larger of the old and
-// the new requirement counts.
+// Nothing is required after the cut. A date can't show whether a lot came before or after a change
+// in demand on the same day, so on that day the larger of the old and the new requirement counts.
 fn History.requirements_less(
   self,
   catalog: Catalog,
@@ -258,8 +297,8 @@ fn History.requirements_less(
   found
 }
 
-// Returns each day up to the cut on which a forecast was issued or a build was started, in order.
-// They begin before any date, since the rest of a removed pack is required even with no demand.
+// Returns each day up to the cut on which the demand changed or a build was started, in order. They
+// begin before any date, since the rest of a removed pack is required even with no demand.
 fn History.change_days(self, built: [Build]) -> List<Int> {
   claim every later in 0..result.size {
     every at in 0..later { result[at] < result[later] }
@@ -272,7 +311,10 @@ fn History.change_days(self, built: [Build]) -> List<Int> {
   claim every build in built { build.day > @cut_day or result.has(build.day) }
 
   var days = @revisions.map(revision => revision.issued)
-  days.append(built.map(build => build.day).filter(day => day <= @cut_day))
+  days.append(@bookings.map(booking => booking.placed))
+  days.append(@bookings.filter_map(booking => booking.canceled))
+  days.append(built.map(build => build.day))
+  days.retain(day => day <= @cut_day)
   days.push(before_any_date)
   days.sort()
   days.dedup()

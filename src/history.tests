@@ -10,7 +10,7 @@ fn lamps() -> Catalog {
 
 // The cut is on day 90. Returns how many lamps had to be ordered by each of these days.
 fn required_on(days: [Int], forecasts: [Forecast]) -> List<Int> {
-  History(lamps(), forecasts + [forecast("lamp", 90, [])], day(90))
+  History(lamps(), forecasts + [forecast("lamp", 90, [])], [], day(90))
     .requirements(lamps(), [], [], days.map(each => LotDay { part: 0, day: each }))
     .map(requirement => Int(requirement.so_far))
 }
@@ -48,19 +48,21 @@ test "a forecast for one product leaves the others alone" {
     forecast("shade", 0, [(100, 7)]),
     forecast("lamp", 90, [(100, 1)]),
   ]
-  history = History(lamps(), forecasts, day(90))
+  history = History(lamps(), forecasts, [], day(90))
   expect history.totals_on(lamps(), 89) == [53, 7]
   expect history.totals_on(lamps(), 90) == [4, 7]
 }
 
 test "forecasts that can't be put in one order are refused" {
   cut = forecast("lamp", 90, [])
-  expect History(lamps(), [cut, cut], day(90)) fails :repeated_forecast("lamp", _)
-  expect History(lamps(), [cut], day(89)) fails :forecast_after_cut("lamp", _)
-  expect History(lamps(), [cut], day(91)) fails :no_cut(_)
-  expect History(lamps(), [forecast("lamp", 90, [(89, 1)])], day(90)) fails :forecast_of_the_past(
-    "lamp",
-    _,
-  )
-  expect History(lamps(), [forecast("bulb", 90, [])], day(90)) fails :unknown_part("bulb")
+  expect History(lamps(), [cut, cut], [], day(90)) fails :repeated_forecast("lamp", _)
+  expect History(lamps(), [cut], [], day(89)) fails :forecast_after_cut("lamp", _)
+  expect History(lamps(), [cut], [], day(91)) fails :no_cut(_)
+  expect History(
+    lamps(),
+    [forecast("lamp", 90, [(89, 1)])],
+    [],
+    day(90),
+  ) fails :forecast_of_the_past("lamp", _)
+  expect History(lamps(), [forecast("bulb", 90, [])], [], day(90)) fails :unknown_part("bulb")
 }

@@ -97,7 +97,7 @@ fn facts_of(cancellation: Cancellation, catalog: Catalog, built: [Build]) -> Lis
   proved require identical(catalog.given, cancellation.parts)
   claim if succeeds { are_facts_of(cancellation, built, catalog, result) }
 
-  history = History(catalog, cancellation.forecasts, cancellation.cut_on)
+  history = History(catalog, cancellation.forecasts, cancellation.orders, cancellation.cut_on)
   before_cut = history.totals_on(catalog, history.cut_day - 1)
   after_cut = history.totals_on(catalog, history.cut_day)
   purchases = purchases_by_part(cancellation, catalog, history, built)

@@ -1,6 +1,6 @@
 // Short ways to write a case in a test. Days are counted from 1970-01-01.
 import time { Date }
-import ./cancellation { Component, Count, Demand, Forecast, Lot, Part, Removal }
+import ./cancellation { Component, Count, Demand, Forecast, Lot, Order, Part, Removal }
 import ./quantities { Quantity }
 
 pub fn day(number: Int) -> Date { Date.from_day_number(number) }
@@ -10,6 +10,12 @@ pub fn forecast(product: Str, issued: Int, demand: [(Int, Int)]) -> Forecast {
   lines = demand.map(((due, quantity)) => Demand { due: day(due), quantity: Quantity(quantity) })
   Forecast { product, issued: day(issued), demand: lines }
 }
+
+pub fn order(product: Str, placed: Int, due: Int, quantity: Quantity) -> Order {
+  Order { product, placed: day(placed), due: day(due), quantity }
+}
+
+pub fn canceled(take placed: Order, on: Int) -> Order { Order { ..placed, canceled_on: day(on) } }
 
 pub fn lot(name: Str, ordered: Int, quantity: Quantity) -> Lot {
   Lot { part: name, ordered: day(ordered), quantity }

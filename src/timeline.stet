@@ -16,6 +16,26 @@ pub spec fn due_by(dues: [Due], day: Int) -> Int {
   dues.sum(due => if due.day <= day { due.quantity } else { 0 })
 }
 
+// What two lists of dues each add on one day.
+data Step { day: Day, one: Quantity = 0, other: Quantity = 0 }
+
+// Returns dues whose running total on each day is the larger of these two lists' totals.
+pub fn larger_of(one: [Due], other: [Due]) -> List<Due> {
+  var steps = one.map(due => Step { day: due.day, one: due.quantity })
+  steps.append(other.map(due => Step { day: due.day, other: due.quantity }))
+  steps.sort_by_int(step => step.day)
+
+  var larger = List<Due>(), one_total: Quantity = 0, other_total: Quantity = 0
+  for step in steps {
+    before = max(one_total, other_total)
+    one_total = plus(one_total, step.one)
+    other_total = plus(other_total, step.other)
+    larger.push(Due { day: step.day, quantity: max(one_total, other_total) - before })
+  }
+
+  larger
+}
+
 // Each total is all that's due up to and including its day. No day has less than the `opening`.
 pub type Timeline { pub readonly opening: Quantity, totals: List<Due> }
   claim is_rising(@totals)
