@@ -4,7 +4,7 @@ import time { Date, epoch_day }
 import ./builds { Build, started_on, with_removed }
 import ./cancellation { Forecast, Order, Removal }
 import ./catalog { Catalog }
-import ./orders { Booking, bookings_of, standing_on, with_forecast }
+import ./orders { Booking, standing_on, with_forecast }
 import ./outlook { Outlook }
 import ./plan { is_demand_on }
 import ./problem { Problem }
@@ -83,7 +83,7 @@ pub fn History.new(
     revisions.push(Revision(product, forecast))
   }
 
-  bookings = bookings_of(orders, catalog)
+  bookings = orders.map(order => Booking(order, catalog, cut_on))
 
   // A mistyped date would otherwise look like a cut that costs nothing.
   has_cut = forecasts.any(forecast => forecast.issued == cut_on)
@@ -182,6 +182,17 @@ pub fn History.totals_on(self, catalog: Catalog, day: Int) -> List<Quantity> {
   }
 
   @demand_on(catalog, day).map(total_of)
+}
+
+// A delivery of a part that goes by order has to count against an order that stands after the cut.
+pub fn History.check_deliveries(self, catalog: Catalog, delivered: [Quantity]) {
+  for at, dues in standing_on(@bookings, catalog, @cut_day) {
+    terms = catalog.entries[at].terms
+    ordered = total_of(dues)
+    if terms.by_order and delivered[at] > ordered {
+      fail Problem.delivered_beyond_orders(terms.name, delivered[at], ordered)
+    }
+  }
 }
 
 fn total_of(dues: [Due]) -> Quantity {
@@ -313,8 +324,7 @@ fn History.change_days(self, built: [Build]) -> List<Int> {
   var days = @revisions.map(revision => revision.issued)
   days.append(@bookings.map(booking => booking.placed))
   days.append(@bookings.filter_map(booking => booking.canceled))
-  days.append(built.map(build => build.day))
-  days.retain(day => day <= @cut_day)
+  days.append(built.map(build => build.day).filter(day => day <= @cut_day))
   days.push(before_any_date)
   days.sort()
   days.dedup()

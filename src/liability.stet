@@ -106,6 +106,7 @@ fn facts_of(cancellation: Cancellation, catalog: Catalog, built: [Build]) -> Lis
   }
 
   delivered = totals_by_part(cancellation.delivered, catalog)
+  history.check_deliveries(catalog, delivered)
   paid_before = totals_by_part(cancellation.paid_before, catalog)
   other_uses = totals_by_part(cancellation.other_uses, catalog)
   returns = totals_by_part(cancellation.returns, catalog)

@@ -3,6 +3,7 @@ import server/scenarios { CommandResult, run_command }
 import ./assessment { Assessment }
 
 const routers: Str = embed "../examples/routers.json"
+const lamps: Str = embed "../examples/lamps.json"
 const routers_statement: Str = embed "../examples/routers.txt"
 
 fn with_tool(scene: fn()) {
@@ -116,6 +117,45 @@ test "a case that contradicts itself is refused with the part and the day" with 
     expect run_changed("2027-08-01", "2026-11-01") == refusal(
       `the forecast for "modem" issued on 2026-11-02 has demand that's due before that day`
     )
+  })
+}
+
+fn run_lamps(from_text: Str, to_text: Str) -> CommandResult {
+  run_command("-", input: lamps.replace(from_text, to_text))
+}
+
+test "the example with orders" with scenarios {
+  with_tool(() => {
+    expect run_command("-", input: lamps) == CommandResult {
+      stdout: """
+        Part  Claimed  Rejected  Payable  Price  Amount
+        bulb      280        60      220   1.50  330.00
+
+        Part  Rejected  Reason
+        bulb        60  needed for the remaining forecasts
+
+        Justified payment: 330.00
+
+        """,
+    }
+  })
+}
+
+test "an order that can't be right is refused with its product" with scenarios {
+  with_tool(() => {
+    expect run_lamps(`"by_order": true`, `"by_order": false`)
+      == refusal(`"lamp" has an order, but doesn't go by order`)
+    expect run_lamps(`"placed": "2026-03-20"`, `"placed": "2026-04-01"`)
+      == refusal(`the order for "lamp" placed on 2026-04-01 is due before that day`)
+    expect run_lamps(`"placed": "2026-04-01"`, `"placed": "2026-04-11"`)
+      == refusal(`the order for "lamp" placed on 2026-04-11 is later than the cut`)
+    expect run_lamps(`"canceled_on": "2026-04-10"`, `"canceled_on": "2026-03-19"`)
+      == refusal(`the order for "lamp" placed on 2026-03-20 was canceled before that day`)
+    expect run_lamps(`"canceled_on": "2026-04-10"`, `"canceled_on": "2026-04-11"`)
+      == refusal(`the order for "lamp" placed on 2026-03-20 was canceled after the cut`)
+    expect run_lamps(`"lamp", "quantity": 60`, `"lamp", "quantity": 91`)
+      == refusal(`"lamp" has 91 delivered, but only 90 on orders that stand`)
+    expect run_lamps("canceled_on", "cancelled_on").exit_code == 1
   })
 }
 

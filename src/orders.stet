@@ -1,20 +1,33 @@
 // Our own orders, and how they combine with a forecast into the demand for a part that goes by
 // them.
+import time { Date }
 import ./cancellation { Order }
 import ./catalog { Catalog }
-import ./quantities { Quantity }
+import ./problem { Problem }
 import ./timeline { Due, larger_of }
 
 // An order for the part at this position in the catalog.
 pub data Booking { product: Size, placed: Int, canceled: Int?, due: Due }
 
-pub fn bookings_of(orders: [Order], catalog: Catalog) -> List<Booking> {
-  orders.map(order => Booking {
-    product: catalog.position(order.product),
+pub fn Booking.new(order: Order, catalog: Catalog, cut_on: Date) -> Booking {
+  product = catalog.position(order.product)
+  if not catalog.entries[product].terms.by_order { fail Problem.not_by_order(order.product) }
+  if order.due < order.placed { fail Problem.order_of_the_past(order.product, order.placed) }
+  if order.placed > cut_on { fail Problem.order_after_cut(order.product, order.placed) }
+  if order.canceled_on is some(date) {
+    if date < order.placed {
+      fail Problem.canceled_before_placed(order.product, order.placed)
+    }
+
+    if date > cut_on { fail Problem.canceled_after_cut(order.product, order.placed) }
+  }
+
+  Booking {
+    product,
     placed: order.placed.day_number(),
     canceled: order.canceled_on.map(date => Int(date.day_number())),
     due: Due { day: order.due.day_number(), quantity: order.quantity },
-  })
+  }
 }
 
 // Returns each part's orders that stood at the end of `day`.

@@ -1,7 +1,10 @@
 import ./assessment { Money, Rejected }
 import ./cancellation { Cancellation, Component, Lot, Part }
 import ./liability { assess }
-import ./samples { april, canceled, count, day, forecast, lamp_and_bulb, lot, march, order }
+import ./samples {
+  april, canceled, count, day, forecast, lamp_and_bulb, lot, march, order, removal,
+}
+import ./quantities { Quantity }
 
 // Lamps go by order. 100 are forecast for 31 March and 100 for 30 April, and the cut is on 10
 // April. Their bulbs have to be ordered on 6 March and 5 April.
@@ -129,4 +132,59 @@ test "demand that's too large to count is refused, but orders and forecast aren'
   expect assess(huge).payment == 0
   huge.orders.push(order("lamp", march(1), march(31), 1))
   expect assess(huge) fails :too_large
+}
+
+test "the delivered units of a canceled order have to be listed as an order that stands" {
+  var given = took_less()
+  given.orders = [canceled(order("lamp", march(20), march(31), 100), april(10))]
+  expect assess(given) fails :delivered_beyond_orders("lamp", 60, 0)
+
+  given.orders = [
+    order("lamp", march(20), march(31), 60),
+    canceled(order("lamp", march(20), march(31), 40), april(10)),
+  ]
+  expect assess(given).payment == 420
+}
+
+test "deliveries and orders each add up, and no forecast covers a delivery" {
+  var given = lamps(List.filled(2, order("lamp", march(20), april(30), 30)), [], delivered: 60)
+  given.forecasts[1] = forecast("lamp", april(10), [(april(30), 100)])
+  expect assess(given).payment == 0
+  given.delivered.push(count("lamp", 1))
+  expect assess(given) fails :delivered_beyond_orders("lamp", 61, 60)
+}
+
+test "units that were removed, or delivered inside another product, need no order" {
+  var given = took_less()
+  given.parts[1].by_order = true
+  given.removed = [removal("lamp", 1, march(1))]
+  expect assess(given).payment == 420
+}
+
+fn with_order(take extra: Order) -> Cancellation { lamps([extra], []) }
+
+test "an order that can't be right is refused, even if it's for nothing" {
+  (placed, due) = (march(20), march(31))
+  expect assess(with_order(order("lump", placed, due, 0))) fails :unknown_part("lump")
+  expect assess(with_order(order("bulb", placed, due, 0))) fails :not_by_order("bulb")
+  expect assess(with_order(order("lamp", placed, placed - 1, 0))) fails :order_of_the_past(
+    "lamp",
+    _,
+  )
+  expect assess(with_order(order("lamp", april(11), april(30), 0))) fails :order_after_cut(
+    "lamp",
+    _,
+  )
+
+  early = canceled(order("lamp", placed, due, 0), placed - 1)
+  expect assess(with_order(early)) fails :canceled_before_placed("lamp", _)
+  expect assess(with_order(canceled(early, april(11)))) fails :canceled_after_cut("lamp", _)
+}
+
+test "an order may be placed, due and canceled on the day of the cut, but placing it is no cut" {
+  var given = with_order(canceled(order("lamp", april(10), april(10), 5), april(10)))
+  given.forecasts = []
+  expect assess(given).payment == 0
+  given.orders[0].canceled_on = none
+  expect assess(given) fails :no_cut(_)
 }

@@ -8,6 +8,12 @@ pub type Problem =
   | repeated_forecast(product: Text, issued: Date)
   | forecast_of_the_past(product: Text, issued: Date)
   | forecast_after_cut(product: Text, issued: Date)
+  | not_by_order(product: Text)
+  | order_of_the_past(product: Text, placed: Date)
+  | canceled_before_placed(product: Text, placed: Date)
+  | order_after_cut(product: Text, placed: Date)
+  | canceled_after_cut(product: Text, placed: Date)
+  | delivered_beyond_orders(product: Text, delivered: Int, ordered: Int)
   | no_cut(Date)
   | removal_not_before_cut(part: Text, cut_on: Date)
   | too_large
@@ -24,6 +30,22 @@ pub Problem is Shown {
       }
       :forecast_after_cut(product, issued) => {
         "the forecast for \"{product}\" issued on {issued} is later than the cut"
+      }
+      :not_by_order(product) => "\"{product}\" has an order, but doesn't go by order"
+      :order_of_the_past(product, placed) => {
+        "the order for \"{product}\" placed on {placed} is due before that day"
+      }
+      :canceled_before_placed(product, placed) => {
+        "the order for \"{product}\" placed on {placed} was canceled before that day"
+      }
+      :order_after_cut(product, placed) => {
+        "the order for \"{product}\" placed on {placed} is later than the cut"
+      }
+      :canceled_after_cut(product, placed) => {
+        "the order for \"{product}\" placed on {placed} was canceled after the cut"
+      }
+      :delivered_beyond_orders(product, delivered, ordered) => {
+        "\"{product}\" has {delivered} delivered, but only {ordered} on orders that stand"
       }
       :no_cut(date) => "no forecast was issued on {date}, the day of the cut"
       :removal_not_before_cut(name, date) => {
