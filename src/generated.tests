@@ -4,11 +4,11 @@ import random { Rng }
 import ../liability { assess }
 import ./assessment { Assessment, Line }
 import ./cancellation {
-  Cancellation, Component, Count, Demand, Forecast, Lot, Part, Price, Removal,
+  Cancellation, Component, Count, Demand, Forecast, Lot, Order, Part, Price, Removal,
 }
-import ./model { modeled }
+import ./model { demand, modeled }
 import ./quantities { Positive }
-import ./samples { count, day, forecast, lot, removal }
+import ./samples { canceled, count, day, forecast, lot, order, removal }
 
 const names: List<Text> = ["e", "b", "d", "a", "c"]
 const cut_day = 20
@@ -146,8 +146,63 @@ fn any_marked_cancellation(seed: Int) -> Cancellation {
   world
 }
 
-fn any_crowded(seed: Int, has_all_fields: Bool) -> Cancellation {
-  if has_all_fields { any_marked_cancellation(seed) } else { any_cancellation(seed) }
+// Half are canceled, and half of those on the day of the cut.
+fn any_order(edit rng: Rng, product: Str) -> Order {
+  placed = rng.below(cut_day + 1)
+  made = order(product, placed, placed + rng.below([8, 35][rng.below(2)]), rng.below(12))
+  match rng.below(4) {
+    0 => canceled(made, cut_day)
+    1 => canceled(made, placed + rng.below(cut_day + 1 - placed))
+    else => made
+  }
+}
+
+// The units of a product's orders that are never canceled, and are due by that day.
+pub fn kept_orders(world: Cancellation, name: Str, due_by: Int = Int.max_value()) -> Int {
+  world.orders
+    .filter(each => each.product == name and each.canceled_on is none)
+    .sum(each => if each.due.day_number() <= due_by { Int(each.quantity) } else { 0 })
+}
+
+// Takes off the deliveries that no order covers, for which a case would be refused.
+fn trim_deliveries(edit world: Cancellation) {
+  for terms in copy world.parts.filter(each => each.by_order) {
+    listed = world.delivered.filter(each => each.part == terms.name).sum(each => Int(each.quantity))
+    world.delivered.retain(each => each.part != terms.name)
+    world.delivered.push(count(terms.name, min(listed, kept_orders(world, terms.name))))
+  }
+}
+
+// Has about half of a crowded case's parts go by order, at any level of the parts lists.
+pub fn with_any_orders(take world: Cancellation, seed: Int) -> Cancellation {
+  var rng = random.new(u64(3 * cases + seed))
+  for edit terms in world.parts {
+    terms.by_order = rng.below(2) == 0
+    if not terms.by_order { continue }
+    for _ in 0..rng.below(7) { world.orders.push(any_order(edit rng, terms.name)) }
+  }
+
+  if world.orders.any(each => each.canceled_on == day(cut_day)) and rng.below(3) == 0 {
+    world.forecasts.retain(each => each.issued < day(cut_day))
+  }
+
+  trim_deliveries(edit world)
+  world
+}
+
+// Every other one has removed stock and built-in lots too.
+fn any_ordered_cancellation(seed: Int) -> Cancellation {
+  with_any_orders(any_crowded(seed, if seed % 2 == 0 { :plain } else { :marked }), seed)
+}
+
+type Crowd = plain | marked | ordered
+
+fn any_crowded(seed: Int, crowd: Crowd) -> Cancellation {
+  match crowd {
+    :plain => any_cancellation(seed)
+    :marked => any_marked_cancellation(seed)
+    :ordered => any_ordered_cancellation(seed)
+  }
 }
 
 fn outcomes(line: Line) -> List<Int> {
@@ -204,6 +259,43 @@ test "it matches the model's when lots are built in too" {
   compare_with_model(any_marked_cancellation)
 }
 
+test "it matches the model's when parts go by order" {
+  set_time_limit(120s)
+  compare_with_model(any_ordered_cancellation)
+}
+
+// Has every part go by order, with an order for just what was forecast for each day up to the cut.
+// Each is placed on some day since the forecast that it follows.
+fn ordered_as_forecast(take world: Cancellation, seed: Int) -> Cancellation {
+  var rng = random.new(u64(seed)), orders = List<Order>()
+  for name in names {
+    var since = 0
+    for due in 0..=cut_day {
+      if world.forecasts.any(each => each.product == name and each.issued == day(due)) {
+        since = due
+      }
+
+      quantity = demand(world, name, due, due) - demand(world, name, due, due - 1)
+      orders.push(order(name, due - rng.below(due + 1 - since), due, quantity))
+    }
+  }
+
+  for edit terms in world.parts { terms.by_order = true }
+  world.orders = orders
+  trim_deliveries(edit world)
+  world
+}
+
+test "ordering just what was forecast changes no answer, so no unit counts twice" {
+  set_time_limit(120s)
+  for seed in 0..cases {
+    world = any_marked_cancellation(seed)
+    ordered = ordered_as_forecast(world, seed)
+    expect (seed, assess(ordered))
+      == (seed, assess(Cancellation { ..world, delivered: ordered.delivered }))
+  }
+}
+
 // The claimed units, and those of them that needn't have been ordered.
 fn verdicts(world: Cancellation) -> List<List<Int>> {
   assess(world).lines
@@ -238,6 +330,28 @@ test "removed stock is as if delivered for lots up to its cut, and changes only 
     var packed = Cancellation { ..newer, parts: world.parts }
     for edit each in packed.removed { each.quantity *= 140 }
     expect assess(packed) == assess(Cancellation { ..packed, removed: [] })
+  }
+}
+
+test "an order that's placed or canceled later changes no verdict on a lot" {
+  set_time_limit(120s)
+  for seed in 0..cases {
+    var world = any_ordered_cancellation(seed)
+    today = day(cut_day - 1 - seed % 12)
+    world.claimed.retain(each => each.ordered <= today)
+
+    var known = copy world
+    known.orders.retain(each => each.placed <= today)
+    for edit each in known.orders {
+      if each.canceled_on is some(date) and date > today { each.canceled_on = none }
+    }
+
+    // Both need a cut, and deliveries that their orders cover.
+    known.forecasts.retain(each => each.issued < day(cut_day))
+    known.forecasts.push(forecast(names[0], cut_day, []))
+    trim_deliveries(edit known)
+    world.delivered = known.delivered
+    expect (seed, verdicts(world)) == (seed, verdicts(known))
   }
 }
 
@@ -276,6 +390,7 @@ fn scaled(world: Cancellation, factor: Positive) -> Cancellation {
       ..each,
       demand: each.demand.map(line => Demand { ..line, quantity: line.quantity * factor }),
     }),
+    orders: world.orders.map(each => Order { ..each, quantity: each.quantity * factor }),
     delivered: scaled_counts(world.delivered, factor),
     claimed: world.claimed.map(each => Lot { ..each, quantity: each.quantity * factor }),
     paid_before: scaled_counts(world.paid_before, factor),
@@ -294,6 +409,7 @@ test "multiplying every quantity and pack size multiplies every outcome" {
       any_cancellation(seed),
       any_long_cancellation(seed),
       any_marked_cancellation(seed),
+      any_ordered_cancellation(seed),
     ] {
       expect assess(scaled(world, factor)).lines.map(outcomes)
         == assess(world).lines.map(line => outcomes(line).map(units => units * factor))
@@ -302,9 +418,9 @@ test "multiplying every quantity and pack size multiplies every outcome" {
 }
 
 test "a claim that's sent again after it was paid is worth nothing" {
-  has_all_fields = each(false, true)
+  crowd = each(Crowd.all)
   for seed in 0..cases {
-    var world = any_crowded(seed, has_all_fields)
+    var world = any_crowded(seed, crowd)
     for line in assess(world).lines {
       held =
         world.paid_before.filter(each => each.part == line.part).sum(each => Int(each.quantity))
@@ -326,9 +442,9 @@ test "stock from before the first forecast or after the cut changes no payment" 
 }
 
 test "one more earlier payment, use or return never raises the payment" {
-  has_all_fields = each(false, true)
+  crowd = each(Crowd.all)
   for seed in 0..cases {
-    world = any_crowded(seed, has_all_fields)
+    world = any_crowded(seed, crowd)
     more = [count(names[seed % names.size], 3)]
     for changed in [
       Cancellation { ..world, paid_before: world.paid_before + more },
@@ -355,13 +471,14 @@ test "the lines go by depth in the parts lists, and then by name" {
 }
 
 test "the order of the input doesn't matter" {
-  has_all_fields = each(false, true)
+  crowd = each(Crowd.all)
   for seed in 0..cases {
-    world = any_crowded(seed, has_all_fields)
+    world = any_crowded(seed, crowd)
     reordered = Cancellation {
       ..world,
       parts: world.parts.reversed(),
       forecasts: world.forecasts.reversed(),
+      orders: world.orders.reversed(),
       claimed: world.claimed.reversed(),
       removed: world.removed.reversed(),
     }

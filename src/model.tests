@@ -45,8 +45,39 @@ fn days_of(dates: [Date]) -> List<Int> {
   days
 }
 
-// The demand for each day comes from the latest forecast that was issued by then.
+// Returns the day on which each unit of a part that goes by order is due. From the latest
+// forecast's day of issue on, its first unit is our first ordered one, and so on. Each is due as
+// soon as either says.
+fn units_by_order(world: Cancellation, name: Str, known_on: Int) -> List<Int> {
+  var units = world.orders
+    .filter(each => each.product == name and each.placed.day_number() <= known_on)
+    .filter(each => not (each.canceled_on is some(date) and date.day_number() <= known_on))
+    .flat_map(each => List.filled(each.quantity, Int(each.due.day_number())))
+    .sorted()
+  latest = world.forecasts
+      .filter(each => each.product == name and each.issued.day_number() <= known_on)
+      .max_by(each => each.issued)
+    else return units
+
+  overdue = units.count(due => due < latest.issued.day_number())
+  forecast = latest.demand.flat_map(line => List.filled(line.quantity, Int(line.due.day_number())))
+  for at, due in forecast.sorted() {
+    if overdue + at < units.size {
+      units[overdue + at] = min(units[overdue + at], due)
+    } else {
+      units.push(due)
+    }
+  }
+
+  units
+}
+
 pub fn demand(world: Cancellation, name: Str, known_on: Int, due_by: Int) -> Int {
+  if world.parts.any(terms => terms.name == name and terms.by_order) {
+    return units_by_order(world, name, known_on).count(due => due <= due_by)
+  }
+
+  // The demand for each day comes from the latest forecast that was issued by then.
   own = world.forecasts.filter(each => each.product == name)
   var total = 0
   for due in days_of(own.flat_map(each => each.demand.map(line => line.due))) {
@@ -92,8 +123,15 @@ fn allowed(world: Cancellation, made: Map<Text, Made>, terms: Part, ordered: Int
   for known_on in [ordered - 1, ordered] {
     most = max(most, ordered_by(world, Map(), terms, ordered, known_on, day, terms.firm_days))
     needed = ordered_by(world, made, terms, ordered, known_on, day, terms.firm_days)
-    opened =
-      ordered_by(Cancellation { ..world, forecasts: [] }, made, terms, ordered, known_on, day, 0)
+    opened = ordered_by(
+      Cancellation { ..world, forecasts: [], orders: [] },
+      made,
+      terms,
+      ordered,
+      known_on,
+      day,
+      0,
+    )
     if needed > opened { most = max(most, needed) }
   }
 
