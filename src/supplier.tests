@@ -3,7 +3,7 @@
 import random
 import ./assessment { Line }
 import ./cancellation { Cancellation, Lot }
-import ./generated { any_cancellation, any_forecast }
+import ./generated { any_cancellation, any_forecast, kept_orders, with_any_orders }
 import ./liability { assess }
 import ./model { demand }
 import ./samples { built_in, count, day, lot, removal }
@@ -84,7 +84,7 @@ fn Supplier.order(edit self, at: Int, known_on: Int, today: Int) {
 }
 
 // It buys in the morning, before any forecast of the day arrives. In the afternoon it builds, buys
-// again and delivers what's due.
+// again and delivers what's due. It never delivers against an order that's going to be canceled.
 fn Supplier.work(edit self, today: Int) {
   for at in 0..@made.size {
     if @world.parts[at].components.is_empty() { @order(at, today - 1, today) }
@@ -92,7 +92,13 @@ fn Supplier.work(edit self, today: Int) {
 
   for at in 0..@made.size { @order(at, today, today) }
   for at in 0..@made.size {
-    due = demand(@world, @world.parts[at].name, today, today)
+    terms = @world.parts[at]
+    due = if terms.by_order {
+      kept_orders(@world, terms.name, today)
+    } else {
+      demand(@world, terms.name, today, today)
+    }
+
     @delivered[at] += min(due - @delivered[at], @loose(at))
   }
 }
@@ -155,10 +161,15 @@ fn Supplier.settle(edit self, seed: Int) {
   @world.cut_on = day(settled_on + 10)
 }
 
+fn any_world(seed: Int, has_orders: Bool) -> Cancellation {
+  if has_orders { with_any_orders(any_cancellation(seed), seed) } else { any_cancellation(seed) }
+}
+
 fn each_history(check: fn(Int, Supplier)) {
+  has_orders = each(false, true)
   var were_ahead = 0
   for seed in 0..cases {
-    supplier = Supplier(any_cancellation(seed))
+    supplier = Supplier(any_world(seed, has_orders))
     if not supplier.is_on_record() { continue }
     were_ahead += supplier.ahead.size.sign()
     check(seed, supplier)
@@ -218,9 +229,10 @@ fn Supplier.has_lost_stock(self) -> Bool { @world.removed.any(each => each.quant
 
 test "when the settled stock has left, none that was rejected counts in its place" {
   set_time_limit(120s)
+  has_orders = each(false, true)
   var checked = 0
   for seed in 0..cases {
-    var supplier = Supplier(any_cancellation(seed))
+    var supplier = Supplier(any_world(seed, has_orders))
     extra = supplier.padded_claim().claimed[supplier.claim_at_cut().claimed.size..]
     supplier.settle(seed)
     if not supplier.is_on_record() { continue }
@@ -236,9 +248,10 @@ test "when the settled stock has left, none that was rejected counts in its plac
 test "nor does it gain or lose by stock that left under either of two earlier cuts" {
   set_time_limit(120s)
   has_packs = each(false, true)
+  has_orders = each(false, true)
   var checked = 0
   for seed in 0..cases {
-    var world = any_cancellation(seed)
+    var world = any_world(seed, has_orders)
     if not has_packs {
       for edit terms in world.parts { terms.pack_size = 1 }
     }
