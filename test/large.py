@@ -71,8 +71,21 @@ def a_year_of_weekly_forecasts():
     assert {line["part"]: line["payable"] for line in answer["lines"]} == expected
     assert answer["payment"] == sum(expected.values())
 
-    # An assembly that's started on a new day makes a new plan for every part. The kits that were
-    # started each day are dropped just before the cut, and a box then needs a bolt of its own.
+    # Each day on which an order is placed makes a new plan for every part. These come to just what
+    # was forecast, and the cut cancels those for its own week, so the answer stands.
+    orders = [
+        {"product": f"p{at}", "placed": date(7 * week - n), "due": date(7 * week), "quantity": 1}
+        | ({"canceled_on": date(7 * WEEKS)} if week == WEEKS else {})
+        for at in range(PRODUCTS)
+        for week in range(WEEKS + 1)
+        for n in range(WEEKLY_DEMAND)
+    ]
+    by_order = [each | {"by_order": each["name"].startswith("p")} for each in parts]
+    ordered = case | {"parts": by_order, "orders": orders}
+    assert assess("the same, with orders placed each day", ordered) == answer
+
+    # So does each day on which an assembly is started. The kits that were started each day
+    # are dropped just before the cut, and a box then needs a bolt of its own.
     days = 7 * WEEKS
     parts += [part("kit", 1, 400, ["bolt"]), part("box", 1, 0, ["bolt"]), part("bolt", 1, 9)]
     forecasts += [
