@@ -9,8 +9,8 @@ import ./outlook { Outlook }
 import ./plan { is_demand_on }
 import ./problem { Problem }
 import ./quantities { Quantity, plus }
-import ./removals { Removed, gone_by_part, removed_by_part, removed_for, same_until }
-import ./terms { demand_by, removed_as_of, required_by }
+import ./removals { gone_by_part, removed_by_part, removed_for, same_until }
+import ./terms { Removed, demand_by, removed_as_of, required_by }
 import ./timeline { AnyDay, Due, before_any_date, due_by, last_day }
 
 part proofs/history
@@ -229,9 +229,11 @@ pub fn History.requirements(
     first_day = lots[found.size].day
     final_day = same_until(removals, first_day)
     end = lots.partition_point(lot => lot.day <= final_day)
-    removed = removed_for(removals, first_day)
-    prove every at in found.size..end { removed_as_of(removals, lots[at].day) == removed }
-    found.append(@requirements_less(catalog, built, removed, lots[found.size..end]))
+    prove every at in found.size..end {
+      identical(removed_as_of(removals, lots[at].day), removed_as_of(removals, first_day))
+    }
+
+    found.append(@requirements_less(catalog, built, removals, first_day, lots[found.size..end]))
   }
 
   found
@@ -243,9 +245,12 @@ fn History.requirements_less(
   self,
   catalog: Catalog,
   built: [Build],
-  removed: Removed,
+  removals: [Removal],
+  as_of: Int,
   lots: [LotDay],
 ) -> List<Requirement> {
+  spec removed = removed_as_of(removals, as_of)
+
   require lots.map(lot => lot.day).is_sorted()
   proved require @is_for(catalog) and every lot in lots { lot.part < catalog.entries.size }
   claim if succeeds {
@@ -253,8 +258,8 @@ fn History.requirements_less(
       and every at, lot in lots { @is_required(catalog, built, removed, lot, result[at]) }
   }
 
-  filled = removed_by_part(removed.since, catalog)
-  gone = gone_by_part(removed, catalog)
+  filled = removed_by_part(removed_for(removals, as_of), catalog)
+  gone = gone_by_part(removals, as_of, catalog)
   change_days = @change_days(built)
   var found = List.filled(lots.size, Requirement {})
   for index, first_day in change_days {

@@ -7,10 +7,7 @@ import ./catalog { Catalog }
 import ./counts { contents_by_part, totals_by_part }
 import ./problem { Problem }
 import ./quantities { Quantity, plus }
-import ./terms { removed_as_of, with_contents }
-
-// The stock that was removed under a cut of some day or later, and under the cuts before that day.
-pub data Removed { since: List<Count>, before: List<Count> }
+import ./terms { Removed, removed_as_of, with_contents }
 
 pub fn check_removals(removals: [Removal], catalog: Catalog, cut_on: Date) {
   for removal in removals {
@@ -21,18 +18,13 @@ pub fn check_removals(removals: [Removal], catalog: Catalog, cut_on: Date) {
   }
 }
 
-// Divides up the removed stock for a lot that was ordered on `day`.
-pub fn removed_for(removals: [Removal], day: Int) -> Removed {
-  claim result == removed_as_of(removals, day)
+// Returns the removed stock that counts against a lot that was ordered on `day`.
+pub fn removed_for(removals: [Removal], day: Int) -> List<Count> {
+  claim result == removed_as_of(removals, day).since
 
-  Removed {
-    since: removals
-      .filter(each => each.cut_on.day_number() >= day)
-      .map(each => Count { part: each.part, quantity: each.quantity }),
-    before: removals
-      .filter(each => each.cut_on.day_number() < day)
-      .map(each => Count { part: each.part, quantity: each.quantity }),
-  }
+  removals
+    .filter(each => each.cut_on.day_number() >= day)
+    .map(each => Count { part: each.part, quantity: each.quantity })
 }
 
 // Returns the last day for which `removed_for` gives the same as for `day`.
@@ -66,16 +58,19 @@ pub fn removed_by_part(removed: [Count], catalog: Catalog) -> List<Quantity> {
   totals
 }
 
-// Returns how many of each part left under the earlier cuts. Only packs go by that, so a case that
-// has none is spared the work.
-pub fn gone_by_part(removed: Removed, catalog: Catalog) -> List<Quantity> {
-  claim if succeeds { are_gone(result, catalog, removed) }
+// Returns how many of each part left under the cuts before `day`. Only packs go by that, so a case
+// that has none is spared the work.
+pub fn gone_by_part(removals: [Removal], day: Int, catalog: Catalog) -> List<Quantity> {
+  claim if succeeds { are_gone(result, catalog, removed_as_of(removals, day)) }
 
   if catalog.entries.all(entry => entry.terms.pack_size == 1) {
     return List.filled(catalog.entries.size, Quantity(0))
   }
 
-  removed_by_part(removed.before, catalog)
+  before = removals
+    .filter(each => each.cut_on.day_number() < day)
+    .map(each => Count { part: each.part, quantity: each.quantity })
+  removed_by_part(before, catalog)
 }
 
 pub spec fn are_gone(gone: [Quantity], catalog: Catalog, removed: Removed) -> Bool {

@@ -4,7 +4,6 @@ import time { epoch_day }
 import ./builds { Build }
 import ./cancellation { Cancellation, Component, Count, Forecast, Lot, Part, Removal, oldest_first }
 import ./quantities { whole_packs }
-import ./removals { Removed }
 import ./timeline { last_day }
 
 // How many of a part go straight into one unit of the assembly that has this parts list.
@@ -79,7 +78,9 @@ pub spec fn with_contents(parts: [Part], counts: [Count], terms: Part) -> Int {
   counted(counts, terms.name) + contained(parts, counts, terms, parts.size)
 }
 
-// The stock that was removed under a cut on `day` or later, and under the cuts before it.
+// The stock that was removed under a cut of some day or later, and under the cuts before that day.
+pub spec data Removed { since: List<Count>, before: List<Count> }
+
 pub spec fn removed_as_of(removals: [Removal], day: Int) -> Removed {
   Removed {
     since: removals

@@ -1,7 +1,6 @@
 part of builds
 
-import ../removals { Removed }
-import ../terms { started_with }
+import ../terms { Removed, started_with }
 
 // Each part's count is what had been started of it by the end of `day`.
 pub spec fn is_started_on(

@@ -3,8 +3,8 @@ part of outlook
 import ../builds { Build, is_started_on }
 import ../cancellation { Forecast }
 import ../plan { is_demand_on, plan_follows_forecasts }
-import ../removals { Removed, are_gone }
-import ../terms { called_for }
+import ../removals { are_gone }
+import ../terms { Removed, called_for }
 
 spec fn no_demand_for(catalog: Catalog) -> [List<Due>] { catalog.entries.map(_ => List<Due>()) }
 

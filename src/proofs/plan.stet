@@ -4,8 +4,8 @@ import ../builds { Build, is_started_on }
 import ../cancellation { Forecast }
 import ../catalog { Use, uses_match_parts_lists }
 import ../quantities { packs_after }
-import ../removals { Removed, are_gone }
-import ../terms { demand_by, needed_by, started_with }
+import ../removals { are_gone }
+import ../terms { Removed, demand_by, needed_by, started_with }
 
 // The units of a part that go into the builds which have to start by `day`.
 spec fn Plan.for_builds(self, uses: [Use], day: Int) -> Int {

@@ -1,8 +1,7 @@
 part of liability
 
 import ../cancellation { Forecast }
-import ../removals { Removed }
-import ../terms { called_for, needed_by, removed_as_of, started_by, started_with }
+import ../terms { Removed, called_for, needed_by, removed_as_of, started_by, started_with }
 import ../timeline { last_day }
 
 // Why `assess` needs no more rounds than there are parts. A part's ruling depends only on the
