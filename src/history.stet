@@ -1,6 +1,6 @@
 // The forecasts and our orders up to and including the cut, and what they required on the day of
 // each lot.
-import time { Date, epoch_day }
+import time { Date, DayNumber, epoch_day }
 import ./builds { Build, started_on, with_removed }
 import ./cancellation { Forecast, Order, Removal }
 import ./catalog { Catalog }
@@ -10,34 +10,39 @@ import ./plan { is_demand_on }
 import ./problem { Problem }
 import ./quantities { Quantity, plus }
 import ./removals { gone_by_part, removed_by_part, removed_for, same_until }
-import ./terms { Removed, demand_by, removed_as_of, required_by }
+import ./terms {
+  Book, Removed, demand_by, forecast_by, forecast_standing, removed_as_of, required_by,
+}
 import ./timeline { AnyDay, Due, before_any_date, due_by, last_day }
 
 part proofs/history
 
 pub type History {
-  pub readonly cut_day: Int,
+  pub readonly cut_day: DayNumber,
   revisions: List<Revision>,
   bookings: List<Booking>,
   pub readonly given: ProofOnly<List<Forecast>>,
+  pub readonly given_orders: ProofOnly<List<Order>>,
 }
   // There's one revision for each forecast, in order of issue, and a product has one a day at most.
   claim is_permutation(@revisions.map(revision => revision.given), @given)
   claim is_in_order(@revisions)
   claim every revision in @revisions { revision.issued <= @cut_day }
+  claim every booking in @bookings { booking.is_by(@cut_day) }
 
 // The demand is in order of its days.
 type Revision { product: Size, issued: Int, demand: List<Due>, given: ProofOnly<Forecast> }
   claim @issued == epoch_day(@given.issued)
+  claim every due in @demand { @issued <= due.day }
   claim @demand.sorted((a, b) => a.day < b.day)
   claim every day: AnyDay {
     due_by(@demand, day.number) == forecast_by(@given, day.number)
   }
 
 // The day on which a lot of the part at this position in the catalog was ordered.
-pub data LotDay { part: Size, day: Int }
+pub data LotDay { part: Size, day: DayNumber }
 
-// How many of a part the forecasts of one day called for since they began, beyond what removed
+// How many of a part the demand of one day called for since it began, beyond what removed
 // stock has filled: `so_far` had to be ordered by that day, and `in_all` sooner or later.
 pub data Requirement { so_far: Quantity = 0, in_all: Quantity = 0 } where so_far <= in_all
 
@@ -50,6 +55,7 @@ pub fn History.new(
   claim if succeeds {
     result.is_for(catalog)
       and identical(result.given, forecasts)
+      and identical(result.given_orders, orders)
       and result.cut_day == epoch_day(cut_on)
   }
 
@@ -94,10 +100,17 @@ pub fn History.new(
   revisions.sort_by_int(revision => revision.issued)
   proof permutation_map(revisions, unsorted, revision => revision.given)
   proof permutation_distinct(revisions, unsorted, revision => (revision.product, revision.issued))
-  History { cut_day: cut_on.day_number(), revisions, bookings, given: proof_only(forecasts) }
+  History {
+    cut_day: cut_on.day_number(),
+    revisions,
+    bookings,
+    given: proof_only(forecasts),
+    given_orders: proof_only(orders),
+  }
 }
 
 fn Revision.new(product: Size, forecast: Forecast) -> Revision {
+  proved require every line in forecast.demand { epoch_day(forecast.issued) <= epoch_day(line.due) }
   claim result.product == product and identical(result.given, forecast)
 
   var demand =
@@ -108,11 +121,27 @@ fn Revision.new(product: Size, forecast: Forecast) -> Revision {
 
 // Returns each part's own demand, past and future, as it stood at the end of `day`.
 fn History.demand_on(self, catalog: Catalog, day: Int) -> List<List<Due>> {
+  proved require @is_for(catalog)
+  claim if succeeds { is_demand_on(result, catalog, @book(), day) }
+
   var demand = @forecast_on(catalog, day)
   ordered = standing_on(@bookings, catalog, day)
   latest = @latest_on(catalog, day)
   for at, entry in catalog.entries {
+    invariant demand.size == catalog.entries.size and every product, dues in demand {
+      terms = catalog.terms_at(product)
+      every by: AnyDay {
+        due_by(dues, by.number)
+          == if product < at {
+            demand_by(@book(), terms, day, by.number)
+          } else {
+            forecast_standing(@given, terms.name, day, by.number)
+          }
+      }
+    }
+
     if not entry.terms.by_order { continue }
+    proof orders_meet_forecast(self, catalog, at, day, ordered[at], latest[at])
     demand[at] = if latest[at] is some(position) {
       with_forecast(ordered[at], @revisions[position].demand, @revisions[position].issued)
     } else {
@@ -125,8 +154,15 @@ fn History.demand_on(self, catalog: Catalog, day: Int) -> List<List<Due>> {
 
 // Returns the position of each part's latest revision by the end of `day`, if it has one.
 fn History.latest_on(self, catalog: Catalog, day: Int) -> List<Size?> {
+  claim result.size == catalog.entries.size
+    and every product, found in result { is_latest_among(@revisions, product, day, found) }
+
   var latest = List<Size?>.filled(catalog.entries.size, none)
   for position, revision in @revisions {
+    invariant latest.size == catalog.entries.size and every product, found in latest {
+      is_latest_among(@revisions[..position], product, day, found)
+    }
+
     if revision.issued <= day { latest[revision.product] = position }
   }
 
@@ -137,7 +173,7 @@ fn History.latest_on(self, catalog: Catalog, day: Int) -> List<Size?> {
 // overdue.
 fn History.forecast_on(self, catalog: Catalog, day: Int) -> List<List<Due>> {
   proved require @is_for(catalog)
-  claim is_demand_on(result, catalog, @given, day)
+  claim @is_forecast_on(result, catalog, day)
 
   var demand = List.filled(catalog.entries.size, List<Due>())
   var replaced_from = List.filled(catalog.entries.size, Int.max_value())
@@ -163,7 +199,7 @@ fn History.forecast_on(self, catalog: Catalog, day: Int) -> List<List<Due>> {
   prove every product in 0..demand.size {
     every by: AnyDay {
       @standing_from(0, product, day, by.number)
-        == demand_by(@given, catalog.terms_at(product).name, day, by.number)
+        == forecast_standing(@given, catalog.terms_at(product).name, day, by.number)
     }
   } by {
     revisions_cover_forecasts(self, catalog, product, day)
@@ -177,7 +213,7 @@ pub fn History.totals_on(self, catalog: Catalog, day: Int) -> List<Quantity> {
   proved require @is_for(catalog)
   claim if succeeds {
     result.size == catalog.entries.size and every at, total in result {
-      total == demand_by(@given, catalog.terms_at(at).name, day, last_day)
+      total == demand_by(@book(), catalog.terms_at(at), day, last_day)
     }
   }
 
@@ -324,6 +360,10 @@ fn History.change_days(self, built: [Build]) -> List<Int> {
     and not result.is_empty()
     and result[0] <= before_any_date
   claim every forecast in @given { result.has(epoch_day(forecast.issued)) }
+  claim every booking in @bookings {
+    result.has(booking.placed) and not (booking.canceled is some(day) and not result.has(day))
+  }
+
   claim every build in built { build.day > @cut_day or result.has(build.day) }
 
   var days = @revisions.map(revision => revision.issued)
@@ -347,6 +387,7 @@ pub spec fn History.is_required(
   if lot.part >= catalog.entries.size { return false }
   if lot.day > @cut_day { return found == Requirement {} }
   terms = catalog.terms_at(lot.part)
-  found.so_far == required_by(catalog.given, @given, built, removed, terms, lot.day, lot.day)
-    and found.in_all == required_by(catalog.given, @given, built, removed, terms, lot.day, last_day)
+  found.so_far == required_by(catalog.given, @book(), built, removed, terms, lot.day, lot.day)
+    and found.in_all
+      == required_by(catalog.given, @book(), built, removed, terms, lot.day, last_day)
 }

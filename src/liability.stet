@@ -154,6 +154,7 @@ fn purchases_by_part(
 ) -> List<List<Purchase>> {
   proved require history.is_for(catalog) and identical(catalog.given, cancellation.parts)
   proved require identical(history.given, cancellation.forecasts)
+    and identical(history.given_orders, cancellation.orders)
     and history.cut_day == epoch_day(cancellation.cut_on)
   claim if succeeds {
     result.size == catalog.entries.size and every at, entry in catalog.entries {

@@ -185,7 +185,7 @@ pub spec fn pays_what_is_left(given: Cancellation, lines: [Line], terms: Part) -
   line = line_about(lines, terms)
   rejected = line.rejected
   paid = counted(given.paid_before, terms.name) + paid_and_taken_apart(given, lines, terms)
-  needed = undelivered(given, terms.name) + in_assemblies(given, lines, terms, :unmet_need)
+  needed = undelivered(given, terms) + in_assemblies(given, lines, terms, :unmet_need)
   used = counted(given.other_uses, terms.name) + in_assemblies(given, lines, terms, :unmet_use)
   returned = counted(given.returns, terms.name)
 
@@ -262,10 +262,10 @@ pub spec fn own(given: Cancellation, lines: [Line], terms: Part, measure: Measur
     :committed => committed_on(line)
     :charged => line.payable - line.credited
     :paid_before => counted(given.paid_before, terms.name)
-    :wanted => undelivered(given, terms.name) + counted(given.other_uses, terms.name)
-    :unmet_need => undelivered(given, terms.name) - line.rejected.still_needed
+    :wanted => undelivered(given, terms) + counted(given.other_uses, terms.name)
+    :unmet_need => undelivered(given, terms) - line.rejected.still_needed
     :unmet_use => counted(given.other_uses, terms.name) - line.rejected.other_use
-    :lowered => if is_lowered(given, terms.name) { 1 } else { 0 }
+    :lowered => if is_lowered(given, terms) { 1 } else { 0 }
   }
 }
 

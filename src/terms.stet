@@ -2,7 +2,9 @@
 // and share no code with what they judge but `oldest_first`, which has its own claims.
 import time { epoch_day }
 import ./builds { Build }
-import ./cancellation { Cancellation, Component, Count, Forecast, Lot, Part, Removal, oldest_first }
+import ./cancellation {
+  Cancellation, Component, Count, Forecast, Lot, Order, Part, Removal, oldest_first,
+}
 import ./quantities { whole_packs }
 import ./timeline { last_day }
 
@@ -41,8 +43,8 @@ pub spec fn standing(forecasts: [Forecast], forecast: Forecast, known_on: Int, d
   })
 }
 
-// A product's own demand that's due by `day`, as it stood at the end of `known_on`.
-pub spec fn demand_by(forecasts: [Forecast], product: Str, known_on: Int, day: Int) -> Int {
+// What a product's forecasts had due by `day`, as they stood at the end of `known_on`.
+pub spec fn forecast_standing(forecasts: [Forecast], product: Str, known_on: Int, day: Int) -> Int {
   claim result >= 0
 
   forecasts.sum(each => if each.product == product {
@@ -50,6 +52,76 @@ pub spec fn demand_by(forecasts: [Forecast], product: Str, known_on: Int, day: I
   } else {
     0
   })
+}
+
+// All of one forecast that's due by `day`, whether or not it was replaced.
+pub spec fn forecast_by(forecast: Forecast, day: Int) -> Int {
+  claim result >= 0
+
+  forecast.demand.sum(line => if epoch_day(line.due) <= day { line.quantity } else { 0 })
+}
+
+// Whether this is the product's latest forecast by the end of `known_on`.
+pub spec fn is_latest(
+  forecasts: [Forecast],
+  forecast: Forecast,
+  product: Str,
+  known_on: Int,
+) -> Bool {
+  forecast.product == product
+    and epoch_day(forecast.issued) <= known_on
+    and not is_replaced(forecasts, forecast, known_on, known_on)
+}
+
+pub spec fn stands(order: Order, known_on: Int) -> Bool {
+  epoch_day(order.placed) <= known_on
+    and not (order.canceled_on is some(date) and epoch_day(date) <= known_on)
+}
+
+// The units of a product's orders that are due by `day`, and stood at the end of `known_on`.
+pub spec fn on_order(orders: [Order], product: Str, known_on: Int, day: Int) -> Int {
+  claim result >= 0
+
+  orders.sum(order => {
+    if order.product == product and stands(order, known_on) and epoch_day(order.due) <= day {
+      order.quantity
+    } else {
+      0
+    }
+  })
+}
+
+// All that we've told the supplier about our demand.
+pub spec data Book { forecasts: List<Forecast>, orders: List<Order> }
+
+pub spec fn book_of(given: Cancellation) -> Book {
+  Book { forecasts: given.forecasts, orders: given.orders }
+}
+
+pub spec fn empty_book() -> Book { Book { forecasts: [], orders: [] } }
+
+// Before the latest forecast's day of issue, the demand is the standing orders. From then on it's
+// the larger of two running totals, the forecast's and theirs.
+pub spec fn demand_by_order(book: Book, product: Str, known_on: Int, day: Int) -> Int {
+  claim result >= 0
+
+  ordered = on_order(book.orders, product, known_on, day)
+  latest = book.forecasts.first_where(each => is_latest(book.forecasts, each, product, known_on))
+    else return ordered
+  if day < epoch_day(latest.issued) { return ordered }
+  overdue = on_order(book.orders, product, known_on, epoch_day(latest.issued) - 1)
+  overdue + max(forecast_by(latest, day), ordered - overdue)
+}
+
+// A part's own demand that's due by `day`, as it stood at the end of `known_on`.
+pub spec fn demand_by(book: Book, terms: Part, known_on: Int, day: Int) -> Int {
+  claim result >= 0
+
+  if terms.by_order {
+    demand_by_order(book, terms.name, known_on, day)
+  } else {
+    forecast_standing(book.forecasts, terms.name, known_on, day)
+  }
 }
 
 // How many of an assembly had been started by the end of `day`.
@@ -106,7 +178,7 @@ pub spec fn started_with(
   if started == 0 { 0 } else { started + with_contents(parts, removed.since, terms) }
 }
 
-// How many of a part had to be ordered or started by `day`, going by the forecasts that stood at
+// How many of a part had to be ordered or started by `day`, going by the demand that stood at
 // the end of `known_on`. That's its own demand within its lead time or firm window, and the units
 // for the assemblies that have to be started by the time it arrives, or already were, all in whole
 // packs. An assembly's firm window doesn't reach its components.
@@ -118,7 +190,7 @@ pub spec fn started_with(
 // parts.
 pub spec fn needed_by(
   parts: [Part],
-  forecasts: [Forecast],
+  book: Book,
   built: [Build],
   removed: Removed,
   terms: Part,
@@ -132,11 +204,11 @@ pub spec fn needed_by(
 
   if levels <= 0 { return 0 }
   arrives = day + terms.lead_days
-  own = demand_by(forecasts, terms.name, known_on, max(arrives, day + firm_days))
+  own = demand_by(book, terms, known_on, max(arrives, day + firm_days))
   for_assemblies = parts.sum(assembly => {
     per_unit(assembly.components, terms.name) * max(
       started_with(parts, built, removed, assembly, known_on),
-      needed_by(parts, forecasts, built, removed, assembly, known_on, arrives, 0, levels - 1),
+      needed_by(parts, book, built, removed, assembly, known_on, arrives, 0, levels - 1),
     )
   })
 
@@ -144,11 +216,11 @@ pub spec fn needed_by(
   whole_packs(gone + own + for_assemblies, terms.pack_size) - gone
 }
 
-// The started assemblies count only if the forecasts need more of the part than the packs that were
+// The started assemblies count only if the demand needs more of the part than the packs that were
 // opened for them hold.
 pub spec fn called_for(
   parts: [Part],
-  forecasts: [Forecast],
+  book: Book,
   built: [Build],
   removed: Removed,
   terms: Part,
@@ -157,19 +229,28 @@ pub spec fn called_for(
 ) -> Int {
   claim result >= 0
 
-  both =
-    needed_by(parts, forecasts, built, removed, terms, known_on, day, terms.firm_days, parts.size)
-  opened = needed_by(parts, [], built, removed, terms, known_on, day, terms.firm_days, parts.size)
+  both = needed_by(parts, book, built, removed, terms, known_on, day, terms.firm_days, parts.size)
+  opened = needed_by(
+    parts,
+    empty_book(),
+    built,
+    removed,
+    terms,
+    known_on,
+    day,
+    terms.firm_days,
+    parts.size,
+  )
   if both > opened { return both }
-  needed_by(parts, forecasts, [], removed, terms, known_on, day, terms.firm_days, parts.size)
+  needed_by(parts, book, [], removed, terms, known_on, day, terms.firm_days, parts.size)
 }
 
 // How many of a part had to be ordered by `day`, for a lot that was ordered on `ordered`, beyond
-// what removed stock has filled. On the day of a new forecast, a lot may follow the old one or the
-// new.
+// what removed stock has filled. A lot may follow the demand at the end of its own day or of the
+// day before.
 pub spec fn required_by(
   parts: [Part],
-  forecasts: [Forecast],
+  book: Book,
   built: [Build],
   removed: Removed,
   terms: Part,
@@ -177,8 +258,8 @@ pub spec fn required_by(
   day: Int,
 ) -> Int {
   most = max(
-    called_for(parts, forecasts, built, removed, terms, ordered - 1, day),
-    called_for(parts, forecasts, built, removed, terms, ordered, day),
+    called_for(parts, book, built, removed, terms, ordered - 1, day),
+    called_for(parts, book, built, removed, terms, ordered, day),
   )
 
   max(most - with_contents(parts, removed.since, terms), 0)
@@ -217,7 +298,7 @@ pub spec fn required_on_its_day(given: Cancellation, built: [Build], terms: Part
   day = epoch_day(lot.ordered)
   required_by(
     given.parts,
-    given.forecasts,
+    book_of(given),
     built,
     removed_as_of(given.removed, day),
     terms,
@@ -231,18 +312,18 @@ pub spec fn required_on_its_day(given: Cancellation, built: [Build], terms: Part
 pub spec fn forecast_on_its_day(given: Cancellation, built: [Build], terms: Part, lot: Lot) -> Int {
   day = epoch_day(lot.ordered)
   removed = removed_as_of(given.removed, day)
-  required_by(given.parts, given.forecasts, built, removed, terms, day, last_day)
+  required_by(given.parts, book_of(given), built, removed, terms, day, last_day)
 }
 
 // Whether the cut lowered the total of the part's own demand.
-pub spec fn is_lowered(given: Cancellation, name: Str) -> Bool {
+pub spec fn is_lowered(given: Cancellation, terms: Part) -> Bool {
   cut_day = epoch_day(given.cut_on)
-  demand_by(given.forecasts, name, cut_day, last_day)
-    < demand_by(given.forecasts, name, cut_day - 1, last_day)
+  demand_by(book_of(given), terms, cut_day, last_day)
+    < demand_by(book_of(given), terms, cut_day - 1, last_day)
 }
 
 // The part's own demand that stands after the cut, and hasn't been delivered.
-pub spec fn undelivered(given: Cancellation, name: Str) -> Int {
-  remaining = demand_by(given.forecasts, name, epoch_day(given.cut_on), last_day)
-  max(remaining - counted(given.delivered, name), 0)
+pub spec fn undelivered(given: Cancellation, terms: Part) -> Int {
+  remaining = demand_by(book_of(given), terms, epoch_day(given.cut_on), last_day)
+  max(remaining - counted(given.delivered, terms.name), 0)
 }

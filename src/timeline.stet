@@ -21,12 +21,44 @@ data Step { day: Day, one: Quantity = 0, other: Quantity = 0 }
 
 // Returns dues whose running total on each day is the larger of these two lists' totals.
 pub fn larger_of(one: [Due], other: [Due]) -> List<Due> {
+  claim if succeeds {
+    every day: AnyDay {
+      due_by(result, day.number) == max(due_by(one, day.number), due_by(other, day.number))
+    }
+  }
+
   var steps = one.map(due => Step { day: due.day, one: due.quantity })
   steps.append(other.map(due => Step { day: due.day, other: due.quantity }))
+  spec unsorted = steps
   steps.sort_by_int(step => step.day)
+  prove every day: AnyDay {
+    one_by(steps, day.number) == due_by(one, day.number)
+      and other_by(steps, day.number) == due_by(other, day.number)
+  } by {
+    permutation_sum(steps, unsorted, step => if step.day <= day.number { step.one } else { 0 })
+    permutation_sum(steps, unsorted, step => if step.day <= day.number { step.other } else { 0 })
+    prove one_by(unsorted[..one.size], day.number) == due_by(one, day.number)
+    prove other_by(unsorted[..one.size], day.number) == 0
+    prove one_by(unsorted[one.size..], day.number) == 0
+    prove other_by(unsorted[one.size..], day.number) == due_by(other, day.number)
+  }
 
   var larger = List<Due>(), one_total: Quantity = 0, other_total: Quantity = 0
-  for step in steps {
+  for at, step in steps {
+    invariant one_total == steps[..at].sum(each => each.one)
+    invariant other_total == steps[..at].sum(each => each.other)
+    invariant every day: AnyDay {
+      due_by(larger, day.number)
+        == max(one_by(steps[..at], day.number), other_by(steps[..at], day.number))
+    }
+
+    // The steps are in order, so this one leaves earlier days alone, and completes the later ones.
+    prove every day: AnyDay {
+      day.number < step.day
+        or (one_by(steps[..at], day.number) == one_total
+          and other_by(steps[..at], day.number) == other_total)
+    }
+
     before = max(one_total, other_total)
     one_total = plus(one_total, step.one)
     other_total = plus(other_total, step.other)
@@ -34,6 +66,14 @@ pub fn larger_of(one: [Due], other: [Due]) -> List<Due> {
   }
 
   larger
+}
+
+spec fn one_by(steps: [Step], day: Int) -> Int {
+  steps.sum(step => if step.day <= day { step.one } else { 0 })
+}
+
+spec fn other_by(steps: [Step], day: Int) -> Int {
+  steps.sum(step => if step.day <= day { step.other } else { 0 })
 }
 
 // Each total is all that's due up to and including its day. No day has less than the `opening`.

@@ -2,14 +2,21 @@ part of history
 
 import ../builds { is_started_on }
 import ../cancellation { Part }
-import ../outlook { outlook_follows_forecasts }
+import ../orders { are_bookings_of, booked, bookings_cover_orders }
+import ../outlook { outlook_follows_demand }
 import ../removals { are_gone }
-import ../terms { called_for, is_replaced, standing, with_contents }
+import ../terms {
+  called_for, demand_by_order, is_latest, is_replaced, on_order, standing, stands, with_contents,
+}
 
-// Each revision's product is the position of the part that its forecast names.
+// Each revision's product is the position of the part that its forecast names, and likewise for
+// the bookings.
 pub spec fn History.is_for(self, catalog: Catalog) -> Bool {
   every revision in @revisions { revision.is_for(catalog) }
+    and are_bookings_of(@bookings, @given_orders, catalog)
 }
+
+pub spec fn History.book(self) -> Book { Book { forecasts: @given, orders: @given_orders } }
 
 spec fn Revision.is_for(self, catalog: Catalog) -> Bool {
   @product < catalog.entries.size and every at, entry in catalog.entries {
@@ -25,11 +32,6 @@ spec fn is_in_order(revisions: [Revision]) -> Bool {
           and revisions[at].product != revisions[later].product)
     }
   }
-}
-
-// All of one forecast that's due by `day`, whether or not it was replaced.
-spec fn forecast_by(forecast: Forecast, day: Int) -> Int {
-  forecast.demand.sum(line => if epoch_day(line.due) <= day { line.quantity } else { 0 })
 }
 
 // The day of the product's first revision among these, if that's no later than `known_on`.
@@ -129,7 +131,7 @@ proof fn revisions_cover_forecasts(
   spec name = catalog.terms_at(product).name
   claim every day: AnyDay {
     history.standing_from(0, product, known_on, day.number)
-      == demand_by(history.given, name, known_on, day.number)
+      == forecast_standing(history.given, name, known_on, day.number)
   } by {
     permutation_sum(
       history.revisions.map(each => each.given),
@@ -143,7 +145,96 @@ proof fn revisions_cover_forecasts(
   }
 }
 
-// What the forecasts of `known_on` needed, or 0 if that day isn't before `until`.
+spec fn History.is_forecast_on(self, demand: [List<Due>], catalog: Catalog, known_on: Int) -> Bool {
+  demand.size == catalog.entries.size and every at, dues in demand {
+    every day: AnyDay {
+      due_by(dues, day.number)
+        == forecast_standing(@given, catalog.terms_at(at).name, known_on, day.number)
+    }
+  }
+}
+
+// `found` is the position of the last of these revisions that's for the product and was issued by
+// `known_on`, if any is.
+spec fn is_latest_among(revisions: [Revision], product: Int, known_on: Int, found: Size?) -> Bool {
+  every at, revision in revisions {
+    not (revision.product == product and revision.issued <= known_on)
+      or (found is some(last) and at <= last)
+  }
+    and if found is some(last) {
+      last < revisions.size
+        and revisions[last].product == product
+        and revisions[last].issued <= known_on
+    } else {
+      true
+    }
+}
+
+proof fn latest_is_found(
+  history: History,
+  catalog: Catalog,
+  product: Size,
+  known_on: Int,
+  found: Size?,
+) {
+  require history.is_for(catalog), product < catalog.entries.size
+  require is_latest_among(history.revisions, product, known_on, found)
+
+  spec name = catalog.terms_at(product).name
+  spec latest = history.given.first_where(each => is_latest(history.given, each, name, known_on))
+  claim if found is some(at) {
+    latest is some(forecast) and identical(forecast, history.revisions[at].given)
+  } else {
+    latest is none
+  }
+
+  permutation_has_same_items(history.revisions.map(each => each.given), history.given)
+  prove every at, revision in history.revisions {
+    is_latest(history.given, revision.given, name, known_on) == (found == at)
+  }
+}
+
+// The demand for a part that goes by order, in the terms that `with_forecast` is claimed in.
+proof fn orders_meet_forecast(
+  history: History,
+  catalog: Catalog,
+  product: Size,
+  known_on: Int,
+  ordered: [Due],
+  latest: Size?,
+) {
+  require history.is_for(catalog), product < catalog.entries.size
+  require is_latest_among(history.revisions, product, known_on, latest)
+  require every day: AnyDay {
+    due_by(ordered, day.number) == booked(history.bookings, product, known_on, day.number)
+  }
+
+  spec name = catalog.terms_at(product).name
+  claim every day: AnyDay {
+    demand_by_order(history.book(), name, known_on, day.number)
+      == if latest is some(at) {
+        revision = history.revisions[at]
+        max(
+          due_by(ordered, day.number),
+          due_by(ordered, min(day.number, revision.issued - 1))
+            + due_by(revision.demand, day.number),
+        )
+      } else {
+        due_by(ordered, day.number)
+      }
+  }
+
+  latest_is_found(history, catalog, product, known_on, latest)
+  prove every day: AnyDay {
+    due_by(ordered, day.number) == on_order(history.given_orders, name, known_on, day.number)
+  } by {
+    bookings_cover_orders(
+      history.bookings, history.given_orders, catalog, product, known_on, day.number,
+    )
+  }
+}
+
+// What the demand of `known_on` needed, or 0 if that day isn't before `until`.
 spec fn History.needed_until(
   self,
   catalog: Catalog,
@@ -155,10 +246,10 @@ spec fn History.needed_until(
   until: Int,
 ) -> Int {
   if known_on >= until { return 0 }
-  called_for(catalog.given, @given, built, removed, terms, known_on, day)
+  called_for(catalog.given, @book(), built, removed, terms, known_on, day)
 }
 
-// This is `is_required`, going only by the forecasts that stood before the day `until`.
+// This is `is_required`, going only by the demand that stood before the day `until`.
 spec fn History.is_found(
   self,
   catalog: Catalog,
@@ -188,7 +279,7 @@ spec fn History.is_found(
     )
 }
 
-// The outlook of one day is right until the next forecast or build.
+// The outlook of one day is right until the next forecast, order, cancellation or build.
 proof fn outlook_lasts(
   history: History,
   catalog: Catalog,
@@ -203,14 +294,19 @@ proof fn outlook_lasts(
   at: Size,
 ) {
   require outlook.is_for(catalog, demand, started, gone), are_gone(gone, catalog, removed)
-  require is_demand_on(demand, catalog, history.given, first_day)
+  require is_demand_on(demand, catalog, history.book(), first_day)
   require is_started_on(started, catalog, built, removed, first_day)
   require every build in built { not (first_day < build.day < next_day) }
   require every forecast in history.given {
     not (first_day < epoch_day(forecast.issued) < next_day)
   }
 
-  require at < catalog.entries.size
+  require every booking in history.bookings {
+    not (first_day < booking.placed < next_day)
+      and not (booking.canceled is some(day) and first_day < day < next_day)
+  }
+
+  require history.is_for(catalog), at < catalog.entries.size
 
   spec terms = catalog.terms_at(at)
   claim every known_on in first_day..next_day {
@@ -219,34 +315,48 @@ proof fn outlook_lasts(
         == history.needed_until(catalog, built, removed, terms, known_on, day.number, next_day)
     }
   } by {
-    prove is_demand_on(demand, catalog, history.given, known_on) by {
+    prove is_demand_on(demand, catalog, history.book(), known_on) by {
       prove every entry in catalog.entries {
         every by: AnyDay {
-          demand_by(history.given, entry.terms.name, known_on, by.number)
-            == demand_by(history.given, entry.terms.name, first_day, by.number)
+          demand_by(history.book(), entry.terms, known_on, by.number)
+            == demand_by(history.book(), entry.terms, first_day, by.number)
         }
       } by {
-        demand_lasts(history.given, entry.terms.name, first_day, known_on)
+        demand_lasts(history.book(), entry.terms, first_day, known_on)
       }
     }
 
-    outlook_follows_forecasts(
-      outlook, catalog, demand, started, gone, history.given, built, removed, known_on, at,
+    outlook_follows_demand(
+      outlook,
+      catalog,
+      demand,
+      started,
+      gone,
+      history.book(),
+      built,
+      removed,
+      known_on,
+      at,
       day.number,
     )
   }
 }
 
-proof fn demand_lasts(forecasts: [Forecast], product: Str, first_day: Int, known_on: Int) {
+proof fn demand_lasts(book: Book, terms: Part, first_day: Int, known_on: Int) {
+  spec forecasts = book.forecasts
+
   require first_day <= known_on,
     every forecast in forecasts { not (first_day < epoch_day(forecast.issued) <= known_on) }
+  require every order in book.orders { stands(order, known_on) == stands(order, first_day) }
+
   claim every day: AnyDay {
-    demand_by(forecasts, product, known_on, day.number)
-      == demand_by(forecasts, product, first_day, day.number)
+    demand_by(book, terms, known_on, day.number) == demand_by(book, terms, first_day, day.number)
   } by {
     prove every forecast in forecasts {
       standing(forecasts, forecast, known_on, day.number)
-        == standing(forecasts, forecast, first_day, day.number)
+          == standing(forecasts, forecast, first_day, day.number)
+        and is_latest(forecasts, forecast, terms.name, known_on)
+          == is_latest(forecasts, forecast, terms.name, first_day)
     }
   }
 }

@@ -30,10 +30,10 @@ spec fn is_about(given: Cancellation, built: [Build], terms: Part, facts: Facts)
     and (not has_built_in(given) or facts.enclosed == min(enclosed(given, terms), u64.max_value()))
     and facts.delivered == counted(given.delivered, terms.name)
     and facts.offsets.paid_before == counted(given.paid_before, terms.name)
-    and facts.offsets.still_needed == undelivered(given, terms.name)
+    and facts.offsets.still_needed == undelivered(given, terms)
     and facts.offsets.other_use == counted(given.other_uses, terms.name)
     and facts.offsets.returnable == counted(given.returns, terms.name)
-    and facts.is_cut == is_lowered(given, terms.name)
+    and facts.is_cut == is_lowered(given, terms)
 }
 
 spec fn are_purchases_of(

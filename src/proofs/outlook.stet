@@ -1,10 +1,9 @@
 part of outlook
 
 import ../builds { Build, is_started_on }
-import ../cancellation { Forecast }
-import ../plan { is_demand_on, plan_follows_forecasts }
+import ../plan { is_demand_on, plan_follows_demand }
 import ../removals { are_gone }
-import ../terms { Removed, called_for }
+import ../terms { Book, Removed, called_for, empty_book }
 
 spec fn no_demand_for(catalog: Catalog) -> [List<Due>] { catalog.entries.map(_ => List<Due>()) }
 
@@ -31,14 +30,14 @@ pub spec fn Outlook.required(self, catalog: Catalog, at: Size, day: Int) -> Int 
   }
 }
 
-// The outlook of one day requires just what that day's forecasts and builds called for.
-pub proof fn outlook_follows_forecasts(
+// The outlook of one day requires just what that day's demand and builds called for.
+pub proof fn outlook_follows_demand(
   outlook: Outlook,
   catalog: Catalog,
   demand: [List<Due>],
   started: [Quantity],
   gone: [Quantity],
-  forecasts: [Forecast],
+  book: Book,
   built: [Build],
   removed: Removed,
   known_on: Int,
@@ -46,39 +45,39 @@ pub proof fn outlook_follows_forecasts(
   day: Int,
 ) {
   require outlook.is_for(catalog, demand, started, gone), at < catalog.entries.size
-  require is_demand_on(demand, catalog, forecasts, known_on)
+  require is_demand_on(demand, catalog, book, known_on)
   require is_started_on(started, catalog, built, removed, known_on)
   require are_gone(gone, catalog, removed)
   claim outlook.required(catalog, at, day)
-    == called_for(catalog.given, forecasts, built, removed, catalog.terms_at(at), known_on, day)
+    == called_for(catalog.given, book, built, removed, catalog.terms_at(at), known_on, day)
 
-  plan_follows_forecasts(
+  plan_follows_demand(
     outlook.forecast,
     catalog,
     demand,
     none_started_of(catalog),
     gone,
-    forecasts,
+    book,
     [],
     removed,
     known_on,
     at,
     day,
   )
-  plan_follows_forecasts(
+  plan_follows_demand(
     outlook.started,
     catalog,
     no_demand_for(catalog),
     started,
     gone,
-    [],
+    empty_book(),
     built,
     removed,
     known_on,
     at,
     day,
   )
-  plan_follows_forecasts(
-    outlook.both, catalog, demand, started, gone, forecasts, built, removed, known_on, at, day,
+  plan_follows_demand(
+    outlook.both, catalog, demand, started, gone, book, built, removed, known_on, at, day,
   )
 }

@@ -1,11 +1,10 @@
 part of plan
 
 import ../builds { Build, is_started_on }
-import ../cancellation { Forecast }
 import ../catalog { Use, uses_match_parts_lists }
 import ../quantities { packs_after }
 import ../removals { are_gone }
-import ../terms { Removed, demand_by, needed_by, started_with }
+import ../terms { Book, Removed, demand_by, needed_by, started_with }
 
 // The units of a part that go into the builds which have to start by `day`.
 spec fn Plan.for_builds(self, uses: [Use], day: Int) -> Int {
@@ -76,59 +75,51 @@ proof fn builds_are_kept(before: Plan, after: Plan, catalog: Catalog, at: Size) 
 }
 
 // Each part's list of dues is its demand as it stood at the end of `known_on`.
-pub spec fn is_demand_on(
-  demand: [List<Due>],
-  catalog: Catalog,
-  forecasts: [Forecast],
-  known_on: Int,
-) -> Bool {
+pub spec fn is_demand_on(demand: [List<Due>], catalog: Catalog, book: Book, known_on: Int) -> Bool {
   demand.size == catalog.entries.size and every at, dues in demand {
     every day: AnyDay {
-      due_by(dues, day.number)
-        == demand_by(forecasts, catalog.terms_at(at).name, known_on, day.number)
+      due_by(dues, day.number) == demand_by(book, catalog.terms_at(at), known_on, day.number)
     }
   }
 }
 
-// A plan that's made from the demand of one day requires just what that day's forecasts did.
-pub proof fn plan_follows_forecasts(
+// A plan that's made from the demand of one day requires just what that day's demand did.
+pub proof fn plan_follows_demand(
   plan: Plan,
   catalog: Catalog,
   demand: [List<Due>],
   started: [Quantity],
   gone: [Quantity],
-  forecasts: [Forecast],
+  book: Book,
   built: [Build],
   removed: Removed,
   known_on: Int,
   at: Size,
   day: Int,
 ) {
-  require plan.is_for(catalog, demand, started, gone),
-    is_demand_on(demand, catalog, forecasts, known_on)
+  require plan.is_for(catalog, demand, started, gone), is_demand_on(demand, catalog, book, known_on)
   require is_started_on(started, catalog, built, removed, known_on)
   require are_gone(gone, catalog, removed)
   require at < catalog.entries.size
 
   spec terms = catalog.terms_at(at)
   claim plan.required(catalog, at, day) == needed_by(
-    catalog.given, forecasts, built, removed, terms, known_on, day, terms.firm_days,
-    catalog.given.size,
+    catalog.given, book, built, removed, terms, known_on, day, terms.firm_days, catalog.given.size,
   )
 
-  level_follows_forecasts(
-    plan, catalog, demand, started, gone, forecasts, built, removed, known_on, at, day,
-    terms.firm_days, catalog.given.size,
+  level_follows_demand(
+    plan, catalog, demand, started, gone, book, built, removed, known_on, at, day, terms.firm_days,
+    catalog.given.size,
   )
 }
 
-proof fn level_follows_forecasts(
+proof fn level_follows_demand(
   plan: Plan,
   catalog: Catalog,
   demand: [List<Due>],
   started: [Quantity],
   gone: [Quantity],
-  forecasts: [Forecast],
+  book: Book,
   built: [Build],
   removed: Removed,
   known_on: Int,
@@ -137,15 +128,14 @@ proof fn level_follows_forecasts(
   firm_days: Int,
   levels: Int,
 ) {
-  require plan.is_for(catalog, demand, started, gone),
-    is_demand_on(demand, catalog, forecasts, known_on)
+  require plan.is_for(catalog, demand, started, gone), is_demand_on(demand, catalog, book, known_on)
   require is_started_on(started, catalog, built, removed, known_on)
   require are_gone(gone, catalog, removed)
   require at < catalog.entries.size, at < levels
   decreases at
   claim plan.needed(catalog, at, day, firm_days) == needed_by(
     catalog.given,
-    forecasts,
+    book,
     built,
     removed,
     catalog.terms_at(at),
@@ -163,7 +153,7 @@ proof fn level_follows_forecasts(
         started_with(catalog.given, built, removed, catalog.terms_at(use.assembly), known_on),
         needed_by(
           catalog.given,
-          forecasts,
+          book,
           built,
           removed,
           catalog.terms_at(use.assembly),
@@ -174,13 +164,13 @@ proof fn level_follows_forecasts(
         ),
       )
   } by {
-    level_follows_forecasts(
+    level_follows_demand(
       plan,
       catalog,
       demand,
       started,
       gone,
-      forecasts,
+      book,
       built,
       removed,
       known_on,
@@ -196,17 +186,7 @@ proof fn level_follows_forecasts(
     at,
     assembly => max(
       started_with(catalog.given, built, removed, assembly, known_on),
-      needed_by(
-        catalog.given,
-        forecasts,
-        built,
-        removed,
-        assembly,
-        known_on,
-        arrives,
-        0,
-        levels - 1,
-      ),
+      needed_by(catalog.given, book, built, removed, assembly, known_on, arrives, 0, levels - 1),
     ),
   )
 }

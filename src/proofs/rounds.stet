@@ -1,7 +1,9 @@
 part of liability
 
-import ../cancellation { Forecast }
-import ../terms { Removed, called_for, needed_by, removed_as_of, started_by, started_with }
+import ../terms {
+  Book, Removed, book_of, called_for, empty_book, needed_by, removed_as_of, started_by,
+  started_with,
+}
 import ../timeline { last_day }
 
 // Why `assess` needs no more rounds than there are parts. A part's ruling depends only on the
@@ -29,7 +31,7 @@ proof fn needs_agree(
   catalog: Catalog,
   one: [Build],
   other: [Build],
-  forecasts: [Forecast],
+  book: Book,
   removed: Removed,
   at: Size,
   known_on: Int,
@@ -42,29 +44,18 @@ proof fn needs_agree(
 
   spec parts = catalog.given
   spec terms = catalog.terms_at(at)
-  claim needed_by(parts, forecasts, one, removed, terms, known_on, day, firm_days, levels)
-    == needed_by(parts, forecasts, other, removed, terms, known_on, day, firm_days, levels)
+  claim needed_by(parts, book, one, removed, terms, known_on, day, firm_days, levels)
+    == needed_by(parts, book, other, removed, terms, known_on, day, firm_days, levels)
 
   arrives = day + terms.lead_days
   prove every use in catalog.entries[at].uses {
     assembly = catalog.terms_at(use.assembly)
     started_with(parts, one, removed, assembly, known_on)
         == started_with(parts, other, removed, assembly, known_on)
-      and needed_by(parts, forecasts, one, removed, assembly, known_on, arrives, 0, levels - 1)
-        == needed_by(parts, forecasts, other, removed, assembly, known_on, arrives, 0, levels - 1)
+      and needed_by(parts, book, one, removed, assembly, known_on, arrives, 0, levels - 1)
+        == needed_by(parts, book, other, removed, assembly, known_on, arrives, 0, levels - 1)
   } by {
-    needs_agree(
-      catalog,
-      one,
-      other,
-      forecasts,
-      removed,
-      use.assembly,
-      known_on,
-      arrives,
-      0,
-      levels - 1,
-    )
+    needs_agree(catalog, one, other, book, removed, use.assembly, known_on, arrives, 0, levels - 1)
   }
 
   uses_match_parts_lists(
@@ -72,7 +63,7 @@ proof fn needs_agree(
     at,
     assembly => max(
       started_with(parts, one, removed, assembly, known_on),
-      needed_by(parts, forecasts, one, removed, assembly, known_on, arrives, 0, levels - 1),
+      needed_by(parts, book, one, removed, assembly, known_on, arrives, 0, levels - 1),
     ),
   )
   uses_match_parts_lists(
@@ -80,7 +71,7 @@ proof fn needs_agree(
     at,
     assembly => max(
       started_with(parts, other, removed, assembly, known_on),
-      needed_by(parts, forecasts, other, removed, assembly, known_on, arrives, 0, levels - 1),
+      needed_by(parts, book, other, removed, assembly, known_on, arrives, 0, levels - 1),
     ),
   )
 }
@@ -89,7 +80,7 @@ proof fn calls_agree(
   catalog: Catalog,
   one: [Build],
   other: [Build],
-  forecasts: [Forecast],
+  book: Book,
   removed: Removed,
   at: Size,
   known_on: Int,
@@ -98,12 +89,23 @@ proof fn calls_agree(
   require at < catalog.entries.size, builds_agree(catalog, one, other, at)
 
   spec terms = catalog.terms_at(at)
-  claim called_for(catalog.given, forecasts, one, removed, terms, known_on, day)
-    == called_for(catalog.given, forecasts, other, removed, terms, known_on, day)
+  claim called_for(catalog.given, book, one, removed, terms, known_on, day)
+    == called_for(catalog.given, book, other, removed, terms, known_on, day)
 
   levels = catalog.given.size
-  needs_agree(catalog, one, other, forecasts, removed, at, known_on, day, terms.firm_days, levels)
-  needs_agree(catalog, one, other, [], removed, at, known_on, day, terms.firm_days, levels)
+  needs_agree(catalog, one, other, book, removed, at, known_on, day, terms.firm_days, levels)
+  needs_agree(
+    catalog,
+    one,
+    other,
+    empty_book(),
+    removed,
+    at,
+    known_on,
+    day,
+    terms.firm_days,
+    levels,
+  )
 }
 
 // Two rounds of one case, which assume the same builds for the parts before `at`.
@@ -125,10 +127,10 @@ proof fn purchases_agree(one: Working, other: Working, at: Size) {
   } by {
     day = epoch_day(lot.ordered)
     removed = removed_as_of(given.removed, day)
-    calls_agree(catalog, one.built, other.built, given.forecasts, removed, at, day - 1, day)
-    calls_agree(catalog, one.built, other.built, given.forecasts, removed, at, day, day)
-    calls_agree(catalog, one.built, other.built, given.forecasts, removed, at, day - 1, last_day)
-    calls_agree(catalog, one.built, other.built, given.forecasts, removed, at, day, last_day)
+    calls_agree(catalog, one.built, other.built, book_of(given), removed, at, day - 1, day)
+    calls_agree(catalog, one.built, other.built, book_of(given), removed, at, day, day)
+    calls_agree(catalog, one.built, other.built, book_of(given), removed, at, day - 1, last_day)
+    calls_agree(catalog, one.built, other.built, book_of(given), removed, at, day, last_day)
   }
 }
 
