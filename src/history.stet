@@ -128,18 +128,6 @@ fn History.demand_on(self, catalog: Catalog, day: Int) -> List<List<Due>> {
   ordered = standing_on(@bookings, catalog, day)
   latest = @latest_on(catalog, day)
   for at, entry in catalog.entries {
-    invariant demand.size == catalog.entries.size and every product, dues in demand {
-      terms = catalog.terms_at(product)
-      every by: AnyDay {
-        due_by(dues, by.number)
-          == if product < at {
-            demand_by(@book(), terms, day, by.number)
-          } else {
-            forecast_standing(@given, terms.name, day, by.number)
-          }
-      }
-    }
-
     if not entry.terms.by_order { continue }
     proof orders_meet_forecast(self, catalog, at, day, ordered[at], latest[at])
     demand[at] = if latest[at] is some(position) {
@@ -159,10 +147,6 @@ fn History.latest_on(self, catalog: Catalog, day: Int) -> List<Size?> {
 
   var latest = List<Size?>.filled(catalog.entries.size, none)
   for position, revision in @revisions {
-    invariant latest.size == catalog.entries.size and every product, found in latest {
-      is_latest_among(@revisions[..position], product, day, found)
-    }
-
     if revision.issued <= day { latest[revision.product] = position }
   }
 

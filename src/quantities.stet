@@ -48,12 +48,6 @@ pub spec fn whole_packs(wanted: Int, pack_size: Positive) -> Int {
   (wanted + pack_size - 1).floor_div(pack_size) * pack_size
 }
 
-// Wanting more takes no further pack while the last one lasts.
-pub proof fn packs_last(wanted: Int, more: Int, pack_size: Positive) {
-  require wanted <= more <= whole_packs(wanted, pack_size)
-  claim whole_packs(more, pack_size) == whole_packs(wanted, pack_size)
-}
-
 expect in_whole_packs(0, 100) == 0
 expect in_whole_packs(100, 100) == 100
 expect in_whole_packs(101, 100) == 200

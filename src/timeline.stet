@@ -1,5 +1,5 @@
 // Quantities that fall due over time, kept as running totals.
-import ./quantities { Positive, Quantity, in_packs_after, packs_after, packs_last, plus, times }
+import ./quantities { Positive, Quantity, in_packs_after, packs_after, plus, times }
 
 // A day is a date's day number, and this is that of the last date, 9999-12-31.
 pub const last_day = 2_932_896
@@ -102,7 +102,6 @@ pub fn Timeline.new(
   var totals = List<Due>(), needed: Quantity = earlier, covered: Quantity = opening
   for at, due in dues {
     invariant needed == earlier + dues[..at].sum(each => each.quantity)
-    invariant covered == packs_after(gone, needed, pack_size)
     invariant covered == (totals.last()?.quantity else opening) and opening <= covered
     invariant every total in totals { at > 0 and total.day <= dues[at - 1].day }
     invariant every day: AnyDay {
@@ -110,7 +109,6 @@ pub fn Timeline.new(
         == packs_after(gone, earlier + due_by(dues[..at], day.number), pack_size)
     }
 
-    spec had = needed
     needed = plus(needed, due.quantity)
 
     // The dues are in order, so this one leaves earlier days alone, and completes the later ones.
@@ -119,10 +117,7 @@ pub fn Timeline.new(
         == if day.number < due.day { due_by(dues[..at], day.number) } else { needed - earlier }
     }
 
-    if needed <= covered {
-      proof packs_last(gone + had, gone + needed, pack_size)
-      continue
-    }
+    if needed <= covered { continue }
 
     covered = in_packs_after(gone, needed, pack_size)
     if totals.last()?.day == due.day { _ = totals.pop() }

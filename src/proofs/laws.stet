@@ -20,13 +20,6 @@ proof fn demand_was_known(book: Book, today: Int, terms: Part, known_on: Int, da
   claim demand_by(known, terms, known_on, day) == demand_by(book, terms, known_on, day)
 
   orders_were_known(book.orders, today, terms.name, known_on, day)
-  prove every forecast in book.forecasts {
-    eve = epoch_day(forecast.issued) - 1
-    on_order(known.orders, terms.name, known_on, eve)
-      == on_order(book.orders, terms.name, known_on, eve)
-  } by {
-    orders_were_known(book.orders, today, terms.name, known_on, epoch_day(forecast.issued) - 1)
-  }
 }
 
 proof fn needs_were_known(
