@@ -10,7 +10,7 @@ stet add "$project" acme/liability
 cat > src/claims.tests <<'END'
 import json
 import time { Date }
-import acme/liability { Cancellation, Demand, Forecast, Lot, Part, assess }
+import acme/liability { Cancellation, Demand, Forecast, Lot, Order, Part, assess }
 
 fn day(number: Int) -> Date { Date.from_day_number(number) }
 
@@ -33,6 +33,15 @@ test "another project can build a case, assess it, and read the answer or the pr
   expect answer.payment == 25 and answer.lines[0].rejected.beyond_forecast == 2
   expect assess(json.decode_strict<Cancellation>(json.encode(lamps("lamp")))) == answer
   expect assess(lamps("bulb")) fails :unknown_part("bulb")
+}
+
+test "it can list orders, and cancel one" {
+  var given = Cancellation { ..lamps("lamp"), forecasts: [] }
+  given.parts[0].by_order = true
+  given.orders =
+    [Order { product: "lamp", placed: day(0), due: day(14), quantity: 4, canceled_on: day(7) }]
+  expect assess(given).payment == 10
+  expect assess(json.decode_strict<Cancellation>(json.encode(given))).payment == 10
 }
 
 test "stock that was paid for isn't paid for again" {
