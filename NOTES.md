@@ -4,8 +4,9 @@
 1. **Should the rest of a removed pack be required, if the case doesn't show where it went?** Here
    it is, since removed units count as demand. If 800 bulbs of a pack of 1,000 were removed, the
    other 200 are required from the next day on. Deliveries or an older lot usually fill that. But if
-   other products used them, or the case leaves out the deliveries that did, 200 bulbs of any later
-   lot are committed, however early it was. Ruling that out needs the case to list those units.
+   other products used them, the supplier never bought them, or the case leaves out the deliveries
+   that did, 200 bulbs of any later lot are committed, however early it was. Ruling that out needs
+   the case to list those units.
 
 ## Rules that must always hold
 1. We never pay for a component twice, once loose and once inside an assembly.

@@ -30,9 +30,9 @@ quantities, part by part. A small command drives it.
 
     Justified payment: 22,873.00
 
-`--json` prints the same answer as JSON, and `-` reads standard input. It exits with 0 for any
-assessment, 1 for a mistake in the case, 2 for a wrong command line or a file that can't be read,
-and 3 if output was lost.
+[Another example](examples/lamps.json) has orders. `--json` prints the same answer as JSON, and `-`
+reads standard input. It exits with 0 for any assessment, 1 for a mistake in the case, 2 for a wrong
+command line or a file that can't be read, and 3 if output was lost.
 
 ## The library
 
@@ -58,9 +58,10 @@ be left out.
 | Field | Holds |
 |-|-|
 | `cut_on` | The day of the cut. |
-| `parts` | Every finished good, assembly and component: its `name`, the agreed `price` of a unit with all that's inside it, the `lead_days` to buy or build it, its firm window in `firm_days`?, its `pack_size`?, and its `components`? as a `part` and a `quantity`. |
-| `forecasts` | Each has a `product`, the day it was `issued`, and its `demand` as a `due` day and a `quantity`. It replaces all of that product's demand from its day of issue on, and demand that was due earlier stands. Those issued on `cut_on` are the cut. Go back to those that stood when the oldest claimed lot was ordered, or it will be rejected. |
-| `delivered` | All that was delivered against those forecasts. |
+| `parts` | Every finished good, assembly and component: its `name`, the agreed `price` of a unit with all that's inside it, the `lead_days` to buy or build it, its firm window in `firm_days`?, its `pack_size`?, whether it goes `by_order`?, and its `components`? as a `part` and a `quantity`. |
+| `forecasts` | Each has a `product`, the day it was `issued`, and its `demand` as a `due` day and a `quantity`. It replaces all of that product's demand from its day of issue on, and demand that was due earlier stands, unless the product goes by order. Those issued on `cut_on` are the cut. Go back to those that stood when the oldest claimed lot was ordered, or it will be rejected. |
+| `orders`? | Our orders for parts that go by order. Each has a `product`, the day it was `placed`, a `due` day, a `quantity`, and the day it was `canceled_on`?. One that's canceled on `cut_on` is enough of a cut, with no forecast on that day. |
+| `delivered` | All that was delivered against those forecasts and orders. |
 | `claimed` | All the stock that the supplier holds or has on order, even if it's still needed or was paid for. Each lot has a `part`, a `quantity`, and the day it was `ordered` or its build began. Its `built_in`? is true if its units are inside claimed assemblies. |
 | `paid_before`? | Stock that was paid for in earlier cancellations and is still with the supplier, even inside an assembly. After a payment, add each line's `payable` to it and take off its `credited`, down to zero. |
 | `other_uses`? | What products outside these forecasts will use. |
@@ -68,6 +69,47 @@ be left out.
 | `removed`? | Stock that was paid for or found returnable under an earlier cut, and has since been collected, scrapped, returned or set aside for us. Each entry has a `part`, a `quantity` and the `cut_on` of that cut. Leave it out of `claimed` and `paid_before`. |
 
 `delivered`, `paid_before`, `other_uses` and `returns` are lists of a `part` and a `quantity`.
+
+### A case with orders
+
+Mark a part with `"by_order": true`, and our orders take the place of its forecast. List all the
+orders that `delivered` counts against, and all others that stood when any claimed lot was ordered,
+or since. To cancel some of an order, list those units separately. To move one, cancel it and place
+another. A case is refused if more of the part was delivered than its orders that stand after the
+cut.
+
+Here 100 lamps were ordered for 31 March. 60 were delivered, and the other 40 are canceled with the
+rest of the forecast. An order for 30 more still stands, so 60 bulbs are still needed, and the
+payment is 330.00 for the other 220.
+
+```json
+{
+  "cut_on": "2026-04-10",
+  "parts": [
+    {"name": "lamp", "price": 10, "lead_days": 5, "by_order": true,
+     "components": [{"part": "bulb", "quantity": 2}]},
+    {"name": "bulb", "price": 1.5, "lead_days": 20}
+  ],
+  "forecasts": [
+    {"product": "lamp", "issued": "2026-03-01", "demand": [
+      {"due": "2026-03-31", "quantity": 100},
+      {"due": "2026-04-30", "quantity": 100}
+    ]},
+    {"product": "lamp", "issued": "2026-04-10", "demand": []}
+  ],
+  "orders": [
+    {"product": "lamp", "placed": "2026-03-20", "due": "2026-03-31", "quantity": 60},
+    {"product": "lamp", "placed": "2026-03-20", "due": "2026-03-31", "quantity": 40,
+     "canceled_on": "2026-04-10"},
+    {"product": "lamp", "placed": "2026-04-01", "due": "2026-04-30", "quantity": 30}
+  ],
+  "delivered": [{"part": "lamp", "quantity": 60}],
+  "claimed": [
+    {"part": "bulb", "ordered": "2026-03-06", "quantity": 80},
+    {"part": "bulb", "ordered": "2026-04-05", "quantity": 200}
+  ]
+}
+```
 
 ### Carrying an answer into `removed`
 
@@ -87,10 +129,18 @@ and collected, the next case claims the other 200, and has:
 
 ## How a claim is assessed
 
+**The demand for a part that goes by order,** as it stood at the end of a day. An order stands if it
+was placed by that day and wasn't canceled by then. No forecast cancels one, not even the cut. Only
+the latest forecast counts, and before its day of issue the demand is just the standing orders. So
+forecast that we never ordered lapses when the next one is issued. From its day of issue on, the
+demand due by each day is the larger of two running totals: the forecast's and the standing orders'.
+With no forecast yet, the demand is the standing orders. This demand takes the place of the forecast
+in all that follows, so a lapse or a canceled order can lower a product's total at the cut.
+
 **What had to be ordered.** A product has to be started its lead time before it's due, and each
 component has to be ordered its own lead time before that, down through the parts lists. A finished
 good is also committed once it's within its firm window. Running totals are rounded up to whole
-packs. Each lot is judged by the forecasts that stood on the day that it was ordered, after the
+packs. Each lot is judged by the demand that stood on the day that it was ordered, after the
 older lots and what deliveries have used.
 
 A committed assembly keeps its components from the day that it was started, even if the forecasts
@@ -104,8 +154,9 @@ not. Up to that many of the part's built-in units, the newest, are judged as loo
 built-in units are rejected as `inside_assemblies`, ahead of any other reason.
 
 **Removed stock.** A lot that was ordered on or before an entry's `cut_on` is judged as if those
-units had been delivered, with all that's inside them. A later lot is judged without them. They meet
-no remaining demand, cover no other use or return, earn no credit and get no line.
+units had been delivered, with all that's inside them. For a later lot they count both as demand
+that's already due and as delivered, so the packs are counted afresh. They meet no remaining demand,
+cover no other use or return, earn no credit and get no line.
 
 **What's rejected.** A unit is rejected for the first of these that applies. The rest are payable.
 
@@ -138,6 +189,9 @@ payable assemblies are credited at their own price.
   assemblies. They count as started only along with a committed lot of the same part. If they were
   built ahead of the forecasts and all are gone, components that had to be ordered for another
   product meanwhile can be rejected.
+- The rest of a pack that was partly removed is required from then on. Keep the forecasts, orders
+  and deliveries that used it in later cases, or a later lot is committed in its place, however
+  early it was. That also happens if other products used it, or the supplier never bought it.
 - An unmarked lot is taken to be loose. If its units are really inside a claimed assembly, they're
   paid for twice when the supplier bought so few that the requirement has room for both.
 
@@ -150,9 +204,10 @@ payable assemblies are credited at their own price.
 - Each claimed part has one line, with all of its claimed units and its agreed price. The payable
   and rejected units add up to the claimed ones.
 - No lot is paid for beyond what was required on its day, or at all if it was ordered after the cut.
-  What was required comes from that day's forecasts, the parts lists, lead times, firm windows,
-  packs and the committed assemblies that had been started, as described above. Stock that was
-  removed under a cut of that day or later comes off it, with all that's inside it.
+  What was required comes from that day's forecasts and orders, the parts lists, lead times, firm
+  windows, packs and the committed assemblies that had been started, as described above. Stock that
+  was removed under a cut of that day or later comes off it, with all that's inside it. Stock that
+  was removed earlier is counted into its packs.
 - Loose units are paid for only if one day's requirement had room for them, along with the units
   that were delivered, those inside committed assemblies and those removed since, at any depth.
 - A built-in lot adds nothing to the stock that can be paid for. A part's payable units and those
@@ -172,6 +227,16 @@ give the same answer or problem for every case. src/rules.stet spells the claims
 src/terms.stet defines, and the lemmas are in src/proofs/. They show that the code follows this
 reading of the brief, and not that the reading is the one that the owner meant.
 
+**Proved** of those terms, in src/laws.stet:
+
+- The demand for a part that goes by order covers its standing orders. By any day, it's either those
+  alone, or one forecast with just the orders that were due before it was issued. So no unit counts
+  both as forecast and as an order.
+- Given the assemblies that had been started, what's required of a lot is the same without the
+  orders that were placed, and the cancellations that were made, on later days.
+- With no packs, and given the same started assemblies, stock that was removed under a cut before a
+  lot's day makes no difference to what's required of it.
+
 It's also proved that the reasons which are picked for a line's printed table add up to its rejected
 units.
 
@@ -181,19 +246,23 @@ units.
   or panics, or how long it takes.
 - That a supplier which orders just what it's short of has all of its stock counted as committed,
   and gains nothing by buying more, even in later claims once its settled stock has left. The known
-  exceptions are used-up assemblies, under Limits, and the packs in NOTES.md's open question.
+  exceptions are under Limits: used-up assemblies, and the rest of a removed pack.
+- That ordering just what was forecast changes no answer, and that later orders and cancellations
+  don't change which of the earlier lots' units are committed.
 - The order of the lines, and leaving out a part that's neither claimed nor credited.
 - Reading JSON, printing the tables and JSON, the wording of the reasons, and the exit codes.
 - That a claim sent again after payment is worth nothing, that the order of the input doesn't
   matter, and that a further offset doesn't raise the payment if no assembly is priced below its
   components.
 
-Besides worked cases, the tests compare 8,000 random ones with a separate model that follows each
-unit. A quarter have lead times of up to 400 days, and lots ordered within a day of their time. Half
-have removed stock, and half of those have built-in lots too. 6,000 are run again with their
-quantities multiplied, by up to five billion. A case with 21,200 parts, a year of weekly forecasts
-and 200,000 lots takes under a second and 115 MB. It takes about three seconds if assemblies were
-started on each day of that year, and six to eight if stock was removed under each day too.
+Besides worked cases, the tests compare 10,000 random ones with a separate model that follows each
+unit. 2,000 have lead times of up to 400 days, and lots ordered within a day of their time. 5,000
+have removed stock, 3,000 of those have built-in lots too, and in 2,000 about half of the parts go
+by order. 8,000 are run again with their quantities multiplied, by up to five billion. A case with
+21,200 parts, a year of weekly forecasts and 200,000 lots takes under a second and 115 MB. It takes
+two to four seconds if assemblies were started or orders were placed on each day of that year, and
+five to eight if stock was removed under each day too. With all of those, packs, and orders due on
+each day, it takes about twenty.
 
 **Checked as it runs:** sums and products, so a case that doesn't fit in 64 bits is refused, and
 that each assembly was sorted ahead of its components, which only a bug could break. The units
