@@ -112,6 +112,15 @@ proof fn uses_are_counted(working: Working, uses: [Use], at: Size) {
   }
 }
 
+proof fn paid_units_agree(working: Working, uses: [Use], at: Size) {
+  require at < working.rulings.size == working.catalog.entries.size
+  require every use in uses { use.assembly < at and working.totals_agree(use.assembly) }
+  claim held(uses, working.rulings[..at], gross => gross.paid_before) == uses.sum(use => {
+    use.quantity
+      * paid_and_gone(working.given, working.lines, working.catalog.terms_at(use.assembly))
+  })
+}
+
 proof fn counts_agree(working: Working, at: Size) {
   require working.is_right(), at < working.rulings.size
   decreases at
@@ -137,6 +146,8 @@ proof fn counts_agree(working: Working, at: Size) {
     levels_are_enough(working, at, measure, working.given.parts.size)
   }
 
+  // Without this step the last claim takes a long search.
+  paid_units_agree(working, uses, at)
   uses_match_parts_lists(
     working.catalog,
     at,
