@@ -1,16 +1,12 @@
 # Notes
 
 ## Open questions
-1. **Should the rest of a removed pack be required, if the case doesn't show where it went?** Here
-   it is, since removed units count as demand. If 800 bulbs of a pack of 1,000 were removed, the
-   other 200 are required from the next day on. Deliveries or an older lot usually fill that. But if
-   other products used them, the supplier never bought them, or the case leaves out the deliveries
-   that did, 200 bulbs of any later lot are committed, however early it was. Ruling that out needs
-   the case to list those units.
+None.
 
 ## Rules that must always hold
 1. We never pay for a component twice, once loose and once inside an assembly.
-2. We never pay for stock that was ordered before the lead time required it, or after the cut.
+2. We never pay for stock that was ordered before the lead time required it, or after the cut. A
+   purchase that falls due on a closed day is required from the last open day before.
 3. We never pay again for stock that we paid for in an earlier cancellation.
 4. We never pay for stock that will still be used, or that a vendor will take back.
 5. The supplier is paid for all the rest of what it had to order, in whole packs.
@@ -21,6 +17,10 @@
 9. A built-in unit is never paid for both by itself and inside an assembly.
 10. A unit of demand never counts twice, once as forecast and once as our order.
 11. The demand that a lot is judged by never depends on an order placed or canceled on a later day.
+12. A closed day never puts a lot in time for what could still have been ordered on a later open
+    day.
+13. No day is closed unless it's listed, so a case that lists none is judged as if vendors never
+    closed.
 
 ## Other rules
 - A supplier must use paid stock before it makes more, unless that stock is listed in `removed`. So
@@ -42,6 +42,11 @@
   components, their credit also lowers the payment for unrelated parts.
 - A lot may follow the demand at the end of its own day or of the day before, whichever requires
   more. It follows the same day's demand for every product.
+- Closed days change only how far ahead a lot may buy. Its demand, the started assemblies and the
+  removed stock are still those of its own day, so a forecast or an order from the closed days that
+  follow neither helps nor hurts it.
+- A lot that was ordered by the day of the cut covers the whole run of closed days after it, even if
+  the run ends after the cut.
 - Canceling an order lowers nothing while the latest forecast still covers its units. An order
   that's placed and canceled on one day never stands.
 - Stock is taken to be used oldest first, so deliveries and assemblies fill a requirement before any
