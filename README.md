@@ -66,7 +66,7 @@ be left out.
 | `paid_before`? | Stock that was paid for in earlier cancellations and is still with the supplier, even inside an assembly. After a payment, add each line's `payable` to it and take off its `credited`, down to zero. |
 | `other_uses`? | What products outside these forecasts will use. |
 | `returns`? | What vendors will take back. |
-| `removed`? | Stock that was paid for or found returnable under an earlier cut, and has since been collected, scrapped, returned or set aside for us. Each entry has a `part`, a `quantity` and the `cut_on` of that cut. Leave it out of `claimed` and `paid_before`. |
+| `removed`? | Stock that was paid for, or found `returnable` or `other_use`, under an earlier cut, and has since been collected, scrapped, returned, used or set aside for us. Each entry has a `part`, a `quantity` and the `cut_on` of that cut. Leave it out of `claimed`, `paid_before`, `other_uses` and `returns`. |
 
 `delivered`, `paid_before`, `other_uses` and `returns` are lists of a `part` and a `quantity`.
 
@@ -113,12 +113,13 @@ payment is 330.00 for the other 220.
 
 ### Carrying an answer into `removed`
 
-When a line's `payable` or `returnable` units leave the supplier, change the next case like this:
+When a line's `payable` or `returnable` units leave the supplier, or its `other_use` units have been
+used, change the next case like this:
 
 1. Add them to `removed`, with the `cut_on` of the case that settled them, and not the day on which
    they left. An assembly's entry covers all that's inside it, so don't add its components too.
 2. Take the paid ones back off `paid_before`, with any components that it still lists and that left
-   inside them. Take the returned ones off `returns`.
+   inside them. Take the returned ones off `returns`, and the used ones off `other_uses`.
 3. Drop them from `claimed`, starting with the oldest units that had to be ordered, and drop the
    built-in lots that left inside them.
 
@@ -126,6 +127,9 @@ Keep the entries in every later case. If 200 of 400 bulbs were paid for under th
 and collected, the next case claims the other 200, and has:
 
     "removed": [{"part": "bulb", "quantity": 200, "cut_on": "2026-03-28"}]
+
+If 800 bulbs of a pack of 1,000 were collected and other products used 200, list both. With only the
+800, the rest of the pack is still required, and 200 bulbs of a later lot are paid for in its place.
 
 ## How a claim is assessed
 
@@ -190,8 +194,9 @@ payable assemblies are credited at their own price.
   built ahead of the forecasts and all are gone, components that had to be ordered for another
   product meanwhile can be rejected.
 - The rest of a pack that was partly removed is required from then on. Keep the forecasts, orders
-  and deliveries that used it in later cases, or a later lot is committed in its place, however
-  early it was. That also happens if other products used it, or the supplier never bought it.
+  and deliveries that used it in later cases, and list in `removed` what other products used of it.
+  Otherwise a later lot is committed in its place, however early it was. That also happens if the
+  supplier never bought it.
 - An unmarked lot is taken to be loose. If its units are really inside a claimed assembly, they're
   paid for twice when the supplier bought so few that the requirement has room for both.
 

@@ -73,6 +73,6 @@ pub fn oldest_first(lots: [Lot]) -> List<Lot> {
 
 pub data Count { part: Text, quantity: Quantity }
 
-// Stock that was paid for or found returnable under the cut of `cut_on`, and has since been
-// collected, scrapped, returned or set aside.
+// Stock that was paid for, found returnable or left for another use under the cut of `cut_on`, and
+// has since been collected, scrapped, returned, used or set aside.
 pub data Removal { part: Text, quantity: Quantity, cut_on: Date }

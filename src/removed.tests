@@ -123,12 +123,24 @@ test "no new pack is required while the units that stayed are enough" {
   expect assess(second).lines[0].payable == payable
 }
 
-// This pins NOTES.md's open question.
+// This pins what README.md's limits say.
 test "the rest of a removed pack is required of any later lot, if nothing shows where it went" {
   var second = after_a_pack([lot("bulb", april(1), 1000)])
   second.forecasts.remove_range(0, 2)
   second.delivered = []
   expect assess(second).lines[0].payable == 200
+}
+
+test "the rest of a removed pack isn't required once the units that others used are listed too" {
+  var second = after_a_pack([lot("bulb", june(4), 1000)])
+  second.forecasts[0] = forecast("lamp", march(1), [(march(31), 100)])
+  second.forecasts[1] = forecast("lamp", march(28), [])
+  second.delivered = []
+  expect assess(second).payment == 300
+
+  second.removed.push(removal("bulb", 200, march(28)))
+  answer = assess(second)
+  expect answer.lines[0].rejected == Rejected { too_early: 1000 } and answer.payment == 0
 }
 
 test "with no packs, stock that left before every lot needn't be counted, however much it is" {
