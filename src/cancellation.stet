@@ -19,6 +19,7 @@ pub data Cancellation {
   other_uses: List<Count> = [],  // What products outside these forecasts will use.
   returns: List<Count> = [],  // What vendors will take back.
   removed: List<Removal> = [],  // Settled in earlier cancellations, and gone since.
+  closed_days: List<Date> = [],  // Vendors take no orders on these.
 }
 
 pub Cancellation is Json

@@ -39,11 +39,13 @@ type Revision { product: Size, issued: Int, demand: List<Due>, given: ProofOnly<
     due_by(@demand, day.number) == forecast_by(@given, day.number)
   }
 
-// The day on which a lot of the part at this position in the catalog was ordered.
-pub data LotDay { part: Size, day: DayNumber }
+// The day on which a lot of the part at this position in the catalog was ordered. It's in time
+// for all that had to be ordered by the day `until`.
+pub data LotDay { part: Size, day: DayNumber, until: DayNumber }
 
 // How many of a part the demand of one day called for since it began, beyond what removed
-// stock has filled: `so_far` had to be ordered by that day, and `in_all` sooner or later.
+// stock has filled: a lot of that day is in time for `so_far`, and `in_all` had to be ordered
+// sooner or later.
 pub data Requirement { so_far: Quantity = 0, in_all: Quantity = 0 } where so_far <= in_all
 
 pub fn History.new(
@@ -321,8 +323,8 @@ fn History.requirements_less(
         self, catalog, built, removed, demand, started, gone, outlook, first_day, next_day,
         lot.part,
       )
-      so_far = outlook.required_by(catalog, lot.part, lot.day) - filled[lot.part]
-      in_all = outlook.required_by(catalog, lot.part, last_day) - filled[lot.part]
+      so_far = outlook.required_by(catalog, lot.part, lot.day, lot.until) - filled[lot.part]
+      in_all = outlook.required_by(catalog, lot.part, lot.day, last_day) - filled[lot.part]
       found[at] = Requirement {
         so_far: max(found[at].so_far, so_far),
         in_all: max(found[at].in_all, in_all),

@@ -2,6 +2,7 @@
 import time { epoch_day }
 import ./assessment { Assessment, Line, adds_up, is_priced, is_totaled }
 import ./builds { Build, committed_builds }
+import ./calendar { Calendar }
 import ./cancellation { Cancellation, Count, oldest_first }
 import ./catalog { Catalog }
 import ./commitment { Purchase }
@@ -169,8 +170,11 @@ fn purchases_by_part(
   }
 
   lots = oldest_first(cancellation.claimed)
-  lot_days =
-    lots.map(lot => LotDay { part: catalog.position(lot.part), day: lot.ordered.day_number() })
+  calendar = Calendar(cancellation.closed_days)
+  lot_days = lots.map(lot => {
+    (at, day) = (catalog.position(lot.part), lot.ordered.day_number())
+    LotDay { part: at, day, until: calendar.in_time_until(catalog.entries[at].terms, day) }
+  })
 
   var purchases = List.filled(catalog.entries.size, List<Purchase>())
   for at, required in history.requirements(catalog, built, cancellation.removed, lot_days) {

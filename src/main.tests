@@ -141,6 +141,18 @@ test "the example with orders" with scenarios {
   })
 }
 
+test "a case can list closed days, which have to be dates" with scenarios {
+  with_tool(() => {
+    // The bulbs that fall due on Sunday 5 April are ordered on the Friday before.
+    friday = lamps.replace("2026-04-05", "2026-04-03")
+    expect run_command("-", input: friday).stdout.ends_with("Justified payment: 30.00\n")
+    closed = friday.replace(`"claimed"`, `"closed_days": ["2026-04-04", "2026-04-05"], "claimed"`)
+    expect run_command("-", input: closed).stdout.ends_with("Justified payment: 330.00\n")
+    expect run_command("-", input: closed.replace("2026-04-04", "2026-04-31"))
+      == refusal(`"closed_days[0]": must be a date, such as 2026-01-02`)
+  })
+}
+
 test "an order that can't be right is refused with its product" with scenarios {
   with_tool(() => {
     expect run_lamps(`"by_order": true`, `"by_order": false`)

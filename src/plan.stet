@@ -67,14 +67,16 @@ fn Plan.builds_of(self, catalog: Catalog, at: Size) -> Timeline {
   Timeline(starts, entry.terms.pack_size, earlier, @gone[at])
 }
 
-// Returns how many of a part had to be ordered or started up to and including `day`.
-pub fn Plan.required_by(self, catalog: Catalog, at: Size, day: Int) -> Quantity {
+// Returns how many of a part had to be ordered or started up to and including `day`. The firm
+// window counts from the day on which the lot was `ordered`, however much later `day` is.
+pub fn Plan.required_by(self, catalog: Catalog, at: Size, ordered: Int, day: Int) -> Quantity {
   claim if succeeds { result == @required(catalog, at, day) }
 
   terms = catalog.entries[at].terms
-  var needed = @demand[at].total_by(day + Int(max(terms.lead_days, terms.firm_days)))
+  arrives = day + Int(terms.lead_days)
+  var needed = @demand[at].total_by(max(arrives, ordered + Int(terms.firm_days)))
   for use in catalog.entries[at].uses {
-    assemblies = @builds[use.assembly].total_by(day + Int(terms.lead_days))
+    assemblies = @builds[use.assembly].total_by(arrives)
     needed = plus(needed, times(assemblies, use.quantity))
   }
 

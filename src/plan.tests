@@ -30,11 +30,11 @@ fn rises(parts: [Part], name: Str) -> List<(Int, Int)> {
   at = catalog.position(name)
   var found = List<(Int, Int)>()
   for day in 0..200 {
-    required = plan.required_by(catalog, at, day)
-    if required != plan.required_by(catalog, at, day - 1) { found.push((day, required)) }
+    required = plan.required_by(catalog, at, day, day)
+    if required != plan.required_by(catalog, at, day - 1, day - 1) { found.push((day, required)) }
   }
 
-  expect plan.required_by(catalog, at, last_day) == plan.required_by(catalog, at, 200)
+  expect plan.required_by(catalog, at, 0, last_day) == plan.required_by(catalog, at, 200, 200)
   found
 }
 
