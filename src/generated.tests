@@ -195,13 +195,44 @@ fn any_ordered_cancellation(seed: Int) -> Cancellation {
   with_any_orders(any_crowded(seed, if seed % 2 == 0 { :plain } else { :marked }), seed)
 }
 
-type Crowd = plain | marked | ordered
+// Closes about two days in three, until well after the cut, in no order and with repeats.
+pub fn with_any_closed_days(take world: Cancellation, seed: Int) -> Cancellation {
+  var rng = random.new(u64(4 * cases + seed))
+  world.closed_days = List.filled_by(30 + rng.below(40), _ => day(rng.below(45)))
+  world
+}
+
+// Half have orders, and half of each kind have removed stock and built-in lots.
+fn any_closed_cancellation(seed: Int) -> Cancellation {
+  crowd: Crowd = match seed % 4 {
+    0 => :plain
+    1 => :marked
+    else => :ordered
+  }
+
+  with_any_closed_days(any_crowded(seed, crowd), seed)
+}
+
+// Each lot is up to three days earlier, and vendors close for a few days around its time.
+fn any_long_closed_cancellation(seed: Int) -> Cancellation {
+  var rng = random.new(u64(5 * cases + seed)), world = any_long_cancellation(seed)
+  for edit each in world.claimed {
+    close = Int(each.ordered.day_number())
+    each.ordered = day(close - rng.below(4))
+    world.closed_days.append(day(close - rng.below(4)).through(day(close + rng.below(4))))
+  }
+
+  world
+}
+
+type Crowd = plain | marked | ordered | closed
 
 fn any_crowded(seed: Int, crowd: Crowd) -> Cancellation {
   match crowd {
     :plain => any_cancellation(seed)
     :marked => any_marked_cancellation(seed)
     :ordered => any_ordered_cancellation(seed)
+    :closed => any_closed_cancellation(seed)
   }
 }
 
@@ -262,6 +293,28 @@ test "it matches the model's when lots are built in too" {
 test "it matches the model's when parts go by order" {
   set_time_limit(120s)
   compare_with_model(any_ordered_cancellation)
+}
+
+// The comparison would say little if the closed days seldom changed an answer.
+fn compare_with_closed_days(case_for: fn(Int) -> Cancellation) {
+  compare_with_model(case_for)
+  var changed = 0
+  for seed in 0..cases {
+    world = case_for(seed)
+    if assess(world) != assess(Cancellation { ..world, closed_days: [] }) { changed += 1 }
+  }
+
+  expect changed >= cases / 10
+}
+
+test "it matches the model's when vendors are closed on some days" {
+  set_time_limit(120s)
+  compare_with_closed_days(any_closed_cancellation)
+}
+
+test "it matches the model's with long lead times, and closed days around each lot's time" {
+  set_time_limit(120s)
+  compare_with_closed_days(any_long_closed_cancellation)
 }
 
 // Has every part go by order, with an order for just what was forecast for each day up to the cut.
@@ -335,8 +388,9 @@ test "removed stock is as if delivered for lots up to its cut, and changes only 
 
 test "an order that's placed or canceled later changes no verdict on a lot" {
   set_time_limit(120s)
+  crowd = each(Crowd.ordered, Crowd.closed)
   for seed in 0..cases {
-    var world = any_ordered_cancellation(seed)
+    var world = any_crowded(seed, crowd)
     today = day(cut_day - 1 - seed % 12)
     world.claimed.retain(each => each.ordered <= today)
 
@@ -397,6 +451,7 @@ fn scaled(world: Cancellation, factor: Positive) -> Cancellation {
     other_uses: scaled_counts(world.other_uses, factor),
     returns: scaled_counts(world.returns, factor),
     removed: world.removed.map(each => Removal { ..each, quantity: each.quantity * factor }),
+    closed_days: world.closed_days,
   }
 }
 
@@ -410,6 +465,7 @@ test "multiplying every quantity and pack size multiplies every outcome" {
       any_long_cancellation(seed),
       any_marked_cancellation(seed),
       any_ordered_cancellation(seed),
+      any_closed_cancellation(seed),
     ] {
       expect assess(scaled(world, factor)).lines.map(outcomes)
         == assess(world).lines.map(line => outcomes(line).map(units => units * factor))
@@ -481,6 +537,7 @@ test "the order of the input doesn't matter" {
       orders: world.orders.reversed(),
       claimed: world.claimed.reversed(),
       removed: world.removed.reversed(),
+      closed_days: world.closed_days.reversed(),
     }
 
     expect assess(reordered) == assess(world)

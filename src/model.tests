@@ -138,6 +138,18 @@ fn allowed(world: Cancellation, made: Map<Text, Made>, terms: Part, ordered: Int
   most
 }
 
+// A bought part takes a day longer to get for each closed day that follows the lot's. Its firm
+// window stays as it is.
+fn terms_on(world: Cancellation, terms: Part, ordered: Int) -> Part {
+  var delayed = copy terms, next = ordered + 1
+  while terms.components.is_empty() and world.closed_days.any(date => date.day_number() == next) {
+    delayed.lead_days += 1
+    next += 1
+  }
+
+  delayed
+}
+
 // Returns the day of each unit in a part's lots that fits under the limit of that day.
 fn units_under(world: Cancellation, lots: [Lot], limit_on: fn(Int) -> Int) -> List<Int> {
   var units = List<Int>()
@@ -211,9 +223,12 @@ fn judge(
   by_cut = units_under(world, lots, _ => claimed).size
   forecast =
     units_under(world, lots, day => allowed(world, made, terms, day, last_day) - delivered).size
-  in_time = units_under(world, lots, day => allowed(world, made, terms, day, day) - delivered).size
+  in_time = units_under(world, lots, day => {
+    allowed(world, made, terms_on(world, terms, day), day, day) - delivered
+  }).size
+
   days = units_under(world, lots, day => {
-    allowed(world, made, terms, day, day) - delivered - above.inside.size
+    allowed(world, made, terms_on(world, terms, day), day, day) - delivered - above.inside.size
   })
 
   committed = days.size
