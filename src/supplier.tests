@@ -2,8 +2,10 @@
 // with at the cut. The right answer is known from how the stock came about, and not from the rules.
 import random
 import ./assessment { Line }
-import ./cancellation { Cancellation, Lot }
-import ./generated { any_cancellation, any_forecast, kept_orders, with_any_orders }
+import ./cancellation { Cancellation, Lot, Part }
+import ./generated {
+  any_cancellation, any_forecast, kept_orders, with_any_closed_days, with_any_orders,
+}
 import ./liability { assess }
 import ./model { demand }
 import ./samples { built_in, count, day, lot, removal }
@@ -47,8 +49,14 @@ fn Supplier.used(self, at: Int) -> Int {
 
 fn Supplier.loose(self, at: Int) -> Int { @made[at] - @used(at) }
 
-// Returns how many units it's short of on `today`, for all that has to be ordered by `by`. Only
-// loose units can meet a need, so nothing that has been built is taken apart.
+// It can start an assembly on any day, but it can buy only when the vendors are open.
+fn Supplier.can_order(self, terms: Part, today: Int) -> Bool {
+  not terms.components.is_empty() or not @world.closed_days.has(day(today))
+}
+
+// Returns how many units it's short of on `today`, for all that has to be ordered by `by` or is
+// within `firm_days` of today. Only loose units can meet a need, so nothing that has been built is
+// taken apart.
 fn Supplier.short_of(
   edit self,
   at: Int,
@@ -59,7 +67,8 @@ fn Supplier.short_of(
 ) -> Int {
   terms = copy @world.parts[at]
   arrives = by + Int(terms.lead_days)
-  var needed = demand(@world, terms.name, known_on, max(arrives, by + firm_days)) - @delivered[at]
+  var needed =
+    demand(@world, terms.name, known_on, max(arrives, today + firm_days)) - @delivered[at]
   for (assembly, quantity) in @holders(at) {
     needed += quantity * max(@short_of(assembly, known_on, today, arrives, 0), 0)
   }
@@ -69,10 +78,15 @@ fn Supplier.short_of(
   short
 }
 
-// It starts no batch until it has ordered the components.
+// It orders all that can't wait for its next chance, and starts no batch until it has ordered the
+// components.
 fn Supplier.order(edit self, at: Int, known_on: Int, today: Int) {
   terms = copy @world.parts[at]
-  var quantity = @short_of(at, known_on, today, today, terms.firm_days)
+  if not @can_order(terms, today) { return }
+  var next_chance = today + 1
+  while not @can_order(terms, next_chance) { next_chance += 1 }
+
+  var quantity = @short_of(at, known_on, today, next_chance - 1, terms.firm_days)
   for each in terms.components {
     batches = @loose(@position(each.part)) / (each.quantity * terms.pack_size)
     quantity = min(quantity, batches * terms.pack_size)
@@ -137,11 +151,13 @@ fn Supplier.new(take world: Cancellation) -> Supplier {
   supplier
 }
 
-// Its claim, with more of each bought part than it had any reason to order, on every day.
+// Its claim, with more of each bought part than it had any reason to order, on every open day.
 fn Supplier.padded_claim(self) -> Cancellation {
   var padded = @claim_at_cut()
   for terms in padded.parts.filter(each => each.components.is_empty()) {
-    for today in 0..=@cut_day() { padded.claimed.push(lot(terms.name, today, 50)) }
+    for today in 0..=@cut_day() {
+      if @can_order(terms, today) { padded.claimed.push(lot(terms.name, today, 50)) }
+    }
   }
 
   padded
@@ -161,15 +177,19 @@ fn Supplier.settle(edit self, seed: Int) {
   @world.cut_on = day(settled_on + 10)
 }
 
-fn any_world(seed: Int, has_orders: Bool) -> Cancellation {
-  if has_orders { with_any_orders(any_cancellation(seed), seed) } else { any_cancellation(seed) }
+fn any_world(seed: Int, has_orders: Bool, has_closed_days: Bool) -> Cancellation {
+  var world = any_cancellation(seed)
+  if has_orders { world = with_any_orders(world, seed) }
+  if has_closed_days { world = with_any_closed_days(world, seed) }
+  world
 }
 
 fn each_history(check: fn(Int, Supplier)) {
   has_orders = each(false, true)
+  has_closed_days = each(false, true)
   var were_ahead = 0
   for seed in 0..cases {
-    supplier = Supplier(any_world(seed, has_orders))
+    supplier = Supplier(any_world(seed, has_orders, has_closed_days))
     if not supplier.is_on_record() { continue }
     were_ahead += supplier.ahead.size.sign()
     check(seed, supplier)
@@ -230,9 +250,10 @@ fn Supplier.has_lost_stock(self) -> Bool { @world.removed.any(each => each.quant
 test "when the settled stock has left, none that was rejected counts in its place" {
   set_time_limit(120s)
   has_orders = each(false, true)
+  has_closed_days = each(false, true)
   var checked = 0
   for seed in 0..cases {
-    var supplier = Supplier(any_world(seed, has_orders))
+    var supplier = Supplier(any_world(seed, has_orders, has_closed_days))
     extra = supplier.padded_claim().claimed[supplier.claim_at_cut().claimed.size..]
     supplier.settle(seed)
     if not supplier.is_on_record() { continue }
@@ -249,9 +270,10 @@ test "nor does it gain or lose by stock that left under either of two earlier cu
   set_time_limit(120s)
   has_packs = each(false, true)
   has_orders = each(false, true)
+  has_closed_days = each(false, true)
   var checked = 0
   for seed in 0..cases {
-    var world = any_world(seed, has_orders)
+    var world = any_world(seed, has_orders, has_closed_days)
     if not has_packs {
       for edit terms in world.parts { terms.pack_size = 1 }
     }
