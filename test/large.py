@@ -9,10 +9,11 @@ import time
 PRODUCTS, BOARDS, COMPONENTS = 200, 1000, 20_000
 BOARDS_PER_PRODUCT, COMPONENTS_PER_BOARD = 10, 100
 WEEKS, WEEKLY_DEMAND = 52, 10
+FIRST_DATE = datetime.date(2026, 1, 5)  # A Monday.
 
 
 def date(day):
-    return (datetime.date(2026, 1, 5) + datetime.timedelta(days=day)).isoformat()
+    return (FIRST_DATE + datetime.timedelta(days=day)).isoformat()
 
 
 def part(name, price, lead_days, components=()):
@@ -70,6 +71,16 @@ def a_year_of_weekly_forecasts():
     expected = {f"c{at}": (3 + at % 10) * WEEKLY_DEMAND * uses for at in range(COMPONENTS)}
     assert {line["part"]: line["payable"] for line in answer["lines"]} == expected
     assert answer["payment"] == sum(expected.values())
+
+    # With weekends closed, and the two weeks after the cut, two more weeks had to be ordered.
+    closed = [day for day in range(14 * WEEKS) if day % 7 >= 5 or 0 < day - 7 * WEEKS <= 14]
+    shut = assess("the same, with closed days", case | {"closed_days": list(map(date, closed))})
+    assert shut["payment"] == answer["payment"] + COMPONENTS * 2 * WEEKLY_DEMAND * uses
+
+    # If vendors never open again, so did all that the last forecast had left.
+    closed = range((datetime.date.max - FIRST_DATE).days + 1)
+    shut = assess("the same, closed for good", case | {"closed_days": list(map(date, closed))})
+    assert shut["payment"] == COMPONENTS * (WEEKS - 1) * WEEKLY_DEMAND * uses
 
     # Each day on which an order is placed makes a new plan for every part. These come to just what
     # was forecast, and the cut cancels those for its own week, so the answer stands.
