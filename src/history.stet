@@ -40,8 +40,8 @@ type Revision { product: Size, issued: Int, demand: List<Due>, given: ProofOnly<
   }
 
 // The day on which a lot of the part at this position in the catalog was ordered. It's in time
-// for all that had to be ordered by the day `until`.
-pub data LotDay { part: Size, day: DayNumber, until: DayNumber }
+// for all that had to be ordered by the `last_covered` day.
+pub data LotDay { part: Size, day: DayNumber, last_covered: DayNumber }
 
 // How many of a part the demand of one day called for since it began, beyond what removed
 // stock has filled: a lot of that day is in time for `so_far`, and `in_all` had to be ordered
@@ -321,9 +321,9 @@ fn History.requirements_less(
       lot = lots[at]
       proof outlook_lasts(
         self, catalog, built, removed, demand, started, gone, outlook, first_day, next_day,
-        lot.part,
+        lot.part, lot.day,
       )
-      so_far = outlook.required_by(catalog, lot.part, lot.day, lot.until) - filled[lot.part]
+      so_far = outlook.required_by(catalog, lot.part, lot.day, lot.last_covered) - filled[lot.part]
       in_all = outlook.required_by(catalog, lot.part, lot.day, last_day) - filled[lot.part]
       found[at] = Requirement {
         so_far: max(found[at].so_far, so_far),
@@ -373,7 +373,8 @@ pub spec fn History.is_required(
   if lot.part >= catalog.entries.size { return false }
   if lot.day > @cut_day { return found == Requirement {} }
   terms = catalog.terms_at(lot.part)
-  found.so_far == required_by(catalog.given, @book(), built, removed, terms, lot.day, lot.day)
+  found.so_far
+      == required_by(catalog.given, @book(), built, removed, terms, lot.day, lot.last_covered)
     and found.in_all
       == required_by(catalog.given, @book(), built, removed, terms, lot.day, last_day)
 }

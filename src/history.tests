@@ -11,7 +11,11 @@ fn lamps() -> Catalog {
 // The cut is on day 90. Returns how many lamps had to be ordered by each of these days.
 fn required_on(days: [Int], forecasts: [Forecast]) -> List<Int> {
   History(lamps(), forecasts + [forecast("lamp", 90, [])], [], day(90))
-    .requirements(lamps(), [], [], days.map(each => LotDay { part: 0, day: each, until: each }))
+    .requirements(lamps(), [], [], days.map(each => LotDay {
+      part: 0,
+      day: each,
+      last_covered: each,
+    }))
     .map(requirement => Int(requirement.so_far))
 }
 

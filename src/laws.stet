@@ -47,24 +47,12 @@ pub proof fn later_orders_change_nothing(
     == required_by(parts, known, built, removed, terms, ordered, day)
 
   prove every known_on in ordered - 1..ordered + 1 {
-    called_for(parts, book, built, removed, terms, known_on, day)
-      == called_for(parts, known, built, removed, terms, known_on, day)
+    called_for(parts, book, built, removed, terms, known_on, ordered, day)
+      == called_for(parts, known, built, removed, terms, known_on, ordered, day)
   } by {
-    needs_were_known(
-      parts, book, ordered, built, removed, terms, known_on, day, terms.firm_days, parts.size,
-    )
-    needs_were_known(
-      parts,
-      book,
-      ordered,
-      [],
-      removed,
-      terms,
-      known_on,
-      day,
-      terms.firm_days,
-      parts.size,
-    )
+    (firm_days, levels) = (ordered + terms.firm_days - day, parts.size)
+    needs_were_known(parts, book, ordered, built, removed, terms, known_on, day, firm_days, levels)
+    needs_were_known(parts, book, ordered, [], removed, terms, known_on, day, firm_days, levels)
   }
 }
 
@@ -85,10 +73,10 @@ pub proof fn only_packs_go_by_earlier_removals(
     == required_by(parts, book, built, fewer, terms, ordered, day)
 
   prove every known_on in ordered - 1..ordered + 1 {
-    called_for(parts, book, built, removed, terms, known_on, day)
-      == called_for(parts, book, built, fewer, terms, known_on, day)
+    called_for(parts, book, built, removed, terms, known_on, ordered, day)
+      == called_for(parts, book, built, fewer, terms, known_on, ordered, day)
   } by {
-    (firm_days, levels) = (terms.firm_days, parts.size)
+    (firm_days, levels) = (ordered + terms.firm_days - day, parts.size)
     needs_are_exact(parts, book, built, removed, terms, known_on, day, firm_days, levels)
     needs_are_exact(parts, book, [], removed, terms, known_on, day, firm_days, levels)
     needs_are_exact(parts, empty_book(), built, removed, terms, known_on, day, firm_days, levels)

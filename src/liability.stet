@@ -173,7 +173,7 @@ fn purchases_by_part(
   calendar = Calendar(cancellation.closed_days)
   lot_days = lots.map(lot => {
     (at, day) = (catalog.position(lot.part), lot.ordered.day_number())
-    LotDay { part: at, day, until: calendar.in_time_until(catalog.entries[at].terms, day) }
+    LotDay { part: at, day, last_covered: calendar.in_time_until(catalog.entries[at].terms, day) }
   })
 
   var purchases = List.filled(catalog.entries.size, List<Purchase>())

@@ -30,7 +30,7 @@ pub fn Outlook.new(
 // The started assemblies count only if they leave the forecasts short of the part. They're no
 // reason by themselves to order it, or the rest of their last pack could be bought on any day.
 pub fn Outlook.required_by(self, catalog: Catalog, at: Size, ordered: Int, day: Int) -> Quantity {
-  claim if succeeds { result == @required(catalog, at, day) }
+  claim if succeeds { result == @required(catalog, at, ordered, day) }
 
   both = @both.required_by(catalog, at, ordered, day)
   is_short = both > @started.required_by(catalog, at, ordered, day)

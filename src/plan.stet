@@ -70,7 +70,7 @@ fn Plan.builds_of(self, catalog: Catalog, at: Size) -> Timeline {
 // Returns how many of a part had to be ordered or started up to and including `day`. The firm
 // window counts from the day on which the lot was `ordered`, however much later `day` is.
 pub fn Plan.required_by(self, catalog: Catalog, at: Size, ordered: Int, day: Int) -> Quantity {
-  claim if succeeds { result == @required(catalog, at, day) }
+  claim if succeeds { result == @required(catalog, at, ordered, day) }
 
   terms = catalog.entries[at].terms
   arrives = day + Int(terms.lead_days)

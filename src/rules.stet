@@ -119,8 +119,8 @@ pub spec fn pays_for_no_more_than_there_is(
     <= with_contents(given.parts, unmarked(given), terms)
 }
 
-// Rule 2. No lot is paid for beyond what was required on its own day, or at all if it came after
-// the cut.
+// Rule 2. No lot is paid for beyond what was required on its own day, allowing for the closed days
+// that follow, or at all if it came after the cut.
 pub spec fn pays_nothing_early_or_late(
   given: Cancellation,
   built: [Build],

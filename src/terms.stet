@@ -1,6 +1,6 @@
 // The terms that the rules are stated in. They read a case as it was given, by its names and dates,
 // and share no code with what they judge but `oldest_first`, which has its own claims.
-import time { epoch_day }
+import time { Date, epoch_day }
 import ./builds { Build }
 import ./cancellation {
   Cancellation, Component, Count, Forecast, Lot, Order, Part, Removal, oldest_first,
@@ -217,7 +217,8 @@ pub spec fn needed_by(
 }
 
 // The started assemblies count only if the demand needs more of the part than the packs that were
-// opened for them hold.
+// opened for them hold. The firm window counts from the day on which the lot was `ordered`, so
+// there's less of it left by a later `day`.
 pub spec fn called_for(
   parts: [Part],
   book: Book,
@@ -225,24 +226,16 @@ pub spec fn called_for(
   removed: Removed,
   terms: Part,
   known_on: Int,
+  ordered: Int,
   day: Int,
 ) -> Int {
   claim result >= 0
 
-  both = needed_by(parts, book, built, removed, terms, known_on, day, terms.firm_days, parts.size)
-  opened = needed_by(
-    parts,
-    empty_book(),
-    built,
-    removed,
-    terms,
-    known_on,
-    day,
-    terms.firm_days,
-    parts.size,
-  )
+  firm = ordered + terms.firm_days - day
+  both = needed_by(parts, book, built, removed, terms, known_on, day, firm, parts.size)
+  opened = needed_by(parts, empty_book(), built, removed, terms, known_on, day, firm, parts.size)
   if both > opened { return both }
-  needed_by(parts, book, [], removed, terms, known_on, day, terms.firm_days, parts.size)
+  needed_by(parts, book, [], removed, terms, known_on, day, firm, parts.size)
 }
 
 // How many of a part had to be ordered by `day`, for a lot that was ordered on `ordered`, beyond
@@ -258,8 +251,8 @@ pub spec fn required_by(
   day: Int,
 ) -> Int {
   most = max(
-    called_for(parts, book, built, removed, terms, ordered - 1, day),
-    called_for(parts, book, built, removed, terms, ordered, day),
+    called_for(parts, book, built, removed, terms, ordered - 1, ordered, day),
+    called_for(parts, book, built, removed, terms, ordered, ordered, day),
   )
 
   max(most - with_contents(parts, removed.since, terms), 0)
@@ -292,8 +285,27 @@ pub spec fn is_late(given: Cancellation, lot: Lot) -> Bool {
   epoch_day(lot.ordered) > epoch_day(given.cut_on)
 }
 
-// How many of a part had to be ordered by the day on which this lot was, beyond what removed stock
-// has filled.
+pub spec fn is_closed(closed_days: [Date], day: Int) -> Bool {
+  any date in closed_days { epoch_day(date) == day }
+}
+
+// The last day of the unbroken run of closed days that follows `day`, or `day` if none does.
+pub spec fn closed_until(closed_days: [Date], day: Int) -> Int {
+  decreases last_day - day
+  claim result >= day
+
+  if day >= last_day or not is_closed(closed_days, day + 1) { return day }
+  closed_until(closed_days, day + 1)
+}
+
+// A lot is in time for all that has to be ordered by this day. Closed days are only for parts that
+// have no components.
+pub spec fn last_covered_day(closed_days: [Date], terms: Part, ordered: Int) -> Int {
+  if terms.components.is_empty() { closed_until(closed_days, ordered) } else { ordered }
+}
+
+// How many of a part had to be ordered by the day on which this lot was, or on the closed days that
+// follow it, beyond what removed stock has filled.
 pub spec fn required_on_its_day(given: Cancellation, built: [Build], terms: Part, lot: Lot) -> Int {
   day = epoch_day(lot.ordered)
   required_by(
@@ -303,7 +315,7 @@ pub spec fn required_on_its_day(given: Cancellation, built: [Build], terms: Part
     removed_as_of(given.removed, day),
     terms,
     day,
-    day,
+    last_covered_day(given.closed_days, terms, day),
   )
 }
 

@@ -242,11 +242,12 @@ spec fn History.needed_until(
   removed: Removed,
   terms: Part,
   known_on: Int,
+  ordered: Int,
   day: Int,
   until: Int,
 ) -> Int {
   if known_on >= until { return 0 }
-  called_for(catalog.given, @book(), built, removed, terms, known_on, day)
+  called_for(catalog.given, @book(), built, removed, terms, known_on, ordered, day)
 }
 
 // This is `is_required`, going only by the demand that stood before the day `until`.
@@ -266,15 +267,15 @@ spec fn History.is_found(
   found.so_far + filled == max(
     filled,
     max(
-      @needed_until(catalog, built, removed, terms, lot.day - 1, lot.day, until),
-      @needed_until(catalog, built, removed, terms, lot.day, lot.day, until),
+      @needed_until(catalog, built, removed, terms, lot.day - 1, lot.day, lot.last_covered, until),
+      @needed_until(catalog, built, removed, terms, lot.day, lot.day, lot.last_covered, until),
     ),
   )
     and found.in_all + filled == max(
       filled,
       max(
-        @needed_until(catalog, built, removed, terms, lot.day - 1, last_day, until),
-        @needed_until(catalog, built, removed, terms, lot.day, last_day, until),
+        @needed_until(catalog, built, removed, terms, lot.day - 1, lot.day, last_day, until),
+        @needed_until(catalog, built, removed, terms, lot.day, lot.day, last_day, until),
       ),
     )
 }
@@ -292,6 +293,7 @@ proof fn outlook_lasts(
   first_day: Int,
   next_day: Int,
   at: Size,
+  ordered: Int,
 ) {
   require outlook.is_for(catalog, demand, started, gone), are_gone(gone, catalog, removed)
   require is_demand_on(demand, catalog, history.book(), first_day)
@@ -311,8 +313,9 @@ proof fn outlook_lasts(
   spec terms = catalog.terms_at(at)
   claim every known_on in first_day..next_day {
     every day: AnyDay {
-      outlook.required(catalog, at, day.number)
-        == history.needed_until(catalog, built, removed, terms, known_on, day.number, next_day)
+      outlook.required(catalog, at, ordered, day.number) == history.needed_until(
+        catalog, built, removed, terms, known_on, ordered, day.number, next_day,
+      )
     }
   } by {
     prove is_demand_on(demand, catalog, history.book(), known_on) by {
@@ -337,6 +340,7 @@ proof fn outlook_lasts(
       removed,
       known_on,
       at,
+      ordered,
       day.number,
     )
   }

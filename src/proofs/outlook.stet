@@ -21,12 +21,12 @@ pub spec fn Outlook.is_for(
     and @both.is_for(catalog, demand, started, gone)
 }
 
-pub spec fn Outlook.required(self, catalog: Catalog, at: Size, day: Int) -> Int {
-  both = @both.required(catalog, at, day)
-  if both > @started.required(catalog, at, day) {
+pub spec fn Outlook.required(self, catalog: Catalog, at: Size, ordered: Int, day: Int) -> Int {
+  both = @both.required(catalog, at, ordered, day)
+  if both > @started.required(catalog, at, ordered, day) {
     both
   } else {
-    @forecast.required(catalog, at, day)
+    @forecast.required(catalog, at, ordered, day)
   }
 }
 
@@ -42,14 +42,15 @@ pub proof fn outlook_follows_demand(
   removed: Removed,
   known_on: Int,
   at: Size,
+  ordered: Int,
   day: Int,
 ) {
   require outlook.is_for(catalog, demand, started, gone), at < catalog.entries.size
   require is_demand_on(demand, catalog, book, known_on)
   require is_started_on(started, catalog, built, removed, known_on)
   require are_gone(gone, catalog, removed)
-  claim outlook.required(catalog, at, day)
-    == called_for(catalog.given, book, built, removed, catalog.terms_at(at), known_on, day)
+  claim outlook.required(catalog, at, ordered, day)
+    == called_for(catalog.given, book, built, removed, catalog.terms_at(at), known_on, ordered, day)
 
   plan_follows_demand(
     outlook.forecast,
@@ -62,6 +63,7 @@ pub proof fn outlook_follows_demand(
     removed,
     known_on,
     at,
+    ordered,
     day,
   )
   plan_follows_demand(
@@ -75,9 +77,10 @@ pub proof fn outlook_follows_demand(
     removed,
     known_on,
     at,
+    ordered,
     day,
   )
   plan_follows_demand(
-    outlook.both, catalog, demand, started, gone, book, built, removed, known_on, at, day,
+    outlook.both, catalog, demand, started, gone, book, built, removed, known_on, at, ordered, day,
   )
 }

@@ -24,11 +24,11 @@ spec fn Plan.needed(self, catalog: Catalog, at: Size, day: Int, firm_days: Int) 
   packs_after(@gone[at], own + @for_builds(entry.uses, arrives), entry.terms.pack_size)
 }
 
-pub spec fn Plan.required(self, catalog: Catalog, at: Size, day: Int) -> Int {
+pub spec fn Plan.required(self, catalog: Catalog, at: Size, ordered: Int, day: Int) -> Int {
   if at >= catalog.entries.size {
     0
   } else {
-    @needed(catalog, at, day, catalog.terms_at(at).firm_days)
+    @needed(catalog, at, day, ordered + catalog.terms_at(at).firm_days - day)
   }
 }
 
@@ -95,6 +95,7 @@ pub proof fn plan_follows_demand(
   removed: Removed,
   known_on: Int,
   at: Size,
+  ordered: Int,
   day: Int,
 ) {
   require plan.is_for(catalog, demand, started, gone), is_demand_on(demand, catalog, book, known_on)
@@ -103,12 +104,13 @@ pub proof fn plan_follows_demand(
   require at < catalog.entries.size
 
   spec terms = catalog.terms_at(at)
-  claim plan.required(catalog, at, day) == needed_by(
-    catalog.given, book, built, removed, terms, known_on, day, terms.firm_days, catalog.given.size,
+  spec firm_days = ordered + terms.firm_days - day
+  claim plan.required(catalog, at, ordered, day) == needed_by(
+    catalog.given, book, built, removed, terms, known_on, day, firm_days, catalog.given.size,
   )
 
   level_follows_demand(
-    plan, catalog, demand, started, gone, book, built, removed, known_on, at, day, terms.firm_days,
+    plan, catalog, demand, started, gone, book, built, removed, known_on, at, day, firm_days,
     catalog.given.size,
   )
 }

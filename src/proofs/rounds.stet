@@ -1,8 +1,8 @@
 part of liability
 
 import ../terms {
-  Book, Removed, book_of, called_for, empty_book, needed_by, removed_as_of, started_by,
-  started_with,
+  Book, Removed, book_of, called_for, empty_book, last_covered_day, needed_by, removed_as_of,
+  started_by, started_with,
 }
 import ../timeline { last_day }
 
@@ -84,28 +84,18 @@ proof fn calls_agree(
   removed: Removed,
   at: Size,
   known_on: Int,
+  ordered: Int,
   day: Int,
 ) {
   require at < catalog.entries.size, builds_agree(catalog, one, other, at)
 
   spec terms = catalog.terms_at(at)
-  claim called_for(catalog.given, book, one, removed, terms, known_on, day)
-    == called_for(catalog.given, book, other, removed, terms, known_on, day)
+  claim called_for(catalog.given, book, one, removed, terms, known_on, ordered, day)
+    == called_for(catalog.given, book, other, removed, terms, known_on, ordered, day)
 
-  levels = catalog.given.size
-  needs_agree(catalog, one, other, book, removed, at, known_on, day, terms.firm_days, levels)
-  needs_agree(
-    catalog,
-    one,
-    other,
-    empty_book(),
-    removed,
-    at,
-    known_on,
-    day,
-    terms.firm_days,
-    levels,
-  )
+  (firm_days, levels) = (ordered + terms.firm_days - day, catalog.given.size)
+  needs_agree(catalog, one, other, book, removed, at, known_on, day, firm_days, levels)
+  needs_agree(catalog, one, other, empty_book(), removed, at, known_on, day, firm_days, levels)
 }
 
 // Two rounds of one case, which assume the same builds for the parts before `at`.
@@ -127,10 +117,21 @@ proof fn purchases_agree(one: Working, other: Working, at: Size) {
   } by {
     day = epoch_day(lot.ordered)
     removed = removed_as_of(given.removed, day)
-    calls_agree(catalog, one.built, other.built, book_of(given), removed, at, day - 1, day)
-    calls_agree(catalog, one.built, other.built, book_of(given), removed, at, day, day)
-    calls_agree(catalog, one.built, other.built, book_of(given), removed, at, day - 1, last_day)
-    calls_agree(catalog, one.built, other.built, book_of(given), removed, at, day, last_day)
+    until = last_covered_day(given.closed_days, catalog.terms_at(at), day)
+    calls_agree(catalog, one.built, other.built, book_of(given), removed, at, day - 1, day, until)
+    calls_agree(catalog, one.built, other.built, book_of(given), removed, at, day, day, until)
+    calls_agree(
+      catalog,
+      one.built,
+      other.built,
+      book_of(given),
+      removed,
+      at,
+      day - 1,
+      day,
+      last_day,
+    )
+    calls_agree(catalog, one.built, other.built, book_of(given), removed, at, day, day, last_day)
   }
 }
 
