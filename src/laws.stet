@@ -2,10 +2,12 @@
 // slip in those terms could leave the rules true and still do harm, so these rule some harms out.
 import time { epoch_day }
 import ./builds { Build }
-import ./cancellation { Order, Part }
+import ./cancellation { Cancellation, Lot, Order, Part }
 import ./terms {
-  Book, Removed, demand_by, empty_book, forecast_by, needed_by, on_order, required_by,
+  Book, Removed, book_of, closed_until, demand_by, empty_book, forecast_by, is_closed,
+  last_covered_day, needed_by, on_order, removed_as_of, required_by, required_on_its_day,
 }
+import ./timeline { last_day }
 
 part proofs/laws
 
@@ -81,4 +83,70 @@ pub proof fn only_packs_go_by_earlier_removals(
     needs_are_exact(parts, book, [], removed, terms, known_on, day, firm_days, levels)
     needs_are_exact(parts, empty_book(), built, removed, terms, known_on, day, firm_days, levels)
   }
+}
+
+// What had to be ordered by `day`, going by all else as it was on this lot's own day.
+pub spec fn required_for(
+  given: Cancellation,
+  built: [Build],
+  terms: Part,
+  lot: Lot,
+  day: Int,
+) -> Int {
+  ordered = epoch_day(lot.ordered)
+  removed = removed_as_of(given.removed, ordered)
+  required_by(given.parts, book_of(given), built, removed, terms, ordered, day)
+}
+
+// Rule 12. If vendors are open on a later day, a lot is in time for no more than had to be ordered
+// before that day.
+pub proof fn what_can_wait_is_too_early(
+  given: Cancellation,
+  built: [Build],
+  terms: Part,
+  lot: Lot,
+  open_day: Int,
+) {
+  spec ordered = epoch_day(lot.ordered)
+
+  require ordered < open_day, every date in given.closed_days { epoch_day(date) != open_day }
+
+  claim required_on_its_day(given, built, terms, lot)
+    <= required_for(given, built, terms, lot, open_day - 1)
+
+  run_stops_before(given.closed_days, ordered, open_day)
+  covered = last_covered_day(given.closed_days, terms, ordered)
+  requirement_rises(given, built, terms, lot, covered, open_day - 1)
+}
+
+// Rule 5. If vendors are closed on every later day up to `day`, a lot of a bought part is in time
+// for all that had to be ordered by then.
+pub proof fn what_cannot_wait_is_in_time(
+  given: Cancellation,
+  built: [Build],
+  terms: Part,
+  lot: Lot,
+  day: Int,
+) {
+  spec ordered = epoch_day(lot.ordered)
+
+  require terms.components.is_empty(), day <= last_day
+  require every later in ordered + 1..day + 1 { is_closed(given.closed_days, later) }
+
+  claim required_on_its_day(given, built, terms, lot) >= required_for(given, built, terms, lot, day)
+
+  run_reaches(given.closed_days, ordered, day)
+  requirement_rises(given, built, terms, lot, day, closed_until(given.closed_days, ordered))
+}
+
+// Rule 13. With no closed days, or for an assembly, a lot is in time for just its own day.
+pub proof fn others_cover_their_own_day(
+  given: Cancellation,
+  built: [Build],
+  terms: Part,
+  lot: Lot,
+) {
+  require given.closed_days.is_empty() or not terms.components.is_empty()
+  claim required_on_its_day(given, built, terms, lot)
+    == required_for(given, built, terms, lot, epoch_day(lot.ordered))
 }

@@ -1,6 +1,7 @@
 part of laws
 
-import ../terms { called_for }
+import time { Date }
+import ../terms { called_for, standing }
 
 proof fn orders_were_known(orders: [Order], today: Int, product: Str, known_on: Int, day: Int) {
   require known_on <= today
@@ -90,5 +91,123 @@ proof fn needs_are_exact(
     } by {
       needs_are_exact(parts, book, built, removed, assembly, known_on, arrives, 0, levels - 1)
     }
+  }
+}
+
+proof fn run_stops_before(closed_days: [Date], day: Int, open_day: Int) {
+  require day < open_day, not is_closed(closed_days, open_day)
+  decreases open_day - day
+  claim closed_until(closed_days, day) < open_day
+
+  if day + 1 < open_day { run_stops_before(closed_days, day + 1, open_day) }
+}
+
+proof fn run_reaches(closed_days: [Date], day: Int, end: Int) {
+  require end <= last_day, every later in day + 1..end + 1 { is_closed(closed_days, later) }
+  decreases end - day
+  claim closed_until(closed_days, day) >= end
+
+  if day < end { run_reaches(closed_days, day + 1, end) }
+}
+
+proof fn demand_rises(book: Book, terms: Part, known_on: Int, day: Int, later: Int) {
+  require day <= later
+  claim demand_by(book, terms, known_on, day) <= demand_by(book, terms, known_on, later)
+
+  prove every forecast in book.forecasts {
+    standing(book.forecasts, forecast, known_on, day)
+        <= standing(book.forecasts, forecast, known_on, later)
+      and forecast_by(forecast, day) <= forecast_by(forecast, later)
+  }
+
+  prove on_order(book.orders, terms.name, known_on, day)
+    <= on_order(book.orders, terms.name, known_on, later)
+}
+
+// No less is needed by a later day, or with more assemblies started. With no demand, the day makes
+// no difference.
+proof fn needs_rise(
+  parts: [Part],
+  book: Book,
+  fewer: [Build],
+  built: [Build],
+  removed: Removed,
+  terms: Part,
+  known_on: Int,
+  day: Int,
+  later: Int,
+  firm_days: Int,
+  later_firm_days: Int,
+  levels: Int,
+) {
+  require fewer.is_empty() or identical(fewer, built)
+  require identical(book, empty_book())
+    or (day <= later and day + firm_days <= later + later_firm_days)
+  decreases levels
+  claim needed_by(parts, book, fewer, removed, terms, known_on, day, firm_days, levels)
+    <= needed_by(parts, book, built, removed, terms, known_on, later, later_firm_days, levels)
+
+  if levels > 0 {
+    (arrives, arrives_later) = (day + terms.lead_days, later + terms.lead_days)
+    (due, due_later) = (max(arrives, day + firm_days), max(arrives_later, later + later_firm_days))
+    if due <= due_later { demand_rises(book, terms, known_on, due, due_later) }
+    prove every assembly in parts {
+      needed_by(parts, book, fewer, removed, assembly, known_on, arrives, 0, levels - 1)
+        <= needed_by(parts, book, built, removed, assembly, known_on, arrives_later, 0, levels - 1)
+    } by {
+      needs_rise(
+        parts,
+        book,
+        fewer,
+        built,
+        removed,
+        assembly,
+        known_on,
+        arrives,
+        arrives_later,
+        0,
+        0,
+        levels - 1,
+      )
+    }
+  }
+}
+
+proof fn requirement_rises(
+  given: Cancellation,
+  built: [Build],
+  terms: Part,
+  lot: Lot,
+  day: Int,
+  later: Int,
+) {
+  require day <= later
+  claim required_for(given, built, terms, lot, day) <= required_for(given, built, terms, lot, later)
+
+  (parts, book, ordered) = (given.parts, book_of(given), epoch_day(lot.ordered))
+  removed = removed_as_of(given.removed, ordered)
+  prove every known_on in ordered - 1..ordered + 1 {
+    called_for(parts, book, built, removed, terms, known_on, ordered, day)
+      <= called_for(parts, book, built, removed, terms, known_on, ordered, later)
+  } by {
+    (firm, left) = (ordered + terms.firm_days - day, ordered + terms.firm_days - later)
+    levels = parts.size
+    needs_rise(parts, book, built, built, removed, terms, known_on, day, later, firm, left, levels)
+    needs_rise(parts, book, [], built, removed, terms, known_on, day, later, firm, left, levels)
+    needs_rise(parts, book, [], [], removed, terms, known_on, day, later, firm, left, levels)
+    needs_rise(
+      parts,
+      empty_book(),
+      built,
+      built,
+      removed,
+      terms,
+      known_on,
+      later,
+      day,
+      left,
+      firm,
+      levels,
+    )
   }
 }
