@@ -114,7 +114,6 @@ pub proof fn what_can_wait_is_too_early(
   claim required_on_its_day(given, built, terms, lot)
     <= required_for(given, built, terms, lot, open_day - 1)
 
-  run_stops_before(given.closed_days, ordered, open_day)
   covered = last_covered_day(given.closed_days, terms, ordered)
   requirement_rises(given, built, terms, lot, covered, open_day - 1)
 }
@@ -135,7 +134,6 @@ pub proof fn what_cannot_wait_is_in_time(
 
   claim required_on_its_day(given, built, terms, lot) >= required_for(given, built, terms, lot, day)
 
-  run_reaches(given.closed_days, ordered, day)
   requirement_rises(given, built, terms, lot, day, closed_until(given.closed_days, ordered))
 }
 

@@ -94,34 +94,9 @@ proof fn needs_are_exact(
   }
 }
 
-proof fn run_stops_before(closed_days: [Date], day: Int, open_day: Int) {
-  require day < open_day, not is_closed(closed_days, open_day)
-  decreases open_day - day
-  claim closed_until(closed_days, day) < open_day
-
-  if day + 1 < open_day { run_stops_before(closed_days, day + 1, open_day) }
-}
-
-proof fn run_reaches(closed_days: [Date], day: Int, end: Int) {
-  require end <= last_day, every later in day + 1..end + 1 { is_closed(closed_days, later) }
-  decreases end - day
-  claim closed_until(closed_days, day) >= end
-
-  if day < end { run_reaches(closed_days, day + 1, end) }
-}
-
 proof fn demand_rises(book: Book, terms: Part, known_on: Int, day: Int, later: Int) {
   require day <= later
   claim demand_by(book, terms, known_on, day) <= demand_by(book, terms, known_on, later)
-
-  prove every forecast in book.forecasts {
-    standing(book.forecasts, forecast, known_on, day)
-        <= standing(book.forecasts, forecast, known_on, later)
-      and forecast_by(forecast, day) <= forecast_by(forecast, later)
-  }
-
-  prove on_order(book.orders, terms.name, known_on, day)
-    <= on_order(book.orders, terms.name, known_on, later)
 }
 
 // No less is needed by a later day, or with more assemblies started. With no demand, the day makes
