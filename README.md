@@ -67,6 +67,7 @@ be left out.
 | `other_uses`? | What products outside these forecasts will use. |
 | `returns`? | What vendors will take back. |
 | `removed`? | Stock that was paid for, or found `returnable` or `other_use`, under an earlier cut, and has since been collected, scrapped, returned, used or set aside for us. Each entry has a `part`, a `quantity` and the `cut_on` of that cut. Leave it out of `claimed`, `paid_before`, `other_uses` and `returns`. |
+| `closed_days`? | The dates on which vendors take no orders, in any order, and repeated if you like. No day is closed unless it's listed, not even a Sunday. Cover the time from the oldest claimed lot to the first open day after the cut. |
 
 `delivered`, `paid_before`, `other_uses` and `returns` are lists of a `part` and a `quantity`.
 
@@ -111,6 +112,16 @@ payment is 330.00 for the other 220.
 }
 ```
 
+### A case with closed days
+
+The second lot above was ordered on Sunday 5 April, when it fell due. If vendors are closed at
+weekends, the supplier has to order it on Friday 3 April. That lot is too early, and the payment is
+30.00, until the case lists those days:
+
+    "closed_days": ["2026-04-04", "2026-04-05"]
+
+With that, the payment is 330.00 again. A lot of Thursday 2 April would still be too early.
+
 ### Carrying an answer into `removed`
 
 When a line's `payable` or `returnable` units leave the supplier, or its `other_use` units have been
@@ -150,6 +161,13 @@ older lots and what deliveries have used.
 A committed assembly keeps its components from the day that it was started, even if the forecasts
 then drop it or put it off. If that leaves other demand short of a component, the units inside the
 assembly are required on top of that demand.
+
+**Closed days.** When the day after a lot's is closed, the lot is in time for all that has to be
+ordered by the last day of that unbroken run of closed days. So a Friday's lot covers the weekend
+too. The lot's own day may be open or closed, and it's still judged by that day's demand. This is
+only for parts that have no components, wherever they're used, and for their built-in lots.
+Assemblies are started on any day. Lead times count calendar days, a firm window opens no sooner,
+and packs apply as usual.
 
 **Built-in lots.** An assembly that wasn't committed is rejected whole, so its components count only
 if the claim lists them as lots, with their own dates. Count the units of a part that are inside the
@@ -197,6 +215,7 @@ payable assemblies are credited at their own price.
   and deliveries that used it in later cases, and list in `removed` what other products used of it.
   Otherwise a later lot is committed in its place, however early it was. That also happens if the
   supplier never bought it.
+- A case has one list of closed days, which goes for every vendor.
 - An unmarked lot is taken to be loose. If its units are really inside a claimed assembly, they're
   paid for twice when the supplier bought so few that the requirement has room for both.
 
@@ -210,9 +229,9 @@ payable assemblies are credited at their own price.
   and rejected units add up to the claimed ones.
 - No lot is paid for beyond what was required on its day, or at all if it was ordered after the cut.
   What was required comes from that day's forecasts and orders, the parts lists, lead times, firm
-  windows, packs and the committed assemblies that had been started, as described above. Stock that
-  was removed under a cut of that day or later comes off it, with all that's inside it. Stock that
-  was removed earlier is counted into its packs.
+  windows, packs, closed days and the committed assemblies that had been started, as described
+  above. Stock that was removed under a cut of that day or later comes off it, with all that's
+  inside it. Stock that was removed earlier is counted into its packs.
 - Loose units are paid for only if one day's requirement had room for them, along with the units
   that were delivered, those inside committed assemblies and those removed since, at any depth.
 - A built-in lot adds nothing to the stock that can be paid for. A part's payable units and those
@@ -241,6 +260,11 @@ reading of the brief, and not that the reading is the one that the owner meant.
   orders that were placed, and the cancellations that were made, on later days.
 - With no packs, and given the same started assemblies, stock that was removed under a cut before a
   lot's day makes no difference to what's required of it.
+- If vendors are open on some day after a lot's, the lot is in time for no more than had to be
+  ordered before that day. If its part has no components, it's in time for all that had to be
+  ordered on the run of closed days that follows it. Both go by the demand of the lot's own day.
+- With no closed days, or for an assembly, a lot is in time for just what had to be ordered by its
+  own day.
 
 It's also proved that the reasons which are picked for a line's printed table add up to its rejected
 units.
@@ -250,8 +274,8 @@ units.
 - Which cases are accepted and which are refused. The proofs say nothing about whether a call fails
   or panics, or how long it takes.
 - That a supplier which orders just what it's short of has all of its stock counted as committed,
-  and gains nothing by buying more, even in later claims once its settled stock has left. The known
-  exceptions are under Limits: used-up assemblies, and the rest of a removed pack.
+  and gains nothing by buying more on any open day, even in later claims once its settled stock has
+  left. The known exceptions are under Limits: used-up assemblies, and the rest of a removed pack.
 - That ordering just what was forecast changes no answer, and that later orders and cancellations
   don't change which of the earlier lots' units are committed.
 - The order of the lines, and leaving out a part that's neither claimed nor credited.
@@ -260,14 +284,15 @@ units.
   matter, and that a further offset doesn't raise the payment if no assembly is priced below its
   components.
 
-Besides worked cases, the tests compare 10,000 random ones with a separate model that follows each
-unit. 2,000 have lead times of up to 400 days, and lots ordered within a day of their time. 5,000
-have removed stock, 3,000 of those have built-in lots too, and in 2,000 about half of the parts go
-by order. 8,000 are run again with their quantities multiplied, by up to five billion. A case with
-21,200 parts, a year of weekly forecasts and 200,000 lots takes under a second and 115 MB. It takes
-two to four seconds if assemblies were started or orders were placed on each day of that year, and
-five to eight if stock was removed under each day too. With all of those, packs, and orders due on
-each day, it takes about twenty.
+Besides worked cases, the tests compare 14,000 random ones with a separate model that follows each
+unit. 4,000 have lead times of up to 400 days, and lots ordered within a few days of their time.
+6,000 have removed stock, and 4,000 of those have built-in lots too. In 3,000 about half of the
+parts go by order, and 4,000 have closed days. 10,000 are run again with their quantities
+multiplied, by up to five billion. A case with 21,200 parts, a year of weekly forecasts and 200,000
+lots takes under a second and 115 MB, with or without closed weekends. It takes two to four seconds
+if assemblies were started or orders were placed on each day of that year, and five to ten if stock
+was removed under each day too. With all of those, packs, and orders due on each day, it takes about
+twenty.
 
 **Checked as it runs:** sums and products, so a case that doesn't fit in 64 bits is refused, and
 that each assembly was sorted ahead of its components, which only a bug could break. The units
