@@ -223,46 +223,52 @@ payable assemblies are credited at their own price.
 
 **Proved** of every case: `assess` comes to an end, with no limit on the case's size or depth.
 
-**Proved** of every assessment that `assess` returns, going by the case as it was given:
+The other proofs go by the case as it was given. They show that the code follows the rules above,
+and not that those rules are fair to every real history. In particular, packs are counted from the
+first demand in the case. If you leave out older forecasts and deliveries, and they had used part of
+a pack, the payment can be too high or too low. Limits and [REVIEWS.md](REVIEWS.md) have the other
+known gaps.
+
+Below, *committed* stock is what had to be ordered: the claimed units, less those that are
+`after_cut`, `beyond_forecast`, `too_early` or `inside_assemblies`. "Inside" means at any depth.
+
+**Proved** of every assessment that `assess` returns:
 
 - Each claimed part has one line, with all of its claimed units and its agreed price. The payable
   and rejected units add up to the claimed ones.
-- No lot is paid for beyond what was required on its day, or at all if it was ordered after the cut.
-  What was required comes from that day's forecasts and orders, the parts lists, lead times, firm
-  windows, packs, closed days and the committed assemblies that had been started, as described
-  above. Stock that was removed under a cut of that day or later comes off it, with all that's
-  inside it. Stock that was removed earlier is counted into its packs.
-- Loose units are paid for only if one day's requirement had room for them, along with the units
-  that were delivered, those inside committed assemblies and those removed since, at any depth.
-- A built-in lot adds nothing to the stock that can be paid for. A part's payable units and those
-  inside committed assemblies never come to more than the unmarked lots hold, at any depth. So no
-  built-in unit is paid for both by itself and inside an assembly.
-- If any units of a part are charged for, loose or inside assemblies, the committed stock covers
-  both them and those that were paid for before, loose or inside assemblies.
-- If loose units are payable, the committed stock that isn't charged for covers the part's returns,
-  and the remaining demand and other uses of it and of everything that it goes into.
-- Nothing else is held back. The units that are payable, credited, and rejected for each reason are
-  exactly those that the rules above give.
+- No lot is paid for if it was ordered after the cut, or beyond what was required on its day. A lot
+  may follow the demand of its own day or of the day before, whichever requires more. A payable
+  assembly is paid for whole, whenever its components were bought.
+- Loose units are paid for only if they were required on top of those that were delivered, are
+  inside committed assemblies, or have been removed since.
+- A unit that's marked `built_in` is never paid for both by itself and inside an assembly. An
+  unmarked one can be, as Limits says.
+- Stock that's listed in `paid_before` is never charged again, loose or inside an assembly.
+- Loose units are paid for only if enough committed stock is left for the returns, the other uses
+  and the remaining demand. That demand is the total after the cut less all that was delivered, in
+  exact units. So components for the rest of an assembly's batch are paid for, though they'll be
+  used.
+- The units that are payable, credited, and rejected for each reason are exactly those that "How a
+  claim is assessed" gives. Nothing else is held back.
 - Each charge and credit is the line's units at that price, to the nearest cent. The payment is the
   charges less the credits, or zero if that would be negative.
 
 The claims are at the top of `assess`, in src/liability.stet, and the public `assess` is proved to
 give the same answer or problem for every case. src/rules.stet spells the claims out, in terms that
-src/terms.stet defines, and the lemmas are in src/proofs/. They show that the code follows this
-reading of the brief, and not that the reading is the one that the owner meant.
+src/terms.stet defines, and the lemmas are in src/proofs/.
 
-**Proved** of those terms, in src/laws.stet:
+**Proved** of what's required of a lot, in src/laws.stet:
 
-- The demand for a part that goes by order covers its standing orders. By any day, it's either those
-  alone, or one forecast with just the orders that were due before it was issued. So no unit counts
-  both as forecast and as an order.
-- Given the assemblies that had been started, what's required of a lot is the same without the
-  orders that were placed, and the cancellations that were made, on later days.
-- With no packs, and given the same started assemblies, stock that was removed under a cut before a
-  lot's day makes no difference to what's required of it.
-- If vendors are open on some day after a lot's, the lot is in time for no more than had to be
-  ordered before that day. If its part has no components, it's in time for all that had to be
-  ordered on the run of closed days that follows it. Both go by the demand of the lot's own day.
+- For a part that goes by order, the demand covers all of our standing orders. An order is added on
+  top of a forecast only if it was overdue when that forecast was issued. So no unit counts twice,
+  as long as your forecasts leave out overdue orders.
+- Orders that are placed or canceled after a lot's day don't change what's required of it, as long
+  as the same assemblies count as started.
+- If no part has packs, stock that was removed under a cut before a lot's day doesn't change what's
+  required of it, again as long as the same assemblies count as started.
+- A lot is never in time for what could have been ordered on a later open day. If its part has no
+  components, it's in time for all that had to be ordered on the closed days that directly follow
+  it. A firm window opens no sooner for them.
 - With no closed days, or for an assembly, a lot is in time for just what had to be ordered by its
   own day.
 
@@ -275,7 +281,8 @@ units.
   or panics, or how long it takes.
 - That a supplier which orders just what it's short of has all of its stock counted as committed,
   and gains nothing by buying more on any open day, even in later claims once its settled stock has
-  left. The known exceptions are under Limits: used-up assemblies, and the rest of a removed pack.
+  left. In those tests the case has every forecast from the start, and nothing is delivered early.
+  Even then, Limits has two exceptions: used-up assemblies, and the rest of a removed pack.
 - That ordering just what was forecast changes no answer, and that later orders and cancellations
   don't change which of the earlier lots' units are committed.
 - The order of the lines, and leaving out a part that's neither claimed nor credited.
