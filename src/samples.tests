@@ -31,7 +31,9 @@ pub fn removal(name: Str, quantity: Quantity, cut_on: Int) -> Removal {
   Removal { part: name, quantity, cut_on: day(cut_on) }
 }
 
-pub fn march(number: Int) -> Int { 20_512 + number }  // These are the months of 2026.
+pub fn january(number: Int) -> Int { 20_453 + number }  // These are the months of 2026.
+pub fn february(number: Int) -> Int { january(31) + number }
+pub fn march(number: Int) -> Int { february(28) + number }
 pub fn april(number: Int) -> Int { march(31) + number }
 pub fn may(number: Int) -> Int { april(30) + number }
 pub fn june(number: Int) -> Int { may(31) + number }

@@ -1,0 +1,58 @@
+// Cases that don't list every forecast and order since the product began.
+import ./assessment { Rejected }
+import ./cancellation { Cancellation }
+import ./liability { assess }
+import ./model { demand }
+import ./samples { april, count, day, forecast, january, lamp_and_bulb, lot, march, order }
+
+// Shortens each product's history as README.md says. `since` is before the cut and every lot.
+fn shortened(world: Cancellation, since: Int) -> Cancellation {
+  var short = Cancellation { ..world, forecasts: [], orders: [], delivered: [] }
+  for terms in world.parts {
+    name = terms.name
+    forecasts = world.forecasts.filter(each => each.product == name)
+    start = forecasts.map(each => Int(each.issued.day_number())).filter(on => on <= since).max()
+      else since
+    short.forecasts.append(forecasts.filter(each => each.issued >= day(start)))
+    short.orders.append(world.orders.filter(each => {
+      is_canceled_since = each.canceled_on is some(date) and date > day(since)
+      each.product == name and (each.due >= day(start) or is_canceled_since)
+    }))
+
+    older = demand(world, name, world.cut_on.day_number(), start - 1)
+    delivered = world.delivered.filter(each => each.part == name).sum(each => Int(each.quantity))
+    short.delivered.push(count(name, max(delivered - older, 0)))
+  }
+
+  short
+}
+
+// January's lamps left 200 bulbs of their pack, which went into those of 31 March. So the next pack
+// had to be ordered on 5 April.
+fn after_january(ordered: Int, by_order: Bool) -> Cancellation {
+  var parts = lamp_and_bulb()
+  parts[0].by_order = by_order
+  parts[1].pack_size = 1000
+  orders = [order("lamp", january(1), january(31), 400), order("lamp", march(1), march(31), 100)]
+  Cancellation {
+    cut_on: day(april(10)),
+    parts,
+    forecasts: [
+      forecast("lamp", january(1), [(january(31), 400)]),
+      forecast("lamp", march(1), [(march(31), 100), (april(30), 250)]),
+      forecast("lamp", april(10), []),
+    ],
+    orders: orders.filter(_ => by_order),
+    delivered: [count("lamp", 500)],
+    claimed: [lot("bulb", ordered, 1000)],
+  }
+}
+
+test "a shortened history still shows where a pack ends" {
+  by_order = each(false, true)
+  early = assess(shortened(after_january(march(6), by_order), march(5)))
+  expect early.payment == 0 and early.lines[0].rejected == Rejected { too_early: 1000 }
+
+  in_time = assess(shortened(after_january(april(5), by_order), april(4)))
+  expect in_time.payment == 1500 and in_time.lines[0].payable == 1000
+}
