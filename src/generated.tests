@@ -225,9 +225,9 @@ fn any_long_closed_cancellation(seed: Int) -> Cancellation {
   world
 }
 
-type Crowd = plain | marked | ordered | closed
+pub type Crowd = plain | marked | ordered | closed
 
-fn any_crowded(seed: Int, crowd: Crowd) -> Cancellation {
+pub fn any_crowded(seed: Int, crowd: Crowd) -> Cancellation {
   match crowd {
     :plain => any_cancellation(seed)
     :marked => any_marked_cancellation(seed)

@@ -1,6 +1,7 @@
 // Cases that don't list every forecast and order since the product began.
 import ./assessment { Rejected }
 import ./cancellation { Cancellation }
+import ./generated { Crowd, any_crowded }
 import ./liability { assess }
 import ./model { demand }
 import ./samples { april, count, day, forecast, january, lamp_and_bulb, lot, march, order }
@@ -55,4 +56,20 @@ test "a shortened history still shows where a pack ends" {
 
   in_time = assess(shortened(after_january(april(5), by_order), april(4)))
   expect in_time.payment == 1500 and in_time.lines[0].payable == 1000
+}
+
+test "shortening the history never changes the answer" {
+  set_time_limit(120s)
+  crowd = each(Crowd.all)
+  var were_shortened = 0
+  for seed in 0..2000 {
+    var world = any_crowded(seed, crowd)
+    since = world.cut_on.day_number() - 1 - seed % 12
+    world.claimed.retain(each => each.ordered > day(since))
+    short = shortened(world, since)
+    expect (seed, assess(short)) == (seed, assess(world))
+    if not world.forecasts.all(each => short.forecasts.has(each)) { were_shortened += 1 }
+  }
+
+  expect were_shortened >= 500
 }
