@@ -21,6 +21,7 @@ None.
     day.
 13. No day is closed unless it's listed, so a case that lists none is judged as if vendors never
     closed.
+14. Summing up older history as README.md says never changes the answer.
 
 ## Other rules
 - A supplier must use paid stock before it makes more, unless that stock is listed in `removed`. So

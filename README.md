@@ -59,9 +59,9 @@ be left out.
 |-|-|
 | `cut_on` | The day of the cut. |
 | `parts` | Every finished good, assembly and component: its `name`, the agreed `price` of a unit with all that's inside it, the `lead_days` to buy or build it, its firm window in `firm_days`?, its `pack_size`?, whether it goes `by_order`?, and its `components`? as a `part` and a `quantity`. |
-| `forecasts` | Each has a `product`, the day it was `issued`, and its `demand` as a `due` day and a `quantity`. It replaces all of that product's demand from its day of issue on, and demand that was due earlier stands, unless the product goes by order. Those issued on `cut_on` are the cut. Go back to those that stood when the oldest claimed lot was ordered, or it will be rejected. |
+| `forecasts` | Each has a `product`, the day it was `issued`, and its `demand` as a `due` day and a `quantity`. It replaces all of that product's demand from its day of issue on, and demand that was due earlier stands, unless the product goes by order. Those issued on `cut_on` are the cut. Go back to those that stood on the day before the oldest claimed lot was ordered, or it can be rejected. If any part has a `pack_size`, go back to the product's start, or [sum up its older history](#a-case-with-packs). |
 | `orders`? | Our orders for parts that go by order. Each has a `product`, the day it was `placed`, a `due` day, a `quantity`, and the day it was `canceled_on`?. One that's canceled on `cut_on` is enough of a cut, with no forecast on that day. |
-| `delivered` | All that was delivered against those forecasts and orders. |
+| `delivered` | All that was delivered against those forecasts and orders. A case with packs counts every delivery since the product began. |
 | `claimed` | All the stock that the supplier holds or has on order, even if it's still needed or was paid for. Each lot has a `part`, a `quantity`, and the day it was `ordered` or its build began. Its `built_in`? is true if its units are inside claimed assemblies. |
 | `paid_before`? | Stock that was paid for in earlier cancellations and is still with the supplier, even inside an assembly. After a payment, add each line's `payable` to it and take off its `credited`, down to zero. |
 | `other_uses`? | What products outside these forecasts will use. |
@@ -121,6 +121,53 @@ weekends, the supplier has to order it on Friday 3 April. That lot is too early,
     "closed_days": ["2026-04-04", "2026-04-05"]
 
 With that, the payment is 330.00 again. A lot of Thursday 2 April would still be too early.
+
+### A case with packs
+
+Where a pack ends depends on all that was ever used of the part. So a case with packs or batches
+counts every delivery since the product began. You may sum up each product's older history, which
+never changes the answer:
+
+1. Pick a day that's before both the cut and the oldest claimed lot. The forecast that stood on that
+   day is the product's first real one, and its real history starts on the day that this was issued.
+   If it had no forecast yet, that starts on the day that you picked.
+2. Keep the forecasts that were issued from the start on, and the orders that were due or canceled
+   from the start on.
+3. Replace the rest with one forecast, issued and due before the first real one. It has all the
+   demand that fell due before the start, even if some is still undelivered. If the product goes by
+   order, use one order instead, placed and due before the start and the first real order. It has
+   all the orders that were due before the start and were never canceled.
+4. Add the older deliveries to `delivered`.
+
+[Here](examples/packs.json) the forecast of 28 February stands for 400 lamps that we took in
+January. They left 200 bulbs of a pack, which went into the 100 lamps of 31 March. So the next pack
+had to be ordered on 5 April, and the payment is 1,500.00. A pack of 6 March would get 0.00. With
+January left out, either would get 1,200.00, with no warning.
+
+```json
+{
+  "cut_on": "2026-04-10",
+  "parts": [
+    {"name": "lamp", "price": 10, "lead_days": 5, "components": [{"part": "bulb", "quantity": 2}]},
+    {"name": "bulb", "price": 1.5, "lead_days": 20, "pack_size": 1000}
+  ],
+  "forecasts": [
+    {"product": "lamp", "issued": "2026-02-28", "demand": [{"due": "2026-02-28", "quantity": 400}]},
+    {"product": "lamp", "issued": "2026-03-01", "demand": [
+      {"due": "2026-03-31", "quantity": 100},
+      {"due": "2026-04-30", "quantity": 250}
+    ]},
+    {"product": "lamp", "issued": "2026-04-10", "demand": []}
+  ],
+  "delivered": [{"part": "lamp", "quantity": 500}],
+  "claimed": [{"part": "bulb", "ordered": "2026-04-05", "quantity": 1000}]
+}
+```
+
+If lamps go by order, January is this order in place of that forecast, and the 100 lamps have an
+order too:
+
+    {"product": "lamp", "placed": "2026-02-28", "due": "2026-02-28", "quantity": 400}
 
 ### Carrying an answer into `removed`
 
@@ -211,6 +258,9 @@ payable assemblies are credited at their own price.
   assemblies. They count as started only along with a committed lot of the same part. If they were
   built ahead of the forecasts and all are gone, components that had to be ordered for another
   product meanwhile can be rejected.
+- Units that were scrapped or went to other products also move where a pack ends, and the payment is
+  off if the case doesn't show them. It can show them as a product with its own demand and
+  deliveries, or in `removed` if an earlier cut settled them.
 - The rest of a pack that was partly removed is required from then on. Keep the forecasts, orders
   and deliveries that used it in later cases, and list in `removed` what other products used of it.
   Otherwise a later lot is committed in its place, however early it was. That also happens if the
@@ -225,9 +275,8 @@ payable assemblies are credited at their own price.
 
 The other proofs go by the case as it was given. They show that the code follows the rules above,
 and not that those rules are fair to every real history. In particular, packs are counted from the
-first demand in the case. If you leave out older forecasts and deliveries, and they had used part of
-a pack, the payment can be too high or too low. Limits and [REVIEWS.md](REVIEWS.md) have the other
-known gaps.
+first demand in the case, so it has to go back to the start. Limits and [REVIEWS.md](REVIEWS.md)
+have the known gaps.
 
 Below, *committed* stock is what had to be ordered: the claimed units, less those that are
 `after_cut`, `beyond_forecast`, `too_early` or `inside_assemblies`. "Inside" means at any depth.
@@ -285,6 +334,7 @@ units.
   Even then, Limits has two exceptions: used-up assemblies, and the rest of a removed pack.
 - That ordering just what was forecast changes no answer, and that later orders and cancellations
   don't change which of the earlier lots' units are committed.
+- That summing up older history changes no answer.
 - The order of the lines, and leaving out a part that's neither claimed nor credited.
 - Reading JSON, printing the tables and JSON, the wording of the reasons, and the exit codes.
 - That a claim sent again after payment is worth nothing, that the order of the input doesn't

@@ -13,7 +13,7 @@ pub data Cancellation {
   parts: List<Part>,
   forecasts: List<Forecast>,  // The past ones, and those issued on `cut_on`, which are the cut.
   orders: List<Order> = [],  // Ours, for the parts that go by order.
-  delivered: List<Count>,  // All that was delivered against those forecasts and orders.
+  delivered: List<Count>,  // All deliveries against those. With packs, all since the start.
   claimed: List<Lot>,  // All that the supplier holds or has on order, even if it's been paid for.
   paid_before: List<Count> = [],  // Paid for in earlier cancellations, and still with the supplier.
   other_uses: List<Count> = [],  // What products outside these forecasts will use.

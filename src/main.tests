@@ -4,6 +4,7 @@ import ./assessment { Assessment }
 
 const routers: Str = embed "../examples/routers.json"
 const lamps: Str = embed "../examples/lamps.json"
+const packs: Str = embed "../examples/packs.json"
 const routers_statement: Str = embed "../examples/routers.txt"
 
 fn with_tool(scene: fn()) {
@@ -138,6 +139,14 @@ test "the example with orders" with scenarios {
 
         """,
     }
+  })
+}
+
+test "the example with older history summed up" with scenarios {
+  with_tool(() => {
+    expect run_command("-", input: packs).stdout.ends_with("Justified payment: 1,500.00\n")
+    early = packs.replace("2026-04-05", "2026-03-06")
+    expect run_command("-", input: early).stdout.ends_with("Justified payment: 0.00\n")
   })
 }
 

@@ -1,14 +1,15 @@
 // Cases that don't list every forecast and order since the product began.
 import ./assessment { Rejected }
 import ./cancellation { Cancellation }
-import ./generated { Crowd, any_crowded }
+import ./generated { Crowd, any_crowded, kept_orders }
 import ./liability { assess }
 import ./model { demand }
 import ./samples { april, count, day, forecast, january, lamp_and_bulb, lot, march, order }
 
-// Shortens each product's history as README.md says. `since` is before the cut and every lot.
-fn shortened(world: Cancellation, since: Int) -> Cancellation {
-  var short = Cancellation { ..world, forecasts: [], orders: [], delivered: [] }
+// Sums up each product's older history as README.md says, on a day that's `gap` ahead of the rest.
+// `since` is before the cut and every lot.
+fn shortened(world: Cancellation, since: Int, gap: Int = 1) -> Cancellation {
+  var short = Cancellation { ..world, forecasts: [], orders: [] }
   for terms in world.parts {
     name = terms.name
     forecasts = world.forecasts.filter(each => each.product == name)
@@ -16,13 +17,16 @@ fn shortened(world: Cancellation, since: Int) -> Cancellation {
       else since
     short.forecasts.append(forecasts.filter(each => each.issued >= day(start)))
     short.orders.append(world.orders.filter(each => {
-      is_canceled_since = each.canceled_on is some(date) and date > day(since)
+      is_canceled_since = each.canceled_on is some(date) and date >= day(start)
       each.product == name and (each.due >= day(start) or is_canceled_since)
     }))
 
-    older = demand(world, name, world.cut_on.day_number(), start - 1)
-    delivered = world.delivered.filter(each => each.part == name).sum(each => Int(each.quantity))
-    short.delivered.push(count(name, max(delivered - older, 0)))
+    dated = start - gap
+    if terms.by_order {
+      short.orders.push(order(name, dated, dated, kept_orders(world, name, start - 1)))
+    } else {
+      short.forecasts.push(forecast(name, dated, [(dated, demand(world, name, start, start - 1))]))
+    }
   }
 
   short
@@ -58,6 +62,14 @@ test "a shortened history still shows where a pack ends" {
   expect in_time.payment == 1500 and in_time.lines[0].payable == 1000
 }
 
+// This pins what README.md warns of.
+test "one that just leaves January out doesn't" {
+  var short = after_january(each(march(6), april(5)), false)
+  _ = short.forecasts.remove(0)
+  short.delivered = [count("lamp", 100)]
+  expect assess(short).payment == 1200
+}
+
 test "shortening the history never changes the answer" {
   set_time_limit(120s)
   crowd = each(Crowd.all)
@@ -66,7 +78,7 @@ test "shortening the history never changes the answer" {
     var world = any_crowded(seed, crowd)
     since = world.cut_on.day_number() - 1 - seed % 12
     world.claimed.retain(each => each.ordered > day(since))
-    short = shortened(world, since)
+    short = shortened(world, since, 1 + seed % 5)
     expect (seed, assess(short)) == (seed, assess(world))
     if not world.forecasts.all(each => short.forecasts.has(each)) { were_shortened += 1 }
   }
