@@ -22,6 +22,7 @@ None.
 13. No day is closed unless it's listed, so a case that lists none is judged as if vendors never
     closed.
 14. Summing up older history as README.md says never changes the answer.
+15. No case is assessed if more of a part was delivered than its whole demand after the cut.
 
 ## Other rules
 - A supplier must use paid stock before it makes more, unless that stock is listed in `removed`. So

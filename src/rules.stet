@@ -43,7 +43,8 @@ pub spec fn answers_the_claim(given: Cancellation, lines: [Line]) -> Bool {
 // the lines don't show, so `built` says that.
 pub spec fn keeps_the_rules(given: Cancellation, built: [Build], lines: [Line]) -> Bool {
   every terms in given.parts {
-    has_its_builds(given, built, lines, terms)
+    has_demand_for_deliveries(given, terms)
+      and has_its_builds(given, built, lines, terms)
       and counts_once(given, built, lines, terms)
       and pays_for_no_more_than_there_is(given, lines, terms)
       and pays_nothing_early_or_late(given, built, lines, terms)
@@ -52,6 +53,12 @@ pub spec fn keeps_the_rules(given: Cancellation, built: [Build], lines: [Line]) 
       and commits_what_was_required(given, built, lines, terms)
       and pays_what_is_left(given, lines, terms)
   }
+}
+
+// Rule 15. No case is assessed if more of a part was delivered than its own demand, past and
+// future.
+pub spec fn has_demand_for_deliveries(given: Cancellation, terms: Part) -> Bool {
+  undelivered(given, terms) >= 0
 }
 
 // An assembly's committed units were started on the days of their lots, and those that were used up

@@ -337,5 +337,5 @@ pub spec fn is_lowered(given: Cancellation, terms: Part) -> Bool {
 // The part's own demand that stands after the cut, and hasn't been delivered.
 pub spec fn undelivered(given: Cancellation, terms: Part) -> Int {
   remaining = demand_by(book_of(given), terms, epoch_day(given.cut_on), last_day)
-  max(remaining - counted(given.delivered, terms.name), 0)
+  remaining - counted(given.delivered, terms.name)
 }

@@ -11,7 +11,7 @@ import ../rules {
   Measure, commits_what_was_required, counts_once, has_its_builds, leaves_enough, ordered_by,
   pays_nothing_again, pays_nothing_early_or_late, pays_what_is_left, used_up, fitting, in_all,
   in_assemblies, own, paid_and_gone, paid_and_taken_apart, within, judged_lots,
-  pays_for_no_more_than_there_is, with_newest,
+  pays_for_no_more_than_there_is, with_newest, has_demand_for_deliveries,
 }
 import ../ruling { held }
 import ../terms { with_contents }
@@ -445,7 +445,8 @@ proof fn rules_are_kept(working: Working) {
 
   (given, built, lines) = (working.given, working.built, working.lines)
   prove every terms in given.parts {
-    has_its_builds(given, built, lines, terms)
+    has_demand_for_deliveries(given, terms)
+      and has_its_builds(given, built, lines, terms)
       and counts_once(given, built, lines, terms)
       and pays_for_no_more_than_there_is(given, lines, terms)
       and pays_nothing_early_or_late(given, built, lines, terms)
