@@ -59,9 +59,9 @@ be left out.
 |-|-|
 | `cut_on` | The day of the cut. |
 | `parts` | Every finished good, assembly and component: its `name`, the agreed `price` of a unit with all that's inside it, the `lead_days` to buy or build it, its firm window in `firm_days`?, its `pack_size`?, whether it goes `by_order`?, and its `components`? as a `part` and a `quantity`. |
-| `forecasts` | Each has a `product`, the day it was `issued`, and its `demand` as a `due` day and a `quantity`. It replaces all of that product's demand from its day of issue on, and demand that was due earlier stands, unless the product goes by order. Those issued on `cut_on` are the cut. Go back to those that stood on the day before the oldest claimed lot was ordered, or it can be rejected. If any part has a `pack_size`, go back to the product's start, or [sum up its older history](#a-case-with-packs). |
+| `forecasts` | Each has a `product`, the day it was `issued`, and its `demand` as a `due` day and a `quantity`. It replaces all of that product's demand from its day of issue on, and demand that was due earlier stands, unless the product goes by order. So it includes all that's due on or after that day, even if it's been delivered. Those issued on `cut_on` are the cut. Go back to those that stood on the day before the oldest claimed lot was ordered, or it can be rejected. If any part has a `pack_size`, go back to the product's start, or [sum up its older history](#a-case-with-packs). |
 | `orders`? | Our orders for parts that go by order. Each has a `product`, the day it was `placed`, a `due` day, a `quantity`, and the day it was `canceled_on`?. One that's canceled on `cut_on` is enough of a cut, with no forecast on that day. |
-| `delivered` | All that was delivered against those forecasts and orders. A case with packs counts every delivery since the product began. |
+| `delivered` | All that was delivered against those forecasts and orders. A case with packs counts every delivery since the product began. A case is refused if this lists more of a part than its whole demand after the cut, past and future. Units inside other products don't count there. |
 | `claimed` | All the stock that the supplier holds or has on order, even if it's still needed or was paid for. Each lot has a `part`, a `quantity`, and the day it was `ordered` or its build began. Its `built_in`? is true if its units are inside claimed assemblies. |
 | `paid_before`? | Stock that was paid for in earlier cancellations and is still with the supplier, even inside an assembly. After a payment, add each line's `payable` to it and take off its `credited`, down to zero. |
 | `other_uses`? | What products outside these forecasts will use. |
@@ -258,6 +258,9 @@ payable assemblies are credited at their own price.
   assemblies. They count as started only along with a committed lot of the same part. If they were
   built ahead of the forecasts and all are gone, components that had to be ordered for another
   product meanwhile can be rejected.
+- A forecast that leaves out delivered units is caught only if the deliveries then exceed the whole
+  demand. The mistake goes unseen if enough demand remains, and the payment can be too high or too
+  low.
 - Units that were scrapped or went to other products also move where a pack ends, and the payment is
   off if the case doesn't show them. It can show them as a product with its own demand and
   deliveries, or in `removed` if an earlier cut settled them.
@@ -285,6 +288,7 @@ Below, *committed* stock is what had to be ordered: the claimed units, less thos
 
 - Each claimed part has one line, with all of its claimed units and its agreed price. The payable
   and rejected units add up to the claimed ones.
+- No part has more in `delivered` than its own demand after the cut, past and future.
 - No lot is paid for if it was ordered after the cut, or beyond what was required on its day. A lot
   may follow the demand of its own day or of the day before, whichever requires more. A payable
   assembly is paid for whole, whenever its components were bought.
@@ -326,8 +330,8 @@ units.
 
 **Only tested:**
 
-- Which cases are accepted and which are refused. The proofs say nothing about whether a call fails
-  or panics, or how long it takes.
+- Which cases are accepted and which are refused, and for what reason. The proofs don't say that any
+  call succeeds, or how long it takes.
 - That a supplier which orders just what it's short of has all of its stock counted as committed,
   and gains nothing by buying more on any open day, even in later claims once its settled stock has
   left. In those tests the case has every forecast from the start, and nothing is delivered early.

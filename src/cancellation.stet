@@ -38,8 +38,9 @@ pub data Part {
 // A line of a parts list: how many of a part go into one assembly.
 pub data Component { part: Text, quantity: Positive }
 
-// It replaces all of the product's demand that's due on or after the day it's issued. If the
-// product goes by order, it replaces the whole of the last forecast, and no order.
+// It replaces all of the product's demand that's due on or after the day it's issued, so it has to
+// include any of that which was delivered already. If the product goes by order, it replaces the
+// whole of the last forecast, and no order.
 pub data Forecast { product: Text, issued: Date, demand: List<Demand> }
 
 pub data Demand { due: Date, quantity: Quantity }

@@ -1,6 +1,7 @@
 // Forecasts that leave out what was just delivered.
 import ./assessment { Rejected }
 import ./cancellation { Cancellation, Forecast, Lot }
+import ./generated { any_unchecked_cancellation, delivered_of, demand_after_cut }
 import ./liability { assess }
 import ./samples { april, count, day, forecast, lamp_and_bulb, lot, march }
 
@@ -21,7 +22,7 @@ fn cut_to(demand: [(Int, Int)]) -> Cancellation {
 }
 
 test "a cut that leaves out the day's delivery is refused" {
-  expect assess(cut_to([(april(20), 50)])) fails _
+  expect assess(cut_to([(april(20), 50)])) fails :delivered_beyond_demand("lamp", 100, 50)
 
   answer = assess(cut_to([(march(31), 100), (april(20), 50)]))
   expect answer.payment == 150 and answer.lines[0].rejected == Rejected { still_needed: 100 }
@@ -37,8 +38,45 @@ fn revised_to(demand: [(Int, Int)]) -> Cancellation {
 }
 
 test "so is an earlier forecast that does, but deliveries may just equal the demand" {
-  expect assess(revised_to([(april(30), 100)])) fails _
+  expect assess(revised_to([(april(30), 100)])) fails :delivered_beyond_demand("lamp", 100, 0)
 
   answer = assess(revised_to([(march(31), 100), (april(30), 100)]))
   expect answer.payment == 300 and answer.lines[0].payable == 200
+}
+
+test "units inside other products count as neither demand nor deliveries" {
+  var spares = cut_to([(march(31), 100)])
+  spares.delivered.push(count("bulb", 1))
+  expect assess(spares) fails :delivered_beyond_demand("bulb", 1, 0)
+
+  spares.forecasts.push(forecast("bulb", march(1), [(march(1), 1)]))
+  expect assess(spares).payment == 300
+}
+
+// This pins what README.md's limits say.
+test "the mistake goes unseen if enough demand remains" {
+  expect assess(cut_to([(april(20), 100)])).payment == 300
+  expect assess(cut_to([(march(31), 100), (april(20), 100)])).payment == 0
+}
+
+test "a case is refused for its deliveries just when some part has more of them than demand" {
+  var refused = 0
+  for seed in 0..2000 {
+    world = any_unchecked_cancellation(seed)
+    overdrawn = world.parts
+      .map(terms => {
+        (copy terms.name, delivered_of(world, terms.name), demand_after_cut(world, terms.name))
+      })
+      .filter(((_, delivered, demand)) => delivered > demand)
+    _ = assess(world) catch problem {
+      expect problem is :delivered_beyond_demand(name, delivered, demand)
+        and overdrawn.has((name, delivered, demand))
+      refused += 1
+      continue
+    }
+
+    expect overdrawn.is_empty()
+  }
+
+  expect 500 <= refused <= 1500
 }

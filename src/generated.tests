@@ -49,7 +49,8 @@ fn any_counts(edit rng: Rng) -> List<Count> {
   List.filled_by(rng.below(3), _ => count(any_name(edit rng), rng.below(7)))
 }
 
-pub fn any_cancellation(seed: Int) -> Cancellation {
+// It may have more deliveries than demand.
+pub fn any_unchecked_cancellation(seed: Int) -> Cancellation {
   var rng = random.new(u64(seed)), forecasts = List<Forecast>()
   for at, product in names {
     if at > 0 and rng.below(3) > 0 { continue }
@@ -74,6 +75,12 @@ pub fn any_cancellation(seed: Int) -> Cancellation {
     other_uses: any_counts(edit rng),
     returns: any_counts(edit rng),
   }
+}
+
+pub fn any_cancellation(seed: Int) -> Cancellation {
+  var world = any_unchecked_cancellation(seed)
+  trim_deliveries(edit world)
+  world
 }
 
 // Returns a lot that was ordered within a day of when some demand required it, by way of one path
@@ -119,6 +126,7 @@ fn any_long_cancellation(seed: Int) -> Cancellation {
     }
   }
 
+  trim_deliveries(edit world)
   world
 }
 
@@ -164,12 +172,23 @@ pub fn kept_orders(world: Cancellation, name: Str, due_by: Int = Int.max_value()
     .sum(each => if each.due.day_number() <= due_by { Int(each.quantity) } else { 0 })
 }
 
-// Takes off the deliveries that no order covers, for which a case would be refused.
+pub fn delivered_of(world: Cancellation, name: Str) -> Int {
+  world.delivered.filter(each => each.part == name).sum(each => Int(each.quantity))
+}
+
+pub fn demand_after_cut(world: Cancellation, name: Str) -> Int {
+  demand(world, name, world.cut_on.day_number(), Int.max_value())
+}
+
+// Takes off the deliveries that no order or forecast covers, for which a case would be refused.
 fn trim_deliveries(edit world: Cancellation) {
-  for terms in copy world.parts.filter(each => each.by_order) {
-    listed = world.delivered.filter(each => each.part == terms.name).sum(each => Int(each.quantity))
-    world.delivered.retain(each => each.part != terms.name)
-    world.delivered.push(count(terms.name, min(listed, kept_orders(world, terms.name))))
+  for terms in copy world.parts {
+    name = terms.name
+    most = if terms.by_order { kept_orders(world, name) } else { demand_after_cut(world, name) }
+    listed = delivered_of(world, name)
+    if listed <= most { continue }
+    world.delivered.retain(each => each.part != name)
+    world.delivered.push(count(name, most))
   }
 }
 
@@ -186,6 +205,7 @@ pub fn with_any_orders(take world: Cancellation, seed: Int) -> Cancellation {
     world.forecasts.retain(each => each.issued < day(cut_day))
   }
 
+  world.delivered.append(any_counts(edit rng))
   trim_deliveries(edit world)
   world
 }
@@ -369,7 +389,12 @@ test "removed stock is as if delivered for lots up to its cut, and changes only 
     }
 
     delivered = world.delivered + world.removed.map(each => count(each.part, each.quantity))
-    expect verdicts(older) == verdicts(Cancellation { ..older, removed: [], delivered })
+    var as_delivered = Cancellation { ..older, removed: [], delivered }
+
+    // Deliveries need demand, and these lots are too old to be judged by the cut's.
+    as_delivered.forecasts.retain(each => each.issued < day(cut_day))
+    as_delivered.forecasts.append(names.map(name => forecast(name, cut_day, [(cut_day, 100)])))
+    expect verdicts(older) == verdicts(as_delivered)
 
     newer = Cancellation {
       ..world,
@@ -400,7 +425,7 @@ test "an order that's placed or canceled later changes no verdict on a lot" {
       if each.canceled_on is some(date) and date > today { each.canceled_on = none }
     }
 
-    // Both need a cut, and deliveries that their orders cover.
+    // Both need a cut, and deliveries that their demand covers.
     known.forecasts.retain(each => each.issued < day(cut_day))
     known.forecasts.push(forecast(names[0], cut_day, []))
     trim_deliveries(edit known)

@@ -107,7 +107,7 @@ fn facts_of(cancellation: Cancellation, catalog: Catalog, built: [Build]) -> Lis
   }
 
   delivered = totals_by_part(cancellation.delivered, catalog)
-  history.check_deliveries(catalog, delivered)
+  history.check_deliveries(catalog, delivered, after_cut)
   paid_before = totals_by_part(cancellation.paid_before, catalog)
   other_uses = totals_by_part(cancellation.other_uses, catalog)
   returns = totals_by_part(cancellation.returns, catalog)
@@ -120,7 +120,7 @@ fn facts_of(cancellation: Cancellation, catalog: Catalog, built: [Build]) -> Lis
     delivered: delivered[at],
     offsets: Offsets {
       paid_before: paid_before[at],
-      still_needed: max(after_cut[at] - delivered[at], 0),
+      still_needed: after_cut[at] - delivered[at],
       other_use: other_uses[at],
       returnable: returns[at],
     },

@@ -103,7 +103,8 @@ test "a field that could be misread is refused, and not rounded or skipped" with
   })
 }
 
-test "a case that contradicts itself is refused with the part and the day" with scenarios {
+test "a case that contradicts itself is refused with the part, and the day or the numbers"
+    with scenarios {
   with_tool(() => {
     expect run_changed(`"name": "modem"`, `"name": "chip"`)
       == refusal(`"chip" is among the parts twice`)
@@ -115,6 +116,10 @@ test "a case that contradicts itself is refused with the part and the day" with 
       `"returns"`,
       `"removed": [{"part": "chip", "quantity": 200, "cut_on": "2027-03-01"}], "returns"`,
     ) == refusal(`"chip" was removed under a cut on 2027-03-01, which isn't before this one`)
+    expect run_command("-", input: packs.replace("500", "501")) == refusal(
+      `"lamp" has 501 delivered, but a demand of only 500, past and future: `
+        + "forecasts must include delivered units"
+    )
     expect run_changed("2027-08-01", "2026-11-01") == refusal(
       `the forecast for "modem" issued on 2026-11-02 has demand that's due before that day`
     )

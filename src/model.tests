@@ -212,7 +212,7 @@ fn judge(
   is_cut = above.is_cut or remaining < demand(world, name, cut_day - 1, last_day)
   removed = world.removed.filter(each => each.part == name).sum(each => Int(each.quantity))
   delivered = above.delivered + counted(world.delivered, name) + removed
-  needed = above.still_needed + max(remaining - counted(world.delivered, name), 0)
+  needed = above.still_needed + remaining - counted(world.delivered, name)
   other_use = above.other_use + counted(world.other_uses, name)
   returns = counted(world.returns, name)
 

@@ -14,6 +14,7 @@ pub type Problem =
   | order_after_cut(product: Text, placed: Date)
   | canceled_after_cut(product: Text, placed: Date)
   | delivered_beyond_orders(product: Text, delivered: Int, ordered: Int)
+  | delivered_beyond_demand(part: Text, delivered: Int, demand: Int)
   | no_cut(Date)
   | removal_not_before_cut(part: Text, cut_on: Date)
   | too_large
@@ -46,6 +47,10 @@ pub Problem is Shown {
       }
       :delivered_beyond_orders(product, delivered, ordered) => {
         "\"{product}\" has {delivered} delivered, but only {ordered} on orders that stand"
+      }
+      :delivered_beyond_demand(name, delivered, demand) => {
+        "\"{name}\" has {delivered} delivered, but a demand of only {demand}, past and future: "
+          + "forecasts must include delivered units"
       }
       :no_cut(date) => "no forecast was issued on {date}, the day of the cut"
       :removal_not_before_cut(name, date) => {
