@@ -148,3 +148,31 @@ test "with no packs, stock that left before every lot needn't be counted, howeve
   second.removed = List.filled(2, removal("lamp", Int.max_value(), march(5)))
   expect assess(second).payment == 300
 }
+
+// A pack of 1,000 bulbs was paid for and left with the supplier, which put 200 into lamps that we
+// then took. The bulbs for the lamps of 30 June have to be ordered on 5 June.
+fn after_using_paid_bulbs(lamps: Int) -> Cancellation {
+  var second = Cancellation {
+    ..after_a_pack([lot("bulb", march(6), 800), lot("bulb", june(5), 1000)]),
+    paid_before: [count("bulb", 800)],
+    removed: [removal("bulb", 200, march(28))],
+  }
+
+  second.forecasts = [
+    forecast("lamp", march(1), [(march(31), 100)]),
+    forecast("lamp", march(28), []),
+    forecast("lamp", april(1), [(april(30), 100), (june(30), lamps)]),
+    forecast("lamp", june(10), []),
+  ]
+  second
+}
+
+test "paid bulbs that went into our deliveries have left their pack once" {
+  needed = assess(after_using_paid_bulbs(500))
+  expect needed.payment == 1500 and needed.lines[0].payable == 1000
+  expect needed.lines[0].rejected == Rejected { paid_before: 800 }
+
+  needless = assess(after_using_paid_bulbs(400))
+  expect needless.payment == 0
+  expect needless.lines[0].rejected == Rejected { beyond_forecast: 1000, paid_before: 800 }
+}
