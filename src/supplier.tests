@@ -163,13 +163,19 @@ fn Supplier.padded_claim(self) -> Cancellation {
   padded
 }
 
-// The stock that's paid for or returnable is collected. New forecasts follow, and another cut.
+// The stock that's paid for or returnable is collected.
 fn Supplier.settle(edit self, seed: Int) {
   settled_on = @cut_day()
   for line in assess(@claim_at_cut()).lines {
     @world.removed.push(removal(line.part, line.payable + line.rejected.returnable, settled_on))
   }
 
+  @forecast_again(seed)
+}
+
+// New forecasts follow, and another cut.
+fn Supplier.forecast_again(edit self, seed: Int) {
+  settled_on = @cut_day()
   var rng = random.new(u64(seed + settled_on))
   product = copy @world.parts[0].name
   @world.forecasts.push(any_forecast(edit rng, product, settled_on + 1 + rng.below(5), 4))
@@ -288,6 +294,39 @@ test "nor does it gain or lose by stock that left under either of two earlier cu
     if not supplier.is_on_record() { continue }
     expect_no_gain_or_loss(seed, supplier, supplier.padded_claim())
     if supplier.has_lost_stock() { checked += 1 }
+  }
+
+  expect checked >= cases / 20
+}
+
+// The units of a part that were delivered, by themselves or inside assemblies at any depth.
+fn Supplier.shipped(self, at: Int) -> Int {
+  @delivered[at] + @holders(at).sum(((assembly, quantity)) => quantity * @shipped(assembly))
+}
+
+test "nor by paid stock that stayed with it, and went into our deliveries" {
+  set_time_limit(120s)
+  has_orders = each(false, true)
+  var checked = 0
+  for seed in 0..cases {
+    first = Supplier(any_world(seed, has_orders, false))
+    var supplier = copy first
+    supplier.forecast_again(seed)
+    for today in first.cut_day() + 1..=supplier.cut_day() { supplier.work(today) }
+    if not supplier.is_on_record() { continue }
+
+    // The first answer is carried into the second case as README.md says.
+    var second = Cancellation { ..supplier.padded_claim(), paid_before: [] }, paid_and_used = 0
+    for line in assess(first.claim_at_cut()).lines {
+      at = supplier.position(line.part)
+      used = (supplier.shipped(at) - first.used(at)).clamp(0, line.payable)
+      second.paid_before.push(count(line.part, line.payable - used))
+      second.removed.push(removal(line.part, used, first.cut_day()))
+      paid_and_used += used
+    }
+
+    expect_no_gain_or_loss(seed, supplier, second)
+    checked += paid_and_used.sign()
   }
 
   expect checked >= cases / 20
