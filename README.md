@@ -66,7 +66,7 @@ be left out.
 | `paid_before`? | Stock that was paid for in earlier cancellations and is still with the supplier, even inside an assembly. After a payment, add each line's `payable` to it and take off its `credited`, down to zero. |
 | `other_uses`? | What products outside these forecasts will use. |
 | `returns`? | What vendors will take back. |
-| `removed`? | Stock that was paid for, or found `returnable` or `other_use`, under an earlier cut, and has since been collected, scrapped, returned, used or set aside for us. Each entry has a `part`, a `quantity` and the `cut_on` of that cut. Leave it out of `claimed`, `paid_before`, `other_uses` and `returns`. |
+| `removed`? | Stock that was paid for, or found `returnable` or `other_use`, under an earlier cut, and has since been collected, scrapped, returned, used by other products or set aside for us. Never list units that were delivered, or went into anything in `delivered`. Each entry has a `part`, a `quantity` and the `cut_on` of that cut. Leave it out of `claimed`, `paid_before`, `other_uses` and `returns`. |
 | `closed_days`? | The dates on which vendors take no orders, in any order, and repeated if you like. No day is closed unless it's listed, not even a Sunday. Cover the time from the oldest claimed lot to the first open day after the cut. |
 
 `delivered`, `paid_before`, `other_uses` and `returns` are lists of a `part` and a `quantity`.
@@ -171,8 +171,13 @@ order too:
 
 ### Carrying an answer into `removed`
 
-When a line's `payable` or `returnable` units leave the supplier, or its `other_use` units have been
-used, change the next case like this:
+Settled units that went into anything in `delivered`, or were delivered themselves, come off
+`paid_before` and `claimed`, and are never listed in `removed`. The delivery already counts them. If
+200 bulbs of a paid pack of 1,000 went into lamps that we took, the next case has 800 in `claimed`,
+800 in `paid_before` and none in `removed`.
+
+When a line's `payable` or `returnable` units leave the supplier in any other way, or its
+`other_use` units have been used by other products, change the next case like this:
 
 1. Add them to `removed`, with the `cut_on` of the case that settled them, and not the day on which
    they left. An assembly's entry covers all that's inside it, so don't add its components too.
@@ -254,6 +259,8 @@ payable assemblies are credited at their own price.
 - Dates are taken as given when stock is removed too, so the claim has to drop the lots that were
   settled, and not those that were rejected. If it drops a rejected lot and keeps the settled one,
   that one can be paid for again.
+- A case that lists the same units in both `delivered` and `removed` can't be detected. They count
+  twice, and the payment can be too high or too low.
 - A case has no dates for assemblies that were removed, or used up in deliveries or in other
   assemblies. They count as started only along with a committed lot of the same part. If they were
   built ahead of the forecasts and all are gone, components that had to be ordered for another
@@ -334,8 +341,9 @@ units.
   call succeeds, or how long it takes.
 - That a supplier which orders just what it's short of has all of its stock counted as committed,
   and gains nothing by buying more on any open day, even in later claims once its settled stock has
-  left. In those tests the case has every forecast from the start, and nothing is delivered early.
-  Even then, Limits has two exceptions: used-up assemblies, and the rest of a removed pack.
+  left or gone into our deliveries. In those tests the case has every forecast from the start, and
+  nothing is delivered early. Even then, Limits has two exceptions: used-up assemblies, and the rest
+  of a removed pack.
 - That ordering just what was forecast changes no answer, and that later orders and cancellations
   don't change which of the earlier lots' units are committed.
 - That summing up older history changes no answer.

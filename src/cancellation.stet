@@ -76,5 +76,6 @@ pub fn oldest_first(lots: [Lot]) -> List<Lot> {
 pub data Count { part: Text, quantity: Quantity }
 
 // Stock that was paid for, found returnable or left for another use under the cut of `cut_on`, and
-// has since been collected, scrapped, returned, used or set aside.
+// has since been collected, scrapped, returned, used by other products or set aside. Units that
+// were delivered, by themselves or inside a product, are never listed as removed too.
 pub data Removal { part: Text, quantity: Quantity, cut_on: Date }

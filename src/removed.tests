@@ -155,7 +155,7 @@ fn after_using_paid_bulbs(lamps: Int) -> Cancellation {
   var second = Cancellation {
     ..after_a_pack([lot("bulb", march(6), 800), lot("bulb", june(5), 1000)]),
     paid_before: [count("bulb", 800)],
-    removed: [removal("bulb", 200, march(28))],
+    removed: [],
   }
 
   second.forecasts = [
@@ -175,4 +175,11 @@ test "paid bulbs that went into our deliveries have left their pack once" {
   needless = assess(after_using_paid_bulbs(400))
   expect needless.payment == 0
   expect needless.lines[0].rejected == Rejected { beyond_forecast: 1000, paid_before: 800 }
+}
+
+// This pins what README.md's limits say.
+test "a case that lists them in removed as well is paid wrongly" {
+  var twice = after_using_paid_bulbs(each(400, 500))
+  twice.removed = [removal("bulb", 200, march(28))]
+  expect assess(twice).payment == 1200
 }

@@ -321,7 +321,6 @@ test "nor by paid stock that stayed with it, and went into our deliveries" {
       at = supplier.position(line.part)
       used = (supplier.shipped(at) - first.used(at)).clamp(0, line.payable)
       second.paid_before.push(count(line.part, line.payable - used))
-      second.removed.push(removal(line.part, used, first.cut_day()))
       paid_and_used += used
     }
 
