@@ -1,8 +1,8 @@
 // Claims that list the components of their assemblies too, in case the assemblies are rejected.
-import ./assessment { Rejected }
+import ./assessment { Money, Rejected }
 import ./cancellation { Cancellation, Component, Lot, Part }
 import ./liability { assess }
-import ./samples { april, built_in, day, forecast, lamp_and_bulb, lot, march }
+import ./samples { april, built_in, day, february, forecast, january, lamp_and_bulb, lot, march }
 
 // The bulbs for 100 lamps had to be ordered on 6 March, and the lamps started on 26 March.
 fn lamps(claimed: [Lot]) -> Cancellation {
@@ -36,7 +36,8 @@ test "the newest built-in bulbs stand for those in the rejected lamps" {
   expect answer.payment == 390
 }
 
-test "built-in lamps that are paid for hold their bulbs, though their crates are rejected" {
+// The crates had to be started on 31 March, and their lamps and bulbs on the same days as above.
+fn crates(issued: Int, wanted: Int, claimed: [Lot]) -> Cancellation {
   crate = Part {
     name: "crate",
     price: 50,
@@ -44,17 +45,21 @@ test "built-in lamps that are paid for hold their bulbs, though their crates are
     components: [Component { part: "lamp", quantity: 4 }],
   }
 
-  answer = assess(Cancellation {
+  Cancellation {
     cut_on: day(march(31)),
     parts: [crate] + lamp_and_bulb(),
-    forecasts: [forecast("crate", march(1), [(april(2), 25)]), forecast("crate", march(31), [])],
+    forecasts: [forecast("crate", issued, [(april(2), wanted)]), forecast("crate", march(31), [])],
     delivered: [],
-    claimed: [
-      lot("crate", march(30), 10),
-      built_in("lamp", march(26), 40),
-      built_in("bulb", march(6), 80),
-    ],
-  })
+    claimed,
+  }
+}
+
+test "built-in lamps that are paid for hold their bulbs, though their crates are rejected" {
+  answer = assess(crates(march(1), 25, [
+    lot("crate", march(30), 10),
+    built_in("lamp", march(26), 40),
+    built_in("bulb", march(6), 80),
+  ]))
 
   expect answer.lines.map(line => (line.rejected, line.payable))
     == [(Rejected { too_early: 10 }, 0), (Rejected {}, 40), (Rejected { inside_assemblies: 80 }, 0)]
@@ -79,4 +84,59 @@ test "a case isn't refused because its rejected assemblies hold too many units t
   ])
   huge.parts[0].components[0].quantity = each(2, 1_000_000)
   expect assess(huge).payment == 120
+}
+
+// 100 lamps and their bulbs were much too early, and another 100 and theirs were on time.
+fn early_and_in_time(wanted: Int) -> Cancellation {
+  var given = lamps([
+    lot("lamp", february(1), 100),
+    lot("lamp", march(26), 100),
+    built_in("bulb", march(6), 200),
+    built_in("bulb", january(12), 200),
+  ])
+  given.forecasts[0] = forecast("lamp", january(1), [(march(31), wanted)])
+  given
+}
+
+fn outcome(given: Cancellation) -> (List<(Rejected, Int)>, Money) {
+  answer = assess(given)
+  (answer.lines.map(line => (line.rejected, Int(line.payable))), answer.payment)
+}
+
+test "bulbs aren't inside lamps that were started before they were ordered" {
+  var given = early_and_in_time(200)
+  lamp_line = (Rejected { too_early: 100 }, 100)
+  expect outcome(given)
+    == ([lamp_line, (Rejected { too_early: 200, inside_assemblies: 200 }, 0)], 1000)
+
+  _ = given.claimed.pop()
+  expect outcome(given) == ([lamp_line, (Rejected { inside_assemblies: 200 }, 0)], 1000)
+}
+
+test "they can be inside lamps that were started on the same day" {
+  (started, inside_assemblies, payable, payment) =
+    each((march(6), 200, 20, Money(1030)), (march(5), 220, 0, Money(1000)))
+  var given = early_and_in_time(250)
+  given.claimed.append([lot("lamp", started, 10), built_in("bulb", march(6), 20)])
+  expect outcome(given)
+    == (
+      [
+        (Rejected { too_early: 110 }, 100),
+        (Rejected { too_early: 200, inside_assemblies }, payable),
+      ],
+      payment,
+    )
+}
+
+test "a built-in lamp's own day counts, and not its crate's" {
+  inside = early_and_in_time(200).claimed.map(each => Lot { ..each, built_in: true })
+  expect outcome(crates(january(1), 50, [lot("crate", march(30), 50)] + inside))
+    == (
+      [
+        (Rejected { too_early: 50 }, 0),
+        (Rejected { too_early: 100 }, 100),
+        (Rejected { too_early: 200, inside_assemblies: 200 }, 0),
+      ],
+      1000,
+    )
 }
