@@ -23,6 +23,8 @@ None.
     closed.
 14. Summing up older history as README.md says never changes the answer.
 15. No case is assessed if more of a part was delivered than its whole demand after the cut.
+16. A built-in unit is never paid for as if it were inside an assembly that was started before it
+    was ordered.
 
 ## Other rules
 - A supplier must use paid stock before it makes more, unless that stock is listed in `removed`. So

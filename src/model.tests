@@ -13,7 +13,7 @@ type Fate = charged | paid_before | kept
 // What a part's assemblies have left to it.
 data Inherited {
   inside: List<Fate> = [],
-  enclosed: Int = 0,   // The units inside unmarked assemblies.
+  places: List<Int> = [],  // Each place in a rejected assembly, as the day that this was started.
   delivered: Int = 0,  // Removed units count as delivered, for every lot.
   paid_before: Int = 0,
   still_needed: Int = 0,
@@ -167,14 +167,28 @@ fn units_under(world: Cancellation, lots: [Lot], limit_on: fn(Int) -> Int) -> Li
   units
 }
 
-// Returns the part's loose lots, and as many of its built-in units as there's room for, newest
-// first.
-fn lots_to_judge(world: Cancellation, name: Str, room: Int) -> List<Lot> {
+// Returns the part's loose lots, and the built-in units that find a place, newest first. Each takes
+// the oldest place that isn't older than itself.
+fn lots_to_judge(world: Cancellation, name: Str, edit places: List<Int>) -> List<Lot> {
   own = world.claimed.filter(lot => lot.part == name)
   units = own
     .filter(lot => lot.built_in)
     .flat_map(lot => List.filled(lot.quantity, Lot { ..lot, quantity: 1 }))
-  own.filter(lot => not lot.built_in) + units.sorted_by(unit => unit.ordered).last_items(room)
+  var lots = own.filter(lot => not lot.built_in)
+  for unit in reverse units.sorted_by(unit => unit.ordered) {
+    at = places.find_where(started => started >= unit.ordered.day_number()) else continue
+    _ = places.remove(at)
+    lots.push(unit)
+  }
+
+  lots
+}
+
+// Returns the day of each of these lots' units that isn't among the committed ones.
+fn rejected_days(lots: [Lot], committed: [Int]) -> List<Int> {
+  var days = lots.flat_map(lot => List.filled(lot.quantity, Int(lot.ordered.day_number())))
+  for day in committed { _ = days.remove(days.find(day) else panic("it's in no lot")) }
+  days
 }
 
 fn counted(counts: [Count], name: Str) -> Int {
@@ -218,7 +232,8 @@ fn judge(
 
   own = world.claimed.filter(lot => lot.part == name)
   claimed = own.sum(lot => Int(lot.quantity))
-  lots = lots_to_judge(world, name, above.enclosed - above.inside.size)
+  var places = above.places.sorted()
+  lots = lots_to_judge(world, name, edit places)
   judged = lots.sum(lot => Int(lot.quantity))
   by_cut = units_under(world, lots, _ => claimed).size
   forecast =
@@ -269,10 +284,11 @@ fn judge(
     credit: cents(credited, terms),
   }
 
+  // A place that no listed unit took holds an unlisted one, which may be as new as its assembly.
   below = Inherited {
     inside: inside + loose,
     delivered,
-    enclosed: above.enclosed + own.filter(lot => not lot.built_in).sum(lot => Int(lot.quantity)),
+    places: places + rejected_days(lots, days),
     paid_before: taken_apart,
     still_needed: needed - rejected.still_needed,
     other_use: other_use - rejected.other_use,
@@ -292,7 +308,7 @@ pub fn modeled(world: Cancellation) -> Assessment {
       edit heir = inherited.get_or_insert(component.part, Inherited {})
       for _ in 0..component.quantity {
         heir.inside.extend(below.inside)
-        heir.enclosed += below.enclosed
+        heir.places.extend(below.places)
         heir.delivered += below.delivered
         heir.paid_before += below.paid_before
         heir.still_needed += below.still_needed

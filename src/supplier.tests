@@ -236,14 +236,42 @@ test "and it gains nothing by buying more, on any day" {
   each_history((seed, supplier) => expect_no_gain_or_loss(seed, supplier, supplier.padded_claim()))
 }
 
+// With no loose lots of the bought parts, each of their requirements has room to spare.
+fn Supplier.claim_for_assemblies(self) -> Cancellation {
+  var sent = @claim_at_cut()
+  sent.claimed.retain(each => not sent.parts[@position(each.part)].components.is_empty())
+  sent
+}
+
 test "or by listing the components of its assemblies, on any day" {
   set_time_limit(120s)
   each_history((seed, supplier) => {
-    // With no loose lots of the bought parts, each of their requirements has room to spare.
-    var sent = supplier.claim_at_cut()
-    sent.claimed.retain(each => not sent.parts[supplier.position(each.part)].components.is_empty())
+    sent = supplier.claim_for_assemblies()
     var listed = copy sent
     for terms in sent.parts {
+      for today in 0..=supplier.cut_day() { listed.claimed.push(built_in(terms.name, today, 50)) }
+    }
+
+    expect (seed, assess(listed).payment) == (seed, assess(sent).payment)
+  })
+}
+
+test "even if it also has rejected assemblies, or ones inside those, that are too old to hold them" {
+  set_time_limit(120s)
+  each_history((seed, supplier) => {
+    sent = supplier.claim_for_assemblies()
+    var listed = copy sent
+
+    // This product is late, and all that went straight into it is older than any demand.
+    product = sent.parts[0]
+    listed.claimed.push(lot(product.name, supplier.cut_day() + 1, 5))
+    for terms in sent.parts {
+      listed.claimed.push(lot(terms.name, -1, 50))
+      if product.components.any(each => each.part == terms.name) {
+        listed.claimed.push(built_in(terms.name, -1, 1_000_000))
+        continue
+      }
+
       for today in 0..=supplier.cut_day() { listed.claimed.push(built_in(terms.name, today, 50)) }
     }
 
