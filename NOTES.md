@@ -14,7 +14,8 @@ None.
 7. The payment is the payable units at their agreed prices, less credits, and is never negative.
 8. The requirement that removed stock filled stays filled, for every lot ordered by the day of its
    cut.
-9. A built-in unit is never paid for both by itself and inside an assembly.
+9. No more built-in units are paid for by themselves than the rejected assemblies hold. Where the
+   dates leave it open which units those are, they're taken to be the newest.
 10. A unit of demand never counts twice, once as forecast and once as our order.
 11. The demand that a lot is judged by never depends on an order placed or canceled on a later day.
 12. A closed day never puts a lot in time for what could still have been ordered on a later open

@@ -222,10 +222,15 @@ Assemblies are started on any day. Lead times count calendar days, a firm window
 and packs apply as usual.
 
 **Built-in lots.** An assembly that wasn't committed is rejected whole, so its components count only
-if the claim lists them as lots, with their own dates. Count the units of a part that are inside the
-claim's unmarked assemblies, at any depth, and take off those inside committed assemblies, marked or
-not. Up to that many of the part's built-in units, the newest, are judged as loose ones. Its other
-built-in units are rejected as `inside_assemblies`, ahead of any other reason.
+if the claim lists them as lots, with their own dates. There's room for them inside the claim's
+unmarked assemblies, at any depth, but not inside any committed assembly, marked or not. At any
+depth, a built-in unit can't be inside an assembly that was started before the day the unit was
+ordered. As many of a part's built-in units as fit by those dates, the newest, are judged as loose
+ones. Its other built-in units are rejected as `inside_assemblies`, ahead of any other reason.
+
+A built-in assembly that's judged and rejected has room from its own day, and is taken to be in the
+oldest assembly that it fits. One that the claim doesn't list can be as new as the assembly that
+it's in.
 
 **Removed stock.** A lot that was ordered on or before an entry's `cut_on` is judged as if those
 units had been delivered, with all that's inside them. For a later lot they count both as demand
@@ -276,6 +281,9 @@ payable assemblies are credited at their own price.
   Otherwise a later lot is committed in its place, however early it was. That also happens if the
   supplier never bought it.
 - A case has one list of closed days, which goes for every vendor.
+- Where the dates leave it open which assembly a built-in unit is in, the newest units are still
+  judged. So one that's really in a payable assembly can be paid for again, in the place of an older
+  one that's in a rejected assembly.
 - An unmarked lot is taken to be loose. If its units are really inside a claimed assembly, they're
   paid for twice when the supplier bought so few that the requirement has room for both.
 
@@ -301,8 +309,11 @@ Below, *committed* stock is what had to be ordered: the claimed units, less thos
   assembly is paid for whole, whenever its components were bought.
 - Loose units are paid for only if they were required on top of those that were delivered, are
   inside committed assemblies, or have been removed since.
-- A unit that's marked `built_in` is never paid for both by itself and inside an assembly. An
-  unmarked one can be, as Limits says.
+- A unit that's marked `built_in` is paid for by itself only if it fits in a rejected assembly that
+  wasn't started before it was ordered. That doesn't show that it's really in that one, as Limits
+  says.
+- A part's payable units, with those inside committed assemblies, are never more than the claim's
+  unmarked lots come to. So marking lots as `built_in` adds nothing to that total.
 - Stock that's listed in `paid_before` is never charged again, loose or inside an assembly.
 - Loose units are paid for only if enough committed stock is left for the returns, the other uses
   and the remaining demand. That demand is the total after the cut less all that was delivered, in
@@ -346,6 +357,8 @@ units.
   of a removed pack.
 - That ordering just what was forecast changes no answer, and that later orders and cancellations
   don't change which of the earlier lots' units are committed.
+- That a supplier gains nothing by listing built-in lots beside rejected assemblies that are too old
+  to hold them.
 - That summing up older history changes no answer.
 - The order of the lines, and leaving out a part that's neither claimed nor credited.
 - Reading JSON, printing the tables and JSON, the wording of the reasons, and the exit codes.
@@ -365,4 +378,4 @@ twenty.
 
 **Checked as it runs:** sums and products, so a case that doesn't fit in 64 bits is refused, and
 that each assembly was sorted ahead of its components, which only a bug could break. The units
-inside rejected assemblies may be any number.
+inside rejected assemblies may be any number: their count stops at 2^126, which no claim can fill.

@@ -140,3 +140,35 @@ test "a built-in lamp's own day counts, and not its crate's" {
       1000,
     )
 }
+
+test "a lamp that the claim doesn't list can be as new as its crate, and no newer" {
+  // The listed lamps can be in the older crates, which leaves the newer ones' room to the bulbs.
+  (started, payable) = each((march(6), 80), (march(5), 0))
+  answer = assess(crates(january(1), 50, [
+    lot("crate", february(1), 10),
+    lot("crate", started, 10),
+    built_in("lamp", january(20), 40),
+    built_in("bulb", march(6), 200),
+  ]))
+  expect answer.lines[2].payable == payable
+}
+
+// This pins what README.md's limits say.
+test "where the dates leave it open, bulbs that are in payable lamps can be paid for again" {
+  var given = early_and_in_time(200)
+  given.claimed[0].ordered = day(march(6))
+  expect assess(given).payment == 1300
+}
+
+test "room that's too large to count still holds every built-in unit, at any depth" {
+  most = Int.max_value()
+  var huge = crates(january(1), 50, [
+    lot("crate", march(30), most),
+    built_in("lamp", january(1), most),
+    built_in("bulb", march(11), 80),
+  ])
+  huge.forecasts[0] = forecast("bulb", january(1), [(march(31), 80)])
+  huge.forecasts[1].product = "bulb"
+  for at in 0..2 { huge.parts[at].components[0].quantity = most }
+  expect assess(huge).payment == 120
+}

@@ -21,33 +21,15 @@ pub data Commitment {
   committed: Quantity,
 }
 
-// Returns how many of the built-in units don't fit in the `room` that rejected assemblies have.
-pub fn shut_in_units(purchases: [Purchase], room: u64) -> Quantity {
-  claim if succeeds { result == max(built_in_units(purchases) - room, 0) }
+pub fn built_in_total(purchases: [Purchase]) -> Quantity {
+  claim if succeeds { result == built_in_units(purchases) }
 
   var built_in: Quantity = 0
   for purchase in purchases {
     if purchase.is_built_in { built_in = plus(built_in, purchase.quantity) }
   }
 
-  Quantity(u64(built_in).saturating_sub(room))
-}
-
-// The purchases are oldest first. Returns them without their oldest `shut_in` built-in units.
-pub fn left_to_judge(purchases: [Purchase], shut_in: Quantity) -> List<Purchase> {
-  claim result == without_oldest(purchases, shut_in)
-
-  var judged = List<Purchase>(), to_drop: Quantity = shut_in
-  for at, purchase in purchases {
-    invariant judged == without_oldest(purchases[..at], shut_in)
-    invariant to_drop == max(shut_in - built_in_units(purchases[..at]), 0)
-
-    dropped = if purchase.is_built_in { min(purchase.quantity, to_drop) } else { 0 }
-    to_drop -= dropped
-    judged.push(Purchase { ..purchase, quantity: purchase.quantity - dropped })
-  }
-
-  judged
+  built_in
 }
 
 // The purchases are oldest first. Stock is taken to be used oldest first too, so the units that
@@ -129,30 +111,6 @@ pub spec fn built_in_units(purchases: [Purchase]) -> Int {
   claim 0 <= result <= purchases.sum(each => each.quantity)
 
   purchases.sum(each => if each.is_built_in { each.quantity } else { 0 })
-}
-
-// A built-in lot loses as many of the `shut_in` units as the older ones haven't.
-pub spec fn without_oldest(purchases: [Purchase], shut_in: Int) -> [Purchase] {
-  require shut_in >= 0
-
-  claim result.size == purchases.size and every at, each in purchases {
-    result[at] == Purchase { ..each, quantity: min(each.quantity, result[at].quantity) }
-  }
-
-  claim result.sum(each => each.quantity)
-    == purchases.sum(each => each.quantity) - min(shut_in, built_in_units(purchases))
-  claim result.sum(each => most_that_counts(each, 0))
-    <= purchases.sum(each => most_that_counts(each, 0))
-
-  last = purchases.last() else return []
-  older = purchases[..purchases.size - 1]
-  dropped = if last.is_built_in {
-    min(last.quantity, max(shut_in - built_in_units(older), 0))
-  } else {
-    0
-  }
-
-  without_oldest(older, shut_in) + [Purchase { ..last, quantity: last.quantity - dropped }]
 }
 
 // Each lot counts as far as its day's requirement wasn't already met.

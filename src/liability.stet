@@ -3,10 +3,10 @@ import time { epoch_day }
 import ./assessment { Assessment, Line, adds_up, is_priced, is_totaled }
 import ./builds { Build, committed_builds }
 import ./calendar { Calendar }
-import ./cancellation { Cancellation, Count, oldest_first }
+import ./cancellation { Cancellation, oldest_first }
 import ./catalog { Catalog }
 import ./commitment { Purchase }
-import ./counts { are_contents, contents_by_part, totals_by_part }
+import ./counts { totals_by_part }
 import ./history { History, LotDay }
 import ./netting { Offsets }
 import ./removals { check_removals }
@@ -14,7 +14,7 @@ import ./rules { answers_the_claim, keeps_the_rules }
 import ./ruling { Facts, Ruling, rule_on_all }
 import ./terms { lots_of, unmarked }
 
-part proofs/liability, proofs/rounds, proofs/rules
+part proofs/built_in, proofs/liability, proofs/rounds, proofs/rules
 
 // Returns a line for each part that's claimed or credited, with assemblies before their components.
 // It fails with a Problem if the case is inconsistent.
@@ -111,12 +111,12 @@ fn facts_of(cancellation: Cancellation, catalog: Catalog, built: [Build]) -> Lis
   paid_before = totals_by_part(cancellation.paid_before, catalog)
   other_uses = totals_by_part(cancellation.other_uses, catalog)
   returns = totals_by_part(cancellation.returns, catalog)
-  inside = enclosed_by_part(cancellation, catalog)
+  is_any_built_in = cancellation.claimed.any(lot => lot.built_in)
 
   List.filled_by(catalog.entries.size, at => Facts {
     uses: catalog.entries[at].uses,
     purchases: purchases[at],
-    enclosed: inside[at],
+    may_hold_built_in: is_any_built_in and not catalog.entries[at].terms.components.is_empty(),
     delivered: delivered[at],
     offsets: Offsets {
       paid_before: paid_before[at],
@@ -126,24 +126,6 @@ fn facts_of(cancellation: Cancellation, catalog: Catalog, built: [Build]) -> Lis
     },
     is_cut: after_cut[at] < before_cut[at],
   })
-}
-
-// Returns how many of each part are inside the claim's unmarked assemblies. Only a built-in lot
-// needs that, so a claim that has none is spared the work.
-fn enclosed_by_part(cancellation: Cancellation, catalog: Catalog) -> List<u64> {
-  claim if succeeds {
-    result.size == catalog.entries.size
-      and (not has_built_in(cancellation) or are_contents(result, unmarked(cancellation), catalog))
-  }
-
-  if not cancellation.claimed.any(lot => lot.built_in) {
-    return List.filled(catalog.entries.size, u64(0))
-  }
-
-  loose = cancellation.claimed
-    .filter(lot => not lot.built_in)
-    .map(lot => Count { part: lot.part, quantity: lot.quantity })
-  contents_by_part(loose, catalog)
 }
 
 // Each part's purchases are oldest first.

@@ -14,7 +14,7 @@ type Fate = charged | paid_before | kept
 data Inherited {
   inside: List<Fate> = [],
   places: List<Int> = [],  // Each place in a rejected assembly, as the day that this was started.
-  delivered: Int = 0,  // Removed units count as delivered, for every lot.
+  delivered: Int = 0,      // Removed units count as delivered, for every lot.
   paid_before: Int = 0,
   still_needed: Int = 0,
   other_use: Int = 0,

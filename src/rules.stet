@@ -4,9 +4,10 @@ import time { epoch_day }
 import ./assessment { Line, Rejected }
 import ./builds { Build }
 import ./cancellation { Cancellation, Lot, Part }
+import ./room { most_room }
 import ./terms {
-  counted, enclosed, forecast_on_its_day, is_late, is_lowered, lots_of, per_unit,
-  required_on_its_day, started_by, undelivered, unmarked, with_contents,
+  counted, forecast_on_its_day, is_late, is_lowered, lots_of, per_unit, required_on_its_day,
+  started_by, undelivered, unmarked, with_contents,
 }
 import ./timeline { AnyDay }
 
@@ -72,27 +73,85 @@ pub spec fn has_its_builds(
 ) -> Bool {
   used = used_up(given, lines, terms)
   every day: AnyDay {
-    lots = ordered_by(judged_lots(given, lines, terms), day.number)
+    lots = ordered_by(judged_lots(given, built, lines, terms), day.number)
     loose = fitting(given, built, terms, lots, :required, used)
     started_by(built, terms.name, day.number)
       == if terms.components.is_empty() or loose == 0 { 0 } else { used + loose }
   }
 }
 
-// A part's loose units, and as many of its built-in ones as are inside assemblies that weren't
-// committed.
-pub spec fn judged_lots(given: Cancellation, lines: [Line], terms: Part) -> [Lot] {
-  room = enclosed(given, terms) - in_assemblies(given, lines, terms, :committed)
-  with_newest(lots_of(given, terms.name), room)
+// Rule 16. A part's loose units, and as many of its built-in ones as fit in the rejected assemblies
+// by their dates.
+pub spec fn judged_lots(given: Cancellation, built: [Build], lines: [Line], terms: Part) -> [Lot] {
+  lots = lots_of(given, terms.name)
+  rooms =
+    lots.map(lot => room_for(given, built, lines, terms, epoch_day(lot.ordered), given.parts.size))
+  with_newest(lots, rooms, 0)
 }
 
-// Keeps the newest built-in units, up to `room` of them, and all the others.
-pub spec fn with_newest(lots: [Lot], room: Int) -> [Lot] {
+// `rooms` has the room on each lot's day. A built-in lot keeps as many units as newer ones haven't
+// `taken` of that, and other lots keep all.
+pub spec fn with_newest(lots: [Lot], rooms: [Int], taken: Int) -> [Lot] {
   newest = lots.last() else return []
   older = lots[..lots.size - 1]
-  if not newest.built_in { return with_newest(older, room) + [newest] }
-  kept = min(newest.quantity, max(room, 0))
-  with_newest(older, room - kept) + [Lot { ..newest, quantity: kept }]
+  if not newest.built_in { return with_newest(older, rooms, taken) + [newest] }
+  kept = min(newest.quantity, max((rooms.get(older.size) else 0) - taken, 0))
+  with_newest(older, rooms, taken + kept) + [Lot { ..newest, quantity: kept }]
+}
+
+// How many of a part are inside rejected assemblies that can have been started on `day` or later,
+// looking up through at most `levels` of them.
+pub spec fn room_for(
+  given: Cancellation,
+  built: [Build],
+  lines: [Line],
+  terms: Part,
+  day: Int,
+  levels: Int,
+) -> Int {
+  decreases levels
+
+  if levels <= 0 { return 0 }
+  min(most_room, given.parts.sum(assembly => {
+    rooms = lots_of(given, assembly.name)
+      .map(lot => room_for(given, built, lines, assembly, epoch_day(lot.ordered), levels - 1))
+    room = room_for(given, built, lines, assembly, day, levels - 1)
+    per_unit(assembly.components, terms.name)
+      * rejected_from(given, built, lines, assembly, rooms, room, day)
+  }))
+}
+
+// How many of an assembly are rejected and can have been started on `day` or later. There's `room`
+// for that many in other rejected ones, unless built-in lots that are known to be older need it.
+// Unmarked lots come on top, and committed units come off.
+pub spec fn rejected_from(
+  given: Cancellation,
+  built: [Build],
+  lines: [Line],
+  terms: Part,
+  rooms: [Int],
+  room: Int,
+  day: Int,
+) -> Int {
+  lots = with_newest(lots_of(given, terms.name), rooms, 0)
+  older = ordered_by(lots, day - 1)
+  used = used_up(given, lines, terms)
+  committed = fitting(given, built, terms, lots, :required, used)
+    - fitting(given, built, terms, older, :required, used)
+  min(room, room_left(older, rooms)) + unmarked_in(lots) - unmarked_in(older) - committed
+}
+
+// The most room that these lots leave for newer units. Each built-in one fills some of the room of
+// its own day, and so of every earlier day's.
+pub spec fn room_left(lots: [Lot], rooms: [Int]) -> Int {
+  newest = lots.last() else return most_room
+  left = room_left(lots[..lots.size - 1], rooms)
+  if not newest.built_in { return left }
+  min(left, rooms.get(lots.size - 1) else 0) - newest.quantity
+}
+
+pub spec fn unmarked_in(lots: [Lot]) -> Int {
+  lots.sum(lot => if lot.built_in { 0 } else { lot.quantity })
 }
 
 pub spec fn ordered_by(lots: [Lot], day: Int) -> [Lot] {
@@ -170,7 +229,7 @@ pub spec fn commits_what_was_required(
   terms: Part,
 ) -> Bool {
   line = line_about(lines, terms)
-  lots = judged_lots(given, lines, terms)
+  lots = judged_lots(given, built, lines, terms)
   judged = lots.sum(lot => lot.quantity)
   delivered = in_all(given, lines, terms, :delivered)
   built_in = in_assemblies(given, lines, terms, :committed)

@@ -1,17 +1,20 @@
 // Rules on each part in turn, and carries the outcome for an assembly down to its components.
+import ./builds { is_oldest_first }
 import ./catalog { Use }
 import ./commitment {
-  Commitment, Purchase, built_in_units, commitment_of, committed_units, has_right_reasons,
-  left_to_judge, most_that_counts, shut_in_units, without_oldest,
+  Commitment, Purchase, built_in_total, built_in_units, commitment_of, committed_units,
+  has_right_reasons, most_that_counts,
 }
 import ./netting { Netting, Offsets, net, total }
 import ./quantities { Quantity, plus, times }
+import ./room { Rejects, left_to_judge, newest_that_fit, rejected_since }
+import ./timeline { AnyDay }
 
 // What the case says about one part itself, leaving out what follows from its assemblies.
 pub data Facts {
   uses: List<Use> = [],
   purchases: List<Purchase> = [],
-  enclosed: u64 = 0,  // The units inside the claim's unmarked assemblies, committed or not.
+  may_hold_built_in: Bool = false,  // It's an assembly, and the claim has built-in lots.
   delivered: Quantity = 0,
   offsets: Offsets = Offsets {},
   is_cut: Bool = false,
@@ -20,6 +23,7 @@ pub data Facts {
 pub data Ruling {
   judged: List<Purchase>,  // The purchases, less the built-in units that were rejected outright.
   commitment: Commitment,
+  rejects: Rejects,  // This is empty unless they may hold built-in units.
   netting: Netting,
   gross: Gross,
   is_cut: Bool,
@@ -42,6 +46,7 @@ pub data Gross {
 // Each assembly has to come before its components, as in a Catalog.
 pub fn rule_on_all(parts: [Facts]) -> List<Ruling> {
   require every at in 0..parts.size { parts[at].uses.all(use => use.assembly < at) }
+  proved require every facts in parts { is_oldest_first(facts.purchases) }
 
   claim if succeeds { result.size == parts.size }
   claim if succeeds {
@@ -54,6 +59,7 @@ pub fn rule_on_all(parts: [Facts]) -> List<Ruling> {
 }
 
 fn rule_on(facts: Facts, earlier: [Ruling]) -> Ruling {
+  proved require is_oldest_first(facts.purchases)
   claim if succeeds { is_sound(facts, earlier, result) }
 
   above = inside_assemblies(facts.uses, earlier)
@@ -66,10 +72,16 @@ fn rule_on(facts: Facts, earlier: [Ruling]) -> Ruling {
     returnable: facts.offsets.returnable,
   }
 
-  // A built-in unit can count by itself only if it's inside no committed assembly.
-  shut_in = shut_in_units(facts.purchases, facts.enclosed.saturating_sub(u64(above.committed)))
-  judged = left_to_judge(facts.purchases, shut_in)
+  // A built-in unit can count by itself only if it fits in a rejected assembly.
+  judged = left_to_judge(facts.purchases, facts.uses, earlier)
+  shut_in = built_in_total(facts.purchases) - built_in_total(judged)
   commitment = commitment_of(judged, delivered, above.committed, shut_in)
+  rejects = if facts.may_hold_built_in {
+    Rejects(judged, plus(delivered, above.committed), facts.uses, earlier)
+  } else {
+    Rejects.empty()
+  }
+
   netting = net(commitment.committed, above.charged, offsets, is_cut)
 
   // Paid units may also be inside assemblies that aren't charged for. Any that aren't there either
@@ -86,7 +98,7 @@ fn rule_on(facts: Facts, earlier: [Ruling]) -> Ruling {
     other_use: offsets.other_use - netting.subtracted.other_use,
   }
 
-  Ruling { judged, commitment, netting, gross, is_cut }
+  Ruling { judged, commitment, rejects, netting, gross, is_cut }
 }
 
 // Converts the assemblies' counts to units of a part that they hold.
@@ -130,6 +142,7 @@ pub spec fn is_sound(facts: Facts, earlier: [Ruling], ruling: Ruling) -> Bool {
     and leaves_what_is_wanted(facts, ruling)
     and pays_the_rest(facts, earlier, ruling)
     and judges_what_has_room(facts, earlier, ruling)
+    and has_its_rejects(facts, earlier, ruling)
     and applies_offsets(facts, earlier, ruling)
 }
 
@@ -181,10 +194,21 @@ pub spec fn leaves_what_is_wanted(facts: Facts, ruling: Ruling) -> Bool {
 // The built-in units that the rejected assemblies have no room for are left out, and the rest of
 // the units are given their reasons.
 pub spec fn judges_what_has_room(facts: Facts, earlier: [Ruling], ruling: Ruling) -> Bool {
-  room = max(facts.enclosed - held(facts.uses, earlier, gross => gross.committed), 0)
-  shut_in = max(built_in_units(facts.purchases) - room, 0)
-  ruling.judged == without_oldest(facts.purchases, shut_in)
+  shut_in = built_in_units(facts.purchases) - built_in_units(ruling.judged)
+  ruling.judged == newest_that_fit(facts.purchases, facts.uses, earlier, 0)
     and has_right_reasons(ruling.commitment, ruling.judged, ruling.gross.delivered, shut_in)
+}
+
+pub spec fn has_its_rejects(facts: Facts, earlier: [Ruling], ruling: Ruling) -> Bool {
+  used = ruling.gross.delivered + held(facts.uses, earlier, gross => gross.committed)
+  every day: AnyDay {
+    ruling.rejects.started_since(day.number)
+      == if facts.may_hold_built_in {
+        rejected_since(ruling.judged, used, facts.uses, earlier, day.number)
+      } else {
+        0
+      }
+  }
 }
 
 // Of a part that was cut, nothing else is held back.

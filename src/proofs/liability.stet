@@ -27,7 +27,7 @@ spec fn has_built_in(given: Cancellation) -> Bool { given.claimed.any(lot => lot
 spec fn is_about(given: Cancellation, built: [Build], terms: Part, facts: Facts) -> Bool {
   are_purchases_of(given, built, terms, lots_of(given, terms.name), facts.purchases)
     and is_oldest_first(facts.purchases)
-    and (not has_built_in(given) or facts.enclosed == min(enclosed(given, terms), u64.max_value()))
+    and facts.may_hold_built_in == (has_built_in(given) and not terms.components.is_empty())
     and facts.delivered == counted(given.delivered, terms.name)
     and facts.offsets.paid_before == counted(given.paid_before, terms.name)
     and facts.offsets.still_needed == undelivered(given, terms)
@@ -172,7 +172,7 @@ proof fn no_unit_is_built_in(
   purchases: [Purchase],
 ) {
   require are_purchases_of(given, built, terms, lots_of(given, terms.name), purchases)
-  claim has_built_in(given) or built_in_units(purchases) == 0
+  claim has_built_in(given) or every each in purchases { not each.is_built_in }
 
   permutation_has_same_items(oldest_first(given.claimed), given.claimed)
 }

@@ -1,5 +1,6 @@
 part of liability
 
+import ../room { rooms_agree }
 import ../terms {
   Book, Removed, book_of, called_for, empty_book, last_covered_day, needed_by, removed_as_of,
   started_by, started_with,
@@ -141,6 +142,9 @@ spec fn commit_alike(one: Ruling, other: Ruling) -> Bool {
     and one.commitment.committed == other.commitment.committed
     and one.gross.delivered == other.gross.delivered
     and one.gross.committed == other.gross.committed
+    and every day: AnyDay {
+      one.rejects.started_since(day.number) == other.rejects.started_since(day.number)
+    }
 }
 
 proof fn rulings_agree(one: Working, other: Working, at: Size) {
@@ -160,7 +164,13 @@ proof fn rulings_agree(one: Working, other: Working, at: Size) {
   prove held(uses, one.rulings[..at], gross => gross.committed)
     == held(uses, other.rulings[..at], gross => gross.committed)
   purchases_agree(one, other, at)
-  no_unit_is_built_in(one.given, one.built, one.catalog.terms_at(at), one.facts[at].purchases)
+  rooms_agree(
+    one.facts[at].purchases,
+    used_in(one.rulings[at]),
+    uses,
+    one.rulings[..at],
+    other.rulings[..at],
+  )
 }
 
 proof fn one_more_is_settled(last: Working, round: Working, found: [Build], settled: Size) {

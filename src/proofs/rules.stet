@@ -4,17 +4,14 @@ import ../builds { made_by, used_in }
 import ../catalog { Use, uses_match_parts_lists }
 import ../commitment {
   built_in_units, committed_units, forecast_units, has_right_reasons, most_that_counts,
-  without_oldest,
 }
-import ../counts { contained_through, contents_follow_uses }
 import ../rules {
   Measure, commits_what_was_required, counts_once, has_its_builds, leaves_enough, ordered_by,
   pays_nothing_again, pays_nothing_early_or_late, pays_what_is_left, used_up, fitting, in_all,
   in_assemblies, own, paid_and_gone, paid_and_taken_apart, within, judged_lots,
-  pays_for_no_more_than_there_is, with_newest, has_demand_for_deliveries,
+  pays_for_no_more_than_there_is, has_demand_for_deliveries,
 }
 import ../ruling { held }
-import ../terms { with_contents }
 import ../timeline { AnyDay }
 
 // The rulings go by positions in the catalog, and the rules go by names. These lemmas carry what's
@@ -198,155 +195,6 @@ proof fn sums_agree(
   }
 }
 
-// Dropping the oldest built-in units comes to the same as keeping the newest.
-proof fn newest_are_kept(
-  given: Cancellation,
-  built: [Build],
-  terms: Part,
-  lots: [Lot],
-  purchases: [Purchase],
-  shut_in: Int,
-  room: Int,
-) {
-  require are_purchases_of(given, built, terms, lots, purchases), shut_in >= 0
-  require min(shut_in, built_in_units(purchases))
-    == max(built_in_units(purchases) - max(room, 0), 0)
-  decreases lots.size
-  claim are_purchases_of(
-    given,
-    built,
-    terms,
-    with_newest(lots, room),
-    without_oldest(purchases, shut_in),
-  )
-
-  if lots.last() is some(newest) {
-    kept = if newest.built_in { min(newest.quantity, max(room, 0)) } else { 0 }
-    newest_are_kept(
-      given,
-      built,
-      terms,
-      lots[..lots.size - 1],
-      purchases[..lots.size - 1],
-      shut_in,
-      room - kept,
-    )
-  }
-}
-
-spec fn Working.shut_in(self, at: Int) -> Int {
-  require 0 <= at < @catalog.entries.size and at < @facts.size
-
-  terms = @catalog.terms_at(at)
-  room = enclosed(@given, terms) - in_assemblies(@given, @lines, terms, :committed)
-  max(built_in_units(@facts[at].purchases) - max(room, 0), 0)
-}
-
-proof fn judged_lots_agree(working: Working, at: Size) {
-  require working.is_right(), at < working.rulings.size
-
-  spec terms = working.catalog.terms_at(at)
-  spec lots = judged_lots(working.given, working.lines, terms)
-  claim are_purchases_of(working.given, working.built, terms, lots, working.rulings[at].judged)
-  claim working.rulings[at].judged
-    == without_oldest(working.facts[at].purchases, working.shut_in(at))
-  claim has_right_reasons(
-    working.rulings[at].commitment,
-    working.rulings[at].judged,
-    working.rulings[at].gross.delivered,
-    working.shut_in(at),
-  )
-
-  counts_agree(working, at)
-  (given, purchases) = (working.given, working.facts[at].purchases)
-  no_unit_is_built_in(given, working.built, terms, purchases)
-  room = enclosed(given, terms) - in_assemblies(given, working.lines, terms, :committed)
-  newest_are_kept(
-    given,
-    working.built,
-    terms,
-    lots_of(given, terms.name),
-    purchases,
-    working.shut_in(at),
-    room,
-  )
-}
-
-proof fn loose_units_agree(
-  given: Cancellation,
-  built: [Build],
-  terms: Part,
-  lots: [Lot],
-  purchases: [Purchase],
-) {
-  require are_purchases_of(given, built, terms, lots, purchases)
-  decreases lots.size
-  claim purchases.sum(each => each.quantity) - built_in_units(purchases)
-    == lots.sum(lot => if lot.built_in { 0 } else { lot.quantity })
-
-  if lots.size > 0 {
-    loose_units_agree(given, built, terms, lots[..lots.size - 1], purchases[..lots.size - 1])
-  }
-}
-
-proof fn loose_units_are_unmarked(given: Cancellation, name: Str) {
-  claim lots_of(given, name).sum(lot => if lot.built_in { 0 } else { lot.quantity })
-    == counted(unmarked(given), name)
-
-  filter_sum(
-    oldest_first(given.claimed),
-    lot => lot.part == name,
-    lot => if lot.built_in { 0 } else { lot.quantity },
-  )
-  permutation_sum(oldest_first(given.claimed), given.claimed, lot => if lot.part == name {
-    if lot.built_in { 0 } else { lot.quantity }
-  } else {
-    0
-  })
-}
-
-// A part's committed units are unmarked ones, or built-in ones that there was room for.
-proof fn committed_units_fit(working: Working, at: Size) {
-  require working.is_right(), at < working.rulings.size
-
-  spec terms = working.catalog.terms_at(at)
-  spec inside = in_assemblies(working.given, working.lines, terms, :committed)
-  claim own(working.given, working.lines, terms, :committed)
-    <= counted(unmarked(working.given), terms.name)
-      + max(enclosed(working.given, terms) - inside, 0)
-
-  (given, purchases) = (working.given, working.facts[at].purchases)
-  prove own(given, working.lines, terms, :committed)
-      <= purchases.sum(each => each.quantity) - working.shut_in(at) by {
-    judged_lots_agree(working, at)
-  }
-
-  loose_units_agree(given, working.built, terms, lots_of(given, terms.name), purchases)
-  loose_units_are_unmarked(given, terms.name)
-}
-
-proof fn stock_is_there(working: Working, at: Size) {
-  require working.is_right(), at < working.rulings.size
-  decreases at
-
-  spec terms = working.catalog.terms_at(at)
-  claim working.total_at(at, :committed)
-    <= with_contents(working.given.parts, unmarked(working.given), terms)
-  claim pays_for_no_more_than_there_is(working.given, working.lines, terms)
-
-  (given, catalog, uses) = (working.given, working.catalog, working.catalog.entries[at].uses)
-  prove every use in uses {
-    working.total_at(use.assembly, :committed)
-      <= with_contents(given.parts, unmarked(given), catalog.terms_at(use.assembly))
-  } by {
-    stock_is_there(working, use.assembly)
-  }
-
-  contents_follow_uses(unmarked(given), catalog, at, given.parts.size)
-  levels_are_enough(working, at, :committed, given.parts.size)
-  committed_units_fit(working, at)
-}
-
 proof fn payments_were_required(working: Working, at: Size) {
   require working.is_right(), at < working.rulings.size
 
@@ -366,8 +214,11 @@ proof fn lots_are_judged(working: Working, at: Size) {
   claim commits_what_was_required(working.given, working.built, working.lines, terms)
 
   built = working.built
-  (given, lots, purchases) =
-    (working.given, judged_lots(working.given, working.lines, terms), working.rulings[at].judged)
+  (given, lots, purchases) = (
+    working.given,
+    judged_lots(working.given, built, working.lines, terms),
+    working.rulings[at].judged,
+  )
   delivered = working.total_at(at, :delivered)
   counts_agree(working, at)
   judged_lots_agree(working, at)
@@ -419,7 +270,7 @@ proof fn builds_are_dated(working: Working, at: Size) {
   claim has_its_builds(working.given, working.built, working.lines, terms)
 
   (given, built, purchases) = (working.given, working.built, working.rulings[at].judged)
-  lots = judged_lots(given, working.lines, terms)
+  lots = judged_lots(given, built, working.lines, terms)
   judged_lots_agree(working, at)
   used = used_up(given, working.lines, terms)
   prove used == used_in(working.rulings[at]) by { counts_agree(working, at) }

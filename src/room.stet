@@ -1,0 +1,126 @@
+// The room that rejected assemblies have for built-in units. A unit can't be inside an assembly
+// that was started before the day it was ordered, so the room depends on that day.
+import ./catalog { Use }
+import ./commitment { Purchase, committed_units, topped_up }
+import ./quantities { Quantity, plus }
+import ./ruling { Ruling }
+import ./timeline { AnyDay }
+
+part proofs/room
+
+// Parts lists multiply the room without end, so a count of it stops here. That changes no answer,
+// since all the lots that a list can hold couldn't fill it.
+pub const most_room: i128 = 1 << 126
+
+pub type Room = i128 where it >= 0
+
+// The rejected units of an assembly, loose or inside other rejected ones. Each step counts those
+// that can have been started on its day or later.
+pub type Rejects { steps: List<Step> }
+  claim @steps.sorted((a, b) => a.day < b.day)
+
+data Step { day: Int, units: Room }
+
+// What an assembly's oldest few lots come to. `left` is the most room that they leave for newer
+// units.
+data Tally { left: Room, unmarked: Quantity, committed: Quantity }
+
+// Returns how many units of a part fit in its rejected assemblies, if all were ordered on `day`.
+fn room_on(uses: [Use], earlier: [Ruling], day: Int) -> Room {
+  claim result == room_since(uses, earlier, day)
+
+  var room: Room = 0
+  for done, use in uses {
+    invariant room == room_since(uses[..done], earlier, day)
+
+    more = earlier[use.assembly].rejects.since(day).checked_mul(use.quantity) else most_room
+    room += min(more, most_room - room)
+  }
+
+  room
+}
+
+// The purchases are oldest first. Returns them with only those built-in units, the newest, that fit
+// in the rejected assemblies.
+pub fn left_to_judge(purchases: [Purchase], uses: [Use], earlier: [Ruling]) -> List<Purchase> {
+  claim result == newest_that_fit(purchases, uses, earlier, 0)
+
+  var judged = copy purchases, taken: Room = 0
+  for at, purchase in reverse purchases {
+    invariant judged.size == purchases.size and judged[..at] == purchases[..at]
+    invariant newest_that_fit(purchases, uses, earlier, 0)
+      == newest_that_fit(purchases[..at], uses, earlier, taken) + judged[at..]
+
+    if not purchase.is_built_in { continue }
+    kept = min(purchase.quantity, max(room_on(uses, earlier, purchase.day) - taken, 0))
+    judged[at].quantity = Quantity(kept)
+    taken += kept
+  }
+
+  judged
+}
+
+pub fn Rejects.empty() -> Rejects { Rejects { steps: [] } }
+
+// The `judged` lots are oldest first, and count from their own days, less the units that are
+// committed after the `used` ones. The room that none of them fills holds units that the claim
+// doesn't list, which can be as new as the assemblies around them.
+pub fn Rejects.new(judged: [Purchase], used: Quantity, uses: [Use], earlier: [Ruling]) -> Rejects {
+  proved require is_oldest_first(judged)
+  claim if succeeds {
+    every day: AnyDay {
+      result.started_since(day.number) == rejected_since(judged, used, uses, earlier, day.number)
+    }
+  }
+
+  tallies = tallies_of(judged, used, uses, earlier)
+  all = tallies[judged.size]
+  var steps = List<Step>()
+  for day in step_days(judged, uses, earlier) {
+    older = tallies[judged.partition_point(each => each.day < day)]
+    room = min(room_on(uses, earlier, day), older.left)
+    units = room + (all.unmarked - older.unmarked) - (all.committed - older.committed)
+    steps.push(Step { day, units })
+  }
+
+  Rejects { steps }
+}
+
+// Returns the tally of no lots, then of the oldest one, and so on.
+fn tallies_of(judged: [Purchase], used: Quantity, uses: [Use], earlier: [Ruling]) -> List<Tally> {
+  var tally = Tally { left: most_room, unmarked: 0, committed: 0 }, tallies: List<Tally> = [tally]
+  for each in judged {
+    if each.is_built_in {
+      tally.left = min(tally.left, room_on(uses, earlier, each.day)) - each.quantity
+    } else {
+      tally.unmarked = plus(tally.unmarked, each.quantity)
+    }
+
+    if not each.is_after_cut {
+      tally.committed = topped_up(tally.committed, each.quantity, each.required.so_far - used)
+    }
+
+    tallies.push(tally)
+  }
+
+  tallies
+}
+
+// Returns each day on which one of these lots was started, or an assembly that holds the part.
+fn step_days(judged: [Purchase], uses: [Use], earlier: [Ruling]) -> List<Int> {
+  var days = judged.map(each => each.day)
+  for use in uses {
+    days.append(earlier[use.assembly].rejects.steps.map(step => step.day))
+  }
+
+  days.sort()
+  days.dedup()
+  days
+}
+
+fn Rejects.since(self, day: Int) -> Room {
+  claim result == @started_since(day)
+
+  at = @steps.partition_point(step => step.day < day)
+  if at == @steps.size { 0 } else { @steps[at].units }
+}
