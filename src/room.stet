@@ -17,7 +17,7 @@ pub type Room = i128 where it >= 0
 // The rejected units of an assembly, loose or inside other rejected ones. Each step counts those
 // that can have been started on its day or later.
 pub type Rejects { steps: List<Step> }
-  claim @steps.sorted((a, b) => a.day < b.day)
+  claim is_rising(@steps)
 
 data Step { day: Int, units: Room }
 
@@ -75,21 +75,36 @@ pub fn Rejects.new(judged: [Purchase], used: Quantity, uses: [Use], earlier: [Ru
 
   tallies = tallies_of(judged, used, uses, earlier)
   all = tallies[judged.size]
+  days = step_days(judged, uses, earlier)
   var steps = List<Step>()
-  for day in step_days(judged, uses, earlier) {
-    older = tallies[judged.partition_point(each => each.day < day)]
+  for done, day in days {
+    invariant are_steps_of(steps, days[..done], judged, used, uses, earlier)
+
+    count = judged.partition_point(each => each.day < day)
+    proof older_come_first(judged, day - 1, count)
+    older = tallies[count]
     room = min(room_on(uses, earlier, day), older.left)
     units = room + (all.unmarked - older.unmarked) - (all.committed - older.committed)
     steps.push(Step { day, units })
   }
 
+  prove all.is_of(judged, used, uses, earlier)
+  proof steps_are_enough(judged, used, uses, earlier, days, steps)
   Rejects { steps }
 }
 
 // Returns the tally of no lots, then of the oldest one, and so on.
 fn tallies_of(judged: [Purchase], used: Quantity, uses: [Use], earlier: [Ruling]) -> List<Tally> {
+  claim if succeeds {
+    result.size == judged.size + 1
+      and every count, tally in result { tally.is_of(judged[..count], used, uses, earlier) }
+  }
+
   var tally = Tally { left: most_room, unmarked: 0, committed: 0 }, tallies: List<Tally> = [tally]
-  for each in judged {
+  for at, each in judged {
+    invariant tally.is_of(judged[..at], used, uses, earlier) and tallies.size == at + 1
+    invariant every count, older in tallies { older.is_of(judged[..count], used, uses, earlier) }
+
     if each.is_built_in {
       tally.left = min(tally.left, room_on(uses, earlier, each.day)) - each.quantity
     } else {
@@ -108,8 +123,16 @@ fn tallies_of(judged: [Purchase], used: Quantity, uses: [Use], earlier: [Ruling]
 
 // Returns each day on which one of these lots was started, or an assembly that holds the part.
 fn step_days(judged: [Purchase], uses: [Use], earlier: [Ruling]) -> List<Int> {
+  claim every later in 0..result.size {
+    every at in 0..later { result[at] < result[later] }
+  }
+
+  claim has_every_day(result, judged, uses, earlier)
+
   var days = judged.map(each => each.day)
-  for use in uses {
+  for done, use in uses {
+    invariant has_every_day(days, judged, uses[..done], earlier)
+
     days.append(earlier[use.assembly].rejects.steps.map(step => step.day))
   }
 
@@ -122,5 +145,6 @@ fn Rejects.since(self, day: Int) -> Room {
   claim result == @started_since(day)
 
   at = @steps.partition_point(step => step.day < day)
+  proof first_is_found(@steps, day, at)
   if at == @steps.size { 0 } else { @steps[at].units }
 }

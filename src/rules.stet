@@ -83,71 +83,95 @@ pub spec fn has_its_builds(
 // Rule 16. A part's loose units, and as many of its built-in ones as fit in the rejected assemblies
 // by their dates.
 pub spec fn judged_lots(given: Cancellation, built: [Build], lines: [Line], terms: Part) -> [Lot] {
-  lots = lots_of(given, terms.name)
-  rooms =
-    lots.map(lot => room_for(given, built, lines, terms, epoch_day(lot.ordered), given.parts.size))
-  with_newest(lots, rooms, 0)
+  with_newest(given, built, lines, terms, lots_of(given, terms.name), 0, given.parts.size)
 }
 
-// `rooms` has the room on each lot's day. A built-in lot keeps as many units as newer ones haven't
-// `taken` of that, and other lots keep all.
-pub spec fn with_newest(lots: [Lot], rooms: [Int], taken: Int) -> [Lot] {
+// A built-in lot keeps as many units as have room on its day, beyond what newer ones have `taken`.
+// This and the next three look up through at most `levels` assemblies.
+pub spec fn with_newest(
+  given: Cancellation,
+  built: [Build],
+  lines: [Line],
+  terms: Part,
+  lots: [Lot],
+  taken: Int,
+  levels: Size,
+) -> [Lot] {
+  decreases (levels, 1, lots.size)
+
   newest = lots.last() else return []
   older = lots[..lots.size - 1]
-  if not newest.built_in { return with_newest(older, rooms, taken) + [newest] }
-  kept = min(newest.quantity, max((rooms.get(older.size) else 0) - taken, 0))
-  with_newest(older, rooms, taken + kept) + [Lot { ..newest, quantity: kept }]
+  if not newest.built_in {
+    return with_newest(given, built, lines, terms, older, taken, levels) + [newest]
+  }
+
+  room = room_for(given, built, lines, terms, epoch_day(newest.ordered), levels)
+  kept = min(newest.quantity, max(room - taken, 0))
+  with_newest(given, built, lines, terms, older, taken + kept, levels)
+    + [Lot { ..newest, quantity: kept }]
 }
 
-// How many of a part are inside rejected assemblies that can have been started on `day` or later,
-// looking up through at most `levels` of them.
+// How many of a part are inside rejected assemblies that can have been started on `day` or later.
 pub spec fn room_for(
   given: Cancellation,
   built: [Build],
   lines: [Line],
   terms: Part,
   day: Int,
-  levels: Int,
+  levels: Size,
 ) -> Int {
-  decreases levels
+  decreases (levels, 0, 0)
 
-  if levels <= 0 { return 0 }
+  if levels == 0 { return 0 }
   min(most_room, given.parts.sum(assembly => {
-    rooms = lots_of(given, assembly.name)
-      .map(lot => room_for(given, built, lines, assembly, epoch_day(lot.ordered), levels - 1))
-    room = room_for(given, built, lines, assembly, day, levels - 1)
     per_unit(assembly.components, terms.name)
-      * rejected_from(given, built, lines, assembly, rooms, room, day)
+      * rejected_from(given, built, lines, assembly, day, levels - 1)
   }))
 }
 
-// How many of an assembly are rejected and can have been started on `day` or later. There's `room`
-// for that many in other rejected ones, unless built-in lots that are known to be older need it.
-// Unmarked lots come on top, and committed units come off.
+// How many of an assembly are rejected and can have been started on `day` or later. Those are as
+// many as other rejected ones have room for, unless built-in lots that are known to be older need
+// it. Unmarked lots come on top, and committed units come off.
 pub spec fn rejected_from(
   given: Cancellation,
   built: [Build],
   lines: [Line],
   terms: Part,
-  rooms: [Int],
-  room: Int,
   day: Int,
+  levels: Size,
 ) -> Int {
-  lots = with_newest(lots_of(given, terms.name), rooms, 0)
+  decreases (levels, 2, 0)
+
+  lots = with_newest(given, built, lines, terms, lots_of(given, terms.name), 0, levels)
   older = ordered_by(lots, day - 1)
+  inside = min(
+    room_for(given, built, lines, terms, day, levels),
+    room_left(given, built, lines, terms, older, levels),
+  )
+
   used = used_up(given, lines, terms)
   committed = fitting(given, built, terms, lots, :required, used)
     - fitting(given, built, terms, older, :required, used)
-  min(room, room_left(older, rooms)) + unmarked_in(lots) - unmarked_in(older) - committed
+  inside + unmarked_in(lots) - unmarked_in(older) - committed
 }
 
 // The most room that these lots leave for newer units. Each built-in one fills some of the room of
-// its own day, and so of every earlier day's.
-pub spec fn room_left(lots: [Lot], rooms: [Int]) -> Int {
+// its own day, and so of every earlier day.
+pub spec fn room_left(
+  given: Cancellation,
+  built: [Build],
+  lines: [Line],
+  terms: Part,
+  lots: [Lot],
+  levels: Size,
+) -> Int {
+  decreases (levels, 1, lots.size)
+
   newest = lots.last() else return most_room
-  left = room_left(lots[..lots.size - 1], rooms)
+  left = room_left(given, built, lines, terms, lots[..lots.size - 1], levels)
   if not newest.built_in { return left }
-  min(left, rooms.get(lots.size - 1) else 0) - newest.quantity
+  min(left, room_for(given, built, lines, terms, epoch_day(newest.ordered), levels))
+    - newest.quantity
 }
 
 pub spec fn unmarked_in(lots: [Lot]) -> Int {

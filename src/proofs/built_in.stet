@@ -2,8 +2,7 @@ part of liability
 
 import ../counts { contained_through, contents_follow_uses }
 import ../room {
-  newest_that_fit, older_come_first, rejected_since, rejects_fit, room_after, room_since,
-  unmarked_units,
+  newest_that_fit, rejected_since, rejects_fit, room_after, room_since, unmarked_units,
 }
 import ../rules { rejected_from, room_for, room_left, unmarked_in, with_newest }
 import ../terms { with_contents }
@@ -11,164 +10,115 @@ import ../terms { with_contents }
 // Why the built-in units that are judged are the ones that the rules give, and why they're never
 // more than the rejected assemblies hold.
 
-// `rooms` has the room on the day of each built-in purchase.
-spec fn are_rooms_of(rooms: [Int], purchases: [Purchase], uses: [Use], earlier: [Ruling]) -> Bool {
-  purchases.size <= rooms.size and every at, each in purchases {
-    not each.is_built_in or rooms[at] == room_since(uses, earlier, each.day)
-  }
-}
-
-proof fn newest_are_kept(
-  given: Cancellation,
-  built: [Build],
-  terms: Part,
-  lots: [Lot],
-  purchases: [Purchase],
-  rooms: [Int],
-  uses: [Use],
-  earlier: [Ruling],
-  taken: Int,
-) {
-  require are_purchases_of(given, built, terms, lots, purchases)
-  require are_rooms_of(rooms, purchases, uses, earlier)
-  decreases lots.size
-  claim are_purchases_of(
-    given,
-    built,
-    terms,
-    with_newest(lots, rooms, taken),
-    newest_that_fit(purchases, uses, earlier, taken),
-  )
-
-  claim room_left(lots, rooms) == room_after(purchases, uses, earlier)
-
-  if lots.last() is some(newest) {
-    last = lots.size - 1
-    kept = if newest.built_in { min(newest.quantity, max(rooms[last] - taken, 0)) } else { 0 }
-    newest_are_kept(
-      given,
-      built,
-      terms,
-      lots[..last],
-      purchases[..last],
-      rooms,
-      uses,
-      earlier,
-      taken + kept,
-    )
-  }
-}
-
 spec fn Working.room_at(self, at: Int, day: Int) -> Int {
   require 0 <= at < @catalog.entries.size and at < @rulings.size
 
   room_since(@catalog.entries[at].uses, @rulings[..at], day)
 }
 
-// The room on the day of each of the part's lots, as the rules give it.
-spec fn Working.rooms_for(self, terms: Part, levels: Int) -> [Int] {
-  lots_of(@given, terms.name)
-    .map(lot => room_for(@given, @built, @lines, terms, epoch_day(lot.ordered), levels))
+// The rulings give the part the room that the rules do, on every day.
+spec fn Working.has_its_room(self, at: Int, levels: Size) -> Bool {
+  0 <= at < @catalog.entries.size and at < @rulings.size and every day: AnyDay {
+    @room_at(at, day.number)
+      == room_for(@given, @built, @lines, @catalog.terms_at(at), day.number, levels)
+  }
 }
 
-proof fn rejects_agree(working: Working, at: Size, rooms: [Int], day: Int) {
-  require working.is_right(), at < working.rulings.size, working.facts[at].may_hold_built_in
+proof fn newest_are_kept(
+  working: Working,
+  at: Size,
+  lots: [Lot],
+  purchases: [Purchase],
+  taken: Int,
+  levels: Size,
+) {
+  require at < working.rulings.size == working.catalog.entries.size
 
-  spec uses = working.catalog.entries[at].uses
   spec terms = working.catalog.terms_at(at)
+  spec uses = working.catalog.entries[at].uses
 
-  require are_rooms_of(rooms, working.facts[at].purchases, uses, working.rulings[..at])
+  require are_purchases_of(working.given, working.built, terms, lots, purchases)
+  require working.has_its_room(at, levels) or every each in purchases { not each.is_built_in }
+  decreases lots.size
 
-  claim working.rulings[at].rejects.started_since(day) == rejected_from(
+  claim are_purchases_of(
     working.given,
     working.built,
-    working.lines,
     terms,
-    rooms,
-    working.room_at(at, day),
-    day,
+    with_newest(working.given, working.built, working.lines, terms, lots, taken, levels),
+    newest_that_fit(purchases, uses, working.rulings[..at], taken),
   )
 
-  (given, built, earlier) = (working.given, working.built, working.rulings[..at])
+  claim room_left(working.given, working.built, working.lines, terms, lots, levels)
+    == room_after(purchases, uses, working.rulings[..at])
+
+  if purchases.last() is some(newest) {
+    room = working.room_at(at, newest.day)
+    prove not newest.is_built_in
+      or room == room_for(working.given, working.built, working.lines, terms, newest.day, levels)
+    kept = if newest.is_built_in { min(newest.quantity, max(room - taken, 0)) } else { 0 }
+    last = lots.size - 1
+    newest_are_kept(working, at, lots[..last], purchases[..last], taken + kept, levels)
+  }
+}
+
+proof fn rejects_agree(working: Working, at: Size, day: Int, levels: Size) {
+  require working.is_right(), working.has_its_room(at, levels), working.facts[at].may_hold_built_in
+
+  spec terms = working.catalog.terms_at(at)
+  claim working.rulings[at].rejects.started_since(day)
+    == rejected_from(working.given, working.built, working.lines, terms, day, levels)
+
+  (given, built, lines) = (working.given, working.built, working.lines)
   (claimed, judged) = (lots_of(given, terms.name), working.rulings[at].judged)
-  newest_are_kept(
-    given,
-    built,
-    terms,
-    claimed,
-    working.facts[at].purchases,
-    rooms,
-    uses,
-    earlier,
-    0,
-  )
-  lots = with_newest(claimed, rooms, 0)
-  used = used_up(given, working.lines, terms)
-  prove working.rulings[at].rejects.started_since(day)
-      == rejected_since(judged, used, uses, earlier, day) by {
+  newest_are_kept(working, at, claimed, working.facts[at].purchases, 0, levels)
+  lots = with_newest(given, built, lines, terms, claimed, 0, levels)
+  used = used_up(given, lines, terms)
+  prove working.rulings[at].rejects.started_since(day) == rejected_since(
+    judged,
+    used,
+    working.catalog.entries[at].uses,
+    working.rulings[..at],
+    day,
+  ) by {
     counts_agree(working, at)
   }
 
+  prove working.room_at(at, day) == room_for(given, built, lines, terms, day, levels)
   (older_lots, older) = (ordered_by(lots, day - 1), made_by(judged, day - 1))
   days_agree(given, built, terms, lots, judged, day - 1)
-  older_come_first(judged, day - 1)
-  newest_are_kept(given, built, terms, older_lots, older, rooms, uses, earlier, 0)
+  newest_are_kept(working, at, older_lots, older, 0, levels)
   loose_units_agree(given, built, terms, lots, judged)
   loose_units_agree(given, built, terms, older_lots, older)
   fitting_agrees(given, built, terms, lots, judged, used)
   fitting_agrees(given, built, terms, older_lots, older, used)
 }
 
-proof fn room_agrees(working: Working, at: Size, day: Int, levels: Int) {
+proof fn room_agrees(working: Working, at: Size, levels: Size) {
   require working.is_right(), has_built_in(working.given), at < working.rulings.size, at < levels
   decreases at
-  claim working.room_at(at, day) == room_for(
-    working.given,
-    working.built,
-    working.lines,
-    working.catalog.terms_at(at),
-    day,
-    levels,
-  )
+  claim working.has_its_room(at, levels)
 
   (given, built, lines, catalog) = (working.given, working.built, working.lines, working.catalog)
-  prove every use in catalog.entries[at].uses {
-    assembly = catalog.terms_at(use.assembly)
-    working.rulings[use.assembly].rejects.started_since(day) == rejected_from(
-      given,
-      built,
-      lines,
-      assembly,
-      working.rooms_for(assembly, levels - 1),
-      room_for(given, built, lines, assembly, day, levels - 1),
-      day,
-    )
+  above: Size = levels - 1
+  prove every day: AnyDay {
+    working.room_at(at, day.number)
+      == room_for(given, built, lines, catalog.terms_at(at), day.number, levels)
   } by {
-    assembly = catalog.terms_at(use.assembly)
-    prove every each in working.facts[use.assembly].purchases {
-      working.room_at(use.assembly, each.day)
-        == room_for(given, built, lines, assembly, each.day, levels - 1)
+    prove every use in catalog.entries[at].uses {
+      working.rulings[use.assembly].rejects.started_since(day.number)
+        == rejected_from(given, built, lines, catalog.terms_at(use.assembly), day.number, above)
     } by {
-      room_agrees(working, use.assembly, each.day, levels - 1)
+      room_agrees(working, use.assembly, above)
+      rejects_agree(working, use.assembly, day.number, above)
     }
 
-    room_agrees(working, use.assembly, day, levels - 1)
-    rejects_agree(working, use.assembly, working.rooms_for(assembly, levels - 1), day)
+    uses_match_parts_lists(
+      catalog,
+      at,
+      assembly => rejected_from(given, built, lines, assembly, day.number, above),
+    )
   }
-
-  uses_match_parts_lists(
-    catalog,
-    at,
-    assembly => rejected_from(
-      given,
-      built,
-      lines,
-      assembly,
-      working.rooms_for(assembly, levels - 1),
-      room_for(given, built, lines, assembly, day, levels - 1),
-      day,
-    ),
-  )
 }
 
 proof fn judged_lots_agree(working: Working, at: Size) {
@@ -178,27 +128,10 @@ proof fn judged_lots_agree(working: Working, at: Size) {
   spec lots = judged_lots(working.given, working.built, working.lines, terms)
   claim are_purchases_of(working.given, working.built, terms, lots, working.rulings[at].judged)
 
-  (given, built, purchases) = (working.given, working.built, working.facts[at].purchases)
-  prove every each in purchases {
-    not each.is_built_in
-      or working.room_at(at, each.day)
-        == room_for(given, built, working.lines, terms, each.day, given.parts.size)
-  } by {
-    no_unit_is_built_in(given, built, terms, purchases)
-    if has_built_in(given) { room_agrees(working, at, each.day, given.parts.size) }
-  }
-
-  newest_are_kept(
-    given,
-    built,
-    terms,
-    lots_of(given, terms.name),
-    purchases,
-    working.rooms_for(terms, given.parts.size),
-    working.catalog.entries[at].uses,
-    working.rulings[..at],
-    0,
-  )
+  (given, purchases) = (working.given, working.facts[at].purchases)
+  no_unit_is_built_in(given, working.built, terms, purchases)
+  if has_built_in(given) { room_agrees(working, at, given.parts.size) }
+  newest_are_kept(working, at, lots_of(given, terms.name), purchases, 0, given.parts.size)
 }
 
 proof fn loose_units_agree(

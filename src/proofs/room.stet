@@ -122,15 +122,103 @@ proof fn fits_agree(
   }
 }
 
-pub proof fn older_come_first(purchases: [Purchase], day: Int) {
-  require is_oldest_first(purchases)
+spec fn Tally.is_of(self, judged: [Purchase], used: Int, uses: [Use], earlier: [Ruling]) -> Bool {
+  @left == room_after(judged, uses, earlier)
+    and @unmarked == unmarked_units(judged)
+    and @committed == committed_units(judged, used)
+}
+
+spec fn is_rising(steps: [Step]) -> Bool {
+  every later in 0..steps.size {
+    every at in 0..later { steps[at].day < steps[later].day }
+  }
+}
+
+spec fn has_every_day(days: [Int], judged: [Purchase], uses: [Use], earlier: [Ruling]) -> Bool {
+  every each in judged { days.has(each.day) } and every use in uses {
+    use.assembly < earlier.size
+      and every step in earlier[use.assembly].rejects.steps { days.has(step.day) }
+  }
+}
+
+proof fn older_come_first(purchases: [Purchase], day: Int, count: Size) {
+  require count <= purchases.size, every at, each in purchases { (each.day <= day) == (at < count) }
   decreases purchases.size
+  claim made_by(purchases, day) == purchases[..count]
 
-  spec older = made_by(purchases, day)
-  claim older.size <= purchases.size and older == purchases[..older.size]
-  claim every at, each in purchases { (each.day <= day) == (at < older.size) }
+  if purchases.size > 0 {
+    older_come_first(purchases[..purchases.size - 1], day, min(count, purchases.size - 1))
+  }
+}
 
-  if purchases.size > 0 { older_come_first(purchases[..purchases.size - 1], day) }
+proof fn first_is_found(steps: [Step], day: Int, found: Size) {
+  require found <= steps.size, every at in 0..found { steps[at].day < day }
+  require found == steps.size or steps[found].day >= day
+  decreases found
+  claim first_since(steps, day) == if found == steps.size { 0 } else { steps[found].units }
+
+  if found > 0 { first_is_found(steps[1..], day, found - 1) }
+}
+
+proof fn step_lasts(steps: [Step], day: Int, next: Int) {
+  require every step in steps { (step.day < day) == (step.day < next) }
+  decreases steps.size
+  claim first_since(steps, day) == first_since(steps, next)
+  claim if every step in steps { step.day < day } { first_since(steps, day) == 0 }
+
+  if steps.size > 0 { step_lasts(steps[1..], day, next) }
+}
+
+spec fn are_steps_of(
+  steps: [Step],
+  days: [Int],
+  judged: [Purchase],
+  used: Int,
+  uses: [Use],
+  earlier: [Ruling],
+) -> Bool {
+  steps.size == days.size and every at, step in steps {
+    step.day == days[at] and step.units == rejected_since(judged, used, uses, earlier, step.day)
+  }
+}
+
+// Nothing changes from one step's day to the next, and nothing is left after the last.
+proof fn steps_are_enough(
+  judged: [Purchase],
+  used: Int,
+  uses: [Use],
+  earlier: [Ruling],
+  days: [Int],
+  steps: [Step],
+) {
+  require has_every_day(days, judged, uses, earlier), days.sorted((a, b) => a < b)
+  require are_steps_of(steps, days, judged, used, uses, earlier)
+  require room_after(judged, uses, earlier) >= 0
+  claim every any_day: AnyDay {
+    first_since(steps, any_day.number)
+      == rejected_since(judged, used, uses, earlier, any_day.number)
+  } by {
+    day = any_day.number
+    found = steps.find_where(step => step.day >= day) else steps.size
+    first_is_found(steps, day, found)
+    next = if found < steps.size { steps[found].day } else { day }
+    prove every other in days { (other < day) == (other < next) }
+    prove every use in uses {
+      rejects = earlier[use.assembly].rejects
+      rejects.started_since(day) == if found < steps.size { rejects.started_since(next) } else { 0 }
+    } by {
+      step_lasts(earlier[use.assembly].rejects.steps, day, next)
+    }
+
+    if found < steps.size {
+      prove room_since(uses, earlier, day) == room_since(uses, earlier, next)
+      prove every each in judged { (each.day <= day - 1) == (each.day <= next - 1) }
+      prove made_by(judged, day - 1) == made_by(judged, next - 1)
+    } else {
+      prove room_since(uses, earlier, day) == 0
+      older_come_first(judged, day - 1, judged.size)
+    }
+  }
 }
 
 // If no day has room for more than `most`, then the committed and the rejected units together are
