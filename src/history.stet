@@ -6,7 +6,7 @@ import ./cancellation { Forecast, Order, Removal }
 import ./catalog { Catalog }
 import ./orders { Booking, standing_on, with_forecast }
 import ./outlook { Outlook }
-import ./plan { is_demand_on }
+import ./plan { Question, is_demand_on }
 import ./problem { Problem }
 import ./quantities { Quantity, plus }
 import ./removals { gone_by_part, removed_by_part, removed_for, same_until }
@@ -41,7 +41,7 @@ type Revision { product: Size, issued: Int, demand: List<Due>, given: ProofOnly<
 
 // The day on which a lot of the part at this position in the catalog was ordered. It's in time
 // for all that had to be ordered by the `last_covered` day.
-pub data LotDay { part: Size, day: DayNumber, last_covered: DayNumber }
+pub data LotDay { part: Size, day: DayNumber, last_covered: DayNumber } where day <= last_covered
 
 // How many of a part the demand of one day called for since it began, beyond what removed
 // stock has filled: a lot of that day is in time for `so_far`, and `in_all` had to be ordered
@@ -155,8 +155,8 @@ fn History.latest_on(self, catalog: Catalog, day: Int) -> List<Size?> {
   latest
 }
 
-// Returns what the forecasts alone said of each part at the end of `day`, with all that was
-// overdue.
+// Returns what the forecasts said of each part at the end of `day`, with all that was overdue. It
+// leaves out the parts that go by order, for which only the latest forecast counts.
 fn History.forecast_on(self, catalog: Catalog, day: Int) -> List<List<Due>> {
   proved require @is_for(catalog)
   claim @is_forecast_on(result, catalog, day)
@@ -166,16 +166,16 @@ fn History.forecast_on(self, catalog: Catalog, day: Int) -> List<List<Due>> {
   for at, revision in reverse @revisions {
     invariant demand.size == catalog.entries.size and replaced_from.size == demand.size
     invariant every product, from in replaced_from {
-      from == next_issue(@revisions[at..], product, day)
+      catalog.terms_at(product).by_order or from == next_issue(@revisions[at..], product, day)
     }
 
     invariant every product, dues in demand {
-      every by: AnyDay {
+      catalog.terms_at(product).by_order or every by: AnyDay {
         due_by(dues, by.number) == @standing_from(at, product, day, by.number)
       }
     }
 
-    if revision.issued > day { continue }
+    if revision.issued > day or catalog.entries[revision.product].terms.by_order { continue }
     kept = revision.demand.partition_point(due => due.day < replaced_from[revision.product])
     proof kept_demand_stands(self, catalog, at, day, kept)
     demand[revision.product].extend(revision.demand[..kept])
@@ -316,7 +316,14 @@ fn History.requirements_less(
 
     demand = @demand_on(catalog, first_day)
     started = with_removed(started_on(catalog, built, first_day), filled)
-    outlook = Outlook(catalog, demand, started, gone)
+    asked = lots[start..end].flat_map(lot => {
+      [
+        Question { part: lot.part, day: lot.last_covered },
+        Question { part: lot.part, day: last_day },
+      ]
+    })
+
+    outlook = Outlook(catalog, demand, started, gone, first_day, asked)
     for at in start..end {
       invariant every other, lot in lots {
         @is_found(

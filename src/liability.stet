@@ -38,10 +38,38 @@ pub fn assess(given: Cancellation) -> Assessment {
   catalog = Catalog(given.parts)
   check_removals(given.removed, catalog, given.cut_on)
 
-  // What was required of a part depends on which of its assemblies were committed. Those come
-  // before it in the catalog, so each round settles at least one more part. Two or three usually
-  // settle all.
-  var built = List<Build>(), settled: Size = 0
+  // Which assemblies were committed doesn't depend on the bought parts' lots, which are usually the
+  // most and the oldest. So those are left out of the first rounds, and then need just one.
+  lots = given.claimed.filter(lot => {
+    not catalog.entries[catalog.position(lot.part)].terms.components.is_empty()
+  })
+
+  likely = if lots.is_empty() {
+    List<Build>()
+  } else {
+    settle(Cancellation { ..given, claimed: lots }, catalog, []).built
+  }
+
+  round = settle(given, catalog, likely)
+  lines = lines_of(catalog, round.rulings)
+  spec working = round.working(given, catalog, lines)
+  proof claim_is_answered(working)
+  proof rules_are_kept(working)
+  Assessment(lines)
+}
+
+// The builds that a round assumed, and what followed from them.
+data Round { built: List<Build>, facts: List<Facts>, rulings: List<Ruling> }
+
+// What was required of a part depends on which of its assemblies were committed. Returns the first
+// round that finds the builds that it assumed. Assemblies come before their components in the
+// catalog, so each round settles at least one more part, whatever the `guess`. Two or three usually
+// settle all.
+fn settle(given: Cancellation, catalog: Catalog, guess: [Build]) -> Round {
+  proved require identical(catalog.given, given.parts)
+  claim if succeeds { result.working(given, catalog, []).is_settled() }
+
+  var built = copy guess, settled: Size = 0
   spec var last = Working { given, built, catalog, facts: [], rulings: [], lines: [] }
   loop {
     invariant settled <= catalog.entries.size
@@ -55,12 +83,7 @@ pub fn assess(given: Cancellation) -> Assessment {
     found = committed_builds(catalog, rulings)
     spec round = Working { given, built, catalog, facts, rulings, lines: [] }
     proof one_more_is_settled(last, round, found, settled)
-    if found == built or settled == catalog.entries.size {
-      lines = lines_of(catalog, rulings)
-      proof claim_is_answered(Working { ..round, lines })
-      proof rules_are_kept(Working { ..round, lines })
-      return Assessment(lines)
-    }
+    if found == built or settled == catalog.entries.size { return Round { built, facts, rulings } }
 
     built = found
     settled += 1

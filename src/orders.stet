@@ -71,6 +71,7 @@ pub fn with_forecast(ordered: [Due], forecast: [Due], issued: Int) -> List<Due> 
     }
   }
 
-  overdue = ordered.filter(due => due.day < issued)
-  larger_of(ordered, overdue + forecast)
+  var demand = ordered.filter(due => due.day < issued)
+  demand.append(larger_of(ordered.filter(due => due.day >= issued), forecast))
+  demand
 }

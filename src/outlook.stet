@@ -1,35 +1,42 @@
 // What one day's forecasts require, given the assemblies that had been started by then.
 import ./catalog { Catalog }
-import ./plan { Plan }
+import ./plan { Plan, Question, questions_behind }
 import ./quantities { Quantity }
-import ./timeline { Due }
+import ./timeline { Due, Timeline }
 
 part proofs/outlook
 
 // The plans for the forecasts alone, for the started assemblies alone, and for both.
 pub type Outlook { forecast: Plan, started: Plan, both: Plan }
 
-// The lists follow the catalog's order.
+// The lists follow the catalog's order. The outlook answers only what's `asked`, which has to be
+// about `today` or later days, so that unrelated parts and the past cost little.
 pub fn Outlook.new(
   catalog: Catalog,
   demand: [List<Due>],
   started: [Quantity],
   gone: [Quantity],
+  today: Int,
+  asked: [Question],
 ) -> Outlook {
-  claim if succeeds { result.is_for(catalog, demand, started, gone) }
+  claim if succeeds { result.is_for(catalog, demand, started, gone, today) }
 
-  no_demand = catalog.entries.map(_ => List<Due>())
+  timelines = demand.map(dues => Timeline(dues, today))
+  horizon = timelines.map(timeline => timeline.final_day()).max() else today
+  behind = questions_behind(catalog, asked, horizon)
+  no_demand = List.filled(catalog.entries.size, Timeline.empty())
   none_started = catalog.entries.map(_ => Quantity(0))
   Outlook {
-    forecast: Plan(catalog, demand, none_started, gone),
-    started: Plan(catalog, no_demand, started, gone),
-    both: Plan(catalog, demand, started, gone),
+    forecast: Plan(catalog, timelines, none_started, gone, horizon, behind),
+    started: Plan(catalog, no_demand, started, gone, horizon, behind),
+    both: Plan(catalog, timelines, started, gone, horizon, behind),
   }
 }
 
 // The started assemblies count only if they leave the forecasts short of the part. They're no
 // reason by themselves to order it, or the rest of their last pack could be bought on any day.
 pub fn Outlook.required_by(self, catalog: Catalog, at: Size, ordered: Int, day: Int) -> Quantity {
+  proved require @is_right(catalog)
   claim if succeeds { result == @required(catalog, at, ordered, day) }
 
   both = @both.required_by(catalog, at, ordered, day)

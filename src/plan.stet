@@ -1,84 +1,110 @@
-// Works back from the demand for products to the days on which each part has to be ordered.
+// Works back from the demand for products to how many of a part have to be ordered by some day.
 import ./catalog { Catalog }
 import ./quantities { Quantity, in_packs_after, plus, times }
-import ./timeline { AnyDay, Due, Timeline, due_by, last_day }
+import ./timeline { Timeline }
 
 part proofs/plan
 
-// The lists follow the catalog's order. `builds` has the days on which work has to start on an
-// assembly, which is when its components have to be there. It's empty for other parts.
-pub type Plan { demand: List<Timeline>, builds: List<Timeline>, gone: List<Quantity> }
+// Asks how many of the part at this position in the catalog have to be ordered or started by a day.
+pub data Question { part: Size, day: Int }
+
+// The lists follow the catalog's order. `builds` has the answers to some questions about
+// assemblies. No demand falls due after the `horizon`, so that stands for all later days.
+pub type Plan {
+  demand: List<Timeline>,
+  started: List<Quantity>,
+  gone: List<Quantity>,
+  horizon: Int,
+  builds: Map<Question, Quantity>,
+}
+
+// Returns the questions about assemblies that the answers to these depend on, at any depth. Each
+// comes once, and after all that it depends on itself.
+pub fn questions_behind(catalog: Catalog, asked: [Question], horizon: Int) -> List<Question> {
+  var days = List.filled(catalog.entries.size, List<Int>()), behind = List<Question>()
+  for question in asked { pass_up(catalog, question, horizon, edit days) }
+  for at in reverse 0..catalog.entries.size {
+    if days[at].is_empty() { continue }
+    var own = replace(edit days[at], [])
+    own.sort()
+    own.dedup()
+    for day in own {
+      question = Question { part: at, day }
+      behind.push(question)
+      pass_up(catalog, question, horizon, edit days)
+    }
+  }
+
+  behind.reverse()
+  behind
+}
+
+// A part has to be there on the day that work starts on its assemblies.
+fn pass_up(catalog: Catalog, question: Question, horizon: Int, edit days: [List<Int>]) {
+  entry = catalog.entries[question.part]
+  arrives = min(question.day + Int(entry.terms.lead_days), horizon)
+  for use in entry.uses { days[use.assembly].push(arrives) }
+}
 
 // `demand` has what's forecast for each part of the catalog. The units of an assembly that were
 // already `started` need their components, even if the demand doesn't call for them. Each
 // part's packs start with its units that are `gone`, which the plan doesn't otherwise count.
+//
+// The plan can answer only the questions that these ones are `behind`.
 pub fn Plan.new(
   catalog: Catalog,
-  demand: [List<Due>],
+  take demand: List<Timeline>,
   started: [Quantity],
   gone: [Quantity],
+  horizon: Int,
+  behind: [Question],
 ) -> Plan {
   require demand.size == catalog.entries.size, started.size == demand.size, gone.size == demand.size
+  proved require every timeline in demand { timeline.is_over_by(horizon) }
+  claim if succeeds { result.is_from(catalog, old demand, started, gone) }
 
-  claim if succeeds { result.is_for(catalog, demand, started, gone) }
+  spec given = demand
+  var plan = Plan { demand, started, gone, horizon, builds: Map() }
+  for question in behind {
+    invariant plan.is_from(catalog, given, started, gone)
 
-  var plan = Plan { demand: demand.map(dues => Timeline(dues)), builds: [], gone }
-  for at, entry in catalog.entries {
-    invariant every done in 0..at { plan.has_builds(catalog, started, done) }
-
-    is_assembly = not entry.terms.components.is_empty()
-    spec before = plan
-    plan.builds.push(
-      if is_assembly { plan.builds_of(catalog, at).at_least(started[at]) } else { Timeline([]) }
-    )
-    prove every done in 0..at + 1 { plan.has_builds(catalog, started, done) } by {
-      builds_are_kept(before, plan, catalog, done)
-    }
+    // The firm window plays no part here. It lets the supplier finish goods early, but it doesn't
+    // require any component to be bought sooner.
+    planned = plan.total_by(catalog, question.part, question.day, firm_until: question.day)
+    plan.builds[question] = max(plan.started[question.part], planned)
   }
 
   plan
 }
 
-// The firm window plays no part here. It lets the supplier finish goods early, but it doesn't
-// require any component to be bought sooner.
-fn Plan.builds_of(self, catalog: Catalog, at: Size) -> Timeline {
-  proved require at < @demand.size and @demand[at].opening == 0
-  claim if succeeds {
-    every day: AnyDay {
-      result.reached_by(day.number) == @needed(catalog, at, day.number, 0)
-    }
-  }
-
-  entry = catalog.entries[at]
-  lead_days = entry.terms.lead_days
-  var starts = List<Due>(), earlier: Quantity = 0
-  @demand[at].add_starts(edit starts, lead_days, factor: 1)
-  for done, use in entry.uses {
-    invariant every day: AnyDay {
-      earlier + due_by(starts, day.number)
-        == @demand[at].reached_by(day.number + lead_days)
-          + @for_builds(entry.uses[..done], day.number + lead_days)
-    }
-
-    earlier = plus(earlier, times(@builds[use.assembly].opening, use.quantity))
-    @builds[use.assembly].add_starts(edit starts, lead_days, use.quantity)
-  }
-
-  Timeline(starts, entry.terms.pack_size, earlier, @gone[at])
-}
-
 // Returns how many of a part had to be ordered or started up to and including `day`. The firm
 // window counts from the day on which the lot was `ordered`, however much later `day` is.
 pub fn Plan.required_by(self, catalog: Catalog, at: Size, ordered: Int, day: Int) -> Quantity {
+  proved require @is_right(catalog)
   claim if succeeds { result == @required(catalog, at, ordered, day) }
 
-  terms = catalog.entries[at].terms
-  arrives = day + Int(terms.lead_days)
-  var needed = @demand[at].total_by(max(arrives, ordered + Int(terms.firm_days)))
-  for use in catalog.entries[at].uses {
-    assemblies = @builds[use.assembly].total_by(arrives)
-    needed = plus(needed, times(assemblies, use.quantity))
+  @total_by(catalog, at, day, firm_until: ordered + Int(catalog.entries[at].terms.firm_days))
+}
+
+fn Plan.total_by(self, catalog: Catalog, at: Size, day: Int, firm_until: Int) -> Quantity {
+  proved require @is_right(catalog)
+  claim if succeeds {
+    result == needed(catalog, @demand, @started, @gone, at, day, firm_until)
   }
 
-  in_packs_after(@gone[at], needed, terms.pack_size)
+  entry = catalog.entries[at]
+  arrives = day + Int(entry.terms.lead_days)
+  var total = @demand[at].total_by(max(arrives, firm_until))
+  for done, use in entry.uses {
+    invariant total
+      == @demand[at].reached_by(max(arrives, firm_until))
+        + for_builds(catalog, @demand, @started, @gone, entry.uses[..done], at, arrives)
+
+    assemblies = @builds.get(Question { part: use.assembly, day: min(arrives, @horizon) })
+      else panic("the plan wasn't made for this question")
+    proof horizon_lasts(catalog, @demand, @started, @gone, @horizon, use.assembly, arrives)
+    total = plus(total, times(assemblies, use.quantity))
+  }
+
+  in_packs_after(@gone[at], total, entry.terms.pack_size)
 }

@@ -1,4 +1,5 @@
 import ./cancellation { Component, Part }
+import ./timeline { last_day }
 
 // A router holds a board and a chip, and the board holds two more chips.
 fn parts() -> List<Part> {
@@ -26,8 +27,10 @@ fn parts() -> List<Part> {
 // new total.
 fn rises(parts: [Part], name: Str) -> List<(Int, Int)> {
   catalog = Catalog(parts)
-  plan = Plan(catalog, [[Due { day: 100, quantity: 10 }], [], []], [0, 0, 0], [0, 0, 0])
   at = catalog.position(name)
+  demand = [Timeline([Due { day: 100, quantity: 10 }], -1), Timeline.empty(), Timeline.empty()]
+  asked = List.filled_by(202, day => Question { part: at, day: day - 1 })
+  plan = Plan(catalog, demand, [0, 0, 0], [0, 0, 0], 100, questions_behind(catalog, asked, 100))
   var found = List<(Int, Int)>()
   for day in 0..200 {
     required = plan.required_by(catalog, at, day, day)
@@ -68,4 +71,24 @@ test "a requirement that's too large to count is refused" {
   var huge = parts()
   huge[1].components[0].quantity = Int.max_value()
   expect rises(huge, "chip") fails :too_large
+}
+
+test "a question depends only on the assemblies that hold its part, once for each day" {
+  catalog = Catalog(parts())
+  behind =
+    questions_behind(catalog, [Question { part: 2, day: 0 }, Question { part: 2, day: 10 }], 45)
+  expect behind.map(each => (Int(each.part), each.day))
+    == [(0, 45), (0, 40), (0, 30), (1, 40), (1, 30)]
+  expect questions_behind(catalog, [Question { part: 0, day: 0 }], 45) == []
+}
+
+test "the rest of a batch serves later days" {
+  var batched = parts()
+  batched[0].pack_size = 100
+  catalog = Catalog(batched)
+  dues = [(14, 160), (6, 30), (10, 20)].map(((day, quantity)) => Due { day, quantity })
+  demand = [Timeline(dues, 0), Timeline.empty(), Timeline.empty()]
+  plan = Plan(catalog, demand, [0, 0, 0], [0, 0, 0], 14, [])
+  expect [0, 1, 8, 9, 99].map(day => plan.required_by(catalog, 0, day, day))
+    == [0, 100, 100, 300, 300]
 }

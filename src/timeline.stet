@@ -1,5 +1,5 @@
 // Quantities that fall due over time, kept as running totals.
-import ./quantities { Positive, Quantity, in_packs_after, packs_after, plus, times }
+import ./quantities { Quantity, plus }
 
 // A day is a date's day number, and this is that of the last date, 9999-12-31.
 pub const last_day = 2_932_896
@@ -77,62 +77,73 @@ spec fn other_by(steps: [Step], day: Int) -> Int {
 }
 
 // Each total is all that's due up to and including its day. No day has less than the `opening`.
-pub type Timeline { pub readonly opening: Quantity, totals: List<Due> }
+pub type Timeline { opening: Quantity, totals: List<Due> }
   claim is_rising(@totals)
 
-// With a pack size, a pack falls due with the first unit of it that's needed, and what's left of it
-// serves later days. The `earlier` units are needed before any day, and the packs start with
-// the units that are `gone`.
-pub fn Timeline.new(
-  take dues: List<Due>,
-  pack_size: Positive = 1,
-  earlier: Quantity = 0,
-  gone: Quantity = 0,
-) -> Timeline {
-  claim if succeeds { result.opening == packs_after(gone, earlier, pack_size) }
+pub fn Timeline.empty() -> Timeline { Timeline { opening: 0, totals: [] } }
+
+// It begins with all that's due by `today`, so a long past is added up and never sorted.
+pub fn Timeline.new(dues: [Due], today: Int) -> Timeline {
   claim if succeeds {
     every day: AnyDay {
-      result.reached_by(day.number)
-        == packs_after(gone, earlier + due_by(old dues, day.number), pack_size)
+      result.reached_by(day.number) == due_by(dues, max(day.number, today))
+    }
+  }
+
+  var opening: Quantity = 0, later = List<Due>()
+  for at, due in dues {
+    invariant every each in later { each.day > today }
+    invariant every day: AnyDay {
+      opening + due_by(later, day.number) == due_by(dues[..at], max(day.number, today))
+    }
+
+    if due.day <= today { opening = plus(opening, due.quantity) } else { later.push(due) }
+  }
+
+  with_opening(opening, later)
+}
+
+fn with_opening(opening: Quantity, take dues: List<Due>) -> Timeline {
+  claim if succeeds {
+    every day: AnyDay {
+      result.reached_by(day.number) == opening + due_by(old dues, day.number)
     }
   }
 
   dues.sort_by_int(due => due.day)
-  opening = in_packs_after(gone, earlier, pack_size)
-  var totals = List<Due>(), needed: Quantity = earlier, covered: Quantity = opening
+  var totals = List<Due>(), so_far: Quantity = opening
   for at, due in dues {
-    invariant needed == earlier + dues[..at].sum(each => each.quantity)
-    invariant covered == (totals.last()?.quantity else opening) and opening <= covered
+    invariant so_far == opening + dues[..at].sum(each => each.quantity)
+    invariant so_far == (totals.last()?.quantity else opening)
     invariant every total in totals { at > 0 and total.day <= dues[at - 1].day }
     invariant every day: AnyDay {
-      max(opening, latest(totals, day.number))
-        == packs_after(gone, earlier + due_by(dues[..at], day.number), pack_size)
+      max(opening, latest(totals, day.number)) == opening + due_by(dues[..at], day.number)
     }
 
-    needed = plus(needed, due.quantity)
+    so_far = plus(so_far, due.quantity)
 
     // The dues are in order, so this one leaves earlier days alone, and completes the later ones.
     prove every day: AnyDay {
       due_by(dues[..at + 1], day.number)
-        == if day.number < due.day { due_by(dues[..at], day.number) } else { needed - earlier }
+        == if day.number < due.day { due_by(dues[..at], day.number) } else { so_far - opening }
     }
 
-    if needed <= covered { continue }
-
-    covered = in_packs_after(gone, needed, pack_size)
     if totals.last()?.day == due.day { _ = totals.pop() }
-    totals.push(Due { day: due.day, quantity: covered })
+    totals.push(Due { day: due.day, quantity: so_far })
   }
 
   Timeline { opening, totals }
 }
 
-pub fn Timeline.at_least(take self, least: Quantity) -> Timeline {
-  claim every day: AnyDay {
-    result.reached_by(day.number) == max(least, (old self).reached_by(day.number))
-  }
+// Returns a day after which no more falls due.
+pub fn Timeline.final_day(self) -> Int {
+  claim @is_over_by(result)
 
-  Timeline { opening: max(@opening, least), totals: take @totals }
+  @totals.last()?.day else before_any_date
+}
+
+pub spec fn Timeline.is_over_by(self, day: Int) -> Bool {
+  every total in @totals { total.day <= day }
 }
 
 pub fn Timeline.total_by(self, day: Int) -> Quantity {
@@ -140,31 +151,6 @@ pub fn Timeline.total_by(self, day: Int) -> Quantity {
 
   count = @totals.partition_point(total => total.day <= day)
   if count == 0 { @opening } else { max(@opening, @totals[count - 1].quantity) }
-}
-
-// Adds `factor` units to `starts` for each one that falls due after the opening ones, `lead_days`
-// ahead of it.
-pub fn Timeline.add_starts(self, edit starts: List<Due>, lead_days: u16, factor: Positive) {
-  claim if succeeds {
-    every day: AnyDay {
-      due_by(starts, day.number)
-        == due_by(old starts, day.number)
-          + factor * (@reached_by(day.number + lead_days) - @opening)
-    }
-  }
-
-  var before: Quantity = @opening
-  for at, total in @totals {
-    invariant before == if at == 0 { @opening } else { max(@opening, @totals[at - 1].quantity) }
-
-    if total.quantity <= before { continue }
-    starts.push(Due {
-      day: total.day - lead_days,
-      quantity: times(total.quantity - before, factor),
-    })
-
-    before = total.quantity
-  }
 }
 
 pub spec fn Timeline.reached_by(self, day: Int) -> Int { max(@opening, latest(@totals, day)) }
@@ -183,10 +169,10 @@ spec fn is_rising(totals: [Due]) -> Bool {
   }
 }
 
-test "the rest of a pack serves later days" {
+test "a timeline adds up what's due, and starts from today" {
   dues =
     [(9, 60), (1, 30), (5, 20), (9, 100), (5, 0)].map(((day, quantity)) => Due { day, quantity })
-  timeline = Timeline(dues, pack_size: 100)
-  expect [0, 1, 8, 9, 99].map(day => timeline.total_by(day)) == [0, 100, 100, 300, 300]
-  expect timeline.total_by(last_day) == 300
+  timeline = Timeline(dues, today: 1)
+  expect [0, 1, 4, 8, 9, 99].map(day => timeline.total_by(day)) == [30, 30, 30, 50, 210, 210]
+  expect timeline.total_by(last_day) == 210 and timeline.final_day() == 9
 }

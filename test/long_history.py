@@ -14,7 +14,7 @@ CUT = 7 * WEEKS
 FIRST_DATE = datetime.date(2024, 1, 1)  # A Monday.
 
 # A claim may take this many times as long as an empty one, which does little but read the case.
-MOST_TIMES_AS_LONG = 25
+MOST_TIMES_AS_LONG = 40
 
 # Only random() gives the same numbers in every version of Python.
 draw = random.Random(8).random

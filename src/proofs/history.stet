@@ -147,7 +147,7 @@ proof fn revisions_cover_forecasts(
 
 spec fn History.is_forecast_on(self, demand: [List<Due>], catalog: Catalog, known_on: Int) -> Bool {
   demand.size == catalog.entries.size and every at, dues in demand {
-    every day: AnyDay {
+    catalog.terms_at(at).by_order or every day: AnyDay {
       due_by(dues, day.number)
         == forecast_standing(@given, catalog.terms_at(at).name, known_on, day.number)
     }
@@ -295,7 +295,8 @@ proof fn outlook_lasts(
   at: Size,
   ordered: Int,
 ) {
-  require outlook.is_for(catalog, demand, started, gone), are_gone(gone, catalog, removed)
+  require outlook.is_for(catalog, demand, started, gone, first_day),
+    are_gone(gone, catalog, removed)
   require is_demand_on(demand, catalog, history.book(), first_day)
   require is_started_on(started, catalog, built, removed, first_day)
   require every build in built { not (first_day < build.day < next_day) }
@@ -313,9 +314,10 @@ proof fn outlook_lasts(
   spec terms = catalog.terms_at(at)
   claim every known_on in first_day..next_day {
     every day: AnyDay {
-      outlook.required(catalog, at, ordered, day.number) == history.needed_until(
-        catalog, built, removed, terms, known_on, ordered, day.number, next_day,
-      )
+      day.number < first_day
+        or outlook.required(catalog, at, ordered, day.number) == history.needed_until(
+          catalog, built, removed, terms, known_on, ordered, day.number, next_day,
+        )
     }
   } by {
     prove is_demand_on(demand, catalog, history.book(), known_on) by {
@@ -335,6 +337,7 @@ proof fn outlook_lasts(
       demand,
       started,
       gone,
+      first_day,
       history.book(),
       built,
       removed,

@@ -127,10 +127,16 @@ spec fn Working.is_ruled(self) -> Bool {
     }
 }
 
+spec fn Working.is_settled(self) -> Bool {
+  @is_ruled() and are_builds_of(@catalog, @rulings, @rulings.size, @built)
+}
+
 spec fn Working.is_right(self) -> Bool {
-  @is_ruled()
-    and are_builds_of(@catalog, @rulings, @rulings.size, @built)
-    and are_lines_of(@catalog, @rulings, @lines)
+  @is_settled() and are_lines_of(@catalog, @rulings, @lines)
+}
+
+spec fn Round.working(self, given: Cancellation, catalog: Catalog, lines: [Line]) -> Working {
+  Working { given, built: @built, catalog, facts: @facts, rulings: @rulings, lines }
 }
 
 proof fn claim_is_answered(working: Working) {

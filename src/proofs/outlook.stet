@@ -15,10 +15,15 @@ pub spec fn Outlook.is_for(
   demand: [List<Due>],
   started: [Quantity],
   gone: [Quantity],
+  today: Int,
 ) -> Bool {
-  @forecast.is_for(catalog, demand, none_started_of(catalog), gone)
-    and @started.is_for(catalog, no_demand_for(catalog), started, gone)
-    and @both.is_for(catalog, demand, started, gone)
+  @forecast.is_for(catalog, demand, none_started_of(catalog), gone, today)
+    and @started.is_for(catalog, no_demand_for(catalog), started, gone, today)
+    and @both.is_for(catalog, demand, started, gone, today)
+}
+
+spec fn Outlook.is_right(self, catalog: Catalog) -> Bool {
+  @forecast.is_right(catalog) and @started.is_right(catalog) and @both.is_right(catalog)
 }
 
 pub spec fn Outlook.required(self, catalog: Catalog, at: Size, ordered: Int, day: Int) -> Int {
@@ -37,6 +42,7 @@ pub proof fn outlook_follows_demand(
   demand: [List<Due>],
   started: [Quantity],
   gone: [Quantity],
+  today: Int,
   book: Book,
   built: [Build],
   removed: Removed,
@@ -45,12 +51,21 @@ pub proof fn outlook_follows_demand(
   ordered: Int,
   day: Int,
 ) {
-  require outlook.is_for(catalog, demand, started, gone), at < catalog.entries.size
+  require outlook.is_for(catalog, demand, started, gone, today), at < catalog.entries.size
   require is_demand_on(demand, catalog, book, known_on)
   require is_started_on(started, catalog, built, removed, known_on)
   require are_gone(gone, catalog, removed)
-  claim outlook.required(catalog, at, ordered, day)
-    == called_for(catalog.given, book, built, removed, catalog.terms_at(at), known_on, ordered, day)
+  claim day < today
+    or outlook.required(catalog, at, ordered, day) == called_for(
+      catalog.given,
+      book,
+      built,
+      removed,
+      catalog.terms_at(at),
+      known_on,
+      ordered,
+      day,
+    )
 
   plan_follows_demand(
     outlook.forecast,
@@ -58,6 +73,7 @@ pub proof fn outlook_follows_demand(
     demand,
     none_started_of(catalog),
     gone,
+    today,
     book,
     [],
     removed,
@@ -72,6 +88,7 @@ pub proof fn outlook_follows_demand(
     no_demand_for(catalog),
     started,
     gone,
+    today,
     empty_book(),
     built,
     removed,
@@ -81,6 +98,7 @@ pub proof fn outlook_follows_demand(
     day,
   )
   plan_follows_demand(
-    outlook.both, catalog, demand, started, gone, book, built, removed, known_on, at, ordered, day,
+    outlook.both, catalog, demand, started, gone, today, book, built, removed, known_on, at,
+    ordered, day,
   )
 }

@@ -5,48 +5,74 @@ import ../catalog { Use, uses_match_parts_lists }
 import ../quantities { packs_after }
 import ../removals { are_gone }
 import ../terms { Book, Removed, demand_by, needed_by, started_with }
+import ../timeline { AnyDay, Due, due_by }
 
-// The units of a part that go into the builds which have to start by `day`.
-spec fn Plan.for_builds(self, uses: [Use], day: Int) -> Int {
-  uses.sum(use => if use.assembly < @builds.size {
-    use.quantity * @builds[use.assembly].reached_by(day)
+// This is `needed_by`, going by positions in the catalog.
+spec fn needed(
+  catalog: Catalog,
+  demand: [Timeline],
+  started: [Quantity],
+  gone: [Quantity],
+  at: Size,
+  day: Int,
+  firm_until: Int,
+) -> Int {
+  decreases (at, 1)
+
+  if at >= catalog.entries.size or at >= demand.size or at >= gone.size { return 0 }
+  entry = catalog.entries[at]
+  arrives = day + entry.terms.lead_days
+  own = demand[at].reached_by(max(arrives, firm_until))
+  inside = for_builds(catalog, demand, started, gone, entry.uses, at, arrives)
+  packs_after(gone[at], own + inside, entry.terms.pack_size)
+}
+
+// The units of the part at this position that go into the builds which have to start by `day`.
+spec fn for_builds(
+  catalog: Catalog,
+  demand: [Timeline],
+  started: [Quantity],
+  gone: [Quantity],
+  uses: [Use],
+  at: Size,
+  day: Int,
+) -> Int {
+  decreases (at, 0)
+
+  uses.sum(use => if use.assembly < at and use.assembly < started.size {
+    use.quantity
+      * max(started[use.assembly], needed(catalog, demand, started, gone, use.assembly, day, day))
   } else {
     0
   })
 }
 
-// This is `needed_by` for one level, with the plan's timelines standing for the levels above.
-spec fn Plan.needed(self, catalog: Catalog, at: Size, day: Int, firm_days: Int) -> Int {
-  if at >= catalog.entries.size or at >= @demand.size or at >= @gone.size { return 0 }
-  entry = catalog.entries[at]
-  arrives = day + entry.terms.lead_days
-  own = @demand[at].reached_by(max(arrives, day + firm_days))
-  packs_after(@gone[at], own + @for_builds(entry.uses, arrives), entry.terms.pack_size)
-}
-
 pub spec fn Plan.required(self, catalog: Catalog, at: Size, ordered: Int, day: Int) -> Int {
-  if at >= catalog.entries.size {
-    0
-  } else {
-    @needed(catalog, at, day, ordered + catalog.terms_at(at).firm_days - day)
-  }
+  if at >= catalog.entries.size { return 0 }
+  needed(catalog, @demand, @started, @gone, at, day, ordered + catalog.terms_at(at).firm_days)
 }
 
-spec fn Plan.has_demand(self, demand: [List<Due>]) -> Bool {
-  @demand.size == demand.size and every at, dues in demand {
-    every day: AnyDay {
-      @demand[at].reached_by(day.number) == due_by(dues, day.number)
+// It needn't have every answer, but those that it has are right.
+pub spec fn Plan.is_right(self, catalog: Catalog) -> Bool {
+  @demand.size == catalog.entries.size
+    and @started.size == @demand.size
+    and @gone.size == @demand.size
+    and every timeline in @demand { timeline.is_over_by(@horizon) }
+    and every question, units in @builds {
+      (at, day) = (question.part, question.day)
+      at < @started.size
+        and units == max(@started[at], needed(catalog, @demand, @started, @gone, at, day, day))
     }
-  }
 }
 
-spec fn Plan.has_builds(self, catalog: Catalog, started: [Quantity], at: Size) -> Bool {
-  at < @builds.size
-    and at < catalog.entries.size
-    and at < started.size
-    and (catalog.terms_at(at).components.is_empty() or every day: AnyDay {
-      @builds[at].reached_by(day.number) == max(started[at], @needed(catalog, at, day.number, 0))
-    })
+pub spec fn Plan.is_from(
+  self,
+  catalog: Catalog,
+  demand: [Timeline],
+  started: [Quantity],
+  gone: [Quantity],
+) -> Bool {
+  @is_right(catalog) and identical(@demand, demand) and @started == started and @gone == gone
 }
 
 pub spec fn Plan.is_for(
@@ -55,22 +81,47 @@ pub spec fn Plan.is_for(
   demand: [List<Due>],
   started: [Quantity],
   gone: [Quantity],
+  today: Int,
 ) -> Bool {
-  demand.size == catalog.entries.size
-    and gone.size == demand.size
+  @is_right(catalog)
+    and @started == started
     and @gone == gone
-    and @has_demand(demand)
-    and every at in 0..demand.size { @has_builds(catalog, started, at) }
+    and @demand.size == demand.size
+    and every at, dues in demand {
+      every day: AnyDay {
+        @demand[at].reached_by(day.number) == due_by(dues, max(day.number, today))
+      }
+    }
 }
 
-// A part's builds depend only on those of the parts before it.
-proof fn builds_are_kept(before: Plan, after: Plan, catalog: Catalog, at: Size) {
-  require identical(before.demand, after.demand),
-    before.gone == after.gone,
-    before.builds.is_prefix_of(after.builds),
-    at <= before.builds.size
-  claim every day: AnyDay {
-    after.needed(catalog, at, day.number, 0) == before.needed(catalog, at, day.number, 0)
+proof fn horizon_lasts(
+  catalog: Catalog,
+  demand: [Timeline],
+  started: [Quantity],
+  gone: [Quantity],
+  horizon: Int,
+  at: Size,
+  day: Int,
+) {
+  require every timeline in demand { timeline.is_over_by(horizon) }
+  decreases at
+
+  spec last = min(day, horizon)
+  claim needed(catalog, demand, started, gone, at, day, day)
+    == needed(catalog, demand, started, gone, at, last, last)
+
+  if day > horizon and at < catalog.entries.size and at < demand.size {
+    entry = catalog.entries[at]
+    (one, other) = (day + entry.terms.lead_days, horizon + entry.terms.lead_days)
+    prove every use in entry.uses {
+      needed(catalog, demand, started, gone, use.assembly, one, one)
+        == needed(catalog, demand, started, gone, use.assembly, other, other)
+    } by {
+      horizon_lasts(catalog, demand, started, gone, horizon, use.assembly, one)
+      horizon_lasts(catalog, demand, started, gone, horizon, use.assembly, other)
+    }
+
+    prove demand[at].reached_by(one) == demand[at].reached_by(other)
   }
 }
 
@@ -90,6 +141,7 @@ pub proof fn plan_follows_demand(
   demand: [List<Due>],
   started: [Quantity],
   gone: [Quantity],
+  today: Int,
   book: Book,
   built: [Build],
   removed: Removed,
@@ -98,21 +150,25 @@ pub proof fn plan_follows_demand(
   ordered: Int,
   day: Int,
 ) {
-  require plan.is_for(catalog, demand, started, gone), is_demand_on(demand, catalog, book, known_on)
+  require plan.is_for(catalog, demand, started, gone, today),
+    is_demand_on(demand, catalog, book, known_on)
   require is_started_on(started, catalog, built, removed, known_on)
   require are_gone(gone, catalog, removed)
   require at < catalog.entries.size
 
   spec terms = catalog.terms_at(at)
   spec firm_days = ordered + terms.firm_days - day
-  claim plan.required(catalog, at, ordered, day) == needed_by(
-    catalog.given, book, built, removed, terms, known_on, day, firm_days, catalog.given.size,
-  )
+  claim day < today
+    or plan.required(catalog, at, ordered, day) == needed_by(
+      catalog.given, book, built, removed, terms, known_on, day, firm_days, catalog.given.size,
+    )
 
-  level_follows_demand(
-    plan, catalog, demand, started, gone, book, built, removed, known_on, at, day, firm_days,
-    catalog.given.size,
-  )
+  if day >= today {
+    level_follows_demand(
+      plan, catalog, demand, started, gone, today, book, built, removed, known_on, at, day,
+      firm_days, catalog.given.size,
+    )
+  }
 }
 
 proof fn level_follows_demand(
@@ -121,6 +177,7 @@ proof fn level_follows_demand(
   demand: [List<Due>],
   started: [Quantity],
   gone: [Quantity],
+  today: Int,
   book: Book,
   built: [Build],
   removed: Removed,
@@ -130,12 +187,13 @@ proof fn level_follows_demand(
   firm_days: Int,
   levels: Int,
 ) {
-  require plan.is_for(catalog, demand, started, gone), is_demand_on(demand, catalog, book, known_on)
+  require plan.is_for(catalog, demand, started, gone, today),
+    is_demand_on(demand, catalog, book, known_on)
   require is_started_on(started, catalog, built, removed, known_on)
   require are_gone(gone, catalog, removed)
-  require at < catalog.entries.size, at < levels
+  require at < catalog.entries.size, at < levels, day >= today
   decreases at
-  claim plan.needed(catalog, at, day, firm_days) == needed_by(
+  claim needed(catalog, plan.demand, started, gone, at, day, day + firm_days) == needed_by(
     catalog.given,
     book,
     built,
@@ -150,8 +208,11 @@ proof fn level_follows_demand(
   entry = catalog.entries[at]
   arrives = day + entry.terms.lead_days
   prove every use in entry.uses {
-    use.assembly < plan.builds.size
-      and plan.builds[use.assembly].reached_by(arrives) == max(
+    max(
+      started[use.assembly],
+      needed(catalog, plan.demand, started, gone, use.assembly, arrives, arrives),
+    )
+      == max(
         started_with(catalog.given, built, removed, catalog.terms_at(use.assembly), known_on),
         needed_by(
           catalog.given,
@@ -172,6 +233,7 @@ proof fn level_follows_demand(
       demand,
       started,
       gone,
+      today,
       book,
       built,
       removed,
