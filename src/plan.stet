@@ -97,8 +97,9 @@ fn Plan.total_by(self, catalog: Catalog, at: Size, day: Int, firm_until: Int) ->
   var total = @demand[at].total_by(max(arrives, firm_until))
   for done, use in entry.uses {
     invariant total
-      == @demand[at].reached_by(max(arrives, firm_until))
-        + for_builds(catalog, @demand, @started, @gone, entry.uses[..done], at, arrives)
+      == @demand[at].reached_by(max(arrives, firm_until)) + entry.uses[..done].sum(
+        each => for_builds(catalog, @demand, @started, @gone, each, at, arrives)
+      )
 
     assemblies = @builds.get(Question { part: use.assembly, day: min(arrives, @horizon) })
       else panic("the plan wasn't made for this question")

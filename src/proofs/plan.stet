@@ -23,28 +23,25 @@ spec fn needed(
   entry = catalog.entries[at]
   arrives = day + entry.terms.lead_days
   own = demand[at].reached_by(max(arrives, firm_until))
-  inside = for_builds(catalog, demand, started, gone, entry.uses, at, arrives)
+  inside = entry.uses.sum(use => for_builds(catalog, demand, started, gone, use, at, arrives))
   packs_after(gone[at], own + inside, entry.terms.pack_size)
 }
 
-// The units of the part at this position that go into the builds which have to start by `day`.
+// The units of the part at this position that go into one assembly's builds up to `day`.
 spec fn for_builds(
   catalog: Catalog,
   demand: [Timeline],
   started: [Quantity],
   gone: [Quantity],
-  uses: [Use],
+  use: Use,
   at: Size,
   day: Int,
 ) -> Int {
   decreases (at, 0)
 
-  uses.sum(use => if use.assembly < at and use.assembly < started.size {
-    use.quantity
-      * max(started[use.assembly], needed(catalog, demand, started, gone, use.assembly, day, day))
-  } else {
-    0
-  })
+  if use.assembly >= at or use.assembly >= started.size { return 0 }
+  use.quantity
+    * max(started[use.assembly], needed(catalog, demand, started, gone, use.assembly, day, day))
 }
 
 pub spec fn Plan.required(self, catalog: Catalog, at: Size, ordered: Int, day: Int) -> Int {
