@@ -309,9 +309,11 @@ Below, *committed* stock is what had to be ordered: the claimed units, less thos
   assembly is paid for whole, whenever its components were bought.
 - Loose units are paid for only if they were required on top of those that were delivered, are
   inside committed assemblies, or have been removed since.
-- A unit that's marked `built_in` is paid for by itself only if it fits in a rejected assembly that
-  wasn't started before it was ordered. That doesn't show that it's really in that one, as Limits
-  says.
+- Of the `built_in` units that were ordered from any day on, no more are judged as loose ones than
+  go into the unmarked assemblies that were started from that day on. The room that committed
+  assemblies and older built-in ones take of that is counted by a formula, which the code is proved
+  to follow. None of this shows which assembly a unit is really in, so one can still be paid for
+  twice, as Limits says.
 - A part's payable units, with those inside committed assemblies, are never more than the claim's
   unmarked lots come to. So marking lots as `built_in` adds nothing to that total.
 - Stock that's listed in `paid_before` is never charged again, loose or inside an assembly.
@@ -326,7 +328,8 @@ Below, *committed* stock is what had to be ordered: the claimed units, less thos
 
 The claims are at the top of `assess`, in src/liability.stet, and the public `assess` is proved to
 give the same answer or problem for every case. src/rules.stet spells the claims out, in terms that
-src/terms.stet defines, and the lemmas are in src/proofs/.
+src/terms.stet defines, and the lemmas are in src/proofs/. The bound on built-in units follows from
+those rules, in src/laws.stet.
 
 **Proved** of what's required of a lot, in src/laws.stet:
 
@@ -357,8 +360,9 @@ units.
   of a removed pack.
 - That ordering just what was forecast changes no answer, and that later orders and cancellations
   don't change which of the earlier lots' units are committed.
-- That a supplier gains nothing by listing built-in lots beside rejected assemblies that are too old
-  to hold them.
+- That the formula for room comes to the same as giving each built-in unit a place in a rejected
+  assembly that wasn't started before it was ordered, and that a supplier gains nothing by rejected
+  assemblies that are too old to hold its built-in lots.
 - That summing up older history changes no answer.
 - The order of the lines, and leaving out a part that's neither claimed nor credited.
 - Reading JSON, printing the tables and JSON, the wording of the reasons, and the exit codes.

@@ -1,10 +1,12 @@
 // What follows from the terms in src/terms.stet, by which `assess` is proved to judge every lot. A
 // slip in those terms could leave the rules true and still do harm, so these rule some harms out.
 import time { epoch_day }
+import ./assessment { Line }
 import ./builds { Build }
-import ./cancellation { Cancellation, Lot, Order, Part }
+import ./cancellation { Cancellation, Count, Lot, Order, Part }
+import ./rules { judged_lots }
 import ./terms {
-  Book, Removed, book_of, closed_until, demand_by, empty_book, forecast_by, is_closed,
+  Book, Removed, book_of, closed_until, contained, demand_by, empty_book, forecast_by, is_closed,
   last_covered_day, needed_by, on_order, removed_as_of, required_by, required_on_its_day,
 }
 import ./timeline { last_day }
@@ -147,4 +149,33 @@ pub proof fn others_cover_their_own_day(
   require given.closed_days.is_empty() or not terms.components.is_empty()
   claim required_on_its_day(given, built, terms, lot)
     == required_for(given, built, terms, lot, epoch_day(lot.ordered))
+}
+
+// The unmarked lots that were ordered or started on `day` or later.
+pub spec fn unmarked_since(given: Cancellation, day: Int) -> [Count] {
+  given.claimed
+    .filter(lot => not lot.built_in and epoch_day(lot.ordered) >= day)
+    .map(lot => Count { part: lot.part, quantity: lot.quantity })
+}
+
+// Counts the units of these lots that were ordered on `day` or later, and are or aren't marked.
+pub spec fn units_since(lots: [Lot], built_in: Bool, day: Int) -> Int {
+  lots.sum(lot => {
+    if lot.built_in == built_in and epoch_day(lot.ordered) >= day { lot.quantity } else { 0 }
+  })
+}
+
+// Rule 16. Of the built-in units that were ordered from some day on, no more are judged than go
+// into the unmarked assemblies that were started from that day on, at any depth.
+pub proof fn older_assemblies_hold_nothing(
+  given: Cancellation,
+  built: [Build],
+  lines: [Line],
+  terms: Part,
+  day: Int,
+) {
+  claim units_since(judged_lots(given, built, lines, terms), true, day)
+    <= contained(given.parts, unmarked_since(given, day), terms, given.parts.size)
+
+  newest_fit(given, built, lines, terms, lots_of(given, terms.name), 0, day, given.parts.size)
 }

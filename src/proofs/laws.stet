@@ -1,7 +1,9 @@
 part of laws
 
 import time { Date }
-import ../terms { called_for, standing }
+import ../cancellation { oldest_first }
+import ../rules { fitting, ordered_by, rejected_from, room_for, unmarked_in, used_up, with_newest }
+import ../terms { called_for, counted, lots_of, standing }
 
 proof fn orders_were_known(orders: [Order], today: Int, product: Str, known_on: Int, day: Int) {
   require known_on <= today
@@ -184,5 +186,122 @@ proof fn requirement_rises(
       firm,
       levels,
     )
+  }
+}
+
+proof fn older_lots_come_to_less(
+  given: Cancellation,
+  built: [Build],
+  terms: Part,
+  lots: [Lot],
+  used: Int,
+  day: Int,
+) {
+  decreases lots.size
+
+  spec older = ordered_by(lots, day - 1)
+  claim fitting(given, built, terms, older, :required, used)
+    <= fitting(given, built, terms, lots, :required, used)
+  claim unmarked_in(lots) - unmarked_in(older) == units_since(lots, false, day)
+
+  if lots.size > 0 {
+    older_lots_come_to_less(given, built, terms, lots[..lots.size - 1], used, day)
+  }
+}
+
+proof fn unmarked_lots_are_kept(
+  given: Cancellation,
+  built: [Build],
+  lines: [Line],
+  terms: Part,
+  lots: [Lot],
+  taken: Int,
+  since: Int,
+  day: Int,
+  levels: Size,
+) {
+  require since <= day
+  decreases lots.size
+  claim units_since(with_newest(given, built, lines, terms, lots, taken, levels), false, day)
+    <= units_since(lots, false, since)
+
+  if lots.last() is some(newest) {
+    room = room_for(given, built, lines, terms, epoch_day(newest.ordered), levels)
+    kept = if newest.built_in { min(newest.quantity, max(room - taken, 0)) } else { 0 }
+    older = lots[..lots.size - 1]
+    unmarked_lots_are_kept(given, built, lines, terms, older, taken + kept, since, day, levels)
+  }
+}
+
+proof fn unmarked_lots_are_counted(given: Cancellation, name: Str, day: Int) {
+  claim units_since(lots_of(given, name), false, day) == counted(unmarked_since(given, day), name)
+
+  filter_sum(
+    oldest_first(given.claimed),
+    lot => lot.part == name,
+    lot => if not lot.built_in and epoch_day(lot.ordered) >= day { lot.quantity } else { 0 },
+  )
+  permutation_sum(oldest_first(given.claimed), given.claimed, lot => if lot.part == name {
+    if not lot.built_in and epoch_day(lot.ordered) >= day { lot.quantity } else { 0 }
+  } else {
+    0
+  })
+}
+
+proof fn room_is_in_newer_lots(
+  given: Cancellation,
+  built: [Build],
+  lines: [Line],
+  terms: Part,
+  since: Int,
+  day: Int,
+  levels: Size,
+) {
+  require since <= day
+  decreases levels
+
+  spec newer = unmarked_since(given, since)
+  claim room_for(given, built, lines, terms, day, levels)
+    <= contained(given.parts, newer, terms, levels)
+
+  if levels > 0 {
+    above: Size = levels - 1
+    prove every assembly in given.parts {
+      rejected_from(given, built, lines, assembly, day, above)
+        <= counted(newer, assembly.name) + contained(given.parts, newer, assembly, above)
+    } by {
+      claimed = lots_of(given, assembly.name)
+      judged = with_newest(given, built, lines, assembly, claimed, 0, above)
+      room_is_in_newer_lots(given, built, lines, assembly, since, day, above)
+      older_lots_come_to_less(given, built, assembly, judged, used_up(given, lines, assembly), day)
+      unmarked_lots_are_kept(given, built, lines, assembly, claimed, 0, since, day, above)
+      unmarked_lots_are_counted(given, assembly.name, since)
+    }
+  }
+}
+
+proof fn newest_fit(
+  given: Cancellation,
+  built: [Build],
+  lines: [Line],
+  terms: Part,
+  lots: [Lot],
+  taken: Int,
+  day: Int,
+  levels: Size,
+) {
+  decreases lots.size
+  claim units_since(with_newest(given, built, lines, terms, lots, taken, levels), true, day)
+    <= max(contained(given.parts, unmarked_since(given, day), terms, levels) - taken, 0)
+
+  if lots.last() is some(newest) {
+    ordered = epoch_day(newest.ordered)
+    if ordered >= day {
+      room_is_in_newer_lots(given, built, lines, terms, day, ordered, levels)
+    }
+
+    room = room_for(given, built, lines, terms, ordered, levels)
+    kept = if newest.built_in { min(newest.quantity, max(room - taken, 0)) } else { 0 }
+    newest_fit(given, built, lines, terms, lots[..lots.size - 1], taken + kept, day, levels)
   }
 }
