@@ -72,8 +72,9 @@ fn settle(given: Cancellation, catalog: Catalog, guess: [Build]) -> Round {
   var built = copy guess, settled: Size = 0
   spec var last = Working { given, built, catalog, facts: [], rulings: [], lines: [] }
   loop {
-    invariant settled <= catalog.entries.size
     invariant identical(last.given, given) and identical(last.catalog, catalog)
+
+    // The last round found the builds that it assumed for the parts that have settled.
     invariant settled == 0 or last.has_settled(built, settled - 1)
     decreases catalog.entries.size - settled
 

@@ -63,11 +63,8 @@ pub fn Plan.new(
   proved require every timeline in demand { timeline.is_over_by(horizon) }
   claim if succeeds { result.is_from(catalog, old demand, started, gone) }
 
-  spec given = demand
   var plan = Plan { demand, started, gone, horizon, builds: Map() }
   for question in behind {
-    invariant plan.is_from(catalog, given, started, gone)
-
     // The firm window plays no part here. It lets the supplier finish goods early, but it doesn't
     // require any component to be bought sooner.
     planned = plan.total_by(catalog, question.part, question.day, firm_until: question.day)

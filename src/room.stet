@@ -30,9 +30,7 @@ fn room_on(uses: [Use], earlier: [Ruling], day: Int) -> Room {
   claim result == room_since(uses, earlier, day)
 
   var room: Room = 0
-  for done, use in uses {
-    invariant room == room_since(uses[..done], earlier, day)
-
+  for use in uses {
     more = earlier[use.assembly].rejects.since(day).checked_mul(use.quantity) else most_room
     room += min(more, most_room - room)
   }
@@ -103,7 +101,6 @@ fn tallies_of(judged: [Purchase], used: Quantity, uses: [Use], earlier: [Ruling]
   var tally = Tally { left: most_room, unmarked: 0, committed: 0 }, tallies: List<Tally> = [tally]
   for at, each in judged {
     invariant tally.is_of(judged[..at], used, uses, earlier) and tallies.size == at + 1
-    invariant every count, older in tallies { older.is_of(judged[..count], used, uses, earlier) }
 
     if each.is_built_in {
       tally.left = min(tally.left, room_on(uses, earlier, each.day)) - each.quantity
@@ -145,6 +142,5 @@ fn Rejects.since(self, day: Int) -> Room {
   claim result == @started_since(day)
 
   at = @steps.partition_point(step => step.day < day)
-  proof first_is_found(@steps, day, at)
   if at == @steps.size { 0 } else { @steps[at].units }
 }

@@ -92,7 +92,6 @@ pub fn Timeline.new(dues: [Due], today: Int) -> Timeline {
 
   var opening: Quantity = 0, later = List<Due>()
   for at, due in dues {
-    invariant every each in later { each.day > today }
     invariant every day: AnyDay {
       opening + due_by(later, day.number) == due_by(dues[..at], max(day.number, today))
     }
@@ -113,7 +112,6 @@ fn with_opening(opening: Quantity, take dues: List<Due>) -> Timeline {
   dues.sort_by_int(due => due.day)
   var totals = List<Due>(), so_far: Quantity = opening
   for at, due in dues {
-    invariant so_far == opening + dues[..at].sum(each => each.quantity)
     invariant so_far == (totals.last()?.quantity else opening)
     invariant every total in totals { at > 0 and total.day <= dues[at - 1].day }
     invariant every day: AnyDay {

@@ -179,8 +179,6 @@ proof fn no_unit_is_built_in(
 ) {
   require are_purchases_of(given, built, terms, lots_of(given, terms.name), purchases)
   claim has_built_in(given) or every each in purchases { not each.is_built_in }
-
-  permutation_has_same_items(oldest_first(given.claimed), given.claimed)
 }
 
 proof fn lots_are_claimed(given: Cancellation, name: Str) {

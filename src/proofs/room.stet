@@ -94,8 +94,6 @@ pub proof fn rooms_agree(
   } by {
     fits_agree(made_by(judged, day.number - 1), uses, one, other, 0)
   }
-
-  fits_agree(purchases, uses, one, other, 0)
 }
 
 proof fn fits_agree(
@@ -115,7 +113,6 @@ proof fn fits_agree(
   claim room_after(purchases, uses, one) == room_after(purchases, uses, other)
 
   if purchases.last() is some(last) {
-    prove room_since(uses, one, last.day) == room_since(uses, other, last.day)
     kept = min(last.quantity, max(room_since(uses, one, last.day) - taken, 0))
     older = purchases[..purchases.size - 1]
     fits_agree(older, uses, one, other, if last.is_built_in { taken + kept } else { taken })
@@ -241,7 +238,6 @@ pub proof fn rejects_fit(
     older_units_fit(made_by(judged, day.number - 1), used, uses, earlier, most)
   }
 
-  prove room_since(uses, earlier, 0) <= most
   judged_units_fit(purchases, uses, earlier, most, 0)
   older_units_fit(judged, used, uses, earlier, most)
 }
@@ -278,7 +274,6 @@ proof fn older_units_fit(judged: [Purchase], used: Int, uses: [Use], earlier: [R
   claim committed_units(judged, used) <= judged.sum(each => each.quantity)
 
   if judged.last() is some(last) {
-    prove room_since(uses, earlier, last.day) <= most
     older_units_fit(judged[..judged.size - 1], used, uses, earlier, most)
   }
 }
