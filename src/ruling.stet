@@ -98,7 +98,13 @@ fn rule_on(facts: Facts, earlier: [Ruling]) -> Ruling {
     other_use: offsets.other_use - netting.subtracted.other_use,
   }
 
-  Ruling { judged, commitment, rejects, netting, gross, is_cut }
+  ruling = Ruling { judged, commitment, rejects, netting, gross, is_cut }
+
+  // Without these steps the claim takes a long search.
+  prove applies_offsets(facts, earlier, ruling)
+  prove is_counted_once(facts, ruling)
+  prove has_its_rejects(facts, earlier, ruling)
+  ruling
 }
 
 // Converts the assemblies' counts to units of a part that they hold.

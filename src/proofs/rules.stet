@@ -203,7 +203,12 @@ proof fn payments_were_required(working: Working, at: Size) {
   claim pays_nothing_early_or_late(working.given, working.built, working.lines, terms)
 
   lots = lots_of(working.given, terms.name)
-  counts_agree(working, at)
+  gross = working.rulings[at].gross
+  prove used_up(working.given, working.lines, terms) + working.rulings[at].commitment.committed
+      == gross.delivered + gross.committed by {
+    counts_agree(working, at)
+  }
+
   sums_agree(working.given, working.built, terms, lots, working.facts[at].purchases)
 }
 
