@@ -133,7 +133,7 @@ def a_year_of_weekly_forecasts():
 def a_long_chain_of_assemblies():
     depth = 100_000
     parts = [part(f"a{at}", 2, 0, [f"a{at + 1}"]) for at in range(depth)] + [part(f"a{depth}", 1, 9)]
-    answer = assess("a long chain of assemblies", {
+    case = {
         "cut_on": date(5),
         "parts": parts,
         "forecasts": [
@@ -142,8 +142,14 @@ def a_long_chain_of_assemblies():
         ],
         "delivered": [],
         "claimed": [{"part": f"a{depth}", "ordered": date(0), "quantity": 10}],
-    })
-    assert answer["payment"] == 7
+    }
+    assert assess("a long chain of assemblies", case)["payment"] == 7
+
+    # Each of these lots looks a different number of days ahead at every level above it. Those from
+    # the seventh level down are in time, and seven of them fill the demand.
+    case["parts"] = [each | {"lead_days": 1} for each in parts]
+    case["claimed"] = [{"part": each["name"], "ordered": date(1), "quantity": 1} for each in parts]
+    assert assess("the same, with a lot at each level", case)["payment"] == 14
 
 
 a_year_of_weekly_forecasts()
