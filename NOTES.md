@@ -4,7 +4,8 @@
 None.
 
 ## Rules that must always hold
-1. We never pay for a component twice, once loose and once inside an assembly.
+1. We never pay for a component twice, once loose and once inside an assembly, as far as the case's
+   marks and dates can show it.
 2. We never pay for stock that was ordered before the lead time required it, or after the cut. A
    purchase that falls due on a closed day is required from the last open day before.
 3. We never pay again for stock that we paid for in an earlier cancellation.

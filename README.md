@@ -375,11 +375,14 @@ unit. 4,000 have lead times of up to 400 days, and lots ordered within a few day
 6,000 have removed stock, and 4,000 of those have built-in lots too. In 3,000 about half of the
 parts go by order, and 4,000 have closed days. 10,000 are run again with their quantities
 multiplied, by up to five billion. A case with 21,200 parts, a year of weekly forecasts and 200,000
-lots takes under a second and 115 MB, with or without closed weekends. It takes two to four seconds
-if assemblies were started or orders were placed on each day of that year, and five to ten if stock
-was removed under each day too. With all of those, packs, and orders due on each day, it takes about
-twenty.
+lots takes under a second and 115 MB, with or without closed weekends. It takes about two seconds if
+assemblies were started or orders were placed on each day of that year, and five or six if stock was
+removed under each day too. With all of those, packs, and orders due on each day, it takes about
+ten. A case with 11,200 parts, three years of weekly forecasts and daily orders, and three lots of
+each part takes about two seconds and 240 MB.
 
-**Checked as it runs:** sums and products, so a case that doesn't fit in 64 bits is refused, and
-that each assembly was sorted ahead of its components, which only a bug could break. The units
-inside rejected assemblies may be any number: their count stops at 2^126, which no claim can fill.
+**Checked as it runs:** sums and products, so a case is refused if a number that it needs doesn't
+fit in 64 bits. The units inside rejected assemblies may be any number: their count stops at 2^126,
+which no claim can fill. Three more checks could fail only by a bug: that each assembly was sorted
+ahead of its components, that each day's plan covers all that its lots depend on, and that no room
+is negative.

@@ -1,5 +1,8 @@
 # Reviews
 
+Bugs 1 to 4 and gap 1 have since been dealt with, and README.md has the rules and the limits that
+remain. The other gaps stand as the program answers them.
+
 ## 2027-01-09, at b266646
 
 One bug, and some gaps for the owner to decide. In the examples, all dates are in 2026. A lamp costs
