@@ -49,6 +49,14 @@ pub fn net(
   claim result.subtracted.returnable <= offsets.returnable
   claim result.not_cut == 0 or not is_cut
 
+  // Each offset takes as much as it can of what the ones before it have left.
+  spec taken = result.subtracted
+  spec unpaid = committed - taken.paid_before
+  claim taken.paid_before == min(committed, offsets.paid_before - result.credited)
+  claim taken.still_needed == min(unpaid, offsets.still_needed)
+  claim taken.other_use == min(unpaid - taken.still_needed, offsets.other_use)
+  claim taken.returnable == min(unpaid - taken.still_needed - taken.other_use, offsets.returnable)
+
   // Units of a part are all alike. The paid ones are taken to be loose ones that nobody wants, and
   // then ones inside the assemblies, which leaves the most loose stock to be used or returned.
   var unwanted: Quantity = committed

@@ -76,12 +76,12 @@ fn rule_on(facts: Facts, earlier: [Ruling]) -> Ruling {
   judged = left_to_judge(facts.purchases, facts.uses, earlier)
   shut_in = built_in_total(facts.purchases) - built_in_total(judged)
   commitment = commitment_of(judged, delivered, above.committed, shut_in)
-  rejects = if facts.may_hold_built_in {
-    Rejects(judged, plus(delivered, above.committed), facts.uses, earlier)
-  } else {
-    Rejects.empty()
+  prove commitment.committed <= judged.sum(each => most_that_counts(each, 0))
+  prove commitment.committed == 0 or any each in facts.purchases {
+    delivered + above.committed + commitment.committed <= each.required.so_far
   }
 
+  rejects = rejects_of(facts, earlier, judged, plus(delivered, above.committed))
   netting = net(commitment.committed, above.charged, offsets, is_cut)
 
   // Paid units may also be inside assemblies that aren't charged for. Any that aren't there either
@@ -98,13 +98,15 @@ fn rule_on(facts: Facts, earlier: [Ruling]) -> Ruling {
     other_use: offsets.other_use - netting.subtracted.other_use,
   }
 
-  ruling = Ruling { judged, commitment, rejects, netting, gross, is_cut }
+  Ruling { judged, commitment, rejects, netting, gross, is_cut }
+}
 
-  // Without these steps the claim takes a long search.
-  prove applies_offsets(facts, earlier, ruling)
-  prove is_counted_once(facts, ruling)
-  prove has_its_rejects(facts, earlier, ruling)
-  ruling
+// Only a built-in lot needs these, so a claim that has none is spared the work.
+fn rejects_of(facts: Facts, earlier: [Ruling], judged: [Purchase], used: Quantity) -> Rejects {
+  proved require is_oldest_first(judged)
+  claim if succeeds { are_rejects_of(facts, earlier, judged, used, result) }
+
+  if facts.may_hold_built_in { Rejects(judged, used, facts.uses, earlier) } else { Rejects.empty() }
 }
 
 // Converts the assemblies' counts to units of a part that they hold.
@@ -207,10 +209,20 @@ pub spec fn judges_what_has_room(facts: Facts, earlier: [Ruling], ruling: Ruling
 
 pub spec fn has_its_rejects(facts: Facts, earlier: [Ruling], ruling: Ruling) -> Bool {
   used = ruling.gross.delivered + held(facts.uses, earlier, gross => gross.committed)
+  are_rejects_of(facts, earlier, ruling.judged, used, ruling.rejects)
+}
+
+spec fn are_rejects_of(
+  facts: Facts,
+  earlier: [Ruling],
+  judged: [Purchase],
+  used: Int,
+  rejects: Rejects,
+) -> Bool {
   every day: AnyDay {
-    ruling.rejects.started_since(day.number)
+    rejects.started_since(day.number)
       == if facts.may_hold_built_in {
-        rejected_since(ruling.judged, used, facts.uses, earlier, day.number)
+        rejected_since(judged, used, facts.uses, earlier, day.number)
       } else {
         0
       }
