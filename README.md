@@ -207,8 +207,8 @@ in all that follows, so a lapse or a canceled order can lower a product's total 
 **What had to be ordered.** A product has to be started its lead time before it's due, and each
 component has to be ordered its own lead time before that, down through the parts lists. A finished
 good is also committed once it's within its firm window. Running totals are rounded up to whole
-packs. Each lot is judged by the demand that stood on the day that it was ordered, after the
-older lots and what deliveries have used.
+packs. Each lot is judged by the demand that stood at the end of the day that it was ordered, or of
+the day before if that requires more, after the older lots and what deliveries have used.
 
 A committed assembly keeps its components from the day that it was started, even if the forecasts
 then drop it or put it off. If that leaves other demand short of a component, the units inside the
@@ -286,6 +286,20 @@ payable assemblies are credited at their own price.
   one that's in a rejected assembly.
 - An unmarked lot is taken to be loose. If its units are really inside a claimed assembly, they're
   paid for twice when the supplier bought so few that the requirement has room for both.
+- A forecast must leave out our overdue orders. If it carries one forward to a later day, both
+  count, and the components for those units can be paid for twice.
+- Collecting paid stock late can revive a rejected lot. If the supplier buys more while it still
+  holds ours, the next cut rejects that many. Once we've collected ours, a later cut of the product
+  pays for the new lot, even if it cuts just one unit.
+- Canceling an order lowers nothing while the latest forecast still covers its units, so their stock
+  is `still_needed`. To cancel that demand, issue a lower forecast on the same day.
+- A case has one parts list, lead time, pack size and price for each part, for its whole history. If
+  those terms changed, stock that was rightly ordered under the old ones can be rejected.
+- A lot that's ordered on the day of the cut may follow the demand from before the cut, and covers
+  all the closed days that follow, even those after the cut. So if a shutdown begins the next day, a
+  supplier that already knows of the cut can order for the whole shutdown and be paid.
+- Depth costs time. A chain of 5,000 assemblies, with a lot at each level and two years of demand,
+  takes about four seconds.
 
 ## What's proved, and what's only tested
 
@@ -293,8 +307,7 @@ payable assemblies are credited at their own price.
 
 The other proofs go by the case as it was given. They show that the code follows the rules above,
 and not that those rules are fair to every real history. In particular, packs are counted from the
-first demand in the case, so it has to go back to the start. Limits and [REVIEWS.md](REVIEWS.md)
-have the known gaps.
+first demand in the case, so it has to go back to the start. Limits has the known gaps.
 
 Below, *committed* stock is what had to be ordered: the claimed units, less those that are
 `after_cut`, `beyond_forecast`, `too_early` or `inside_assemblies`. "Inside" means at any depth.

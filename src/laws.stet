@@ -13,7 +13,7 @@ import ./timeline { last_day }
 
 part proofs/laws
 
-// Rule 10. The demand covers all of our standing orders. It's either those alone, or one forecast
+// Rule 9. The demand covers all of our standing orders. It's either those alone, or one forecast
 // with just the orders that were due before it was issued.
 pub proof fn demand_counts_once(book: Book, terms: Part, known_on: Int, day: Int) {
   require terms.by_order
@@ -36,7 +36,7 @@ pub spec fn listed_on(orders: [Order], day: Int) -> [Order] {
   older + [if is_canceled_later { Order { ..last, canceled_on: none } } else { last }]
 }
 
-// Rule 11. What's required of a lot is the same without all that was placed or canceled later.
+// Rule 10. What's required of a lot is the same without all that was placed or canceled later.
 pub proof fn later_orders_change_nothing(
   parts: [Part],
   book: Book,
@@ -100,7 +100,7 @@ pub spec fn required_for(
   required_by(given.parts, book_of(given), built, removed, terms, ordered, day)
 }
 
-// Rule 12. If vendors are open on a later day, a lot is in time for no more than had to be ordered
+// Rule 2. If vendors are open on a later day, a lot is in time for no more than had to be ordered
 // before that day.
 pub proof fn what_can_wait_is_too_early(
   given: Cancellation,
@@ -139,7 +139,7 @@ pub proof fn what_cannot_wait_is_in_time(
   requirement_rises(given, built, terms, lot, day, closed_until(given.closed_days, ordered))
 }
 
-// Rule 13. With no closed days, or for an assembly, a lot is in time for just its own day.
+// Rule 2. With no closed days, or for an assembly, a lot is in time for just its own day.
 pub proof fn others_cover_their_own_day(
   given: Cancellation,
   built: [Build],
@@ -165,7 +165,7 @@ pub spec fn units_since(lots: [Lot], built_in: Bool, day: Int) -> Int {
   })
 }
 
-// Rule 16. Of the built-in units that were ordered from some day on, no more are judged than go
+// Rule 1. Of the built-in units that were ordered from some day on, no more are judged than go
 // into the unmarked assemblies that were started from that day on, at any depth.
 pub proof fn older_assemblies_hold_nothing(
   given: Cancellation,

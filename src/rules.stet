@@ -56,7 +56,7 @@ pub spec fn keeps_the_rules(given: Cancellation, built: [Build], lines: [Line]) 
   }
 }
 
-// Rule 15. No case is assessed if more of a part was delivered than its own demand, past and
+// Rule 12. No case is assessed if more of a part was delivered than its own demand, past and
 // future.
 pub spec fn has_demand_for_deliveries(given: Cancellation, terms: Part) -> Bool {
   undelivered(given, terms) >= 0
@@ -80,7 +80,7 @@ pub spec fn has_its_builds(
   }
 }
 
-// Rule 16. A part's loose units, and as many of its built-in ones as fit in the rejected assemblies
+// Rule 1. A part's loose units, and as many of its built-in ones as fit in the rejected assemblies
 // by their dates.
 pub spec fn judged_lots(given: Cancellation, built: [Build], lines: [Line], terms: Part) -> [Lot] {
   with_newest(given, built, lines, terms, lots_of(given, terms.name), 0, given.parts.size)
@@ -198,7 +198,7 @@ pub spec fn counts_once(given: Cancellation, built: [Build], lines: [Line], term
   }
 }
 
-// Rule 9. A built-in lot adds nothing to the supplier's stock, since its units are inside other
+// Rule 1. A built-in lot adds nothing to the supplier's stock, since its units are inside other
 // lots. That stock covers both the payable units and all that are inside committed assemblies.
 pub spec fn pays_for_no_more_than_there_is(
   given: Cancellation,
