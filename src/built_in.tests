@@ -1,18 +1,14 @@
 // Claims that list the components of their assemblies too, in case the assemblies are rejected.
-import ./assessment { Money, Rejected }
+import ./assessment { Assessment, Money, Rejected }
 import ./cancellation { Cancellation, Component, Lot, Part }
 import ./liability { assess }
-import ./samples { april, built_in, day, february, forecast, january, lamp_and_bulb, lot, march }
+import ./samples {
+  april, built_in, day, february, forecast, january, lamp_and_bulb, lamps, lot, march,
+}
 
-// The bulbs for 100 lamps had to be ordered on 6 March, and the lamps started on 26 March.
-fn lamps(claimed: [Lot]) -> Cancellation {
-  Cancellation {
-    cut_on: day(march(28)),
-    parts: lamp_and_bulb(),
-    forecasts: [forecast("lamp", march(1), [(march(31), 100)]), forecast("lamp", march(28), [])],
-    delivered: [],
-    claimed,
-  }
+// Returns the rejected and payable units of each line.
+fn units_by_line(answer: Assessment) -> List<(Rejected, Int)> {
+  answer.lines.map(line => (line.rejected, Int(line.payable)))
 }
 
 test "the bulbs in lamps that are paid for aren't paid for too" {
@@ -36,7 +32,7 @@ test "the newest built-in bulbs stand for those in the rejected lamps" {
   expect answer.payment == 390
 }
 
-// The crates had to be started on 31 March, and their lamps and bulbs on the same days as above.
+// The crates had to be started on 31 March, their lamps on 26 March and their bulbs on 6 March.
 fn crates(issued: Int, wanted: Int, claimed: [Lot]) -> Cancellation {
   crate = Part {
     name: "crate",
@@ -61,7 +57,7 @@ test "built-in lamps that are paid for hold their bulbs, though their crates are
     built_in("bulb", march(6), 80),
   ]))
 
-  expect answer.lines.map(line => (line.rejected, line.payable))
+  expect units_by_line(answer)
     == [(Rejected { too_early: 10 }, 0), (Rejected {}, 40), (Rejected { inside_assemblies: 80 }, 0)]
   expect answer.payment == 400
 }
@@ -98,19 +94,18 @@ fn early_and_in_time(wanted: Int) -> Cancellation {
   given
 }
 
-fn outcome(given: Cancellation) -> (List<(Rejected, Int)>, Money) {
-  answer = assess(given)
-  (answer.lines.map(line => (line.rejected, Int(line.payable))), answer.payment)
-}
-
 test "bulbs aren't inside lamps that were started before they were ordered" {
   var given = early_and_in_time(200)
   lamp_line = (Rejected { too_early: 100 }, 100)
-  expect outcome(given)
-    == ([lamp_line, (Rejected { too_early: 200, inside_assemblies: 200 }, 0)], 1000)
+  both = assess(given)
+  expect units_by_line(both)
+    == [lamp_line, (Rejected { too_early: 200, inside_assemblies: 200 }, 0)]
+  expect both.payment == 1000
 
   _ = given.claimed.pop()
-  expect outcome(given) == ([lamp_line, (Rejected { inside_assemblies: 200 }, 0)], 1000)
+  newer = assess(given)
+  expect units_by_line(newer) == [lamp_line, (Rejected { inside_assemblies: 200 }, 0)]
+  expect newer.payment == 1000
 }
 
 test "they can be inside lamps that were started on the same day" {
@@ -118,27 +113,23 @@ test "they can be inside lamps that were started on the same day" {
     each((march(6), 200, 20, Money(1030)), (march(5), 220, 0, Money(1000)))
   var given = early_and_in_time(250)
   given.claimed.append([lot("lamp", started, 10), built_in("bulb", march(6), 20)])
-  expect outcome(given)
-    == (
-      [
-        (Rejected { too_early: 110 }, 100),
-        (Rejected { too_early: 200, inside_assemblies }, payable),
-      ],
-      payment,
-    )
+  answer = assess(given)
+  expect units_by_line(answer) == [
+    (Rejected { too_early: 110 }, 100),
+    (Rejected { too_early: 200, inside_assemblies }, payable),
+  ]
+  expect answer.payment == payment
 }
 
 test "a built-in lamp's own day counts, and not its crate's" {
   inside = early_and_in_time(200).claimed.map(each => Lot { ..each, built_in: true })
-  expect outcome(crates(january(1), 50, [lot("crate", march(30), 50)] + inside))
-    == (
-      [
-        (Rejected { too_early: 50 }, 0),
-        (Rejected { too_early: 100 }, 100),
-        (Rejected { too_early: 200, inside_assemblies: 200 }, 0),
-      ],
-      1000,
-    )
+  answer = assess(crates(january(1), 50, [lot("crate", march(30), 50)] + inside))
+  expect units_by_line(answer) == [
+    (Rejected { too_early: 50 }, 0),
+    (Rejected { too_early: 100 }, 100),
+    (Rejected { too_early: 200, inside_assemblies: 200 }, 0),
+  ]
+  expect answer.payment == 1000
 }
 
 test "a lamp that the claim doesn't list can be as new as its crate, and no newer" {

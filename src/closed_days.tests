@@ -1,33 +1,21 @@
 // Claims with lots that were ordered just before vendors closed. 6 March is a Friday.
-import ./assessment { Money, Rejected }
+import ./assessment { Rejected }
 import ./cancellation { Cancellation, Component, Lot, Part }
 import ./liability { assess }
 import ./samples {
-  april, built_in, canceled, day, forecast, lamp_and_bulb, lot, march, order, removal,
+  april, built_in, canceled, day, forecast, lamp_case, lot, march, order, outcome, removal,
 }
 
 // The bulbs for 100 lamps fall due on Sunday 8 March, and those for 50 more on the Monday.
 fn weekend(claimed: [Lot]) -> Cancellation {
-  Cancellation {
-    cut_on: day(march(31)),
-    parts: lamp_and_bulb(),
-    forecasts: [
-      forecast("lamp", march(1), [(april(2), 100), (april(3), 50)]),
-      forecast("lamp", march(31), []),
-    ],
-    delivered: [],
-    claimed,
-    closed_days: [day(march(7)), day(march(8))],
-  }
+  forecasts = [
+    forecast("lamp", march(1), [(april(2), 100), (april(3), 50)]),
+    forecast("lamp", march(31), []),
+  ]
+  Cancellation { ..lamp_case(forecasts, claimed), closed_days: [day(march(7)), day(march(8))] }
 }
 
 fn on_friday(bulbs: Int) -> Cancellation { weekend([lot("bulb", march(6), bulbs)]) }
-
-// The rejected and payable units of the first line, and the payment.
-fn outcome(given: Cancellation) -> (Rejected, Int, Money) {
-  answer = assess(given)
-  (answer.lines[0].rejected, answer.lines[0].payable, answer.payment)
-}
 
 test "a Friday's lot covers the weekend, but only if both of its days are closed" {
   var given = on_friday(200)

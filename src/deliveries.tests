@@ -1,24 +1,18 @@
 // Forecasts that leave out what was just delivered.
 import ./assessment { Rejected }
 import ./cancellation { Cancellation, Forecast, Lot }
-import ./generated { any_unchecked_cancellation, delivered_of, demand_after_cut }
+import ./generated { any_unchecked_cancellation, demand_after_cut }
 import ./liability { assess }
-import ./samples { april, count, day, forecast, lamp_and_bulb, lot, march }
+import ./samples { april, count, forecast, lamp_case, lot, march, units_of }
 
 // 100 lamps were delivered, and the last of the forecasts is the cut.
-fn lamps(forecasts: [Forecast], bulbs: Lot) -> Cancellation {
-  Cancellation {
-    cut_on: forecasts[forecasts.size - 1].issued,
-    parts: lamp_and_bulb(),
-    forecasts,
-    delivered: [count("lamp", 100)],
-    claimed: [bulbs],
-  }
+fn after_a_delivery(forecasts: [Forecast], bulbs: Lot) -> Cancellation {
+  Cancellation { ..lamp_case(forecasts, [bulbs]), delivered: [count("lamp", 100)] }
 }
 
 fn cut_to(demand: [(Int, Int)]) -> Cancellation {
   first = forecast("lamp", march(1), [(march(31), 100), (april(20), 100)])
-  lamps([first, forecast("lamp", march(31), demand)], lot("bulb", march(26), 200))
+  after_a_delivery([first, forecast("lamp", march(31), demand)], lot("bulb", march(26), 200))
 }
 
 test "a cut that leaves out the day's delivery is refused" {
@@ -34,7 +28,7 @@ fn revised_to(demand: [(Int, Int)]) -> Cancellation {
     forecast("lamp", march(31), demand),
     forecast("lamp", april(10), []),
   ]
-  lamps(forecasts, lot("bulb", april(5), 200))
+  after_a_delivery(forecasts, lot("bulb", april(5), 200))
 }
 
 test "so is an earlier forecast that does, but deliveries may just equal the demand" {
@@ -65,7 +59,11 @@ test "a case is refused for its deliveries just when some part has more of them 
     world = any_unchecked_cancellation(seed)
     overdrawn = world.parts
       .map(terms => {
-        (copy terms.name, delivered_of(world, terms.name), demand_after_cut(world, terms.name))
+        (
+          copy terms.name,
+          units_of(terms.name, world.delivered),
+          demand_after_cut(world, terms.name),
+        )
       })
       .filter(((_, delivered, demand)) => delivered > demand)
     _ = assess(world) catch problem {

@@ -8,7 +8,7 @@ import ./cancellation {
 }
 import ./model { demand, modeled }
 import ./quantities { Positive }
-import ./samples { canceled, count, day, forecast, lot, order, removal }
+import ./samples { canceled, count, day, forecast, lot, order, removal, removed_counts, units_of }
 
 const names: List<Text> = ["e", "b", "d", "a", "c"]
 const cut_day = 20
@@ -172,10 +172,6 @@ pub fn kept_orders(world: Cancellation, name: Str, due_by: Int = Int.max_value()
     .sum(each => if each.due.day_number() <= due_by { Int(each.quantity) } else { 0 })
 }
 
-pub fn delivered_of(world: Cancellation, name: Str) -> Int {
-  world.delivered.filter(each => each.part == name).sum(each => Int(each.quantity))
-}
-
 pub fn demand_after_cut(world: Cancellation, name: Str) -> Int {
   demand(world, name, world.cut_on.day_number(), Int.max_value())
 }
@@ -185,7 +181,7 @@ fn trim_deliveries(edit world: Cancellation) {
   for terms in copy world.parts {
     name = terms.name
     most = if terms.by_order { kept_orders(world, name) } else { demand_after_cut(world, name) }
-    listed = delivered_of(world, name)
+    listed = units_of(name, world.delivered)
     if listed <= most { continue }
     world.delivered.retain(each => each.part != name)
     world.delivered.push(count(name, most))
@@ -388,7 +384,7 @@ test "removed stock is as if delivered for lots up to its cut, and changes only 
       claimed: world.claimed.filter(each => each.ordered <= settled_on),
     }
 
-    delivered = world.delivered + world.removed.map(each => count(each.part, each.quantity))
+    delivered = world.delivered + removed_counts(world)
     var as_delivered = Cancellation { ..older, removed: [], delivered }
 
     // Deliveries need demand, and these lots are too old to be judged by the cut's.
@@ -436,7 +432,7 @@ test "an order that's placed or canceled later changes no verdict on a lot" {
 
 // Counts a part's own units, and those inside assemblies at any depth.
 fn with_contents(name: Str, parts: [Part], counts: [Count]) -> Int {
-  counts.filter(each => each.part == name).sum(each => Int(each.quantity)) + parts.sum(assembly => {
+  units_of(name, counts) + parts.sum(assembly => {
     assembly.components
       .filter(each => each.part == name)
       .sum(each => each.quantity * with_contents(assembly.name, parts, counts))
@@ -503,8 +499,7 @@ test "a claim that's sent again after it was paid is worth nothing" {
   for seed in 0..cases {
     var world = any_crowded(seed, crowd)
     for line in assess(world).lines {
-      held =
-        world.paid_before.filter(each => each.part == line.part).sum(each => Int(each.quantity))
+      held = units_of(line.part, world.paid_before)
       world.paid_before.retain(each => each.part != line.part)
       world.paid_before.push(count(line.part, max(held - line.credited, 0) + line.payable))
     }

@@ -1,23 +1,16 @@
 import ./assessment { Rejected }
 import ./cancellation { Component, Days, Part }
 import ./quantities { Quantity }
-import ./samples { count, day, forecast, lot, removal }
+import ./samples { count, day, forecast, lamp_case, lot, removal }
 
-// 100 lamps are due on day 100, and all are canceled on day 90. A lamp may be built from day 85,
-// and its two bulbs have to be ordered on day 65.
-fn lamps(claimed: [Lot]) -> Cancellation {
-  bulbs = [Component { part: "bulb", quantity: 2 }]
-  Cancellation {
-    cut_on: day(90),
-    parts: [
-      Part { name: "lamp", price: 10, lead_days: 5, firm_days: 15, components: bulbs },
-      Part { name: "torch", price: 8, lead_days: 5, components: bulbs },
-      Part { name: "bulb", price: 1.5, lead_days: 30 },
-    ],
-    forecasts: [forecast("lamp", 0, [(100, 100)]), forecast("lamp", 90, [])],
-    delivered: [],
-    claimed,
-  }
+// 100 lamps are due on day 100, and all are canceled on day 90. A lamp's firm window opens on day
+// 85, and its two bulbs have to be ordered on day 65. A torch holds two bulbs too.
+fn firm_lamps(claimed: [Lot]) -> Cancellation {
+  var given = lamp_case([forecast("lamp", 0, [(100, 100)]), forecast("lamp", 90, [])], claimed)
+  given.parts.push(Part { ..given.parts[0], name: "torch", price: 8 })
+  given.parts[0].firm_days = 15
+  given.parts[1].lead_days = 30
+  given
 }
 
 fn line_for(name: Str, cancellation: Cancellation) -> Line {
@@ -25,9 +18,11 @@ fn line_for(name: Str, cancellation: Cancellation) -> Line {
 }
 
 test "stock counts from the day it's required up to the day of the cut" {
-  expect line_for("bulb", lamps([lot("bulb", 64, 200)])).rejected == Rejected { too_early: 200 }
-  expect assess(lamps([lot("bulb", each(65, 90), 200)])).payment == 300
-  expect line_for("bulb", lamps([lot("bulb", 91, 200)])).rejected == Rejected { after_cut: 200 }
+  expect line_for("bulb", firm_lamps([lot("bulb", 64, 200)])).rejected
+    == Rejected { too_early: 200 }
+  expect assess(firm_lamps([lot("bulb", each(65, 90), 200)])).payment == 300
+  expect line_for("bulb", firm_lamps([lot("bulb", 91, 200)])).rejected
+    == Rejected { after_cut: 200 }
 }
 
 type Lamps = Int where 1 <= it <= 1_000_000_000
@@ -38,9 +33,9 @@ test "a day early is too early, however long the lead times" (
   bulb_days: Days,
   wanted: Lamps,
 ) {
-  var long = lamps([])
+  var long = firm_lamps([])
   long.parts[0] = Part { ..long.parts[0], lead_days: lamp_days, firm_days }
-  long.parts[2].lead_days = bulb_days
+  long.parts[1].lead_days = bulb_days
   long.cut_on = day(200_000)
   long.forecasts = [forecast("lamp", 0, [(200_000, wanted)]), forecast("lamp", 200_000, [])]
 
@@ -56,24 +51,24 @@ test "a day early is too early, however long the lead times" (
 }
 
 test "finished goods count from the start of the firm window" {
-  expect assess(lamps([lot("lamp", 84, 100)])).payment == 0
-  expect assess(lamps([lot("lamp", 85, 100)])).payment == 1000
+  expect assess(firm_lamps([lot("lamp", 84, 100)])).payment == 0
+  expect assess(firm_lamps([lot("lamp", 85, 100)])).payment == 1000
 }
 
 test "bulbs that are claimed both loose and in lamps are paid for once" {
-  twice = lamps([lot("bulb", 65, 200), lot("lamp", 85, 40)])
+  twice = firm_lamps([lot("bulb", 65, 200), lot("lamp", 85, 40)])
   expect line_for("bulb", twice).rejected == Rejected { inside_assemblies: 80 }
   expect assess(twice).payment == 580
 }
 
 test "the rest of the last pack is paid for, and a further pack isn't" {
-  var packed = lamps([lot("bulb", 65, 450)])
-  packed.parts[2].pack_size = 150
+  var packed = firm_lamps([lot("bulb", 65, 450)])
+  packed.parts[1].pack_size = 150
   expect line_for("bulb", packed).rejected == Rejected { beyond_forecast: 150 }
 }
 
 test "remaining forecasts, other uses and returns are subtracted" {
-  var reused = lamps([lot("bulb", 65, 200)])
+  var reused = firm_lamps([lot("bulb", 65, 200)])
   reused.forecasts[1] = forecast("lamp", 90, [(100, 10)])
   reused.forecasts.push(forecast("torch", 0, [(2_000_000, 15)]))
   reused.other_uses = [count("bulb", 7), count("torch", 1), count("bulb", 1)]
@@ -83,7 +78,7 @@ test "remaining forecasts, other uses and returns are subtracted" {
 }
 
 test "an overdue order is still needed until it's delivered" {
-  var overdue = lamps([lot("bulb", 65, 200)])
+  var overdue = firm_lamps([lot("bulb", 65, 200)])
   overdue.forecasts[0] = forecast("lamp", 0, [(80, 30), (100, 70)])
   expect line_for("bulb", overdue).rejected == Rejected { still_needed: 60 }
   overdue.delivered = [count("lamp", 30)]
@@ -92,14 +87,14 @@ test "an overdue order is still needed until it's delivered" {
 }
 
 test "demand that's only put off costs nothing" {
-  var delayed = lamps([lot("bulb", 65, 300)])
-  delayed.parts[2].pack_size = 150
+  var delayed = firm_lamps([lot("bulb", 65, 300)])
+  delayed.parts[1].pack_size = 150
   delayed.forecasts[1] = forecast("lamp", 90, [(400, 100)])
   expect line_for("bulb", delayed).rejected == Rejected { still_needed: 200, not_cut: 100 }
 }
 
 test "after a second cancellation, only the new stock is paid for" {
-  var second = lamps([lot("bulb", 65, 200), lot("bulb", 265, 300)])
+  var second = firm_lamps([lot("bulb", 65, 200), lot("bulb", 265, 300)])
   second.cut_on = day(290)
   second.forecasts.append([forecast("lamp", 200, [(300, 150)]), forecast("lamp", 290, [])])
   second.paid_before = [count("bulb", 200)]
@@ -110,7 +105,7 @@ test "after a second cancellation, only the new stock is paid for" {
 // The lamps were built on day 85. Torches are then forecast, their bulbs have to be ordered on day
 // 265, and they're canceled on day 290.
 fn torches_after_lamps(claimed: [Lot]) -> Cancellation {
-  var second = lamps([lot("lamp", 85, 100)] + claimed)
+  var second = firm_lamps([lot("lamp", 85, 100)] + claimed)
   second.cut_on = day(290)
   second.forecasts.append([forecast("torch", 200, [(300, 100)]), forecast("torch", 290, [])])
   second
@@ -127,14 +122,14 @@ test "the bulbs in canceled or postponed lamps don't stand in for those that tor
 }
 
 test "nor do the bulbs in lamps that a firm window let the supplier build early" {
-  var firm = lamps([lot("lamp", 40, 100), lot("bulb", 60, 200)])
+  var firm = firm_lamps([lot("lamp", 40, 100), lot("bulb", 60, 200)])
   firm.parts[0].firm_days = 60
   firm.forecasts.append([forecast("torch", 0, [(95, 100)]), forecast("torch", 90, [])])
   expect assess(firm).payment == 1300
 }
 
 test "removed lamps were started with those that remain, for lots up to the day of their cut" {
-  var firm = lamps([lot("lamp", 40, 1), lot("bulb", 60, 400)])
+  var firm = firm_lamps([lot("lamp", 40, 1), lot("bulb", 60, 400)])
   firm.parts[0].firm_days = 60
   firm.forecasts.append([forecast("torch", 0, [(95, 100)]), forecast("torch", 90, [])])
   firm.removed = [removal("lamp", 99, each(59, 60))]
@@ -143,7 +138,7 @@ test "removed lamps were started with those that remain, for lots up to the day 
 
 test "what torches need beyond the rest of the lamps' pack takes a whole further pack" {
   var packed = torches_after_lamps([lot("bulb", 65, 100), lot("bulb", 265, 300)])
-  packed.parts[2].pack_size = 300
+  packed.parts[1].pack_size = 300
   expect line_for("bulb", packed).payable == 400
 
   // The first pack would have been enough.
@@ -152,21 +147,21 @@ test "what torches need beyond the rest of the lamps' pack takes a whole further
 }
 
 test "lamps that were built early are no reason to order bulbs early" {
-  var firm = lamps([lot("lamp", 40, 100), lot("bulb", 64, 1000)])
+  var firm = firm_lamps([lot("lamp", 40, 100), lot("bulb", 64, 1000)])
   firm.parts[0].firm_days = 60
-  firm.parts[2].pack_size = 1000
+  firm.parts[1].pack_size = 1000
   expect line_for("bulb", firm).rejected == Rejected { too_early: 1000 }
 }
 
 test "bulbs that were left from canceled lamps, and went into torches, are paid for once" {
   var twice = torches_after_lamps([])
-  twice.parts[1].firm_days = 15
+  twice.parts[2].firm_days = 15
   twice.claimed = [lot("bulb", 65, 200), lot("torch", 285, 100)]
   expect line_for("bulb", twice).rejected == Rejected { inside_assemblies: 200 }
 }
 
 test "bulbs that were paid for are credited against the lamps that they went into" {
-  var built = lamps([lot("lamp", 85, 100)])
+  var built = firm_lamps([lot("lamp", 85, 100)])
   built.paid_before = [count("bulb", 60)]
   expect line_for("bulb", built).credit == 90 and assess(built).payment == 910
 
@@ -175,9 +170,9 @@ test "bulbs that were paid for are credited against the lamps that they went int
 }
 
 test "a payment that's too large to add up is refused" {
-  var costly = lamps([lot("lamp", 85, 50), lot("bulb", 65, 100)])
+  var costly = firm_lamps([lot("lamp", 85, 50), lot("bulb", 65, 100)])
   costly.parts[0].price = 9_000_000_000_000
-  costly.parts[2].price = 4_500_000_000_000
+  costly.parts[1].price = 4_500_000_000_000
   costly.forecasts[0] = forecast("lamp", 0, [(100, 20_000)])
   expect assess(costly).payment == 900_000_000_000_000
 
@@ -188,7 +183,7 @@ test "a payment that's too large to add up is refused" {
 
 test "the first and last dates are days like any other" {
   (first, last) = (-719_528, 2_932_896)
-  var ancient = lamps([lot("bulb", first, 200)])
+  var ancient = firm_lamps([lot("bulb", first, 200)])
   ancient.cut_on = day(first)
   ancient.forecasts = [forecast("lamp", first, [(first, 40), (last, 60)])]
   expect line_for("bulb", ancient).rejected == Rejected { too_early: 120, still_needed: 80 }
@@ -200,11 +195,11 @@ test "the first and last dates are days like any other" {
 }
 
 test "an empty claim costs nothing" {
-  expect assess(lamps([])) == Assessment { payment: 0, lines: [] }
+  expect assess(firm_lamps([])) == Assessment { payment: 0, lines: [] }
 }
 
 test "a name that isn't a part is refused wherever it is" {
-  var mistyped = lamps([])
+  var mistyped = firm_lamps([])
   match each(0..6) {
     0 => mistyped.claimed = [lot("blub", 65, 1)]
     1 => mistyped.delivered = [count("blub", 1)]

@@ -4,7 +4,7 @@ import ./cancellation { Cancellation }
 import ./generated { Crowd, any_crowded, kept_orders }
 import ./liability { assess }
 import ./model { demand }
-import ./samples { april, count, day, forecast, january, lamp_and_bulb, lot, march, order }
+import ./samples { april, count, day, forecast, january, lamp_case, lot, march, order }
 
 // Sums up each product's older history as README.md says, on a day that's `gap` ahead of the rest.
 // `since` is before the cut and every lot.
@@ -35,22 +35,18 @@ fn shortened(world: Cancellation, since: Int, gap: Int = 1) -> Cancellation {
 // January's lamps left 200 bulbs of their pack, which went into those of 31 March. So the next pack
 // had to be ordered on 5 April.
 fn after_january(ordered: Int, by_order: Bool) -> Cancellation {
-  var parts = lamp_and_bulb()
-  parts[0].by_order = by_order
-  parts[1].pack_size = 1000
+  forecasts = [
+    forecast("lamp", january(1), [(january(31), 400)]),
+    forecast("lamp", march(1), [(march(31), 100), (april(30), 250)]),
+    forecast("lamp", april(10), []),
+  ]
   orders = [order("lamp", january(1), january(31), 400), order("lamp", march(1), march(31), 100)]
-  Cancellation {
-    cut_on: day(april(10)),
-    parts,
-    forecasts: [
-      forecast("lamp", january(1), [(january(31), 400)]),
-      forecast("lamp", march(1), [(march(31), 100), (april(30), 250)]),
-      forecast("lamp", april(10), []),
-    ],
-    orders: orders.filter(_ => by_order),
-    delivered: [count("lamp", 500)],
-    claimed: [lot("bulb", ordered, 1000)],
-  }
+  var given = lamp_case(forecasts, [lot("bulb", ordered, 1000)])
+  given.parts[0].by_order = by_order
+  given.parts[1].pack_size = 1000
+  given.orders = orders.filter(_ => by_order)
+  given.delivered = [count("lamp", 500)]
+  given
 }
 
 test "a shortened history still shows where a pack ends" {

@@ -1,27 +1,27 @@
-import ./assessment { Money, Rejected }
+// Claims for parts that go by order.
+import ./assessment { Rejected }
 import ./cancellation { Cancellation, Component, Lot, Part }
 import ./liability { assess }
 import ./samples {
-  april, canceled, count, day, forecast, lamp_and_bulb, lot, march, order, removal,
+  april, canceled, count, day, forecast, lamp_case, lot, march, order, outcome, removal,
 }
 import ./quantities { Quantity }
 
 // Lamps go by order. 100 are forecast for 31 March and 100 for 30 April, and the cut is on 10
 // April. Their bulbs have to be ordered on 6 March and 5 April.
-fn lamps(orders: [Order], claimed: [Lot], delivered: Quantity = 0) -> Cancellation {
-  var parts = lamp_and_bulb()
-  parts[0].by_order = true
-  Cancellation {
-    cut_on: day(april(10)),
-    parts,
-    forecasts: [
-      forecast("lamp", march(1), [(march(31), 100), (april(30), 100)]),
-      forecast("lamp", april(10), []),
-    ],
+fn ordered_lamps(orders: [Order], claimed: [Lot], delivered: Quantity = 0) -> Cancellation {
+  forecasts = [
+    forecast("lamp", march(1), [(march(31), 100), (april(30), 100)]),
+    forecast("lamp", april(10), []),
+  ]
+  var given = Cancellation {
+    ..lamp_case(forecasts, claimed),
     orders,
     delivered: [count("lamp", delivered)],
-    claimed,
   }
+
+  given.parts[0].by_order = true
+  given
 }
 
 fn with_april_forecast(take given: Cancellation) -> Cancellation {
@@ -29,14 +29,9 @@ fn with_april_forecast(take given: Cancellation) -> Cancellation {
   given
 }
 
-fn outcome(given: Cancellation) -> (Rejected, Int, Money) {
-  answer = assess(given)
-  (answer.lines[0].rejected, answer.lines[0].payable, answer.payment)
-}
-
 fn took_less() -> Cancellation {
   bulbs = [lot("bulb", march(6), 80), lot("bulb", april(5), 200)]
-  lamps([order("lamp", march(20), march(31), 60)], bulbs, delivered: 60)
+  ordered_lamps([order("lamp", march(20), march(31), 60)], bulbs, delivered: 60)
 }
 
 test "forecast that we never ordered isn't still needed" {
@@ -49,14 +44,14 @@ test "it lapses when the next forecast is issued" {
 
 test "what we order beyond the forecast comes out of its later demand, until the next one" {
   orders = [order("lamp", march(2), march(31), 130)]
-  took_more = lamps(orders, [lot("bulb", april(5), 200)], delivered: 130)
+  took_more = ordered_lamps(orders, [lot("bulb", april(5), 200)], delivered: 130)
   expect outcome(took_more) == (Rejected { beyond_forecast: 60 }, 140, 210)
   expect outcome(with_april_forecast(took_more)) == (Rejected {}, 200, 300)
 }
 
 test "an order counts from the day that it's placed" {
   orders = [canceled(order("lamp", march(7), march(31), 150), april(10))]
-  var more = lamps(orders, [lot("bulb", march(6), 300)])
+  var more = ordered_lamps(orders, [lot("bulb", march(6), 300)])
   expect outcome(more) == (Rejected { too_early: 100 }, 200, 300)
   more.orders[0].placed = day(march(6))
   expect outcome(more) == (Rejected {}, 300, 450)
@@ -68,13 +63,13 @@ test "an overdue order can be canceled, and the cut cancels no order" {
     canceled(order("lamp", march(20), march(31), 80), april(10)),
     order("lamp", april(1), april(30), 30),
   ]
-  expect outcome(lamps(orders, [lot("bulb", march(6), 200), lot("bulb", april(5), 200)]))
+  expect outcome(ordered_lamps(orders, [lot("bulb", march(6), 200), lot("bulb", april(5), 200)]))
     == (Rejected { still_needed: 100 }, 300, 450)
 }
 
 test "with no forecasts, a canceled order is the cut, and its firm window applies" {
   orders = [canceled(order("lamp", march(1), april(20), 100), april(10))]
-  var firm = lamps(orders, [lot("lamp", april(5), 10), lot("lamp", april(6), 40)])
+  var firm = ordered_lamps(orders, [lot("lamp", april(5), 10), lot("lamp", april(6), 40)])
   firm.forecasts = []
   firm.parts[0].firm_days = 14
   expect outcome(firm) == (Rejected { too_early: 10 }, 40, 400)
@@ -86,29 +81,29 @@ test "with no forecasts, a canceled order is the cut, and its firm window applie
 test "a lot may follow an order on the day that it's canceled, and no later" {
   (canceled_on, payable) = each((march(5), 200), (march(6), 300))
   orders = [canceled(order("lamp", march(2), march(31), 150), canceled_on)]
-  expect outcome(lamps(orders, [lot("bulb", march(6), 300)])).1 == payable
+  expect outcome(ordered_lamps(orders, [lot("bulb", march(6), 300)])).1 == payable
 }
 
 test "an order that's placed and canceled on one day never stands" {
   orders = [canceled(order("lamp", march(6), march(31), 150), march(6))]
-  expect outcome(lamps(orders, [lot("bulb", march(6), 300)])).1 == 200
+  expect outcome(ordered_lamps(orders, [lot("bulb", march(6), 300)])).1 == 200
 }
 
 test "an order that's due before or after its forecast units still counts once" {
   orders = [canceled(order("lamp", march(1), each(march(1), april(3), april(10)), 100), april(10))]
-  expect outcome(lamps(orders, [lot("bulb", april(4), 999)]))
+  expect outcome(ordered_lamps(orders, [lot("bulb", april(4), 999)]))
     == (Rejected { beyond_forecast: 599, too_early: 200 }, 200, 300)
 }
 
 test "with no orders, the forecast lapses even at a cut that repeats the rest of it" {
-  var lapsed = lamps([], [lot("bulb", march(6), 200), lot("bulb", april(5), 200)])
+  var lapsed = ordered_lamps([], [lot("bulb", march(6), 200), lot("bulb", april(5), 200)])
   lapsed.forecasts[1] = forecast("lamp", april(10), [(april(30), 100)])
   expect outcome(lapsed) == (Rejected { still_needed: 200 }, 200, 300)
 }
 
 test "canceling an order lowers nothing while the forecast covers it" {
   orders = [canceled(order("lamp", march(2), march(31), 100), april(10))]
-  var covered = lamps(orders, [lot("bulb", march(6), 1000)])
+  var covered = ordered_lamps(orders, [lot("bulb", march(6), 1000)])
   covered.parts[1].pack_size = 1000
   _ = covered.forecasts.pop()
   expect outcome(covered) == (Rejected { still_needed: 400, not_cut: 600 }, 0, 0)
@@ -126,7 +121,7 @@ test "a part that goes by order can go into one that doesn't, whose past forecas
 }
 
 test "demand that's too large to count is refused, but orders and forecast aren't added to find out" {
-  var huge = lamps([order("lamp", march(1), march(31), Int.max_value())], [])
+  var huge = ordered_lamps([order("lamp", march(1), march(31), Int.max_value())], [])
   huge.forecasts[0] = forecast("lamp", march(1), [(march(31), Int.max_value())])
   huge.parts[0].components = []
   expect assess(huge).payment == 0
@@ -147,7 +142,8 @@ test "the delivered units of a canceled order have to be listed as an order that
 }
 
 test "deliveries and orders each add up, and no forecast covers a delivery" {
-  var given = lamps(List.filled(2, order("lamp", march(20), april(30), 30)), [], delivered: 60)
+  var given =
+    ordered_lamps(List.filled(2, order("lamp", march(20), april(30), 30)), [], delivered: 60)
   given.forecasts[1] = forecast("lamp", april(10), [(april(30), 100)])
   expect assess(given).payment == 0
   given.delivered.push(count("lamp", 1))
@@ -161,7 +157,7 @@ test "units that were removed, or delivered inside another product, need no orde
   expect assess(given).payment == 420
 }
 
-fn with_order(take extra: Order) -> Cancellation { lamps([extra], []) }
+fn with_order(take extra: Order) -> Cancellation { ordered_lamps([extra], []) }
 
 test "an order that can't be right is refused, even if it's for nothing" {
   (placed, due) = (march(20), march(31))

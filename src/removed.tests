@@ -2,22 +2,19 @@
 import ./assessment { Rejected }
 import ./cancellation { Cancellation, Lot }
 import ./liability { assess }
-import ./samples { april, count, day, forecast, june, lamp_and_bulb, lot, march, may, removal }
+import ./samples { april, count, forecast, june, lamp_case, lot, march, may, removal }
 
 // Of 400 bulbs that were ordered on 6 March, 200 were paid for and collected after the cut of 28
 // March, and 200 were too early. More lamps are then forecast, and canceled on 10 June.
 fn second_claim(more: [Lot] = []) -> Cancellation {
+  forecasts = [
+    forecast("lamp", march(1), [(march(31), 100), (april(30), 100)]),
+    forecast("lamp", march(28), []),
+    forecast("lamp", may(1), [(june(30), 50)]),
+    forecast("lamp", june(10), []),
+  ]
   Cancellation {
-    cut_on: day(june(10)),
-    parts: lamp_and_bulb(),
-    forecasts: [
-      forecast("lamp", march(1), [(march(31), 100), (april(30), 100)]),
-      forecast("lamp", march(28), []),
-      forecast("lamp", may(1), [(june(30), 50)]),
-      forecast("lamp", june(10), []),
-    ],
-    delivered: [],
-    claimed: [lot("bulb", march(6), 200)] + more,
+    ..lamp_case(forecasts, [lot("bulb", march(6), 200)] + more),
     removed: [removal("bulb", 200, march(28))],
   }
 }

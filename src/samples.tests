@@ -1,6 +1,10 @@
-// Short ways to write a case in a test. Days are counted from 1970-01-01.
+// Short ways to write a case in a test, and to read its answer. Days are counted from 1970-01-01.
 import time { Date }
-import ./cancellation { Component, Count, Demand, Forecast, Lot, Order, Part, Removal }
+import ./assessment { Money, Rejected }
+import ./cancellation {
+  Cancellation, Component, Count, Demand, Forecast, Lot, Order, Part, Removal,
+}
+import ./liability { assess }
 import ./quantities { Quantity }
 
 pub fn day(number: Int) -> Date { Date.from_day_number(number) }
@@ -27,8 +31,16 @@ pub fn built_in(name: Str, ordered: Int, quantity: Quantity) -> Lot {
 
 pub fn count(name: Str, quantity: Quantity) -> Count { Count { part: name, quantity } }
 
+pub fn units_of(name: Str, counts: [Count]) -> Int {
+  counts.filter(each => each.part == name).sum(each => Int(each.quantity))
+}
+
 pub fn removal(name: Str, quantity: Quantity, cut_on: Int) -> Removal {
   Removal { part: name, quantity, cut_on: day(cut_on) }
+}
+
+pub fn removed_counts(given: Cancellation) -> List<Count> {
+  given.removed.map(each => count(each.part, each.quantity))
 }
 
 pub fn january(number: Int) -> Int { 20_453 + number }  // These are the months of 2026.
@@ -46,4 +58,23 @@ pub fn lamp_and_bulb() -> List<Part> {
     Part { name: "lamp", price: 10, lead_days: 5, components: bulbs },
     Part { name: "bulb", price: 1.5, lead_days: 20 },
   ]
+}
+
+// The last of the forecasts is the cut, and nothing was delivered.
+pub fn lamp_case(forecasts: [Forecast], claimed: [Lot]) -> Cancellation {
+  cut_on = forecasts[forecasts.size - 1].issued
+  Cancellation { cut_on, parts: lamp_and_bulb(), forecasts, delivered: [], claimed }
+}
+
+// 100 lamps are due on 31 March, and the cut of 28 March drops them. Their bulbs had to be ordered
+// on 6 March, and the lamps started on 26 March.
+pub fn lamps(claimed: [Lot]) -> Cancellation {
+  first = forecast("lamp", march(1), [(march(31), 100)])
+  lamp_case([first, forecast("lamp", march(28), [])], claimed)
+}
+
+// Returns the rejected and payable units of the first line, and the payment.
+pub fn outcome(given: Cancellation) -> (Rejected, Int, Money) {
+  answer = assess(given)
+  (answer.lines[0].rejected, answer.lines[0].payable, answer.payment)
 }

@@ -8,7 +8,7 @@ import ./generated {
 }
 import ./liability { assess }
 import ./model { demand }
-import ./samples { built_in, count, day, lot, removal }
+import ./samples { built_in, count, day, lot, removal, removed_counts, units_of }
 
 const cases = 1000
 
@@ -41,9 +41,7 @@ fn Supplier.holders(self, at: Int) -> List<(Int, Int)> {
 
 fn Supplier.used(self, at: Int) -> Int {
   @delivered[at]
-    + @world.removed
-      .filter(each => each.part == @world.parts[at].name)
-      .sum(each => Int(each.quantity))
+    + units_of(@world.parts[at].name, removed_counts(@world))
     + @holders(at).sum(((assembly, quantity)) => quantity * @made[assembly])
 }
 
