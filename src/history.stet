@@ -4,40 +4,26 @@ import time { Date, DayNumber, epoch_day }
 import ./builds { Build, started_on, with_removed }
 import ./cancellation { Forecast, Order, Removal }
 import ./catalog { Catalog }
+import ./forecasts { Forecasts }
 import ./orders { Booking, standing_on, with_forecast }
 import ./outlook { Outlook }
 import ./plan { Question, is_demand_on }
 import ./problem { Problem }
 import ./quantities { Quantity, plus }
 import ./removals { gone_by_part, removed_by_part, removed_for, same_until }
-import ./terms {
-  Book, Removed, demand_by, forecast_by, forecast_standing, removed_as_of, required_by,
-}
+import ./terms { Book, Removed, demand_by, removed_as_of, required_by }
 import ./timeline { AnyDay, Due, before_any_date, due_by, last_day }
 
 part proofs/history
 
 pub type History {
   pub readonly cut_day: DayNumber,
-  revisions: List<Revision>,
+  forecasts: Forecasts,
   bookings: List<Booking>,
-  pub readonly given: ProofOnly<List<Forecast>>,
-  pub readonly given_orders: ProofOnly<List<Order>>,
+  given_orders: ProofOnly<List<Order>>,
 }
-  // There's one revision for each forecast, in order of issue, and a product has one a day at most.
-  claim is_permutation(@revisions.map(revision => revision.given), @given)
-  claim is_in_order(@revisions)
-  claim every revision in @revisions { revision.issued <= @cut_day }
+  claim every revision in @forecasts.revisions { revision.issued <= @cut_day }
   claim every booking in @bookings { booking.is_by(@cut_day) }
-
-// The demand is in order of its days.
-type Revision { product: Size, issued: Int, demand: List<Due>, given: ProofOnly<Forecast> }
-  claim @issued == epoch_day(@given.issued)
-  claim every due in @demand { @issued <= due.day }
-  claim @demand.sorted((a, b) => a.day < b.day)
-  claim every day: AnyDay {
-    due_by(@demand, day.number) == forecast_by(@given, day.number)
-  }
 
 // The day on which a lot of the part at this position in the catalog was ordered. It's in time
 // for all that had to be ordered by the `last_covered` day.
@@ -56,41 +42,11 @@ pub fn History.new(
 ) -> History {
   claim if succeeds {
     result.is_for(catalog)
-      and identical(result.given, forecasts)
-      and identical(result.given_orders, orders)
+      and identical(result.book(), Book { forecasts, orders })
       and result.cut_day == epoch_day(cut_on)
   }
 
-  var revisions = List<Revision>(), seen = Set<(Size, Int)>()
-  for done, forecast in forecasts {
-    invariant identical(revisions.map(revision => revision.given), forecasts[..done])
-    invariant every revision in revisions {
-      revision.is_for(catalog)
-        and revision.issued <= epoch_day(cut_on)
-        and seen.has((revision.product, revision.issued))
-    }
-
-    invariant revisions.all_distinct(revision => (revision.product, revision.issued))
-
-    if forecast.issued > cut_on {
-      fail Problem.forecast_after_cut(forecast.product, forecast.issued)
-    }
-
-    // Overdue demand stands from the earlier forecast, so it would be counted twice.
-    if forecast.demand.any(line => line.due < forecast.issued) {
-      fail Problem.forecast_of_the_past(forecast.product, forecast.issued)
-    }
-
-    product = catalog.position(forecast.product)
-    issued: Int = forecast.issued.day_number()
-    if seen.has((product, issued)) {
-      fail Problem.repeated_forecast(forecast.product, forecast.issued)
-    }
-
-    seen.add((product, issued))
-    revisions.push(Revision(product, forecast))
-  }
-
+  checked = Forecasts(catalog, forecasts, cut_on)
   bookings = orders.map(order => Booking(order, catalog, cut_on))
 
   // A mistyped date would otherwise look like a cut that costs nothing.
@@ -98,27 +54,12 @@ pub fn History.new(
     or orders.any(order => order.canceled_on == cut_on)
   if not has_cut { fail Problem.no_cut(cut_on) }
 
-  spec unsorted = revisions
-  revisions.sort_by_int(revision => revision.issued)
-  proof permutation_map(revisions, unsorted, revision => revision.given)
-  proof permutation_distinct(revisions, unsorted, revision => (revision.product, revision.issued))
   History {
     cut_day: cut_on.day_number(),
-    revisions,
+    forecasts: checked,
     bookings,
-    given: proof_only(forecasts),
     given_orders: proof_only(orders),
   }
-}
-
-fn Revision.new(product: Size, forecast: Forecast) -> Revision {
-  proved require every line in forecast.demand { epoch_day(forecast.issued) <= epoch_day(line.due) }
-  claim result.product == product and identical(result.given, forecast)
-
-  var demand =
-    forecast.demand.map(line => Due { day: line.due.day_number(), quantity: line.quantity })
-  demand.sort_by_int(due => due.day)
-  Revision { product, issued: forecast.issued.day_number(), demand, given: proof_only(forecast) }
 }
 
 // Returns each part's own demand, past and future, as it stood at the end of `day`.
@@ -126,69 +67,18 @@ fn History.demand_on(self, catalog: Catalog, day: Int) -> List<List<Due>> {
   proved require @is_for(catalog)
   claim if succeeds { is_demand_on(result, catalog, @book(), day) }
 
-  var demand = @forecast_on(catalog, day)
+  var demand = @forecasts.standing_on(catalog, day)
   ordered = standing_on(@bookings, catalog, day)
-  latest = @latest_on(catalog, day)
+  latest = @forecasts.latest_on(catalog, day)
   for at, entry in catalog.entries {
     if not entry.terms.by_order { continue }
     proof orders_meet_forecast(self, catalog, at, day, ordered[at], latest[at])
     demand[at] = if latest[at] is some(position) {
-      with_forecast(ordered[at], @revisions[position].demand, @revisions[position].issued)
+      revision = @forecasts.revisions[position]
+      with_forecast(ordered[at], revision.demand, revision.issued)
     } else {
       ordered[at]
     }
-  }
-
-  demand
-}
-
-// Returns the position of each part's latest revision by the end of `day`, if it has one.
-fn History.latest_on(self, catalog: Catalog, day: Int) -> List<Size?> {
-  claim result.size == catalog.entries.size
-    and every product, found in result { is_latest_among(@revisions, product, day, found) }
-
-  var latest = List<Size?>.filled(catalog.entries.size, none)
-  for position, revision in @revisions {
-    if revision.issued <= day { latest[revision.product] = position }
-  }
-
-  latest
-}
-
-// Returns what the forecasts said of each part at the end of `day`, with all that was overdue. It
-// leaves out the parts that go by order, for which only the latest forecast counts.
-fn History.forecast_on(self, catalog: Catalog, day: Int) -> List<List<Due>> {
-  proved require @is_for(catalog)
-  claim @is_forecast_on(result, catalog, day)
-
-  var demand = List.filled(catalog.entries.size, List<Due>())
-  var replaced_from = List.filled(catalog.entries.size, Int.max_value())
-  for at, revision in reverse @revisions {
-    invariant demand.size == catalog.entries.size and replaced_from.size == demand.size
-    invariant every product, from in replaced_from {
-      catalog.terms_at(product).by_order or from == next_issue(@revisions[at..], product, day)
-    }
-
-    invariant every product, dues in demand {
-      catalog.terms_at(product).by_order or every by: AnyDay {
-        due_by(dues, by.number) == @standing_from(at, product, day, by.number)
-      }
-    }
-
-    if revision.issued > day or catalog.entries[revision.product].terms.by_order { continue }
-    kept = revision.demand.partition_point(due => due.day < replaced_from[revision.product])
-    proof kept_demand_stands(self, catalog, at, day, kept)
-    demand[revision.product].extend(revision.demand[..kept])
-    replaced_from[revision.product] = revision.issued
-  }
-
-  prove every product in 0..demand.size {
-    every by: AnyDay {
-      @standing_from(0, product, day, by.number)
-        == forecast_standing(@given, catalog.terms_at(product).name, day, by.number)
-    }
-  } by {
-    revisions_cover_forecasts(self, catalog, product, day)
   }
 
   demand
@@ -363,14 +253,14 @@ fn History.change_days(self, built: [Build]) -> List<Int> {
   claim every day in result { day <= @cut_day }
     and not result.is_empty()
     and result[0] <= before_any_date
-  claim every forecast in @given { result.has(epoch_day(forecast.issued)) }
+  claim every forecast in @forecasts.given { result.has(epoch_day(forecast.issued)) }
   claim every booking in @bookings {
     result.has(booking.placed) and not (booking.canceled is some(day) and not result.has(day))
   }
 
   claim every build in built { build.day > @cut_day or result.has(build.day) }
 
-  var days = @revisions.map(revision => revision.issued)
+  var days = @forecasts.revisions.map(revision => revision.issued)
   days.append(@bookings.map(booking => booking.placed))
   days.append(@bookings.filter_map(booking => booking.canceled))
   days.append(built.map(build => build.day).filter(day => day <= @cut_day))

@@ -160,8 +160,7 @@ fn purchases_by_part(
   built: [Build],
 ) -> List<List<Purchase>> {
   proved require history.is_for(catalog) and identical(catalog.given, cancellation.parts)
-  proved require identical(history.given, cancellation.forecasts)
-    and identical(history.given_orders, cancellation.orders)
+  proved require identical(history.book(), book_of(cancellation))
     and history.cut_day == epoch_day(cancellation.cut_on)
   claim if succeeds {
     result.size == catalog.entries.size and every at, entry in catalog.entries {
