@@ -96,26 +96,11 @@ pub fn History.totals_on(self, catalog: Catalog, day: Int) -> List<Quantity> {
   @demand_on(catalog, day).map(total_of)
 }
 
-// A delivery has to count against the part's whole `demand` after the cut. If the part goes by
-// order, it has to count against an order that stands.
-pub fn History.check_deliveries(self, catalog: Catalog, delivered: [Quantity], demand: [Quantity]) {
-  require delivered.size == catalog.entries.size, demand.size == delivered.size
+// Returns the total of each part's orders that stand after the cut.
+pub fn History.ordered_totals(self, catalog: Catalog) -> List<Quantity> {
+  claim if succeeds { result.size == catalog.entries.size }
 
-  claim if succeeds {
-    every at, units in delivered { units <= demand[at] }
-  }
-
-  for at, dues in standing_on(@bookings, catalog, @cut_day) {
-    terms = catalog.entries[at].terms
-    ordered = total_of(dues)
-    if terms.by_order and delivered[at] > ordered {
-      fail Problem.delivered_beyond_orders(terms.name, delivered[at], ordered)
-    }
-
-    if delivered[at] > demand[at] {
-      fail Problem.delivered_beyond_demand(terms.name, delivered[at], demand[at])
-    }
-  }
+  standing_on(@bookings, catalog, @cut_day).map(total_of)
 }
 
 fn total_of(dues: [Due]) -> Quantity {

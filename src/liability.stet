@@ -7,6 +7,7 @@ import ./cancellation { Cancellation, oldest_first }
 import ./catalog { Catalog }
 import ./commitment { Purchase }
 import ./counts { totals_by_part }
+import ./deliveries { check_deliveries }
 import ./history { History, LotDay }
 import ./netting { Offsets }
 import ./removals { check_removals }
@@ -131,7 +132,7 @@ fn facts_of(cancellation: Cancellation, catalog: Catalog, built: [Build]) -> Lis
   }
 
   delivered = totals_by_part(cancellation.delivered, catalog)
-  history.check_deliveries(catalog, delivered, after_cut)
+  check_deliveries(catalog, delivered, history.ordered_totals(catalog), after_cut)
   paid_before = totals_by_part(cancellation.paid_before, catalog)
   other_uses = totals_by_part(cancellation.other_uses, catalog)
   returns = totals_by_part(cancellation.returns, catalog)
