@@ -1,7 +1,7 @@
 // Turns the counts that a case gives by name into lists that follow the catalog's order.
 import ./cancellation { Count }
 import ./catalog { Catalog }
-import ./quantities { Quantity, plus }
+import ./quantities { Quantity, plus, times }
 import ./terms { contained, counted, with_contents }
 
 part proofs/counts
@@ -21,41 +21,34 @@ pub fn totals_by_part(counts: [Count], catalog: Catalog) -> List<Quantity> {
   totals
 }
 
-// Returns how many of each part are inside these units, at any depth. A count stops at the largest
-// u64, so that the caller can decide whether one so large matters.
-pub fn contents_by_part(counts: [Count], catalog: Catalog) -> List<u64> {
+// The same, with the units that are inside the counted assemblies, at any depth.
+pub fn totals_with_contents(counts: [Count], catalog: Catalog) -> List<Quantity> {
   claim if succeeds {
-    result.size == catalog.entries.size and are_contents(result, counts, catalog)
+    result.size == catalog.entries.size and include_contents(result, counts, catalog)
   }
 
-  units = totals_by_part(counts, catalog)
-  var contents = List<u64>()
-  for at, entry in catalog.entries {
-    invariant contents.size == at and are_contents(contents, counts, catalog)
+  var totals = List<Quantity>()
+  for at, own in totals_by_part(counts, catalog) {
+    invariant totals.size == at and include_contents(totals, counts, catalog)
 
-    var inside: u64 = 0
-    for done, use in entry.uses {
-      invariant inside
-        == min(contained_through(entry.uses[..done], counts, catalog), u64.max_value())
+    uses = catalog.entries[at].uses
+    var total = own
+    for done, use in uses {
+      invariant total == own + contained_through(uses[..done], counts, catalog)
 
-      proof product_stops(
-        with_contents(catalog.given, counts, catalog.terms_at(use.assembly)),
-        use.quantity,
-      )
-      assemblies = contents[use.assembly].saturating_add(u64(units[use.assembly]))
-      inside = inside.saturating_add(assemblies.saturating_mul(u64(use.quantity)))
+      total = plus(total, times(totals[use.assembly], use.quantity))
     }
 
     proof contents_follow_uses(counts, catalog, at, catalog.given.size)
-    contents.push(inside)
+    totals.push(total)
   }
 
-  contents
+  totals
 }
 
-pub spec fn are_contents(contents: [u64], counts: [Count], catalog: Catalog) -> Bool {
-  contents.size <= catalog.entries.size and every at, inside in contents {
-    exact = contained(catalog.given, counts, catalog.terms_at(at), catalog.given.size)
-    inside == min(exact, u64.max_value())
+// These are the totals for the first parts of the catalog.
+pub spec fn include_contents(totals: [Quantity], counts: [Count], catalog: Catalog) -> Bool {
+  totals.size <= catalog.entries.size and every at, total in totals {
+    total == with_contents(catalog.given, counts, catalog.terms_at(at))
   }
 }

@@ -10,7 +10,7 @@ import ./outlook { Outlook }
 import ./plan { Question, is_demand_on }
 import ./problem { Problem }
 import ./quantities { Quantity, plus }
-import ./removals { gone_by_part, removed_by_part, removed_for, same_until }
+import ./removals { RemovedStock, same_until }
 import ./terms { Book, Removed, demand_by, removed_as_of, required_by }
 import ./timeline { AnyDay, Due, before_any_date, due_by, last_day }
 
@@ -141,7 +141,8 @@ pub fn History.requirements(
       identical(removed_as_of(removals, lots[at].day), removed_as_of(removals, first_day))
     }
 
-    found.append(@requirements_less(catalog, built, removals, first_day, lots[found.size..end]))
+    removed = RemovedStock(removals, first_day, catalog)
+    found.append(@requirements_less(catalog, built, removed, lots[found.size..end]))
   }
 
   found
@@ -153,21 +154,17 @@ fn History.requirements_less(
   self,
   catalog: Catalog,
   built: [Build],
-  removals: [Removal],
-  as_of: Int,
+  removed: RemovedStock,
   lots: [LotDay],
 ) -> List<Requirement> {
-  spec removed = removed_as_of(removals, as_of)
-
+  proved require removed.is_for(catalog)
   require lots.map(lot => lot.day).is_sorted()
   proved require @is_for(catalog) and every lot in lots { lot.part < catalog.entries.size }
   claim if succeeds {
     result.size == lots.size
-      and every at, lot in lots { @is_required(catalog, built, removed, lot, result[at]) }
+      and every at, lot in lots { @is_required(catalog, built, removed.given, lot, result[at]) }
   }
 
-  filled = removed_by_part(removed_for(removals, as_of), catalog)
-  gone = gone_by_part(removals, as_of, catalog)
   change_days = @change_days(built)
   var found = List.filled(lots.size, Requirement {})
   for index, first_day in change_days {
@@ -175,7 +172,7 @@ fn History.requirements_less(
       @is_found(
         catalog,
         built,
-        removed,
+        removed.given,
         lot,
         if index < change_days.size { change_days[index] } else { @cut_day + 1 },
         found[at],
@@ -190,7 +187,7 @@ fn History.requirements_less(
     if start == end { continue }
 
     demand = @demand_on(catalog, first_day)
-    started = with_removed(started_on(catalog, built, first_day), filled)
+    started = with_removed(started_on(catalog, built, first_day), removed.since)
     asked = lots[start..end].flat_map(lot => {
       [
         Question { part: lot.part, day: lot.last_covered },
@@ -198,13 +195,13 @@ fn History.requirements_less(
       ]
     })
 
-    outlook = Outlook(catalog, demand, started, gone, first_day, asked)
+    outlook = Outlook(catalog, demand, started, removed.before, first_day, asked)
     for at in start..end {
       invariant every other, lot in lots {
         @is_found(
           catalog,
           built,
-          removed,
+          removed.given,
           lot,
           if start <= other < at { next_day } else { first_day },
           found[other],
@@ -213,11 +210,12 @@ fn History.requirements_less(
 
       lot = lots[at]
       proof outlook_lasts(
-        self, catalog, built, removed, demand, started, gone, outlook, first_day, next_day,
-        lot.part, lot.day,
+        self, catalog, built, removed.given, demand, started, removed.before, outlook, first_day,
+        next_day, lot.part, lot.day,
       )
-      so_far = outlook.required_by(catalog, lot.part, lot.day, lot.last_covered) - filled[lot.part]
-      in_all = outlook.required_by(catalog, lot.part, lot.day, last_day) - filled[lot.part]
+      so_far =
+        outlook.required_by(catalog, lot.part, lot.day, lot.last_covered) - removed.since[lot.part]
+      in_all = outlook.required_by(catalog, lot.part, lot.day, last_day) - removed.since[lot.part]
       found[at] = Requirement {
         so_far: max(found[at].so_far, so_far),
         in_all: max(found[at].in_all, in_all),

@@ -15,11 +15,13 @@ pub fn Outlook.new(
   catalog: Catalog,
   demand: [List<Due>],
   started: [Quantity],
-  gone: [Quantity],
+  removed_before: [Quantity],
   today: Int,
   asked: [Question],
 ) -> Outlook {
-  claim if succeeds { result.is_for(catalog, demand, started, gone, today) }
+  claim if succeeds {
+    result.is_for(catalog, demand, started, removed_before, today)
+  }
 
   timelines = demand.map(dues => Timeline(dues, today))
   horizon = timelines.map(timeline => timeline.final_day()).max() else today
@@ -27,9 +29,9 @@ pub fn Outlook.new(
   no_demand = List.filled(catalog.entries.size, Timeline.empty())
   none_started = catalog.entries.map(_ => Quantity(0))
   Outlook {
-    forecast: Plan(catalog, timelines, none_started, gone, horizon, behind),
-    started: Plan(catalog, no_demand, started, gone, horizon, behind),
-    both: Plan(catalog, timelines, started, gone, horizon, behind),
+    forecast: Plan(catalog, timelines, none_started, removed_before, horizon, behind),
+    started: Plan(catalog, no_demand, started, removed_before, horizon, behind),
+    both: Plan(catalog, timelines, started, removed_before, horizon, behind),
   }
 }
 

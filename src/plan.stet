@@ -13,7 +13,7 @@ pub data Question { part: Size, day: Int }
 pub type Plan {
   demand: List<Timeline>,
   started: List<Quantity>,
-  gone: List<Quantity>,
+  removed_before: List<Quantity>,
   horizon: Int,
   builds: Map<Question, Quantity>,
 }
@@ -48,22 +48,24 @@ fn pass_up(catalog: Catalog, question: Question, horizon: Int, edit days: [List<
 
 // `demand` has what's forecast for each part of the catalog. The units of an assembly that were
 // already `started` need their components, even if the demand doesn't call for them. Each
-// part's packs start with its units that are `gone`, which the plan doesn't otherwise count.
+// part's packs start with its units that were `removed_before`, which aren't otherwise counted.
 //
 // The plan can answer only the questions that these ones are `behind`.
 pub fn Plan.new(
   catalog: Catalog,
   take demand: List<Timeline>,
   started: [Quantity],
-  gone: [Quantity],
+  removed_before: [Quantity],
   horizon: Int,
   behind: [Question],
 ) -> Plan {
-  require demand.size == catalog.entries.size, started.size == demand.size, gone.size == demand.size
+  require demand.size == catalog.entries.size,
+    started.size == demand.size,
+    removed_before.size == demand.size
   proved require every timeline in demand { timeline.is_over_by(horizon) }
-  claim if succeeds { result.is_from(catalog, old demand, started, gone) }
+  claim if succeeds { result.is_from(catalog, old demand, started, removed_before) }
 
-  var plan = Plan { demand, started, gone, horizon, builds: Map() }
+  var plan = Plan { demand, started, removed_before, horizon, builds: Map() }
   for question in behind {
     // The firm window plays no part here. It lets the supplier finish goods early, but it doesn't
     // require any component to be bought sooner.
@@ -86,7 +88,7 @@ pub fn Plan.required_by(self, catalog: Catalog, at: Size, ordered: Int, day: Int
 fn Plan.total_by(self, catalog: Catalog, at: Size, day: Int, firm_until: Int) -> Quantity {
   proved require @is_right(catalog)
   claim if succeeds {
-    result == needed(catalog, @demand, @started, @gone, at, day, firm_until)
+    result == needed(catalog, @demand, @started, @removed_before, at, day, firm_until)
   }
 
   entry = catalog.entries[at]
@@ -95,14 +97,16 @@ fn Plan.total_by(self, catalog: Catalog, at: Size, day: Int, firm_until: Int) ->
   for done, use in entry.uses {
     invariant total
       == @demand[at].reached_by(max(arrives, firm_until)) + entry.uses[..done].sum(
-        each => for_builds(catalog, @demand, @started, @gone, each, at, arrives)
+        each => for_builds(catalog, @demand, @started, @removed_before, each, at, arrives)
       )
 
     assemblies = @builds.get(Question { part: use.assembly, day: min(arrives, @horizon) })
       else panic("the plan wasn't made for this question")
-    proof horizon_lasts(catalog, @demand, @started, @gone, @horizon, use.assembly, arrives)
+    proof horizon_lasts(
+      catalog, @demand, @started, @removed_before, @horizon, use.assembly, arrives,
+    )
     total = plus(total, times(assemblies, use.quantity))
   }
 
-  in_packs_after(@gone[at], total, entry.terms.pack_size)
+  in_packs_after(@removed_before[at], total, entry.terms.pack_size)
 }

@@ -27,15 +27,15 @@ pub fn in_whole_packs(wanted: Quantity, pack_size: Positive) -> Quantity {
   times(wanted.ceil_div(pack_size), pack_size)
 }
 
-// The same, once the packs have had to cover units that are `gone` as well. Those aren't counted.
-pub fn in_packs_after(gone: Quantity, wanted: Quantity, pack_size: Positive) -> Quantity {
-  claim if succeeds { result == packs_after(gone, wanted, pack_size) }
+// The same, once the packs have had to cover units that were `removed` too. Those aren't counted.
+pub fn in_packs_after(removed: Quantity, wanted: Quantity, pack_size: Positive) -> Quantity {
+  claim if succeeds { result == packs_after(removed, wanted, pack_size) }
 
-  in_whole_packs(plus(gone, wanted), pack_size) - gone
+  in_whole_packs(plus(removed, wanted), pack_size) - removed
 }
 
-pub spec fn packs_after(gone: Int, wanted: Int, pack_size: Positive) -> Int {
-  whole_packs(gone + wanted, pack_size) - gone
+pub spec fn packs_after(removed: Int, wanted: Int, pack_size: Positive) -> Int {
+  whole_packs(removed + wanted, pack_size) - removed
 }
 
 // The least multiple of the pack size that covers `wanted`.

@@ -4,10 +4,18 @@
 import time { Date, epoch_day }
 import ./cancellation { Count, Removal }
 import ./catalog { Catalog }
-import ./counts { contents_by_part, totals_by_part }
+import ./counts { totals_with_contents }
 import ./problem { Problem }
 import ./quantities { Quantity, plus }
 import ./terms { Removed, removed_as_of, with_contents }
+
+// How many of each part in the catalog were removed, by themselves or inside assemblies, as a lot
+// of one day sees it. The halves are those of `Removed` in src/terms.stet.
+pub type RemovedStock {
+  pub readonly since: List<Quantity>,   // Under a cut of that day or later.
+  pub readonly before: List<Quantity>,  // Under the cuts before that day.
+  pub readonly given: ProofOnly<Removed>,
+}
 
 pub fn check_removals(removals: [Removal], catalog: Catalog, cut_on: Date) {
   for removal in removals {
@@ -18,16 +26,7 @@ pub fn check_removals(removals: [Removal], catalog: Catalog, cut_on: Date) {
   }
 }
 
-// Returns the removed stock that counts against a lot that was ordered on `day`.
-pub fn removed_for(removals: [Removal], day: Int) -> List<Count> {
-  claim result == removed_as_of(removals, day).since
-
-  removals
-    .filter(each => each.cut_on.day_number() >= day)
-    .map(each => Count { part: each.part, quantity: each.quantity })
-}
-
-// Returns the last day for which `removed_for` gives the same as for `day`.
+// Returns the last day for which the removed stock divides as it does for `day`.
 pub fn same_until(removals: [Removal], day: Int) -> Int {
   claim day <= result
   claim every each in removals { not (day <= epoch_day(each.cut_on) < result) }
@@ -41,41 +40,42 @@ pub fn same_until(removals: [Removal], day: Int) -> Int {
   until
 }
 
-// Returns how many of each part were removed, by themselves or inside assemblies.
-pub fn removed_by_part(removed: [Count], catalog: Catalog) -> List<Quantity> {
+pub fn RemovedStock.new(removals: [Removal], day: Int, catalog: Catalog) -> RemovedStock {
   claim if succeeds {
-    result.size == catalog.entries.size and every at, entry in catalog.entries {
-      result[at] == with_contents(catalog.given, removed, entry.terms)
+    result.is_for(catalog) and identical(result.given, removed_as_of(removals, day))
+  }
+
+  since = counts_of(removals.filter(each => each.cut_on.day_number() >= day))
+  before = counts_of(removals.filter(each => each.cut_on.day_number() < day))
+
+  // Only packs go by what was removed before, so a case that has none is spared the work.
+  has_packs = catalog.entries.any(entry => entry.terms.pack_size > 1)
+  RemovedStock {
+    since: totals_with_contents(since, catalog),
+    before: if has_packs {
+      totals_with_contents(before, catalog)
+    } else {
+      List.filled(catalog.entries.size, Quantity(0))
+    },
+    given: proof_only(removed_as_of(removals, day)),
+  }
+}
+
+fn counts_of(removals: [Removal]) -> List<Count> {
+  removals.map(each => Count { part: each.part, quantity: each.quantity })
+}
+
+pub spec fn RemovedStock.is_for(self, catalog: Catalog) -> Bool {
+  are_removed_before(@before, catalog, @given)
+    and @since.size == catalog.entries.size
+    and every at, entry in catalog.entries {
+      @since[at] == with_contents(catalog.given, @given.since, entry.terms)
     }
-  }
-
-  var totals = totals_by_part(removed, catalog)
-  for at, inside in contents_by_part(removed, catalog) {
-    if inside > u64(Int.max_value()) { fail Problem.too_large }
-    totals[at] = plus(totals[at], Int(inside))
-  }
-
-  totals
 }
 
-// Returns how many of each part left under the cuts before `day`. Only packs go by that, so a case
-// that has none is spared the work.
-pub fn gone_by_part(removals: [Removal], day: Int, catalog: Catalog) -> List<Quantity> {
-  claim if succeeds { are_gone(result, catalog, removed_as_of(removals, day)) }
-
-  if catalog.entries.all(entry => entry.terms.pack_size == 1) {
-    return List.filled(catalog.entries.size, Quantity(0))
-  }
-
-  before = removals
-    .filter(each => each.cut_on.day_number() < day)
-    .map(each => Count { part: each.part, quantity: each.quantity })
-  removed_by_part(before, catalog)
-}
-
-pub spec fn are_gone(gone: [Quantity], catalog: Catalog, removed: Removed) -> Bool {
-  gone.size == catalog.entries.size and every at, entry in catalog.entries {
+pub spec fn are_removed_before(counts: [Quantity], catalog: Catalog, removed: Removed) -> Bool {
+  counts.size == catalog.entries.size and every at, entry in catalog.entries {
     entry.terms.pack_size == 1
-      or gone[at] == with_contents(catalog.given, removed.before, entry.terms)
+      or counts[at] == with_contents(catalog.given, removed.before, entry.terms)
   }
 }

@@ -294,11 +294,12 @@ pub spec fn pays_what_is_left(given: Cancellation, lines: [Line], terms: Part) -
 // committed.
 pub spec fn paid_and_taken_apart(given: Cancellation, lines: [Line], terms: Part) -> Int {
   given.parts.sum(
-    assembly => per_unit(assembly.components, terms.name) * paid_and_gone(given, lines, assembly)
+    assembly => per_unit(assembly.components, terms.name)
+      * paid_beyond_committed(given, lines, assembly)
   )
 }
 
-pub spec fn paid_and_gone(given: Cancellation, lines: [Line], terms: Part) -> Int {
+pub spec fn paid_beyond_committed(given: Cancellation, lines: [Line], terms: Part) -> Int {
   max(in_all(given, lines, terms, :paid_before) - in_all(given, lines, terms, :committed), 0)
 }
 

@@ -212,8 +212,8 @@ pub spec fn needed_by(
     )
   })
 
-  gone = with_contents(parts, removed.before, terms)
-  whole_packs(gone + own + for_assemblies, terms.pack_size) - gone
+  removed_before = with_contents(parts, removed.before, terms)
+  whole_packs(removed_before + own + for_assemblies, terms.pack_size) - removed_before
 }
 
 // The started assemblies count only if the demand needs more of the part than the packs that were

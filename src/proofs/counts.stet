@@ -36,10 +36,3 @@ pub proof fn contents_follow_uses(counts: [Count], catalog: Catalog, at: Size, l
       + contained(catalog.given, counts, assembly, levels - 1),
   )
 }
-
-// Stopping a count before it's multiplied loses nothing that stopping the product wouldn't.
-proof fn product_stops(count: Int, factor: Int) {
-  require count >= 0, factor >= 1
-  claim min(factor * min(count, u64.max_value()), u64.max_value())
-    == min(factor * count, u64.max_value())
-}

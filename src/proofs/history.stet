@@ -5,7 +5,7 @@ import ../cancellation { Part }
 import ../forecasts { is_latest_among, latest_is_found }
 import ../orders { are_bookings_of, booked, bookings_cover_orders }
 import ../outlook { outlook_follows_demand }
-import ../removals { are_gone }
+import ../removals { are_removed_before }
 import ../terms {
   called_for, demand_by_order, is_latest, is_replaced, on_order, standing, stands, with_contents,
 }
@@ -88,16 +88,16 @@ spec fn History.is_found(
   if lot.part >= catalog.entries.size { return false }
   if lot.day > @cut_day { return found == Requirement {} }
   terms = catalog.terms_at(lot.part)
-  filled = with_contents(catalog.given, removed.since, terms)
-  found.so_far + filled == max(
-    filled,
+  removed_since = with_contents(catalog.given, removed.since, terms)
+  found.so_far + removed_since == max(
+    removed_since,
     max(
       @needed_until(catalog, built, removed, terms, lot.day - 1, lot.day, lot.last_covered, until),
       @needed_until(catalog, built, removed, terms, lot.day, lot.day, lot.last_covered, until),
     ),
   )
-    and found.in_all + filled == max(
-      filled,
+    and found.in_all + removed_since == max(
+      removed_since,
       max(
         @needed_until(catalog, built, removed, terms, lot.day - 1, lot.day, last_day, until),
         @needed_until(catalog, built, removed, terms, lot.day, lot.day, last_day, until),
@@ -113,15 +113,15 @@ proof fn outlook_lasts(
   removed: Removed,
   demand: [List<Due>],
   started: [Quantity],
-  gone: [Quantity],
+  removed_before: [Quantity],
   outlook: Outlook,
   first_day: Int,
   next_day: Int,
   at: Size,
   ordered: Int,
 ) {
-  require outlook.is_for(catalog, demand, started, gone, first_day),
-    are_gone(gone, catalog, removed)
+  require outlook.is_for(catalog, demand, started, removed_before, first_day),
+    are_removed_before(removed_before, catalog, removed)
   require is_demand_on(demand, catalog, history.book(), first_day)
   require is_started_on(started, catalog, built, removed, first_day)
   require every build in built { not (first_day < build.day < next_day) }
@@ -161,7 +161,7 @@ proof fn outlook_lasts(
       catalog,
       demand,
       started,
-      gone,
+      removed_before,
       first_day,
       history.book(),
       built,

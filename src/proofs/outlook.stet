@@ -2,7 +2,7 @@ part of outlook
 
 import ../builds { Build, is_started_on }
 import ../plan { is_demand_on, plan_follows_demand }
-import ../removals { are_gone }
+import ../removals { are_removed_before }
 import ../terms { Book, Removed, called_for, empty_book }
 
 spec fn no_demand_for(catalog: Catalog) -> [List<Due>] { catalog.entries.map(_ => List<Due>()) }
@@ -14,12 +14,12 @@ pub spec fn Outlook.is_for(
   catalog: Catalog,
   demand: [List<Due>],
   started: [Quantity],
-  gone: [Quantity],
+  removed_before: [Quantity],
   today: Int,
 ) -> Bool {
-  @forecast.is_for(catalog, demand, none_started_of(catalog), gone, today)
-    and @started.is_for(catalog, no_demand_for(catalog), started, gone, today)
-    and @both.is_for(catalog, demand, started, gone, today)
+  @forecast.is_for(catalog, demand, none_started_of(catalog), removed_before, today)
+    and @started.is_for(catalog, no_demand_for(catalog), started, removed_before, today)
+    and @both.is_for(catalog, demand, started, removed_before, today)
 }
 
 spec fn Outlook.is_right(self, catalog: Catalog) -> Bool {
@@ -41,7 +41,7 @@ pub proof fn outlook_follows_demand(
   catalog: Catalog,
   demand: [List<Due>],
   started: [Quantity],
-  gone: [Quantity],
+  removed_before: [Quantity],
   today: Int,
   book: Book,
   built: [Build],
@@ -51,10 +51,10 @@ pub proof fn outlook_follows_demand(
   ordered: Int,
   day: Int,
 ) {
-  require outlook.is_for(catalog, demand, started, gone, today), at < catalog.entries.size
+  require outlook.is_for(catalog, demand, started, removed_before, today), at < catalog.entries.size
   require is_demand_on(demand, catalog, book, known_on)
   require is_started_on(started, catalog, built, removed, known_on)
-  require are_gone(gone, catalog, removed)
+  require are_removed_before(removed_before, catalog, removed)
   claim day < today
     or outlook.required(catalog, at, ordered, day) == called_for(
       catalog.given,
@@ -72,7 +72,7 @@ pub proof fn outlook_follows_demand(
     catalog,
     demand,
     none_started_of(catalog),
-    gone,
+    removed_before,
     today,
     book,
     [],
@@ -87,7 +87,7 @@ pub proof fn outlook_follows_demand(
     catalog,
     no_demand_for(catalog),
     started,
-    gone,
+    removed_before,
     today,
     empty_book(),
     built,
@@ -98,7 +98,7 @@ pub proof fn outlook_follows_demand(
     day,
   )
   plan_follows_demand(
-    outlook.both, catalog, demand, started, gone, today, book, built, removed, known_on, at,
-    ordered, day,
+    outlook.both, catalog, demand, started, removed_before, today, book, built, removed, known_on,
+    at, ordered, day,
   )
 }

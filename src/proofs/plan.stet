@@ -3,7 +3,7 @@ part of plan
 import ../builds { Build, is_started_on }
 import ../catalog { Use, uses_match_parts_lists }
 import ../quantities { packs_after }
-import ../removals { are_gone }
+import ../removals { are_removed_before }
 import ../terms { Book, Removed, demand_by, needed_by, started_with }
 import ../timeline { AnyDay, Due, due_by }
 
@@ -12,19 +12,20 @@ spec fn needed(
   catalog: Catalog,
   demand: [Timeline],
   started: [Quantity],
-  gone: [Quantity],
+  removed_before: [Quantity],
   at: Size,
   day: Int,
   firm_until: Int,
 ) -> Int {
   decreases (at, 1)
 
-  if at >= catalog.entries.size or at >= demand.size or at >= gone.size { return 0 }
+  if at >= catalog.entries.size or at >= demand.size or at >= removed_before.size { return 0 }
   entry = catalog.entries[at]
   arrives = day + entry.terms.lead_days
   own = demand[at].reached_by(max(arrives, firm_until))
-  inside = entry.uses.sum(use => for_builds(catalog, demand, started, gone, use, at, arrives))
-  packs_after(gone[at], own + inside, entry.terms.pack_size)
+  inside =
+    entry.uses.sum(use => for_builds(catalog, demand, started, removed_before, use, at, arrives))
+  packs_after(removed_before[at], own + inside, entry.terms.pack_size)
 }
 
 // The units of the part at this position that go into one assembly's builds up to `day`.
@@ -32,7 +33,7 @@ spec fn for_builds(
   catalog: Catalog,
   demand: [Timeline],
   started: [Quantity],
-  gone: [Quantity],
+  removed_before: [Quantity],
   use: Use,
   at: Size,
   day: Int,
@@ -40,25 +41,36 @@ spec fn for_builds(
   decreases (at, 0)
 
   if use.assembly >= at or use.assembly >= started.size { return 0 }
-  use.quantity
-    * max(started[use.assembly], needed(catalog, demand, started, gone, use.assembly, day, day))
+  use.quantity * max(
+    started[use.assembly],
+    needed(catalog, demand, started, removed_before, use.assembly, day, day),
+  )
 }
 
 pub spec fn Plan.required(self, catalog: Catalog, at: Size, ordered: Int, day: Int) -> Int {
   if at >= catalog.entries.size { return 0 }
-  needed(catalog, @demand, @started, @gone, at, day, ordered + catalog.terms_at(at).firm_days)
+  needed(
+    catalog,
+    @demand,
+    @started,
+    @removed_before,
+    at,
+    day,
+    ordered + catalog.terms_at(at).firm_days,
+  )
 }
 
 // It needn't have every answer, but those that it has are right.
 pub spec fn Plan.is_right(self, catalog: Catalog) -> Bool {
   @demand.size == catalog.entries.size
     and @started.size == @demand.size
-    and @gone.size == @demand.size
+    and @removed_before.size == @demand.size
     and every timeline in @demand { timeline.is_over_by(@horizon) }
     and every question, units in @builds {
       (at, day) = (question.part, question.day)
       at < @started.size
-        and units == max(@started[at], needed(catalog, @demand, @started, @gone, at, day, day))
+        and units
+          == max(@started[at], needed(catalog, @demand, @started, @removed_before, at, day, day))
     }
 }
 
@@ -67,9 +79,12 @@ pub spec fn Plan.is_from(
   catalog: Catalog,
   demand: [Timeline],
   started: [Quantity],
-  gone: [Quantity],
+  removed_before: [Quantity],
 ) -> Bool {
-  @is_right(catalog) and identical(@demand, demand) and @started == started and @gone == gone
+  @is_right(catalog)
+    and identical(@demand, demand)
+    and @started == started
+    and @removed_before == removed_before
 }
 
 pub spec fn Plan.is_for(
@@ -77,12 +92,12 @@ pub spec fn Plan.is_for(
   catalog: Catalog,
   demand: [List<Due>],
   started: [Quantity],
-  gone: [Quantity],
+  removed_before: [Quantity],
   today: Int,
 ) -> Bool {
   @is_right(catalog)
     and @started == started
-    and @gone == gone
+    and @removed_before == removed_before
     and @demand.size == demand.size
     and every at, dues in demand {
       every day: AnyDay {
@@ -95,7 +110,7 @@ proof fn horizon_lasts(
   catalog: Catalog,
   demand: [Timeline],
   started: [Quantity],
-  gone: [Quantity],
+  removed_before: [Quantity],
   horizon: Int,
   at: Size,
   day: Int,
@@ -104,18 +119,18 @@ proof fn horizon_lasts(
   decreases at
 
   spec last = min(day, horizon)
-  claim needed(catalog, demand, started, gone, at, day, day)
-    == needed(catalog, demand, started, gone, at, last, last)
+  claim needed(catalog, demand, started, removed_before, at, day, day)
+    == needed(catalog, demand, started, removed_before, at, last, last)
 
   if day > horizon and at < catalog.entries.size and at < demand.size {
     entry = catalog.entries[at]
     (one, other) = (day + entry.terms.lead_days, horizon + entry.terms.lead_days)
     prove every use in entry.uses {
-      needed(catalog, demand, started, gone, use.assembly, one, one)
-        == needed(catalog, demand, started, gone, use.assembly, other, other)
+      needed(catalog, demand, started, removed_before, use.assembly, one, one)
+        == needed(catalog, demand, started, removed_before, use.assembly, other, other)
     } by {
-      horizon_lasts(catalog, demand, started, gone, horizon, use.assembly, one)
-      horizon_lasts(catalog, demand, started, gone, horizon, use.assembly, other)
+      horizon_lasts(catalog, demand, started, removed_before, horizon, use.assembly, one)
+      horizon_lasts(catalog, demand, started, removed_before, horizon, use.assembly, other)
     }
 
     prove demand[at].reached_by(one) == demand[at].reached_by(other)
@@ -137,7 +152,7 @@ pub proof fn plan_follows_demand(
   catalog: Catalog,
   demand: [List<Due>],
   started: [Quantity],
-  gone: [Quantity],
+  removed_before: [Quantity],
   today: Int,
   book: Book,
   built: [Build],
@@ -147,10 +162,10 @@ pub proof fn plan_follows_demand(
   ordered: Int,
   day: Int,
 ) {
-  require plan.is_for(catalog, demand, started, gone, today),
+  require plan.is_for(catalog, demand, started, removed_before, today),
     is_demand_on(demand, catalog, book, known_on)
   require is_started_on(started, catalog, built, removed, known_on)
-  require are_gone(gone, catalog, removed)
+  require are_removed_before(removed_before, catalog, removed)
   require at < catalog.entries.size
 
   spec terms = catalog.terms_at(at)
@@ -162,8 +177,8 @@ pub proof fn plan_follows_demand(
 
   if day >= today {
     level_follows_demand(
-      plan, catalog, demand, started, gone, today, book, built, removed, known_on, at, day,
-      firm_days, catalog.given.size,
+      plan, catalog, demand, started, removed_before, today, book, built, removed, known_on, at,
+      day, firm_days, catalog.given.size,
     )
   }
 }
@@ -173,7 +188,7 @@ proof fn level_follows_demand(
   catalog: Catalog,
   demand: [List<Due>],
   started: [Quantity],
-  gone: [Quantity],
+  removed_before: [Quantity],
   today: Int,
   book: Book,
   built: [Build],
@@ -184,30 +199,31 @@ proof fn level_follows_demand(
   firm_days: Int,
   levels: Int,
 ) {
-  require plan.is_for(catalog, demand, started, gone, today),
+  require plan.is_for(catalog, demand, started, removed_before, today),
     is_demand_on(demand, catalog, book, known_on)
   require is_started_on(started, catalog, built, removed, known_on)
-  require are_gone(gone, catalog, removed)
+  require are_removed_before(removed_before, catalog, removed)
   require at < catalog.entries.size, at < levels, day >= today
   decreases at
-  claim needed(catalog, plan.demand, started, gone, at, day, day + firm_days) == needed_by(
-    catalog.given,
-    book,
-    built,
-    removed,
-    catalog.terms_at(at),
-    known_on,
-    day,
-    firm_days,
-    levels,
-  )
+  claim needed(catalog, plan.demand, started, removed_before, at, day, day + firm_days)
+    == needed_by(
+      catalog.given,
+      book,
+      built,
+      removed,
+      catalog.terms_at(at),
+      known_on,
+      day,
+      firm_days,
+      levels,
+    )
 
   entry = catalog.entries[at]
   arrives = day + entry.terms.lead_days
   prove every use in entry.uses {
     max(
       started[use.assembly],
-      needed(catalog, plan.demand, started, gone, use.assembly, arrives, arrives),
+      needed(catalog, plan.demand, started, removed_before, use.assembly, arrives, arrives),
     )
       == max(
         started_with(catalog.given, built, removed, catalog.terms_at(use.assembly), known_on),
@@ -229,7 +245,7 @@ proof fn level_follows_demand(
       catalog,
       demand,
       started,
-      gone,
+      removed_before,
       today,
       book,
       built,

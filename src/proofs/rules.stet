@@ -8,7 +8,7 @@ import ../commitment {
 import ../rules {
   Measure, commits_what_was_required, counts_once, has_its_builds, leaves_enough, ordered_by,
   pays_nothing_again, pays_nothing_early_or_late, pays_what_is_left, used_up, fitting, in_all,
-  in_assemblies, own, paid_and_gone, paid_and_taken_apart, within, judged_lots,
+  in_assemblies, own, paid_beyond_committed, paid_and_taken_apart, within, judged_lots,
   pays_for_no_more_than_there_is, has_demand_for_deliveries,
 }
 import ../ruling { held }
@@ -114,7 +114,7 @@ proof fn paid_units_agree(working: Working, uses: [Use], at: Size) {
   require every use in uses { use.assembly < at and working.totals_agree(use.assembly) }
   claim held(uses, working.rulings[..at], gross => gross.paid_before) == uses.sum(use => {
     use.quantity
-      * paid_and_gone(working.given, working.lines, working.catalog.terms_at(use.assembly))
+      * paid_beyond_committed(working.given, working.lines, working.catalog.terms_at(use.assembly))
   })
 }
 
@@ -148,7 +148,7 @@ proof fn counts_agree(working: Working, at: Size) {
   uses_match_parts_lists(
     working.catalog,
     at,
-    assembly => paid_and_gone(working.given, working.lines, assembly),
+    assembly => paid_beyond_committed(working.given, working.lines, assembly),
   )
 }
 
