@@ -74,21 +74,3 @@ pub fn started_on(catalog: Catalog, built: [Build], day: Int) -> List<Quantity> 
 
   started
 }
-
-// Removed units have no date either, so they too are started with the first committed lot.
-pub fn with_removed(started: [Quantity], removed: [Quantity]) -> List<Quantity> {
-  require removed.size == started.size
-
-  claim if succeeds {
-    result.size == started.size and every at, units in started {
-      result[at] == if units == 0 { 0 } else { units + removed[at] }
-    }
-  }
-
-  var all = List<Quantity>()
-  for at, units in started {
-    all.push(if units == 0 { 0 } else { plus(units, removed[at]) })
-  }
-
-  all
-}

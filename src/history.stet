@@ -1,13 +1,14 @@
 // The forecasts and our orders up to and including the cut, and what they required on the day of
 // each lot.
 import time { Date, DayNumber, epoch_day }
-import ./builds { Build, started_on, with_removed }
+import ./builds { Build }
 import ./cancellation { Forecast, Order, Removal }
 import ./catalog { Catalog }
 import ./forecasts { Forecasts }
 import ./orders { Booking, standing_on, with_forecast }
 import ./outlook { Outlook }
-import ./plan { Question, is_demand_on }
+import ./part_state { states_on }
+import ./plan { Question }
 import ./problem { Problem }
 import ./quantities { Quantity, plus }
 import ./removals { RemovedStock, same_until }
@@ -63,7 +64,7 @@ pub fn History.new(
 }
 
 // Returns each part's own demand, past and future, as it stood at the end of `day`.
-fn History.demand_on(self, catalog: Catalog, day: Int) -> List<List<Due>> {
+pub fn History.demand_on(self, catalog: Catalog, day: Int) -> List<List<Due>> {
   proved require @is_for(catalog)
   claim if succeeds { is_demand_on(result, catalog, @book(), day) }
 
@@ -186,8 +187,7 @@ fn History.requirements_less(
     prove every at, lot in lots { (start <= at < end) == (first_day <= lot.day <= final_day) }
     if start == end { continue }
 
-    demand = @demand_on(catalog, first_day)
-    started = with_removed(started_on(catalog, built, first_day), removed.since)
+    states = states_on(catalog, self, built, removed, first_day)
     asked = lots[start..end].flat_map(lot => {
       [
         Question { part: lot.part, day: lot.last_covered },
@@ -195,7 +195,7 @@ fn History.requirements_less(
       ]
     })
 
-    outlook = Outlook(catalog, demand, started, removed.before, first_day, asked)
+    outlook = Outlook(catalog, states, asked)
     for at in start..end {
       invariant every other, lot in lots {
         @is_found(
@@ -210,8 +210,7 @@ fn History.requirements_less(
 
       lot = lots[at]
       proof outlook_lasts(
-        self, catalog, built, removed.given, demand, started, removed.before, outlook, first_day,
-        next_day, lot.part, lot.day,
+        self, catalog, built, removed.given, outlook, first_day, next_day, lot.part, lot.day,
       )
       so_far =
         outlook.required_by(catalog, lot.part, lot.day, lot.last_covered) - removed.since[lot.part]

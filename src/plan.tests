@@ -1,5 +1,5 @@
 import ./cancellation { Component, Part }
-import ./timeline { last_day }
+import ./timeline { Due, Timeline, last_day }
 
 // A router holds a board and a chip, and the board holds two more chips.
 fn parts() -> List<Part> {
@@ -23,14 +23,20 @@ fn parts() -> List<Part> {
   ]
 }
 
+// Only the routers have demand, and nothing was started or removed.
+fn states_with(routers: Timeline) -> List<PartState> {
+  demands = [routers, Timeline.empty(), Timeline.empty()]
+  demands.map(demand => PartState { demand, started: 0, removed_before: 0 })
+}
+
 // Ten routers are due on day 100. Returns each day on which more of a part is required, with the
 // new total.
 fn rises(parts: [Part], name: Str) -> List<(Int, Int)> {
   catalog = Catalog(parts)
   at = catalog.position(name)
-  demand = [Timeline([Due { day: 100, quantity: 10 }], -1), Timeline.empty(), Timeline.empty()]
+  states = states_with(Timeline([Due { day: 100, quantity: 10 }], -1))
   asked = List.filled_by(202, day => Question { part: at, day: day - 1 })
-  plan = Plan(catalog, demand, [0, 0, 0], [0, 0, 0], 100, questions_behind(catalog, asked, 100))
+  plan = Plan(catalog, states, 100, questions_behind(catalog, asked, 100))
   var found = List<(Int, Int)>()
   for day in 0..200 {
     required = plan.required_by(catalog, at, day, day)
@@ -87,8 +93,8 @@ test "the rest of a batch serves later days" {
   batched[0].pack_size = 100
   catalog = Catalog(batched)
   dues = [(14, 160), (6, 30), (10, 20)].map(((day, quantity)) => Due { day, quantity })
-  demand = [Timeline(dues, 0), Timeline.empty(), Timeline.empty()]
-  plan = Plan(catalog, demand, [0, 0, 0], [0, 0, 0], 14, [])
+  states = states_with(Timeline(dues, 0))
+  plan = Plan(catalog, states, 14, [])
   expect [0, 1, 8, 9, 99].map(day => plan.required_by(catalog, 0, day, day))
     == [0, 100, 100, 300, 300]
 }

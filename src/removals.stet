@@ -66,16 +66,11 @@ fn counts_of(removals: [Removal]) -> List<Count> {
 }
 
 pub spec fn RemovedStock.is_for(self, catalog: Catalog) -> Bool {
-  are_removed_before(@before, catalog, @given)
-    and @since.size == catalog.entries.size
+  @since.size == catalog.entries.size
+    and @before.size == catalog.entries.size
     and every at, entry in catalog.entries {
       @since[at] == with_contents(catalog.given, @given.since, entry.terms)
+        and (entry.terms.pack_size == 1
+          or @before[at] == with_contents(catalog.given, @given.before, entry.terms))
     }
-}
-
-pub spec fn are_removed_before(counts: [Quantity], catalog: Catalog, removed: Removed) -> Bool {
-  counts.size == catalog.entries.size and every at, entry in catalog.entries {
-    entry.terms.pack_size == 1
-      or counts[at] == with_contents(catalog.given, removed.before, entry.terms)
-  }
 }

@@ -1,20 +1,5 @@
 part of builds
 
-import ../terms { Removed, started_with }
-
-// Each part's count is what had been started of it by the end of `day`.
-pub spec fn is_started_on(
-  started: [Quantity],
-  catalog: Catalog,
-  built: [Build],
-  removed: Removed,
-  day: Int,
-) -> Bool {
-  started.size == catalog.entries.size and every at, entry in catalog.entries {
-    started[at] == started_with(catalog.given, built, removed, entry.terms, day)
-  }
-}
-
 pub spec fn is_oldest_first(purchases: [Purchase]) -> Bool {
   every later in 0..purchases.size {
     every at in 0..later { purchases[at].day <= purchases[later].day }

@@ -1,11 +1,10 @@
 part of history
 
-import ../builds { is_started_on }
 import ../cancellation { Part }
 import ../forecasts { is_latest_among, latest_is_found }
 import ../orders { are_bookings_of, booked, bookings_cover_orders }
 import ../outlook { outlook_follows_demand }
-import ../removals { are_removed_before }
+import ../part_state { Basis, PartState, are_states_of }
 import ../terms {
   called_for, demand_by_order, is_latest, is_replaced, on_order, standing, stands, with_contents,
 }
@@ -17,6 +16,15 @@ pub spec fn History.is_for(self, catalog: Catalog) -> Bool {
 
 pub spec fn History.book(self) -> Book {
   Book { forecasts: @forecasts.given, orders: @given_orders }
+}
+
+// Each part's list of dues is its demand as it stood at the end of `known_on`.
+pub spec fn is_demand_on(demand: [List<Due>], catalog: Catalog, book: Book, known_on: Int) -> Bool {
+  demand.size == catalog.entries.size and every at, dues in demand {
+    every day: AnyDay {
+      due_by(dues, day.number) == demand_by(book, catalog.terms_at(at), known_on, day.number)
+    }
+  }
 }
 
 // The demand for a part that goes by order, in the terms that `with_forecast` is claimed in.
@@ -111,19 +119,15 @@ proof fn outlook_lasts(
   catalog: Catalog,
   built: [Build],
   removed: Removed,
-  demand: [List<Due>],
-  started: [Quantity],
-  removed_before: [Quantity],
   outlook: Outlook,
   first_day: Int,
   next_day: Int,
   at: Size,
   ordered: Int,
 ) {
-  require outlook.is_for(catalog, demand, started, removed_before, first_day),
-    are_removed_before(removed_before, catalog, removed)
-  require is_demand_on(demand, catalog, history.book(), first_day)
-  require is_started_on(started, catalog, built, removed, first_day)
+  spec basis = Basis { book: history.book(), built, removed, known_on: first_day }
+
+  require are_states_of(outlook.states(), catalog, basis)
   require every build in built { not (first_day < build.day < next_day) }
   require every forecast in history.forecasts.given {
     not (first_day < epoch_day(forecast.issued) < next_day)
@@ -139,13 +143,13 @@ proof fn outlook_lasts(
   spec terms = catalog.terms_at(at)
   claim every known_on in first_day..next_day {
     every day: AnyDay {
-      day.number < first_day
+      day.number < known_on
         or outlook.required(catalog, at, ordered, day.number) == history.needed_until(
           catalog, built, removed, terms, known_on, ordered, day.number, next_day,
         )
     }
   } by {
-    prove is_demand_on(demand, catalog, history.book(), known_on) by {
+    prove are_states_of(outlook.states(), catalog, Basis { ..basis, known_on }) by {
       prove every entry in catalog.entries {
         every by: AnyDay {
           demand_by(history.book(), entry.terms, known_on, by.number)
@@ -156,21 +160,9 @@ proof fn outlook_lasts(
       }
     }
 
-    outlook_follows_demand(
-      outlook,
-      catalog,
-      demand,
-      started,
-      removed_before,
-      first_day,
-      history.book(),
-      built,
-      removed,
-      known_on,
-      at,
-      ordered,
-      day.number,
-    )
+    if day.number >= known_on {
+      outlook_follows_demand(outlook, catalog, Basis { ..basis, known_on }, at, ordered, day.number)
+    }
   }
 }
 

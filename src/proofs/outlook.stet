@@ -1,37 +1,23 @@
 part of outlook
 
-import ../builds { Build, is_started_on }
-import ../plan { is_demand_on, plan_follows_demand }
-import ../removals { are_removed_before }
-import ../terms { Book, Removed, called_for, empty_book }
+import ../part_state { Basis, are_states_of }
+import ../plan { plan_follows_demand }
+import ../terms { called_for, empty_book }
 
-spec fn no_demand_for(catalog: Catalog) -> [List<Due>] { catalog.entries.map(_ => List<Due>()) }
+pub spec fn Outlook.states(self) -> [PartState] { @both.states }
 
-spec fn none_started_of(catalog: Catalog) -> [Quantity] { catalog.entries.map(_ => Quantity(0)) }
-
-pub spec fn Outlook.is_for(
-  self,
-  catalog: Catalog,
-  demand: [List<Due>],
-  started: [Quantity],
-  removed_before: [Quantity],
-  today: Int,
-) -> Bool {
-  @forecast.is_for(catalog, demand, none_started_of(catalog), removed_before, today)
-    and @started.is_for(catalog, no_demand_for(catalog), started, removed_before, today)
-    and @both.is_for(catalog, demand, started, removed_before, today)
-}
-
-spec fn Outlook.is_right(self, catalog: Catalog) -> Bool {
-  @forecast.is_right(catalog) and @started.is_right(catalog) and @both.is_right(catalog)
+pub spec fn Outlook.has_right_answers(self, catalog: Catalog) -> Bool {
+  @demand_alone.has_right_answers(catalog)
+    and @started_alone.has_right_answers(catalog)
+    and @both.has_right_answers(catalog)
 }
 
 pub spec fn Outlook.required(self, catalog: Catalog, at: Size, ordered: Int, day: Int) -> Int {
   both = @both.required(catalog, at, ordered, day)
-  if both > @started.required(catalog, at, ordered, day) {
+  if both > @started_alone.required(catalog, at, ordered, day) {
     both
   } else {
-    @forecast.required(catalog, at, ordered, day)
+    @demand_alone.required(catalog, at, ordered, day)
   }
 }
 
@@ -39,66 +25,21 @@ pub spec fn Outlook.required(self, catalog: Catalog, at: Size, ordered: Int, day
 pub proof fn outlook_follows_demand(
   outlook: Outlook,
   catalog: Catalog,
-  demand: [List<Due>],
-  started: [Quantity],
-  removed_before: [Quantity],
-  today: Int,
-  book: Book,
-  built: [Build],
-  removed: Removed,
-  known_on: Int,
+  basis: Basis,
   at: Size,
   ordered: Int,
   day: Int,
 ) {
-  require outlook.is_for(catalog, demand, started, removed_before, today), at < catalog.entries.size
-  require is_demand_on(demand, catalog, book, known_on)
-  require is_started_on(started, catalog, built, removed, known_on)
-  require are_removed_before(removed_before, catalog, removed)
-  claim day < today
-    or outlook.required(catalog, at, ordered, day) == called_for(
-      catalog.given,
-      book,
-      built,
-      removed,
-      catalog.terms_at(at),
-      known_on,
-      ordered,
-      day,
-    )
+  require are_states_of(outlook.states(), catalog, basis)
+  require at < catalog.entries.size, day >= basis.known_on
 
-  plan_follows_demand(
-    outlook.forecast,
-    catalog,
-    demand,
-    none_started_of(catalog),
-    removed_before,
-    today,
-    book,
-    [],
-    removed,
-    known_on,
-    at,
-    ordered,
-    day,
+  spec terms = catalog.terms_at(at)
+  claim outlook.required(catalog, at, ordered, day) == called_for(
+    catalog.given, basis.book, basis.built, basis.removed, terms, basis.known_on, ordered, day,
   )
-  plan_follows_demand(
-    outlook.started,
-    catalog,
-    no_demand_for(catalog),
-    started,
-    removed_before,
-    today,
-    empty_book(),
-    built,
-    removed,
-    known_on,
-    at,
-    ordered,
-    day,
-  )
-  plan_follows_demand(
-    outlook.both, catalog, demand, started, removed_before, today, book, built, removed, known_on,
-    at, ordered, day,
-  )
+
+  (none_started, no_demand) = (Basis { ..basis, built: [] }, Basis { ..basis, book: empty_book() })
+  plan_follows_demand(outlook.demand_alone, catalog, none_started, at, ordered, day)
+  plan_follows_demand(outlook.started_alone, catalog, no_demand, at, ordered, day)
+  plan_follows_demand(outlook.both, catalog, basis, at, ordered, day)
 }

@@ -1,269 +1,126 @@
 part of plan
 
-import ../builds { Build, is_started_on }
 import ../catalog { Use, uses_match_parts_lists }
+import ../part_state { Basis, are_states_of }
 import ../quantities { packs_after }
-import ../removals { are_removed_before }
-import ../terms { Book, Removed, demand_by, needed_by, started_with }
-import ../timeline { AnyDay, Due, due_by }
+import ../terms { needed_by, started_with }
 
 // This is `needed_by`, going by positions in the catalog.
-spec fn needed(
-  catalog: Catalog,
-  demand: [Timeline],
-  started: [Quantity],
-  removed_before: [Quantity],
-  at: Size,
-  day: Int,
-  firm_until: Int,
-) -> Int {
+spec fn needed(catalog: Catalog, states: [PartState], at: Size, day: Int, firm_until: Int) -> Int {
   decreases (at, 1)
 
-  if at >= catalog.entries.size or at >= demand.size or at >= removed_before.size { return 0 }
+  if at >= catalog.entries.size or at >= states.size { return 0 }
   entry = catalog.entries[at]
   arrives = day + entry.terms.lead_days
-  own = demand[at].reached_by(max(arrives, firm_until))
-  inside =
-    entry.uses.sum(use => for_builds(catalog, demand, started, removed_before, use, at, arrives))
-  packs_after(removed_before[at], own + inside, entry.terms.pack_size)
+  own = states[at].demand.reached_by(max(arrives, firm_until))
+  inside = entry.uses.sum(use => for_assembly(catalog, states, use, at, arrives))
+  packs_after(states[at].removed_before, own + inside, entry.terms.pack_size)
 }
 
-// The units of the part at this position that go into one assembly's builds up to `day`.
-spec fn for_builds(
-  catalog: Catalog,
-  demand: [Timeline],
-  started: [Quantity],
-  removed_before: [Quantity],
-  use: Use,
-  at: Size,
-  day: Int,
-) -> Int {
+// The units of the part at this position that go into one assembly up to `day`.
+spec fn for_assembly(catalog: Catalog, states: [PartState], use: Use, at: Size, day: Int) -> Int {
   decreases (at, 0)
 
-  if use.assembly >= at or use.assembly >= started.size { return 0 }
-  use.quantity * max(
-    started[use.assembly],
-    needed(catalog, demand, started, removed_before, use.assembly, day, day),
-  )
+  if use.assembly >= at or use.assembly >= states.size { return 0 }
+  use.quantity * max(states[use.assembly].started, needed(catalog, states, use.assembly, day, day))
 }
 
 pub spec fn Plan.required(self, catalog: Catalog, at: Size, ordered: Int, day: Int) -> Int {
   if at >= catalog.entries.size { return 0 }
-  needed(
-    catalog,
-    @demand,
-    @started,
-    @removed_before,
-    at,
-    day,
-    ordered + catalog.terms_at(at).firm_days,
-  )
+  needed(catalog, @states, at, day, ordered + catalog.terms_at(at).firm_days)
 }
 
 // It needn't have every answer, but those that it has are right.
-pub spec fn Plan.is_right(self, catalog: Catalog) -> Bool {
-  @demand.size == catalog.entries.size
-    and @started.size == @demand.size
-    and @removed_before.size == @demand.size
-    and every timeline in @demand { timeline.is_over_by(@horizon) }
-    and every question, units in @builds {
+pub spec fn Plan.has_right_answers(self, catalog: Catalog) -> Bool {
+  @states.size == catalog.entries.size
+    and every state in @states { state.demand.is_over_by(@horizon) }
+    and every question, units in @answers {
       (at, day) = (question.part, question.day)
-      at < @started.size
-        and units
-          == max(@started[at], needed(catalog, @demand, @started, @removed_before, at, day, day))
+      at < @states.size
+        and units == max(@states[at].started, needed(catalog, @states, at, day, day))
     }
 }
 
-pub spec fn Plan.is_from(
-  self,
-  catalog: Catalog,
-  demand: [Timeline],
-  started: [Quantity],
-  removed_before: [Quantity],
-) -> Bool {
-  @is_right(catalog)
-    and identical(@demand, demand)
-    and @started == started
-    and @removed_before == removed_before
-}
-
-pub spec fn Plan.is_for(
-  self,
-  catalog: Catalog,
-  demand: [List<Due>],
-  started: [Quantity],
-  removed_before: [Quantity],
-  today: Int,
-) -> Bool {
-  @is_right(catalog)
-    and @started == started
-    and @removed_before == removed_before
-    and @demand.size == demand.size
-    and every at, dues in demand {
-      every day: AnyDay {
-        @demand[at].reached_by(day.number) == due_by(dues, max(day.number, today))
-      }
-    }
-}
-
-proof fn horizon_lasts(
-  catalog: Catalog,
-  demand: [Timeline],
-  started: [Quantity],
-  removed_before: [Quantity],
-  horizon: Int,
-  at: Size,
-  day: Int,
-) {
-  require every timeline in demand { timeline.is_over_by(horizon) }
+proof fn horizon_lasts(catalog: Catalog, states: [PartState], horizon: Int, at: Size, day: Int) {
+  require every state in states { state.demand.is_over_by(horizon) }
   decreases at
 
   spec last = min(day, horizon)
-  claim needed(catalog, demand, started, removed_before, at, day, day)
-    == needed(catalog, demand, started, removed_before, at, last, last)
+  claim needed(catalog, states, at, day, day) == needed(catalog, states, at, last, last)
 
-  if day > horizon and at < catalog.entries.size and at < demand.size {
+  if day > horizon and at < catalog.entries.size and at < states.size {
     entry = catalog.entries[at]
     (one, other) = (day + entry.terms.lead_days, horizon + entry.terms.lead_days)
     prove every use in entry.uses {
-      needed(catalog, demand, started, removed_before, use.assembly, one, one)
-        == needed(catalog, demand, started, removed_before, use.assembly, other, other)
+      needed(catalog, states, use.assembly, one, one)
+        == needed(catalog, states, use.assembly, other, other)
     } by {
-      horizon_lasts(catalog, demand, started, removed_before, horizon, use.assembly, one)
-      horizon_lasts(catalog, demand, started, removed_before, horizon, use.assembly, other)
+      horizon_lasts(catalog, states, horizon, use.assembly, one)
+      horizon_lasts(catalog, states, horizon, use.assembly, other)
     }
 
-    prove demand[at].reached_by(one) == demand[at].reached_by(other)
+    prove states[at].demand.reached_by(one) == states[at].demand.reached_by(other)
   }
 }
 
-// Each part's list of dues is its demand as it stood at the end of `known_on`.
-pub spec fn is_demand_on(demand: [List<Due>], catalog: Catalog, book: Book, known_on: Int) -> Bool {
-  demand.size == catalog.entries.size and every at, dues in demand {
-    every day: AnyDay {
-      due_by(dues, day.number) == demand_by(book, catalog.terms_at(at), known_on, day.number)
-    }
-  }
-}
-
-// A plan that's made from the demand of one day requires just what that day's demand did.
+// A plan that's made from the states of one day requires just what that day's demand did.
 pub proof fn plan_follows_demand(
   plan: Plan,
   catalog: Catalog,
-  demand: [List<Due>],
-  started: [Quantity],
-  removed_before: [Quantity],
-  today: Int,
-  book: Book,
-  built: [Build],
-  removed: Removed,
-  known_on: Int,
+  basis: Basis,
   at: Size,
   ordered: Int,
   day: Int,
 ) {
-  require plan.is_for(catalog, demand, started, removed_before, today),
-    is_demand_on(demand, catalog, book, known_on)
-  require is_started_on(started, catalog, built, removed, known_on)
-  require are_removed_before(removed_before, catalog, removed)
-  require at < catalog.entries.size
+  require are_states_of(plan.states, catalog, basis), at < catalog.entries.size
+  require day >= basis.known_on
 
-  spec terms = catalog.terms_at(at)
+  spec (terms, parts) = (catalog.terms_at(at), catalog.given)
   spec firm_days = ordered + terms.firm_days - day
-  claim day < today
-    or plan.required(catalog, at, ordered, day) == needed_by(
-      catalog.given, book, built, removed, terms, known_on, day, firm_days, catalog.given.size,
-    )
+  claim plan.required(catalog, at, ordered, day) == needed_by(
+    parts, basis.book, basis.built, basis.removed, terms, basis.known_on, day, firm_days,
+    parts.size,
+  )
 
-  if day >= today {
-    level_follows_demand(
-      plan, catalog, demand, started, removed_before, today, book, built, removed, known_on, at,
-      day, firm_days, catalog.given.size,
-    )
-  }
+  level_follows_demand(catalog, plan.states, basis, at, day, firm_days, parts.size)
 }
 
 proof fn level_follows_demand(
-  plan: Plan,
   catalog: Catalog,
-  demand: [List<Due>],
-  started: [Quantity],
-  removed_before: [Quantity],
-  today: Int,
-  book: Book,
-  built: [Build],
-  removed: Removed,
-  known_on: Int,
+  states: [PartState],
+  basis: Basis,
   at: Size,
   day: Int,
   firm_days: Int,
   levels: Int,
 ) {
-  require plan.is_for(catalog, demand, started, removed_before, today),
-    is_demand_on(demand, catalog, book, known_on)
-  require is_started_on(started, catalog, built, removed, known_on)
-  require are_removed_before(removed_before, catalog, removed)
-  require at < catalog.entries.size, at < levels, day >= today
+  require are_states_of(states, catalog, basis)
+  require at < catalog.entries.size, at < levels, day >= basis.known_on
   decreases at
-  claim needed(catalog, plan.demand, started, removed_before, at, day, day + firm_days)
-    == needed_by(
-      catalog.given,
-      book,
-      built,
-      removed,
-      catalog.terms_at(at),
-      known_on,
-      day,
-      firm_days,
-      levels,
-    )
 
-  entry = catalog.entries[at]
-  arrives = day + entry.terms.lead_days
-  prove every use in entry.uses {
-    max(
-      started[use.assembly],
-      needed(catalog, plan.demand, started, removed_before, use.assembly, arrives, arrives),
-    )
+  spec (book, built, removed, known_on) = (basis.book, basis.built, basis.removed, basis.known_on)
+  spec (terms, parts) = (catalog.terms_at(at), catalog.given)
+  claim needed(catalog, states, at, day, day + firm_days)
+    == needed_by(parts, book, built, removed, terms, known_on, day, firm_days, levels)
+
+  arrives = day + terms.lead_days
+  prove every use in catalog.entries[at].uses {
+    assembly = catalog.terms_at(use.assembly)
+    max(states[use.assembly].started, needed(catalog, states, use.assembly, arrives, arrives))
       == max(
-        started_with(catalog.given, built, removed, catalog.terms_at(use.assembly), known_on),
-        needed_by(
-          catalog.given,
-          book,
-          built,
-          removed,
-          catalog.terms_at(use.assembly),
-          known_on,
-          arrives,
-          0,
-          levels - 1,
-        ),
+        started_with(parts, built, removed, assembly, known_on),
+        needed_by(parts, book, built, removed, assembly, known_on, arrives, 0, levels - 1),
       )
   } by {
-    level_follows_demand(
-      plan,
-      catalog,
-      demand,
-      started,
-      removed_before,
-      today,
-      book,
-      built,
-      removed,
-      known_on,
-      use.assembly,
-      arrives,
-      0,
-      levels - 1,
-    )
+    level_follows_demand(catalog, states, basis, use.assembly, arrives, 0, levels - 1)
   }
 
   uses_match_parts_lists(
     catalog,
     at,
     assembly => max(
-      started_with(catalog.given, built, removed, assembly, known_on),
-      needed_by(catalog.given, book, built, removed, assembly, known_on, arrives, 0, levels - 1),
+      started_with(parts, built, removed, assembly, known_on),
+      needed_by(parts, book, built, removed, assembly, known_on, arrives, 0, levels - 1),
     ),
   )
 }
