@@ -1,5 +1,5 @@
 // Decides how much of one part's claimed stock had to be ordered.
-import ./history { Requirement }
+import ./requirements { Requirement }
 import ./quantities { Quantity, plus }
 
 // A claimed lot, with what was required on the day that it was ordered.

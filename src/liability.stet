@@ -8,9 +8,10 @@ import ./catalog { Catalog }
 import ./commitment { Purchase }
 import ./counts { totals_by_part }
 import ./deliveries { check_deliveries }
-import ./history { History, LotDay }
+import ./history { History }
 import ./netting { Offsets }
 import ./removals { check_removals }
+import ./requirements { LotDay, requirements_of }
 import ./rules { answers_the_claim, keeps_the_rules }
 import ./ruling { Facts, Ruling, rule_on_all }
 import ./terms { lots_of, unmarked }
@@ -183,7 +184,7 @@ fn purchases_by_part(
   })
 
   var purchases = List.filled(catalog.entries.size, List<Purchase>())
-  for at, required in history.requirements(catalog, built, cancellation.removed, lot_days) {
+  for at, required in requirements_of(catalog, history, built, cancellation.removed, lot_days) {
     invariant purchases.size == catalog.entries.size
     invariant every position, entry in catalog.entries {
       are_purchases_of(

@@ -1,4 +1,4 @@
-import ./history { Requirement }
+import ./requirements { Requirement }
 
 // A router holds a board, and a board holds two chips. All were required for 100 routers, and
 // these are the claimed quantities.

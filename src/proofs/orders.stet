@@ -7,9 +7,13 @@ pub spec fn Booking.is_of(self, order: Order, catalog: Catalog) -> Bool {
     and every at, entry in catalog.entries {
       (entry.terms.name == order.product) == (at == @product)
     }
-    and @placed == epoch_day(order.placed)
-    and @due.day == epoch_day(order.due)
     and @due.quantity == order.quantity
+    and @has_days_of(order)
+}
+
+pub spec fn Booking.has_days_of(self, order: Order) -> Bool {
+  @placed == epoch_day(order.placed)
+    and @due.day == epoch_day(order.due)
     and if order.canceled_on is some(date) {
       @canceled is some(day) and day == epoch_day(date)
     } else {
