@@ -1,20 +1,14 @@
 // Checks a supplier's claim after a manufacturer cuts its orders.
-import time { epoch_day }
 import ./assessment { Assessment, Line, adds_up, is_priced, is_totaled }
 import ./builds { Build, committed_builds }
-import ./calendar { Calendar }
-import ./cancellation { Cancellation, oldest_first }
+import ./cancellation { Cancellation }
 import ./catalog { Catalog }
+import ./checked_case { CheckedCase }
 import ./commitment { Purchase }
-import ./counts { totals_by_part }
-import ./deliveries { check_deliveries }
-import ./history { History }
-import ./netting { Offsets }
-import ./removals { check_removals }
-import ./requirements { LotDay, requirements_of }
+import ./lots { ClaimedLot, can_be_judged, first_to_judge }
+import ./requirements { requirements_of }
 import ./rules { answers_the_claim, keeps_the_rules }
 import ./ruling { Facts, Ruling, rule_on_all }
-import ./terms { lots_of, unmarked }
 
 part proofs/built_in, proofs/liability, proofs/rounds, proofs/rules
 
@@ -37,27 +31,22 @@ pub fn assess(given: Cancellation) -> Assessment {
 
   claim terminates
 
-  catalog = Catalog(given.parts)
-  check_removals(given.removed, catalog, given.cut_on)
-
-  // Which assemblies were committed doesn't depend on the bought parts' lots, which are usually the
-  // most and the oldest. So those are left out of the first rounds, and then need just one.
-  lots = given.claimed.filter(lot => {
-    not catalog.entries[catalog.position(lot.part)].terms.components.is_empty()
-  })
-
-  likely = if lots.is_empty() {
-    List<Build>()
-  } else {
-    settle(Cancellation { ..given, claimed: lots }, catalog, []).built
-  }
-
-  round = settle(given, catalog, likely)
-  lines = lines_of(catalog, round.rulings)
-  spec working = round.working(given, catalog, lines)
+  checked = CheckedCase(given)
+  round = settle(checked, checked.lots, likely_builds(checked))
+  lines = lines_of(checked.catalog, round.rulings)
+  spec working = round.working(checked, lines)
   proof claim_is_answered(working)
   proof rules_are_kept(working)
   Assessment(lines)
+}
+
+// This only saves time, since `settle` is right whatever its guess. The builds don't depend on the
+// bought parts' lots, which are usually the most and the oldest. So those are left out of the first
+// rounds, and then need just one.
+fn likely_builds(checked: CheckedCase) -> List<Build> {
+  lots = first_to_judge(checked.lots, checked.catalog)
+  if lots.size == checked.lots.size { return [] }
+  settle(checked, lots, []).built
 }
 
 // The builds that a round assumed, and what followed from them.
@@ -67,31 +56,100 @@ data Round { built: List<Build>, facts: List<Facts>, rulings: List<Ruling> }
 // round that finds the builds that it assumed. Assemblies come before their components in the
 // catalog, so each round settles at least one more part, whatever the `guess`. Two or three usually
 // settle all.
-fn settle(given: Cancellation, catalog: Catalog, guess: [Build]) -> Round {
-  proved require identical(catalog.given, given.parts)
-  claim if succeeds { result.working(given, catalog, []).is_settled() }
+fn settle(checked: CheckedCase, lots: [ClaimedLot], guess: [Build]) -> Round {
+  proved require can_be_judged(lots, checked.catalog)
 
+  spec is_whole_claim = identical(lots, checked.lots)
+  claim if succeeds and is_whole_claim { result.working(checked, []).is_settled() }
+
+  catalog = checked.catalog
   var built = copy guess, settled: Size = 0
-  spec var last = Working { given, built, catalog, facts: [], rulings: [], lines: [] }
+  spec var last = Round { built, facts: [], rulings: [] }.working(checked, [])
   loop {
-    invariant identical(last.given, given) and identical(last.catalog, catalog)
+    invariant identical(last.given, checked.given) and identical(last.catalog, catalog)
 
     // The last round found the builds that it assumed for the parts that have settled.
-    invariant settled == 0 or last.has_settled(built, settled - 1)
+    invariant not is_whole_claim or settled == 0 or last.has_settled(built, settled - 1)
     decreases catalog.entries.size - settled
 
-    facts = facts_of(given, catalog, built)
+    facts = facts_of(checked, lots, built)
     rulings = rule_on_all(facts)
     prove every ruling in rulings { is_oldest_first(ruling.judged) }
     found = committed_builds(catalog, rulings)
-    spec round = Working { given, built, catalog, facts, rulings, lines: [] }
-    proof one_more_is_settled(last, round, found, settled)
+    spec round = Round { built, facts, rulings }.working(checked, [])
+    prove if is_whole_claim { round.has_settled(found, settled) } by {
+      one_more_is_settled(last, round, found, settled)
+    }
+
     if found == built or settled == catalog.entries.size { return Round { built, facts, rulings } }
 
     built = found
     settled += 1
     spec last = round
   }
+}
+
+// Gathers what one round goes by for each part of the catalog. Only the purchases depend on the
+// builds.
+fn facts_of(checked: CheckedCase, lots: [ClaimedLot], built: [Build]) -> List<Facts> {
+  proved require can_be_judged(lots, checked.catalog)
+  claim if succeeds {
+    result.size == checked.catalog.entries.size
+      and every facts in result { is_oldest_first(facts.purchases) }
+  }
+
+  claim if succeeds and identical(lots, checked.lots) {
+    are_facts_of(checked.given, built, checked.catalog, result)
+  }
+
+  entries = checked.catalog.entries
+  purchases = purchases_by_part(checked, lots, built)
+  is_any_built_in = lots.any(lot => lot.is_built_in)
+  List.filled_by(entries.size, at => Facts {
+    uses: entries[at].uses,
+    purchases: purchases[at],
+    may_hold_built_in: is_any_built_in and not entries[at].terms.components.is_empty(),
+    delivered: checked.counts[at].delivered,
+    offsets: checked.counts[at].offsets,
+    is_cut: checked.counts[at].is_cut,
+  })
+}
+
+fn purchases_by_part(
+  checked: CheckedCase,
+  lots: [ClaimedLot],
+  built: [Build],
+) -> List<List<Purchase>> {
+  proved require can_be_judged(lots, checked.catalog)
+
+  spec is_whole_claim = identical(lots, checked.lots)
+  claim if succeeds {
+    result.size == checked.catalog.entries.size and every own in result { is_oldest_first(own) }
+  }
+
+  claim if succeeds and is_whole_claim { are_by_part(checked, built, lots.size, result) }
+
+  (catalog, history) = (checked.catalog, checked.history)
+  var purchases = List.filled(catalog.entries.size, List<Purchase>())
+  for at, required in requirements_of(catalog, history, built, checked.removals, lots) {
+    invariant purchases.size == catalog.entries.size
+    invariant every own in purchases {
+      is_oldest_first(own) and every each in own { at > 0 and each.day <= lots[at - 1].day }
+    }
+
+    invariant not is_whole_claim or are_by_part(checked, built, at, purchases)
+
+    lot = lots[at]
+    purchases[lot.part].push(Purchase {
+      day: lot.day,
+      quantity: lot.quantity,
+      required,
+      is_after_cut: lot.day > history.cut_day,
+      is_built_in: lot.is_built_in,
+    })
+  }
+
+  purchases
 }
 
 fn lines_of(catalog: Catalog, rulings: [Ruling]) -> List<Line> {
@@ -117,94 +175,4 @@ fn lines_of(catalog: Catalog, rulings: [Ruling]) -> List<Line> {
   }
 
   lines
-}
-
-// Gathers what the case says about each part of the catalog.
-fn facts_of(cancellation: Cancellation, catalog: Catalog, built: [Build]) -> List<Facts> {
-  proved require identical(catalog.given, cancellation.parts)
-  claim if succeeds { are_facts_of(cancellation, built, catalog, result) }
-
-  history = History(catalog, cancellation.forecasts, cancellation.orders, cancellation.cut_on)
-  before_cut = history.totals_on(catalog, history.cut_day - 1)
-  after_cut = history.totals_on(catalog, history.cut_day)
-  purchases = purchases_by_part(cancellation, catalog, history, built)
-  prove every at, entry in catalog.entries { is_oldest_first(purchases[at]) } by {
-    lots_are_oldest_first(cancellation, entry.terms.name)
-  }
-
-  delivered = totals_by_part(cancellation.delivered, catalog)
-  check_deliveries(catalog, delivered, history.ordered_totals(catalog), after_cut)
-  paid_before = totals_by_part(cancellation.paid_before, catalog)
-  other_uses = totals_by_part(cancellation.other_uses, catalog)
-  returns = totals_by_part(cancellation.returns, catalog)
-  is_any_built_in = cancellation.claimed.any(lot => lot.built_in)
-
-  List.filled_by(catalog.entries.size, at => Facts {
-    uses: catalog.entries[at].uses,
-    purchases: purchases[at],
-    may_hold_built_in: is_any_built_in and not catalog.entries[at].terms.components.is_empty(),
-    delivered: delivered[at],
-    offsets: Offsets {
-      paid_before: paid_before[at],
-      still_needed: after_cut[at] - delivered[at],
-      other_use: other_uses[at],
-      returnable: returns[at],
-    },
-    is_cut: after_cut[at] < before_cut[at],
-  })
-}
-
-// Each part's purchases are oldest first.
-fn purchases_by_part(
-  cancellation: Cancellation,
-  catalog: Catalog,
-  history: History,
-  built: [Build],
-) -> List<List<Purchase>> {
-  proved require history.is_for(catalog) and identical(catalog.given, cancellation.parts)
-  proved require identical(history.book(), book_of(cancellation))
-    and history.cut_day == epoch_day(cancellation.cut_on)
-  claim if succeeds {
-    result.size == catalog.entries.size and every at, entry in catalog.entries {
-      are_purchases_of(
-        cancellation,
-        built,
-        entry.terms,
-        lots_of(cancellation, entry.terms.name),
-        result[at],
-      )
-    }
-  }
-
-  lots = oldest_first(cancellation.claimed)
-  calendar = Calendar(cancellation.closed_days)
-  lot_days = lots.map(lot => {
-    (at, day) = (catalog.position(lot.part), lot.ordered.day_number())
-    LotDay { part: at, day, last_covered: calendar.in_time_until(catalog.entries[at].terms, day) }
-  })
-
-  var purchases = List.filled(catalog.entries.size, List<Purchase>())
-  for at, required in requirements_of(catalog, history, built, cancellation.removed, lot_days) {
-    invariant purchases.size == catalog.entries.size
-    invariant every position, entry in catalog.entries {
-      are_purchases_of(
-        cancellation,
-        built,
-        entry.terms,
-        lots[..at].filter(lot => lot.part == entry.terms.name),
-        purchases[position],
-      )
-    }
-
-    is_after_cut = lot_days[at].day > history.cut_day
-    purchases[lot_days[at].part].push(Purchase {
-      day: lot_days[at].day,
-      quantity: lots[at].quantity,
-      required,
-      is_after_cut,
-      is_built_in: lots[at].built_in,
-    })
-  }
-
-  purchases
 }

@@ -1,9 +1,9 @@
 // Works out what was required on the day of each claimed lot.
-import time { DayNumber }
 import ./builds { Build }
 import ./cancellation { Removal }
 import ./catalog { Catalog }
 import ./history { History }
+import ./lots { ClaimedLot, can_be_judged }
 import ./outlook { Outlook }
 import ./part_state { states_on }
 import ./periods { Period, periods_of }
@@ -14,10 +14,6 @@ import ./terms { Removed, removed_as_of, required_by }
 import ./timeline { last_day }
 
 part proofs/requirements
-
-// The day on which a lot of the part at this position in the catalog was ordered. It's in time
-// for all that had to be ordered by the `last_covered` day.
-pub data LotDay { part: Size, day: DayNumber, last_covered: DayNumber } where day <= last_covered
 
 // How many of a part the demand of one day called for since it began, beyond what removed
 // stock has filled: a lot of that day is in time for `so_far`, and `in_all` had to be ordered
@@ -31,10 +27,9 @@ pub fn requirements_of(
   history: History,
   built: [Build],
   removals: [Removal],
-  lots: [LotDay],
+  lots: [ClaimedLot],
 ) -> List<Requirement> {
-  require lots.map(lot => lot.day).is_sorted()
-  proved require history.is_for(catalog) and every lot in lots { lot.part < catalog.entries.size }
+  proved require history.is_for(catalog) and can_be_judged(lots, catalog)
   claim if succeeds {
     result.size == lots.size and every at, lot in lots {
       is_required(catalog, history, built, removed_as_of(removals, lot.day), lot, result[at])
@@ -73,10 +68,9 @@ fn most_in_any_period(
   built: [Build],
   removed: RemovedStock,
   periods: [Period],
-  lots: [LotDay],
+  lots: [ClaimedLot],
 ) -> List<Requirement> {
-  require lots.map(lot => lot.day).is_sorted()
-  proved require history.is_for(catalog) and every lot in lots { lot.part < catalog.entries.size }
+  proved require history.is_for(catalog) and can_be_judged(lots, catalog)
   proved require removed.is_for(catalog) and are_periods_of(periods, history, built)
   claim if succeeds {
     result.size == lots.size and every at, lot in lots {
@@ -120,7 +114,7 @@ fn required_in(
   built: [Build],
   removed: RemovedStock,
   period: Period,
-  lots: [LotDay],
+  lots: [ClaimedLot],
 ) -> List<Requirement> {
   proved require history.is_for(catalog) and every lot in lots { lot.part < catalog.entries.size }
   proved require removed.is_for(catalog) and period.is_steady(history.book(), built)
@@ -151,7 +145,7 @@ pub spec fn is_required(
   history: History,
   built: [Build],
   removed: Removed,
-  lot: LotDay,
+  lot: ClaimedLot,
   found: Requirement,
 ) -> Bool {
   if lot.part >= catalog.entries.size { return false }

@@ -5,7 +5,7 @@ import ./samples { day, forecast }
 fn required_on(days: [Int], forecasts: [Forecast]) -> List<Int> {
   catalog = Catalog([Part { name: "lamp", price: 9, lead_days: 30 }])
   history = History(catalog, forecasts + [forecast("lamp", 90, [])], [], day(90))
-  lots = days.map(each => LotDay { part: 0, day: each, last_covered: each })
+  lots = days.map(each => ClaimedLot { part: 0, day: each, last_covered: each, quantity: 1 })
   requirements_of(catalog, history, [], [], lots).map(requirement => Int(requirement.so_far))
 }
 

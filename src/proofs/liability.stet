@@ -1,13 +1,15 @@
 part of liability
 
+import time { epoch_day }
 import ../builds { are_builds_of, is_oldest_first }
-import ../cancellation { Lot, Part }
+import ../cancellation { Lot, Part, oldest_first }
 import ../catalog { names_differ }
 import ../netting { total }
 import ../rules { line_about }
 import ../ruling { is_sound }
 import ../terms {
-  counted, enclosed, forecast_on_its_day, is_late, is_lowered, required_on_its_day, undelivered,
+  counted, enclosed, forecast_on_its_day, is_late, is_lowered, lots_of, unmarked,
+  required_on_its_day, undelivered,
 }
 
 // The facts of each part in the catalog are what the case says under its name.
@@ -34,6 +36,22 @@ spec fn is_about(given: Cancellation, built: [Build], terms: Part, facts: Facts)
     and facts.offsets.other_use == counted(given.other_uses, terms.name)
     and facts.offsets.returnable == counted(given.returns, terms.name)
     and facts.is_cut == is_lowered(given, terms)
+}
+
+// Each part has its purchases among the oldest `count` lots of the claim.
+spec fn are_by_part(
+  checked: CheckedCase,
+  built: [Build],
+  count: Size,
+  purchases: [List<Purchase>],
+) -> Bool {
+  lots = oldest_first(checked.given.claimed)
+  count <= lots.size
+    and purchases.size == checked.catalog.entries.size
+    and every at, entry in checked.catalog.entries {
+      own = lots[..count].filter(lot => lot.part == entry.terms.name)
+      are_purchases_of(checked.given, built, entry.terms, own, purchases[at])
+    }
 }
 
 spec fn are_purchases_of(
@@ -135,8 +153,15 @@ spec fn Working.is_right(self) -> Bool {
   @is_settled() and are_lines_of(@catalog, @rulings, @lines)
 }
 
-spec fn Round.working(self, given: Cancellation, catalog: Catalog, lines: [Line]) -> Working {
-  Working { given, built: @built, catalog, facts: @facts, rulings: @rulings, lines }
+spec fn Round.working(self, checked: CheckedCase, lines: [Line]) -> Working {
+  Working {
+    given: checked.given,
+    built: @built,
+    catalog: checked.catalog,
+    facts: @facts,
+    rulings: @rulings,
+    lines,
+  }
 }
 
 proof fn claim_is_answered(working: Working) {
@@ -191,8 +216,4 @@ proof fn lots_are_claimed(given: Cancellation, name: Str) {
   } else {
     0
   })
-}
-
-proof fn lots_are_oldest_first(given: Cancellation, name: Str) {
-  claim lots_of(given, name).sorted((a, b) => epoch_day(a.ordered) < epoch_day(b.ordered))
 }

@@ -11,7 +11,7 @@ spec fn end_of(periods: [Period]) -> Int { periods.last()?.next_day else before_
 
 // What one day's demand called for of the lot's part by `day`, beyond what removed stock has
 // filled.
-spec fn unfilled(catalog: Catalog, basis: Basis, lot: LotDay, day: Int) -> Int {
+spec fn unfilled(catalog: Catalog, basis: Basis, lot: ClaimedLot, day: Int) -> Int {
   if lot.part >= catalog.entries.size { return 0 }
   (parts, terms) = (catalog.given, catalog.terms_at(lot.part))
   called =
@@ -25,7 +25,7 @@ spec fn is_required_in(
   history: History,
   built: [Build],
   removed: Removed,
-  lot: LotDay,
+  lot: ClaimedLot,
   period: Period,
   found: Requirement,
 ) -> Bool {
@@ -42,7 +42,7 @@ spec fn is_required_until(
   history: History,
   built: [Build],
   removed: Removed,
-  lot: LotDay,
+  lot: ClaimedLot,
   until: Int,
   found: Requirement,
 ) -> Bool {
@@ -64,7 +64,7 @@ proof fn outlook_lasts(
   history: History,
   built: [Build],
   removed: Removed,
-  lot: LotDay,
+  lot: ClaimedLot,
   period: Period,
 ) {
   spec first = Basis { book: history.book(), built, removed, known_on: period.first_day }
