@@ -1,7 +1,7 @@
 // When the committed assemblies were started. From then on their components are shut inside them,
 // whatever the forecasts go on to say.
 import ./catalog { Catalog }
-import ./commitment { Purchase, committed_units, topped_up }
+import ./commitment { Commitment, Purchase }
 import ./quantities { Quantity, plus }
 import ./ruling { Ruling }
 import ./terms { started_by }
@@ -13,18 +13,17 @@ part proofs/builds
 pub data Build { part: Text, day: Int, quantity: Quantity }
 
 pub fn committed_builds(catalog: Catalog, rulings: [Ruling]) -> List<Build> {
-  proved require every ruling in rulings { is_oldest_first(ruling.judged) }
-  proved require rulings.size == catalog.entries.size
-  claim if succeeds {
-    are_builds_of(catalog, rulings, catalog.entries.size, result)
+  proved require every ruling in rulings {
+    is_oldest_first(ruling.judged) and ruling.commitment.has_totals_of(ruling.judged)
   }
+
+  proved require rulings.size == catalog.entries.size
+  claim are_builds_of(catalog, rulings, catalog.entries.size, result)
 
   var built = List<Build>()
   for at, entry in catalog.entries {
     if entry.terms.components.is_empty() { continue }
-    ruling = rulings[at]
-    used = plus(ruling.gross.delivered, ruling.gross.committed - ruling.commitment.committed)
-    own = builds_in(entry.terms.name, ruling.judged, used)
+    own = builds_in(entry.terms.name, rulings[at].judged, rulings[at].commitment)
     proof one_more_part(catalog, rulings, at, built, own)
     built.append(own)
   }
@@ -34,23 +33,19 @@ pub fn committed_builds(catalog: Catalog, rulings: [Ruling]) -> List<Build> {
 
 // The units that were `used`, in deliveries or other assemblies, have no date. Stock is used oldest
 // first, so they were started no later than the first committed lot.
-fn builds_in(name: Str, purchases: [Purchase], used: Quantity) -> List<Build> {
-  proved require is_oldest_first(purchases)
-  claim are_builds_in(name, purchases, used, result)
+fn builds_in(name: Str, purchases: [Purchase], commitment: Commitment) -> List<Build> {
+  proved require is_oldest_first(purchases) and commitment.has_totals_of(purchases)
+  claim are_builds_in(name, purchases, commitment.used, result)
 
-  var built = List<Build>(), committed = 0
+  var built = List<Build>()
   for at, purchase in purchases {
-    invariant committed == committed_units(purchases[..at], used)
-
     // The purchases are in order, so each leaves earlier days alone and completes the later ones.
-    invariant are_builds_in(name, purchases[..at], used, built)
+    invariant are_builds_in(name, purchases[..at], commitment.used, built)
 
-    if purchase.is_after_cut { continue }
-    before = committed
-    committed = topped_up(committed, purchase.quantity, purchase.required.so_far - used)
-    if committed == before { continue }
+    (before, after) = (commitment.running_totals[at], commitment.running_totals[at + 1])
+    if after == before { continue }
 
-    quantity = if before == 0 { used + committed } else { committed - before }
+    quantity = if before == 0 { commitment.used + after } else { after - before }
     built.push(Build { part: name, day: purchase.day, quantity })
   }
 

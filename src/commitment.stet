@@ -11,14 +11,20 @@ pub data Purchase {
   is_built_in: Bool = false,
 }
 
-// The last five fields divide up the first.
 pub data Commitment {
+  // The next five fields divide up this one.
   claimed: Quantity,
   after_cut: Quantity,
   beyond_forecast: Quantity,
   too_early: Quantity,
   inside_assemblies: Quantity,
   committed: Quantity,
+
+  // These were delivered, or are inside committed assemblies, so they come before any lot.
+  used: Quantity,
+
+  // The committed units of no lots, then of the oldest one, of the oldest two, and so on.
+  running_totals: List<Quantity>,
 }
 
 pub fn built_in_total(purchases: [Purchase]) -> Quantity {
@@ -42,9 +48,10 @@ pub fn commitment_of(
   inside: Quantity,
   shut_in: Quantity = 0,
 ) -> Commitment {
-  spec used = delivered + inside
+  spec used_up = delivered + inside
 
-  claim succeeds == (max(used, purchases.sum(each => each.quantity) + shut_in) <= Int.max_value())
+  claim succeeds
+    == (max(used_up, purchases.sum(each => each.quantity) + shut_in) <= Int.max_value())
 
   // Every unit has exactly one outcome.
   claim if succeeds {
@@ -60,36 +67,43 @@ pub fn commitment_of(
         + result.committed
   }
 
-  claim if succeeds { result.committed == committed_units(purchases, used) }
+  claim if succeeds { result.committed == committed_units(purchases, used_up) }
+  claim if succeeds { result.used == used_up and result.has_totals_of(purchases) }
   claim if succeeds { has_right_reasons(result, purchases, delivered, shut_in) }
 
   // No lot counts for more than was required on its own day, or at all if it came after the cut.
   claim if succeeds {
-    result.committed <= purchases.sum(each => most_that_counts(each, used))
+    result.committed <= purchases.sum(each => most_that_counts(each, used_up))
   }
 
   // A requirement is filled once, whether by deliveries, by assemblies or by loose stock.
   claim if succeeds and result.committed > 0 {
-    any each in purchases { used + result.committed <= each.required.so_far }
+    any each in purchases { used_up + result.committed <= each.required.so_far }
   }
 
   // A supplier that never got ahead of what was required loses nothing.
-  claim if succeeds and keeps_pace(purchases, used) { result.committed == result.claimed - shut_in }
+  claim if succeeds and keeps_pace(purchases, used_up) {
+    result.committed == result.claimed - shut_in
+  }
 
   // The same lots are held to three limits, each tighter than the last, so that the differences
   // say why units were rejected.
   var claimed: Quantity = 0, after_cut = 0, forecast = 0, in_time = 0, committed = 0
-  unavailable = plus(delivered, inside)
-  for purchase in purchases {
+  var running_totals: List<Quantity> = [0]
+  used = plus(delivered, inside)
+  for at, purchase in purchases {
+    invariant are_running_totals(running_totals, purchases[..at], used)
+
     claimed = plus(claimed, purchase.quantity)
     if purchase.is_after_cut {
       after_cut += purchase.quantity
-      continue
+    } else {
+      forecast = topped_up(forecast, purchase.quantity, purchase.required.in_all - delivered)
+      in_time = topped_up(in_time, purchase.quantity, purchase.required.so_far - delivered)
+      committed = topped_up(committed, purchase.quantity, purchase.required.so_far - used)
     }
 
-    forecast = topped_up(forecast, purchase.quantity, purchase.required.in_all - delivered)
-    in_time = topped_up(in_time, purchase.quantity, purchase.required.so_far - delivered)
-    committed = topped_up(committed, purchase.quantity, purchase.required.so_far - unavailable)
+    running_totals.push(committed)
   }
 
   Commitment {
@@ -99,11 +113,13 @@ pub fn commitment_of(
     too_early: forecast - in_time,
     inside_assemblies: in_time - committed + shut_in,
     committed,
+    used,
+    running_totals,
   }
 }
 
 // Adds as much of `quantity` as fits under the limit. A limit that has fallen takes nothing back.
-pub fn topped_up(total: Int, quantity: Quantity, limit: Int) -> Int {
+fn topped_up(total: Int, quantity: Quantity, limit: Int) -> Int {
   max(total, min(total + quantity, limit))
 }
 
@@ -120,6 +136,15 @@ pub spec fn committed_units(purchases: [Purchase], used: Int) -> Int {
   last = purchases.last() else return 0
   earlier = committed_units(purchases[..purchases.size - 1], used)
   earlier + most_that_counts(last, used + earlier)
+}
+
+pub spec fn Commitment.has_totals_of(self, purchases: [Purchase]) -> Bool {
+  are_running_totals(@running_totals, purchases, @used)
+}
+
+spec fn are_running_totals(totals: [Quantity], purchases: [Purchase], used: Int) -> Bool {
+  totals.size == purchases.size + 1
+    and every count, total in totals { total == committed_units(purchases[..count], used) }
 }
 
 pub spec fn most_that_counts(purchase: Purchase, met: Int) -> Int {

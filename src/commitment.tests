@@ -12,6 +12,8 @@ test "each rejected unit gets one reason" {
     too_early: 400,
     inside_assemblies: 150,
     committed: 350,
+    used: 250,
+    running_totals: [0, 350, 350],
   }
 }
 

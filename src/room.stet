@@ -1,7 +1,7 @@
 // The room that rejected assemblies have for built-in units. A unit can't be inside an assembly
 // that was started before the day it was ordered, so the room depends on that day.
 import ./catalog { Use }
-import ./commitment { Purchase, committed_units, topped_up }
+import ./commitment { Commitment, Purchase }
 import ./quantities { Quantity, plus }
 import ./ruling { Ruling }
 import ./timeline { AnyDay }
@@ -23,7 +23,7 @@ data Step { day: Int, units: Room }
 
 // What an assembly's oldest few lots come to. `left` is the most room that they leave for newer
 // units.
-data Tally { left: Room, unmarked: Quantity, committed: Quantity }
+data Tally { left: Room, unmarked: Quantity }
 
 // Returns how many units of a part fit in its rejected assemblies, if all were ordered on `day`.
 fn room_on(uses: [Use], earlier: [Ruling], day: Int) -> Room {
@@ -61,17 +61,24 @@ pub fn left_to_judge(purchases: [Purchase], uses: [Use], earlier: [Ruling]) -> L
 pub fn Rejects.empty() -> Rejects { Rejects { steps: [] } }
 
 // The `judged` lots are oldest first, and count from their own days, less the units that are
-// committed after the `used` ones. The room that none of them fills holds units that the claim
+// committed. The room that none of them fills holds units that the claim
 // doesn't list, which can be as new as the assemblies around them.
-pub fn Rejects.new(judged: [Purchase], used: Quantity, uses: [Use], earlier: [Ruling]) -> Rejects {
-  proved require is_oldest_first(judged)
+pub fn Rejects.new(
+  judged: [Purchase],
+  commitment: Commitment,
+  uses: [Use],
+  earlier: [Ruling],
+) -> Rejects {
+  proved require is_oldest_first(judged) and commitment.has_totals_of(judged)
+
+  spec used = commitment.used
   claim if succeeds {
     every day: AnyDay {
       result.started_since(day.number) == rejected_since(judged, used, uses, earlier, day.number)
     }
   }
 
-  tallies = tallies_of(judged, used, uses, earlier)
+  tallies = tallies_of(judged, uses, earlier)
   all = tallies[judged.size]
   days = step_days(judged, uses, earlier)
   var steps = List<Step>()
@@ -82,34 +89,31 @@ pub fn Rejects.new(judged: [Purchase], used: Quantity, uses: [Use], earlier: [Ru
     proof older_come_first(judged, day - 1, count)
     older = tallies[count]
     room = min(room_on(uses, earlier, day), older.left)
-    units = room + (all.unmarked - older.unmarked) - (all.committed - older.committed)
+    committed = commitment.running_totals[judged.size] - commitment.running_totals[count]
+    units = room + (all.unmarked - older.unmarked) - committed
     steps.push(Step { day, units })
   }
 
-  prove all.is_of(judged, used, uses, earlier)
+  prove all.is_of(judged, uses, earlier)
   proof steps_are_enough(judged, used, uses, earlier, days, steps)
   Rejects { steps }
 }
 
 // Returns the tally of no lots, then of the oldest one, and so on.
-fn tallies_of(judged: [Purchase], used: Quantity, uses: [Use], earlier: [Ruling]) -> List<Tally> {
+fn tallies_of(judged: [Purchase], uses: [Use], earlier: [Ruling]) -> List<Tally> {
   claim if succeeds {
     result.size == judged.size + 1
-      and every count, tally in result { tally.is_of(judged[..count], used, uses, earlier) }
+      and every count, tally in result { tally.is_of(judged[..count], uses, earlier) }
   }
 
-  var tally = Tally { left: most_room, unmarked: 0, committed: 0 }, tallies: List<Tally> = [tally]
+  var tally = Tally { left: most_room, unmarked: 0 }, tallies: List<Tally> = [tally]
   for at, each in judged {
-    invariant tally.is_of(judged[..at], used, uses, earlier) and tallies.size == at + 1
+    invariant tally.is_of(judged[..at], uses, earlier) and tallies.size == at + 1
 
     if each.is_built_in {
       tally.left = min(tally.left, room_on(uses, earlier, each.day)) - each.quantity
     } else {
       tally.unmarked = plus(tally.unmarked, each.quantity)
-    }
-
-    if not each.is_after_cut {
-      tally.committed = topped_up(tally.committed, each.quantity, each.required.so_far - used)
     }
 
     tallies.push(tally)

@@ -192,9 +192,9 @@ pub spec fn used_up(given: Cancellation, lines: [Line], terms: Part) -> Int {
 // under a cut of that day or later.
 pub spec fn counts_once(given: Cancellation, built: [Build], lines: [Line], terms: Part) -> Bool {
   payable = line_about(lines, terms).payable
-  others = used_up(given, lines, terms)
+  used = used_up(given, lines, terms)
   payable == 0 or any lot in lots_of(given, terms.name) {
-    not is_late(given, lot) and payable + others <= required_on_its_day(given, built, terms, lot)
+    not is_late(given, lot) and payable + used <= required_on_its_day(given, built, terms, lot)
   }
 }
 
@@ -256,12 +256,12 @@ pub spec fn commits_what_was_required(
   lots = judged_lots(given, built, lines, terms)
   judged = lots.sum(lot => lot.quantity)
   delivered = in_all(given, lines, terms, :delivered)
-  built_in = in_assemblies(given, lines, terms, :committed)
+  inside = in_assemblies(given, lines, terms, :committed)
 
   by_the_cut = lots.sum(lot => if is_late(given, lot) { 0 } else { lot.quantity })
   forecast = fitting(given, built, terms, lots, :forecast, delivered)
   in_time = fitting(given, built, terms, lots, :required, delivered)
-  committed = fitting(given, built, terms, lots, :required, delivered + built_in)
+  committed = fitting(given, built, terms, lots, :required, delivered + inside)
   line.rejected.after_cut == judged - by_the_cut
     and line.rejected.beyond_forecast == by_the_cut - forecast
     and line.rejected.too_early == forecast - in_time
@@ -276,15 +276,15 @@ pub spec fn pays_what_is_left(given: Cancellation, lines: [Line], terms: Part) -
   rejected = line.rejected
   paid = counted(given.paid_before, terms.name) + paid_and_taken_apart(given, lines, terms)
   needed = undelivered(given, terms) + in_assemblies(given, lines, terms, :unmet_need)
-  used = counted(given.other_uses, terms.name) + in_assemblies(given, lines, terms, :unmet_use)
+  other_use = counted(given.other_uses, terms.name) + in_assemblies(given, lines, terms, :unmet_use)
   returned = counted(given.returns, terms.name)
 
-  spare = max(committed_on(line) - needed - used - returned, 0)
+  spare = max(committed_on(line) - needed - other_use - returned, 0)
   unpaid = committed_on(line) - rejected.paid_before
   line.credited == min(in_assemblies(given, lines, terms, :charged), max(paid - spare, 0))
     and rejected.paid_before == min(committed_on(line), paid - line.credited)
     and rejected.still_needed == min(unpaid, needed)
-    and rejected.other_use == min(unpaid - rejected.still_needed, used)
+    and rejected.other_use == min(unpaid - rejected.still_needed, other_use)
     and rejected.returnable == min(unpaid - rejected.still_needed - rejected.other_use, returned)
     and line.payable
       == if in_all(given, lines, terms, :lowered) > 0 { max(spare - paid, 0) } else { 0 }

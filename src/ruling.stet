@@ -78,10 +78,10 @@ fn rule_on(facts: Facts, earlier: [Ruling]) -> Ruling {
   commitment = commitment_of(judged, delivered, above.committed, shut_in)
   prove commitment.committed <= judged.sum(each => most_that_counts(each, 0))
   prove commitment.committed == 0 or any each in facts.purchases {
-    delivered + above.committed + commitment.committed <= each.required.so_far
+    commitment.used + commitment.committed <= each.required.so_far
   }
 
-  rejects = rejects_of(facts, earlier, judged, plus(delivered, above.committed))
+  rejects = rejects_of(facts, earlier, judged, commitment)
   netting = net(commitment.committed, above.charged, offsets, is_cut)
 
   // Paid units may also be inside assemblies that aren't charged for. Any that aren't there either
@@ -102,11 +102,22 @@ fn rule_on(facts: Facts, earlier: [Ruling]) -> Ruling {
 }
 
 // Only a built-in lot needs these, so a claim that has none is spared the work.
-fn rejects_of(facts: Facts, earlier: [Ruling], judged: [Purchase], used: Quantity) -> Rejects {
-  proved require is_oldest_first(judged)
-  claim if succeeds { are_rejects_of(facts, earlier, judged, used, result) }
+fn rejects_of(
+  facts: Facts,
+  earlier: [Ruling],
+  judged: [Purchase],
+  commitment: Commitment,
+) -> Rejects {
+  proved require is_oldest_first(judged) and commitment.has_totals_of(judged)
+  claim if succeeds {
+    are_rejects_of(facts, earlier, judged, commitment.used, result)
+  }
 
-  if facts.may_hold_built_in { Rejects(judged, used, facts.uses, earlier) } else { Rejects.empty() }
+  if facts.may_hold_built_in {
+    Rejects(judged, commitment, facts.uses, earlier)
+  } else {
+    Rejects.empty()
+  }
 }
 
 // Converts the assemblies' counts to units of a part that they hold.
@@ -145,6 +156,7 @@ fn units_in(uses: [Use], earlier: [Ruling], count: pure fn(Gross) -> Quantity) -
 pub spec fn is_sound(facts: Facts, earlier: [Ruling], ruling: Ruling) -> Bool {
   is_accounted_for(facts, ruling)
     and is_carried_down(facts, earlier, ruling)
+    and counts_lot_by_lot(facts, earlier, ruling)
     and is_counted_once(facts, ruling)
     and is_not_paid_again(facts, ruling)
     and leaves_what_is_wanted(facts, ruling)
@@ -179,6 +191,13 @@ pub spec fn is_carried_down(facts: Facts, earlier: [Ruling], ruling: Ruling) -> 
         - ruling.netting.credited
 }
 
+// The committed units are counted after all that were delivered or are inside committed assemblies.
+pub spec fn counts_lot_by_lot(facts: Facts, earlier: [Ruling], ruling: Ruling) -> Bool {
+  ruling.commitment.has_totals_of(ruling.judged)
+    and ruling.commitment.used
+      == ruling.gross.delivered + held(facts.uses, earlier, gross => gross.committed)
+}
+
 // No lot is paid for beyond what was required on its day. Loose units are paid for only if they
 // fit in such a requirement along with all that's delivered or inside committed assemblies.
 pub spec fn is_counted_once(facts: Facts, ruling: Ruling) -> Bool {
@@ -208,8 +227,7 @@ pub spec fn judges_what_has_room(facts: Facts, earlier: [Ruling], ruling: Ruling
 }
 
 pub spec fn has_its_rejects(facts: Facts, earlier: [Ruling], ruling: Ruling) -> Bool {
-  used = ruling.gross.delivered + held(facts.uses, earlier, gross => gross.committed)
-  are_rejects_of(facts, earlier, ruling.judged, used, ruling.rejects)
+  are_rejects_of(facts, earlier, ruling.judged, ruling.commitment.used, ruling.rejects)
 }
 
 spec fn are_rejects_of(
@@ -231,14 +249,13 @@ spec fn are_rejects_of(
 
 // Of a part that was cut, nothing else is held back.
 pub spec fn pays_the_rest(facts: Facts, earlier: [Ruling], ruling: Ruling) -> Bool {
-  used = ruling.gross.delivered + held(facts.uses, earlier, gross => gross.committed)
   offsets = total(facts.offsets)
     + held(facts.uses, earlier, gross => gross.paid_before)
     + held(facts.uses, earlier, gross => gross.still_needed)
     + held(facts.uses, earlier, gross => gross.other_use)
   ruling.is_cut
       == (facts.is_cut or facts.uses.any(use => earlier.get(use.assembly)?.is_cut == true))
-    and ruling.commitment.committed == committed_units(ruling.judged, used)
+    and ruling.commitment.committed == committed_units(ruling.judged, ruling.commitment.used)
     and ruling.netting.payable
       == if ruling.is_cut { max(ruling.commitment.committed - offsets, 0) } else { 0 }
 }
@@ -248,9 +265,9 @@ pub spec fn pays_the_rest(facts: Facts, earlier: [Ruling], ruling: Ruling) -> Bo
 pub spec fn applies_offsets(facts: Facts, earlier: [Ruling], ruling: Ruling) -> Bool {
   paid = facts.offsets.paid_before + held(facts.uses, earlier, gross => gross.paid_before)
   needed = facts.offsets.still_needed + held(facts.uses, earlier, gross => gross.still_needed)
-  used = facts.offsets.other_use + held(facts.uses, earlier, gross => gross.other_use)
+  other_use = facts.offsets.other_use + held(facts.uses, earlier, gross => gross.other_use)
   committed = ruling.commitment.committed
-  spare = max(committed - needed - used - facts.offsets.returnable, 0)
+  spare = max(committed - needed - other_use - facts.offsets.returnable, 0)
   unpaid = committed + held(facts.uses, earlier, gross => gross.unpaid) - paid
   taken = ruling.netting.subtracted
   left = committed - taken.paid_before
@@ -258,13 +275,13 @@ pub spec fn applies_offsets(facts: Facts, earlier: [Ruling], ruling: Ruling) -> 
       == min(held(facts.uses, earlier, gross => gross.charged), max(paid - spare, 0))
     and taken.paid_before == min(committed, paid - ruling.netting.credited)
     and taken.still_needed == min(left, needed)
-    and taken.other_use == min(left - taken.still_needed, used)
+    and taken.other_use == min(left - taken.still_needed, other_use)
     and taken.returnable
       == min(left - taken.still_needed - taken.other_use, facts.offsets.returnable)
     and ruling.gross.unpaid == max(unpaid, 0)
     and ruling.gross.paid_before == max(-unpaid, 0)
     and ruling.gross.still_needed == needed - taken.still_needed
-    and ruling.gross.other_use == used - taken.other_use
+    and ruling.gross.other_use == other_use - taken.other_use
 }
 
 pub spec fn held(uses: [Use], earlier: [Ruling], count: fn(Gross) -> Int) -> Int {

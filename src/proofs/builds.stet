@@ -1,5 +1,7 @@
 part of builds
 
+import ../commitment { committed_units }
+
 pub spec fn is_oldest_first(purchases: [Purchase]) -> Bool {
   every later in 0..purchases.size {
     every at in 0..later { purchases[at].day <= purchases[later].day }
@@ -22,17 +24,13 @@ spec fn are_builds_in(name: Str, purchases: [Purchase], used: Int, built: [Build
   }
 }
 
-pub spec fn used_in(ruling: Ruling) -> Int {
-  ruling.gross.delivered + ruling.gross.committed - ruling.commitment.committed
-}
-
 // These are the builds of the assemblies among the first `done` parts of the catalog.
 pub spec fn are_builds_of(catalog: Catalog, rulings: [Ruling], done: Int, built: [Build]) -> Bool {
   rulings.size == catalog.entries.size and every at, entry in catalog.entries {
     every day: AnyDay {
       started_by(built, entry.terms.name, day.number)
         == if at < done and not entry.terms.components.is_empty() {
-          started_units(rulings[at].judged, used_in(rulings[at]), day.number)
+          started_units(rulings[at].judged, rulings[at].commitment.used, day.number)
         } else {
           0
         }
@@ -49,6 +47,11 @@ proof fn one_more_part(
 ) {
   require are_builds_of(catalog, rulings, at, built), at < catalog.entries.size
   require not catalog.terms_at(at).components.is_empty()
-  require are_builds_in(catalog.terms_at(at).name, rulings[at].judged, used_in(rulings[at]), own)
+  require are_builds_in(
+    catalog.terms_at(at).name,
+    rulings[at].judged,
+    rulings[at].commitment.used,
+    own,
+  )
   claim are_builds_of(catalog, rulings, at + 1, built + own)
 }

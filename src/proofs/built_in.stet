@@ -203,8 +203,7 @@ proof fn stock_is_there(working: Working, at: Size) {
   }
 
   purchases = working.facts[at].purchases
-  used = working.rulings[at].gross.delivered
-    + held(uses, working.rulings[..at], gross => gross.committed)
+  used = working.rulings[at].commitment.used
   rejects_fit(purchases, used, uses, working.rulings[..at], spare)
   loose_units_agree(given, working.built, terms, lots_of(given, terms.name), purchases)
   loose_units_are_unmarked(given, terms.name)

@@ -1,7 +1,7 @@
 part of room
 
 import ../builds { is_oldest_first, made_by }
-import ../commitment { built_in_units, most_that_counts }
+import ../commitment { built_in_units, committed_units, most_that_counts }
 
 pub spec fn Rejects.started_since(self, day: Int) -> Int {
   claim result >= 0
@@ -119,10 +119,8 @@ proof fn fits_agree(
   }
 }
 
-spec fn Tally.is_of(self, judged: [Purchase], used: Int, uses: [Use], earlier: [Ruling]) -> Bool {
-  @left == room_after(judged, uses, earlier)
-    and @unmarked == unmarked_units(judged)
-    and @committed == committed_units(judged, used)
+spec fn Tally.is_of(self, judged: [Purchase], uses: [Use], earlier: [Ruling]) -> Bool {
+  @left == room_after(judged, uses, earlier) and @unmarked == unmarked_units(judged)
 }
 
 spec fn is_rising(steps: [Step]) -> Bool {

@@ -140,6 +140,7 @@ proof fn purchases_agree(one: Working, other: Working, at: Size) {
 spec fn commit_alike(one: Ruling, other: Ruling) -> Bool {
   one.judged == other.judged
     and one.commitment.committed == other.commitment.committed
+    and one.commitment.used == other.commitment.used
     and one.gross.delivered == other.gross.delivered
     and one.gross.committed == other.gross.committed
     and every day: AnyDay {
@@ -166,7 +167,7 @@ proof fn rulings_agree(one: Working, other: Working, at: Size) {
   purchases_agree(one, other, at)
   rooms_agree(
     one.facts[at].purchases,
-    used_in(one.rulings[at]),
+    one.rulings[at].commitment.used,
     uses,
     one.rulings[..at],
     other.rulings[..at],

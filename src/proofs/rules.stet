@@ -1,6 +1,6 @@
 part of liability
 
-import ../builds { made_by, used_in }
+import ../builds { made_by }
 import ../catalog { Use, uses_match_parts_lists }
 import ../commitment {
   built_in_units, committed_units, forecast_units, has_right_reasons, most_that_counts,
@@ -79,15 +79,15 @@ spec fn Working.uses_agree(self, uses: [Use], earlier: [Ruling]) -> Bool {
   committed = @through(uses, :committed)
   charged = @through(uses, :charged)
   needed = @through(uses, :unmet_need)
-  used = @through(uses, :unmet_use)
+  other_use = @through(uses, :unmet_use)
   held(uses, earlier, gross => gross.delivered) == @through(uses, :delivered)
     and held(uses, earlier, gross => gross.committed) == committed
     and held(uses, earlier, gross => gross.charged) == charged
     and held(uses, earlier, gross => gross.still_needed) == needed
-    and held(uses, earlier, gross => gross.other_use) == used
+    and held(uses, earlier, gross => gross.other_use) == other_use
     and held(uses, earlier, gross => gross.unpaid) - held(uses, earlier, gross => gross.paid_before)
       == committed - @through(uses, :paid_before)
-    and @through(uses, :wanted) - needed - used <= committed - charged
+    and @through(uses, :wanted) - needed - other_use <= committed - charged
     and @through(uses, :lowered) >= 0
     and uses.any(use => earlier.get(use.assembly)?.is_cut == true) == (@through(uses, :lowered) > 0)
 }
@@ -278,7 +278,7 @@ proof fn builds_are_dated(working: Working, at: Size) {
   lots = judged_lots(given, built, working.lines, terms)
   judged_lots_agree(working, at)
   used = used_up(given, working.lines, terms)
-  prove used == used_in(working.rulings[at]) by { counts_agree(working, at) }
+  prove used == working.rulings[at].commitment.used by { counts_agree(working, at) }
   prove every day: AnyDay {
     committed_units(made_by(purchases, day.number), used)
       == fitting(given, built, terms, ordered_by(lots, day.number), :required, used)
