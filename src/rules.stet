@@ -83,12 +83,13 @@ pub spec fn has_its_builds(
 // Rule 1. A part's loose units, and as many of its built-in ones as fit in the rejected assemblies
 // by their dates.
 pub spec fn judged_lots(given: Cancellation, built: [Build], lines: [Line], terms: Part) -> [Lot] {
-  with_newest(given, built, lines, terms, lots_of(given, terms.name), 0, given.parts.size)
+  newest_that_fit_rule(given, built, lines, terms, lots_of(given, terms.name), 0, given.parts.size)
 }
 
 // A built-in lot keeps as many units as have room on its day, beyond what newer ones have `taken`.
-// This and the next three look up through at most `levels` assemblies.
-pub spec fn with_newest(
+// This and the next three look up through at most `levels` assemblies. src/room.stet pairs each
+// with its code.
+pub spec fn newest_that_fit_rule(
   given: Cancellation,
   built: [Build],
   lines: [Line],
@@ -102,17 +103,17 @@ pub spec fn with_newest(
   newest = lots.last() else return []
   older = lots[..lots.size - 1]
   if not newest.built_in {
-    return with_newest(given, built, lines, terms, older, taken, levels) + [newest]
+    return newest_that_fit_rule(given, built, lines, terms, older, taken, levels) + [newest]
   }
 
-  room = room_for(given, built, lines, terms, epoch_day(newest.ordered), levels)
+  room = room_on_rule(given, built, lines, terms, epoch_day(newest.ordered), levels)
   kept = min(newest.quantity, max(room - taken, 0))
-  with_newest(given, built, lines, terms, older, taken + kept, levels)
+  newest_that_fit_rule(given, built, lines, terms, older, taken + kept, levels)
     + [Lot { ..newest, quantity: kept }]
 }
 
 // How many of a part are inside rejected assemblies that can have been started on `day` or later.
-pub spec fn room_for(
+pub spec fn room_on_rule(
   given: Cancellation,
   built: [Build],
   lines: [Line],
@@ -125,14 +126,14 @@ pub spec fn room_for(
   if levels == 0 { return 0 }
   min(most_room, given.parts.sum(assembly => {
     per_unit(assembly.components, terms.name)
-      * rejected_from(given, built, lines, assembly, day, levels - 1)
+      * holders_since_rule(given, built, lines, assembly, day, levels - 1)
   }))
 }
 
 // How many of an assembly are rejected and can have been started on `day` or later. Those are as
 // many as other rejected ones have room for, unless built-in lots that are known to be older need
 // it. Unmarked lots come on top, and committed units come off.
-pub spec fn rejected_from(
+pub spec fn holders_since_rule(
   given: Cancellation,
   built: [Build],
   lines: [Line],
@@ -142,22 +143,22 @@ pub spec fn rejected_from(
 ) -> Int {
   decreases (levels, 2, 0)
 
-  lots = with_newest(given, built, lines, terms, lots_of(given, terms.name), 0, levels)
+  lots = newest_that_fit_rule(given, built, lines, terms, lots_of(given, terms.name), 0, levels)
   older = ordered_by(lots, day - 1)
   inside = min(
-    room_for(given, built, lines, terms, day, levels),
-    room_left(given, built, lines, terms, older, levels),
+    room_on_rule(given, built, lines, terms, day, levels),
+    room_left_rule(given, built, lines, terms, older, levels),
   )
 
   used = used_up(given, lines, terms)
   committed = fitting(given, built, terms, lots, :required, used)
     - fitting(given, built, terms, older, :required, used)
-  inside + unmarked_in(lots) - unmarked_in(older) - committed
+  inside + unmarked_rule(lots) - unmarked_rule(older) - committed
 }
 
 // The most room that these lots leave for newer units. Each built-in one fills some of the room of
 // its own day, and so of every earlier day.
-pub spec fn room_left(
+pub spec fn room_left_rule(
   given: Cancellation,
   built: [Build],
   lines: [Line],
@@ -168,13 +169,13 @@ pub spec fn room_left(
   decreases (levels, 1, lots.size)
 
   newest = lots.last() else return most_room
-  left = room_left(given, built, lines, terms, lots[..lots.size - 1], levels)
+  left = room_left_rule(given, built, lines, terms, lots[..lots.size - 1], levels)
   if not newest.built_in { return left }
-  min(left, room_for(given, built, lines, terms, epoch_day(newest.ordered), levels))
+  min(left, room_on_rule(given, built, lines, terms, epoch_day(newest.ordered), levels))
     - newest.quantity
 }
 
-pub spec fn unmarked_in(lots: [Lot]) -> Int {
+pub spec fn unmarked_rule(lots: [Lot]) -> Int {
   lots.sum(lot => if lot.built_in { 0 } else { lot.quantity })
 }
 

@@ -7,7 +7,7 @@ import ./commitment {
 }
 import ./netting { Netting, Offsets, net, total }
 import ./quantities { Quantity, plus, times }
-import ./room { Rejects, left_to_judge, newest_that_fit, rejected_since }
+import ./room { Holders, newest_that_fit, newest_that_fit_spec, holders_since_spec }
 import ./timeline { AnyDay }
 
 // What the case says about one part itself, leaving out what follows from its assemblies.
@@ -23,7 +23,7 @@ pub data Facts {
 pub data Ruling {
   judged: List<Purchase>,  // The purchases, less the built-in units that were rejected outright.
   commitment: Commitment,
-  rejects: Rejects,  // This is empty unless they may hold built-in units.
+  holders: Holders,  // This is empty unless they may hold built-in units.
   netting: Netting,
   gross: Gross,
   is_cut: Bool,
@@ -73,7 +73,7 @@ fn rule_on(facts: Facts, earlier: [Ruling]) -> Ruling {
   }
 
   // A built-in unit can count by itself only if it fits in a rejected assembly.
-  judged = left_to_judge(facts.purchases, facts.uses, earlier)
+  judged = newest_that_fit(facts.purchases, facts.uses, earlier)
   shut_in = built_in_total(facts.purchases) - built_in_total(judged)
   commitment = commitment_of(judged, delivered, above.committed, shut_in)
   prove commitment.committed <= judged.sum(each => most_that_counts(each, 0))
@@ -81,7 +81,7 @@ fn rule_on(facts: Facts, earlier: [Ruling]) -> Ruling {
     commitment.used + commitment.committed <= each.required.so_far
   }
 
-  rejects = rejects_of(facts, earlier, judged, commitment)
+  holders = holders_of(facts, earlier, judged, commitment)
   netting = net(commitment.committed, above.charged, offsets, is_cut)
 
   // Paid units may also be inside assemblies that aren't charged for. Any that aren't there either
@@ -98,25 +98,25 @@ fn rule_on(facts: Facts, earlier: [Ruling]) -> Ruling {
     other_use: offsets.other_use - netting.subtracted.other_use,
   }
 
-  Ruling { judged, commitment, rejects, netting, gross, is_cut }
+  Ruling { judged, commitment, holders, netting, gross, is_cut }
 }
 
 // Only a built-in lot needs these, so a claim that has none is spared the work.
-fn rejects_of(
+fn holders_of(
   facts: Facts,
   earlier: [Ruling],
   judged: [Purchase],
   commitment: Commitment,
-) -> Rejects {
+) -> Holders {
   proved require is_oldest_first(judged) and commitment.has_totals_of(judged)
   claim if succeeds {
-    are_rejects_of(facts, earlier, judged, commitment.used, result)
+    are_holders_of(facts, earlier, judged, commitment.used, result)
   }
 
   if facts.may_hold_built_in {
-    Rejects(judged, commitment, facts.uses, earlier)
+    Holders(judged, commitment, facts.uses, earlier)
   } else {
-    Rejects.empty()
+    Holders.empty()
   }
 }
 
@@ -162,7 +162,7 @@ pub spec fn is_sound(facts: Facts, earlier: [Ruling], ruling: Ruling) -> Bool {
     and leaves_what_is_wanted(facts, ruling)
     and pays_the_rest(facts, earlier, ruling)
     and judges_what_has_room(facts, earlier, ruling)
-    and has_its_rejects(facts, earlier, ruling)
+    and has_its_holders(facts, earlier, ruling)
     and applies_offsets(facts, earlier, ruling)
 }
 
@@ -222,25 +222,25 @@ pub spec fn leaves_what_is_wanted(facts: Facts, ruling: Ruling) -> Bool {
 // the units are given their reasons.
 pub spec fn judges_what_has_room(facts: Facts, earlier: [Ruling], ruling: Ruling) -> Bool {
   shut_in = built_in_units(facts.purchases) - built_in_units(ruling.judged)
-  ruling.judged == newest_that_fit(facts.purchases, facts.uses, earlier, 0)
+  ruling.judged == newest_that_fit_spec(facts.purchases, facts.uses, earlier, 0)
     and has_right_reasons(ruling.commitment, ruling.judged, ruling.gross.delivered, shut_in)
 }
 
-pub spec fn has_its_rejects(facts: Facts, earlier: [Ruling], ruling: Ruling) -> Bool {
-  are_rejects_of(facts, earlier, ruling.judged, ruling.commitment.used, ruling.rejects)
+pub spec fn has_its_holders(facts: Facts, earlier: [Ruling], ruling: Ruling) -> Bool {
+  are_holders_of(facts, earlier, ruling.judged, ruling.commitment.used, ruling.holders)
 }
 
-spec fn are_rejects_of(
+spec fn are_holders_of(
   facts: Facts,
   earlier: [Ruling],
   judged: [Purchase],
   used: Int,
-  rejects: Rejects,
+  holders: Holders,
 ) -> Bool {
   every day: AnyDay {
-    rejects.started_since(day.number)
+    holders.since_spec(day.number)
       == if facts.may_hold_built_in {
-        rejected_since(judged, used, facts.uses, earlier, day.number)
+        holders_since_spec(judged, used, facts.uses, earlier, day.number)
       } else {
         0
       }

@@ -276,11 +276,6 @@ pub spec fn unmarked(given: Cancellation) -> [Count] {
     .map(lot => Count { part: lot.part, quantity: lot.quantity })
 }
 
-// How many of a part are inside the claim's unmarked assemblies, at any depth.
-pub spec fn enclosed(given: Cancellation, terms: Part) -> Int {
-  contained(given.parts, unmarked(given), terms, given.parts.size)
-}
-
 pub spec fn is_late(given: Cancellation, lot: Lot) -> Bool {
   epoch_day(lot.ordered) > epoch_day(given.cut_on)
 }

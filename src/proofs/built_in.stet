@@ -2,10 +2,13 @@ part of liability
 
 import ../counts { contained_through, contents_follow_uses }
 import ../room {
-  newest_that_fit, rejected_since, rejects_fit, room_after, room_since, unmarked_units,
+  newest_that_fit_spec, holders_since_spec, holders_fit, room_left_spec, room_on_spec,
+  unmarked_spec,
 }
-import ../rules { rejected_from, room_for, room_left, unmarked_in, with_newest }
-import ../terms { with_contents }
+import ../rules {
+  holders_since_rule, room_on_rule, room_left_rule, unmarked_rule, newest_that_fit_rule,
+}
+import ../terms { contained, with_contents }
 
 // Why the built-in units that are judged are the ones that the rules give, and why they're never
 // more than the rejected assemblies hold.
@@ -13,14 +16,14 @@ import ../terms { with_contents }
 spec fn Working.room_at(self, at: Int, day: Int) -> Int {
   require 0 <= at < @catalog.entries.size and at < @rulings.size
 
-  room_since(@catalog.entries[at].uses, @rulings[..at], day)
+  room_on_spec(@catalog.entries[at].uses, @rulings[..at], day)
 }
 
 // The rulings give the part the room that the rules do, on every day.
 spec fn Working.has_its_room(self, at: Int, levels: Size) -> Bool {
   0 <= at < @catalog.entries.size and at < @rulings.size and every day: AnyDay {
     @room_at(at, day.number)
-      == room_for(@given, @built, @lines, @catalog.terms_at(at), day.number, levels)
+      == room_on_rule(@given, @built, @lines, @catalog.terms_at(at), day.number, levels)
   }
 }
 
@@ -45,36 +48,37 @@ proof fn newest_are_kept(
     working.given,
     working.built,
     terms,
-    with_newest(working.given, working.built, working.lines, terms, lots, taken, levels),
-    newest_that_fit(purchases, uses, working.rulings[..at], taken),
+    newest_that_fit_rule(working.given, working.built, working.lines, terms, lots, taken, levels),
+    newest_that_fit_spec(purchases, uses, working.rulings[..at], taken),
   )
 
-  claim room_left(working.given, working.built, working.lines, terms, lots, levels)
-    == room_after(purchases, uses, working.rulings[..at])
+  claim room_left_rule(working.given, working.built, working.lines, terms, lots, levels)
+    == room_left_spec(purchases, uses, working.rulings[..at])
 
   if purchases.last() is some(newest) {
     room = working.room_at(at, newest.day)
     prove not newest.is_built_in
-      or room == room_for(working.given, working.built, working.lines, terms, newest.day, levels)
+      or room
+        == room_on_rule(working.given, working.built, working.lines, terms, newest.day, levels)
     kept = if newest.is_built_in { min(newest.quantity, max(room - taken, 0)) } else { 0 }
     last = lots.size - 1
     newest_are_kept(working, at, lots[..last], purchases[..last], taken + kept, levels)
   }
 }
 
-proof fn rejects_agree(working: Working, at: Size, day: Int, levels: Size) {
+proof fn holders_agree(working: Working, at: Size, day: Int, levels: Size) {
   require working.is_right(), working.has_its_room(at, levels), working.facts[at].may_hold_built_in
 
   spec terms = working.catalog.terms_at(at)
-  claim working.rulings[at].rejects.started_since(day)
-    == rejected_from(working.given, working.built, working.lines, terms, day, levels)
+  claim working.rulings[at].holders.since_spec(day)
+    == holders_since_rule(working.given, working.built, working.lines, terms, day, levels)
 
   (given, built, lines) = (working.given, working.built, working.lines)
   (claimed, judged) = (lots_of(given, terms.name), working.rulings[at].judged)
   newest_are_kept(working, at, claimed, working.facts[at].purchases, 0, levels)
-  lots = with_newest(given, built, lines, terms, claimed, 0, levels)
+  lots = newest_that_fit_rule(given, built, lines, terms, claimed, 0, levels)
   used = used_up(given, lines, terms)
-  prove working.rulings[at].rejects.started_since(day) == rejected_since(
+  prove working.rulings[at].holders.since_spec(day) == holders_since_spec(
     judged,
     used,
     working.catalog.entries[at].uses,
@@ -84,7 +88,7 @@ proof fn rejects_agree(working: Working, at: Size, day: Int, levels: Size) {
     counts_agree(working, at)
   }
 
-  prove working.room_at(at, day) == room_for(given, built, lines, terms, day, levels)
+  prove working.room_at(at, day) == room_on_rule(given, built, lines, terms, day, levels)
   (older_lots, older) = (ordered_by(lots, day - 1), made_by(judged, day - 1))
   days_agree(given, built, terms, lots, judged, day - 1)
   newest_are_kept(working, at, older_lots, older, 0, levels)
@@ -103,20 +107,26 @@ proof fn room_agrees(working: Working, at: Size, levels: Size) {
   above: Size = levels - 1
   prove every day: AnyDay {
     working.room_at(at, day.number)
-      == room_for(given, built, lines, catalog.terms_at(at), day.number, levels)
+      == room_on_rule(given, built, lines, catalog.terms_at(at), day.number, levels)
   } by {
     prove every use in catalog.entries[at].uses {
-      working.rulings[use.assembly].rejects.started_since(day.number)
-        == rejected_from(given, built, lines, catalog.terms_at(use.assembly), day.number, above)
+      working.rulings[use.assembly].holders.since_spec(day.number) == holders_since_rule(
+        given,
+        built,
+        lines,
+        catalog.terms_at(use.assembly),
+        day.number,
+        above,
+      )
     } by {
       room_agrees(working, use.assembly, above)
-      rejects_agree(working, use.assembly, day.number, above)
+      holders_agree(working, use.assembly, day.number, above)
     }
 
     uses_match_parts_lists(
       catalog,
       at,
-      assembly => rejected_from(given, built, lines, assembly, day.number, above),
+      assembly => holders_since_rule(given, built, lines, assembly, day.number, above),
     )
   }
 }
@@ -143,7 +153,7 @@ proof fn loose_units_agree(
 ) {
   require are_purchases_of(given, built, terms, lots, purchases)
   decreases lots.size
-  claim unmarked_units(purchases) == unmarked_in(lots)
+  claim unmarked_spec(purchases) == unmarked_rule(lots)
 
   if lots.size > 0 {
     loose_units_agree(given, built, terms, lots[..lots.size - 1], purchases[..lots.size - 1])
@@ -169,7 +179,7 @@ proof fn loose_units_are_unmarked(given: Cancellation, name: Str) {
 // The supplier's stock of a part covers both its committed units and its rejected ones.
 spec fn Working.is_in_stock(self, at: Int) -> Bool {
   0 <= at < @catalog.entries.size and at < @rulings.size and every day: AnyDay {
-    @total_at(at, :committed) + @rulings[at].rejects.started_since(day.number)
+    @total_at(at, :committed) + @rulings[at].holders.since_spec(day.number)
       <= with_contents(@given.parts, unmarked(@given), @catalog.terms_at(at))
   }
 }
@@ -178,7 +188,7 @@ proof fn room_is_enclosed(working: Working, uses: [Use], at: Size, day: Int) {
   require at < working.rulings.size == working.catalog.entries.size
   require identical(working.catalog.given, working.given.parts)
   require every use in uses { use.assembly < at and working.is_in_stock(use.assembly) }
-  claim room_since(uses, working.rulings[..at], day) + working.through(uses, :committed)
+  claim room_on_spec(uses, working.rulings[..at], day) + working.through(uses, :committed)
     <= contained_through(uses, unmarked(working.given), working.catalog)
 }
 
@@ -197,14 +207,15 @@ proof fn stock_is_there(working: Working, at: Size) {
 
   contents_follow_uses(unmarked(given), catalog, at, given.parts.size)
   levels_are_enough(working, at, :committed, given.parts.size)
-  spare = enclosed(given, terms) - working.through(uses, :committed)
+  enclosed = contained(given.parts, unmarked(given), terms, given.parts.size)
+  spare = enclosed - working.through(uses, :committed)
   prove every day: AnyDay { working.room_at(at, day.number) <= spare } by {
     room_is_enclosed(working, uses, at, day.number)
   }
 
   purchases = working.facts[at].purchases
   used = working.rulings[at].commitment.used
-  rejects_fit(purchases, used, uses, working.rulings[..at], spare)
+  holders_fit(purchases, used, uses, working.rulings[..at], spare)
   loose_units_agree(given, working.built, terms, lots_of(given, terms.name), purchases)
   loose_units_are_unmarked(given, terms.name)
 }

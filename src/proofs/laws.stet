@@ -2,7 +2,10 @@ part of laws
 
 import time { Date }
 import ../cancellation { oldest_first }
-import ../rules { fitting, ordered_by, rejected_from, room_for, unmarked_in, used_up, with_newest }
+import ../rules {
+  fitting, ordered_by, holders_since_rule, room_on_rule, unmarked_rule, used_up,
+  newest_that_fit_rule,
+}
 import ../terms { called_for, counted, lots_of, standing }
 
 proof fn orders_were_known(orders: [Order], today: Int, product: Str, known_on: Int, day: Int) {
@@ -202,7 +205,7 @@ proof fn older_lots_come_to_less(
   spec older = ordered_by(lots, day - 1)
   claim fitting(given, built, terms, older, :required, used)
     <= fitting(given, built, terms, lots, :required, used)
-  claim unmarked_in(lots) - unmarked_in(older) == units_since(lots, false, day)
+  claim unmarked_rule(lots) - unmarked_rule(older) == units_since(lots, false, day)
 
   if lots.size > 0 {
     older_lots_come_to_less(given, built, terms, lots[..lots.size - 1], used, day)
@@ -222,11 +225,14 @@ proof fn unmarked_lots_are_kept(
 ) {
   require since <= day
   decreases lots.size
-  claim units_since(with_newest(given, built, lines, terms, lots, taken, levels), false, day)
-    <= units_since(lots, false, since)
+  claim units_since(
+    newest_that_fit_rule(given, built, lines, terms, lots, taken, levels),
+    false,
+    day,
+  ) <= units_since(lots, false, since)
 
   if lots.last() is some(newest) {
-    room = room_for(given, built, lines, terms, epoch_day(newest.ordered), levels)
+    room = room_on_rule(given, built, lines, terms, epoch_day(newest.ordered), levels)
     kept = if newest.built_in { min(newest.quantity, max(room - taken, 0)) } else { 0 }
     older = lots[..lots.size - 1]
     unmarked_lots_are_kept(given, built, lines, terms, older, taken + kept, since, day, levels)
@@ -261,17 +267,17 @@ proof fn room_is_in_newer_lots(
   decreases levels
 
   spec newer = unmarked_since(given, since)
-  claim room_for(given, built, lines, terms, day, levels)
+  claim room_on_rule(given, built, lines, terms, day, levels)
     <= contained(given.parts, newer, terms, levels)
 
   if levels > 0 {
     above: Size = levels - 1
     prove every assembly in given.parts {
-      rejected_from(given, built, lines, assembly, day, above)
+      holders_since_rule(given, built, lines, assembly, day, above)
         <= counted(newer, assembly.name) + contained(given.parts, newer, assembly, above)
     } by {
       claimed = lots_of(given, assembly.name)
-      judged = with_newest(given, built, lines, assembly, claimed, 0, above)
+      judged = newest_that_fit_rule(given, built, lines, assembly, claimed, 0, above)
       room_is_in_newer_lots(given, built, lines, assembly, since, day, above)
       older_lots_come_to_less(given, built, assembly, judged, used_up(given, lines, assembly), day)
       unmarked_lots_are_kept(given, built, lines, assembly, claimed, 0, since, day, above)
@@ -291,8 +297,11 @@ proof fn newest_fit(
   levels: Size,
 ) {
   decreases lots.size
-  claim units_since(with_newest(given, built, lines, terms, lots, taken, levels), true, day)
-    <= max(contained(given.parts, unmarked_since(given, day), terms, levels) - taken, 0)
+  claim units_since(
+    newest_that_fit_rule(given, built, lines, terms, lots, taken, levels),
+    true,
+    day,
+  ) <= max(contained(given.parts, unmarked_since(given, day), terms, levels) - taken, 0)
 
   if lots.last() is some(newest) {
     ordered = epoch_day(newest.ordered)
@@ -300,7 +309,7 @@ proof fn newest_fit(
       room_is_in_newer_lots(given, built, lines, terms, day, ordered, levels)
     }
 
-    room = room_for(given, built, lines, terms, ordered, levels)
+    room = room_on_rule(given, built, lines, terms, ordered, levels)
     kept = if newest.built_in { min(newest.quantity, max(room - taken, 0)) } else { 0 }
     newest_fit(given, built, lines, terms, lots[..lots.size - 1], taken + kept, day, levels)
   }

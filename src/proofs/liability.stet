@@ -8,8 +8,8 @@ import ../netting { total }
 import ../rules { line_about }
 import ../ruling { is_sound }
 import ../terms {
-  counted, enclosed, forecast_on_its_day, is_late, is_lowered, lots_of, unmarked,
-  required_on_its_day, undelivered,
+  counted, forecast_on_its_day, is_late, is_lowered, lots_of, unmarked, required_on_its_day,
+  undelivered,
 }
 
 // The facts of each part in the catalog are what the case says under its name.

@@ -3,7 +3,7 @@ part of room
 import ../builds { is_oldest_first, made_by }
 import ../commitment { built_in_units, committed_units, most_that_counts }
 
-pub spec fn Rejects.started_since(self, day: Int) -> Int {
+pub spec fn Holders.since_spec(self, day: Int) -> Int {
   claim result >= 0
 
   first_since(@steps, day)
@@ -16,18 +16,18 @@ spec fn first_since(steps: [Step], day: Int) -> Int {
   if first.day >= day { first.units } else { first_since(steps[1..], day) }
 }
 
-pub spec fn room_since(uses: [Use], earlier: [Ruling], day: Int) -> Int {
+pub spec fn room_on_spec(uses: [Use], earlier: [Ruling], day: Int) -> Int {
   claim 0 <= result <= most_room
 
   min(most_room, uses.sum(use => if use.assembly < earlier.size {
-    use.quantity * earlier[use.assembly].rejects.started_since(day)
+    use.quantity * earlier[use.assembly].holders.since_spec(day)
   } else {
     0
   }))
 }
 
 // A built-in lot keeps as many units as have room on its day, beyond what newer ones have `taken`.
-pub spec fn newest_that_fit(
+pub spec fn newest_that_fit_spec(
   purchases: [Purchase],
   uses: [Use],
   earlier: [Ruling],
@@ -45,23 +45,26 @@ pub spec fn newest_that_fit(
 
   last = purchases.last() else return []
   older = purchases[..purchases.size - 1]
-  if not last.is_built_in { return newest_that_fit(older, uses, earlier, taken) + [last] }
-  kept = min(last.quantity, max(room_since(uses, earlier, last.day) - taken, 0))
-  newest_that_fit(older, uses, earlier, taken + kept) + [Purchase { ..last, quantity: kept }]
+  if not last.is_built_in {
+    return newest_that_fit_spec(older, uses, earlier, taken) + [last]
+  }
+
+  kept = min(last.quantity, max(room_on_spec(uses, earlier, last.day) - taken, 0))
+  newest_that_fit_spec(older, uses, earlier, taken + kept) + [Purchase { ..last, quantity: kept }]
 }
 
-pub spec fn room_after(judged: [Purchase], uses: [Use], earlier: [Ruling]) -> Int {
+pub spec fn room_left_spec(judged: [Purchase], uses: [Use], earlier: [Ruling]) -> Int {
   last = judged.last() else return most_room
-  left = room_after(judged[..judged.size - 1], uses, earlier)
+  left = room_left_spec(judged[..judged.size - 1], uses, earlier)
   if not last.is_built_in { return left }
-  min(left, room_since(uses, earlier, last.day)) - last.quantity
+  min(left, room_on_spec(uses, earlier, last.day)) - last.quantity
 }
 
-pub spec fn unmarked_units(purchases: [Purchase]) -> Int {
+pub spec fn unmarked_spec(purchases: [Purchase]) -> Int {
   purchases.sum(each => each.quantity) - built_in_units(purchases)
 }
 
-pub spec fn rejected_since(
+pub spec fn holders_since_spec(
   judged: [Purchase],
   used: Int,
   uses: [Use],
@@ -69,8 +72,8 @@ pub spec fn rejected_since(
   day: Int,
 ) -> Int {
   older = made_by(judged, day - 1)
-  min(room_since(uses, earlier, day), room_after(older, uses, earlier))
-    + (unmarked_units(judged) - unmarked_units(older))
+  min(room_on_spec(uses, earlier, day), room_left_spec(older, uses, earlier))
+    + (unmarked_spec(judged) - unmarked_spec(older))
     - (committed_units(judged, used) - committed_units(older, used))
 }
 
@@ -83,14 +86,14 @@ pub proof fn rooms_agree(
   other: [Ruling],
 ) {
   require every day: AnyDay {
-    room_since(uses, one, day.number) == room_since(uses, other, day.number)
+    room_on_spec(uses, one, day.number) == room_on_spec(uses, other, day.number)
   }
 
-  spec judged = newest_that_fit(purchases, uses, one, 0)
-  claim judged == newest_that_fit(purchases, uses, other, 0)
+  spec judged = newest_that_fit_spec(purchases, uses, one, 0)
+  claim judged == newest_that_fit_spec(purchases, uses, other, 0)
   claim every day: AnyDay {
-    rejected_since(judged, used, uses, one, day.number)
-      == rejected_since(judged, used, uses, other, day.number)
+    holders_since_spec(judged, used, uses, one, day.number)
+      == holders_since_spec(judged, used, uses, other, day.number)
   } by {
     fits_agree(made_by(judged, day.number - 1), uses, one, other, 0)
   }
@@ -104,23 +107,23 @@ proof fn fits_agree(
   taken: Int,
 ) {
   require every day: AnyDay {
-    room_since(uses, one, day.number) == room_since(uses, other, day.number)
+    room_on_spec(uses, one, day.number) == room_on_spec(uses, other, day.number)
   }
 
   decreases purchases.size
-  claim newest_that_fit(purchases, uses, one, taken)
-    == newest_that_fit(purchases, uses, other, taken)
-  claim room_after(purchases, uses, one) == room_after(purchases, uses, other)
+  claim newest_that_fit_spec(purchases, uses, one, taken)
+    == newest_that_fit_spec(purchases, uses, other, taken)
+  claim room_left_spec(purchases, uses, one) == room_left_spec(purchases, uses, other)
 
   if purchases.last() is some(last) {
-    kept = min(last.quantity, max(room_since(uses, one, last.day) - taken, 0))
+    kept = min(last.quantity, max(room_on_spec(uses, one, last.day) - taken, 0))
     older = purchases[..purchases.size - 1]
     fits_agree(older, uses, one, other, if last.is_built_in { taken + kept } else { taken })
   }
 }
 
 spec fn Tally.is_of(self, judged: [Purchase], uses: [Use], earlier: [Ruling]) -> Bool {
-  @left == room_after(judged, uses, earlier) and @unmarked == unmarked_units(judged)
+  @room_left == room_left_spec(judged, uses, earlier) and @unmarked == unmarked_spec(judged)
 }
 
 spec fn is_rising(steps: [Step]) -> Bool {
@@ -132,7 +135,7 @@ spec fn is_rising(steps: [Step]) -> Bool {
 spec fn has_every_day(days: [Int], judged: [Purchase], uses: [Use], earlier: [Ruling]) -> Bool {
   every each in judged { days.has(each.day) } and every use in uses {
     use.assembly < earlier.size
-      and every step in earlier[use.assembly].rejects.steps { days.has(step.day) }
+      and every step in earlier[use.assembly].holders.steps { days.has(step.day) }
   }
 }
 
@@ -173,7 +176,7 @@ spec fn are_steps_of(
   earlier: [Ruling],
 ) -> Bool {
   steps.size == days.size and every at, step in steps {
-    step.day == days[at] and step.units == rejected_since(judged, used, uses, earlier, step.day)
+    step.day == days[at] and step.units == holders_since_spec(judged, used, uses, earlier, step.day)
   }
 }
 
@@ -188,10 +191,10 @@ proof fn steps_are_enough(
 ) {
   require has_every_day(days, judged, uses, earlier), days.sorted((a, b) => a < b)
   require are_steps_of(steps, days, judged, used, uses, earlier)
-  require room_after(judged, uses, earlier) >= 0
+  require room_left_spec(judged, uses, earlier) >= 0
   claim every any_day: AnyDay {
     first_since(steps, any_day.number)
-      == rejected_since(judged, used, uses, earlier, any_day.number)
+      == holders_since_spec(judged, used, uses, earlier, any_day.number)
   } by {
     day = any_day.number
     found = steps.find_where(step => step.day >= day) else steps.size
@@ -199,18 +202,18 @@ proof fn steps_are_enough(
     next = if found < steps.size { steps[found].day } else { day }
     prove every other in days { (other < day) == (other < next) }
     prove every use in uses {
-      rejects = earlier[use.assembly].rejects
-      rejects.started_since(day) == if found < steps.size { rejects.started_since(next) } else { 0 }
+      holders = earlier[use.assembly].holders
+      holders.since_spec(day) == if found < steps.size { holders.since_spec(next) } else { 0 }
     } by {
-      step_lasts(earlier[use.assembly].rejects.steps, day, next)
+      step_lasts(earlier[use.assembly].holders.steps, day, next)
     }
 
     if found < steps.size {
-      prove room_since(uses, earlier, day) == room_since(uses, earlier, next)
+      prove room_on_spec(uses, earlier, day) == room_on_spec(uses, earlier, next)
       prove every each in judged { (each.day <= day - 1) == (each.day <= next - 1) }
       prove made_by(judged, day - 1) == made_by(judged, next - 1)
     } else {
-      prove room_since(uses, earlier, day) == 0
+      prove room_on_spec(uses, earlier, day) == 0
       older_come_first(judged, day - 1, judged.size)
     }
   }
@@ -218,20 +221,20 @@ proof fn steps_are_enough(
 
 // If no day has room for more than `most`, then the committed and the rejected units together are
 // no more than that and the unmarked ones.
-pub proof fn rejects_fit(
+pub proof fn holders_fit(
   purchases: [Purchase],
   used: Int,
   uses: [Use],
   earlier: [Ruling],
   most: Int,
 ) {
-  require every day: AnyDay { room_since(uses, earlier, day.number) <= most }
+  require every day: AnyDay { room_on_spec(uses, earlier, day.number) <= most }
 
-  spec judged = newest_that_fit(purchases, uses, earlier, 0)
-  spec uncommitted = most + unmarked_units(purchases) - committed_units(judged, used)
+  spec judged = newest_that_fit_spec(purchases, uses, earlier, 0)
+  spec uncommitted = most + unmarked_spec(purchases) - committed_units(judged, used)
   claim uncommitted >= 0
   claim every day: AnyDay {
-    rejected_since(judged, used, uses, earlier, day.number) <= uncommitted
+    holders_since_spec(judged, used, uses, earlier, day.number) <= uncommitted
   } by {
     older_units_fit(made_by(judged, day.number - 1), used, uses, earlier, most)
   }
@@ -247,13 +250,13 @@ proof fn judged_units_fit(
   most: Int,
   taken: Int,
 ) {
-  require every day: AnyDay { room_since(uses, earlier, day.number) <= most }, taken <= most
+  require every day: AnyDay { room_on_spec(uses, earlier, day.number) <= most }, taken <= most
   decreases purchases.size
-  claim taken + built_in_units(newest_that_fit(purchases, uses, earlier, taken)) <= most
+  claim taken + built_in_units(newest_that_fit_spec(purchases, uses, earlier, taken)) <= most
 
   if purchases.last() is some(last) {
-    prove room_since(uses, earlier, last.day) <= most
-    kept = min(last.quantity, max(room_since(uses, earlier, last.day) - taken, 0))
+    prove room_on_spec(uses, earlier, last.day) <= most
+    kept = min(last.quantity, max(room_on_spec(uses, earlier, last.day) - taken, 0))
     older = purchases[..purchases.size - 1]
     judged_units_fit(
       older,
@@ -266,9 +269,9 @@ proof fn judged_units_fit(
 }
 
 proof fn older_units_fit(judged: [Purchase], used: Int, uses: [Use], earlier: [Ruling], most: Int) {
-  require every day: AnyDay { room_since(uses, earlier, day.number) <= most }
+  require every day: AnyDay { room_on_spec(uses, earlier, day.number) <= most }
   decreases judged.size
-  claim min(most, room_after(judged, uses, earlier)) + built_in_units(judged) <= most
+  claim min(most, room_left_spec(judged, uses, earlier)) + built_in_units(judged) <= most
   claim committed_units(judged, used) <= judged.sum(each => each.quantity)
 
   if judged.last() is some(last) {

@@ -144,7 +144,7 @@ spec fn commit_alike(one: Ruling, other: Ruling) -> Bool {
     and one.gross.delivered == other.gross.delivered
     and one.gross.committed == other.gross.committed
     and every day: AnyDay {
-      one.rejects.started_since(day.number) == other.rejects.started_since(day.number)
+      one.holders.since_spec(day.number) == other.holders.since_spec(day.number)
     }
 }
 
