@@ -42,7 +42,7 @@ fn builds_in(name: Str, purchases: [Purchase], commitment: Commitment) -> List<B
     // The purchases are in order, so each leaves earlier days alone and completes the later ones.
     invariant are_builds_in(name, purchases[..at], commitment.used, built)
 
-    (before, after) = (commitment.running_totals[at], commitment.running_totals[at + 1])
+    (before, after) = (commitment.among_oldest(at), commitment.among_oldest(at + 1))
     if after == before { continue }
 
     quantity = if before == 0 { commitment.used + after } else { after - before }

@@ -23,7 +23,7 @@ pub data Commitment {
   // These were delivered, or are inside committed assemblies, so they come before any lot.
   used: Quantity,
 
-  // The committed units of no lots, then of the oldest one, of the oldest two, and so on.
+  // The committed units of the oldest lot, then of the oldest two, and so on.
   running_totals: List<Quantity>,
 }
 
@@ -89,7 +89,7 @@ pub fn commitment_of(
   // The same lots are held to three limits, each tighter than the last, so that the differences
   // say why units were rejected.
   var claimed: Quantity = 0, after_cut = 0, forecast = 0, in_time = 0, committed = 0
-  var running_totals: List<Quantity> = [0]
+  var running_totals = List<Quantity>()
   used = plus(delivered, inside)
   for at, purchase in purchases {
     invariant are_running_totals(running_totals, purchases[..at], used)
@@ -118,6 +118,11 @@ pub fn commitment_of(
   }
 }
 
+// Returns the committed units of the oldest `count` lots.
+pub fn Commitment.among_oldest(self, count: Size) -> Quantity {
+  if count == 0 { 0 } else { @running_totals[count - 1] }
+}
+
 // Adds as much of `quantity` as fits under the limit. A limit that has fallen takes nothing back.
 fn topped_up(total: Int, quantity: Quantity, limit: Int) -> Int {
   max(total, min(total + quantity, limit))
@@ -143,8 +148,8 @@ pub spec fn Commitment.has_totals_of(self, purchases: [Purchase]) -> Bool {
 }
 
 spec fn are_running_totals(totals: [Quantity], purchases: [Purchase], used: Int) -> Bool {
-  totals.size == purchases.size + 1
-    and every count, total in totals { total == committed_units(purchases[..count], used) }
+  totals.size == purchases.size
+    and every at, total in totals { total == committed_units(purchases[..at + 1], used) }
 }
 
 pub spec fn most_that_counts(purchase: Purchase, met: Int) -> Int {

@@ -13,7 +13,7 @@ test "each rejected unit gets one reason" {
     inside_assemblies: 150,
     committed: 350,
     used: 250,
-    running_totals: [0, 350, 350],
+    running_totals: [350, 350],
   }
 }
 

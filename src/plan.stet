@@ -58,6 +58,7 @@ pub fn Plan.new(
   }
 
   var plan = Plan { states, horizon, answers: Map() }
+  plan.answers.reserve(behind.size)
   for question in behind {
     // The firm window plays no part here. It lets the supplier finish goods early, but it doesn't
     // require any component to be bought sooner.

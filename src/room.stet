@@ -108,7 +108,7 @@ pub fn Holders.new(
     older = tallies[count]
     loose = all.unmarked - older.unmarked
     inside = min(room_on(uses, earlier, day), older.room_left)
-    committed = commitment.running_totals[judged.size] - commitment.running_totals[count]
+    committed = commitment.among_oldest(judged.size) - commitment.among_oldest(count)
     steps.push(Step { day, units: inside + loose - committed })
   }
 
