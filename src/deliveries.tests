@@ -1,7 +1,7 @@
 // Forecasts that leave out what was just delivered.
 import ./assessment { Rejected }
 import ./cancellation { Cancellation, Forecast, Lot }
-import ./generated { any_unchecked_cancellation, demand_after_cut }
+import ./random_cases { any_unchecked_cancellation, demand_after_cut }
 import ./liability { assess }
 import ./samples { april, count, forecast, lamp_case, lot, march, units_of }
 

@@ -1,7 +1,7 @@
 // Cases that don't list every forecast and order since the product began.
 import ./assessment { Rejected }
 import ./cancellation { Cancellation }
-import ./generated { Crowd, any_crowded, kept_orders }
+import ./random_cases { Crowd, any_crowded, kept_orders }
 import ./liability { assess }
 import ./model { demand }
 import ./samples { april, count, day, forecast, january, lamp_case, lot, march, order }

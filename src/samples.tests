@@ -1,6 +1,6 @@
 // Short ways to write a case in a test, and to read its answer. Days are counted from 1970-01-01.
 import time { Date }
-import ./assessment { Money, Rejected }
+import ./assessment { Line, Money, Rejected }
 import ./cancellation {
   Cancellation, Component, Count, Demand, Forecast, Lot, Order, Part, Removal,
 }
@@ -77,4 +77,22 @@ pub fn lamps(claimed: [Lot]) -> Cancellation {
 pub fn outcome(given: Cancellation) -> (Rejected, Int, Money) {
   answer = assess(given)
   (answer.lines[0].rejected, answer.lines[0].payable, answer.payment)
+}
+
+// Lists each of a line's counts but the claimed units.
+pub fn all_counts(line: Line) -> List<Int> {
+  rejected = line.rejected
+  [
+    line.payable,
+    line.credited,
+    rejected.after_cut,
+    rejected.beyond_forecast,
+    rejected.too_early,
+    rejected.inside_assemblies,
+    rejected.paid_before,
+    rejected.still_needed,
+    rejected.other_use,
+    rejected.returnable,
+    rejected.not_cut,
+  ]
 }

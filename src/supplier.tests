@@ -3,7 +3,7 @@
 import random
 import ./assessment { Line }
 import ./cancellation { Cancellation, Lot, Part }
-import ./generated {
+import ./random_cases {
   any_cancellation, any_forecast, kept_orders, with_any_closed_days, with_any_orders,
 }
 import ./liability { assess }
