@@ -4,8 +4,9 @@ import ./assessment { Assessment }
 import ./cancellation { Cancellation }
 import ./model { modeled }
 import ./random_cases {
-  any_cancellation, any_closed_cancellation, any_later_cancellation, any_long_cancellation,
-  any_long_closed_cancellation, any_marked_cancellation, any_ordered_cancellation, cases,
+  any_small_case, any_case_with_closed_days, any_case_with_removals, any_case_with_long_leads,
+  any_case_with_long_leads_and_closed_days, any_case_with_built_in_lots, any_case_with_orders,
+  cases,
 }
 import ./samples { all_counts }
 
@@ -28,27 +29,27 @@ fn compare_with_model(case_for: fn(Int) -> Cancellation) {
 
 test "the assessment matches the model's" {
   set_time_limit(120s)
-  compare_with_model(any_cancellation)
+  compare_with_model(any_small_case)
 }
 
 test "the assessment matches the model's with long lead times, and lots within a day of their time" {
   set_time_limit(120s)
-  compare_with_model(any_long_cancellation)
+  compare_with_model(any_case_with_long_leads)
 }
 
 test "the assessment matches the model's when stock has been removed" {
   set_time_limit(120s)
-  compare_with_model(any_later_cancellation)
+  compare_with_model(any_case_with_removals)
 }
 
-test "the assessment matches the model's when lots are built in too" {
+test "the assessment matches the model's with built-in lots and removed stock" {
   set_time_limit(120s)
-  compare_with_model(any_marked_cancellation)
+  compare_with_model(any_case_with_built_in_lots)
 }
 
 test "the assessment matches the model's when parts go by order" {
   set_time_limit(120s)
-  compare_with_model(any_ordered_cancellation)
+  compare_with_model(any_case_with_orders)
 }
 
 // The comparison would say little if the closed days seldom changed an answer.
@@ -65,10 +66,10 @@ fn compare_with_closed_days(case_for: fn(Int) -> Cancellation) {
 
 test "the assessment matches the model's when vendors are closed on some days" {
   set_time_limit(120s)
-  compare_with_closed_days(any_closed_cancellation)
+  compare_with_closed_days(any_case_with_closed_days)
 }
 
 test "the assessment matches the model's with long lead times, and closed days around each lot's time" {
   set_time_limit(120s)
-  compare_with_closed_days(any_long_closed_cancellation)
+  compare_with_closed_days(any_case_with_long_leads_and_closed_days)
 }

@@ -108,7 +108,7 @@ test "bulbs aren't inside lamps that were started before they were ordered" {
   expect newer.payment == 1000
 }
 
-test "they can be inside lamps that were started on the same day" {
+test "bulbs can be inside lamps that were started on the day that they were ordered" {
   (started, inside_assemblies, payable, payment) =
     each((march(6), 200, 20, Money(1030)), (march(5), 220, 0, Money(1000)))
   var given = early_and_in_time(250)

@@ -26,7 +26,7 @@ test "a Friday's lot covers the weekend, but only if both of its days are closed
   expect outcome(given) == (Rejected { too_early: 200 }, 0, 0)
 }
 
-test "it covers the Monday only if that's closed too" {
+test "a Friday's lot covers the Monday only if that's closed too" {
   var given = on_friday(400)
   expect outcome(given) == (Rejected { beyond_forecast: 100, too_early: 100 }, 200, 300)
   given.closed_days = [9, 7, 8, 7].map(each => day(march(each)))
@@ -73,7 +73,7 @@ test "closed days count for the components of a part that goes by order" {
   expect outcome(given) == (Rejected { beyond_forecast: 200 }, 0, 0)
 }
 
-test "they count for a bought part's own demand, even past a shorter firm window" {
+test "closed days count for a bought part's own demand, even past a shorter firm window" {
   var given = on_friday(40)
   given.parts[1].firm_days = 21
   given.cut_on = day(march(20))
@@ -84,7 +84,7 @@ test "they count for a bought part's own demand, even past a shorter firm window
   expect outcome(given) == (Rejected { too_early: 10 }, 30, 45)
 }
 
-test "they count at any depth, and move no assembly's start" {
+test "closed days count at any depth, and move no assembly's start" {
   var given = on_friday(400)
   inside = [Component { part: "lamp", quantity: 1 }]
   given.parts.push(Part { name: "desk", price: 90, lead_days: 3, components: inside })

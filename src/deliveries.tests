@@ -1,7 +1,7 @@
 // Forecasts that leave out what was just delivered.
 import ./assessment { Rejected }
 import ./cancellation { Cancellation, Forecast, Lot }
-import ./random_cases { any_unchecked_cancellation, demand_after_cut }
+import ./random_cases { any_case_with_untrimmed_deliveries, demand_after_cut }
 import ./liability { assess }
 import ./samples { april, count, forecast, lamp_case, lot, march, units_of }
 
@@ -31,7 +31,7 @@ fn revised_to(demand: [(Int, Int)]) -> Cancellation {
   after_a_delivery(forecasts, lot("bulb", april(5), 200))
 }
 
-test "so is an earlier forecast that does, but deliveries may just equal the demand" {
+test "an earlier forecast can't leave out a delivery, but deliveries may just equal the demand" {
   expect assess(revised_to([(april(30), 100)])) fails :delivered_beyond_demand("lamp", 100, 0)
 
   answer = assess(revised_to([(march(31), 100), (april(30), 100)]))
@@ -48,7 +48,7 @@ test "units inside other products count as neither demand nor deliveries" {
 }
 
 // This pins what README.md's limits say.
-test "the mistake goes unseen if enough demand remains" {
+test "a forecast that leaves out a delivery goes unseen if enough demand remains" {
   expect assess(cut_to([(april(20), 100)])).payment == 300
   expect assess(cut_to([(march(31), 100), (april(20), 100)])).payment == 0
 }
@@ -56,7 +56,7 @@ test "the mistake goes unseen if enough demand remains" {
 test "a case is refused for its deliveries just when some part has more of them than demand" {
   var refused = 0
   for seed in 0..2000 {
-    world = any_unchecked_cancellation(seed)
+    world = any_case_with_untrimmed_deliveries(seed)
     overdrawn = world.parts
       .map(terms => {
         (

@@ -121,7 +121,7 @@ test "the bulbs in canceled or postponed lamps don't stand in for those that tor
   expect assess(postponed).payment == 300
 }
 
-test "nor do the bulbs in lamps that a firm window let the supplier build early" {
+test "the bulbs in lamps that were built in their firm window don't stand in for the torches'" {
   var firm = firm_lamps([lot("lamp", 40, 100), lot("bulb", 60, 200)])
   firm.parts[0].firm_days = 60
   firm.forecasts.append([forecast("torch", 0, [(95, 100)]), forecast("torch", 90, [])])

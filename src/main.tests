@@ -20,7 +20,7 @@ fn refusal(message: Str) -> CommandResult {
   CommandResult { exit_code: 1, stderr: "liability: {message}\n" }
 }
 
-test "the example, from a file and from standard input" with scenarios {
+test "the example prints the same from a file and from standard input" with scenarios {
   with_tool(() => {
     expect run_command("routers.json") == CommandResult { stdout: routers_statement }
     expect run_command("-", input: routers) == CommandResult { stdout: routers_statement }
@@ -130,7 +130,7 @@ fn run_lamps(from_text: Str, to_text: Str) -> CommandResult {
   run_command("-", input: lamps.replace(from_text, to_text))
 }
 
-test "the example with orders" with scenarios {
+test "the example with orders prints its tables" with scenarios {
   with_tool(() => {
     expect run_command("-", input: lamps) == CommandResult {
       stdout: """
@@ -147,7 +147,7 @@ test "the example with orders" with scenarios {
   })
 }
 
-test "the example with older history summed up" with scenarios {
+test "the example with summed-up history pays for the pack only if it was in time" with scenarios {
   with_tool(() => {
     expect run_command("-", input: packs).stdout.ends_with("Justified payment: 1,500.00\n")
     early = packs.replace("2026-04-05", "2026-03-06")

@@ -1,7 +1,7 @@
 // Cases that don't list every forecast and order since the product began.
 import ./assessment { Rejected }
 import ./cancellation { Cancellation }
-import ./random_cases { Crowd, any_crowded, kept_orders }
+import ./random_cases { Extras, any_small_case_with, kept_orders }
 import ./liability { assess }
 import ./model { demand }
 import ./samples { april, count, day, forecast, january, lamp_case, lot, march, order }
@@ -59,7 +59,7 @@ test "a shortened history still shows where a pack ends" {
 }
 
 // This pins what README.md warns of.
-test "one that just leaves January out doesn't" {
+test "a history that just leaves January out gets the end of a pack wrong" {
   var short = after_january(each(march(6), april(5)), false)
   _ = short.forecasts.remove(0)
   short.delivered = [count("lamp", 100)]
@@ -68,10 +68,10 @@ test "one that just leaves January out doesn't" {
 
 test "shortening the history never changes the answer" {
   set_time_limit(120s)
-  crowd = each(Crowd.all)
+  extras = each(Extras.all)
   var were_shortened = 0
   for seed in 0..2000 {
-    var world = any_crowded(seed, crowd)
+    var world = any_small_case_with(seed, extras)
     since = world.cut_on.day_number() - 1 - seed % 12
     world.claimed.retain(each => each.ordered > day(since))
     short = shortened(world, since, 1 + seed % 5)

@@ -38,7 +38,7 @@ test "forecast that we never ordered isn't still needed" {
   expect outcome(took_less()) == (Rejected {}, 280, 420)
 }
 
-test "it lapses when the next forecast is issued" {
+test "forecast that we never ordered lapses when the next forecast is issued" {
   expect outcome(with_april_forecast(took_less())) == (Rejected { beyond_forecast: 80 }, 200, 300)
 }
 

@@ -6,9 +6,9 @@ import ./cancellation { Cancellation, Count, Demand, Forecast, Lot, Order, Part,
 import ./model { demand }
 import ./quantities { Positive }
 import ./random_cases {
-  Crowd, any_cancellation, any_closed_cancellation, any_crowded, any_later_cancellation,
-  any_long_cancellation, any_marked_cancellation, any_ordered_cancellation, cases, cut_day, names,
-  trim_deliveries,
+  Extras, any_small_case, any_case_with_closed_days, any_small_case_with, any_case_with_removals,
+  any_case_with_long_leads, any_case_with_built_in_lots, any_case_with_orders, cases, cut_day,
+  names, trim_deliveries,
 }
 import ./samples { all_counts, count, day, forecast, lot, order, removed_counts, units_of }
 
@@ -37,7 +37,7 @@ fn ordered_as_forecast(take world: Cancellation, seed: Int) -> Cancellation {
 test "ordering just what was forecast changes no answer, so no unit counts twice" {
   set_time_limit(120s)
   for seed in 0..cases {
-    world = any_marked_cancellation(seed)
+    world = any_case_with_built_in_lots(seed)
     ordered = ordered_as_forecast(world, seed)
     expect (seed, assess(ordered))
       == (seed, assess(Cancellation { ..world, delivered: ordered.delivered }))
@@ -61,7 +61,7 @@ fn verdicts(world: Cancellation) -> List<(Int, Rejected)> {
 test "removed stock is as if delivered for lots up to its cut, and changes only later ones' packs" {
   set_time_limit(120s)
   for seed in 0..cases {
-    var world = any_later_cancellation(seed)
+    var world = any_case_with_removals(seed)
     settled_on = world.removed[0].cut_on
     for edit each in world.removed { each.cut_on = settled_on }
 
@@ -95,9 +95,9 @@ test "removed stock is as if delivered for lots up to its cut, and changes only 
 
 test "an order that's placed or canceled later changes no verdict on a lot" {
   set_time_limit(120s)
-  crowd = each(Crowd.ordered, Crowd.closed)
+  extras = each(Extras.orders, Extras.closed_days)
   for seed in 0..cases {
-    var world = any_crowded(seed, crowd)
+    var world = any_small_case_with(seed, extras)
     today = day(cut_day - 1 - seed % 12)
     world.claimed.retain(each => each.ordered <= today)
 
@@ -128,7 +128,7 @@ fn with_contents(name: Str, parts: [Part], counts: [Count]) -> Int {
 // A built-in lot adds nothing to what the supplier has, since its units are inside other lots.
 test "no more of a part is paid for, by itself and inside assemblies, than the supplier has" {
   for seed in 0..cases {
-    world = any_marked_cancellation(seed)
+    world = any_case_with_built_in_lots(seed)
     held =
       world.claimed.filter(each => not each.built_in).map(each => count(each.part, each.quantity))
     paid = assess(world).lines.map(line => count(line.part, line.payable))
@@ -168,11 +168,11 @@ test "multiplying every quantity and pack size multiplies every outcome" {
   for seed in 0..cases {
     factor = Positive([37, 1009, 250_000, 5_000_000_029][seed % 4])
     for world in [
-      any_cancellation(seed),
-      any_long_cancellation(seed),
-      any_marked_cancellation(seed),
-      any_ordered_cancellation(seed),
-      any_closed_cancellation(seed),
+      any_small_case(seed),
+      any_case_with_long_leads(seed),
+      any_case_with_built_in_lots(seed),
+      any_case_with_orders(seed),
+      any_case_with_closed_days(seed),
     ] {
       expect assess(scaled(world, factor)).lines.map(all_counts)
         == assess(world).lines.map(line => all_counts(line).map(units => units * factor))
@@ -181,9 +181,9 @@ test "multiplying every quantity and pack size multiplies every outcome" {
 }
 
 test "a claim that's sent again after it was paid is worth nothing" {
-  crowd = each(Crowd.all)
+  extras = each(Extras.all)
   for seed in 0..cases {
-    var world = any_crowded(seed, crowd)
+    var world = any_small_case_with(seed, extras)
     for line in assess(world).lines {
       held = units_of(line.part, world.paid_before)
       world.paid_before.retain(each => each.part != line.part)
@@ -196,7 +196,7 @@ test "a claim that's sent again after it was paid is worth nothing" {
 
 test "stock from before the first forecast or after the cut changes no payment" {
   for seed in 0..cases {
-    world = any_cancellation(seed)
+    world = any_small_case(seed)
     extra = names.flat_map(name => [lot(name, 1, 50), lot(name, cut_day + 1, 50)])
     padded = Cancellation { ..world, claimed: world.claimed + extra }
     expect assess(padded).payment == assess(world).payment
@@ -204,9 +204,9 @@ test "stock from before the first forecast or after the cut changes no payment" 
 }
 
 test "one more earlier payment, use or return never raises the payment" {
-  crowd = each(Crowd.all)
+  extras = each(Extras.all)
   for seed in 0..cases {
-    world = any_crowded(seed, crowd)
+    world = any_small_case_with(seed, extras)
     more = [count(names[seed % names.size], 3)]
     for changed in [
       Cancellation { ..world, paid_before: world.paid_before + more },
@@ -225,7 +225,7 @@ fn depth_of(name: Str, parts: [Part]) -> Int {
 
 test "the lines go by depth in the parts lists, and then by name" {
   for seed in 0..cases {
-    world = any_cancellation(seed)
+    world = any_small_case(seed)
     expect assess(world).lines
       .map(line => (depth_of(line.part, world.parts), copy line.part))
       .is_sorted()
@@ -233,9 +233,9 @@ test "the lines go by depth in the parts lists, and then by name" {
 }
 
 test "the order of the input doesn't matter" {
-  crowd = each(Crowd.all)
+  extras = each(Extras.all)
   for seed in 0..cases {
-    world = any_crowded(seed, crowd)
+    world = any_small_case_with(seed, extras)
     reordered = Cancellation {
       ..world,
       parts: world.parts.reversed(),

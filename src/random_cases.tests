@@ -46,7 +46,7 @@ fn any_counts(edit rng: Rng) -> List<Count> {
 
 // Five parts with a few weeks of forecasts and small quantities. It may have more deliveries than
 // demand.
-pub fn any_unchecked_cancellation(seed: Int) -> Cancellation {
+pub fn any_case_with_untrimmed_deliveries(seed: Int) -> Cancellation {
   var rng = random.new(u64(seed)), forecasts = List<Forecast>()
   for at, product in names {
     if at > 0 and rng.below(3) > 0 { continue }
@@ -74,15 +74,15 @@ pub fn any_unchecked_cancellation(seed: Int) -> Cancellation {
 }
 
 // Its demand covers its deliveries, so it isn't refused.
-pub fn any_cancellation(seed: Int) -> Cancellation {
-  var world = any_unchecked_cancellation(seed)
+pub fn any_small_case(seed: Int) -> Cancellation {
+  var world = any_case_with_untrimmed_deliveries(seed)
   trim_deliveries(edit world)
   world
 }
 
 // Returns a lot that was ordered within a day of when some demand required it, by way of one path
 // through the parts lists.
-fn any_close_lot(edit rng: Rng, parts: [Part], forecasts: [Forecast]) -> Lot? {
+fn any_lot_near_its_time(edit rng: Rng, parts: [Part], forecasts: [Forecast]) -> Lot? {
   chosen = try rng.choice(forecasts)
   due = Int((try rng.choice(chosen.demand)).due.day_number())
   var terms = try parts.first_where(each => each.name == chosen.product)
@@ -98,8 +98,8 @@ fn any_close_lot(edit rng: Rng, parts: [Part], forecasts: [Forecast]) -> Lot? {
 }
 
 // Lead times and firm windows are up to a year or so, and the forecasts go back for three.
-pub fn any_long_cancellation(seed: Int) -> Cancellation {
-  var rng = random.new(u64(seed)), world = any_cancellation(seed)
+pub fn any_case_with_long_leads(seed: Int) -> Cancellation {
+  var rng = random.new(u64(seed)), world = any_small_case(seed)
   cut_on = 20_000 + rng.below(2000)
   world.cut_on = day(cut_on)
   for edit terms in world.parts {
@@ -118,7 +118,7 @@ pub fn any_long_cancellation(seed: Int) -> Cancellation {
 
   world.claimed = []
   for _ in 0..rng.below(60) {
-    if any_close_lot(edit rng, world.parts, world.forecasts) is some(close) {
+    if any_lot_near_its_time(edit rng, world.parts, world.forecasts) is some(close) {
       world.claimed.push(close)
     }
   }
@@ -128,8 +128,8 @@ pub fn any_long_cancellation(seed: Int) -> Cancellation {
 }
 
 // A small case, with stock that left under earlier cuts.
-pub fn any_later_cancellation(seed: Int) -> Cancellation {
-  var rng = random.new(u64(cases + seed)), world = any_cancellation(seed)
+pub fn any_case_with_removals(seed: Int) -> Cancellation {
+  var rng = random.new(u64(cases + seed)), world = any_small_case(seed)
   world.removed = List.filled_by(1 + rng.below(5), _ => {
     removal(any_name(edit rng), rng.below(7), cut_day - 1 - rng.below([6, 20][rng.below(2)]))
   })
@@ -140,8 +140,8 @@ pub fn any_later_cancellation(seed: Int) -> Cancellation {
 // It has removed stock too, and some of the lots are said to be inside claimed assemblies. The lots
 // are smaller further up the parts lists, so that the assemblies often have no room for all of
 // those units.
-pub fn any_marked_cancellation(seed: Int) -> Cancellation {
-  var rng = random.new(u64(2 * cases + seed)), world = any_later_cancellation(seed)
+pub fn any_case_with_built_in_lots(seed: Int) -> Cancellation {
+  var rng = random.new(u64(2 * cases + seed)), world = any_case_with_removals(seed)
   for at, name in names {
     for _ in 0..rng.below(4) {
       world.claimed.push(lot(name, cut_day + 1 - rng.below(8), rng.below(4 + 10 * at)))
@@ -205,8 +205,11 @@ pub fn with_any_orders(take world: Cancellation, seed: Int) -> Cancellation {
 }
 
 // Every other one has removed stock and built-in lots too.
-pub fn any_ordered_cancellation(seed: Int) -> Cancellation {
-  with_any_orders(any_crowded(seed, if seed % 2 == 0 { :plain } else { :marked }), seed)
+pub fn any_case_with_orders(seed: Int) -> Cancellation {
+  with_any_orders(
+    any_small_case_with(seed, if seed % 2 == 0 { :no_extras } else { :built_in_lots }),
+    seed,
+  )
 }
 
 // Closes about two days in three, until well after the cut, in no order and with repeats.
@@ -217,19 +220,19 @@ pub fn with_any_closed_days(take world: Cancellation, seed: Int) -> Cancellation
 }
 
 // Half have orders, and half of each kind have removed stock and built-in lots.
-pub fn any_closed_cancellation(seed: Int) -> Cancellation {
-  crowd: Crowd = match seed % 4 {
-    0 => :plain
-    1 => :marked
-    else => :ordered
+pub fn any_case_with_closed_days(seed: Int) -> Cancellation {
+  extras: Extras = match seed % 4 {
+    0 => :no_extras
+    1 => :built_in_lots
+    else => :orders
   }
 
-  with_any_closed_days(any_crowded(seed, crowd), seed)
+  with_any_closed_days(any_small_case_with(seed, extras), seed)
 }
 
 // Each lot is up to three days earlier, and vendors close for a few days around its time.
-pub fn any_long_closed_cancellation(seed: Int) -> Cancellation {
-  var rng = random.new(u64(5 * cases + seed)), world = any_long_cancellation(seed)
+pub fn any_case_with_long_leads_and_closed_days(seed: Int) -> Cancellation {
+  var rng = random.new(u64(5 * cases + seed)), world = any_case_with_long_leads(seed)
   for edit each in world.claimed {
     close = Int(each.ordered.day_number())
     each.ordered = day(close - rng.below(4))
@@ -239,13 +242,15 @@ pub fn any_long_closed_cancellation(seed: Int) -> Cancellation {
   world
 }
 
-pub type Crowd = plain | marked | ordered | closed
+// What a small case has besides forecasts, lots and counts. Each kind may bring some of those
+// before it.
+pub type Extras = no_extras | built_in_lots | orders | closed_days
 
-pub fn any_crowded(seed: Int, crowd: Crowd) -> Cancellation {
-  match crowd {
-    :plain => any_cancellation(seed)
-    :marked => any_marked_cancellation(seed)
-    :ordered => any_ordered_cancellation(seed)
-    :closed => any_closed_cancellation(seed)
+pub fn any_small_case_with(seed: Int, extras: Extras) -> Cancellation {
+  match extras {
+    :no_extras => any_small_case(seed)
+    :built_in_lots => any_case_with_built_in_lots(seed)
+    :orders => any_case_with_orders(seed)
+    :closed_days => any_case_with_closed_days(seed)
   }
 }

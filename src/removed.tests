@@ -24,7 +24,7 @@ test "stock that was too early stays so once the paid stock has left" {
   expect answer.payment == 0 and answer.lines[0].rejected == Rejected { too_early: 200 }
 }
 
-test "with no packs, a lot that was ordered after that cut is judged without the removed stock" {
+test "with no packs, a lot is judged without the stock that was removed under an earlier cut" {
   answer = assess(second_claim([lot("bulb", june(5), 100)]))
   expect (answer.lines[0].claimed, answer.lines[0].payable) == (300, 100)
   expect answer.payment == 150
@@ -175,7 +175,7 @@ test "paid bulbs that went into our deliveries have left their pack once" {
 }
 
 // This pins what README.md's limits say.
-test "a case that lists them in removed as well is paid wrongly" {
+test "a case that lists delivered bulbs in removed as well is paid wrongly" {
   var twice = after_using_paid_bulbs(each(400, 500))
   twice.removed = [removal("bulb", 200, march(28))]
   expect assess(twice).payment == 1200

@@ -4,7 +4,7 @@ import random
 import ./assessment { Line }
 import ./cancellation { Cancellation, Lot, Part }
 import ./random_cases {
-  any_cancellation, any_forecast, kept_orders, with_any_closed_days, with_any_orders,
+  any_small_case, any_forecast, kept_orders, with_any_closed_days, with_any_orders,
 }
 import ./liability { assess }
 import ./model { demand }
@@ -182,7 +182,7 @@ fn Supplier.forecast_again(edit self, seed: Int) {
 }
 
 fn any_world(seed: Int, has_orders: Bool, has_closed_days: Bool) -> Cancellation {
-  var world = any_cancellation(seed)
+  var world = any_small_case(seed)
   if has_orders { world = with_any_orders(world, seed) }
   if has_closed_days { world = with_any_closed_days(world, seed) }
   world
@@ -229,7 +229,7 @@ fn expect_no_gain_or_loss(seed: Int, supplier: Supplier, padded: Cancellation) {
   }
 }
 
-test "and it gains nothing by buying more, on any day" {
+test "a supplier gains nothing by buying more, on any day" {
   set_time_limit(120s)
   each_history((seed, supplier) => expect_no_gain_or_loss(seed, supplier, supplier.padded_claim()))
 }
@@ -241,7 +241,7 @@ fn Supplier.claim_for_assemblies(self) -> Cancellation {
   sent
 }
 
-test "or by listing the components of its assemblies, on any day" {
+test "a supplier gains nothing by listing the components of its assemblies, on any day" {
   set_time_limit(120s)
   each_history((seed, supplier) => {
     sent = supplier.claim_for_assemblies()
@@ -254,7 +254,7 @@ test "or by listing the components of its assemblies, on any day" {
   })
 }
 
-test "even if it also has rejected assemblies, or ones inside those, that are too old to hold them" {
+test "a supplier gains nothing by rejected assemblies that are too old for its built-in lots" {
   set_time_limit(120s)
   each_history((seed, supplier) => {
     sent = supplier.claim_for_assemblies()
@@ -298,7 +298,7 @@ test "when the settled stock has left, none that was rejected counts in its plac
   expect checked >= cases / 4
 }
 
-test "nor does it gain or lose by stock that left under either of two earlier cuts" {
+test "a supplier neither gains nor loses by stock that left under either of two earlier cuts" {
   set_time_limit(120s)
   has_packs = each(false, true)
   has_orders = each(false, true)
@@ -330,7 +330,7 @@ fn Supplier.shipped(self, at: Int) -> Int {
   @delivered[at] + @holders(at).sum(((assembly, quantity)) => quantity * @shipped(assembly))
 }
 
-test "nor by paid stock that stayed with it, and went into our deliveries" {
+test "a supplier neither gains nor loses by paid stock that stayed and went into our deliveries" {
   set_time_limit(120s)
   has_orders = each(false, true)
   var checked = 0
