@@ -1,5 +1,5 @@
 #!/usr/bin/env python3
-"""Runs the built program, $PROGRAM, on a large case and a deep one whose answers are known."""
+"""Runs the built program, $PROGRAM, on large cases and deep ones whose answers are known."""
 import datetime
 import json
 import os
@@ -9,7 +9,15 @@ import time
 PRODUCTS, BOARDS, COMPONENTS = 200, 1000, 20_000
 BOARDS_PER_PRODUCT, COMPONENTS_PER_BOARD = 10, 100
 WEEKS, WEEKLY_DEMAND = 52, 10
+CUT = 7 * WEEKS
 FIRST_DATE = datetime.date(2026, 1, 5)  # A Monday.
+
+# One unit of every product takes this many of each component.
+USES = PRODUCTS * BOARDS_PER_PRODUCT * COMPONENTS_PER_BOARD // COMPONENTS
+
+# What had to be ordered covers the week of the cut, the two builds and the part's lead time.
+PAYABLE = {f"c{at}": (3 + at % 10) * WEEKLY_DEMAND * USES for at in range(COMPONENTS)}
+PAYMENT = sum(PAYABLE.values())
 
 
 def date(day):
@@ -31,7 +39,12 @@ def assess(title, case):
     return json.loads(run.stdout)
 
 
-def a_year_of_weekly_forecasts():
+def extended(case, **more):
+    """Returns a new case, with more items in some of its lists."""
+    return case | {field: case.get(field, []) + items for field, items in more.items()}
+
+
+def weekly_case():
     """Each forecast looks a year ahead, and the cut cancels all that isn't yet due."""
     parts = [part(f"c{at}", 1, 7 * (at % 10)) for at in range(COMPONENTS)]
     for at in range(BOARDS):
@@ -52,88 +65,107 @@ def a_year_of_weekly_forecasts():
 
     # Of each component's lots, the last was ordered on the day of the cut.
     claimed = [
-        {"part": f"c{at}", "ordered": date(7 * WEEKS - n * (1 + at % 40)), "quantity": 10_000}
+        {"part": f"c{at}", "ordered": date(CUT - n * (1 + at % 40)), "quantity": 10_000}
         for at in range(COMPONENTS)
         for n in range(10)
     ]
     delivered = [{"part": f"p{at}", "quantity": WEEKS * WEEKLY_DEMAND} for at in range(PRODUCTS)]
-    case = {
-        "cut_on": date(7 * WEEKS),
+    return {
+        "cut_on": date(CUT),
         "parts": parts,
         "forecasts": forecasts,
         "delivered": delivered,
         "claimed": claimed,
     }
-    answer = assess("a year of weekly forecasts", case)
 
-    # What had to be ordered covers the week of the cut, the two builds and the part's lead time.
-    uses = PRODUCTS * BOARDS_PER_PRODUCT * COMPONENTS_PER_BOARD // COMPONENTS
-    expected = {f"c{at}": (3 + at % 10) * WEEKLY_DEMAND * uses for at in range(COMPONENTS)}
-    assert {line["part"]: line["payable"] for line in answer["lines"]} == expected
-    assert answer["payment"] == sum(expected.values())
 
-    # With weekends closed, and the two weeks after the cut, two more weeks had to be ordered.
-    closed = [day for day in range(14 * WEEKS) if day % 7 >= 5 or 0 < day - 7 * WEEKS <= 14]
-    shut = assess("the same, with closed days", case | {"closed_days": list(map(date, closed))})
-    assert shut["payment"] == answer["payment"] + COMPONENTS * 2 * WEEKLY_DEMAND * uses
+def with_daily_kits(case):
+    """A kit is started each day, and dropped just before the cut. A box then needs its own bolt."""
+    kits = [{"part": "kit", "ordered": date(day), "quantity": 1} for day in range(CUT - 2)]
+    return extended(
+        case,
+        parts=[part("kit", 1, 400, ["bolt"]), part("box", 1, 0, ["bolt"]), part("bolt", 1, 9)],
+        forecasts=[
+            {"product": "kit", "issued": date(0), "demand": [{"due": date(400), "quantity": CUT}]},
+            {"product": "kit", "issued": date(CUT - 2), "demand": []},
+            {"product": "box", "issued": date(0), "demand": [{"due": date(CUT + 8), "quantity": 1}]},
+            {"product": "box", "issued": date(CUT), "demand": []},
+        ],
+        claimed=kits + [{"part": "bolt", "ordered": date(CUT - 1), "quantity": 5}],
+    )
 
-    # If vendors never open again, so did all that the last forecast had left.
-    closed = range((datetime.date.max - FIRST_DATE).days + 1)
-    shut = assess("the same, closed for good", case | {"closed_days": list(map(date, closed))})
-    assert shut["payment"] == COMPONENTS * (WEEKS - 1) * WEEKLY_DEMAND * uses
 
-    # Each day on which an order is placed makes a new plan for every part. These come to just what
-    # was forecast, and the cut cancels those for its own week, so the answer stands.
+def a_year_of_weekly_forecasts():
+    answer = assess("a year of weekly forecasts", weekly_case())
+    assert {line["part"]: line["payable"] for line in answer["lines"]} == PAYABLE
+    assert answer["payment"] == PAYMENT
+    return answer
+
+
+def a_year_with_closed_days():
+    """With weekends closed, and the two weeks after the cut, two more weeks had to be ordered."""
+    closed = [date(day) for day in range(2 * CUT) if day % 7 >= 5 or 0 < day - CUT <= 14]
+    answer = assess("a year with closed days", extended(weekly_case(), closed_days=closed))
+    assert answer["payment"] == PAYMENT + COMPONENTS * 2 * WEEKLY_DEMAND * USES
+
+
+def a_year_with_vendors_closed_for_good():
+    """If vendors never open again, all that the last forecast had left had to be ordered."""
+    closed = [date(day) for day in range((datetime.date.max - FIRST_DATE).days + 1)]
+    case = extended(weekly_case(), closed_days=closed)
+    answer = assess("a year with vendors closed for good", case)
+    assert answer["payment"] == COMPONENTS * (WEEKS - 1) * WEEKLY_DEMAND * USES
+
+
+def a_year_with_orders_placed_each_day(answer_without_orders):
+    """Each of those days makes a new plan. The orders come to just what was forecast, and the cut
+    cancels those for its own week, so the answer stands."""
     orders = [
         {"product": f"p{at}", "placed": date(7 * week - n), "due": date(7 * week), "quantity": 1}
-        | ({"canceled_on": date(7 * WEEKS)} if week == WEEKS else {})
+        | ({"canceled_on": date(CUT)} if week == WEEKS else {})
         for at in range(PRODUCTS)
         for week in range(WEEKS + 1)
         for n in range(WEEKLY_DEMAND)
     ]
-    by_order = [each | {"by_order": each["name"].startswith("p")} for each in parts]
-    ordered = case | {"parts": by_order, "orders": orders}
-    assert assess("the same, with orders placed each day", ordered) == answer
+    case = weekly_case()
+    parts = [each | {"by_order": each["name"].startswith("p")} for each in case["parts"]]
+    answer = assess("a year with orders placed each day", case | {"parts": parts, "orders": orders})
+    assert answer == answer_without_orders
 
-    # So does each day on which an assembly is started. The kits that were started each day
-    # are dropped just before the cut, and a box then needs a bolt of its own.
-    days = 7 * WEEKS
-    parts += [part("kit", 1, 400, ["bolt"]), part("box", 1, 0, ["bolt"]), part("bolt", 1, 9)]
-    forecasts += [
-        {"product": "kit", "issued": date(0), "demand": [{"due": date(400), "quantity": days}]},
-        {"product": "kit", "issued": date(days - 2), "demand": []},
-        {"product": "box", "issued": date(0), "demand": [{"due": date(days + 8), "quantity": 1}]},
-        {"product": "box", "issued": date(days), "demand": []},
-    ]
-    claimed += [{"part": "kit", "ordered": date(day), "quantity": 1} for day in range(days - 2)]
-    claimed += [{"part": "bolt", "ordered": date(days - 1), "quantity": 5}]
-    answer = assess("the same, with an assembly started each day", case)
-    assert answer["payment"] == sum(expected.values()) + 1
+
+def a_year_with_an_assembly_started_each_day():
+    """Each of those days makes a new plan."""
+    answer = assess("a year with an assembly started each day", with_daily_kits(weekly_case()))
+    assert answer["payment"] == PAYMENT + 1
     lines = {line["part"]: line for line in answer["lines"]}
-    assert lines["kit"]["rejected"]["not_cut"] == days - 2 and lines["bolt"]["payable"] == 1
+    assert lines["kit"]["rejected"]["not_cut"] == CUT - 2 and lines["bolt"]["payable"] == 1
 
-    # Each day of an earlier cut makes new plans too. The lots of the last day are judged without
-    # the removed stock, and fill the requirement as before, so the payment stands.
-    case["removed"] = [
-        {"part": each["name"], "quantity": 1, "cut_on": date(at % days)}
-        for at, each in enumerate(parts[: COMPONENTS + BOARDS])
+
+def a_year_with_stock_removed_each_day_and_built_in_lots():
+    """Each day of an earlier cut makes new plans. The lots of the last day are judged without the
+    removed stock, and fill the requirement as before, so the payment stands."""
+    case = with_daily_kits(weekly_case())
+    removed = [
+        {"part": each["name"], "quantity": 1, "cut_on": date(at % CUT)}
+        for at, each in enumerate(case["parts"][: COMPONENTS + BOARDS])
     ]
-    claimed += [{"part": f"b{at}", "ordered": date(-1), "quantity": 1} for at in range(BOARDS)]
-    claimed += [
+    boards = [{"part": f"b{at}", "ordered": date(-1), "quantity": 1} for at in range(BOARDS)]
+    built_in = [
         {"part": f"c{at}", "ordered": date(-1), "quantity": 12, "built_in": True}
         for at in range(COMPONENTS)
     ]
-    answer = assess("the same, with stock removed each day and built-in lots", case)
-    assert answer["payment"] == sum(expected.values()) + 1
+    case = extended(case, removed=removed, claimed=boards + built_in)
+    answer = assess("a year with stock removed each day and built-in lots", case)
+    assert answer["payment"] == PAYMENT + 1
     in_boards = BOARDS * COMPONENTS_PER_BOARD // COMPONENTS
     shut_in = {line["part"]: line["rejected"]["inside_assemblies"] for line in answer["lines"]}
-    assert all(shut_in[name] == 12 - in_boards for name in expected)
+    assert all(shut_in[name] == 12 - in_boards for name in PAYABLE)
 
 
-def a_long_chain_of_assemblies():
+def chain_case():
     depth = 100_000
     parts = [part(f"a{at}", 2, 0, [f"a{at + 1}"]) for at in range(depth)] + [part(f"a{depth}", 1, 9)]
-    case = {
+    return {
         "cut_on": date(5),
         "parts": parts,
         "forecasts": [
@@ -143,14 +175,27 @@ def a_long_chain_of_assemblies():
         "delivered": [],
         "claimed": [{"part": f"a{depth}", "ordered": date(0), "quantity": 10}],
     }
-    assert assess("a long chain of assemblies", case)["payment"] == 7
-
-    # Each of these lots looks a different number of days ahead at every level above it. Those from
-    # the seventh level down are in time, and seven of them fill the demand.
-    case["parts"] = [each | {"lead_days": 1} for each in parts]
-    case["claimed"] = [{"part": each["name"], "ordered": date(1), "quantity": 1} for each in parts]
-    assert assess("the same, with a lot at each level", case)["payment"] == 14
 
 
-a_year_of_weekly_forecasts()
+def a_long_chain_of_assemblies():
+    assert assess("a long chain of assemblies", chain_case())["payment"] == 7
+
+
+def a_long_chain_with_a_lot_at_each_level():
+    """Each lot looks a different number of days ahead at every level above it. Those from the
+    seventh level down are in time, and seven of them fill the demand."""
+    case = chain_case()
+    parts = [each | {"lead_days": 1} for each in case["parts"]]
+    claimed = [{"part": each["name"], "ordered": date(1), "quantity": 1} for each in parts]
+    case = case | {"parts": parts, "claimed": claimed}
+    assert assess("a long chain with a lot at each level", case)["payment"] == 14
+
+
+weekly_answer = a_year_of_weekly_forecasts()
+a_year_with_closed_days()
+a_year_with_vendors_closed_for_good()
+a_year_with_orders_placed_each_day(weekly_answer)
+a_year_with_an_assembly_started_each_day()
+a_year_with_stock_removed_each_day_and_built_in_lots()
 a_long_chain_of_assemblies()
+a_long_chain_with_a_lot_at_each_level()
