@@ -1,38 +1,61 @@
 # Canceled forecast liability
 
 When a manufacturer cuts its forecast, its supplier asks to be paid for everything already bought.
-This library works out what had to be ordered by the day of the cut, subtracts what was paid for
-before, will still be used or can be returned, and gives the justified payment and the rejected
-quantities, part by part. A small command drives it.
+This library checks that claim for the manufacturer, who is "we" below. It works out what had to be
+ordered by the day of the cut, and subtracts what was paid for before, will still be used or can be
+returned. It gives the justified payment and the rejected quantities, part by part. A small command
+drives it.
+
+## An example
+
+On 1 March we forecast 100 lamps for 31 March, and on 28 March we cut that to nothing. A lamp takes
+5 days to build and holds 2 bulbs, which take 20 days to arrive. The supplier claims for 200 bulbs,
+and the vendor will take 30 back. This is that case, in examples/bulbs.json:
+
+```json
+{
+  "cut_on": "2026-03-28",
+  "parts": [
+    {"name": "lamp", "price": 10, "lead_days": 5, "components": [{"part": "bulb", "quantity": 2}]},
+    {"name": "bulb", "price": 1.5, "lead_days": 20}
+  ],
+  "forecasts": [
+    {"product": "lamp", "issued": "2026-03-01", "demand": [{"due": "2026-03-31", "quantity": 100}]},
+    {"product": "lamp", "issued": "2026-03-28", "demand": []}
+  ],
+  "delivered": [],
+  "claimed": [
+    {"part": "bulb", "ordered": "2026-03-02", "quantity": 50},
+    {"part": "bulb", "ordered": "2026-03-06", "quantity": 150}
+  ],
+  "returns": [{"part": "bulb", "quantity": 30}]
+}
+```
+
+Run `stet build` in this folder, which writes the command to tmp/main. Then give it the case:
+
+```console
+$ tmp/main examples/bulbs.json
+Part  Claimed  Rejected  Payable  Price  Amount
+bulb      200        80      120   1.50  180.00
+
+Part  Rejected  Reason
+bulb        50  ordered earlier than required
+bulb        30  the vendor will take them back
+
+Justified payment: 180.00
+```
+
+The bulbs didn't have to be ordered until 6 March, so the 50 of 2 March were too early. Of the other
+150, the vendor takes 30, and we pay for 120.
 
 ## The command
 
-`stet build` writes the command to tmp/main. Try it on [the example](examples/routers.json):
+The command reads a case from a JSON file, or from standard input if the file is `-`. With `--json`
+it prints the same answer as JSON. It exits with 0 for any assessment, 1 for a mistake in the case,
+2 for a wrong command line or a file that can't be read, and 3 if output was lost.
 
-    $ tmp/main examples/routers.json
-    Part      Claimed  Rejected  Payable   Price     Amount
-    router        250       100      150   80.00  12,000.00
-    case          750       400      350    4.25   1,487.50
-    chip        2,200     1,450      750   12.50   9,375.00
-    resistor    9,000     2,000    7,000  0.0015      10.50
-
-    Part      Rejected  Reason
-    router          50  ordered earlier than required
-    router          50  needed for the remaining forecasts
-    case           250  ordered after the cut
-    case           150  already counted inside assemblies
-    chip           600  ordered earlier than required
-    chip           400  already counted inside assemblies
-    chip           100  paid for in an earlier cancellation
-    chip           150  needed for the remaining forecasts
-    chip           200  the vendor will take them back
-    resistor     2,000  other products will use them
-
-    Justified payment: 22,873.00
-
-[Another example](examples/lamps.json) has orders. `--json` prints the same answer as JSON, and `-`
-reads standard input. It exits with 0 for any assessment, 1 for a mistake in the case, 2 for a wrong
-command line or a file that can't be read, and 3 if output was lost.
+There's also [a larger case](examples/routers.json), with [its answer](examples/routers.txt).
 
 ## The library
 
@@ -52,15 +75,15 @@ pub fn payment_for(case_json: Str) -> Money {
 
 ## What you supply
 
-Quantities are whole, days are calendar days, and prices have up to six places. Fields marked ? may
-be left out.
+To assess a claim, write a case with the fields below. Quantities are whole, days are calendar days,
+and prices have up to six places. Fields marked ? may be left out.
 
 | Field | Holds |
 |-|-|
 | `cut_on` | The day of the cut. |
 | `parts` | Every finished good, assembly and component: its `name`, the agreed `price` of a unit with all that's inside it, the `lead_days` to buy or build it, its firm window in `firm_days`?, its `pack_size`?, whether it goes `by_order`?, and its `components`? as a `part` and a `quantity`. |
 | `forecasts` | Each has a `product`, the day it was `issued`, and its `demand` as a `due` day and a `quantity`. It replaces all of that product's demand from its day of issue on, and demand that was due earlier stands, unless the product goes by order. So it includes all that's due on or after that day, even if it's been delivered. Those issued on `cut_on` are the cut. Go back to those that stood on the day before the oldest claimed lot was ordered, or it can be rejected. If any part has a `pack_size`, go back to the product's start, or [sum up its older history](#a-case-with-packs). |
-| `orders`? | Our orders for parts that go by order. Each has a `product`, the day it was `placed`, a `due` day, a `quantity`, and the day it was `canceled_on`?. One that's canceled on `cut_on` is enough of a cut, with no forecast on that day. |
+| `orders`? | Our orders for parts that go by order. Each has a `product`, the day it was `placed`, a `due` day, a `quantity`, and the day it was `canceled_on`?. One that's canceled on `cut_on` counts as a cut, with no forecast on that day, but it lowers nothing that a forecast still covers. |
 | `delivered` | All that was delivered against those forecasts and orders. A case with packs counts every delivery since the product began. A case is refused if this lists more of a part than its whole demand after the cut, past and future. Units inside other products don't count there. |
 | `claimed` | All the stock that the supplier holds or has on order, even if it's still needed or was paid for. Each lot has a `part`, a `quantity`, and the day it was `ordered` or its build began. Its `built_in`? is true if its units are inside claimed assemblies. |
 | `paid_before`? | Stock that was paid for in earlier cancellations and is still with the supplier, even inside an assembly. After a payment, add each line's `payable` to it and take off its `credited`, down to zero. |
@@ -71,6 +94,76 @@ be left out.
 
 `delivered`, `paid_before`, `other_uses` and `returns` are lists of a `part` and a `quantity`.
 
+## How a claim is assessed
+
+Each claimed lot is compared with what had to be ordered on its day. The units that had to be
+ordered are called *committed*. We pay for those, less the ones that were paid for before, will
+still be used or will be returned.
+
+**What had to be ordered.** A product has to be started its lead time before it's due, and each
+component has to be ordered its own lead time before that, down through the parts lists. A finished
+good is also committed once it's within its firm window. Running totals are rounded up to whole
+packs. Each lot is judged by the demand that stood at the end of the day that it was ordered, or of
+the day before if that requires more, after the older lots and what deliveries have used.
+
+A committed assembly keeps its components from the day that it was started, even if the forecasts
+then drop it or put it off. If that leaves other demand short of a component, the units inside the
+assembly are required on top of that demand.
+
+**Parts that go by order.** An order stands at the end of a day if it was placed by that day and
+wasn't canceled by then. No forecast cancels one, not even the cut. Only the latest forecast counts,
+and before its day of issue the demand is just the standing orders. So forecast that we never
+ordered lapses when the next one is issued. From its day of issue on, the demand due by each day is
+the larger of two running totals: the forecast's and the standing orders'. With no forecast yet, the
+demand is the standing orders. This demand takes the place of the forecast in all the other rules,
+so a lapse or a canceled order can lower a product's total at the cut.
+
+**Closed days.** When the day after a lot's is closed, the lot is in time for all that has to be
+ordered by the last day of that unbroken run of closed days. So a Friday's lot covers the weekend
+too. The lot's own day may be open or closed, and it's still judged by that day's demand. This is
+only for parts that have no components, wherever they're used, and for their built-in lots.
+Assemblies are started on any day. Lead times count calendar days, a firm window opens no sooner,
+and packs apply as usual.
+
+**Built-in lots.** An assembly that wasn't committed is rejected whole, so its components count only
+if the claim lists them as lots, with their own dates. There's room for them inside the claim's
+unmarked assemblies, at any depth, but not inside any committed assembly, marked or not. At any
+depth, a built-in unit can't be inside an assembly that was started before the day the unit was
+ordered. As many of a part's built-in units as fit by those dates, the newest, are judged as loose
+ones. Its other built-in units are rejected as `inside_assemblies`, ahead of any other reason.
+
+A built-in assembly that's judged and rejected has room from its own day, and is taken to be in the
+oldest assembly that it fits. One that the claim doesn't list can be as new as the assembly that
+it's in.
+
+**Removed stock.** A lot that was ordered on or before an entry's `cut_on` is judged as if those
+units had been delivered, with all that's inside them. For a later lot they count both as demand
+that's already due and as delivered, so the packs are counted afresh. They meet no remaining demand,
+cover no other use or return, earn no credit and get no line.
+
+**What's rejected.** A unit is rejected for the first of these that applies. One that passes the
+first four is committed, and one that passes them all is payable.
+
+| Reason | The unit |
+|-|-|
+| `after_cut` | was ordered after the day of the cut. |
+| `beyond_forecast` | is more than the whole forecast of its day called for. |
+| `too_early` | was forecast, but didn't yet have to be ordered. |
+| `inside_assemblies` | is for a requirement that committed assemblies already fill, or is built in, as above. |
+| `paid_before` | was paid for in an earlier cancellation. |
+| `still_needed` | is for undelivered demand that remains, for any product in the forecasts. |
+| `other_use` | will be used elsewhere. |
+| `returnable` | will go back to its vendor. |
+| `not_cut` | is left over, but goes into no product whose total the cut lowered. |
+
+If there are too few committed assemblies to cover remaining demand, another use or an earlier
+payment, the rest comes off their components. Units that were paid for before and are now inside
+payable assemblies are credited at their own price.
+
+[NOTES.md](NOTES.md) has the finer rules.
+
+## Cases that need more care
+
 ### A case with orders
 
 Mark a part with `"by_order": true`, and our orders take the place of its forecast. List all the
@@ -79,9 +172,9 @@ or since. To cancel some of an order, list those units separately. To move one, 
 another. A case is refused if more of the part was delivered than its orders that stand after the
 cut.
 
-Here 100 lamps were ordered for 31 March. 60 were delivered, and the other 40 are canceled with the
-rest of the forecast. An order for 30 more still stands, so 60 bulbs are still needed, and the
-payment is 330.00 for the other 220.
+In [this case](examples/lamps.json), 100 lamps were ordered for 31 March. 60 were delivered, and the
+other 40 are canceled with the rest of the forecast. An order for 30 more still stands, so 60 bulbs
+are still needed, and the payment is 330.00 for the other 220.
 
 ```json
 {
@@ -194,69 +287,6 @@ and collected, the next case claims the other 200, and has:
 If 800 bulbs of a pack of 1,000 were collected and other products used 200, list both. With only the
 800, the rest of the pack is still required, and 200 bulbs of a later lot are paid for in its place.
 
-## How a claim is assessed
-
-**The demand for a part that goes by order,** as it stood at the end of a day. An order stands if it
-was placed by that day and wasn't canceled by then. No forecast cancels one, not even the cut. Only
-the latest forecast counts, and before its day of issue the demand is just the standing orders. So
-forecast that we never ordered lapses when the next one is issued. From its day of issue on, the
-demand due by each day is the larger of two running totals: the forecast's and the standing orders'.
-With no forecast yet, the demand is the standing orders. This demand takes the place of the forecast
-in all that follows, so a lapse or a canceled order can lower a product's total at the cut.
-
-**What had to be ordered.** A product has to be started its lead time before it's due, and each
-component has to be ordered its own lead time before that, down through the parts lists. A finished
-good is also committed once it's within its firm window. Running totals are rounded up to whole
-packs. Each lot is judged by the demand that stood at the end of the day that it was ordered, or of
-the day before if that requires more, after the older lots and what deliveries have used.
-
-A committed assembly keeps its components from the day that it was started, even if the forecasts
-then drop it or put it off. If that leaves other demand short of a component, the units inside the
-assembly are required on top of that demand.
-
-**Closed days.** When the day after a lot's is closed, the lot is in time for all that has to be
-ordered by the last day of that unbroken run of closed days. So a Friday's lot covers the weekend
-too. The lot's own day may be open or closed, and it's still judged by that day's demand. This is
-only for parts that have no components, wherever they're used, and for their built-in lots.
-Assemblies are started on any day. Lead times count calendar days, a firm window opens no sooner,
-and packs apply as usual.
-
-**Built-in lots.** An assembly that wasn't committed is rejected whole, so its components count only
-if the claim lists them as lots, with their own dates. There's room for them inside the claim's
-unmarked assemblies, at any depth, but not inside any committed assembly, marked or not. At any
-depth, a built-in unit can't be inside an assembly that was started before the day the unit was
-ordered. As many of a part's built-in units as fit by those dates, the newest, are judged as loose
-ones. Its other built-in units are rejected as `inside_assemblies`, ahead of any other reason.
-
-A built-in assembly that's judged and rejected has room from its own day, and is taken to be in the
-oldest assembly that it fits. One that the claim doesn't list can be as new as the assembly that
-it's in.
-
-**Removed stock.** A lot that was ordered on or before an entry's `cut_on` is judged as if those
-units had been delivered, with all that's inside them. For a later lot they count both as demand
-that's already due and as delivered, so the packs are counted afresh. They meet no remaining demand,
-cover no other use or return, earn no credit and get no line.
-
-**What's rejected.** A unit is rejected for the first of these that applies. The rest are payable.
-
-| Reason | The unit |
-|-|-|
-| `after_cut` | was ordered after the day of the cut. |
-| `beyond_forecast` | is more than the whole forecast of its day called for. |
-| `too_early` | was forecast, but didn't yet have to be ordered. |
-| `inside_assemblies` | is for a requirement that committed assemblies already fill, or is built in, as above. |
-| `paid_before` | was paid for in an earlier cancellation. |
-| `still_needed` | is for undelivered demand that remains, for any product in the forecasts. |
-| `other_use` | will be used elsewhere. |
-| `returnable` | will go back to its vendor. |
-| `not_cut` | is left over, but goes into no product whose total the cut lowered. |
-
-If there are too few committed assemblies to cover remaining demand, another use or an earlier
-payment, the rest comes off their components. Units that were paid for before and are now inside
-payable assemblies are credited at their own price.
-
-[NOTES.md](NOTES.md) has the finer rules.
-
 ## Limits
 
 - The library can't tell whether the claimed stock exists, or whether its dates are true. A supplier
@@ -298,104 +328,51 @@ payable assemblies are credited at their own price.
 - A lot that's ordered on the day of the cut may follow the demand from before the cut, and covers
   all the closed days that follow, even those after the cut. So if a shutdown begins the next day, a
   supplier that already knows of the cut can order for the whole shutdown and be paid.
+- A case is refused as too large if a number that it needs doesn't fit in 64 bits.
+- A case with 21,200 parts, a year of weekly forecasts and 200,000 lots takes about a second.
+  Orders, started assemblies and removed stock on every day of that year take it to several seconds.
 - Depth costs time. A chain of 5,000 assemblies, with a lot at each level and two years of demand,
   takes about four seconds.
 
 ## What's proved, and what's only tested
 
-**Proved** of every case: `assess` comes to an end, with no limit on the case's size or depth.
+A proof covers every case, and a test covers only those that were tried. The proofs show that the
+program follows its rules for the case as you gave it. They can't show that the case is true, or
+that the rules are fair to every history, so read Limits too.
 
-The other proofs go by the case as it was given. They show that the code follows the rules above,
-and not that those rules are fair to every real history. In particular, packs are counted from the
-first demand in the case, so it has to go back to the start. Limits has the known gaps.
+**It's proved** that `assess` always comes to an end, and that whenever it gives an answer:
 
-Below, *committed* stock is what had to be ordered: the claimed units, less those that are
-`after_cut`, `beyond_forecast`, `too_early` or `inside_assemblies`. "Inside" means at any depth.
-
-**Proved** of every assessment that `assess` returns:
-
-- Each claimed part has one line, with all of its claimed units and its agreed price. The payable
-  and rejected units add up to the claimed ones.
-- No part has more in `delivered` than its own demand after the cut, past and future.
-- No lot is paid for if it was ordered after the cut, or beyond what was required on its day. A lot
-  may follow the demand of its own day or of the day before, whichever requires more. A payable
-  assembly is paid for whole, whenever its components were bought.
-- Loose units are paid for only if they were required on top of those that were delivered, are
-  inside committed assemblies, or have been removed since.
-- Of the `built_in` units that were ordered from any day on, no more are judged as loose ones than
-  go into the unmarked assemblies that were started from that day on. The room that committed
-  assemblies and older built-in ones take of that is counted by a formula, which the code is proved
-  to follow. None of this shows which assembly a unit is really in, so one can still be paid for
-  twice, as Limits says.
-- A part's payable units, with those inside committed assemblies, are never more than the claim's
-  unmarked lots come to. So marking lots as `built_in` adds nothing to that total.
-- Stock that's listed in `paid_before` is never charged again, loose or inside an assembly.
-- Loose units are paid for only if enough committed stock is left for the returns, the other uses
-  and the remaining demand. That demand is the total after the cut less all that was delivered, in
-  exact units. So components for the rest of an assembly's batch are paid for, though they'll be
-  used.
-- The units that are payable, credited, and rejected for each reason are exactly those that "How a
-  claim is assessed" gives. Nothing else is held back.
-- Each charge and credit is the line's units at that price, to the nearest cent. The payment is the
+- Every claimed unit is either payable or rejected for one reason, in just the numbers that "How a
+  claim is assessed" gives.
+- No lot is paid for if it was ordered after the cut, or beyond what was required on its day. A
+  payable assembly is paid for whole, whenever its components were bought.
+- Stock that's listed in `paid_before` isn't charged again, loose or inside an assembly.
+- Loose units are paid for only if enough stock is left for the remaining demand, the other uses and
+  the returns.
+- No more of a part is paid for, by itself and inside assemblies, than the claim's unmarked lots
+  hold. That's about totals, so one unit can still be paid for twice, as Limits says.
+- Demand counts once, even if it's both forecast and ordered, as long as your forecasts leave out
+  overdue orders.
+- Closed days never put a lot in time for what could have waited for a later open day.
+- No part has more in `delivered` than its whole demand after the cut.
+- Each charge and credit is its units at the agreed price, to the nearest cent. The payment is the
   charges less the credits, or zero if that would be negative.
 
-The claims are at the top of `assess`, in src/liability.stet, and the public `assess` is proved to
-give the same answer or problem for every case. src/rules.stet spells the claims out, in terms that
-src/terms.stet defines, and the lemmas are in src/proofs/. The bound on built-in units follows from
-those rules, in src/laws.stet.
+**These are only tested,** on worked cases and on thousands of random ones:
 
-**Proved** of what's required of a lot, in src/laws.stet:
+- The right cases are accepted, and the others are refused for the right reason.
+- A supplier that orders just what it's short of has all of its stock counted as committed, and
+  gains nothing by buying more. That's tested with the whole history and no early deliveries, and
+  Limits has two exceptions: used-up assemblies, and the rest of a removed pack.
+- The count of built-in units that fit in rejected assemblies is the same as placing them one by
+  one.
+- Later orders and cancellations don't change which of the earlier units are committed.
+- Summing up older history, or listing a case in another order, changes no answer.
+- A claim that's sent again after it was paid is worth nothing.
+- The command reads the case, prints the answer and exits as described, and the lines are in order.
 
-- For a part that goes by order, the demand covers all of our standing orders. An order is added on
-  top of a forecast only if it was overdue when that forecast was issued. So no unit counts twice,
-  as long as your forecasts leave out overdue orders.
-- Orders that are placed or canceled after a lot's day don't change what's required of it, as long
-  as the same assemblies count as started.
-- If no part has packs, stock that was removed under a cut before a lot's day doesn't change what's
-  required of it, again as long as the same assemblies count as started.
-- A lot is never in time for what could have been ordered on a later open day. If its part has no
-  components, it's in time for all that had to be ordered on the closed days that directly follow
-  it. A firm window opens no sooner for them.
-- With no closed days, or for an assembly, a lot is in time for just what had to be ordered by its
-  own day.
+Sums and products are checked as the program runs, and so are a few of its own steps, where a bug
+would stop it. Its speed is only measured.
 
-It's also proved that the reasons which are picked for a line's printed table add up to its rejected
-units.
-
-**Only tested:**
-
-- Which cases are accepted and which are refused, and for what reason. The proofs don't say that any
-  call succeeds, or how long it takes.
-- That a supplier which orders just what it's short of has all of its stock counted as committed,
-  and gains nothing by buying more on any open day, even in later claims once its settled stock has
-  left or gone into our deliveries. In those tests the case has every forecast from the start, and
-  nothing is delivered early. Even then, Limits has two exceptions: used-up assemblies, and the rest
-  of a removed pack.
-- That ordering just what was forecast changes no answer, and that later orders and cancellations
-  don't change which of the earlier lots' units are committed.
-- That the formula for room comes to the same as giving each built-in unit a place in a rejected
-  assembly that wasn't started before it was ordered, and that a supplier gains nothing by rejected
-  assemblies that are too old to hold its built-in lots.
-- That summing up older history changes no answer.
-- The order of the lines, and leaving out a part that's neither claimed nor credited.
-- Reading JSON, printing the tables and JSON, the wording of the reasons, and the exit codes.
-- That a claim sent again after payment is worth nothing, that the order of the input doesn't
-  matter, and that a further offset doesn't raise the payment if no assembly is priced below its
-  components.
-
-Besides worked cases, the tests compare 14,000 random ones with a separate model that follows each
-unit. 4,000 have lead times of up to 400 days, and lots ordered within a few days of their time.
-6,000 have removed stock, and 4,000 of those have built-in lots too. In 3,000 about half of the
-parts go by order, and 4,000 have closed days. 10,000 are run again with their quantities
-multiplied, by up to five billion. A case with 21,200 parts, a year of weekly forecasts and 200,000
-lots takes under a second and 115 MB, with or without closed weekends. It takes about two seconds if
-assemblies were started or orders were placed on each day of that year, and five or six if stock was
-removed under each day too. With all of those, packs, and orders due on each day, it takes about
-ten. A case with 11,200 parts, three years of weekly forecasts and daily orders, and three lots of
-each part takes about two seconds and 240 MB.
-
-**Checked as it runs:** sums and products, so a case is refused if a number that it needs doesn't
-fit in 64 bits. The units inside rejected assemblies may be any number: their count stops at 2^126,
-which no claim can fill. Three more checks could fail only by a bug: that each assembly was sorted
-ahead of its components, that each day's plan covers all that its lots depend on, and that no room
-is negative.
+For programmers, the exact claims are at the top of `assess` in src/liability.stet, and in
+src/rules.stet and src/laws.stet.

@@ -2,6 +2,8 @@
 import server/scenarios { CommandResult, run_command }
 import ./assessment { Assessment }
 
+const readme: Str = embed "../README.md"
+const bulbs: Str = embed "../examples/bulbs.json"
 const routers: Str = embed "../examples/routers.json"
 const lamps: Str = embed "../examples/lamps.json"
 const packs: Str = embed "../examples/packs.json"
@@ -18,6 +20,14 @@ fn run_changed(from_text: Str, to_text: Str) -> CommandResult {
 
 fn refusal(message: Str) -> CommandResult {
   CommandResult { exit_code: 1, stderr: "liability: {message}\n" }
+}
+
+test "README.md's first example runs as shown" with scenarios {
+  with_tool(() => {
+    printed = run_command("-", input: bulbs).stdout
+    expect readme.contains("```json\n{bulbs}```")
+    expect readme.contains("$ tmp/main examples/bulbs.json\n{printed}```")
+  })
 }
 
 test "the example prints the same from a file and from standard input" with scenarios {
