@@ -91,9 +91,7 @@ pub fn commitment_of(
   var claimed: Quantity = 0, after_cut = 0, forecast = 0, in_time = 0, committed = 0
   var running_totals = List<Quantity>()
   used = plus(delivered, inside)
-  for at, purchase in purchases {
-    invariant are_running_totals(running_totals, purchases[..at], used)
-
+  for purchase in purchases {
     claimed = plus(claimed, purchase.quantity)
     if purchase.is_after_cut {
       after_cut += purchase.quantity

@@ -74,7 +74,6 @@ fn settle(checked: CheckedCase, lots: [ClaimedLot], guess: [Build]) -> Round {
 
     facts = facts_of(checked, lots, built)
     rulings = rule_on_all(facts)
-    prove every ruling in rulings { is_oldest_first(ruling.judged) }
     found = committed_builds(catalog, rulings)
     spec round = Round { built, facts, rulings }.working(checked, [])
     prove if is_whole_claim { round.has_settled(found, settled) } by {

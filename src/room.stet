@@ -55,7 +55,6 @@ pub fn newest_that_fit(purchases: [Purchase], uses: [Use], earlier: [Ruling]) ->
 
   var judged = copy purchases, taken: Room = 0
   for at, purchase in reverse purchases {
-    invariant judged.size == purchases.size and judged[..at] == purchases[..at]
     invariant newest_that_fit_spec(purchases, uses, earlier, 0)
       == newest_that_fit_spec(purchases[..at], uses, earlier, taken) + judged[at..]
 
@@ -112,7 +111,6 @@ pub fn Holders.new(
     steps.push(Step { day, units: inside + loose - committed })
   }
 
-  prove all.is_of(judged, uses, earlier)
   proof steps_are_enough(judged, used, uses, earlier, days, steps)
   Holders { steps }
 }

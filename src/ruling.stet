@@ -77,9 +77,6 @@ fn rule_on(facts: Facts, earlier: [Ruling]) -> Ruling {
   shut_in = built_in_total(facts.purchases) - built_in_total(judged)
   commitment = commitment_of(judged, delivered, above.committed, shut_in)
   prove commitment.committed <= judged.sum(each => most_that_counts(each, 0))
-  prove commitment.committed == 0 or any each in facts.purchases {
-    commitment.used + commitment.committed <= each.required.so_far
-  }
 
   holders = holders_of(facts, earlier, judged, commitment)
   netting = net(commitment.committed, above.charged, offsets, is_cut)

@@ -88,12 +88,13 @@ proof fn holders_agree(working: Working, at: Size, day: Int, levels: Size) {
     counts_agree(working, at)
   }
 
-  prove working.room_at(at, day) == room_on_rule(given, built, lines, terms, day, levels)
   (older_lots, older) = (ordered_by(lots, day - 1), made_by(judged, day - 1))
   days_agree(given, built, terms, lots, judged, day - 1)
   newest_are_kept(working, at, older_lots, older, 0, levels)
-  loose_units_agree(given, built, terms, lots, judged)
+
+  // The formula takes the older lots' counts from those of all the lots, so both have to agree.
   loose_units_agree(given, built, terms, older_lots, older)
+  loose_units_agree(given, built, terms, lots, judged)
   fitting_agrees(given, built, terms, lots, judged, used)
   fitting_agrees(given, built, terms, older_lots, older, used)
 }

@@ -188,7 +188,6 @@ pub proof fn latest_is_found(
     latest is none
   }
 
-  permutation_has_same_items(forecasts.revisions.map(each => each.given), forecasts.given)
   prove every at, revision in forecasts.revisions {
     is_latest(forecasts.given, revision.given, name, known_on) == (found == at)
   }

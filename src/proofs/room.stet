@@ -239,6 +239,7 @@ pub proof fn holders_fit(
     older_units_fit(made_by(judged, day.number - 1), used, uses, earlier, most)
   }
 
+  // The judged built-in units fit in `most`, and no more is committed than was judged.
   judged_units_fit(purchases, uses, earlier, most, 0)
   older_units_fit(judged, used, uses, earlier, most)
 }
