@@ -348,7 +348,7 @@ that the rules are fair to every history, so read Limits too.
   payable assembly is paid for whole, whenever its components were bought.
 - Stock that's listed in `paid_before` isn't charged again, loose or inside an assembly.
 - Loose units are paid for only if enough stock is left for the remaining demand, the other uses and
-  the returns.
+  the returns. That demand is counted in exact units, and not in whole batches.
 - No more of a part is paid for, by itself and inside assemblies, than the claim's unmarked lots
   hold. That's about totals, so one unit can still be paid for twice, as Limits says.
 - Demand counts once, even if it's both forecast and ordered, as long as your forecasts leave out

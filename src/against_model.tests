@@ -32,7 +32,7 @@ test "the assessment matches the model's" {
   compare_with_model(any_small_case)
 }
 
-test "the assessment matches the model's with long lead times, and lots within a day of their time" {
+test "the assessment matches the model's with long lead times, and lots near their time" {
   set_time_limit(120s)
   compare_with_model(any_case_with_long_leads)
 }
@@ -69,7 +69,7 @@ test "the assessment matches the model's when vendors are closed on some days" {
   compare_with_closed_days(any_case_with_closed_days)
 }
 
-test "the assessment matches the model's with long lead times, and closed days around each lot's time" {
+test "the assessment matches the model's with long lead times, and closed days around each lot" {
   set_time_limit(120s)
   compare_with_closed_days(any_case_with_long_leads_and_closed_days)
 }

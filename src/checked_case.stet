@@ -1,6 +1,6 @@
 // All that's checked and worked out once for a case, since it doesn't depend on the builds.
 import time { epoch_day }
-import ./cancellation { Cancellation, Part, Removal }
+import ./cancellation { Cancellation, Removal }
 import ./catalog { Catalog }
 import ./counts { totals_by_part }
 import ./deliveries { check_deliveries }

@@ -6,7 +6,7 @@ import ./cancellation { Count, Removal }
 import ./catalog { Catalog }
 import ./counts { totals_with_contents }
 import ./problem { Problem }
-import ./quantities { Quantity, plus }
+import ./quantities { Quantity }
 import ./terms { Removed, removed_as_of, with_contents }
 
 // How many of each part in the catalog were removed, by themselves or inside assemblies, as a lot

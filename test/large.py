@@ -82,13 +82,14 @@ def weekly_case():
 def with_daily_kits(case):
     """A kit is started each day, and dropped just before the cut. A box then needs its own bolt."""
     kits = [{"part": "kit", "ordered": date(day), "quantity": 1} for day in range(CUT - 2)]
+    boxes = [{"due": date(CUT + 8), "quantity": 1}]
     return extended(
         case,
         parts=[part("kit", 1, 400, ["bolt"]), part("box", 1, 0, ["bolt"]), part("bolt", 1, 9)],
         forecasts=[
             {"product": "kit", "issued": date(0), "demand": [{"due": date(400), "quantity": CUT}]},
             {"product": "kit", "issued": date(CUT - 2), "demand": []},
-            {"product": "box", "issued": date(0), "demand": [{"due": date(CUT + 8), "quantity": 1}]},
+            {"product": "box", "issued": date(0), "demand": boxes},
             {"product": "box", "issued": date(CUT), "demand": []},
         ],
         claimed=kits + [{"part": "bolt", "ordered": date(CUT - 1), "quantity": 5}],

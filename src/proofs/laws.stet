@@ -1,12 +1,11 @@
 part of laws
 
-import time { Date }
 import ../cancellation { oldest_first }
 import ../rules {
   fitting, ordered_by, holders_since_rule, room_on_rule, unmarked_rule, used_up,
   newest_that_fit_rule,
 }
-import ../terms { called_for, counted, lots_of, standing }
+import ../terms { called_for, counted, lots_of }
 
 proof fn orders_were_known(orders: [Order], today: Int, product: Str, known_on: Int, day: Int) {
   require known_on <= today

@@ -2,9 +2,7 @@ part of liability
 
 import ../builds { made_by }
 import ../catalog { Use, uses_match_parts_lists }
-import ../commitment {
-  built_in_units, committed_units, forecast_units, has_right_reasons, most_that_counts,
-}
+import ../commitment { committed_units, forecast_units, most_that_counts }
 import ../rules {
   Measure, commits_what_was_required, counts_once, has_its_builds, leaves_enough, ordered_by,
   pays_nothing_again, pays_nothing_early_or_late, pays_what_is_left, used_up, fitting, in_all,
